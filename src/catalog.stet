@@ -1,0 +1,60 @@
+// What the writers know: the faults, and the checks that tell them apart.
+import ./fault_set { FaultSet, max_faults }
+
+// The most that all the frequencies together, times the largest effort, may come to. A customer is
+// asked at most 19 questions, so this keeps every total that the search works out within 64 bits.
+pub const max_amount = 100_000_000_000_000_000
+
+pub type Amount = Int where 0 <= it <= max_amount
+
+pub data Fault { name: Text, frequency: Amount }
+
+// Fault f gives the answer answers[answer_of[f]].
+pub data Check { question: Text, effort: Amount, answers: List<Text>, answer_of: List<Size> }
+  where answer_of.size <= max_faults, every answer in answer_of { answer < answers.size }
+
+pub data Catalog { faults: List<Fault>, checks: List<Check> }
+  where 1 <= faults.size <= max_faults,
+    every check in checks { check.answer_of.size == faults.size }
+
+pub fn Check.faults_answering(self, answer: Int) -> FaultSet {
+  var faults: FaultSet = 0
+  for fault, given in @answer_of {
+    if given == answer { faults |= fault_set.only(fault) }
+  }
+
+  faults
+}
+
+// Returns one set for each answer that some fault gives.
+pub fn Check.answer_sets(self) -> List<FaultSet> {
+  Set.of(@answer_of).map(answer => @faults_answering(answer))
+}
+
+// Returns true if the suspects don't all give the same answer.
+pub fn Check.narrows(self, suspects: FaultSet) -> Bool {
+  @answer_of.any(answer => {
+    remaining = suspects & @faults_answering(answer)
+    remaining != 0 and remaining != suspects
+  })
+}
+
+pub fn Catalog.all_faults(self) -> FaultSet { fault_set.first(@faults.size) }
+
+pub fn Catalog.frequency_of(self, faults: FaultSet) -> Int {
+  var total = 0
+  fault_set.each_member(faults, fault => { total += @faults[fault].frequency })
+  total
+}
+
+// Returns each group of two or more faults that give the same answer to every check.
+pub fn Catalog.inseparable_groups(self) -> List<FaultSet> {
+  var groups = List<FaultSet>()
+  for fault in 0..@faults.size {
+    var alike = @all_faults()
+    for check in @checks { alike &= check.faults_answering(check.answer_of[fault]) }
+    if alike.count_ones() > 1 { groups.push_unique(alike) }
+  }
+
+  groups
+}

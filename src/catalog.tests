@@ -1,0 +1,28 @@
+import ./samples { Sample, catalog_of }
+
+test "a check narrows only suspects whose answers differ" {
+  check = catalog_of([1, 1, 1, 1], [(1, "0120")]).checks[0]
+  expect check.answer_sets() == [0b1001, 0b0010, 0b0100]
+  expect check.narrows(0b0011) and check.narrows(0b1111)
+  expect not check.narrows(each(0b1001, 0b0010, 0))
+}
+
+expect catalog_of([5, 70, 300], []).frequency_of(0b101) == 305
+
+test "with no checks, all the faults are one group" {
+  expect catalog_of([1, 1, 1], []).inseparable_groups() == [0b111]
+  expect catalog_of([1], []).inseparable_groups().is_empty()
+}
+
+test "two faults share a group exactly when no check separates them" (sample: Sample) {
+  catalog = sample.catalog()
+  groups = catalog.inseparable_groups()
+  expect groups.all(group => group.count_ones() > 1)
+  for a in 0..catalog.faults.size {
+    for b in 0..a {
+      are_alike = catalog.checks.all(check => check.answer_of[a] == check.answer_of[b])
+      shared = groups.count(group => fault_set.has(group, a) and fault_set.has(group, b))
+      expect shared == Int(are_alike)
+    }
+  }
+}

@@ -1,0 +1,36 @@
+// Sets of faults, each held in one word. Bit i stands for the fault that's listed at position i.
+
+pub const max_faults = 20  // This limit comes from the spec.
+pub const possible_sets = 1 << max_faults
+
+pub type FaultId = Int where 0 <= it < max_faults
+pub type FaultCount = Int where 0 <= it <= max_faults
+pub type FaultSet = u32 where it < possible_sets
+
+pub inline fn has(set: FaultSet, fault: FaultId) -> Bool { (set >> fault) & 1 == 1 }
+
+pub inline fn only(fault: FaultId) -> FaultSet { u32(1) << fault }
+
+// Returns the set of the first `count` faults.
+pub fn first(count: FaultCount) -> FaultSet { (u32(1) << count) - 1 }
+
+pub inline fn each_member(set: FaultSet, visit: fn(FaultId)) {
+  var remaining = set
+  while remaining != 0 {
+    visit(remaining.trailing_zeros())
+    remaining &= remaining - 1  // This clears the lowest bit that's set.
+  }
+}
+
+pub fn members(set: FaultSet) -> List<FaultId> {
+  var faults = List<FaultId>()
+  each_member(set, fault => faults.push(fault))
+  faults
+}
+
+expect first(0) == 0 and first(3) == 0b111 and first(20) == 0xf_ffff
+expect members(only(0) | only(19)) == [0, 19]
+
+test "the members are the faults that the set has" (set: FaultSet, fault: FaultId) {
+  expect members(set).has(fault) == has(set, fault)
+}

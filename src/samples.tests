@@ -1,0 +1,40 @@
+// Small catalogs for tests. Their numbers are small too, so that ties and zeros are common.
+import ./catalog { Catalog, Check, Fault }
+
+const most_faults = 7
+
+type Small = Int where 0 <= it <= 9
+type Choice = Int where 0 <= it < 3
+
+data SampleCheck { effort: Small, answer_of: [Choice; most_faults] }
+
+pub data Sample {
+  omitted_faults: Int where 0 <= it < most_faults,
+  frequencies: [Small; most_faults],
+  checks: List<SampleCheck> where it.size <= 7,
+}
+
+pub fn Sample.catalog(self) -> Catalog {
+  count = most_faults - @omitted_faults
+  catalog_of(
+    @frequencies[..count].map(frequency => Int(frequency)),
+    @checks.map(check => (Int(check.effort), check.answer_of[..count].map(a => "{a}").join(""))),
+  )
+}
+
+// Each check is an effort and a digit for each fault's answer. The faults are named f0, f1 and so
+// on, the questions q0?, q1?, and the answers a0 to a9.
+pub fn catalog_of(frequencies: [Int], checks: [(Int, Text)]) -> Catalog {
+  Catalog {
+    faults: List.filled_by(frequencies.size, i => Fault {
+      name: "f{i}",
+      frequency: frequencies[i],
+    }),
+    checks: List.filled_by(checks.size, i => Check {
+      question: "q{i}?",
+      effort: checks[i].0,
+      answers: List.filled_by(10, answer => "a{answer}"),
+      answer_of: checks[i].1.bytes.map(digit => Size(digit - '0')),
+    }),
+  }
+}
