@@ -1,4 +1,5 @@
 // Small catalogs for tests. Their numbers are small too, so that ties and zeros are common.
+import random
 import ./catalog { Catalog, Check, Fault }
 
 const most_faults = 7
@@ -37,4 +38,15 @@ pub fn catalog_of(frequencies: [Int], checks: [(Int, Text)]) -> Catalog {
       answer_of: checks[i].1.bytes.map(digit => Size(digit - '0')),
     }),
   }
+}
+
+// Generated samples have few faults, so this fills the whole word.
+pub fn twenty_faults(seed: u64, check_count: Size) -> Catalog {
+  var rng = random.new(seed), checks = List<(Int, Text)>()
+  for _ in 0..check_count {
+    answer_count = 2 + rng.below(3)
+    checks.push((rng.below(30), List.filled_by(20, _ => "{rng.below(answer_count)}").join("")))
+  }
+
+  catalog_of(List.filled_by(20, _ => rng.below(1000)), checks)
 }

@@ -1,0 +1,45 @@
+import ./model
+import ./samples { Sample, catalog_of, twenty_faults }
+
+fn lowest_total(catalog: Catalog) -> Int { Costs.solve(catalog).lowest(catalog.all_faults()) }
+
+test "the best first question needn't be the cheapest" {
+  // The cheap checks together cost 4 + 3 + 2 efforts of 2, and the dear one costs 4 efforts of 4.
+  checks: List<(Int, Text)> = [(2, "1000"), (2, "0100"), (2, "0010"), (4, "0123")]
+  expect lowest_total(catalog_of([1, 1, 1, 1], checks)) == 16
+
+  // With one common fault, it pays to rule that out first.
+  expect lowest_total(catalog_of([10, 1, 1, 1], checks)) == 13 * 2 + 3 * 2 + 2 * 2
+}
+
+test "it finds the plain version's total" (sample: Sample) {
+  catalog = sample.catalog()
+  expect lowest_total(catalog) == model.lowest_total(catalog)
+}
+
+test "it finds the plain version's total for twenty faults" {
+  catalog = twenty_faults(each(1, 2, 3), 7)
+  expect lowest_total(catalog) == model.lowest_total(catalog)
+}
+
+// If every yes-or-no question can be asked for an effort of 1, the best script is a Huffman code.
+test "it finds the total of a Huffman code" {
+  checks = List.filled_by(32, yes => (1, yes.to_radix(2, 6)))
+  expect lowest_total(catalog_of([45, 13, 12, 16, 9, 5], checks)) == 224
+}
+
+test "the largest totals are exact, and larger ones are refused" {
+  // Each check picks out one fault, so the last two faults are asked all seven.
+  checks = List.filled_by(7, fault => (max_amount / 8, (1 << fault).to_radix(2, 8)))
+  expect lowest_total(catalog_of([1; 8], checks))
+    == max_amount / 8 * (1 + 2 + 3 + 4 + 5 + 6 + 7 + 7)
+  expect Costs.solve(catalog_of([1, 1, 1, 1, 1, 1, 1, 2], checks)) fails TooLarge {}
+  expect Costs.solve(catalog_of([max_amount; 2], [(max_amount, "01")])) fails TooLarge {}
+}
+
+test "a first question's total includes the best way to go on" {
+  catalog = catalog_of([5, 2, 1], [(1, "100"), (3, "010")])
+  costs = Costs.solve(catalog)
+  expect costs.starting_with(catalog, catalog.checks[0], 0b111) == 8 * 1 + 3 * 3
+  expect costs.starting_with(catalog, catalog.checks[1], 0b111) == 8 * 3 + 6 * 1
+}
