@@ -1,0 +1,65 @@
+const two_faults = "fault 3: a\nfault 1: b\n"
+
+fn refusal(file: Str) -> Text {
+  _ = read(file) catch mistake { return "{mistake.line else 0}: {mistake.message}" }
+  "accepted"
+}
+
+test "it reads faults and checks in any order" {
+  file = """
+    fault 40: error: E5
+    check 2: Look: is it on?
+      yes: *
+      no :  paper jam ,error: E5
+      can't tell:
+    fault 0: paper jam
+    fault 7: no ink
+    """
+  expect read(file) == Catalog {
+    faults: [
+      Fault { name: "error: E5", frequency: 40 },
+      Fault { name: "paper jam", frequency: 0 },
+      Fault { name: "no ink", frequency: 7 },
+    ],
+    checks: [
+      Check {
+        question: "Look: is it on?",
+        effort: 2,
+        answers: ["yes", "no", "can't tell"],
+        answer_of: [1, 1, 0],
+      },
+    ],
+  }
+}
+
+test "there are from one to twenty faults" {
+  faults = List.filled_by(21, i => "fault 1: f{i}\n")
+  expect refusal("# nothing") == "0: there are no faults"
+  expect read(faults[..20].join("")).faults.size == 20
+  expect refusal(faults.join("")) == "21: there can be at most 20 faults"
+}
+
+test "a bad heading is refused" {
+  expect refusal("yes: a")
+    == "1: expected `fault FREQUENCY: NAME`, `check EFFORT: QUESTION` or an indented answer"
+  expect refusal(each("fault 1", "fault: a", "fault 1:", "faults 1: a", "fault 1 2: a"))
+    == "1: expected `fault FREQUENCY: NAME`"
+  expect refusal("check {each("-1", "1.5", "100000000000000001", "9".repeat(30))}: q")
+    == "1: the effort has to be a whole number from 0 to 100000000000000000"
+  expect refusal("fault 1: {each("a, b", "*")}") == "1: a fault's name can't have a comma, or be *"
+  expect refusal("{two_faults}fault 2: a") == "3: this fault is listed twice"
+  expect refusal(two_faults + "check 1: q\n y: *\n".repeat(2)) == "5: this question is listed twice"
+}
+
+test "each fault has exactly one answer to a check" {
+  check = "{two_faults}check 1: q\n"
+  expect refusal("{check} y: a") == "3: \"b\" has no answer"
+  expect refusal("{check} y: a\n n: b, a") == "5: \"a\" has two answers"
+  expect refusal("{check} y: a, a") == "4: \"a\" is named twice"
+  expect refusal("{check} y: a, c") == "4: no fault is named \"c\""
+  expect refusal("{check} y: *\n n: *") == "5: only one answer can have *"
+  expect refusal("{check} y: a\n y: b") == "5: this answer is listed twice"
+  expect refusal("{check} {each("y", ": a")}") == "4: expected `ANSWER: FAULT, FAULT`"
+  expect refusal("{two_faults} y: a")
+    == "3: an indented line is an answer, and has to follow a check"
+}
