@@ -47,6 +47,10 @@ pub fn Catalog.frequency_of(self, faults: FaultSet) -> Int {
   total
 }
 
+pub fn Catalog.names_of(self, faults: FaultSet) -> Text {
+  fault_set.members(faults).map(fault => @faults[fault].name).join(", ")
+}
+
 // Returns each group of two or more faults that give the same answer to every check.
 pub fn Catalog.inseparable_groups(self) -> List<FaultSet> {
   var groups = List<FaultSet>()

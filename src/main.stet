@@ -1,1 +1,49 @@
-fn main() {}
+// helpscript CATALOG
+import cli
+import io
+import system
+import ./catalog { max_amount }
+import ./catalog_file
+import ./lines { Mistake }
+import ./planner
+import ./report
+import ./script_file
+
+// Prints the troubleshooting script with the lowest average effort.
+data Options {
+  catalog: cli.File,  // the faults and the checks
+}
+
+Options is cli.Cli { catalog as "CATALOG" }
+
+type Failure = bad_input(Text) | cannot_read(io.Error)
+
+fn read_file<T: Owned>(file: cli.File, parse: fn(Str) -> T fails Mistake) -> T {
+  text = io.read_text(file.path()) catch e { fail Failure.cannot_read(e) }
+  parse(text) catch mistake {
+    place = if mistake.line is some(line) { "{file.text()}:{line}" } else { "{file.text()}" }
+    fail Failure.bad_input("{place}: {mistake.message}")
+  }
+}
+
+fn run(options: Options) -> Text {
+  catalog = read_file(options.catalog, text => catalog_file.read(text))
+  shortest = planner.shortest_script(catalog) catch _ {
+    fail Failure.bad_input("the total frequency times the largest effort is above {max_amount}")
+  }
+
+  "{script_file.write(shortest, catalog)}---\n{report.summary(catalog, shortest)}"
+}
+
+fn main() -> u8 {
+  options = cli.read<Options>("helpscript") catch e { return cli.report(e) }
+  output = run(options) catch failure {
+    return match failure {
+      :bad_input(message) => io.report(1, "helpscript: {system.unquoted_line(message)}")
+      :cannot_read(e) => io.report(2, "helpscript: {e}")
+    }
+  }
+
+  io.write_stdout(output) catch e { return io.report(3, "helpscript: output was lost: {e}") }
+  0
+}
