@@ -32,7 +32,7 @@ fn run(options: Options) -> Text {
     fail Failure.bad_input("the total frequency times the largest effort is above {max_amount}")
   }
 
-  "{script_file.write(shortest, catalog)}---\n{report.summary(catalog, shortest)}"
+  "{script_file.write(shortest, catalog)}{script_file.end_mark}\n{report.summary(catalog, shortest)}"
 }
 
 fn main() -> u8 {

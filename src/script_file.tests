@@ -1,5 +1,5 @@
 import ./planner
-import ./samples { catalog_of }
+import ./samples { Sample, catalog_of, twenty_faults }
 
 test "it writes only the answers that a suspect can give" {
   catalog = catalog_of([5, 1, 1, 1], [(1, "1000"), (2, "2011")])
@@ -15,3 +15,40 @@ test "it writes only the answers that a suspect can give" {
 }
 
 expect write(Script { start: :ending(0b11), steps: [] }, catalog_of([1, 1], [])) == "fix f0, f1\n"
+
+test "a script reads back as it was written" (sample: Sample) {
+  catalog = sample.catalog()
+  planned = planner.shortest_script(catalog)
+  expect read(write(planned, catalog), catalog) == planned
+}
+
+test "a long script reads back, and what follows the end mark is ignored" {
+  catalog = twenty_faults(1, 5)
+  planned = planner.shortest_script(catalog)
+  expect planned.steps.size >= 10
+  expect read("{write(planned, catalog)}---\nanything\n", catalog) == planned
+}
+
+fn refusal(file: Str) -> Text {
+  catalog = catalog_of([1, 1], [(1, "01")])
+  _ = read(file, catalog) catch mistake { return "{mistake.line else 0}: {mistake.message}" }
+  "accepted"
+}
+
+test "a script that can't be understood is refused" {
+  expect refusal(each("", "---\n1. q0?")) == "0: the script is empty"
+  expect refusal(each("2. q0?", "q0?", "fix f0\nfix f1")) == "1: expected `1. QUESTION`"
+  expect refusal("1. q1?") == "1: no check asks \"q1?\""
+  expect refusal(" a0: fix f0") == "1: an indented answer has to follow a step"
+  expect refusal("1. q0?\n maybe: fix f0") == "2: this check has no answer \"maybe\""
+  expect refusal("1. q0?\n a0: fix f0\n a0: fix f1") == "3: this answer is listed twice"
+  expect refusal("1. q0?\n a0: fix f2") == "2: no fault is named \"f2\""
+  expect refusal("1. q0?\n a0: go to 0") == "2: there's no step 0"
+  expect refusal("1. q0?\n a0: go to 2") == "2: there's no step 2"
+  expect refusal("1. q0?\n a0: {each("", "fix", "go to one")}")
+    == "2: expected `go to STEP` or `fix FAULT, FAULT`"
+}
+
+test "a script that's only a bad one is accepted" {
+  expect refusal(each("1. q0?", "1. q0?\n a0: go to 1\n a1: fix f0")) == "accepted"
+}
