@@ -1,5 +1,5 @@
 // What the writers know: the faults, and the checks that tell them apart.
-import ./fault_set { FaultSet, max_faults }
+import ./fault_set { FaultId, FaultSet, max_faults }
 
 // The most that all the frequencies together, times the largest effort, may come to. A customer is
 // asked at most 19 questions, so this keeps every total that the search works out within 64 bits.
@@ -51,12 +51,18 @@ pub fn Catalog.names_of(self, faults: FaultSet) -> Text {
   fault_set.members(faults).map(fault => @faults[fault].name).join(", ")
 }
 
+// Returns the fault and all those that no check separates from it.
+pub fn Catalog.answering_like(self, fault: FaultId) -> FaultSet {
+  var alike = @all_faults()
+  for check in @checks { alike &= check.faults_answering(check.answer_of[fault]) }
+  alike
+}
+
 // Returns each group of two or more faults that give the same answer to every check.
 pub fn Catalog.inseparable_groups(self) -> List<FaultSet> {
   var groups = List<FaultSet>()
   for fault in 0..@faults.size {
-    var alike = @all_faults()
-    for check in @checks { alike &= check.faults_answering(check.answer_of[fault]) }
+    alike = @answering_like(fault)
     if alike.count_ones() > 1 { groups.push_unique(alike) }
   }
 

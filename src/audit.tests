@@ -1,0 +1,30 @@
+import ./planner
+import ./samples { Sample, catalog_of }
+import ./script_file
+
+fn flaws_of(file: Str) -> List<Text> {
+  catalog = catalog_of([1, 1, 0], [(1, "100"), (1, "010")])
+  flaws(script_file.read(file, catalog), catalog)
+}
+
+test "the shortest script has no flaws" (sample: Sample) {
+  catalog = sample.catalog()
+  expect flaws(planner.shortest_script(catalog), catalog).is_empty()
+}
+
+test "a wrong or vague ending is a flaw, even for a fault that never occurs" {
+  expect flaws_of("1. q0?\n a1: fix f0, f2\n a0: fix f1") == [
+    "f0: its ending also lists f2, which the checks can rule out",
+    "f2: gets the wrong fix, for f1",
+  ]
+}
+
+test "so is a loop or a missing branch" {
+  expect flaws_of("1. q0?\n a1: fix f0\n a0: go to 2\n2. q1?\n a1: go to 1")
+    == ["f1: keeps coming back to step 1", "f2: step 2 has nowhere to go for \"a0\""]
+}
+
+test "a shared step may be wasted on only some of those who reach it" {
+  file = "1. q0?\n a0: go to 2\n a1: go to 2\n2. q1?\n a1: fix f1\n a0: fix f0"
+  expect flaws_of(file) == ["f2: gets the wrong fix, for f0", "step 2 rules nothing out for f0"]
+}
