@@ -1,4 +1,4 @@
-// helpscript CATALOG
+// helpscript CATALOG [--current SCRIPT]
 import cli
 import io
 import system
@@ -11,10 +11,11 @@ import ./script_file
 
 // Prints the troubleshooting script with the lowest average effort.
 data Options {
-  catalog: cli.File,  // the faults and the checks
+  catalog: cli.File,   // the faults and the checks
+  current: cli.File?,  // compare with the script that's in use
 }
 
-Options is cli.Cli { catalog as "CATALOG" }
+Options is cli.Cli { catalog as "CATALOG", current as "--current SCRIPT" }
 
 type Failure = bad_input(Text) | cannot_read(io.Error)
 
@@ -28,11 +29,18 @@ fn read_file<T: Owned>(file: cli.File, parse: fn(Str) -> T fails Mistake) -> T {
 
 fn run(options: Options) -> Text {
   catalog = read_file(options.catalog, text => catalog_file.read(text))
+  current = options.current.map(file => read_file(file, text => script_file.read(text, catalog)))
   shortest = planner.shortest_script(catalog) catch _ {
     fail Failure.bad_input("the total frequency times the largest effort is above {max_amount}")
   }
 
-  "{script_file.write(shortest, catalog)}{script_file.end_mark}\n{report.summary(catalog, shortest)}"
+  var output = script_file.write(shortest, catalog)
+  output.add("{script_file.end_mark}\n{report.summary(catalog, shortest)}")
+  if current is some(script) {
+    output.add("\n{report.comparison(catalog, shortest, script)}")
+  }
+
+  output
 }
 
 fn main() -> u8 {

@@ -1,14 +1,61 @@
 // What the writers are told about a script.
+import unicode
+import ./audit
 import ./catalog { Catalog }
+import ./fault_set { FaultId }
 import ./script { Script }
 
 pub fn summary(catalog: Catalog, shortest: Script) -> Text {
-  total = shortest.total_effort(catalog) else panic("the shortest script always reaches an ending")
-  var text = "Shortest script: {describe_total(catalog, total)}\n"
+  var text = "Shortest script: {describe_total(catalog, lowest_total(catalog, shortest))}\n"
   groups = catalog.inseparable_groups()
   if groups.is_empty() { text.add("The checks tell every fault apart.\n") }
   for group in groups { text.add("No check separates: {catalog.names_of(group)}\n") }
   text
+}
+
+pub fn comparison(catalog: Catalog, shortest: Script, current: Script) -> Text {
+  var text = "Current script: "
+  if current.total_effort(catalog) is some(total) {
+    text.add("{describe_total(catalog, total)}\n")
+    text.add("{verdict(lowest_total(catalog, shortest), total)}\n")
+  } else {
+    text.add("no total, as some faults never reach an ending\n")
+  }
+
+  text.add("\n{efforts_by_fault(catalog, shortest, current)}")
+  flaws = audit.flaws(current, catalog)
+  if not flaws.is_empty() { text.add("\nFlaws in the current script:\n") }
+  for flaw in flaws { text.add("- {flaw}\n") }
+  text
+}
+
+fn lowest_total(catalog: Catalog, shortest: Script) -> i128 {
+  shortest.total_effort(catalog) else panic("the shortest script always reaches an ending")
+}
+
+fn verdict(lowest: i128, current: i128) -> Text {
+  if current == lowest { return "Both scripts take the same effort." }
+  if current < lowest {
+    return "The current script takes less effort only because some of its endings are flawed."
+  }
+
+  saved = current - lowest
+  "The shortest script saves {saved}, or {two_places(100 * saved, current)}%."
+}
+
+fn efforts_by_fault(catalog: Catalog, shortest: Script, current: Script) -> Text {
+  var rows: List<List<Text>> = [["Fault", "Frequency", "Current", "Shortest"]]
+  for id, fault in catalog.faults {
+    before = describe_effort(catalog, current, id)
+    rows.push([fault.name, "{fault.frequency}", before, describe_effort(catalog, shortest, id)])
+  }
+
+  unicode.format_table(rows, [:left, :right, :right, :right])
+}
+
+fn describe_effort(catalog: Catalog, script: Script, fault: FaultId) -> Text {
+  journey = script.follow(catalog, fault)
+  if journey.outcome is :ending(_) { "{journey.effort}" } else { "-" }
 }
 
 fn describe_total(catalog: Catalog, total: i128) -> Text {

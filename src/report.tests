@@ -1,5 +1,6 @@
 import ./planner
 import ./samples { catalog_of }
+import ./script_file
 
 fn summary_of(catalog: Catalog) -> Text { summary(catalog, planner.shortest_script(catalog)) }
 
@@ -19,4 +20,44 @@ test "the summary names each group that no check separates" {
 test "with no cases, there's no average" {
   expect summary_of(catalog_of([0, 0], [(3, "01")]))
     == "Shortest script: total effort 0, as every frequency is 0\nThe checks tell every fault apart.\n"
+}
+
+fn comparison_with(catalog: Catalog, file: Str) -> Text {
+  comparison(catalog, planner.shortest_script(catalog), script_file.read(file, catalog))
+}
+
+test "a script that gives up early isn't called better" {
+  expect comparison_with(catalog_of([3, 1], [(2, "01")]), "fix f0") == """
+    Current script: average effort 0.00, total 0 over 4 cases
+    The current script takes less effort only because some of its endings are flawed.
+
+    Fault  Frequency  Current  Shortest
+    f0             3        0         2
+    f1             1        0         2
+
+    Flaws in the current script:
+    - f1: gets the wrong fix, for f0
+
+    """
+}
+
+test "a script that strands a fault has no total" {
+  expect comparison_with(catalog_of([3, 1], [(2, "01")]), "1. q0?\n a0: fix f0") == """
+    Current script: no total, as some faults never reach an ending
+
+    Fault  Frequency  Current  Shortest
+    f0             3        2         2
+    f1             1        -         2
+
+    Flaws in the current script:
+    - f1: step 1 has nowhere to go for "a1"
+
+    """
+}
+
+test "a long script's total is exact beyond 64 bits" {
+  catalog = catalog_of([1], [(100_000_000_000_000_000, "0")])
+  steps = List.filled_by(99, i => "{i + 1}. q0?\n a0: go to {i + 2}\n").join("")
+  expect comparison_with(catalog, "{steps}100. q0?\n a0: fix f0").lines()[1]
+    == "The shortest script saves 10000000000000000000, or 100.00%."
 }
