@@ -1,5 +1,5 @@
 // What the writers know: the faults, and the checks that tell them apart.
-import ./fault_set { FaultId, FaultSet, max_faults }
+import ./fault_set { FaultId, FaultSet, has, max_faults }
 
 // The most that all the frequencies together, times the largest effort, may come to. A customer is
 // asked at most 19 questions, so this keeps every total that the search works out within 64 bits.
@@ -18,9 +18,17 @@ pub data Catalog { faults: List<Fault>, checks: List<Check> }
     every check in checks { check.answer_of.size == faults.size }
 
 pub fn Check.faults_answering(self, answer: Int) -> FaultSet {
+  claim every fault in 0..max_faults {
+    has(result, fault) == (fault < @answer_of.size and @answer_of[fault] == answer)
+  }
+
   var faults: FaultSet = 0
   for fault, given in @answer_of {
-    if given == answer { faults |= fault_set.only(fault) }
+    invariant every other in 0..max_faults {
+      has(faults, other) == (other < fault and @answer_of[other] == answer)
+    }
+
+    if given == answer { faults = fault_set.adding(faults, fault) }
   }
 
   faults
@@ -31,12 +39,28 @@ pub fn Check.answer_sets(self) -> List<FaultSet> {
   Set.of(@answer_of).map(answer => @faults_answering(answer))
 }
 
-// Returns true if the suspects don't all give the same answer.
+// Two of the suspects give different answers to the check.
+pub spec fn tells_apart(check: Check, suspects: FaultSet) -> Bool {
+  any a in 0..check.answer_of.size {
+    any b in 0..check.answer_of.size {
+      has(suspects, a) and has(suspects, b) and check.answer_of[a] != check.answer_of[b]
+    }
+  }
+}
+
 pub fn Check.narrows(self, suspects: FaultSet) -> Bool {
-  @answer_of.any(answer => {
-    remaining = suspects & @faults_answering(answer)
-    remaining != 0 and remaining != suspects
-  })
+  claim result == tells_apart(self, suspects)
+
+  for a in 0..@answer_of.size {
+    if not has(suspects, a) { continue }
+    for b in a + 1..@answer_of.size {
+      if has(suspects, b) and @answer_of[a] != @answer_of[b] { return true }
+    }
+
+    return false
+  }
+
+  false
 }
 
 pub fn Catalog.all_faults(self) -> FaultSet { fault_set.first(@faults.size) }
@@ -53,8 +77,17 @@ pub fn Catalog.names_of(self, faults: FaultSet) -> Text {
 
 // Returns the fault and all those that no check separates from it.
 pub fn Catalog.answering_like(self, fault: FaultId) -> FaultSet {
+  require fault < @faults.size
+  claim every other in 0..@faults.size {
+    has(result, other)
+      == every check in @checks { check.answer_of[other] == check.answer_of[fault] }
+  }
+
   var alike = @all_faults()
-  for check in @checks { alike &= check.faults_answering(check.answer_of[fault]) }
+  for check in @checks {
+    alike = fault_set.common(alike, check.faults_answering(check.answer_of[fault]))
+  }
+
   alike
 }
 
