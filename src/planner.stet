@@ -1,34 +1,95 @@
 // Turns the table of costs into the shortest script.
-import ./catalog { Catalog }
+part proofs/planner
+
+import ./catalog { Catalog, tells_apart }
 import ./costs { Costs }
-import ./fault_set { FaultSet }
+import ./fault_set { FaultId, FaultSet, has }
 import ./script { Next, Script, Step }
 
 // A step that has its number and its check, and may not have its branches yet.
 type Question { check: Size, suspects: FaultSet }
 
+// A customer with this fault is sent to `next` while these are the suspects. From there they only
+// go forward, every question narrows the suspects, and they reach an ending that lists the suspects
+// who are left. It includes their fault, and no check could narrow it.
+pub spec fn guides(
+  catalog: Catalog,
+  steps: [Step],
+  fault: FaultId,
+  next: Next,
+  suspects: FaultSet,
+  earliest_step: Int,
+) -> Bool {
+  decreases max(steps.size - earliest_step, 0)
+
+  match next {
+    :missing => false
+    :ending(faults) => faults == suspects and has(faults, fault) and is_inseparable(catalog, faults)
+    :step(at) => {
+      if at < earliest_step or at >= steps.size { return false }
+      check = catalog.checks.get(steps[at].check) else return false
+      answer = check.answer_of.get(fault) else return false
+      branch = steps[at].branches.get(answer) else return false
+      remaining = fault_set.common(suspects, check.faults_answering(answer))
+      tells_apart(check, suspects) and guides(catalog, steps, fault, branch, remaining, at + 1)
+    }
+  }
+}
+
+pub spec fn is_inseparable(catalog: Catalog, suspects: FaultSet) -> Bool {
+  every check in catalog.checks { not tells_apart(check, suspects) }
+}
+
 // Steps are numbered in the order that they're first mentioned, so a script never goes back.
 pub fn shortest_script(catalog: Catalog) -> Script {
+  claim if succeeds {
+    every fault in 0..catalog.faults.size {
+      guides(catalog, result.steps, fault, result.start, catalog.all_faults(), 0)
+    }
+  }
+
   costs = Costs.solve(catalog)
   var questions = List<Question>(), steps = List<Step>()
   start = plan_next(catalog, costs, catalog.all_faults(), edit questions)
   while steps.size < questions.size {
-    steps.push(plan_step(catalog, costs, questions[steps.size], edit questions))
+    invariant steps.size <= questions.size and all_narrow(catalog, questions)
+    invariant receives(catalog, questions, start, catalog.all_faults(), 0)
+    invariant every at in 0..steps.size { is_planned(catalog, questions, steps[at], at) }
+
+    steps.push(plan_step(catalog, costs, steps.size, edit questions))
+  }
+
+  prove every fault in 0..catalog.faults.size {
+    guides(catalog, steps, fault, start, catalog.all_faults(), 0)
+  } by {
+    plan_guides(catalog, questions, steps, fault, start, catalog.all_faults(), 0)
   }
 
   Script { start, steps }
 }
 
-fn plan_step(
-  catalog: Catalog,
-  costs: Costs,
-  question: Question,
-  edit questions: List<Question>,
-) -> Step {
+fn plan_step(catalog: Catalog, costs: Costs, at: Size, edit questions: List<Question>) -> Step {
+  proved require at < questions.size and all_narrow(catalog, questions)
+  claim (old questions).is_prefix_of(questions) and all_narrow(catalog, questions)
+  claim is_planned(catalog, questions, result, at)
+
+  question = questions[at]
   check = catalog.checks[question.check]
   var branches = List<Next>()
   for answer in 0..check.answers.size {
-    remaining = question.suspects & check.faults_answering(answer)
+    invariant (old questions).is_prefix_of(questions) and all_narrow(catalog, questions)
+    invariant branches.size == answer
+    invariant every done in 0..answer {
+      receives(
+        catalog,
+        questions,
+        branches[done],
+        fault_set.common(question.suspects, check.faults_answering(done)),
+        at + 1,
+      )
+    }
+
+    remaining = fault_set.common(question.suspects, check.faults_answering(answer))
     branches.push(plan_next(catalog, costs, remaining, edit questions))
   }
 
@@ -42,6 +103,10 @@ fn plan_next(
   suspects: FaultSet,
   edit questions: List<Question>,
 ) -> Next {
+  proved require all_narrow(catalog, questions)
+  claim (old questions).is_prefix_of(questions) and all_narrow(catalog, questions)
+  claim receives(catalog, questions, result, suspects, (old questions).size)
+
   if suspects == 0 { return :missing }
   check = best_check(catalog, costs, suspects) else return :ending(suspects)
   questions.push(Question { check, suspects })
@@ -51,6 +116,12 @@ fn plan_next(
 // Returns none if no check narrows the suspects. A tie goes to the easier check, and then to the
 // one that's listed first.
 fn best_check(catalog: Catalog, costs: Costs, suspects: FaultSet) -> Size? {
+  claim if result is some(index) {
+    index < catalog.checks.size and tells_apart(catalog.checks[index], suspects)
+  } else {
+    is_inseparable(catalog, suspects)
+  }
+
   var best: Size? = none, best_rank = (0, 0)
   for index, check in catalog.checks {
     if not check.narrows(suspects) { continue }
