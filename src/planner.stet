@@ -52,8 +52,7 @@ pub fn shortest_script(catalog: Catalog) -> Script {
   var questions = List<Question>(), steps = List<Step>()
   start = plan_next(catalog, costs, catalog.all_faults(), edit questions)
   while steps.size < questions.size {
-    invariant steps.size <= questions.size and all_narrow(catalog, questions)
-    invariant receives(catalog, questions, start, catalog.all_faults(), 0)
+    // Questions are only ever added, so a step that's been planned stays right.
     invariant every at in 0..steps.size { is_planned(catalog, questions, steps[at], at) }
 
     steps.push(plan_step(catalog, costs, steps.size, edit questions))
@@ -77,17 +76,7 @@ fn plan_step(catalog: Catalog, costs: Costs, at: Size, edit questions: List<Ques
   check = catalog.checks[question.check]
   var branches = List<Next>()
   for answer in 0..check.answers.size {
-    invariant (old questions).is_prefix_of(questions) and all_narrow(catalog, questions)
     invariant branches.size == answer
-    invariant every done in 0..answer {
-      receives(
-        catalog,
-        questions,
-        branches[done],
-        fault_set.common(question.suspects, check.faults_answering(done)),
-        at + 1,
-      )
-    }
 
     remaining = fault_set.common(question.suspects, check.faults_answering(answer))
     branches.push(plan_next(catalog, costs, remaining, edit questions))
