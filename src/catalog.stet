@@ -63,7 +63,11 @@ pub fn Check.narrows(self, suspects: FaultSet) -> Bool {
   false
 }
 
-pub fn Catalog.all_faults(self) -> FaultSet { fault_set.first(@faults.size) }
+pub fn Catalog.all_faults(self) -> FaultSet {
+  claim every fault in 0..max_faults { has(result, fault) == (fault < @faults.size) }
+
+  fault_set.first(@faults.size)
+}
 
 pub fn Catalog.frequency_of(self, faults: FaultSet) -> Int {
   var total = 0

@@ -22,9 +22,13 @@ pub data Journey {
 
 // Gives a fault's answers to a script, which may have any mistakes that a writer could make.
 pub fn Script.follow(self, catalog: Catalog, fault: FaultId) -> Journey {
+  claim terminates
+
   var effort: i128 = 0, suspects = catalog.all_faults(), wasted_steps = List<Size>()
   var next = @start, last_step: Size = 0, is_visited = List.filled(@steps.size, false)
   while next is :step(at) and not is_visited[at] {
+    decreases is_visited.count(visited => not visited)
+
     step = @steps[at]
     check = catalog.checks[step.check]
     answer = check.answer_of[fault]
