@@ -18,7 +18,7 @@ test "it finds the plain version's total" (sample: Sample) {
 }
 
 test "it finds the plain version's total for twenty faults" {
-  catalog = twenty_faults(each(1, 2, 3), 7)
+  catalog = twenty_faults(each(1, 2, 3), each(7, 40))
   expect lowest_total(catalog) == model.lowest_total(catalog)
 }
 

@@ -61,7 +61,8 @@ fn describe_effort(catalog: Catalog, script: Script, fault: FaultId) -> Text {
 fn describe_total(catalog: Catalog, total: i128) -> Text {
   cases = catalog.frequency_of(catalog.all_faults())
   if cases == 0 { return "total effort 0, as every frequency is 0" }
-  "average effort {two_places(total, cases)}, total {total} over {cases.with_noun("case", "cases")}"
+  noun = if cases == 1 { "case" } else { "cases" }
+  "average effort {two_places(total, cases)}, total {total} over {cases} {noun}"
 }
 
 // Writes a quotient, and rounds a half up.
