@@ -15,3 +15,19 @@
 4. No script that these checks allow has a lower total effort, weighted by the frequencies.
 5. The comparison is honest: its totals are exact, and it says when the current script fails a fault.
 6. With twenty faults, I have my answer within seconds.
+
+## Other rules
+- A frequency or an effort may be 0. Neither may be above 10^17, and nor may the total frequency
+  times the largest effort, so that the search's totals fit in 64 bits. Larger ones are refused.
+- If two checks give the same total, the easier one is asked, and then the one that's listed first.
+- The script leaves out answers that no remaining suspect gives. If there's nothing to ask, it's one
+  unnumbered line, such as `fix paper jam`.
+- Names, questions and answers match exactly, apart from the spaces around them, and can't be
+  repeated. A fault's name can't have a comma or be `*`, and an answer can't have a colon or begin
+  with `#`. An answer may list no faults.
+- Files are UTF-8, with no control characters but tabs and line endings.
+- The current script's steps are numbered 1, 2, 3 and so on, and it starts at step 1. Several
+  branches may share a step.
+- Flaws in the current script are reported, and the exit code is still 0. If some fault never reaches
+  an ending, that script has no total.
+- Averages and percentages are rounded to two places, with halves going up. Totals are exact.
