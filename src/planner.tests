@@ -23,7 +23,9 @@ test "every fault reaches its ending, with no waste, at the lowest total" (sampl
   expect_shortest(sample.catalog())
 }
 
-test "the same holds for twenty faults" { expect_shortest(twenty_faults(each(4, 5, 6), 7)) }
+test "the same holds for twenty faults" {
+  expect_shortest(twenty_faults(each(4, 5, 6), each(7, 40)))
+}
 
 test "with nothing to ask, the script is one ending" {
   expect shortest_script(catalog_of([1, 2], [(0, "11")]))
