@@ -1,5 +1,5 @@
 import ./model
-import ./samples { Sample, catalog_of, twenty_faults }
+import ./samples { Sample, catalog_of, help_center, twenty_faults }
 
 fn expect_shortest(catalog: Catalog) {
   planned = shortest_script(catalog)
@@ -17,6 +17,7 @@ fn expect_shortest(catalog: Catalog) {
   }
 
   expect planned.total_effort(catalog) == i128(model.lowest_total(catalog))
+  expect planned.steps.map(step => Int(step.check)) == model.checks_asked(catalog)
 }
 
 test "every fault reaches its ending, with no waste, at the lowest total" (sample: Sample) {
@@ -25,6 +26,10 @@ test "every fault reaches its ending, with no waste, at the lowest total" (sampl
 
 test "the same holds for twenty faults" {
   expect_shortest(twenty_faults(each(4, 5, 6), each(7, 40)))
+}
+
+test "the same holds for a help center's checks" {
+  expect_shortest(help_center(each(1, 2), 9, each(12, 100)))
 }
 
 test "with nothing to ask, the script is one ending" {

@@ -50,3 +50,19 @@ pub fn twenty_faults(seed: u64, check_count: Size) -> Catalog {
 
   catalog_of(List.filled_by(20, _ => rng.below(1000)), checks)
 }
+
+// A catalog like a help center's. A few faults are common, and the efforts are close together. Half
+// of the checks are yes-or-no, and half of each kind only single out a few faults.
+pub fn help_center(seed: u64, fault_count: Size, check_count: Size) -> Catalog {
+  var rng = random.new(seed), checks = List<(Int, Text)>()
+  for _ in 0..check_count {
+    answer_count = if rng.below(2) == 0 { 2 } else { 3 + rng.below(3) }
+    choices = if rng.below(2) == 0 { answer_count } else { 10 }
+    answers = List.filled_by(fault_count, _ => "{min(rng.below(choices), answer_count - 1)}")
+    checks.push((2 + rng.below(5), answers.join("")))
+  }
+
+  var frequencies = List.filled_by(fault_count, rank => 5000 / (rank + 1))
+  rng.shuffle(edit frequencies)
+  catalog_of(frequencies, checks)
+}
