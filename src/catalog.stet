@@ -34,10 +34,8 @@ pub fn Check.faults_answering(self, answer: Int) -> FaultSet {
   faults
 }
 
-// Returns one set for each answer that some fault gives.
-pub fn Check.answer_sets(self) -> List<FaultSet> {
-  Set.of(@answer_of).map(answer => @faults_answering(answer))
-}
+// No fault gives an answer from this one on.
+pub fn Check.answer_count(self) -> Size { (@answer_of.max() else 0) + 1 }
 
 // Two of the suspects give different answers to the check.
 pub spec fn tells_apart(check: Check, suspects: FaultSet) -> Bool {
@@ -82,26 +80,27 @@ pub fn Catalog.names_of(self, faults: FaultSet) -> Text {
 // Returns the fault and all those that no check separates from it.
 pub fn Catalog.answering_like(self, fault: FaultId) -> FaultSet {
   require fault < @faults.size
-  claim every other in 0..@faults.size {
+  tested claim every other in 0..@faults.size {
     has(result, other)
       == every check in @checks { check.answer_of[other] == check.answer_of[fault] }
   }
 
   var alike = @all_faults()
   for check in @checks {
+    if alike == fault_set.only(fault) { break }
     alike = fault_set.common(alike, check.faults_answering(check.answer_of[fault]))
   }
 
   alike
 }
 
-// Returns each group of two or more faults that give the same answer to every check.
-pub fn Catalog.inseparable_groups(self) -> List<FaultSet> {
+// Groups the faults that give the same answer to every check.
+pub fn Catalog.groups(self) -> List<FaultSet> {
   var groups = List<FaultSet>()
-  for fault in 0..@faults.size {
-    alike = @answering_like(fault)
-    if alike.count_ones() > 1 { groups.push_unique(alike) }
-  }
-
+  for fault in 0..@faults.size { groups.push_unique(@answering_like(fault)) }
   groups
+}
+
+pub fn Catalog.inseparable_groups(self) -> List<FaultSet> {
+  @groups().filter(group => group.count_ones() > 1)
 }

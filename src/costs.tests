@@ -1,5 +1,7 @@
+import ./catalog { max_amount }
 import ./model
 import ./samples { Sample, catalog_of, twenty_faults }
+import ./splits { TooLarge }
 
 fn lowest_total(catalog: Catalog) -> Int { Costs.solve(catalog).lowest(catalog.all_faults()) }
 
@@ -35,11 +37,4 @@ test "the largest totals are exact, and larger ones are refused" {
     == max_amount / 8 * (1 + 2 + 3 + 4 + 5 + 6 + 7 + 7)
   expect Costs.solve(catalog_of([1, 1, 1, 1, 1, 1, 1, 2], checks)) fails TooLarge {}
   expect Costs.solve(catalog_of([max_amount; 2], [(max_amount, "01")])) fails TooLarge {}
-}
-
-test "a first question's total includes the best way to go on" {
-  catalog = catalog_of([5, 2, 1], [(1, "100"), (3, "010")])
-  costs = Costs.solve(catalog)
-  expect costs.starting_with(catalog, catalog.checks[0], 0b111) == 8 * 1 + 3 * 3
-  expect costs.starting_with(catalog, catalog.checks[1], 0b111) == 8 * 3 + 6 * 1
 }

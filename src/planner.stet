@@ -102,24 +102,19 @@ fn plan_next(
   :step(questions.size - 1)
 }
 
-// Returns none if no check narrows the suspects. A tie goes to the easier check, and then to the
-// one that's listed first.
+// Returns none if no check narrows the suspects.
 fn best_check(catalog: Catalog, costs: Costs, suspects: FaultSet) -> Size? {
-  claim if result is some(index) {
+  tested claim if result is some(index) {
     index < catalog.checks.size and tells_apart(catalog.checks[index], suspects)
   } else {
     is_inseparable(catalog, suspects)
   }
 
-  var best: Size? = none, best_rank = (0, 0)
-  for index, check in catalog.checks {
-    if not check.narrows(suspects) { continue }
-    rank = (costs.starting_with(catalog, check, suspects), Int(check.effort))
-    if best is none or rank < best_rank {
-      best = index
-      best_rank = rank
-    }
+  if suspects.count_ones() < 2 or not catalog.checks.any(check => check.narrows(suspects)) {
+    return none
   }
 
+  best = costs.best_check(suspects)
+  if not catalog.checks[best].narrows(suspects) { panic("the best check narrows the suspects") }
   best
 }

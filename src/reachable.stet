@@ -3,28 +3,25 @@
 // A set can be reached exactly when it's the intersection of all the answers that contain it. One
 // pass over a flat table for each fault works out that intersection for every set at once, so the
 // time doesn't depend on the number of checks.
-import ./catalog { Catalog }
-import ./fault_set { FaultSet }
+import ./fault_set { FaultCount, FaultSet }
 
-// Item n of the result has the reachable sets of n faults, in rising order.
-pub fn sets_by_size(catalog: Catalog) -> List<List<FaultSet>> {
-  var by_size = List.filled(catalog.faults.size + 1, List<FaultSet>())
-  for set, enclosing in enclosing_sets(catalog) {
-    if enclosing == set and set != 0 { by_size[set.count_ones()].push(enclosing) }
+// Returns the empty set and all those that these answers can leave, in rising order.
+pub fn sets(fault_count: FaultCount, answers: [FaultSet]) -> List<FaultSet> {
+  var found = List<FaultSet>()
+  for set, enclosing in enclosing_sets(fault_count, answers) {
+    if enclosing == set or set == 0 { found.push(u32(set)) }
   }
 
-  by_size
+  found
 }
 
 // Item s of the result is the smallest reachable set that contains the set s.
-fn enclosing_sets(catalog: Catalog) -> List<u32> {
-  var enclosing = List.filled(1 << catalog.faults.size, u32(catalog.all_faults()))
-  for check in catalog.checks {
-    for set in check.answer_sets() { enclosing[set] = set }
-  }
+fn enclosing_sets(fault_count: FaultCount, answers: [FaultSet]) -> List<u32> {
+  var enclosing = List.filled(1 << fault_count, u32(fault_set.first(fault_count)))
+  for set in answers { enclosing[set] = set }
 
   // Whatever contains a set with one more fault also contains the set without it.
-  for fault in 0..catalog.faults.size {
+  for fault in 0..fault_count {
     half = 1 << fault
     for start in 0..enclosing.size by 2 * half {
       edit block = enclosing[start..start + 2 * half]

@@ -1,8 +1,8 @@
-import ./samples { Sample, catalog_of }
+import ./samples { Sample }
 
 test "two crossing checks reach their halves and each single fault" {
-  expect sets_by_size(catalog_of([1, 1, 1, 1], [(1, "0011"), (1, "0101")]))
-    == [[], [1, 2, 4, 8], [0b0011, 0b0101, 0b1010, 0b1100], [], [0b1111]]
+  expect sets(4, [0b0011, 0b1100, 0b0101, 0b1010])
+    == [0, 1, 2, 0b0011, 4, 0b0101, 8, 0b1010, 0b1100, 0b1111]
 }
 
 test "it finds the same sets as trying each check in turn" (sample: Sample) {
@@ -16,11 +16,10 @@ test "it finds the same sets as trying each check in turn" (sample: Sample) {
     }
   }
 
-  var found = List<List<Int>>()
-  for size, sets in sets_by_size(catalog) {
-    expect sets.all(set => set.count_ones() == size)
-    for set in sets { found.push(fault_set.members(set).map(fault => Int(fault))) }
-  }
-
-  expect found.sorted() == expected.keys().sorted()
+  expected.add([])
+  answers = catalog.checks.flat_map(check => check.answer_of.map(a => check.faults_answering(a)))
+  found = sets(catalog.faults.size, answers)
+  expect found.is_sorted()
+  expect found.map(set => fault_set.members(set).map(fault => Int(fault))).sorted()
+    == expected.keys().sorted()
 }
