@@ -2,23 +2,47 @@
 import ./catalog { Catalog }
 import ./fault_set { FaultSet }
 import ./full_table { FullTable }
-import ./splits { Splits }
+import ./memo { Memo }
+import ./search
+import ./splits { GroupSet, Splits }
 
-pub type Costs { splits: Splits, solved: FullTable }
+pub type Costs { splits: Splits, solved: Solved }
 
+type Solved = searched(Memo) | filled(FullTable)
+
+// The search gives up after about a fifth of the time that the full table would take.
 pub fn Costs.solve(catalog: Catalog) -> Costs {
   splits = Splits.of(catalog)
-  solved = FullTable.fill(splits)
+  patience = (1 << splits.groups.size).ceil_div(256) * (splits.checks.size + 32)
+  solved = Solved.searched(search.solve(splits, patience)) catch _ {
+    Solved.filled(FullTable.fill(splits))
+  }
+
   Costs { splits, solved }
 }
 
 // Returns the lowest total effort that tells the suspects apart, as far as the checks can.
 pub fn Costs.lowest(self, suspects: FaultSet) -> Int {
-  @solved.lowest(@splits.groups_with(suspects))
+  set = @splits.groups_with(suspects)
+  match @solved {
+    :searched(memo) => if set.count_ones() < 2 { 0 } else { solution(memo, set).0 }
+    :filled(full) => full.lowest(set)
+  }
 }
 
 // Returns the check that gives the lowest total, for suspects that some check narrows. A tie goes
 // to the easier check, and then to the one that's listed first.
 pub fn Costs.best_check(self, suspects: FaultSet) -> Size {
-  @splits.checks[@solved.best_split(@splits, @splits.groups_with(suspects))]
+  set = @splits.groups_with(suspects)
+  split = match @solved {
+    :searched(memo) => solution(memo, set).1
+    :filled(full) => full.best_split(@splits, set)
+  }
+
+  @splits.checks[split]
+}
+
+fn solution(memo: Memo, set: GroupSet) -> (Int, Size) {
+  :solved(total, split) = memo.get(set) else panic("the shortest script never has these suspects")
+  (total, split)
 }

@@ -87,6 +87,8 @@ simd fn answer_rows(
   rows
 }
 
+pub inline fn Splits.least_effort(self) -> Amount { @efforts[0] }
+
 pub fn Splits.everyone(self) -> GroupSet { fault_set.first(@groups.size) }
 
 // Returns the groups that have any of these faults.

@@ -1,0 +1,38 @@
+import random
+import ./catalog { Catalog }
+import ./full_table { FullTable }
+import ./samples { Sample, help_center, twenty_faults }
+
+// Whichever of the two is used, the script has to be the same.
+fn expect_same_as_full_table(catalog: Catalog) {
+  splits = Splits.of(catalog)
+  memo = solve(splits, Int.max_value())
+  full = FullTable.fill(splits)
+  var waiting: List<GroupSet> = [splits.everyone()]
+  while waiting.pop() is some(set) {
+    expect bounds.of_set(splits, set) <= full.lowest(set)
+    if set.count_ones() < 2 { continue }
+    split = full.best_split(splits, set)
+    expect memo.get(set) == :solved(full.lowest(set), split)
+    waiting.append(splits.parts(split, set))
+  }
+}
+
+test "it agrees with the full table" (sample: Sample) {
+  expect_same_as_full_table(sample.catalog())
+}
+
+test "it agrees on a help center's catalogs" (seed: u64, size: u8) {
+  var rng = random.new(seed)
+  expect_same_as_full_table(help_center(seed, 6 + rng.below(6), 5 + Int(size) / 4))
+}
+
+test "it agrees on twenty faults" {
+  expect_same_as_full_table(twenty_faults(each(7, 8), each(9, 25)))
+}
+
+test "a help center's catalog takes little searching" {
+  splits = Splits.of(help_center(each(1, 2, 3), 20, each(40, 300)))
+  expect solve(splits, 20_000).get(splits.everyone()) is :solved(_, _)
+  expect solve(splits, 5) fails GaveUp {}
+}
