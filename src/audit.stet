@@ -28,8 +28,9 @@ fn bad_outcome(script: Script, catalog: Catalog, fault: FaultId, journey: Journe
   match journey.outcome {
     :loops(step) => "keeps coming back to step {step + 1}"
     :no_branch(step) => {
-      check = catalog.checks[script.steps[step].check]
-      "step {step + 1} has nowhere to go for \"{check.answers[check.answer_of[fault]]}\""
+      check = script.steps[step].check
+      answer = catalog.answers(check)[catalog.checks[check].answer_of[fault]]
+      "step {step + 1} has nowhere to go for \"{answer}\""
     }
     :ending(faults) => bad_ending(catalog, fault, faults)
   }

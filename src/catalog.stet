@@ -1,5 +1,6 @@
 // What the writers know: the faults, and the checks that tell them apart.
 import ./fault_set { FaultId, FaultSet, has, max_faults }
+import ./fingerprint
 
 // The most that all the frequencies together, times the largest effort, may come to. A customer is
 // asked at most 19 questions, so this keeps every total that the search works out within 64 bits.
@@ -9,49 +10,55 @@ pub type Amount = Int where 0 <= it <= max_amount
 
 pub data Fault { name: Text, frequency: Amount }
 
-// Fault f gives the answer answers[answer_of[f]].
-pub data Check { question: Text, effort: Amount, answers: List<Text>, answer_of: List<Size> }
-  where answer_of.size <= max_faults, every answer in answer_of { answer < answers.size }
+// An answer's position in its check. Those that list no faults are put last, so no more than one
+// for each fault and one for `*` have to be counted.
+pub type AnswerId = u8 where it <= max_faults
 
-pub data Catalog { faults: List<Fault>, checks: List<Check> }
-  where 1 <= faults.size <= max_faults,
-    every check in checks { check.answer_of.size == faults.size }
+// Fault f gives the answer answer_of[f]. The items past the catalog's last fault are 0.
+pub type AnswerOf = [AnswerId; max_faults]
 
-pub fn Check.faults_answering(self, answer: Int) -> FaultSet {
-  claim every fault in 0..max_faults {
-    has(result, fault) == (fault < @answer_of.size and @answer_of[fault] == answer)
+// A check is a plain value, and its words are in the catalog's `wording`, from `wording_start` on.
+pub data Check { effort: Amount, wording_start: Size, question_hash: u32, answer_of: AnswerOf }
+
+pub data Catalog {
+  faults: List<Fault>,
+  checks: List<Check> = [],
+  // Each check's question and then its answers, in UTF-8, with a newline after each.
+  wording: List<u8> = [],
+} where 1 <= faults.size <= max_faults
+
+pub inline fn Check.faults_answering(self, answer: Int, suspects: FaultSet) -> FaultSet {
+  tested claim every fault in 0..max_faults {
+    has(result, fault) == (has(suspects, fault) and @answer_of[fault] == answer)
   }
 
   var faults: FaultSet = 0
-  for fault, given in @answer_of {
-    invariant every other in 0..max_faults {
-      has(faults, other) == (other < fault and @answer_of[other] == answer)
-    }
-
-    if given == answer { faults = fault_set.adding(faults, fault) }
-  }
-
-  faults
+  for fault in 0..max_faults { faults |= u32(@answer_of[fault] == answer) << fault }
+  faults & suspects
 }
 
 // No fault gives an answer from this one on.
-pub fn Check.answer_count(self) -> Size { (@answer_of.max() else 0) + 1 }
+pub inline fn Check.answer_count(self) -> Size {
+  var last: AnswerId = 0
+  for answer in @answer_of { last = max(last, answer) }
+  Int(last) + 1
+}
 
 // Two of the suspects give different answers to the check.
 pub spec fn tells_apart(check: Check, suspects: FaultSet) -> Bool {
-  any a in 0..check.answer_of.size {
-    any b in 0..check.answer_of.size {
+  any a in 0..max_faults {
+    any b in 0..max_faults {
       has(suspects, a) and has(suspects, b) and check.answer_of[a] != check.answer_of[b]
     }
   }
 }
 
 pub fn Check.narrows(self, suspects: FaultSet) -> Bool {
-  claim result == tells_apart(self, suspects)
+  tested claim result == tells_apart(self, suspects)
 
-  for a in 0..@answer_of.size {
+  for a in 0..max_faults {
     if not has(suspects, a) { continue }
-    for b in a + 1..@answer_of.size {
+    for b in a + 1..max_faults {
       if has(suspects, b) and @answer_of[a] != @answer_of[b] { return true }
     }
 
@@ -59,6 +66,40 @@ pub fn Check.narrows(self, suspects: FaultSet) -> Bool {
   }
 
   false
+}
+
+// The answers that some fault gives have to come before any others.
+pub fn Catalog.add_check(
+  edit self,
+  effort: Amount,
+  question: Str,
+  answers: [Text],
+  answer_of: AnswerOf,
+) {
+  question_hash = fingerprint.of(question)
+  @checks.push(Check { effort, wording_start: @wording.size, question_hash, answer_of })
+  @wording.extend("{question}\n")
+  for answer in answers { @wording.extend("{answer}\n") }
+}
+
+pub fn Catalog.question(self, check: Size) -> Str { @words_of(check).0 }
+
+pub fn Catalog.answers(self, check: Size) -> List<Str> { @words_of(check).1.split('\n').list() }
+
+fn Catalog.words_of(self, check: Size) -> (Str, Str) {
+  end = @checks.get(check + 1)?.wording_start else @wording.size
+  words = @wording[@checks[check].wording_start..end - 1].utf8() else panic("the wording is UTF-8")
+  (question, some(answers)) = words.cut('\n') else panic("every check has an answer")
+  (question, answers)
+}
+
+pub fn Catalog.find_question(self, question: Str) -> Size? {
+  hash = fingerprint.of(question)
+  for index, check in @checks {
+    if check.question_hash == hash and @question(index) == question { return index }
+  }
+
+  none
 }
 
 pub fn Catalog.all_faults(self) -> FaultSet {
@@ -88,7 +129,7 @@ pub fn Catalog.answering_like(self, fault: FaultId) -> FaultSet {
   var alike = @all_faults()
   for check in @checks {
     if alike == fault_set.only(fault) { break }
-    alike = fault_set.common(alike, check.faults_answering(check.answer_of[fault]))
+    alike = check.faults_answering(check.answer_of[fault], alike)
   }
 
   alike

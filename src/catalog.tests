@@ -2,7 +2,7 @@ import ./samples { Sample, catalog_of }
 
 test "a check narrows only suspects whose answers differ" {
   check = catalog_of([1, 1, 1, 1], [(1, "0120")]).checks[0]
-  expect List.filled_by(check.answer_count(), a => check.faults_answering(a))
+  expect List.filled_by(check.answer_count(), a => check.faults_answering(a, 0b1111))
     == [0b1001, 0b0010, 0b0100]
   expect check.narrows(0b0011) and check.narrows(0b1111)
   expect not check.narrows(each(0b1001, 0b0010, 0))

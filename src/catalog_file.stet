@@ -5,7 +5,7 @@
 //   check 2: Is the power light on?
 //     no: unplugged
 //     yes: *
-import ./catalog { Amount, Catalog, Check, Fault, max_amount }
+import ./catalog { Amount, AnswerId, AnswerOf, Catalog, Fault, max_amount }
 import ./fault_set { FaultSet, max_faults }
 import ./lines { Line, Mistake }
 
@@ -31,14 +31,14 @@ pub fn read(file: Str) -> Catalog {
 
   if faults.is_empty() { fail Mistake { line: none, message: "there are no faults" } }
 
-  var checks = List<Check>(), questions = Set<Text>()
+  var catalog = Catalog { faults }, questions = Set<Text>()
   for entry in entries {
     if entry.kind != :check { continue }
     if not questions.add(entry.name) { fail entry.line.mistake("this question is listed twice") }
-    checks.push(read_check(entry, faults))
+    read_check(entry, edit catalog)
   }
 
-  Catalog { faults, checks }
+  catalog
 }
 
 // Reads names that are separated by commas.
@@ -104,27 +104,36 @@ fn read_fault(entry: Entry, earlier: [Fault]) -> Fault {
   Fault { name: entry.name, frequency: entry.amount }
 }
 
-fn read_check(entry: Entry, faults: [Fault]) -> Check {
-  var answers = Set<Text>(), given = List.filled<Size?>(faults.size, none), otherwise: Size? = none
-  for answer, line in entry.answers {
+fn read_check(entry: Entry, edit catalog: Catalog) {
+  faults = catalog.faults
+  var labels = Set<Text>(), answers = List<Text>(), unused = List<Text>()
+  var given: [AnswerId?; max_faults] = [none; max_faults], otherwise: AnswerId? = none
+  for line in entry.answers {
     (label, names) = line.cut_at_colon("ANSWER: FAULT, FAULT")
-    if not answers.add(label) { fail line.mistake("this answer is listed twice") }
+    if not labels.add(label) { fail line.mistake("this answer is listed twice") }
+    if names.is_empty() {
+      unused.push(label)
+      continue
+    }
+
     if names == all_others {
       if otherwise is not none { fail line.mistake("only one answer can have {all_others}") }
-      otherwise = answer
-    } else if not names.is_empty() {
+      otherwise = u8(answers.size)
+    } else {
       for id in fault_set.members(read_fault_names(line, names, faults)) {
         if given[id] is not none { fail line.mistake("\"{faults[id].name}\" has two answers") }
-        given[id] = answer
+        given[id] = u8(answers.size)
       }
     }
+
+    answers.push(label)
   }
 
-  var answer_of = List<Size>()
+  var answer_of: AnswerOf = [0; max_faults]
   for id, fault in faults {
     answer = given[id] else otherwise else fail entry.line.mistake("\"{fault.name}\" has no answer")
-    answer_of.push(answer)
+    answer_of[id] = answer
   }
 
-  Check { question: entry.name, effort: entry.amount, answers: answers.keys(), answer_of }
+  catalog.add_check(entry.amount, entry.name, answers + unused, answer_of)
 }

@@ -15,21 +15,23 @@ test "it reads faults and checks in any order" {
     fault 0: paper jam
     fault 7: no ink
     """
-  expect read(file) == Catalog {
-    faults: [
-      Fault { name: "error: E5", frequency: 40 },
-      Fault { name: "paper jam", frequency: 0 },
-      Fault { name: "no ink", frequency: 7 },
-    ],
-    checks: [
-      Check {
-        question: "Look: is it on?",
-        effort: 2,
-        answers: ["yes", "no", "can't tell"],
-        answer_of: [1, 1, 0],
-      },
-    ],
-  }
+  catalog = read(file)
+  expect catalog.faults == [
+    Fault { name: "error: E5", frequency: 40 },
+    Fault { name: "paper jam", frequency: 0 },
+    Fault { name: "no ink", frequency: 7 },
+  ]
+  expect catalog.checks.map(check => check.effort) == [2]
+  expect catalog.question(0) == "Look: is it on?"
+  expect catalog.answers(0) == ["yes", "no", "can't tell"]
+  expect catalog.checks[0].answer_of[..3] == [1, 1, 0]
+}
+
+test "a check can have any number of answers that no fault gives" {
+  unused = List.filled_by(300, i => " unused {i}:\n").join("")
+  catalog = read("{two_faults}check 1: q\n{unused} y: b\n n: a")
+  expect catalog.answers(0).size == 302 and catalog.answers(0)[..3] == ["y", "n", "unused 0"]
+  expect catalog.checks[0].answer_of[..2] == [1, 0]
 }
 
 test "there are from one to twenty faults" {

@@ -28,9 +28,9 @@ pub spec fn guides(
     :step(at) => {
       if at < earliest_step or at >= steps.size { return false }
       check = catalog.checks.get(steps[at].check) else return false
-      answer = check.answer_of.get(fault) else return false
+      answer = check.answer_of[fault]
       branch = steps[at].branches.get(answer) else return false
-      remaining = fault_set.common(suspects, check.faults_answering(answer))
+      remaining = check.faults_answering(answer, suspects)
       tells_apart(check, suspects) and guides(catalog, steps, fault, branch, remaining, at + 1)
     }
   }
@@ -75,10 +75,10 @@ fn plan_step(catalog: Catalog, costs: Costs, at: Size, edit questions: List<Ques
   question = questions[at]
   check = catalog.checks[question.check]
   var branches = List<Next>()
-  for answer in 0..check.answers.size {
+  for answer in 0..check.answer_count() {
     invariant branches.size == answer
 
-    remaining = fault_set.common(question.suspects, check.faults_answering(answer))
+    remaining = check.faults_answering(answer, question.suspects)
     branches.push(plan_next(catalog, costs, remaining, edit questions))
   }
 

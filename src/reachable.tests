@@ -17,7 +17,9 @@ test "it finds the same sets as trying each check in turn" (sample: Sample) {
   }
 
   expected.add([])
-  answers = catalog.checks.flat_map(check => check.answer_of.map(a => check.faults_answering(a)))
+  answers = catalog.checks.flat_map(
+    check => check.answer_of.map(a => check.faults_answering(a, catalog.all_faults()))
+  )
   found = sets(catalog.faults.size, answers)
   expect found.is_sorted()
   expect found.map(set => fault_set.members(set).map(fault => Int(fault))).sorted()

@@ -1,6 +1,7 @@
 // Small catalogs for tests. Their numbers are small too, so that ties and zeros are common.
 import random
-import ./catalog { Catalog, Check, Fault }
+import ./catalog { AnswerOf, Catalog, Fault }
+import ./fault_set { max_faults }
 
 const most_faults = 7
 
@@ -26,18 +27,21 @@ pub fn Sample.catalog(self) -> Catalog {
 // Each check is an effort and a digit for each fault's answer. The faults are named f0, f1 and so
 // on, the questions q0?, q1?, and the answers a0 to a9.
 pub fn catalog_of(frequencies: [Int], checks: [(Int, Text)]) -> Catalog {
-  Catalog {
+  var catalog = Catalog {
     faults: List.filled_by(frequencies.size, i => Fault {
       name: "f{i}",
       frequency: frequencies[i],
     }),
-    checks: List.filled_by(checks.size, i => Check {
-      question: "q{i}?",
-      effort: checks[i].0,
-      answers: List.filled_by(10, answer => "a{answer}"),
-      answer_of: checks[i].1.bytes.map(digit => Size(digit - '0')),
-    }),
   }
+
+  answers = List.filled_by(10, answer => "a{answer}")
+  for i, (effort, digits) in checks {
+    var answer_of: AnswerOf = [0; max_faults]
+    for fault, digit in digits.bytes { answer_of[fault] = digit - '0' }
+    catalog.add_check(effort, "q{i}?", answers, answer_of)
+  }
+
+  catalog
 }
 
 // Generated samples have few faults, so this fills the whole word.

@@ -6,7 +6,7 @@ import ./fault_set { FaultId, FaultSet }
 // that nobody gives, and leaves it `missing`.
 pub type Next = step(Size) | ending(FaultSet) | missing
 
-// There's a branch for each of the check's answers.
+// There's a branch for each of the check's answers, up to the last that some fault gives.
 pub data Step { check: Size, branches: List<Next> }
 
 pub data Script { start: Next, steps: List<Step> }
@@ -32,7 +32,7 @@ pub fn Script.follow(self, catalog: Catalog, fault: FaultId) -> Journey {
     step = @steps[at]
     check = catalog.checks[step.check]
     answer = check.answer_of[fault]
-    remaining = suspects & check.faults_answering(answer)
+    remaining = check.faults_answering(answer, suspects)
     if remaining == suspects { wasted_steps.push(at) }
     effort += check.effort
     suspects = remaining

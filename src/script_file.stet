@@ -15,12 +15,12 @@ pub fn write(script: Script, catalog: Catalog) -> Text {
   var text = ""
   if script.start is :ending(faults) { text.add("fix {catalog.names_of(faults)}\n") }
   for index, step in script.steps {
-    check = catalog.checks[step.check]
+    answers = catalog.answers(step.check)
     number = "{index + 1}. "
-    text.add("{number}{check.question}\n")
+    text.add("{number}{catalog.question(step.check)}\n")
     for answer, next in step.branches {
       instruction = instruction_for(next, catalog) else continue
-      text.add("{" ".repeat(number.size)}{check.answers[answer]}: {instruction}\n")
+      text.add("{" ".repeat(number.size)}{answers[answer]}: {instruction}\n")
     }
   }
 
@@ -55,20 +55,24 @@ pub fn read(file: Str, catalog: Catalog) -> Script {
     }
   }
 
+  // Nobody takes a branch for an answer that no fault gives.
+  for edit step in steps {
+    step.branches.truncate(catalog.checks[step.check].answer_count())
+  }
+
   Script { start: :step(0), steps }
 }
 
 fn read_question(line: Line, number: Int, catalog: Catalog) -> Step {
   rest = line.text.strip_prefix("{number}.") else fail line.mistake("expected `{number}. QUESTION`")
   question = rest.trim()
-  check = catalog.checks.find_where(each => each.question == question)
-    else fail line.mistake("no check asks \"{question}\"")
-  Step { check, branches: List.filled(catalog.checks[check].answers.size, Next.missing) }
+  check = catalog.find_question(question) else fail line.mistake("no check asks \"{question}\"")
+  Step { check, branches: List.filled(catalog.answers(check).size, Next.missing) }
 }
 
 fn read_branch(edit step: Step, line: Line, catalog: Catalog, step_count: Int) {
   (label, instruction) = line.cut_at_colon("ANSWER: INSTRUCTION")
-  answer = catalog.checks[step.check].answers.find_where(each => each == label)
+  answer = catalog.answers(step.check).find_where(each => each == label)
     else fail line.mistake("this check has no answer \"{label}\"")
   if step.branches[answer] is not :missing { fail line.mistake("this answer is listed twice") }
   step.branches[answer] = read_instruction(line, instruction, catalog, step_count)

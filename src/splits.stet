@@ -6,7 +6,7 @@
 // and then as listed.
 import masks
 import ./catalog { Amount, Catalog, Check, max_amount }
-import ./fault_set { FaultId, FaultSet, max_faults }
+import ./fault_set { FaultSet, max_faults }
 
 pub type GroupSet = FaultSet
 
@@ -59,6 +59,8 @@ pub fn Splits.of(catalog: Catalog) -> Splits {
   Splits { groups, width, checks, efforts, rows, frequencies }
 }
 
+type FaultByte = u8 where it < max_faults
+
 simd fn answer_rows(
   checks: [Check],
   order: [Size],
@@ -66,13 +68,14 @@ simd fn answer_rows(
   width: Size,
 ) -> List<[GroupSet; lanes]> {
   everyone = fault_set.first(groups.size)
-  var member: [FaultId; 32] = [0; 32]
-  for group, faults in groups { member[group] = faults.trailing_zeros() }
+  var member: [FaultByte; 32] = [0; 32]
+  for group, faults in groups { member[group] = u8(faults.trailing_zeros()) }
 
   var rows = List<[GroupSet; lanes]>.filled(order.size.ceil_div(lanes) * width, [0; lanes])
   for split, index in order {
-    var given = [u8(0); 32]
-    for group in 0..groups.size { given[group] = u8(checks[index].answer_of[member[group]]) }
+    var by_fault = [u8(0); 32], given = [u8(0); 32]
+    for fault in 0..max_faults { by_fault[fault] = checks[index].answer_of[fault] }
+    for group in 0..32 { given[group] = by_fault[member[group]] }
     for answer in 0..width {
       wanted = u8(answer)
       rows[split / lanes * width + answer][split % lanes] =

@@ -28,13 +28,13 @@ spec fn is_planned(catalog: Catalog, questions: [Question], step: Step, at: Int)
   question = questions.get(at) else return false
   check = catalog.checks.get(question.check) else return false
   step.check == question.check
-    and step.branches.size == check.answers.size
+    and step.branches.size == check.answer_count()
     and every answer in 0..step.branches.size {
       receives(
         catalog,
         questions,
         step.branches[answer],
-        fault_set.common(question.suspects, check.faults_answering(answer)),
+        check.faults_answering(answer, question.suspects),
         at + 1,
       )
     }
@@ -59,7 +59,7 @@ proof fn plan_guides(
   if next is :step(at) {
     check = catalog.checks[steps[at].check]
     answer = check.answer_of[fault]
-    remaining = fault_set.common(suspects, check.faults_answering(answer))
+    remaining = check.faults_answering(answer, suspects)
     plan_guides(catalog, questions, steps, fault, steps[at].branches[answer], remaining, at + 1)
   }
 }
