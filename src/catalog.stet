@@ -102,6 +102,27 @@ pub fn Catalog.find_question(self, question: Str) -> Size? {
   none
 }
 
+// The hashes go in a table first, so that only questions with the same hash have to be compared.
+pub fn Catalog.repeats_a_question(self) -> Bool {
+  var slots = List.filled(1 << (@checks.size * 3 / 2).bit_width(), u32(0)), repeated = Set<u32>()
+  last = slots.size - 1
+  for check in @checks {
+    hash = check.question_hash | 1  // 0 marks a free slot.
+    var at = Int(hash >> 1) & last
+    while slots[at] != 0 and slots[at] != hash { at = (at + 1) & last }
+    if slots[at] == hash { _ = repeated.add(hash) }
+    slots[at] = hash
+  }
+
+  if repeated.is_empty() { return false }
+  var questions = Set<Text>()
+  for index, check in @checks {
+    if repeated.has(check.question_hash | 1) and not questions.add(@question(index)) { return true }
+  }
+
+  false
+}
+
 pub fn Catalog.all_faults(self) -> FaultSet {
   claim every fault in 0..max_faults { has(result, fault) == (fault < @faults.size) }
 

@@ -41,6 +41,13 @@ pub fn read(file: Str) -> Catalog {
   catalog
 }
 
+// Reads a trimmed line such as "fault 40: unplugged". Returns none for any other, or for a mistake.
+pub fn read_fault_line(text: Str, earlier: [Fault]) -> Fault? {
+  entry = read_heading(Line { number: 0, is_indented: false, text }) catch _ { return none }
+  if entry.kind != :fault { return none }
+  read_fault(entry, earlier) catch _ { none }
+}
+
 // Reads names that are separated by commas.
 pub fn read_fault_names(line: Line, names: Str, faults: [Fault]) -> FaultSet {
   var set: FaultSet = 0

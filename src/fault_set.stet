@@ -4,6 +4,7 @@ pub const max_faults = 20  // This limit comes from the spec.
 pub const possible_sets = 1 << max_faults
 
 pub type FaultId = Int where 0 <= it < max_faults
+pub type FaultByte = u8 where it < max_faults  // A FaultId, for where space matters.
 pub type FaultCount = Int where 0 <= it <= max_faults
 pub type FaultSet = u32 where it < possible_sets
 

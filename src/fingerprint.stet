@@ -1,6 +1,6 @@
 // A quick hash, for telling most texts apart without comparing them.
 
-const multiplier: u64 = 0x9e37_79b9_7f4a_7c15
+pub const multiplier: u64 = 0x9e37_79b9_7f4a_7c15
 
 pub inline fn of(text: [u8]) -> u32 {
   if text.size < 8 {

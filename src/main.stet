@@ -2,10 +2,11 @@
 import cli
 import io
 import system
-import ./catalog { max_amount }
+import ./catalog { Catalog, max_amount }
 import ./catalog_file
 import ./lines { Mistake }
 import ./planner
+import ./quick_reader
 import ./report
 import ./script_file
 
@@ -27,8 +28,26 @@ fn read_file<T: Owned>(file: cli.File, parse: fn(Str) -> T fails Mistake) -> T {
   }
 }
 
+// Returns none if anything's amiss, and leaves it to the plain reader to say what. A pipe is left
+// to that too, since it can't be read a second time.
+fn read_quickly(path: Path) -> Catalog? {
+  {
+    if io.stat(path)?.kind != :file { return none }
+    file = io.open(path)
+    var at = 0
+    file.fail_if_changed(() => quick_reader.read((edit buffer) => {
+      size = file.read_at(at, edit buffer)
+      at += size
+      size
+    }))
+  } catch _ {
+    none
+  }
+}
+
 fn run(options: Options) -> Text {
-  catalog = read_file(options.catalog, text => catalog_file.read(text))
+  catalog = read_quickly(options.catalog.path())
+    else read_file(options.catalog, text => catalog_file.read(text))
   current = options.current.map(file => read_file(file, text => script_file.read(text, catalog)))
   shortest = planner.shortest_script(catalog) catch _ {
     fail Failure.bad_input("the total frequency times the largest effort is above {max_amount}")

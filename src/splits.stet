@@ -6,7 +6,7 @@
 // and then as listed.
 import masks
 import ./catalog { Amount, Catalog, Check, max_amount }
-import ./fault_set { FaultSet, max_faults }
+import ./fault_set { FaultByte, FaultSet, max_faults }
 
 pub type GroupSet = FaultSet
 
@@ -58,8 +58,6 @@ pub fn Splits.of(catalog: Catalog) -> Splits {
   rows = answer_rows(catalog.checks, checks, groups, width)
   Splits { groups, width, checks, efforts, rows, frequencies }
 }
-
-type FaultByte = u8 where it < max_faults
 
 simd fn answer_rows(
   checks: [Check],
