@@ -32,10 +32,11 @@ fn read_file<T: Owned>(file: cli.File, parse: fn(Str) -> T fails Mistake) -> T {
 // to that too, since it can't be read a second time.
 fn read_quickly(path: Path) -> Catalog? {
   {
-    if io.stat(path)?.kind != :file { return none }
+    stat = try io.stat(path)
+    if stat.kind != :file { return none }
     file = io.open(path)
     var at = 0
-    file.fail_if_changed(() => quick_reader.read((edit buffer) => {
+    file.fail_if_changed(() => quick_reader.read(stat.size, (edit buffer) => {
       size = file.read_at(at, edit buffer)
       at += size
       size

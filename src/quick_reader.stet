@@ -2,9 +2,10 @@
 //
 // It declines any file that has a mistake or an unusual layout, such as a fault that's listed after
 // a check. catalog_file then reads that file from the start, so all the messages come from there.
+import arrays
 import hint
 import masks
-import ./catalog { Amount, AnswerId, AnswerOf, Catalog, Check, Fault }
+import ./catalog { Amount, AnswerId, Catalog, Check, Fault }
 import ./catalog_file
 import ./fault_set { FaultByte, FaultId, FaultSet, max_faults }
 import ./fingerprint
@@ -26,15 +27,17 @@ pub data Declined {}
 type Names {
   slots: [FaultByte; 1 << slot_bits] = [0; 1 << slot_bits],
   spellings: [[u8; window]; max_faults] = [[0; window]; max_faults],
-  sizes: [Size; max_faults] = [0; max_faults],
+  sizes: [Size; max_faults] = [window + 1; max_faults],  // No name matches one that's left out.
 }
+
+type AnswerRow = [AnswerId; 32]  // This is an AnswerOf that fills a vector.
 
 // The check that's being read.
 type Draft {
   effort: Amount,
   wording_start: Size,
   question_hash: u32,
-  answer_of: AnswerOf = [0; max_faults],
+  answer_of: AnswerRow = [0; 32],
   named: FaultSet = 0,
   otherwise: AnswerId? = none,  // The answer that has `*`.
   next_answer: Size = 0,
@@ -53,8 +56,13 @@ type Reader {
 
 // `fill` copies the file's next bytes into a buffer. It returns how many, which is less than the
 // buffer's size only at the end of the file.
-pub fn read<E>(fill: fn(edit [u8]) -> Int fails E) -> Catalog fails Declined | E {
+pub fn read<E>(file_size: Size, fill: fn(edit [u8]) -> Int fails E) -> Catalog fails Declined | E {
   var reader = Reader {}, buffer = List.filled(buffer_size + window, u8(0))
+
+  // Room that isn't used costs nothing, while growing copies a list to pages that are new.
+  reader.wording.reserve(file_size / 3)
+  reader.checks.reserve(file_size / 160)
+
   var filled = fill(edit buffer[..buffer_size])
   var start = if buffer[..filled].starts_with("\u{feff}") { 3 } else { 0 }
   while filled == buffer_size {
@@ -81,7 +89,7 @@ pub fn read<E>(fill: fn(edit [u8]) -> Int fails E) -> Catalog fails Declined | E
 simd fn Reader.read_lines(edit self, text: [u8], end: Size) {
   require end + window <= text.size
 
-  if not is_printable_ascii(text, end) and not is_printable(text[..end]) { fail Declined {} }
+  if not is_plain_ascii(text[..end]) and not is_printable(text[..end]) { fail Declined {} }
   var at: Size = 0
   while at < end {
     first = skip_spaces(text, at)
@@ -98,14 +106,15 @@ simd fn Reader.read_lines(edit self, text: [u8], end: Size) {
 }
 
 inline fn Reader.read_heading(edit self, text: [u8], start: Size) -> Size {
-  if text[start..start + 6] != "check ".bytes { return @read_fault(text, start) }
+  if not text[start..start + 6].starts_with("check ") { return @read_fault(text, start) }
 
   @finish_check()
   colon = colon_from(text, start)
   end = line_end(text, colon)
-  number = trimmed(text, start + 6, colon).parse_digits(10) else fail Declined {}
+  number = trimmed_end(text, skip_spaces(text, start + 6), colon).parse_digits(10)
+    else fail Declined {}
   effort = Amount.of(number) else fail Declined {}
-  question = trimmed(text, colon + 1, end)
+  question = trimmed_end(text, skip_spaces(text, colon + 1), end)
   if question.is_empty() { fail Declined {} }
 
   @draft = Draft { effort, wording_start: @wording.size, question_hash: fingerprint.of(question) }
@@ -136,10 +145,10 @@ fn Reader.read_fault(edit self, text: [u8], start: Size) -> Size {
 inline fn Reader.read_answer(edit self, text: [u8], start: Size) -> Size {
   edit draft = @draft else fail Declined {}
   colon = colon_from(text, start)
-  label = trimmed(text, start, colon)
+  label = trimmed_end(text, start, colon)
   if label.is_empty() or draft.label_count == most_answers { fail Declined {} }
 
-  bit = u64(1) << (fingerprint.of(label) % 64)
+  bit = u64(1) << (slot_of(text[start..start + window], min(label.size, window)) % 64)
   if draft.label_hashes & bit != 0 {
     if has_line(@wording[draft.wording_start..], label) { fail Declined {} }
     if has_line(@unused_labels, label) { fail Declined {} }
@@ -167,36 +176,43 @@ inline fn Reader.read_answer(edit self, text: [u8], start: Size) -> Size {
 
   var named = draft.named
   loop {
-    (fault, end) = @names.at_start_of(text[at..at + window]).map(((id, size)) => (id, at + size))
-      else find_slowly(@faults, text, at)
+    (fault, size) = @names.at_start_of(text[at..at + window]) else find_slowly(@faults, text[at..])
     if fault_set.has(named, fault) { fail Declined {} }
     named |= fault_set.only(fault)
-    draft.answer_of[fault] = answer
-    if text[end..end + 2] == ", ".bytes {
-      at = end + 2
-    } else if text[end] == ',' {
-      at = end + 1
+    at += size
+    if text.load_le16(at) == comma_and_space {
+      at += 2
+    } else if text[at] == ',' {
+      at += 1
     } else {
+      give_answer(edit draft.answer_of, named & ~draft.named, answer)
       draft.named = named
-      return end
+      return at
     }
+  }
+}
+
+const comma_and_space = ", ".bytes.load_le16(0)
+
+inline fn give_answer(edit answer_of: AnswerRow, faults: u32, answer: AnswerId) {
+  for fault in 0..32 {
+    answer_of[fault] = if (faults >> fault) & 1 == 1 { answer } else { answer_of[fault] }
   }
 }
 
 inline fn Reader.finish_check(edit self) {
   draft = @draft else return
   unnamed = fault_set.first(@faults.size) & ~draft.named
-  var answer_of = draft.answer_of
+  var answer_of = copy draft.answer_of
   if unnamed != 0 {
-    otherwise = draft.otherwise else fail Declined {}
-    fault_set.each_member(unnamed, fault => { answer_of[fault] = otherwise })
+    give_answer(edit answer_of, unnamed, draft.otherwise else fail Declined {})
   }
 
   @checks.push(Check {
     effort: draft.effort,
     wording_start: draft.wording_start,
     question_hash: draft.question_hash,
-    answer_of,
+    answer_of: arrays.filled_by(fault => answer_of[fault]),
   })
 
   if not @unused_labels.is_empty() {
@@ -212,27 +228,36 @@ inline fn Names.at_start_of(self, text: [u8]) -> (FaultId, Size)? {
   size = masks.bitmask_x32(k => is_name_end(text[k])).trailing_zeros()
   id = @slots[slot_of(text, size)]
   differences = masks.bitmask_x32(k => text[k] != @spellings[id][k])
-  if size == 0 or size != @sizes[id] or differences.trailing_zeros() < size { return none }
+  if size != @sizes[id] or differences.trailing_zeros() < size { return none }
   (id, size)
 }
+
+type WordStart = u8 where it <= window - 8
+
+// For each size of name, the bytes of a word that it covers, and where its last word starts.
+const word_masks: [u64; window + 1] = arrays.filled_by(size => {
+  if size < 8 { (u64(1) << (8 * size)) - 1 } else { u64.max_value() }
+})
+
+const last_word_starts: [WordStart; window + 1] =
+  arrays.filled_by(size => WordStart(max(size - 8, 0)))
 
 // Hashes the first and last eight bytes of the name that the window starts with.
 inline fn slot_of(text: [u8], size: Size) -> Int {
   require text.size == window, size <= window
 
-  excess_bits = min(8 * max(8 - size, 0), 56)
-  ends = (text.load_le64(0) <<% excess_bits)
-    ^ (text.load_le64(max(size - 8, 0)) <<% excess_bits).swap_bytes()
+  mask = word_masks[size]
+  ends = (text.load_le64(0) & mask) ^ (text.load_le64(last_word_starts[size]) & mask).swap_bytes()
   Int((ends *% fingerprint.multiplier) >> (64 - slot_bits))
 }
 
-// Returns the fault that's named here, and where its name ends.
-fn find_slowly(faults: [Fault], text: [u8], start: Size) -> (FaultId, Size) {
+// Returns the fault that the text starts with, and the size of its name with the spaces around it.
+fn find_slowly(faults: [Fault], text: [u8]) -> (FaultId, Size) {
   hint.no_inline()
 
-  end = start + text[start..].find_in_or_end(name_ends)
-  name = text[start..end].trim()
-  (faults.find_where(fault => fault.name.bytes == name) else fail Declined {}, end)
+  size = text.find_in_or_end(name_ends)
+  name = text[..size].trim()
+  (faults.find_where(fault => fault.name.bytes == name) else fail Declined {}, size)
 }
 
 const name_ends = ascii_set(",\r\n")
@@ -242,17 +267,18 @@ inline fn is_name_end(byte: u8) -> Bool { (byte == ',') | (byte == '\r') | (byte
 fn has_line(lines: [u8], line: [u8]) -> Bool { lines.split('\n').any(each => each == line) }
 
 inline fn skip_spaces(text: [u8], start: Size) -> Size {
-  var at = start
+  var at = start + (text.load_le64(start) ^ eight_spaces).trailing_zeros() / 8
   while text[at] is ' ' | '\t' { at += 1 }
   at
 }
 
-// This is quicker than `trim`, for text that has no other kinds of space.
-inline fn trimmed(text: [u8], start: Size, end: Size) -> [u8] {
-  first = skip_spaces(text, start)
+const eight_spaces: u64 = 0x2020_2020_2020_2020
+
+// This is quicker than `trim_end`, for text that has no other control characters.
+inline fn trimmed_end(text: [u8], start: Size, end: Size) -> [u8] {
   var last = end
-  while last > first and text[last - 1] <= ' ' { last -= 1 }
-  text[first..last]
+  while last > start and text[last - 1] <= ' ' { last -= 1 }
+  text[start..last]
 }
 
 inline fn line_end(text: [u8], start: Size) -> Size { first_where(text, start, b => b == '\n') }
@@ -274,30 +300,26 @@ inline fn first_where(text: [u8], start: Size, is_wanted: fn(u8) -> Bool) -> Siz
   }
 }
 
-inline fn is_printable_ascii(text: [u8], end: Size) -> Bool {
-  require end + window <= text.size
-
-  var is_odd = u8(0)
-  for at in 0..end {
-    is_odd |= u8(is_ascii_control(text[at], text[at + 1]) | (text[at] > 0x7f))
+inline fn is_plain_ascii(text: [u8]) -> Bool {
+  var lowest = u8(' '), highest = u8(' ')
+  for byte in text {
+    lowest = min(lowest, if byte == '\n' { 0xff } else { byte })
+    highest = max(highest, byte)
   }
 
-  is_odd == 0
+  lowest >= ' ' and highest <= '~'
 }
 
-// In UTF-8, the other control characters are C2 80 to C2 9F. The last byte is a newline.
+// The text has to be UTF-8, with no control characters but tabs, LF and CR LF. Those that aren't
+// ASCII are C2 80 to C2 9F. The last byte is known to be a newline.
 simd fn is_printable(text: [u8]) -> Bool {
   var is_odd = u8(0)
   for at in 1..text.size {
     (byte, next) = (text[at - 1], text[at])
-    is_odd |= u8(is_ascii_control(byte, next) | ((byte == 0xc2) & (next < 0xa0)))
+    is_layout = (byte == '\n') | (byte == '\t') | ((byte == '\r') & (next == '\n'))
+    is_control = (byte < ' ') | (byte == 0x7f) | ((byte == 0xc2) & (next < 0xa0))
+    is_odd |= u8(is_control & (not is_layout))
   }
 
   is_odd == 0 and text.utf8() is not none
-}
-
-// Tabs don't count, and nor do the line endings LF and CR LF.
-inline fn is_ascii_control(byte: u8, next: u8) -> Bool {
-  is_layout = (byte == '\n') | (byte == '\t') | ((byte == '\r') & (next == '\n'))
-  ((byte < ' ') & (not is_layout)) | (byte == 0x7f)
 }

@@ -3,7 +3,7 @@ import ./lines { Mistake }
 
 fn read_quickly(file: [u8]) -> Catalog? {
   var at = 0
-  read((edit buffer) => {
+  read(file.size, (edit buffer) => {
     piece = file[at..].first_items(buffer.size)
     buffer[..piece.size].copy_from(piece)
     at += piece.size
