@@ -1,4 +1,4 @@
-// Lower bounds on the total effort that a set of suspects needs.
+// Lower bounds on the total effort that a set of suspects needs, if no free split narrows it.
 //
 // They all rest on one fact: no script does better than it would if every split took the least
 // effort and had the most answers, and could divide the suspects in any way.
@@ -12,13 +12,13 @@ pub const unreachable = 1 << 62
 pub inline fn of_set(splits: Splits, set: GroupSet) -> Int {
   size = set.count_ones()
   if size < 2 { return 0 }
-  if size <= splits.width { return splits.least_effort() * splits.frequency_of(set) }
+  if size <= splits.width { return splits.least_effort * splits.frequency_of(set) }
 
   // The groups are already in order of frequency, and the merged nodes are made in order too.
   var leaves = [unreachable; max_faults + 1], nodes = [unreachable; max_faults], unplaced = size
   fault_set.each_member(set, group => {
     unplaced -= 1
-    leaves[unplaced] = splits.least_effort() * splits.frequency_of(fault_set.only(group))
+    leaves[unplaced] = splits.least_effort * splits.frequency_of(fault_set.only(group))
   })
 
   var total = 0, leaf = 0, node = 0, made = 0, branches = (size - 2) % (splits.width - 1) + 2
@@ -66,7 +66,7 @@ pub inline fn of_block(splits: Splits, block: Size, set: GroupSet) -> [Int; lane
   for lane in 0..lanes {
     if kept_whole[lane] != 0 { continue }
     later = splits.frequency_of(asked_twice[lane]) + splits.frequency_of(asked_thrice[lane])
-    bounds[lane] = splits.efforts[block * lanes + lane] * frequency + splits.least_effort() * later
+    bounds[lane] = splits.efforts[block * lanes + lane] * frequency + splits.least_effort * later
   }
 
   bounds

@@ -26,8 +26,24 @@ type Search {
 // Returns a memo in which every set that the shortest script asks about is solved.
 pub fn solve(splits: Splits, patience: Int) -> Memo {
   var search = Search { memo: Memo(), patience }
-  _ = search.total_below(splits, splits.everyone(), unreachable)
+  _ = search.lowest_total(splits, splits.everyone())
   take search.memo
+}
+
+// A free split can't raise the total, and it wins a tie, so there's no choice to make until none
+// narrows the set. From then on, none narrows any part of it either.
+fn Search.lowest_total(edit self, splits: Splits, set: GroupSet) -> Int {
+  for split, effort in splits.efforts {
+    if effort > 0 { break }
+    parts = splits.parts(split, set)
+    if parts.size < 2 { continue }
+    var total = 0
+    for part in parts { total += @lowest_total(splits, part) }
+    @memo.put(set, :solved(total, split))
+    return total
+  }
+
+  @total_below(splits, set, unreachable)
 }
 
 // Returns the set's lowest total if that's below the limit. Otherwise it returns a lower bound
@@ -40,7 +56,7 @@ simd fn Search.total_below(edit self, splits: Splits, set: GroupSet, limit: Int)
   }
 
   frequency = splits.frequency_of(set)
-  after_first = bounds.of_set(splits, set) - splits.least_effort() * frequency
+  after_first = bounds.of_set(splits, set) - splits.least_effort * frequency
   var best = Choice { total: limit, split: 0 }, lowest_bound = unreachable, next: Size = 0
   while next < splits.efforts.size {
     effort = splits.efforts[next]

@@ -10,9 +10,9 @@ fn expect_same_as_full_table(catalog: Catalog) {
   full = FullTable.fill(splits)
   var waiting: List<GroupSet> = [splits.everyone()]
   while waiting.pop() is some(set) {
-    expect bounds.of_set(splits, set) <= full.lowest(set)
     if set.count_ones() < 2 { continue }
     split = full.best_split(splits, set)
+    if splits.efforts[split] > 0 { expect bounds.of_set(splits, set) <= full.lowest(set) }
     expect memo.get(set) == :solved(full.lowest(set), split)
     waiting.append(splits.parts(split, set))
   }
@@ -35,4 +35,11 @@ test "a help center's catalog takes little searching" {
   splits = Splits.of(help_center(each(1, 2, 3), 20, each(40, 300)))
   expect solve(splits, 20_000).get(splits.everyone()) is :solved(_, _)
   expect solve(splits, 5) fails GaveUp {}
+}
+
+test "a free check doesn't slow the search" {
+  var catalog = help_center(1, 20, 300)
+  catalog.checks[7].effort = 0
+  splits = Splits.of(catalog)
+  expect solve(splits, 20_000).get(splits.everyone()) is :solved(_, 0)
 }

@@ -27,6 +27,8 @@ pub type Splits {
   // Each split's position in the catalog, and its effort.
   pub readonly checks: List<Size>,
   pub readonly efforts: List<Amount>,
+  // The least effort of a split that isn't free, or 0 if they all are.
+  pub readonly least_effort: Amount,
   // There are `width` rows for each block. A spare lane has only one answer, so it narrows nothing.
   rows: List<[GroupSet; lanes]>,
   frequencies: [[Frequency; piece_values]; 3],
@@ -56,7 +58,8 @@ pub fn Splits.of(catalog: Catalog) -> Splits {
   }
 
   rows = answer_rows(catalog.checks, checks, groups, width)
-  Splits { groups, width, checks, efforts, rows, frequencies }
+  least_effort = efforts.first_where(effort => effort > 0) else 0
+  Splits { groups, width, checks, efforts, least_effort, rows, frequencies }
 }
 
 simd fn answer_rows(
@@ -87,8 +90,6 @@ simd fn answer_rows(
 
   rows
 }
-
-pub inline fn Splits.least_effort(self) -> Amount { @efforts[0] }
 
 pub fn Splits.everyone(self) -> GroupSet { fault_set.first(@groups.size) }
 
