@@ -6,6 +6,7 @@
 import ./bounds { unreachable }
 import ./fault_set { max_faults }
 import ./memo { Finding, Memo }
+import ./shapes { Shapes }
 import ./splits { GroupSet, Splits, lanes }
 
 // A split, and its total or a lower bound on that.
@@ -17,9 +18,14 @@ fn Choice.limit_for(self, split: Size) -> Int { @total + Int(split < @split) }
 // The bounds rule out too little, so filling the whole table would be quicker.
 pub data GaveUp {}
 
+// Most searches end within this many tries, and so don't spend time on the splits' shapes.
+const tries_before_shapes = 200
+
 type Search {
   memo: Memo,
-  patience: Int,                  // How many more blocks and splits may be tried.
+  patience: Int,  // How many more blocks and splits may be tried.
+  tries: Int = 0,
+  shapes: Shapes? = none,
   candidates: List<Choice> = [],  // A stack, with a run for each set that's being solved.
 }
 
@@ -52,7 +58,7 @@ simd fn Search.total_below(edit self, splits: Splits, set: GroupSet, limit: Int)
   if set.count_ones() < 2 { return 0 }
   known = match @memo.get(set) {
     :solved(total, _) => return total
-    :at_least(total) => total
+    :at_least(total) => max(total, @bound_by_shapes(splits, set))
   }
 
   frequency = splits.frequency_of(set)
@@ -128,6 +134,8 @@ inline fn Search.try_split(
 ) -> Int {
   @patience -= 1
   if @patience < 0 { fail GaveUp {} }
+  @tries += 1
+  if @tries == tries_before_shapes { @shapes = Shapes.of(splits) }
 
   rows = splits.block(split / lanes)
   var total = splits.efforts[split] * splits.frequency_of(set), part_bounds = [0; max_faults + 1]
@@ -135,7 +143,8 @@ inline fn Search.try_split(
     part = row[split % lanes] & set
     part_bounds[answer] = match @memo.get(part) {
       :solved(lowest, _) => lowest
-      :at_least(known) => max(known, bounds.of_set(splits, part))
+      :at_least(known) =>
+        max(known, max(bounds.of_set(splits, part), @bound_by_shapes(splits, part)))
     }
 
     total += part_bounds[answer]
@@ -150,4 +159,8 @@ inline fn Search.try_split(
 
   if total < limit { best = Choice { total, split } }
   total
+}
+
+inline fn Search.bound_by_shapes(self, splits: Splits, set: GroupSet) -> Int {
+  if @shapes is some(shapes) { shapes.bound(splits, set) } else { 0 }
 }
