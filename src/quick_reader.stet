@@ -147,6 +147,7 @@ inline fn Reader.read_answer(edit self, text: [u8], start: Size) -> Size {
   colon = colon_from(text, start)
   label = trimmed_end(text, start, colon)
   if label.is_empty() or draft.label_count == most_answers { fail Declined {} }
+  if label[0] > '~' and is_blank(label) { fail Declined {} }
 
   bit = u64(1) << (slot_of(text[start..start + window], min(label.size, window)) % 64)
   if draft.label_hashes & bit != 0 {
@@ -263,6 +264,9 @@ fn find_slowly(faults: [Fault], text: [u8]) -> (FaultId, Size) {
 const name_ends = ascii_set(",\r\n")
 
 inline fn is_name_end(byte: u8) -> Bool { (byte == ',') | (byte == '\r') | (byte == '\n') }
+
+// Unicode has many spaces.
+fn is_blank(label: [u8]) -> Bool { (label.utf8() else panic("the buffer is UTF-8")).is_blank() }
 
 fn has_line(lines: [u8], line: [u8]) -> Bool { lines.split('\n').any(each => each == line) }
 

@@ -64,7 +64,7 @@ fn any_catalog(seed: u64, check_count: Size) -> Text {
     for answer in 0..count {
       comma = one_of(edit rng, [", ", ", ", ",", " ,  "])
       listed = answer_of.filter(pair => pair.1 == answer).map(pair => pair.0).join(comma)
-      label = one_of(edit rng, ["", "a, *", "an answer that's longer than a window is "])
+      label = one_of(edit rng, ["", "\u{a0}é", "a, *", "an answer that's longer than a window is "])
       file.add("{one_of(edit rng, [" ", "\t"])}{label}{answer}{gap}:{one_of(edit rng, gaps)}")
       file.add("{if answer == star { "*" } else { listed }}{one_of(edit rng, ends)}")
     }
@@ -128,6 +128,9 @@ test "it declines every kind of mistake" {
     "{check} y: a, a, b",
     "{check} y: a, b,",
     "{check} y: *, a",
+    "{check} : *",
+    "{check} \u{feff}: *",
+    "{check} \u{a0} \u{2003}: *",
     "{check} y: *\n n: *",
     "{check} y: a\n y: b",
     "{check} y:\n y: *",
