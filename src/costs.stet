@@ -10,7 +10,7 @@ pub type Costs { splits: Splits, solved: Solved }
 
 type Solved = searched(Memo) | filled(FullTable)
 
-// The search gives up after about a fifth of the time that the full table would take.
+// The search gives up after roughly half of the time that a table of every set would take.
 pub fn Costs.solve(catalog: Catalog) -> Costs {
   splits = Splits.of(catalog)
   patience = (1 << splits.groups.size).ceil_div(256) * (splits.checks.size + 32)

@@ -24,6 +24,15 @@ test "it finds the plain version's total for twenty faults" {
   expect lowest_total(catalog) == model.lowest_total(catalog)
 }
 
+test "it fills the whole table when the bounds rule out too little" {
+  checks = List.filled_by(10, fault => (2 + fault * 7 % 5, (1 << fault).to_radix(2, 10)))
+  catalog = catalog_of(List.filled_by(10, rank => 5000 / (rank + 1)), checks)
+  costs = Costs.solve(catalog)
+  expect costs.solved is :filled(_)
+  expect costs.lowest(catalog.all_faults()) == model.lowest_total(catalog)
+  expect costs.best_check(catalog.all_faults()) == model.checks_asked(catalog)[0]
+}
+
 // If every yes-or-no question can be asked for an effort of 1, the best script is a Huffman code.
 test "it finds the total of a Huffman code" {
   checks = List.filled_by(32, yes => (1, yes.to_radix(2, 6)))

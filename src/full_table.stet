@@ -53,8 +53,11 @@ fn answers_of(parts: [GroupSet]) -> List<Answer> {
 
 pub fn FullTable.fill(splits: Splits) -> FullTable {
   var unsorted = List<(Amount, List<Answer>)>(), all = Batches {}, repeated = Batches {}
+  var seen = Set<List<GroupSet>>()
   for split, effort in splits.efforts {
-    unsorted.push((effort, answers_of(splits.parts(split, splits.everyone()))))
+    // A split that divides everyone as an earlier one does can never do better.
+    parts = splits.parts(split, splits.everyone())
+    if seen.add(parts.sorted()) { unsorted.push((effort, answers_of(parts))) }
   }
 
   for (effort, answers) in unsorted.sorted_by(split => (split.0, split.1.size)) {
