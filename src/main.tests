@@ -75,6 +75,13 @@ test "its own output can be the current script" with scenarios {
   })
 }
 
+test "a catalog that the quick reader declines gets the same script" with scenarios {
+  with_tool(() => {
+    write_file("odd", concat(["# This comment has a bell: \u{7}\n", printer]))
+    expect run_command("odd") == CommandResult { stdout: printer_output }
+  })
+}
+
 test "bad input gets a message and no script" with scenarios {
   with_tool(() => {
     write_file("typo", "fault 1: a\ncheck 1: q\n  yes: b\n")

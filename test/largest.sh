@@ -29,3 +29,13 @@ grep -qxF 'Shortest script: average effort 4400000000.00, total 4400000000000000
 timeout 30 "$PROGRAM" catalog --current script > comparison
 grep -qxF 'Both scripts take the same effort.' comparison
 if grep -A 40 Flaws comparison; then exit 1; fi
+
+# With only the checks for single faults, at different efforts, the bounds rule out too little and
+# the whole table is filled. The total is the one that the program gave before it had a search.
+awk 'BEGIN {
+  for (f = 0; f < 20; f++) print "fault " int(5000 / (f + 1)) ": f" f
+  for (f = 0; f < 20; f++) print "check " 2 + f * 7 % 5 ": q" f "\n  yes: f" f "\n  no: *"
+}' > catalog
+
+timeout 30 "$PROGRAM" catalog > script
+grep -qxF 'Shortest script: average effort 19.75, total 355241 over 17983 cases' script

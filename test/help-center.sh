@@ -1,0 +1,33 @@
+#!/bin/sh
+# Runs a help center's catalog of 20,000 checks through the built program, $PROGRAM.
+#
+# A pipe goes to the plain reader and a file to the quick one, and the two have to agree. The total
+# is the one that the program gave when it solved every reachable set.
+set -eu
+
+awk 'function below(n) { seed = seed * 16807 % 2147483647; return seed % n }
+BEGIN {
+  seed = 1
+  for (f = 0; f < 20; f++) print "fault " int(5000 / (f + 1)) ": fault number " f
+  for (c = 0; c < 20000; c++) {
+    print "check " 2 + below(5) ": What does test " c " show?"
+    answers = below(2) ? 2 : 3 + below(3)
+    choices = below(2) ? answers : 10
+    for (a = 0; a < choices; a++) names[a] = ""
+    for (f = 0; f < 20; f++) {
+      a = below(choices)
+      names[a] = names[a] (names[a] == "" ? "" : ", ") "fault number " f
+    }
+    for (a = 0; a < answers - 1; a++) print "  answer " a ": " names[a]
+    print "  something else: *"
+  }
+}' > catalog
+
+timeout 30 "$PROGRAM" catalog > script
+grep -qxF 'Shortest script: average effort 3.53, total 63546 over 17983 cases' script
+
+cat catalog | timeout 30 "$PROGRAM" /dev/stdin > piped
+cmp script piped
+
+timeout 30 "$PROGRAM" catalog --current script > comparison
+grep -qxF 'Both scripts take the same effort.' comparison
