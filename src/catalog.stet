@@ -28,7 +28,7 @@ pub data Catalog {
 } where 1 <= faults.size <= max_faults
 
 pub inline fn Check.faults_answering(self, answer: Int, suspects: FaultSet) -> FaultSet {
-  tested claim every fault in 0..max_faults {
+  claim every fault in 0..max_faults {
     has(result, fault) == (has(suspects, fault) and @answer_of[fault] == answer)
   }
 
@@ -54,7 +54,7 @@ pub spec fn tells_apart(check: Check, suspects: FaultSet) -> Bool {
 }
 
 pub fn Check.narrows(self, suspects: FaultSet) -> Bool {
-  tested claim result == tells_apart(self, suspects)
+  claim result == tells_apart(self, suspects)
 
   for a in 0..max_faults {
     if not has(suspects, a) { continue }
@@ -142,7 +142,7 @@ pub fn Catalog.names_of(self, faults: FaultSet) -> Text {
 // Returns the fault and all those that no check separates from it.
 pub fn Catalog.answering_like(self, fault: FaultId) -> FaultSet {
   require fault < @faults.size
-  tested claim every other in 0..@faults.size {
+  claim every other in 0..@faults.size {
     has(result, other)
       == every check in @checks { check.answer_of[other] == check.answer_of[fault] }
   }

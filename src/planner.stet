@@ -104,7 +104,7 @@ fn plan_next(
 
 // Returns none if no check narrows the suspects.
 fn best_check(catalog: Catalog, costs: Costs, suspects: FaultSet) -> Size? {
-  tested claim if result is some(index) {
+  claim if result is some(index) {
     index < catalog.checks.size and tells_apart(catalog.checks[index], suspects)
   } else {
     is_inseparable(catalog, suspects)
