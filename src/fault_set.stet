@@ -12,14 +12,6 @@ pub inline fn has(set: FaultSet, fault: FaultId) -> Bool { (set >> fault) & 1 ==
 
 pub inline fn only(fault: FaultId) -> FaultSet { u32(1) << fault }
 
-pub inline fn adding(set: FaultSet, fault: FaultId) -> FaultSet {
-  claim every other in 0..max_faults {
-    has(result, other) == (has(set, other) or other == fault)
-  } by bits
-
-  set | only(fault)
-}
-
 pub inline fn common(a: FaultSet, b: FaultSet) -> FaultSet {
   claim every fault in 0..max_faults {
     has(result, fault) == (has(a, fault) and has(b, fault))

@@ -2,10 +2,8 @@
 //
 // It declines any file that has a mistake or an unusual layout, such as a fault that's listed after
 // a check. catalog_file then reads that file from the start, so all the messages come from there.
-import arrays
-import hint
 import masks
-import ./catalog { Amount, AnswerId, Catalog, Check, Fault }
+import ./catalog { Amount, AnswerId, AnswerOf, Catalog, Check, Fault }
 import ./catalog_file
 import ./fault_set { FaultByte, FaultId, FaultSet, max_faults }
 import ./fingerprint
@@ -124,8 +122,6 @@ inline fn Reader.read_heading(edit self, text: [u8], start: Size) -> Size {
 }
 
 fn Reader.read_fault(edit self, text: [u8], start: Size) -> Size {
-  hint.no_inline()
-
   end = start + text[start..].find_or_end('\n')
   line = text[start..end].trim().utf8() else fail Declined {}
   fault = catalog_file.read_fault_line(line, @faults) else fail Declined {}
@@ -204,16 +200,18 @@ inline fn give_answer(edit answer_of: AnswerRow, faults: u32, answer: AnswerId) 
 inline fn Reader.finish_check(edit self) {
   draft = @draft else return
   unnamed = fault_set.first(@faults.size) & ~draft.named
-  var answer_of = copy draft.answer_of
+  var row = copy draft.answer_of, answer_of: AnswerOf = [0; max_faults]
   if unnamed != 0 {
-    give_answer(edit answer_of, unnamed, draft.otherwise else fail Declined {})
+    give_answer(edit row, unnamed, draft.otherwise else fail Declined {})
   }
+
+  for fault in 0..max_faults { answer_of[fault] = row[fault] }
 
   @checks.push(Check {
     effort: draft.effort,
     wording_start: draft.wording_start,
     question_hash: draft.question_hash,
-    answer_of: arrays.filled_by(fault => answer_of[fault]),
+    answer_of,
   })
 
   if not @unused_labels.is_empty() {
@@ -236,12 +234,12 @@ inline fn Names.at_start_of(self, text: [u8]) -> (FaultId, Size)? {
 type WordStart = u8 where it <= window - 8
 
 // For each size of name, the bytes of a word that it covers, and where its last word starts.
-const word_masks: [u64; window + 1] = arrays.filled_by(size => {
+const word_masks: List<u64> = List.filled_by(window + 1, size => {
   if size < 8 { (u64(1) << (8 * size)) - 1 } else { u64.max_value() }
 })
 
-const last_word_starts: [WordStart; window + 1] =
-  arrays.filled_by(size => WordStart(max(size - 8, 0)))
+const last_word_starts: List<WordStart> =
+  List.filled_by(window + 1, size => WordStart(max(size - 8, 0)))
 
 // Hashes the first and last eight bytes of the name that the window starts with.
 inline fn slot_of(text: [u8], size: Size) -> Int {
@@ -254,8 +252,6 @@ inline fn slot_of(text: [u8], size: Size) -> Int {
 
 // Returns the fault that the text starts with, and the size of its name with the spaces around it.
 fn find_slowly(faults: [Fault], text: [u8]) -> (FaultId, Size) {
-  hint.no_inline()
-
   size = text.find_in_or_end(name_ends)
   name = text[..size].trim()
   (faults.find_where(fault => fault.name.bytes == name) else fail Declined {}, size)

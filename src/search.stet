@@ -89,29 +89,10 @@ simd fn Search.total_below(edit self, splits: Splits, set: GroupSet, limit: Int)
       if most_promising.total <= effort * frequency + after_first { break }
     }
 
-    if @candidates.size == start { continue }
-
-    // Trying one usually rules out most of the others, which then needn't be sorted.
-    lowest_bound = min(lowest_bound, @try_split(splits, set, most_promising.split, edit best))
-    var end = start
-    for at in start..@candidates.size {
-      candidate = @candidates[at]
-      if candidate.split == most_promising.split { continue }
-      if candidate.total < best.limit_for(candidate.split) {
-        @candidates[end] = candidate
-        end += 1
-      }
+    if @candidates.size > start {
+      lowest_tried = @try_candidates(splits, set, start, most_promising.split, edit best)
+      lowest_bound = min(lowest_bound, lowest_tried)
     }
-
-    @candidates.truncate(end)
-    @candidates[start..].sort_by(candidate => candidate.total)
-    for at in start..end {
-      candidate = @candidates[at]
-      if candidate.total >= best.limit_for(candidate.split) { break }
-      lowest_bound = min(lowest_bound, @try_split(splits, set, candidate.split, edit best))
-    }
-
-    @candidates.truncate(start)
   }
 
   if best.total < limit {
@@ -121,6 +102,38 @@ simd fn Search.total_below(edit self, splits: Splits, set: GroupSet, limit: Int)
 
   @memo.put(set, :at_least(lowest_bound))
   lowest_bound
+}
+
+// Tries the candidates from `start` on, in order of their bounds, and takes them off the stack.
+// Returns the lowest of the totals and bounds that the tries gave.
+inline fn Search.try_candidates(
+  edit self,
+  splits: Splits,
+  set: GroupSet,
+  start: Size,
+  most_promising: Size,
+  edit best: Choice,
+) -> Int {
+  // Trying one usually rules out most of the others, which then needn't be sorted.
+  var lowest = @try_split(splits, set, most_promising, edit best), end = start
+  for at in start..@candidates.size {
+    candidate = @candidates[at]
+    if candidate.split != most_promising and candidate.total < best.limit_for(candidate.split) {
+      @candidates[end] = candidate
+      end += 1
+    }
+  }
+
+  @candidates.truncate(end)
+  @candidates[start..].sort_by(candidate => candidate.total)
+  for at in start..end {
+    candidate = @candidates[at]
+    if candidate.total >= best.limit_for(candidate.split) { break }
+    lowest = min(lowest, @try_split(splits, set, candidate.split, edit best))
+  }
+
+  @candidates.truncate(start)
+  lowest
 }
 
 // Makes the split the best if it wins. Returns its total, or a lower bound that shows that it
