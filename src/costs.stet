@@ -10,15 +10,20 @@ pub type Costs { splits: Splits, solved: Solved }
 
 type Solved = searched(Memo) | filled(FullTable)
 
-// The search gives up after roughly half of the time that a table of every set would take.
 pub fn Costs.solve(catalog: Catalog) -> Costs {
   splits = Splits.of(catalog)
-  patience = (1 << splits.groups.size).ceil_div(256) * (splits.checks.size + 32)
-  solved = Solved.searched(search.solve(splits, patience)) catch _ {
+  solved = Solved.searched(search.solve(splits, patience_for(splits))) catch _ {
     Solved.filled(FullTable.fill(splits))
   }
 
   Costs { splits, solved }
+}
+
+// The search gives up after roughly half of the time that a table of every set would take. With
+// thousands of checks it gives up sooner, as a failed search would then waste seconds.
+fn patience_for(splits: Splits) -> Int {
+  checks = splits.checks.size
+  (1 << splits.groups.size).ceil_div(256) * min(checks + 32, checks / 8 + 1000)
 }
 
 // Returns the lowest total effort that tells the suspects apart, as far as the checks can.
