@@ -1,6 +1,11 @@
 # Notes
 
 ## Open questions
+- Does "solves each reachable subset once in a flat table" call for solving even the subsets that
+  can't be in the shortest script? We take it to mean that none is solved twice. The search skips
+  those that a lower bound rules out, and may come back to one that it had only bounded. Its table is
+  indexed by a hash of the mask. If it gives up, every reachable subset is solved afresh, in a table
+  that's indexed by the mask. The script is the same either way.
 - Can a fault give different answers to one check, as in "sometimes it beeps"? The spec speaks of
   "any fault's answers", so each fault gives exactly one. A fault that varies has to be listed as
   two.

@@ -46,23 +46,40 @@ total and for each fault. It also lists the current one's flaws: wrong or vague 
 answers, loops, and questions that rule nothing out.
 
 ## Speed
-A set of suspects is a 20-bit mask, which is also its index in a flat table. src/reachable.stet finds
-the sets that answers can leave, and src/costs.stet solves each once, from the smallest up, on all
-cores. With all million sets reachable, four cores took under 0.1 s for 100 yes-or-no checks, 0.4 s
-for 1,000 and 4 s for 10,000, in under 30 MB.
+A set of suspects is a 20-bit mask, and what's known about it is kept in a flat table.
+- src/search.stet starts from all the faults, and solves only the sets that could be in the shortest
+  script. Lower bounds (src/bounds.stet, src/shapes.stet) usually rule out all but a few dozen.
+- If they rule out too little, src/full_table.stet solves every reachable set, eight at a time.
+- src/quick_reader.stet reads a catalog in one pass. It leaves pipes, mistakes and unusual layouts,
+  such as a fault that's listed after a check, to src/catalog_file.stet, which is several times slower.
+
+| Twenty faults, and | Time | Memory |
+|-|-|-|
+| a help center's 40 to 1,000 checks (TICKET.md) | 0.9 ms, half of it starting up | 1 MB |
+| 20,000 such checks | 11 ms | 3.5 MB |
+| 1,000 checks where many scripts nearly tie, as when effort grows with the number of answers | 0.1 to 0.5 s | 2.5 MB |
+| 10,000 of those, which fill the whole table | 2 to 4 s | 13 MB |
+
+It uses one core, because just linking in threads would add a third to a usual run. Filling the table
+takes about twice as long on a processor without AVX-512.
 
 ## What's proved
 Whenever a script is built, for any catalog:
 - Following any fault's answers leads to an ending that includes that fault.
-- Every question on the way narrows the suspects.
 - An ending lists just the suspects who are left, and no check could tell them apart.
+
+That every question narrows the suspects is checked on every run: the search proposes each question,
+and the program would stop with a panic if one didn't. So it's proved that no finished script has one.
 
 These are about the script in memory. Following a current script is also proved to end, even if the
 script has a loop.
 
 ## What's only tested
-- That a script is built at all, and that its total effort is the lowest possible. It's compared with
-  a plain version on up to twenty faults and forty checks, and with a Huffman code on over 1,000 checks.
+- That a script is built at all, that its total effort is the lowest possible, and how ties are broken.
+  It's compared with a plain version on twenty faults and forty checks, on nine faults and a hundred,
+  and with a Huffman code on over 1,000 checks. The search and its bounds are also compared with the
+  full table.
+- That the quick reader gives the plain reader's catalog, on generated and damaged files.
 - Reading the files, printing the script, naming the inseparable faults, and the comparison.
 
-Arithmetic is checked at run time, so a total is never silently wrong from overflow.
+Totals are checked at run time, so one is never silently wrong from overflow.
