@@ -1,5 +1,5 @@
 // What the writers know: the faults, and the checks that tell them apart.
-import ./fault_set { FaultId, FaultSet, has, max_faults }
+import ./fault_set { FaultId, FaultSet, has, listed, max_faults }
 import ./fingerprint
 
 // The most that all the frequencies together, times the largest effort, may come to. A customer is
@@ -129,9 +129,21 @@ pub fn Catalog.all_faults(self) -> FaultSet {
   fault_set.first(@faults.size)
 }
 
+pub spec fn Catalog.frequency(self, fault: Int) -> Int { @faults.get(fault)?.frequency else 0 }
+
 pub fn Catalog.frequency_of(self, faults: FaultSet) -> Int {
+  claim result == listed(faults).sum(fault => @frequency(fault))
+
   var total = 0
-  fault_set.each_member(faults, fault => { total += @faults[fault].frequency })
+  spec var done = 0
+  fault_set.each_member(faults, fault => {
+    invariant 0 <= done <= listed(faults).size
+    invariant total == listed(faults)[..done].sum(each => @frequency(each))
+
+    total += @faults[fault].frequency
+    spec done += 1
+  })
+
   total
 }
 
@@ -139,13 +151,27 @@ pub fn Catalog.names_of(self, faults: FaultSet) -> Text {
   fault_set.members(faults).map(fault => @faults[fault].name).join(", ")
 }
 
-// Returns the fault and all those that no check separates from it.
+// No check separates the two faults.
+pub spec fn Catalog.are_alike(self, a: FaultId, b: FaultId) -> Bool {
+  every check in @checks { check.answer_of[a] == check.answer_of[b] }
+}
+
+// The set has this fault, all those that no check separates from it, and no others.
+pub spec fn Catalog.is_group_of(self, set: FaultSet, fault: FaultId) -> Bool {
+  fault < @faults.size and every other in 0..max_faults {
+    has(set, other) == (other < @faults.size and @are_alike(other, fault))
+  }
+}
+
+pub spec fn Catalog.is_group(self, set: FaultSet) -> Bool {
+  set != 0 and every fault in 0..max_faults {
+    if has(set, fault) { @is_group_of(set, fault) }
+  }
+}
+
 pub fn Catalog.answering_like(self, fault: FaultId) -> FaultSet {
   require fault < @faults.size
-  claim every other in 0..@faults.size {
-    has(result, other)
-      == every check in @checks { check.answer_of[other] == check.answer_of[fault] }
-  }
+  claim @is_group_of(result, fault) and @is_group(result)
 
   var alike = @all_faults()
   for check in @checks {
@@ -158,11 +184,27 @@ pub fn Catalog.answering_like(self, fault: FaultId) -> FaultSet {
 
 // Groups the faults that give the same answer to every check.
 pub fn Catalog.groups(self) -> List<FaultSet> {
+  claim result.size <= @faults.size and result.all_distinct(group => group)
+  claim every group in result { @is_group(group) }
+  claim every fault in 0..@faults.size {
+    any group in result { has(group, fault) }
+  }
+
   var groups = List<FaultSet>()
   for fault in 0..@faults.size { groups.push_unique(@answering_like(fault)) }
   groups
 }
 
 pub fn Catalog.inseparable_groups(self) -> List<FaultSet> {
+  claim result.all_distinct(group => group)
+  claim every group in result { @is_group(group) and group.count_ones() > 1 }
+
+  // Two faults are named together exactly when no check separates them.
+  claim every a in 0..@faults.size {
+    every b in 0..a {
+      @are_alike(a, b) == any group in result { has(group, a) and has(group, b) }
+    }
+  }
+
   @groups().filter(group => group.count_ones() > 1)
 }

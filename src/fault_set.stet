@@ -1,4 +1,5 @@
 // Sets of faults, each held in one word. Bit i stands for the fault that's listed at position i.
+part proofs/fault_set
 
 pub const max_faults = 20  // This limit comes from the spec.
 pub const possible_sets = 1 << max_faults
@@ -27,17 +28,42 @@ pub fn first(count: FaultCount) -> FaultSet {
   (u32(1) << count) - 1
 }
 
+// The subtraction wraps for the empty set, which stays empty.
+pub inline fn without_first(set: FaultSet) -> FaultSet { set & (set -% 1) }
+
+// The set's members, in rising order.
+pub spec fn listed(set: FaultSet) -> List<FaultId> {
+  opaque
+
+  decreases set
+  claim result.size == set.count_ones()
+  claim every fault in result { has(set, fault) }
+
+  if set == 0 { [] } else { [set.trailing_zeros()] + listed(without_first(set)) }
+}
+
 pub inline fn each_member(set: FaultSet, visit: fn(FaultId)) {
   var remaining = set
   while remaining != 0 {
+    invariant remaining.count_ones() <= set.count_ones()
+    invariant listed(set)[set.count_ones() - remaining.count_ones()..] == listed(remaining)
+    decreases remaining
+
     visit(remaining.trailing_zeros())
-    remaining &= remaining - 1  // This clears the lowest bit that's set.
+    remaining = without_first(remaining)
   }
 }
 
 pub fn members(set: FaultSet) -> List<FaultId> {
+  claim result == listed(set)
+
   var faults = List<FaultId>()
-  each_member(set, fault => faults.push(fault))
+  each_member(set, fault => {
+    invariant faults.is_prefix_of(listed(set))
+
+    faults.push(fault)
+  })
+
   faults
 }
 
