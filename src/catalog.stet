@@ -131,8 +131,19 @@ pub fn Catalog.all_faults(self) -> FaultSet {
 
 pub spec fn Catalog.frequency(self, fault: Int) -> Int { @faults.get(fault)?.frequency else 0 }
 
+// How often any of these faults occurs.
+pub spec fn Catalog.cases(self, faults: FaultSet) -> Int {
+  claim result >= 0
+
+  listed(faults).sum(fault => @frequency(fault))
+}
+
+pub spec fn Catalog.is_within_limits(self) -> Bool {
+  every check in @checks { check.effort * @cases(@all_faults()) <= max_amount }
+}
+
 pub fn Catalog.frequency_of(self, faults: FaultSet) -> Int {
-  claim result == listed(faults).sum(fault => @frequency(fault))
+  claim result == @cases(faults)
 
   var total = 0
   spec var done = 0

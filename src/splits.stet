@@ -4,9 +4,11 @@
 // apart. The groups are numbered from the most frequent down, and a mask here has a bit for each
 // group. A split is a check, and the splits are in the order that settles a tie: the easiest first,
 // and then as listed.
+part proofs/splits
+
 import masks
 import ./catalog { Amount, Catalog, Check, max_amount }
-import ./fault_set { FaultByte, FaultSet, max_faults }
+import ./fault_set { FaultByte, FaultId, FaultSet, has, listed, max_faults }
 
 pub type GroupSet = FaultSet
 
@@ -31,35 +33,80 @@ pub type Splits {
   pub readonly least_effort: Amount,
   // There are `width` rows for each block. A spare lane has only one answer, so it narrows nothing.
   rows: List<[GroupSet; lanes]>,
-  frequencies: [[Frequency; piece_values]; 3],
+  frequencies: FrequencyTable,
+  pub readonly catalog: ProofOnly<Catalog>,
 }
+  claim 1 <= @groups.size <= max_faults and 2 <= @width <= max_faults + 1
+  claim @efforts.size == @checks.size and @checks.size == @catalog.checks.size
+  claim @rows.size == @checks.size.ceil_div(lanes) * @width
+  claim are_the_groups(@catalog, @groups) and is_by_frequency(@catalog, @groups)
+  claim are_the_checks(@catalog, @checks, @efforts, @width)
+  claim are_the_efforts(@catalog, @efforts, @least_effort)
+  claim are_the_rows(@catalog.checks, @checks, @groups, @width, @rows)
+  claim are_the_frequencies(@catalog, @groups, @groups.size, @frequencies)
+
+type FrequencyTable = [[Frequency; piece_values]; 3]
 
 // The frequencies and efforts are so large that a total might not fit in 64 bits.
 pub data TooLarge {}
 
 pub fn Splits.of(catalog: Catalog) -> Splits {
+  claim if succeeds { identical(result.catalog, catalog) }
+  claim succeeds == catalog.is_within_limits()
+
   var checks = List<Size>.filled_by(catalog.checks.size, index => index)
   checks.sort_by_int(index => catalog.checks[index].effort)
   efforts = checks.map(index => catalog.checks[index].effort)
+  prove every index in 0..catalog.checks.size { checks.has(index) }
+  prove every j in 0..efforts.size {
+    every i in 0..j { efforts[i] <= efforts[j] }
+  }
+
+  prove every check in catalog.checks { check.effort <= (efforts.last() else 0) }
   if i128(catalog.frequency_of(catalog.all_faults())) * (efforts.last() else 0) > max_amount {
     fail TooLarge {}
   }
 
-  groups = catalog.groups().sorted_by(group => -catalog.frequency_of(group))
+  groups = groups_by_frequency(catalog)
   var width: Size = 2
   for check in catalog.checks { width = max(width, check.answer_count()) }
 
-  var frequencies: [[Frequency; piece_values]; 3] = [[0; piece_values]; 3]
+  Splits {
+    groups,
+    width,
+    checks,
+    efforts,
+    least_effort: efforts.first_where(effort => effort > 0) else 0,
+    rows: answer_rows(catalog.checks, checks, groups, width),
+    frequencies: frequency_table(catalog, groups),
+    catalog: proof_only(catalog),
+  }
+}
+
+fn groups_by_frequency(catalog: Catalog) -> List<FaultSet> {
+  claim 1 <= result.size <= max_faults
+  claim are_the_groups(catalog, result) and is_by_frequency(catalog, result)
+
+  catalog.groups().sorted_by(group => -catalog.frequency_of(group))
+}
+
+fn frequency_table(catalog: Catalog, groups: [FaultSet]) -> FrequencyTable {
+  proved require groups.size <= max_faults
+  claim are_the_frequencies(catalog, groups, groups.size, result)
+
+  var table: FrequencyTable = [[0; piece_values]; 3]
   for group, faults in groups {
-    edit piece = frequencies[group / piece_bits]
+    invariant are_the_frequencies(catalog, groups, group, table)
+
+    spec before = table
+    edit piece = table[group / piece_bits]
     frequency = catalog.frequency_of(faults)
     bit = 1 << (group % piece_bits)
     for lower in 0..bit { piece[bit + lower] = piece[lower] + frequency }
+    proof table_grows(catalog, groups, group, before, table)
   }
 
-  rows = answer_rows(catalog.checks, checks, groups, width)
-  least_effort = efforts.first_where(effort => effort > 0) else 0
-  Splits { groups, width, checks, efforts, least_effort, rows, frequencies }
+  table
 }
 
 simd fn answer_rows(
@@ -68,33 +115,101 @@ simd fn answer_rows(
   groups: [FaultSet],
   width: Size,
 ) -> List<[GroupSet; lanes]> {
+  proved require groups.size <= max_faults and width >= 2
+  proved require every faults in groups { faults != 0 }
+  claim result.size == order.size.ceil_div(lanes) * width
+  claim are_the_rows(checks, order, groups, width, result)
+
   everyone = fault_set.first(groups.size)
   var member: [FaultByte; 32] = [0; 32]
   for group, faults in groups { member[group] = u8(faults.trailing_zeros()) }
 
   var rows = List<[GroupSet; lanes]>.filled(order.size.ceil_div(lanes) * width, [0; lanes])
   for split, index in order {
+    invariant rows.size == order.size.ceil_div(lanes) * width
+    invariant is_filled_to(checks, order, groups, width, rows, split, 0)
+
     var by_fault = [u8(0); 32], given = [u8(0); 32]
     for fault in 0..max_faults { by_fault[fault] = checks[index].answer_of[fault] }
     for group in 0..32 { given[group] = by_fault[member[group]] }
+    prove every group in 0..groups.size {
+      given[group] == answer_in(checks, order, groups, split, group)
+    }
+
     for answer in 0..width {
+      invariant rows.size == order.size.ceil_div(lanes) * width
+      invariant is_filled_to(checks, order, groups, width, rows, split, answer)
+
       wanted = u8(answer)
-      rows[split / lanes * width + answer][split % lanes] =
-        masks.bitmask_x32(group => given[group] == wanted) & everyone
+      giving = masks.bitmask_x32(group => given[group] == wanted) & everyone
+      spec before = rows
+      rows[split / lanes * width + answer][split % lanes] = giving
+      proof row_is_filled(checks, order, groups, width, before, rows, split, answer, giving)
     }
   }
 
   for spare in order.size..order.size.round_up(lanes) {
+    invariant rows.size == order.size.ceil_div(lanes) * width
+    invariant is_filled_to(checks, order, groups, width, rows, spare, 0)
+
+    spec before = rows
     rows[spare / lanes * width][spare % lanes] = everyone
+    proof row_is_filled(checks, order, groups, width, before, rows, spare, 0, everyone)
   }
 
   rows
 }
 
-pub fn Splits.everyone(self) -> GroupSet { fault_set.first(@groups.size) }
+// How often the faults of a group occur, and of a set of groups.
+pub spec fn Splits.weight(self, group: Int) -> Int { weight_in(@catalog, @groups, group) }
+
+pub spec fn Splits.frequency(self, set: GroupSet) -> Int {
+  opaque
+
+  claim result >= 0
+
+  listed(set).sum(group => @weight(group))
+}
+
+// The answer that a group gives to a split.
+pub spec fn Splits.answer(self, split: Int, group: Int) -> Int {
+  claim 0 <= result < @width
+
+  answer_in(@catalog.checks, @checks, @groups, split, group)
+}
+
+pub spec fn Splits.giving(self, split: Int, answer: Int) -> GroupSet {
+  row_in(@rows, @width, split, answer)
+}
+
+// The members of the set that give this answer.
+pub spec fn Splits.part(self, split: Int, answer: Int, set: GroupSet) -> GroupSet {
+  claim result <= set
+
+  @giving(split, answer) & set
+}
+
+pub spec fn Splits.effort(self, split: Int) -> Int { @efforts.get(split) else 0 }
+
+// Not all of the set's members give the same answer.
+pub spec fn Splits.narrows(self, split: Int, set: GroupSet) -> Bool {
+  0 <= split < @checks.size and every answer in 0..@width { @part(split, answer, set) != set }
+}
+
+pub spec fn Splits.has_all(self, set: GroupSet) -> Bool { set < 1 << @groups.size }
+
+pub fn Splits.everyone(self) -> GroupSet {
+  claim result == (1 << @groups.size) - 1
+
+  fault_set.first(@groups.size)
+}
 
 // Returns the groups that have any of these faults.
 pub fn Splits.groups_with(self, faults: FaultSet) -> GroupSet {
+  claim every group in 0..max_faults {
+    has(result, group) == (group < @groups.size and @groups[group] & faults != 0)
+  }
+
   var set: GroupSet = 0
   for group, members in @groups {
     if members & faults != 0 { set |= fault_set.only(group) }
@@ -104,6 +219,8 @@ pub fn Splits.groups_with(self, faults: FaultSet) -> GroupSet {
 }
 
 pub inline fn Splits.frequency_of(self, set: GroupSet) -> Int {
+  claim if @has_all(set) { result == @frequency(set) } by { pieces_add_up(self, set) }
+
   @frequencies[0][set % piece_values]
     + @frequencies[1][(set >> piece_bits) % piece_values]
     + @frequencies[2][set >> (2 * piece_bits)]
@@ -111,11 +228,21 @@ pub inline fn Splits.frequency_of(self, set: GroupSet) -> Int {
 
 // Returns a row for each answer, with a lane for each of the block's splits.
 pub inline fn Splits.block(self, block: Size) -> [[GroupSet; lanes]] {
+  claim result.size == @width
+  claim every answer in 0..@width {
+    every lane in 0..lanes {
+      result[answer][lane] == @giving(block * lanes + lane, answer)
+    }
+  }
+
   @rows[block * @width..(block + 1) * @width]
 }
 
 // Returns the parts that a split divides a set into.
 pub fn Splits.parts(self, split: Size, set: GroupSet) -> List<GroupSet> {
+  claim result
+    == range_list(0, @width).map(answer => @part(split, answer, set)).filter(part => part != 0)
+
   @block(split / lanes)
     .map(row => fault_set.common(row[split % lanes], set))
     .filter(part => part != 0)

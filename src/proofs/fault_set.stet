@@ -34,20 +34,58 @@ pub proof fn lists_all(set: FaultSet) {
   }
 }
 
-pub proof fn sum_within(a: FaultSet, b: FaultSet, term: fn(FaultId) -> Int) {
-  decreases a
-  claim listed(a & b).sum(term)
-    == listed(a).sum(fault => if has(b, fault) { term(fault) } else { 0 })
+// The lowest member of two sets that have none in common is the lowest of one of them.
+proof fn first_of_union(a: FaultSet, b: FaultSet) {
+  require a & b == 0 and has(a, (a | b).trailing_zeros() % max_faults) and a != 0
+  claim without_first(a) < a and without_first(a) & b == 0
+  claim listed(a) == [listed(a)[0]] + listed(without_first(a))
+  claim listed(a | b) == [listed(a)[0]] + listed(without_first(a) | b)
 
-  if a != 0 {
-    first_member(a)
-    sum_within(without_first(a), b, term)
-    if has(b, a.trailing_zeros()) {
-      prove (a & b) != 0 and (a & b).trailing_zeros() == a.trailing_zeros() by bits
-      prove without_first(a & b) == without_first(a) & b by bits
-      first_member(a & b)
+  first_member(a)
+  first_member(a | b)
+  prove (a | b).trailing_zeros() == a.trailing_zeros()
+  prove without_first(a | b) == without_first(a) | b by bits
+}
+
+pub proof fn lists_union(a: FaultSet, b: FaultSet) {
+  require a & b == 0
+  decreases Int(a) + b
+  claim is_permutation(listed(a | b), listed(a) + listed(b))
+
+  if a != 0 and b != 0 {
+    first_member(a | b)
+    if has(a, (a | b).trailing_zeros()) {
+      first_of_union(a, b)
+      lists_union(without_first(a), b)
     } else {
-      prove a & b == without_first(a) & b by bits
+      first_of_union(b, a)
+      lists_union(a, without_first(b))
+      prove b | a == a | b and without_first(b) | a == a | without_first(b)
     }
+  }
+}
+
+pub proof fn sum_of_union(a: FaultSet, b: FaultSet, term: fn(FaultId) -> Int) {
+  require a & b == 0
+  claim listed(a | b).sum(term) == listed(a).sum(term) + listed(b).sum(term)
+
+  lists_union(a, b)
+  permutation_sum(listed(a | b), listed(a) + listed(b), term)
+  sum_join(listed(a), listed(b), term)
+}
+
+pub proof fn lists_one(fault: FaultId) {
+  claim listed(only(fault)) == [fault]
+
+  first_member(only(fault))
+}
+
+pub proof fn is_below(set: FaultSet, count: FaultCount) {
+  claim (set < 1 << count) == every fault in 0..max_faults { not has(set, fault) or fault < count }
+
+  if set >= 1 << count {
+    prove has(set, set.bit_width() - 1) and set.bit_width() > count by bits
+  } else {
+    prove every fault in 0..max_faults { not has(set, fault) or fault < count } by bits
   }
 }

@@ -1,0 +1,429 @@
+// How each field of Splits stands for the catalog.
+part of splits
+
+spec fn are_the_groups(catalog: Catalog, groups: [FaultSet]) -> Bool {
+  opaque
+
+  groups.all_distinct(group => group)
+    and (every group in groups { catalog.is_group(group) })
+    and every fault in 0..catalog.faults.size {
+      any group in groups { has(group, fault) }
+    }
+}
+
+spec fn weight_in(catalog: Catalog, groups: [FaultSet], group: Int) -> Int {
+  opaque
+
+  claim result >= 0
+
+  catalog.cases(groups.get(group) else 0)
+}
+
+spec fn is_by_frequency(catalog: Catalog, groups: [FaultSet]) -> Bool {
+  opaque
+
+  every j in 0..groups.size {
+    every i in 0..j { catalog.cases(groups[i]) >= catalog.cases(groups[j]) }
+  }
+}
+
+spec fn are_the_checks(catalog: Catalog, order: [Size], efforts: [Amount], width: Int) -> Bool {
+  opaque
+
+  (every index in 0..catalog.checks.size { order.has(index) })
+    and (every check in catalog.checks { check.answer_count() <= width })
+    and every split, index in order {
+      index < catalog.checks.size and efforts.get(split) == catalog.checks[index].effort
+    }
+}
+
+spec fn are_the_efforts(catalog: Catalog, efforts: [Amount], least_effort: Int) -> Bool {
+  opaque
+
+  (every j in 0..efforts.size {
+    every i in 0..j { efforts[i] <= efforts[j] }
+  })
+    and (every effort in efforts { effort == 0 or effort >= least_effort })
+    and (least_effort == 0 or any effort in efforts { effort == least_effort })
+    and (efforts.last() else 0) * catalog.cases(catalog.all_faults()) <= max_amount
+}
+
+// A spare lane's answer is 0.
+spec fn answer_in(
+  checks: [Check],
+  order: [Size],
+  groups: [FaultSet],
+  split: Int,
+  group: Int,
+) -> Int {
+  opaque
+
+  claim result >= 0
+
+  index = order.get(split) else return 0
+  check = checks.get(index) else return 0
+  faults = groups.get(group) else return 0
+  check.answer_of.get(faults.trailing_zeros()) else 0
+}
+
+spec fn row_in(rows: [[GroupSet; lanes]], width: Int, split: Int, answer: Int) -> GroupSet {
+  opaque
+
+  if split < 0 { return 0 }
+  row = rows.get(split / lanes * width + answer) else return 0
+  row[split % lanes]
+}
+
+spec fn is_row(
+  checks: [Check],
+  order: [Size],
+  groups: [FaultSet],
+  split: Int,
+  answer: Int,
+  row: GroupSet,
+) -> Bool {
+  every group in 0..max_faults {
+    has(row, group)
+      == (group < groups.size and answer_in(checks, order, groups, split, group) == answer)
+  }
+}
+
+// The rows are right before this split's answer, and empty from there on.
+spec fn is_filled_to(
+  checks: [Check],
+  order: [Size],
+  groups: [FaultSet],
+  width: Int,
+  rows: [[GroupSet; lanes]],
+  next_split: Int,
+  next_answer: Int,
+) -> Bool {
+  every split in 0..order.size.round_up(lanes) {
+    every answer in 0..width {
+      if split < next_split or (split == next_split and answer < next_answer) {
+        is_row(checks, order, groups, split, answer, row_in(rows, width, split, answer))
+      } else {
+        row_in(rows, width, split, answer) == 0
+      }
+    }
+  }
+}
+
+spec fn are_the_rows(
+  checks: [Check],
+  order: [Size],
+  groups: [FaultSet],
+  width: Int,
+  rows: [[GroupSet; lanes]],
+) -> Bool {
+  opaque
+
+  is_filled_to(checks, order, groups, width, rows, order.size.round_up(lanes), 0)
+}
+
+proof fn row_is_filled(
+  checks: [Check],
+  order: [Size],
+  groups: [FaultSet],
+  width: Int,
+  before: [[GroupSet; lanes]],
+  after: [[GroupSet; lanes]],
+  split: Int,
+  answer: Int,
+  row: GroupSet,
+) {
+  spec at = split / lanes * width + answer
+
+  require 0 <= split, 0 <= answer < width, at < before.size, after.size == before.size
+  require every i in 0..before.size {
+    every lane in 0..lanes {
+      after[i][lane] == if i == at and lane == split % lanes { row } else { before[i][lane] }
+    }
+  }
+
+  require is_row(checks, order, groups, split, answer, row)
+  require is_filled_to(checks, order, groups, width, before, split, answer)
+
+  claim is_filled_to(checks, order, groups, width, after, split, answer + 1)
+
+  prove every other in 0..order.size.round_up(lanes) {
+    every each in 0..width {
+      row_in(after, width, other, each)
+        == if other == split and each == answer { row } else { row_in(before, width, other, each) }
+    }
+  }
+}
+
+spec fn frequency_in(catalog: Catalog, groups: [FaultSet], set: GroupSet) -> Int {
+  listed(set).sum(group => weight_in(catalog, groups, group))
+}
+
+spec fn piece_of(set: GroupSet, piece: Int) -> GroupSet {
+  if piece == 0 { set & 0x7f } else if piece == 1 { set & 0x3f80 } else { set & 0xf_c000 }
+}
+
+spec fn entry_for(table: FrequencyTable, set: GroupSet, piece: Int) -> Int {
+  if piece == 0 {
+    table[0][set % 128]
+  } else if piece == 1 {
+    table[1][(set >> 7) % 128]
+  } else {
+    table[2][set >> 14]
+  }
+}
+
+// The table is right for every set of the first `count` groups.
+spec fn are_the_frequencies(
+  catalog: Catalog,
+  groups: [FaultSet],
+  count: Int,
+  table: FrequencyTable,
+) -> Bool {
+  opaque
+
+  0 <= count <= max_faults and every set: GroupSet {
+    every piece in 0..3 {
+      if set < 1 << count {
+        entry_for(table, set, piece) == frequency_in(catalog, groups, piece_of(set, piece))
+      }
+    }
+  }
+}
+
+proof fn table_grows(
+  catalog: Catalog,
+  groups: [FaultSet],
+  group: FaultId,
+  before: FrequencyTable,
+  after: FrequencyTable,
+) {
+  spec bit = 1 << (group % piece_bits)
+
+  require are_the_frequencies(catalog, groups, group, before)
+  require every piece in 0..3 {
+    if piece != group / piece_bits { after[piece] == before[piece] }
+  }
+
+  require every lower in 0..bit {
+    after[group / piece_bits][lower] == before[group / piece_bits][lower]
+  }
+
+  require every lower in 0..bit {
+    after[group / piece_bits][bit + lower]
+      == before[group / piece_bits][lower] + weight_in(catalog, groups, group)
+  }
+
+  claim are_the_frequencies(catalog, groups, group + 1, after)
+
+  prove every set: GroupSet {
+    every piece in 0..3 {
+      if set < 1 << (group + 1) {
+        entry_for(after, set, piece) == frequency_in(catalog, groups, piece_of(set, piece))
+      }
+    }
+  } by {
+    rest = set & ~fault_set.only(group)
+    prove rest < 1 << group by bits
+    prove entry_for(before, rest, piece) == frequency_in(catalog, groups, piece_of(rest, piece))
+    if piece == group / piece_bits and has(set, group) {
+      prove piece_of(set, piece) == piece_of(rest, piece) | fault_set.only(group) by bits
+      fault_set.sum_of_union(
+        piece_of(rest, piece),
+        fault_set.only(group),
+        each => weight_in(catalog, groups, each),
+      )
+      fault_set.lists_one(group)
+      prove entry_for(after, set, piece)
+          == entry_for(before, rest, piece) + weight_in(catalog, groups, group) by {
+        cases group
+      }
+    } else {
+      prove piece_of(set, piece) == piece_of(rest, piece) by bits
+      prove entry_for(after, set, piece) == entry_for(before, rest, piece) by { cases group }
+    }
+  }
+}
+
+proof fn pieces_add_up(splits: Splits, set: GroupSet) {
+  claim if splits.has_all(set) {
+    splits.frequency(set)
+      == entry_for(splits.frequencies, set, 0)
+        + entry_for(splits.frequencies, set, 1)
+        + entry_for(splits.frequencies, set, 2)
+  }
+
+  fault_set.sum_of_union(piece_of(set, 0), piece_of(set, 1), group => splits.weight(group))
+  fault_set.sum_of_union(
+    piece_of(set, 0) | piece_of(set, 1),
+    piece_of(set, 2),
+    group => splits.weight(group),
+  )
+  prove piece_of(set, 0) | piece_of(set, 1) | piece_of(set, 2) == set by bits
+}
+
+// A spare lane counts as a split here.
+pub proof fn Splits.parts_follow_answers(self, split: Int, answer: Int, set: GroupSet) {
+  require 0 <= split < @checks.size.round_up(lanes), 0 <= answer < @width, @has_all(set)
+  claim every group in 0..max_faults {
+    has(@part(split, answer, set), group) == (has(set, group) and @answer(split, group) == answer)
+  }
+
+  @members_are_groups(set)
+  prove is_row(@catalog.checks, @checks, @groups, split, answer, @giving(split, answer))
+}
+
+pub proof fn Splits.members_are_groups(self, set: GroupSet) {
+  claim @has_all(set)
+    == every group in 0..max_faults { not has(set, group) or group < @groups.size }
+
+  fault_set.is_below(set, @groups.size)
+}
+
+pub proof fn Splits.spare_keeps_whole(self, split: Int, set: GroupSet) {
+  require @checks.size <= split < @checks.size.round_up(lanes), @has_all(set)
+  claim @part(split, 0, set) == set
+
+  @parts_follow_answers(split, 0, set)
+  fault_set.same_members(@part(split, 0, set), set)
+}
+
+pub proof fn Splits.narrows_if_answers_differ(
+  self,
+  split: Int,
+  set: GroupSet,
+  a: FaultId,
+  b: FaultId,
+) {
+  require 0 <= split < @checks.size, @has_all(set), has(set, a), has(set, b)
+  require @answer(split, a) != @answer(split, b)
+  claim @narrows(split, set)
+
+  prove every answer in 0..@width { @part(split, answer, set) != set } by {
+    @parts_follow_answers(split, answer, set)
+  }
+}
+
+pub proof fn Splits.some_split_narrows(self, set: GroupSet) {
+  require @has_all(set), set.count_ones() >= 2
+  claim any split in 0..@checks.size { @narrows(split, set) }
+
+  fault_set.lists_all(set)
+  @members_are_groups(set)
+  (a, b) = (listed(set)[0], listed(set)[1])
+  (of_a, of_b) = (@groups[a], @groups[b])
+  prove of_a != of_b and @catalog.is_group(of_a) and @catalog.is_group(of_b)
+  fault_set.first_member(of_a)
+  fault_set.first_member(of_b)
+  (first_a, first_b) = (of_a.trailing_zeros(), of_b.trailing_zeros())
+  if @catalog.are_alike(first_a, first_b) { fault_set.same_members(of_a, of_b) }
+  if @catalog.checks.find_where(check => check.answer_of[first_a] != check.answer_of[first_b])
+      is some(index) {
+    prove @checks.has(index)
+    if @checks.find_where(each => each == index) is some(split) {
+      @narrows_if_answers_differ(split, set, a, b)
+    }
+  }
+}
+
+pub proof fn Splits.weights_fall(self, a: Int, b: Int) {
+  require 0 <= a <= b
+  claim @weight(a) >= @weight(b)
+}
+
+pub proof fn Splits.efforts_rise(self) {
+  claim every j in 0..@efforts.size {
+    every i in 0..j { @efforts[i] <= @efforts[j] }
+  }
+
+  claim every effort in @efforts { effort == 0 or effort >= @least_effort }
+}
+
+// The members of the set whose answers come before this one.
+spec fn parts_before(splits: Splits, split: Int, end: Int, set: GroupSet) -> GroupSet {
+  if end <= 0 {
+    0
+  } else {
+    parts_before(splits, split, end - 1, set) | splits.part(split, end - 1, set)
+  }
+}
+
+proof fn parts_join(splits: Splits, split: Int, end: Int, set: GroupSet) {
+  require 0 <= split < splits.checks.size, 0 <= end <= splits.width, splits.has_all(set)
+  claim every group in 0..max_faults {
+    has(parts_before(splits, split, end, set), group)
+      == (has(set, group) and splits.answer(split, group) < end)
+  }
+
+  claim is_permutation(
+    listed(parts_before(splits, split, end, set)),
+    by_answer(splits, split, end, set),
+  )
+
+  if end > 0 {
+    parts_join(splits, split, end - 1, set)
+    splits.parts_follow_answers(split, end - 1, set)
+    fault_set.same_members(
+      parts_before(splits, split, end - 1, set) & splits.part(split, end - 1, set),
+      0,
+    )
+    fault_set.lists_union(
+      parts_before(splits, split, end - 1, set),
+      splits.part(split, end - 1, set),
+    )
+  }
+}
+
+// The members of each part, one part after another.
+spec fn by_answer(splits: Splits, split: Int, end: Int, set: GroupSet) -> List<FaultId> {
+  if end <= 0 {
+    []
+  } else {
+    by_answer(splits, split, end - 1, set) + listed(splits.part(split, end - 1, set))
+  }
+}
+
+proof fn sum_by_answer(
+  splits: Splits,
+  split: Int,
+  end: Int,
+  set: GroupSet,
+  term: fn(FaultId) -> Int,
+) {
+  claim by_answer(splits, split, end, set).sum(term)
+    == range_list(0, end).sum(answer => listed(splits.part(split, answer, set)).sum(term))
+
+  if end > 0 {
+    sum_by_answer(splits, split, end - 1, set, term)
+    sum_join(by_answer(splits, split, end - 1, set), listed(splits.part(split, end - 1, set)), term)
+  }
+}
+
+proof fn parts_cover(splits: Splits, split: Int, set: GroupSet) {
+  require 0 <= split < splits.checks.size, splits.has_all(set)
+  claim is_permutation(listed(set), by_answer(splits, split, splits.width, set))
+
+  parts_join(splits, split, splits.width, set)
+  fault_set.same_members(parts_before(splits, split, splits.width, set), set)
+}
+
+// A sum over a set can be taken one part at a time.
+pub proof fn Splits.sum_by_parts(self, split: Int, set: GroupSet, term: fn(FaultId) -> Int) {
+  require 0 <= split < @checks.size, @has_all(set)
+  claim listed(set).sum(term)
+    == range_list(0, @width).sum(answer => listed(@part(split, answer, set)).sum(term))
+
+  parts_cover(self, split, set)
+  permutation_sum(listed(set), by_answer(self, split, @width, set), term)
+  sum_by_answer(self, split, @width, set, term)
+}
+
+pub proof fn Splits.parts_add_up(self, split: Int, set: GroupSet) {
+  require 0 <= split < @checks.size, @has_all(set)
+  claim @frequency(set)
+    == range_list(0, @width).sum(answer => @frequency(@part(split, answer, set)))
+  claim set.count_ones()
+    == range_list(0, @width).sum(answer => @part(split, answer, set).count_ones())
+
+  @sum_by_parts(split, set, group => @weight(group))
+  @sum_by_parts(split, set, _ => 1)
+}
