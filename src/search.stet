@@ -6,6 +6,7 @@
 import ./bounds { unreachable }
 import ./fault_set { max_faults }
 import ./memo { Finding, Memo }
+import ./optimum
 import ./shapes { Shapes }
 import ./splits { GroupSet, Splits, lanes }
 

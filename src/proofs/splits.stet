@@ -427,3 +427,85 @@ pub proof fn Splits.parts_add_up(self, split: Int, set: GroupSet) {
   @sum_by_parts(split, set, group => @weight(group))
   @sum_by_parts(split, set, _ => 1)
 }
+
+pub proof fn Splits.asking_is_limited(self, split: Int, set: GroupSet) {
+  require @has_all(set)
+  claim @effort(split) * @frequency(set) <= max_amount
+
+  @frequency_is_limited(set)
+  @efforts_rise()
+  prove @effort(split) <= (@efforts.last() else 0)
+  prove @effort(split) * @frequency(set)
+    <= (@efforts.last() else 0) * @catalog.cases(@catalog.all_faults())
+}
+
+// The faults in these groups.
+pub spec fn Splits.faults_in(self, set: GroupSet) -> FaultSet {
+  opaque
+
+  decreases set
+
+  if set == 0 {
+    0
+  } else {
+    (@groups.get(set.trailing_zeros()) else 0) | @faults_in(fault_set.without_first(set))
+  }
+}
+
+// The group that a fault is in.
+pub spec fn Splits.group_of(self, fault: FaultId) -> FaultId {
+  opaque
+
+  claim if fault < @catalog.faults.size { result < @groups.size and has(@groups[result], fault) }
+
+  @groups.find_where(faults => has(faults, fault)) else 0
+}
+
+pub proof fn Splits.is_in_one_group(self, group: Int, fault: FaultId) {
+  require 0 <= group < @groups.size
+  claim has(@groups[group], fault) == (fault < @catalog.faults.size and @group_of(fault) == group)
+
+  prove @catalog.is_group(@groups[group])
+
+  if has(@groups[group], fault) {
+    prove @catalog.is_group(@groups[@group_of(fault)])
+    fault_set.same_members(@groups[group], @groups[@group_of(fault)])
+  }
+}
+
+pub proof fn Splits.has_whole_groups(self, set: GroupSet) {
+  require @has_all(set)
+  decreases set
+  claim every fault in 0..max_faults {
+    has(@faults_in(set), fault) == (fault < @catalog.faults.size and has(set, @group_of(fault)))
+  }
+
+  claim @frequency(set) == @catalog.cases(@faults_in(set))
+
+  unfold @faults_in(set)
+  if set != 0 {
+    fault_set.first_member(set)
+    @members_are_groups(set)
+    (first, rest) = (set.trailing_zeros(), fault_set.without_first(set))
+    @has_whole_groups(rest)
+    prove every fault in 0..max_faults {
+      has(@groups[first], fault) == (fault < @catalog.faults.size and @group_of(fault) == first)
+    } by {
+      @is_in_one_group(first, fault)
+    }
+
+    fault_set.same_members(@groups[first] & @faults_in(rest), 0)
+    fault_set.sum_of_union(@groups[first], @faults_in(rest), fault => @catalog.frequency(fault))
+    prove @frequency(set) == @weight(first) + @frequency(rest)
+  }
+}
+
+pub proof fn Splits.frequency_is_limited(self, set: GroupSet) {
+  require @has_all(set)
+  claim @frequency(set) <= @catalog.cases(@catalog.all_faults())
+
+  @has_whole_groups(set)
+  (faults, all) = (@faults_in(set), @catalog.all_faults())
+  fault_set.same_members(faults | (all & ~faults), all)
+  fault_set.sum_of_union(faults, all & ~faults, fault => @catalog.frequency(fault))
+}

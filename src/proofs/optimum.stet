@@ -1,0 +1,210 @@
+// What follows from the definition of the lowest total.
+part of optimum
+
+proof fn totals_agree(splits: Splits, split: Int, set: GroupSet, end: Int) {
+  require splits.narrows(split, set) and 0 <= end <= splits.width
+  claim total_if_narrowed(splits, split, set, end)
+    == asking(splits, split, set) + afterward(splits, split, set, end)
+
+  unfold total_if_narrowed(splits, split, set, end)
+  if end > 0 { totals_agree(splits, split, set, end - 1) }
+}
+
+proof fn best_among_is_best(splits: Splits, set: GroupSet, count: Int) {
+  claim if best_among(splits, set, count) is some(best) {
+    total_if_narrowed(splits, best, set, splits.width) == starting_with(splits, best, set)
+  }
+
+  claim every split in 0..count {
+    if splits.narrows(split, set) {
+      best_among(splits, set, count) is some(best)
+        and starting_with(splits, best, set) <= starting_with(splits, split, set)
+    }
+  }
+
+  if splits.narrows(count - 1, set) { totals_agree(splits, count - 1, set, splits.width) }
+  if count > 0 {
+    best_among_is_best(splits, set, count - 1)
+    unfold best_among(splits, set, count)
+  }
+}
+
+pub proof fn is_lowest(splits: Splits, split: Int, set: GroupSet) {
+  require 0 <= split < splits.checks.size
+  claim optimum(splits, set) <= starting_with(splits, split, set)
+
+  if splits.narrows(split, set) {
+    best_among_is_best(splits, set, splits.checks.size)
+    unfold optimum(splits, set)
+  } else if range_list(0, splits.width).find_where(answer => splits.part(split, answer, set) == set)
+      is some(answer) {
+    part_costs_no_more(splits, split, set, answer, splits.width)
+  }
+}
+
+pub proof fn part_costs_no_more(splits: Splits, split: Int, set: GroupSet, answer: Int, end: Int) {
+  require 0 <= answer < end
+  claim optimum(splits, splits.part(split, answer, set)) <= afterward(splits, split, set, end)
+}
+
+pub proof fn lone_suspect_is_free(splits: Splits, set: GroupSet) {
+  require splits.has_all(set), set.count_ones() < 2
+  claim optimum(splits, set) == 0
+  claim every split in 0..splits.checks.size { not splits.narrows(split, set) }
+
+  prove every split in 0..splits.checks.size { not splits.narrows(split, set) } by {
+    if set == 0 {
+      prove splits.part(split, 0, set) == set
+    } else {
+      fault_set.first_member(set)
+      answer = splits.answer(split, set.trailing_zeros())
+      splits.parts_follow_answers(split, answer, set)
+      prove without_first(set) == 0
+      fault_set.same_members(splits.part(split, answer, set), set)
+    }
+  }
+
+  unfold optimum(splits, set)
+}
+
+// Being told one answer for nothing can't raise the total.
+pub proof fn free_answer_helps(splits: Splits, split: Int, set: GroupSet) {
+  require 0 <= split < splits.checks.size, splits.has_all(set)
+  decreases set
+  claim afterward(splits, split, set, splits.width) <= optimum(splits, set)
+
+  answers = range_list(0, splits.width)
+  if set.count_ones() < 2 {
+    prove every answer in answers { optimum(splits, splits.part(split, answer, set)) == 0 } by {
+      parts_are_smaller(splits, split, answer, set)
+      lone_suspect_is_free(splits, splits.part(split, answer, set))
+    }
+  } else {
+    // Ask each part the whole set's best split, and add up the same totals in the other order.
+    best = best_split(splits, set)
+    prove every other in answers {
+      afterward(splits, split, splits.part(best, other, set), splits.width)
+        <= optimum(splits, splits.part(best, other, set))
+    } by {
+      free_answer_helps(splits, split, splits.part(best, other, set))
+    }
+
+    prove every answer in answers {
+      optimum(splits, splits.part(split, answer, set))
+        <= starting_with(splits, best, splits.part(split, answer, set))
+    } by {
+      is_lowest(splits, best, splits.part(split, answer, set))
+    }
+
+    either_order(splits, split, best, set)
+    asking_adds_up(splits, best, split, set)
+    sum_le(
+      answers,
+      other => afterward(splits, split, splits.part(best, other, set), splits.width),
+      other => optimum(splits, splits.part(best, other, set)),
+    )
+    sum_le(
+      answers,
+      answer => optimum(splits, splits.part(split, answer, set)),
+      answer => asking(splits, best, splits.part(split, answer, set))
+        + afterward(splits, best, splits.part(split, answer, set), splits.width),
+    )
+  }
+}
+
+proof fn either_order(splits: Splits, a: Int, b: Int, set: GroupSet) {
+  spec answers = range_list(0, splits.width)
+  claim answers.sum(x => afterward(splits, b, splits.part(a, x, set), splits.width))
+    == answers.sum(y => afterward(splits, a, splits.part(b, y, set), splits.width))
+
+  prove every x in answers {
+    every y in answers {
+      splits.part(b, y, splits.part(a, x, set)) == splits.part(a, x, splits.part(b, y, set))
+    }
+  }
+
+  sum_by_rows_or_columns(
+    answers,
+    answers,
+    (x, y) => optimum(splits, splits.part(b, y, splits.part(a, x, set))),
+    x => afterward(splits, b, splits.part(a, x, set), splits.width),
+    y => afterward(splits, a, splits.part(b, y, set), splits.width),
+  )
+}
+
+proof fn asking_adds_up(splits: Splits, asked: Int, split: Int, set: GroupSet) {
+  require 0 <= split < splits.checks.size, splits.has_all(set)
+  claim asking(splits, asked, set) == range_list(0, splits.width)
+    .sum(answer => asking(splits, asked, splits.part(split, answer, set)))
+
+  splits.parts_add_up(split, set)
+  sum_scaled(
+    range_list(0, splits.width),
+    splits.effort(asked),
+    answer => splits.frequency(splits.part(split, answer, set)),
+    answer => asking(splits, asked, splits.part(split, answer, set)),
+  )
+}
+
+pub proof fn parts_are_smaller(splits: Splits, split: Int, answer: Int, set: GroupSet) {
+  spec part = splits.part(split, answer, set)
+  claim part.count_ones() <= set.count_ones() and splits.frequency(part) <= splits.frequency(set)
+  claim part == set or part.count_ones() < set.count_ones()
+
+  prove part & (set & ~part) == 0 and part | (set & ~part) == set
+  fault_set.sum_of_union(part, set & ~part, group => splits.weight(group))
+  fault_set.lists_union(part, set & ~part)
+}
+
+// Nobody is asked more than 19 questions.
+pub proof fn fits_in_a_word(splits: Splits, set: GroupSet) {
+  require splits.has_all(set)
+  claim optimum(splits, set) <= (max_faults - 1) * max_amount
+
+  is_at_most(splits, set, max_faults - 1)
+  splits.asking_is_limited(splits.checks.size - 1, set)
+}
+
+proof fn is_at_most(splits: Splits, set: GroupSet, questions: Int) {
+  spec dearest = splits.checks.size - 1
+
+  require splits.has_all(set), 0 <= questions, set.count_ones() <= questions + 1
+  decreases questions
+
+  claim optimum(splits, set) <= questions * asking(splits, dearest, set)
+
+  if set.count_ones() < 2 {
+    lone_suspect_is_free(splits, set)
+  } else {
+    best = best_split(splits, set)
+    answers = range_list(0, splits.width)
+    prove every answer in answers {
+      optimum(splits, splits.part(best, answer, set))
+        <= (questions - 1) * asking(splits, dearest, splits.part(best, answer, set))
+    } by {
+      parts_are_smaller(splits, best, answer, set)
+      is_at_most(splits, splits.part(best, answer, set), questions - 1)
+    }
+
+    asking_adds_up(splits, dearest, best, set)
+    sum_scaled(
+      answers,
+      questions - 1,
+      answer => asking(splits, dearest, splits.part(best, answer, set)),
+      answer => (questions - 1) * asking(splits, dearest, splits.part(best, answer, set)),
+    )
+    sum_le(
+      answers,
+      answer => optimum(splits, splits.part(best, answer, set)),
+      answer => (questions - 1) * asking(splits, dearest, splits.part(best, answer, set)),
+    )
+    easier_costs_less(splits, best, dearest, set)
+  }
+}
+
+pub proof fn easier_costs_less(splits: Splits, a: Int, b: Int, set: GroupSet) {
+  require 0 <= a <= b < splits.checks.size
+  claim asking(splits, a, set) <= asking(splits, b, set)
+
+  splits.efforts_rise()
+}
