@@ -2,7 +2,10 @@
 //
 // They all rest on one fact: no script does better than it would if every split took the least
 // effort and had the most answers, and could divide the suspects in any way.
-import ./fault_set { max_faults }
+part proofs/bounds
+
+import ./fault_set { FaultId, has, listed, max_faults, without_first }
+import ./optimum { afterward, best_split, is_costly, optimum, starting_with }
 import ./splits { GroupSet, Splits, lanes }
 
 // No total is as high as this.
@@ -43,9 +46,34 @@ pub inline fn of_set(splits: Splits, set: GroupSet) -> Int {
 // For each split of a block, returns a bound on the total if it's asked first, or `unreachable` if
 // it doesn't narrow the set. This only counts each suspect's first three questions.
 pub inline fn of_block(splits: Splits, block: Size, set: GroupSet) -> [Int; lanes] {
-  var asked_twice = [u32(0); lanes], asked_thrice = [u32(0); lanes], kept_whole = [u32(0); lanes]
-  for row in splits.block(block) {
-    var parts = [u32(0); lanes]
+  proved require splits.has_all(set) and is_costly(splits, set)
+  proved require block * lanes < splits.checks.size
+  claim every lane in 0..lanes {
+    split = block * lanes + lane
+    if splits.narrows(split, set) {
+      0 <= result[lane] <= starting_with(splits, split, set)
+    } else {
+      result[lane] == unreachable
+    }
+  }
+
+  var asked_twice = [GroupSet(0); lanes]
+  var asked_thrice = [GroupSet(0); lanes]
+  var kept_whole = [u32(0); lanes]
+  for answer, row in splits.block(block) {
+    invariant every lane in 0..lanes {
+      is_tallied(
+        splits,
+        block * lanes + lane,
+        set,
+        answer,
+        asked_twice[lane],
+        asked_thrice[lane],
+        kept_whole[lane],
+      )
+    }
+
+    var parts = [GroupSet(0); lanes]
     for lane in 0..lanes {
       parts[lane] = row[lane] & set
       kept_whole[lane] |= u32(parts[lane] == set)
@@ -54,11 +82,33 @@ pub inline fn of_block(splits: Splits, block: Size, set: GroupSet) -> [Int; lane
 
     // A second question can single out only so many, and at best they're the most frequent.
     if set.count_ones() <= splits.width + 1 { continue }
-    for _ in 1..splits.width {
+    for dropped in 0..splits.width - 1 {
+      invariant every lane in 0..lanes { parts[lane] == without_firsts(row[lane] & set, dropped) }
+
       for lane in 0..lanes { parts[lane] = without_first(parts[lane]) }
     }
 
     for lane in 0..lanes { asked_thrice[lane] |= unless_alone(parts[lane]) }
+  }
+
+  prove every lane in 0..lanes {
+    is_block_bound(
+      splits,
+      block * lanes + lane,
+      set,
+      asked_twice[lane],
+      asked_thrice[lane],
+      kept_whole[lane],
+    )
+  } by {
+    tally_is_bound(
+      splits,
+      block * lanes + lane,
+      set,
+      asked_twice[lane],
+      asked_thrice[lane],
+      kept_whole[lane],
+    )
   }
 
   var bounds = [unreachable; lanes]
@@ -72,9 +122,6 @@ pub inline fn of_block(splits: Splits, block: Size, set: GroupSet) -> [Int; lane
   bounds
 }
 
-// The subtraction wraps for the empty set, which stays empty.
-inline fn without_first(set: u32) -> u32 { set & (set -% 1) }
-
-inline fn unless_alone(set: u32) -> u32 {
+inline fn unless_alone(set: GroupSet) -> GroupSet {
   if without_first(set) == 0 { 0 } else { set }
 }

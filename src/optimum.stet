@@ -83,3 +83,12 @@ pub spec fn best_split(splits: Splits, set: GroupSet) -> Int {
 
   best_among(splits, set, splits.checks.size) else 0
 }
+
+// No free split narrows the set.
+pub spec fn is_costly(splits: Splits, set: GroupSet) -> Bool {
+  opaque
+
+  every split in 0..splits.checks.size {
+    splits.effort(split) > 0 or not splits.narrows(split, set)
+  }
+}

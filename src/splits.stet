@@ -166,7 +166,7 @@ pub spec fn Splits.weight(self, group: Int) -> Int { weight_in(@catalog, @groups
 pub spec fn Splits.frequency(self, set: GroupSet) -> Int {
   opaque
 
-  claim result >= 0
+  claim result >= 0 and (set != 0 or result == 0)
 
   listed(set).sum(group => @weight(group))
 }

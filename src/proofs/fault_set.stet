@@ -89,3 +89,11 @@ pub proof fn is_below(set: FaultSet, count: FaultCount) {
     prove every fault in 0..max_faults { not has(set, fault) or fault < count } by bits
   }
 }
+
+pub proof fn union_is_within(a: FaultSet, b: FaultSet, part: FaultSet, whole: FaultSet) {
+  require a & whole == a, b & part == b, part & whole == part
+  claim (a | b) & whole == a | b and a | b <= whole by bits
+  claim every fault in 0..max_faults {
+    not has(a | b, fault) or has(a, fault) or has(part, fault)
+  } by bits
+}

@@ -208,3 +208,27 @@ pub proof fn easier_costs_less(splits: Splits, a: Int, b: Int, set: GroupSet) {
 
   splits.efforts_rise()
 }
+
+pub proof fn parts_stay_costly(splits: Splits, split: Int, answer: Int, set: GroupSet) {
+  require is_costly(splits, set)
+  claim is_costly(splits, splits.part(split, answer, set))
+
+  part = splits.part(split, answer, set)
+  prove every other in 0..splits.checks.size {
+    splits.effort(other) > 0 or not splits.narrows(other, part)
+  } by {
+    prove not splits.narrows(other, set)
+    if range_list(0, splits.width).find_where(each => splits.part(other, each, set) == set)
+        is some(whole) {
+      prove splits.part(other, whole, part) == part
+    }
+  }
+}
+
+pub proof fn takes_least_effort(splits: Splits, split: Int, set: GroupSet) {
+  require is_costly(splits, set), splits.narrows(split, set)
+  claim splits.effort(split) > 0 and splits.effort(split) >= splits.least_effort
+  claim asking(splits, split, set) >= splits.least_effort * splits.frequency(set)
+
+  splits.efforts_rise()
+}

@@ -509,3 +509,19 @@ pub proof fn Splits.frequency_is_limited(self, set: GroupSet) {
   fault_set.same_members(faults | (all & ~faults), all)
   fault_set.sum_of_union(faults, all & ~faults, fault => @catalog.frequency(fault))
 }
+
+pub proof fn Splits.frequencies_add(self, a: GroupSet, b: GroupSet) {
+  require a & b == 0
+  claim @frequency(a | b) == @frequency(a) + @frequency(b)
+  claim (a | b).count_ones() == a.count_ones() + b.count_ones()
+
+  fault_set.sum_of_union(a, b, group => @weight(group))
+  fault_set.lists_union(a, b)
+}
+
+pub proof fn Splits.frequency_from_first(self, set: GroupSet) {
+  require set != 0
+  claim @frequency(set) == @weight(set.trailing_zeros()) + @frequency(fault_set.without_first(set))
+
+  fault_set.first_member(set)
+}
