@@ -2,7 +2,7 @@
 //
 // They all rest on one fact: no script does better than it would if every split took the least
 // effort and had the most answers, and could divide the suspects in any way.
-part proofs/bounds
+part proofs/bounds, proofs/huffman
 
 import ./fault_set { FaultId, has, listed, max_faults, without_first }
 import ./optimum { afterward, best_split, is_costly, optimum, starting_with }
@@ -13,31 +13,80 @@ pub const unreachable = 1 << 62
 
 // Returns the total in that ideal case, which is a Huffman code's.
 pub inline fn of_set(splits: Splits, set: GroupSet) -> Int {
+  proved require splits.has_all(set) and is_costly(splits, set)
+  claim 0 <= result <= optimum(splits, set)
+
+  // No split can do better either, even if its own question took only the least effort.
+  claim every split in 0..splits.checks.size {
+    if splits.narrows(split, set) {
+      result
+        <= splits.least_effort * splits.frequency(set) + afterward(splits, split, set, splits.width)
+    }
+  }
+
+  proof huffman_is_a_bound(splits, set)
   size = set.count_ones()
   if size < 2 { return 0 }
   if size <= splits.width { return splits.least_effort * splits.frequency_of(set) }
 
   // The groups are already in order of frequency, and the merged nodes are made in order too.
-  var leaves = [unreachable; max_faults + 1], nodes = [unreachable; max_faults], unplaced = size
-  fault_set.each_member(set, group => {
-    unplaced -= 1
-    leaves[unplaced] = splits.least_effort * splits.frequency_of(fault_set.only(group))
+  var leaves = [unreachable; max_faults + 1], nodes = [unreachable; max_faults]
+  fault_set.each_member(set, (rank, group) => {
+    invariant every at in 0..=max_faults {
+      leaves[at] == if size - rank <= at < size { leaves_of(splits, set)[at] } else { unreachable }
+    }
+
+    proof splits.frequency_of_one(group)
+    leaves[size - 1 - rank] = splits.least_effort * splits.frequency_of(fault_set.only(group))
   })
 
   var total = 0, leaf = 0, node = 0, made = 0, branches = (size - 2) % (splits.width - 1) + 2
+  prove leaves[..size] == leaves_of(splits, set)
+  spec whole = splits.least_effort * splits.frequency(set)
+  spec width = splits.width
+  spec var rounds = (size - 2) / (width - 1)
   while leaf < size or node + 1 < made {
+    invariant 0 <= leaf <= size and 0 <= node <= made and total >= 0 and 2 <= branches <= width
+    invariant every at in made..max_faults { nodes[at] == unreachable }
+    invariant every at in 0..made { nodes[at] >= 0 }
+    invariant leaves[leaf..size].sum() + nodes[node..made].sum() == whole
+    invariant size - leaf + made - node == branches + rounds * (width - 1) and rounds >= -1
+    invariant size - leaf + made - node + made <= size and (made > node or leaf == 0)
+    invariant if rounds < 0 { branches == width and leaf == size }
+    invariant huffman(splits, set)
+      == total
+        + if rounds < 0 {
+          0
+        } else {
+          merging(leaves[leaf..size], nodes[node..made], width, branches, 0)
+        }
+
+    decreases size - made
+
     var merged = 0
-    for _ in 0..branches {
+    for taken in 0..branches {
+      invariant 0 <= leaf <= size and 0 <= node <= made and merged >= 0
+      invariant leaves[leaf..size].sum() + nodes[node..made].sum() + merged == whole
+      invariant size - leaf + made - node == branches - taken + rounds * (width - 1)
+      invariant huffman(splits, set)
+        == total + merging(leaves[leaf..size], nodes[node..made], width, branches - taken, merged)
+
+      prove rounds * (width - 1) >= 0
+      proof lighter_is_next(leaves, nodes, leaf, size, node, made, width, branches - taken, merged)
       is_leaf = leaves[leaf] <= nodes[node]
       merged += min(leaves[leaf], nodes[node])
       leaf += Int(is_leaf)
       node += Int(not is_leaf)
     }
 
+    spec waiting = nodes[node..made]
+    proof unfold merging(leaves[leaf..size], waiting, width, 0, merged)
     nodes[made] = merged
     made += 1
     total += merged
     branches = splits.width
+    prove nodes[node..made] == waiting + [merged]
+    spec rounds -= 1
   }
 
   total

@@ -146,13 +146,10 @@ pub fn Catalog.frequency_of(self, faults: FaultSet) -> Int {
   claim result == @cases(faults)
 
   var total = 0
-  spec var done = 0
-  fault_set.each_member(faults, fault => {
-    invariant 0 <= done <= listed(faults).size
-    invariant total == listed(faults)[..done].sum(each => @frequency(each))
+  fault_set.each_member(faults, (rank, fault) => {
+    invariant total == listed(faults)[..rank].sum(each => @frequency(each))
 
     total += @faults[fault].frequency
-    spec done += 1
   })
 
   total

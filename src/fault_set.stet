@@ -42,15 +42,19 @@ pub spec fn listed(set: FaultSet) -> List<FaultId> {
   if set == 0 { [] } else { [set.trailing_zeros()] + listed(without_first(set)) }
 }
 
-pub inline fn each_member(set: FaultSet, visit: fn(FaultId)) {
-  var remaining = set
+// Visits each member with its rank, which is how many members come before it.
+pub inline fn each_member(set: FaultSet, visit: fn(Int, FaultId)) {
+  var remaining = set, rank = 0
   while remaining != 0 {
-    invariant remaining.count_ones() <= set.count_ones()
-    invariant listed(set)[set.count_ones() - remaining.count_ones()..] == listed(remaining)
+    invariant rank >= 0 and rank + remaining.count_ones() == set.count_ones()
+    invariant listed(set)[rank..] == listed(remaining)
     decreases remaining
 
-    visit(remaining.trailing_zeros())
+    proof first_member(remaining)
+    prove listed(set)[rank] == remaining.trailing_zeros()
+    visit(rank, remaining.trailing_zeros())
     remaining = without_first(remaining)
+    rank += 1
   }
 }
 
@@ -58,8 +62,8 @@ pub fn members(set: FaultSet) -> List<FaultId> {
   claim result == listed(set)
 
   var faults = List<FaultId>()
-  each_member(set, fault => {
-    invariant faults.is_prefix_of(listed(set))
+  each_member(set, (rank, fault) => {
+    invariant faults == listed(set)[..rank]
 
     faults.push(fault)
   })

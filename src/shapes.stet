@@ -46,11 +46,10 @@ pub fn Shapes.of(splits: Splits) -> Shapes {
 
 pub inline fn Shapes.bound(self, splits: Splits, set: GroupSet) -> Int {
   size = set.count_ones()
-  var total = 0, rank = 0
-  fault_set.each_member(set, group => {
+  var total = 0
+  fault_set.each_member(set, (rank, group) => {
     sum = if rank + 1 == size { @alone[size] } else { @with_another[rank + 1] }
     total += (sum - @with_another[rank]) * splits.frequency_of(fault_set.only(group))
-    rank += 1
   })
 
   total

@@ -232,3 +232,13 @@ pub proof fn takes_least_effort(splits: Splits, split: Int, set: GroupSet) {
 
   splits.efforts_rise()
 }
+
+pub proof fn least_effort_is_limited(splits: Splits, set: GroupSet) {
+  require splits.has_all(set)
+  claim splits.least_effort * splits.frequency(set) <= max_amount
+
+  splits.efforts_rise()
+  if splits.efforts.find_where(effort => effort == splits.least_effort) is some(split) {
+    splits.asking_is_limited(split, set)
+  }
+}

@@ -336,6 +336,7 @@ pub proof fn Splits.efforts_rise(self) {
   }
 
   claim every effort in @efforts { effort == 0 or effort >= @least_effort }
+  claim @least_effort == 0 or any effort in @efforts { effort == @least_effort }
 }
 
 // The members of the set whose answers come before this one.
@@ -524,4 +525,10 @@ pub proof fn Splits.frequency_from_first(self, set: GroupSet) {
   claim @frequency(set) == @weight(set.trailing_zeros()) + @frequency(fault_set.without_first(set))
 
   fault_set.first_member(set)
+}
+
+pub proof fn Splits.frequency_of_one(self, group: FaultId) {
+  claim @frequency(fault_set.only(group)) == @weight(group)
+
+  fault_set.lists_one(group)
 }
