@@ -97,3 +97,20 @@ pub proof fn union_is_within(a: FaultSet, b: FaultSet, part: FaultSet, whole: Fa
     not has(a | b, fault) or has(a, fault) or has(part, fault)
   } by bits
 }
+
+pub proof fn adds_one(set: FaultSet, fault: FaultId) {
+  require not has(set, fault)
+  claim (set | only(fault)).count_ones() == set.count_ones() + 1
+
+  lists_one(fault)
+  lists_union(set, only(fault))
+}
+
+pub proof fn subset_has_fewer(part: FaultSet, whole: FaultSet) {
+  require part & whole == part
+  claim part.count_ones() + (whole & ~part).count_ones() == whole.count_ones()
+
+  prove part | (whole & ~part) == whole
+
+  lists_union(part, whole & ~part)
+}

@@ -132,7 +132,7 @@ proof fn either_order(splits: Splits, a: Int, b: Int, set: GroupSet) {
   )
 }
 
-proof fn asking_adds_up(splits: Splits, asked: Int, split: Int, set: GroupSet) {
+pub proof fn asking_adds_up(splits: Splits, asked: Int, split: Int, set: GroupSet) {
   require 0 <= split < splits.checks.size, splits.has_all(set)
   claim asking(splits, asked, set) == range_list(0, splits.width)
     .sum(answer => asking(splits, asked, splits.part(split, answer, set)))

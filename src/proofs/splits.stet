@@ -532,3 +532,58 @@ pub proof fn Splits.frequency_of_one(self, group: FaultId) {
 
   fault_set.lists_one(group)
 }
+
+pub proof fn Splits.has_few_members(self, set: GroupSet) {
+  require @has_all(set)
+  claim set & @everyone() == set
+  claim set.count_ones() <= @groups.size and @everyone().count_ones() == @groups.size
+
+  prove set & @everyone() == set and @everyone().count_ones() == @groups.size by {
+    cases @groups.size
+  }
+
+  fault_set.subset_has_fewer(set, @everyone())
+}
+
+pub proof fn Splits.everyone_has_part(self, split: Int, answer: Int, set: GroupSet) {
+  require @has_all(set)
+  claim @part(split, answer, set) == 0 or @part(split, answer, @everyone()) != 0
+
+  @has_few_members(set)
+}
+
+// An answer leaves out no more of a set than it does of everyone.
+pub proof fn Splits.leaves_out_fewer(self, split: Int, answer: Int, set: GroupSet) {
+  require @has_all(set)
+  claim set.count_ones() - @part(split, answer, set).count_ones()
+    <= @groups.size - @part(split, answer, @everyone()).count_ones()
+
+  @has_few_members(set)
+  (part, whole_part) = (@part(split, answer, set), @part(split, answer, @everyone()))
+  fault_set.subset_has_fewer(part, set)
+  fault_set.subset_has_fewer(whole_part, @everyone())
+  fault_set.subset_has_fewer(set & ~part, @everyone() & ~whole_part)
+}
+
+pub proof fn Splits.has_own_answer(self, split: Int, set: GroupSet, group: FaultId) {
+  require 0 <= split < @checks.size, @has_all(set), has(set, group)
+  claim has(@part(split, @answer(split, group), set), group)
+
+  @parts_follow_answers(split, @answer(split, group), set)
+}
+
+// Another answer that some of the set give, unless they all give this one.
+pub spec fn Splits.other_answer(self, split: Int, answer: Int, set: GroupSet) -> Int {
+  opaque
+
+  require 0 <= split < @checks.size, 0 <= answer < @width, @has_all(set)
+  require @part(split, answer, set) != set
+  claim 0 <= result < @width and result != answer and @part(split, result, set) != 0 by {
+    rest = set & ~@part(split, answer, set)
+    fault_set.first_member(rest)
+    @parts_follow_answers(split, answer, set)
+    @has_own_answer(split, set, rest.trailing_zeros())
+  }
+
+  @answer(split, (set & ~@part(split, answer, set)).trailing_zeros())
+}
