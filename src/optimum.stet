@@ -72,6 +72,11 @@ pub spec fn is_best(splits: Splits, split: Int, set: GroupSet) -> Bool {
   splits.narrows(split, set) and starting_with(splits, split, set) == optimum(splits, set)
 }
 
+// It's also the first to do so, which settles a tie.
+pub spec fn is_first_best(splits: Splits, split: Int, set: GroupSet) -> Bool {
+  is_best(splits, split, set) and every earlier in 0..split { not is_best(splits, earlier, set) }
+}
+
 pub spec fn best_split(splits: Splits, set: GroupSet) -> Int {
   opaque
 

@@ -3,10 +3,13 @@
 // It starts from everyone, and tries the most promising split first. A split is dropped as soon as
 // the lower bounds on its parts show that it can't beat the best so far. For a help center's
 // catalog, that leaves a few dozen of the million sets. A set that's been solved is only looked up.
+part proofs/search
+
 import ./bounds { unreachable }
 import ./fault_set { max_faults }
 import ./memo { Finding, Memo }
 import ./optimum
+import ./optimum { afterward, asking, is_costly, is_first_best, optimum, starting_with }
 import ./shapes { Shapes }
 import ./splits { GroupSet, Splits, lanes }
 
@@ -30,8 +33,42 @@ type Search {
   candidates: List<Choice> = [],  // A stack, with a run for each set that's being solved.
 }
 
-// Returns a memo in which every set that the shortest script asks about is solved.
+pub spec fn is_solved(memo: Memo, set: GroupSet) -> Bool {
+  set.count_ones() < 2 or memo.finding(set) is :solved(_, _)
+}
+
+// A bound is no higher than the lowest total. A solution has that total and the first split that
+// gives it, and the parts that this split leaves are solved too.
+pub spec fn is_true(splits: Splits, memo: Memo, set: GroupSet) -> Bool {
+  match memo.finding(set) {
+    :at_least(total) => 0 <= total <= optimum(splits, set)
+    :solved(total, split) => total == optimum(splits, set)
+      and is_first_best(splits, split, set)
+      and parts_are_solved(splits, memo, split, set, splits.width)
+  }
+}
+
+pub spec fn parts_are_solved(
+  splits: Splits,
+  memo: Memo,
+  split: Int,
+  set: GroupSet,
+  end: Int,
+) -> Bool {
+  every answer in 0..end { is_solved(memo, splits.part(split, answer, set)) }
+}
+
+pub spec fn is_all_true(splits: Splits, memo: Memo) -> Bool {
+  opaque
+
+  every set: GroupSet { is_true(splits, memo, set) }
+}
+
 pub fn solve(splits: Splits, patience: Int) -> Memo {
+  claim if succeeds {
+    is_all_true(splits, result) and is_solved(result, splits.everyone())
+  }
+
   var search = Search { memo: Memo(), patience }
   _ = search.lowest_total(splits, splits.everyone())
   take search.memo
@@ -40,23 +77,64 @@ pub fn solve(splits: Splits, patience: Int) -> Memo {
 // A free split can't raise the total, and it wins a tie, so there's no choice to make until none
 // narrows the set. From then on, none narrows any part of it either.
 fn Search.lowest_total(edit self, splits: Splits, set: GroupSet) -> Int {
+  proved require splits.has_all(set) and is_sound(splits, @memo, @shapes)
+  claim if succeeds {
+    result == optimum(splits, set)
+      and is_solved(@memo, set)
+      and is_sound(splits, @memo, @shapes)
+      and extends(old @memo, @memo, set)
+  }
+
+  decreases set
+
+  proof splits.efforts_rise()
+  proof optimum.fits_in_a_word(splits, set)
   for split, effort in splits.efforts {
+    invariant every earlier in 0..split { not splits.narrows(earlier, set) }
+
     if effort > 0 { break }
     parts = splits.parts(split, set)
+    proof optimum.parts_stand_for_answers(splits, split, set, parts)
     if parts.size < 2 { continue }
+    proof optimum.free_answer_helps(splits, split, set)
     var total = 0
-    for part in parts { total += @lowest_total(splits, part) }
-    @memo.put(set, :solved(total, split))
+    for done, part in parts {
+      invariant is_sound(splits, @memo, @shapes) and extends(old @memo, @memo, set - 1)
+      invariant total == parts[..done].sum(each => optimum(splits, each))
+      invariant every each in parts[..done] { is_solved(@memo, each) }
+
+      total += @lowest_total(splits, part)
+    }
+
+    proof optimum.is_lowest(splits, split, set)
+    record(edit @memo, proof_only(splits), set, :solved(total, split))
     return total
   }
 
+  prove is_costly(splits, set)
   @total_below(splits, set, unreachable)
 }
 
 // Returns the set's lowest total if that's below the limit. Otherwise it returns a lower bound
 // that's at least the limit.
 simd fn Search.total_below(edit self, splits: Splits, set: GroupSet, limit: Int) -> Int {
+  proved require can_search(splits, set, @memo, @shapes) and 0 < limit <= unreachable
+  claim if succeeds {
+    0 <= result <= optimum(splits, set)
+      and (result >= limit or (result == optimum(splits, set) and is_solved(@memo, set)))
+  }
+
+  claim if succeeds {
+    is_sound(splits, @memo, @shapes)
+      and extends(old @memo, @memo, set)
+      and @candidates == old @candidates
+  }
+
+  decreases (set, 2)
+
+  proof if set.count_ones() < 2 { optimum.lone_suspect_is_free(splits, set) }
   if set.count_ones() < 2 { return 0 }
+  proof finding_is_true(splits, @memo, set)
   known = match @memo.get(set) {
     :solved(total, _) => return total
     :at_least(total) => max(total, @bound_by_shapes(splits, set))
@@ -64,24 +142,75 @@ simd fn Search.total_below(edit self, splits: Splits, set: GroupSet, limit: Int)
 
   frequency = splits.frequency_of(set)
   after_first = bounds.of_set(splits, set) - splits.least_effort * frequency
+  prove is_floor(splits, set, after_first, known)
   var best = Choice { total: limit, split: 0 }, lowest_bound = unreachable, next: Size = 0
   while next < splits.efforts.size {
+    invariant next % lanes == 0 and best.split <= next and best.total <= lowest_bound <= unreachable
+    invariant is_sound(splits, @memo, @shapes) and extends(old @memo, @memo, set - 1)
+    invariant @candidates == old @candidates and is_held(splits, @memo, set, best, limit)
+    invariant every split in 0..next { is_ruled_out(splits, set, best, limit, lowest_bound, split) }
+    decreases splits.efforts.size + lanes - next
+
     effort = splits.efforts[next]
     ideal = max(effort * frequency + after_first, known)  // No split from here on does better.
     if ideal >= best.total {
       lowest_bound = min(lowest_bound, ideal)
+      proof later_splits_lose(splits, set, after_first, known, next)
+      prove every split in 0..splits.efforts.size {
+        is_ruled_out(splits, set, best, limit, lowest_bound, split)
+      }
+
       break
     }
 
     // Gather the splits of this effort that might win, or stop early at one that looks ideal.
     start = @candidates.size
     var most_promising = Choice { total: unreachable, split: 0 }
+    spec first = next
     while next < splits.efforts.size and splits.efforts[next] == effort {
+      invariant next % lanes == 0 and first <= next and best.total <= lowest_bound <= unreachable
+      invariant (old @candidates).is_prefix_of(@candidates)
+      invariant is_gathered(
+        splits,
+        set,
+        best,
+        limit,
+        lowest_bound,
+        @candidates[start..],
+        most_promising,
+        next,
+      )
+
       for lane, total in bounds.of_block(splits, next / lanes, set) {
+        invariant (old @candidates).is_prefix_of(@candidates)
+          and best.total <= lowest_bound <= unreachable
+        invariant is_gathered(
+          splits,
+          set,
+          best,
+          limit,
+          lowest_bound,
+          @candidates[start..],
+          most_promising,
+          next + lane,
+        )
+
+        proof one_more_is_gathered(
+          splits,
+          set,
+          best,
+          limit,
+          lowest_bound,
+          @candidates[start..],
+          most_promising,
+          Choice { total, split: next + lane },
+        )
+        spec earlier = @candidates[start..]
         lowest_bound = min(lowest_bound, if total < best.total { unreachable } else { total })
         if total >= best.total { continue }
         candidate = Choice { total, split: next + lane }
         @candidates.push(candidate)
+        prove @candidates[start..] == earlier + [candidate]
         if total < most_promising.total { most_promising = candidate }
       }
 
@@ -90,18 +219,30 @@ simd fn Search.total_below(edit self, splits: Splits, set: GroupSet, limit: Int)
       if most_promising.total <= effort * frequency + after_first { break }
     }
 
+    proof unfold is_gathered(
+      splits,
+      set,
+      best,
+      limit,
+      lowest_bound,
+      @candidates[start..],
+      most_promising,
+      next,
+    )
     if @candidates.size > start {
-      lowest_tried = @try_candidates(splits, set, start, most_promising.split, edit best)
+      lowest_tried =
+        @try_candidates(splits, set, start, most_promising.split, edit best, proof_only(next))
       lowest_bound = min(lowest_bound, lowest_tried)
     }
   }
 
+  proof no_split_is_left(splits, @memo, set, best, limit, lowest_bound)
   if best.total < limit {
-    @memo.put(set, :solved(best.total, best.split))
+    record(edit @memo, proof_only(splits), set, :solved(best.total, best.split))
     return best.total
   }
 
-  @memo.put(set, :at_least(lowest_bound))
+  record(edit @memo, proof_only(splits), set, :at_least(lowest_bound))
   lowest_bound
 }
 
@@ -114,10 +255,57 @@ inline fn Search.try_candidates(
   start: Size,
   most_promising: Size,
   edit best: Choice,
+  next: ProofOnly<Size>,
 ) -> Int {
+  spec gathered = (old @candidates)[start..]
+  proved require can_search(splits, set, @memo, @shapes)
+    and is_limit(best)
+    and start <= @candidates.size
+  proved require splits.narrows(most_promising, set)
+    and most_promising < next
+    and best.split <= next
+  proved require is_by_split(@candidates[start..])
+  proved require every candidate in @candidates[start..] {
+    is_candidate(splits, set, best, next, candidate)
+  }
+
+  claim if succeeds {
+    is_sound(splits, @memo, @shapes)
+      and extends(old @memo, @memo, set - 1)
+      and @candidates == (old @candidates)[..start]
+  }
+
+  claim if succeeds {
+    is_kept_or_bettered(splits, @memo, set, old best, best)
+      and best.split <= next
+      and result >= best.total
+  }
+
+  claim if succeeds {
+    every candidate in gathered {
+      is_settled(splits, set, old best, best, result, candidate.split)
+    }
+  }
+
+  decreases (set, 1)
+
   // Trying one usually rules out most of the others, which then needn't be sorted.
   var lowest = @try_split(splits, set, most_promising, edit best), end = start
   for at in start..@candidates.size {
+    invariant start <= end <= at and @candidates.size == (old @candidates).size
+    invariant every i in 0..@candidates.size {
+      start <= i < at or @candidates[i] == (old @candidates)[i]
+    }
+
+    invariant every i in start..end { is_candidate(splits, set, old best, next, @candidates[i]) }
+    invariant is_by_split(@candidates[start..end])
+    invariant end == start
+      or (at > start and @candidates[end - 1].split <= (old @candidates)[at - 1].split)
+    invariant every i in start..at {
+      is_settled(splits, set, old best, best, lowest, (old @candidates)[i].split)
+        or any j in start..end { @candidates[j] == (old @candidates)[i] }
+    }
+
     candidate = @candidates[at]
     if candidate.split != most_promising and candidate.total < best.limit_for(candidate.split) {
       @candidates[end] = candidate
@@ -126,8 +314,37 @@ inline fn Search.try_candidates(
   }
 
   @candidates.truncate(end)
+  spec unsorted = @candidates[start..]
   @candidates[start..].sort_by(candidate => candidate.total)
+  spec sorted = @candidates
+  prove sorted[..start] == (old @candidates)[..start]
+  prove every i in start..end { is_candidate(splits, set, old best, next, sorted[i]) }
+
+  // The sort has to be stable, or the loop could stop short of a split that wins a tie.
+  prove is_by_split(unsorted)
+  prove every j in start..end {
+    every i in start..j {
+      (sorted[i].total, sorted[i].split) < (sorted[j].total, sorted[j].split)
+    }
+  }
+
+  prove every candidate in gathered {
+    is_settled(splits, set, old best, best, lowest, candidate.split)
+      or sorted[start..].has(candidate)
+  }
+
   for at in start..end {
+    invariant is_sound(splits, @memo, @shapes)
+      and extends(old @memo, @memo, set - 1)
+      and @candidates == sorted
+    invariant is_kept_or_bettered(splits, @memo, set, old best, best)
+      and best.split <= next
+      and lowest >= best.total
+    invariant every candidate in gathered {
+      is_settled(splits, set, old best, best, lowest, candidate.split)
+        or sorted[at..].has(candidate)
+    }
+
     candidate = @candidates[at]
     if candidate.total >= best.limit_for(candidate.split) { break }
     lowest = min(lowest, @try_split(splits, set, candidate.split, edit best))
@@ -146,6 +363,27 @@ inline fn Search.try_split(
   split: Size,
   edit best: Choice,
 ) -> Int {
+  proved require can_search(splits, set, @memo, @shapes)
+    and is_limit(best)
+    and splits.narrows(split, set)
+  claim if succeeds {
+    is_sound(splits, @memo, @shapes)
+      and extends(old @memo, @memo, set - 1)
+      and @candidates == old @candidates
+  }
+
+  claim if succeeds {
+    is_kept_or_bettered(splits, @memo, set, old best, best)
+      and (best == old best or best.split == split)
+  }
+
+  claim if succeeds {
+    best.total <= result <= starting_with(splits, split, set)
+      and is_beaten(splits, set, best, split)
+  }
+
+  decreases (set, 0)
+
   @patience -= 1
   if @patience < 0 { fail GaveUp {} }
   @tries += 1
@@ -154,7 +392,16 @@ inline fn Search.try_split(
   rows = splits.block(split / lanes)
   var total = splits.efforts[split] * splits.frequency_of(set), part_bounds = [0; max_faults + 1]
   for answer, row in rows {
+    invariant total == asking(splits, split, set) + part_bounds[..answer].sum()
+    invariant total <= asking(splits, split, set) + afterward(splits, split, set, answer)
+    invariant every each in 0..answer {
+      0 <= part_bounds[each] <= optimum(splits, splits.part(split, each, set))
+    }
+
     part = row[split % lanes] & set
+    prove part == splits.part(split, answer, set)
+    proof optimum.parts_stay_costly(splits, split, answer, set)
+    proof finding_is_true(splits, @memo, part)
     part_bounds[answer] = match @memo.get(part) {
       :solved(lowest, _) => lowest
       :at_least(known) =>
@@ -166,8 +413,21 @@ inline fn Search.try_split(
 
   limit = best.limit_for(split)
   for answer, row in rows {
+    spec unsolved = part_bounds[answer..rows.size].sum()
+    spec exact = asking(splits, split, set) + afterward(splits, split, set, answer) + unsolved
+
+    invariant is_sound(splits, @memo, @shapes)
+      and extends(old @memo, @memo, set - 1)
+      and @candidates == old @candidates
+    invariant 0 <= total <= exact
+    invariant total >= limit
+      or (total == exact and parts_are_solved(splits, @memo, split, set, answer))
+
+    proof bounds_are_below(splits, split, set, part_bounds[..rows.size], answer)
     if total >= limit { return total }
     others = total - part_bounds[answer]
+    prove row[split % lanes] & set == splits.part(split, answer, set)
+    proof optimum.parts_stay_costly(splits, split, answer, set)
     total = others + @total_below(splits, row[split % lanes] & set, limit - others)
   }
 
@@ -175,6 +435,21 @@ inline fn Search.try_split(
   total
 }
 
+// Nothing goes in the memo unless it's true.
+inline fn record(edit memo: Memo, splits: ProofOnly<Splits>, set: GroupSet, finding: Finding) {
+  proved require set != 0 and is_all_true(splits, memo) and can_record(splits, memo, set, finding)
+  claim is_all_true(splits, memo) and extends(old memo, memo, set) and memo.finding(set) == finding
+
+  memo.put(set, finding)
+  prove extends(old memo, memo, set)
+  prove every other: GroupSet { is_true(splits, memo, other) } by {
+    finding_is_true(splits, old memo, other)
+  }
+}
+
 inline fn Search.bound_by_shapes(self, splits: Splits, set: GroupSet) -> Int {
+  proved require can_search(splits, set, @memo, @shapes)
+  claim 0 <= result <= optimum(splits, set)
+
   if @shapes is some(shapes) { shapes.bound(splits, set) } else { 0 }
 }

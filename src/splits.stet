@@ -189,6 +189,11 @@ pub spec fn Splits.part(self, split: Int, answer: Int, set: GroupSet) -> GroupSe
   @giving(split, answer) & set
 }
 
+// The parts that aren't empty, for the answers before `end`.
+pub spec fn Splits.parts_before(self, split: Int, set: GroupSet, end: Int) -> List<GroupSet> {
+  range_list(0, end).map(answer => @part(split, answer, set)).filter(part => part != 0)
+}
+
 pub spec fn Splits.effort(self, split: Int) -> Int { @efforts.get(split) else 0 }
 
 // Not all of the set's members give the same answer.
@@ -240,8 +245,7 @@ pub inline fn Splits.block(self, block: Size) -> [[GroupSet; lanes]] {
 
 // Returns the parts that a split divides a set into.
 pub fn Splits.parts(self, split: Size, set: GroupSet) -> List<GroupSet> {
-  claim result
-    == range_list(0, @width).map(answer => @part(split, answer, set)).filter(part => part != 0)
+  claim result == @parts_before(split, set, @width)
 
   @block(split / lanes)
     .map(row => fault_set.common(row[split % lanes], set))

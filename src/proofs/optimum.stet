@@ -242,3 +242,54 @@ pub proof fn least_effort_is_limited(splits: Splits, set: GroupSet) {
     splits.asking_is_limited(split, set)
   }
 }
+
+// Leaving out the empty parts changes nothing.
+pub proof fn parts_stand_for_answers(splits: Splits, split: Int, set: GroupSet, parts: [GroupSet]) {
+  require 0 <= split < splits.checks.size, splits.has_all(set)
+  require parts == splits.parts_before(split, set, splits.width)
+  claim (parts.size >= 2) == splits.narrows(split, set)
+  claim parts.sum(part => optimum(splits, part)) == afterward(splits, split, set, splits.width)
+  claim every part in parts { part <= set and (part != set or parts.size < 2) }
+  claim every answer in 0..splits.width {
+    splits.part(split, answer, set) == 0 or parts.has(splits.part(split, answer, set))
+  }
+
+  empty_parts_are_free(splits, split, set, splits.width)
+  splits.parts_add_up(split, set)
+  prove every part in parts { part != set or parts.size < 2 } by {
+    if parts.find_where(each => each == set) is some(at) {
+      sum_without(parts, at, each => each.count_ones())
+      sum_bounds(parts.without(at), each => each.count_ones(), 1, max_faults)
+    }
+  }
+
+  if parts.size == 0 { prove splits.part(split, 0, set) == set }
+  if parts.size == 1 {
+    prove parts[0] & set == parts[0]
+    fault_set.subset_has_fewer(parts[0], set)
+    prove set & ~parts[0] == 0
+    prove parts[0] == set
+  }
+}
+
+proof fn empty_parts_are_free(splits: Splits, split: Int, set: GroupSet, end: Int) {
+  spec parts = splits.parts_before(split, set, end)
+  claim parts.sum(part => optimum(splits, part)) == afterward(splits, split, set, end)
+  claim parts.sum(part => part.count_ones())
+    == range_list(0, end).sum(answer => splits.part(split, answer, set).count_ones())
+  claim every part in parts {
+    part != 0 and any answer in 0..end { part == splits.part(split, answer, set) }
+  }
+
+  claim every answer in 0..end {
+    splits.part(split, answer, set) == 0 or parts.has(splits.part(split, answer, set))
+  }
+
+  if end > 0 {
+    empty_parts_are_free(splits, split, set, end - 1)
+    lone_suspect_is_free(splits, 0)
+    prove range_list(0, end) == range_list(0, end - 1) + [end - 1]
+    last = splits.part(split, end - 1, set)
+    prove parts == splits.parts_before(split, set, end - 1) + if last == 0 { [] } else { [last] }
+  }
+}

@@ -340,23 +340,23 @@ pub proof fn Splits.efforts_rise(self) {
 }
 
 // The members of the set whose answers come before this one.
-spec fn parts_before(splits: Splits, split: Int, end: Int, set: GroupSet) -> GroupSet {
+spec fn members_before(splits: Splits, split: Int, end: Int, set: GroupSet) -> GroupSet {
   if end <= 0 {
     0
   } else {
-    parts_before(splits, split, end - 1, set) | splits.part(split, end - 1, set)
+    members_before(splits, split, end - 1, set) | splits.part(split, end - 1, set)
   }
 }
 
 proof fn parts_join(splits: Splits, split: Int, end: Int, set: GroupSet) {
   require 0 <= split < splits.checks.size, 0 <= end <= splits.width, splits.has_all(set)
   claim every group in 0..max_faults {
-    has(parts_before(splits, split, end, set), group)
+    has(members_before(splits, split, end, set), group)
       == (has(set, group) and splits.answer(split, group) < end)
   }
 
   claim is_permutation(
-    listed(parts_before(splits, split, end, set)),
+    listed(members_before(splits, split, end, set)),
     by_answer(splits, split, end, set),
   )
 
@@ -364,11 +364,11 @@ proof fn parts_join(splits: Splits, split: Int, end: Int, set: GroupSet) {
     parts_join(splits, split, end - 1, set)
     splits.parts_follow_answers(split, end - 1, set)
     fault_set.same_members(
-      parts_before(splits, split, end - 1, set) & splits.part(split, end - 1, set),
+      members_before(splits, split, end - 1, set) & splits.part(split, end - 1, set),
       0,
     )
     fault_set.lists_union(
-      parts_before(splits, split, end - 1, set),
+      members_before(splits, split, end - 1, set),
       splits.part(split, end - 1, set),
     )
   }
@@ -404,7 +404,7 @@ proof fn parts_cover(splits: Splits, split: Int, set: GroupSet) {
   claim is_permutation(listed(set), by_answer(splits, split, splits.width, set))
 
   parts_join(splits, split, splits.width, set)
-  fault_set.same_members(parts_before(splits, split, splits.width, set), set)
+  fault_set.same_members(members_before(splits, split, splits.width, set), set)
 }
 
 // A sum over a set can be taken one part at a time.
