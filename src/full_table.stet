@@ -3,10 +3,11 @@
 // A set's mask is its index. A split that narrows a set leaves only lower indexes, so the table is
 // filled in order. The eight sets that differ only in their lowest three bits make a row, and are
 // solved together: an answer takes all of them to one other row, which a vector can read at once.
-part proofs/batches
+part proofs/batches, proofs/full_table
 
 import ./catalog { Amount }
-import ./fault_set { FaultSet }
+import ./fault_set { FaultId, has, max_faults }
+import ./optimum { is_best, is_first_best, optimum }
 import ./reachable
 import ./splits { Frequency, GroupSet, Splits }
 
@@ -19,11 +20,27 @@ const unsolved = 1 << 61
 type Total = Int where 0 <= it <= unsolved
 type Row = [Total; row_size]
 
-pub type FullTable { rows: List<Row> }
+pub type FullTable { rows: List<Row>, reached: ProofOnly<List<GroupSet>> }
+
+// The set is in one of the rows that were solved.
+pub spec fn FullTable.has(self, splits: Splits, set: GroupSet) -> Bool {
+  splits.has_all(set) and @reached.has(set >> row_bits)
+}
+
+pub spec fn FullTable.total(self, set: GroupSet) -> Int? {
+  @rows.get(set >> row_bits).map(row => row[set % row_size])
+}
+
+// Each set that it has is given its lowest total, and it has the parts of that set too.
+pub spec fn FullTable.is_right(self, splits: Splits) -> Bool {
+  is_closed(splits, @reached) and every set: GroupSet {
+    if @has(splits, set) { @total(set) == optimum(splits, set) }
+  }
+}
 
 // An answer's mask, in two pieces. `pattern` has one bit set, which says how the split divides a
 // row whose high bits all give this answer.
-type Answer { high: u32, low: u32 where it < row_size, pattern: u64 }
+type Answer { high: GroupSet, low: u32 where it < row_size, pattern: u64 }
 
 // Splits in order of effort. Neighbors with the same effort and number of answers make a batch,
 // so that the inner loop has no multiplication, and its length is easy to predict.
@@ -48,6 +65,7 @@ fn Batches.add(
     and is_easier_than(self, effort)
     and is_entry(splits, split, effort, answers)
   claim are_batches(splits, self) and is_easier_than(self, effort)
+  claim identical(@answers, old @answers + answers)
   claim every other in 0..splits.checks.size {
     @has(other) == ((old self).has(other) or other == split)
   }
@@ -82,24 +100,83 @@ fn answers_of(parts: [GroupSet]) -> List<Answer> {
 }
 
 pub fn FullTable.fill(splits: Splits) -> FullTable {
-  var unsorted = List<(Size, List<Answer>)>(), all = Batches {}, repeated = Batches {}
-  var seen = Set<List<GroupSet>>()
-  for split in 0..splits.efforts.size {
-    // A split that divides everyone as an earlier one does can never do better.
-    parts = splits.parts(split, splits.everyone())
-    if seen.add(parts.sorted()) { unsorted.push((split, answers_of(parts))) }
+  claim result.is_right(splits) and result.has(splits, splits.everyone())
+
+  all = batches_of(splits)
+  high_bits = max(splits.groups.size - row_bits, 0)
+  highs = all.answers.map(answer => answer.high)
+  reachable_rows = reachable.sets(high_bits, highs)
+  proof rows_are_closed(splits, all, highs, reachable_rows)
+  var rows = List<Row>.filled(1 << high_bits, [0; row_size]), repeated = Batches {}
+  for done, high in reachable_rows {
+    invariant rows.size == 1 << high_bits
+    invariant every i in 0..done { is_solved_row(splits, rows, reachable_rows[i]) }
+
+    proof earlier_rows_are_enough(splits, rows, reachable_rows, done)
+    solve_row(splits, all, high, edit repeated, edit rows)
   }
 
-  for (split, answers) in unsorted.sorted_by(entry => (splits.efforts[entry.0], entry.1.size)) {
+  proof table_is_right(splits, rows, reachable_rows)
+  FullTable { rows, reached: proof_only(reachable_rows) }
+}
+
+// A split that divides everyone as an earlier one does can never do better, so it's left out.
+fn distinct_splits(splits: Splits) -> List<(Size, List<Answer>)> {
+  claim every entry in result { is_entry(splits, entry.0, splits.effort(entry.0), entry.1) }
+  claim every split in 0..splits.checks.size {
+    any entry in result { is_twin(splits, entry.0, split) }
+  }
+
+  var found = List<(Size, List<Answer>)>(), seen = Set<List<GroupSet>>()
+  for split in 0..splits.checks.size {
+    invariant every entry in found {
+      entry.0 < split and is_entry(splits, entry.0, splits.effort(entry.0), entry.1)
+    }
+
+    invariant every earlier in 0..split {
+      any entry in found { is_twin(splits, entry.0, earlier) }
+    }
+
+    invariant every key in seen {
+      any entry in found { has_parts(splits, entry.0, key) }
+    }
+
+    parts = splits.parts(split, splits.everyone())
+    proof unfold all_parts(splits, split)
+    key = parts.sorted()
+    proof same_parts_make_twins(splits, split, key)
+    if seen.add(key) { found.push((split, answers_of(parts))) }
+  }
+
+  found
+}
+
+fn batches_of(splits: Splits) -> Batches {
+  claim are_batches(splits, result) and has_twins(splits, result) and has_highs(splits, result)
+  claim every answer in result.answers { is_high(splits, answer.high) }
+
+  entries = distinct_splits(splits).sorted_by(entry => (splits.efforts[entry.0], entry.1.size))
+  prove every entry in entries { is_entry(splits, entry.0, splits.effort(entry.0), entry.1) }
+  prove every split in 0..splits.checks.size {
+    any entry in entries { is_twin(splits, entry.0, split) }
+  }
+
+  var all = Batches {}
+  for done, (split, answers) in entries {
+    invariant are_batches(splits, all)
+      and is_easier_than(all, if done == 0 { 0 } else { splits.effort(entries[done - 1].0) })
+    invariant every i in 0..done {
+      all.has(entries[i].0) and has_highs_of(splits, all.answers, entries[i].0)
+    }
+
+    invariant every answer in all.answers { is_high(splits, answer.high) }
+
+    proof highs_are_added(splits, all.answers, split)
     all.add(proof_only(splits), proof_only(split), splits.efforts[split], answers)
   }
 
-  high_bits = max(splits.groups.size - row_bits, 0)
-  reachable_rows = reachable.sets(high_bits, all.answers.map(answer => FaultSet(answer.high)))
-  var rows = List<Row>.filled(1 << high_bits, [0; row_size])
-  for high in reachable_rows { solve_row(splits, all, high, edit repeated, edit rows) }
-
-  FullTable { rows }
+  proof twins_have_highs(splits, all)
+  all
 }
 
 // Returns the lowest total effort that tells the suspects apart. They have to be reachable.
@@ -109,17 +186,31 @@ pub fn FullTable.lowest(self, suspects: GroupSet) -> Int {
 
 // Returns the lowest total effort if the suspects are asked this split first.
 pub fn FullTable.starting_with(self, splits: Splits, split: Size, suspects: GroupSet) -> Int {
-  splits.efforts[split] * splits.frequency_of(suspects)
-    + splits.parts(split, suspects).sum(part => @lowest(part))
+  proved require @is_right(splits) and @has(splits, suspects) and split < splits.checks.size
+  claim result == optimum.starting_with(splits, split, suspects)
+
+  parts = splits.parts(split, suspects)
+  proof optimum.parts_stand_for_answers(splits, split, suspects, parts)
+  proof @has_parts(splits, split, suspects)
+  prove every part in parts { @has(splits, part) and @total(part) == optimum(splits, part) }
+  splits.efforts[split] * splits.frequency_of(suspects) + parts.sum(part => @lowest(part))
 }
 
 // Returns the first split that narrows the suspects and gives the lowest total.
 pub fn FullTable.best_split(self, splits: Splits, suspects: GroupSet) -> Size {
+  proved require @is_right(splits) and @has(splits, suspects) and suspects.count_ones() >= 2
+  claim is_first_best(splits, result, suspects)
+
   for split in 0..splits.checks.size {
+    invariant every earlier in 0..split { not is_best(splits, earlier, suspects) }
+
     if @starting_with(splits, split, suspects) != @lowest(suspects) { continue }
-    if splits.parts(split, suspects).size > 1 { return split }
+    parts = splits.parts(split, suspects)
+    proof optimum.parts_stand_for_answers(splits, split, suspects, parts)
+    if parts.size > 1 { return split }
   }
 
+  prove not is_best(splits, optimum.best_split(splits, suspects), suspects)
   panic("every total in the table comes from some split")
 }
 
@@ -133,20 +224,38 @@ simd fn solve_row(
   edit repeated: Batches,
   edit rows: [Row],
 ) {
-  var frequencies: [Frequency; row_size] = [0; row_size]
+  proved require are_batches(splits, all)
+    and has_twins(splits, all)
+    and is_ready(splits, rows, high)
+  claim is_solved_row(splits, rows, high) and differ_only_at(old rows, rows, high)
+
+  var frequencies: [Frequency; row_size] = [0; row_size], first: Row = [0; row_size]
   for lane in 0..row_size {
+    invariant every each in 0..lane { is_begun(splits, high, each, frequencies[each], first[each]) }
+
     set = (high << row_bits) | u32(lane)
     frequencies[lane] = splits.frequency_of(set)
-    rows[high][lane] = if set.count_ones() > 1 { unsolved } else { 0 }
+    first[lane] = if set.count_ones() > 1 { unsolved } else { 0 }
+    proof lane_is_begun(splits, high, lane)
   }
 
+  rows[high] = first
+  proof stays_ready(splits, old rows, rows, high)
   repeated.batches.clear()
   repeated.answers.clear()
+  spec begun = rows
   rows[high] = improved(proof_only(splits), rows, high, frequencies, all, true, edit repeated)
+  proof first_pass_settles(splits, begun, high, frequencies, all, rows[high], repeated)
 
   var unused = Batches {}
-  for _ in 0..row_bits {
+  for round in 0..row_bits {
+    invariant differ_only_at(old rows, rows, high)
+    invariant is_under_way(splits, high, rows[high], repeated)
+      and is_exact_below(splits, high, rows[high], round + 1)
+
+    proof stays_ready(splits, old rows, rows, high)
     row = improved(proof_only(splits), rows, high, frequencies, repeated, false, edit unused)
+    proof later_pass_settles(splits, rows, high, frequencies, repeated, row, unused)
     if row == rows[high] { break }
     rows[high] = row
   }

@@ -10,7 +10,8 @@ import ./fault_set { FaultCount, FaultId, FaultSet }
 // Returns the empty set and all those that these answers can leave, in rising order.
 pub fn sets(fault_count: FaultCount, answers: [FaultSet]) -> List<FaultSet> {
   proved require every answer in answers { answer < 1 << fault_count }
-  claim result.has(fault_set.first(fault_count)) and every set in result { set < 1 << fault_count }
+  claim result.has(0) and result.has(fault_set.first(fault_count))
+  claim every set in result { set < 1 << fault_count }
   claim every j in 0..result.size {
     every i in 0..j { result[i] < result[j] }
   }

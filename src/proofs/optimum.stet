@@ -249,6 +249,10 @@ pub proof fn parts_stand_for_answers(splits: Splits, split: Int, set: GroupSet, 
   require parts == splits.parts_before(split, set, splits.width)
   claim (parts.size >= 2) == splits.narrows(split, set)
   claim parts.sum(part => optimum(splits, part)) == afterward(splits, split, set, splits.width)
+  claim every part in parts {
+    any answer in 0..splits.width { part == splits.part(split, answer, set) }
+  }
+
   claim every part in parts { part <= set and (part != set or parts.size < 2) }
   claim every answer in 0..splits.width {
     splits.part(split, answer, set) == 0 or parts.has(splits.part(split, answer, set))
@@ -272,7 +276,7 @@ pub proof fn parts_stand_for_answers(splits: Splits, split: Int, set: GroupSet, 
   }
 }
 
-proof fn empty_parts_are_free(splits: Splits, split: Int, set: GroupSet, end: Int) {
+pub proof fn empty_parts_are_free(splits: Splits, split: Int, set: GroupSet, end: Int) {
   spec parts = splits.parts_before(split, set, end)
   claim parts.sum(part => optimum(splits, part)) == afterward(splits, split, set, end)
   claim parts.sum(part => part.count_ones())
@@ -291,5 +295,74 @@ proof fn empty_parts_are_free(splits: Splits, split: Int, set: GroupSet, end: In
     prove range_list(0, end) == range_list(0, end - 1) + [end - 1]
     last = splits.part(split, end - 1, set)
     prove parts == splits.parts_before(split, set, end - 1) + if last == 0 { [] } else { [last] }
+  }
+}
+
+// The first split tells apart any two of the set's members that the second does.
+pub spec fn is_as_fine(splits: Splits, split: Int, other: Int, set: GroupSet) -> Bool {
+  every a in 0..max_faults {
+    every b in 0..max_faults {
+      if has(set, a) and has(set, b) and splits.answer(other, a) != splits.answer(other, b) {
+        splits.answer(split, a) != splits.answer(split, b)
+      }
+    }
+  }
+}
+
+pub proof fn finer_is_best(splits: Splits, split: Int, best: Int, set: GroupSet) {
+  require splits.has_all(set), is_best(splits, best, set), 0 <= split < splits.checks.size
+  require splits.effort(split) <= splits.effort(best), is_as_fine(splits, split, best, set)
+  claim is_best(splits, split, set)
+
+  answers = range_list(0, splits.width)
+  prove every answer in answers {
+    part = splits.part(split, answer, set)
+    part != set and optimum(splits, part) <= afterward(splits, best, part, splits.width)
+  } by {
+    part_is_kept_whole(splits, split, answer, best, set)
+  }
+
+  prove every answer in answers {
+    afterward(splits, split, splits.part(best, answer, set), splits.width)
+      <= optimum(splits, splits.part(best, answer, set))
+  } by {
+    free_answer_helps(splits, split, splits.part(best, answer, set))
+  }
+
+  either_order(splits, split, best, set)
+  sum_le(
+    answers,
+    answer => optimum(splits, splits.part(split, answer, set)),
+    answer => afterward(splits, best, splits.part(split, answer, set), splits.width),
+  )
+  sum_le(
+    answers,
+    answer => afterward(splits, split, splits.part(best, answer, set), splits.width),
+    answer => optimum(splits, splits.part(best, answer, set)),
+  )
+  is_lowest(splits, split, set)
+  prove asking(splits, split, set) <= asking(splits, best, set)
+  prove every answer in 0..splits.width { splits.part(split, answers[answer], set) != set }
+}
+
+proof fn part_is_kept_whole(splits: Splits, split: Int, answer: Int, other: Int, set: GroupSet) {
+  spec part = splits.part(split, answer, set)
+
+  require splits.has_all(set), 0 <= split < splits.checks.size, 0 <= answer < splits.width
+  require splits.narrows(other, set), is_as_fine(splits, split, other, set)
+
+  claim part != set and optimum(splits, part) <= afterward(splits, other, part, splits.width)
+
+  is_lowest(splits, other, part)
+  if part == 0 {
+    lone_suspect_is_free(splits, 0)
+    prove splits.part(other, 0, set) != set
+  } else {
+    fault_set.first_member(part)
+    shared = splits.answer(other, part.trailing_zeros())
+    splits.parts_follow_answers(split, answer, set)
+    splits.parts_follow_answers(other, shared, part)
+    fault_set.same_members(splits.part(other, shared, part), part)
+    part_costs_no_more(splits, other, part, shared, splits.width)
   }
 }
