@@ -129,6 +129,11 @@ pub fn Catalog.all_faults(self) -> FaultSet {
   fault_set.first(@faults.size)
 }
 
+// The first check is easier than the second, or as easy and listed earlier.
+pub spec fn Catalog.wins_a_tie(self, a: Int, b: Int) -> Bool {
+  (@checks.get(a)?.effort else 0, a) < (@checks.get(b)?.effort else 0, b)
+}
+
 pub spec fn Catalog.frequency(self, fault: Int) -> Int { @faults.get(fault)?.frequency else 0 }
 
 // How often any of these faults occurs.

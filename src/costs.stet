@@ -3,19 +3,52 @@ import ./catalog { Catalog }
 import ./fault_set { FaultSet }
 import ./full_table { FullTable }
 import ./memo { Memo }
+import ./optimum { best_split, is_best, optimum }
 import ./search
 import ./splits { GroupSet, Splits }
 
-pub type Costs { splits: Splits, solved: Solved }
+pub type Costs { pub readonly splits: Splits, solved: Solved }
+  claim is_right(@splits, @solved)
 
 type Solved = searched(Memo) | filled(FullTable)
 
+spec fn is_right(splits: Splits, solved: Solved) -> Bool {
+  match solved {
+    :searched(memo) => search.is_all_true(splits, memo)
+    :filled(full) => full.is_right(splits)
+  }
+}
+
+pub spec fn Costs.has_solved(self, set: GroupSet) -> Bool {
+  opaque
+
+  claim not result or @splits.has_all(set)
+
+  match @solved {
+    :searched(memo) => @splits.has_all(set) and search.is_solved(memo, set)
+    :filled(full) => full.has(@splits, set)
+  }
+}
+
+// The suspects are whole groups, and their set has been solved.
+pub spec fn Costs.covers(self, suspects: FaultSet) -> Bool {
+  set = @splits.groups_with(suspects)
+  @has_solved(set) and @splits.faults_in(set) == suspects
+}
+
 pub fn Costs.solve(catalog: Catalog) -> Costs {
+  claim succeeds == catalog.is_within_limits()
+  claim if succeeds {
+    identical(result.splits.catalog, catalog) and result.covers(catalog.all_faults())
+  }
+
   splits = Splits.of(catalog)
   solved = Solved.searched(search.solve(splits, patience_for(splits))) catch _ {
     Solved.filled(FullTable.fill(splits))
   }
 
+  proof splits.everyone_has_all_faults()
+  proof splits.groups_come_back(splits.everyone())
   Costs { splits, solved }
 }
 
@@ -28,7 +61,12 @@ fn patience_for(splits: Splits) -> Int {
 
 // Returns the lowest total effort that tells the suspects apart, as far as the checks can.
 pub fn Costs.lowest(self, suspects: FaultSet) -> Int {
+  proved require @covers(suspects)
+  claim result == optimum(@splits, @splits.groups_with(suspects))
+
   set = @splits.groups_with(suspects)
+  proof if set.count_ones() < 2 { optimum.lone_suspect_is_free(@splits, set) }
+  proof if @solved is :searched(memo) { search.finding_is_true(@splits, memo, set) }
   match @solved {
     :searched(memo) => if set.count_ones() < 2 { 0 } else { solution(memo, set).0 }
     :filled(full) => full.lowest(set)
@@ -38,16 +76,45 @@ pub fn Costs.lowest(self, suspects: FaultSet) -> Int {
 // Returns the check that gives the lowest total, for suspects that some check narrows. A tie goes
 // to the easier check, and then to the one that's listed first.
 pub fn Costs.best_check(self, suspects: FaultSet) -> Size {
+  spec groups = @splits.groups_with(suspects)
+  proved require @covers(suspects) and groups.count_ones() >= 2
+  claim result == @splits.checks[best_split(@splits, groups)]
+  claim every split, check in @splits.checks {
+    if is_best(@splits, split, groups) {
+      check == result or @splits.catalog.wins_a_tie(result, check)
+    }
+  } by {
+    @splits.earlier_wins_a_tie(best_split(@splits, groups), split)
+  }
+
   set = @splits.groups_with(suspects)
+  proof if @solved is :searched(memo) { search.finding_is_true(@splits, memo, set) }
   split = match @solved {
     :searched(memo) => solution(memo, set).1
     :filled(full) => full.best_split(@splits, set)
   }
 
+  prove split == best_split(@splits, set)
   @splits.checks[split]
 }
 
 fn solution(memo: Memo, set: GroupSet) -> (Int, Size) {
+  proved require memo.finding(set) is :solved(_, _)
+  claim memo.finding(set) is :solved(total, split) and result == (total, split)
+
   :solved(total, split) = memo.get(set) else panic("the shortest script never has these suspects")
   (total, split)
+}
+
+// Whatever answer the best check gets, the suspects who are left have been solved too.
+pub proof fn Costs.has_solved_parts(self, set: GroupSet, answer: Int) {
+  require @has_solved(set), set.count_ones() >= 2, 0 <= answer < @splits.width
+  claim @has_solved(@splits.part(best_split(@splits, set), answer, set))
+
+  if @solved is :searched(memo) {
+    search.finding_is_true(@splits, memo, set)
+    prove memo.finding(set) is :solved(_, split) and split == best_split(@splits, set)
+  }
+
+  if @solved is :filled(full) { full.has_parts(@splits, best_split(@splits, set), set) }
 }

@@ -22,7 +22,7 @@ spec fn best_among(splits: Splits, set: GroupSet, count: Int) -> Int? {
   opaque
 
   decreases (set, 1, max(count, 0))
-  claim if result is some(split) { splits.narrows(split, set) }
+  claim if result is some(split) { splits.narrows(split, set) and split < count }
 
   if count <= 0 { return none }
   earlier = best_among(splits, set, count - 1)
@@ -80,7 +80,7 @@ pub spec fn is_first_best(splits: Splits, split: Int, set: GroupSet) -> Bool {
 pub spec fn best_split(splits: Splits, set: GroupSet) -> Int {
   opaque
 
-  claim if splits.has_all(set) and set.count_ones() >= 2 { is_best(splits, result, set) } by {
+  claim if splits.has_all(set) and set.count_ones() >= 2 { is_first_best(splits, result, set) } by {
     best_among_is_best(splits, set, splits.checks.size)
     splits.some_split_narrows(set)
     unfold optimum(splits, set)

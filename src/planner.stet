@@ -4,6 +4,7 @@ part proofs/planner
 import ./catalog { Catalog, tells_apart }
 import ./costs { Costs }
 import ./fault_set { FaultId, FaultSet, has }
+import ./optimum { best_split }
 import ./script { Next, Script, Step }
 
 // A step that has its number and its check, and may not have its branches yet.
@@ -42,6 +43,7 @@ pub spec fn is_inseparable(catalog: Catalog, suspects: FaultSet) -> Bool {
 
 // Steps are numbered in the order that they're first mentioned, so a script never goes back.
 pub fn shortest_script(catalog: Catalog) -> Script {
+  claim succeeds == catalog.is_within_limits()
   claim if succeeds {
     every fault in 0..catalog.faults.size {
       guides(catalog, result.steps, fault, result.start, catalog.all_faults(), 0)
@@ -52,6 +54,8 @@ pub fn shortest_script(catalog: Catalog) -> Script {
   var questions = List<Question>(), steps = List<Step>()
   start = plan_next(catalog, costs, catalog.all_faults(), edit questions)
   while steps.size < questions.size {
+    invariant all_best(catalog, costs, questions)
+
     // Questions are only ever added, so a step that's been planned stays right.
     invariant every at in 0..steps.size { is_planned(catalog, questions, steps[at], at) }
 
@@ -61,15 +65,15 @@ pub fn shortest_script(catalog: Catalog) -> Script {
   prove every fault in 0..catalog.faults.size {
     guides(catalog, steps, fault, start, catalog.all_faults(), 0)
   } by {
-    plan_guides(catalog, questions, steps, fault, start, catalog.all_faults(), 0)
+    plan_guides(catalog, costs, questions, steps, fault, start, catalog.all_faults(), 0)
   }
 
   Script { start, steps }
 }
 
 fn plan_step(catalog: Catalog, costs: Costs, at: Size, edit questions: List<Question>) -> Step {
-  proved require at < questions.size and all_narrow(catalog, questions)
-  claim (old questions).is_prefix_of(questions) and all_narrow(catalog, questions)
+  proved require at < questions.size and all_best(catalog, costs, questions)
+  claim (old questions).is_prefix_of(questions) and all_best(catalog, costs, questions)
   claim is_planned(catalog, questions, result, at)
 
   question = questions[at]
@@ -79,6 +83,7 @@ fn plan_step(catalog: Catalog, costs: Costs, at: Size, edit questions: List<Ques
     invariant branches.size == answer
 
     remaining = check.faults_answering(answer, question.suspects)
+    proof answers_stay_covered(catalog, costs, question, answer)
     branches.push(plan_next(catalog, costs, remaining, edit questions))
   }
 
@@ -92,8 +97,8 @@ fn plan_next(
   suspects: FaultSet,
   edit questions: List<Question>,
 ) -> Next {
-  proved require all_narrow(catalog, questions)
-  claim (old questions).is_prefix_of(questions) and all_narrow(catalog, questions)
+  proved require all_best(catalog, costs, questions) and costs.covers(suspects)
+  claim (old questions).is_prefix_of(questions) and all_best(catalog, costs, questions)
   claim receives(catalog, questions, result, suspects, (old questions).size)
 
   if suspects == 0 { return :missing }
@@ -104,8 +109,9 @@ fn plan_next(
 
 // Returns none if no check narrows the suspects.
 fn best_check(catalog: Catalog, costs: Costs, suspects: FaultSet) -> Size? {
-  claim if result is some(index) {
-    index < catalog.checks.size and tells_apart(catalog.checks[index], suspects)
+  proved require identical(costs.splits.catalog, catalog) and costs.covers(suspects)
+  claim if result is some(check) {
+    is_best(catalog, costs, Question { check, suspects })
   } else {
     is_inseparable(catalog, suspects)
   }
@@ -114,7 +120,6 @@ fn best_check(catalog: Catalog, costs: Costs, suspects: FaultSet) -> Size? {
     return none
   }
 
-  best = costs.best_check(suspects)
-  if not catalog.checks[best].narrows(suspects) { panic("the best check narrows the suspects") }
-  best
+  proof best_check_narrows(catalog, costs, suspects)
+  costs.best_check(suspects)
 }

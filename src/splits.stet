@@ -40,7 +40,7 @@ pub type Splits {
   claim @efforts.size == @checks.size and @checks.size == @catalog.checks.size
   claim @rows.size == @checks.size.ceil_div(lanes) * @width
   claim are_the_groups(@catalog, @groups) and is_by_frequency(@catalog, @groups)
-  claim are_the_checks(@catalog, @checks, @efforts, @width)
+  claim are_the_checks(@catalog, @checks, @efforts, @width) and is_in_tie_order(@catalog, @checks)
   claim are_the_efforts(@catalog, @efforts, @least_effort)
   claim are_the_rows(@catalog.checks, @checks, @groups, @width, @rows)
   claim are_the_frequencies(@catalog, @groups, @groups.size, @frequencies)

@@ -18,7 +18,8 @@ proof fn best_among_is_best(splits: Splits, set: GroupSet, count: Int) {
   claim every split in 0..count {
     if splits.narrows(split, set) {
       best_among(splits, set, count) is some(best)
-        and starting_with(splits, best, set) <= starting_with(splits, split, set)
+        and starting_with(splits, best, set) + Int(split < best)
+          <= starting_with(splits, split, set)
     }
   }
 

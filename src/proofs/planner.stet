@@ -2,11 +2,63 @@
 // question records, and each branch hands its suspects on to a later question or to an ending.
 part of planner
 
-spec fn all_narrow(catalog: Catalog, questions: [Question]) -> Bool {
-  every question in questions {
-    question.check < catalog.checks.size
-      and tells_apart(catalog.checks[question.check], question.suspects)
+// The question has the check that gives its suspects the lowest total, and that narrows them.
+spec fn is_best(catalog: Catalog, costs: Costs, question: Question) -> Bool {
+  groups = costs.splits.groups_with(question.suspects)
+  costs.covers(question.suspects)
+    and groups.count_ones() >= 2
+    and costs.splits.checks.get(best_split(costs.splits, groups)) == question.check
+    and question.check < catalog.checks.size
+    and tells_apart(catalog.checks[question.check], question.suspects)
+}
+
+spec fn all_best(catalog: Catalog, costs: Costs, questions: [Question]) -> Bool {
+  identical(costs.splits.catalog, catalog)
+    and every question in questions { is_best(catalog, costs, question) }
+}
+
+proof fn best_check_narrows(catalog: Catalog, costs: Costs, suspects: FaultSet) {
+  spec splits = costs.splits
+  spec groups = splits.groups_with(suspects)
+
+  require identical(splits.catalog, catalog),
+    costs.covers(suspects),
+    not is_inseparable(catalog, suspects)
+
+  claim groups.count_ones() >= 2
+  claim is_best(catalog, costs, Question {
+    check: splits.checks[best_split(splits, groups)],
+    suspects,
+  })
+
+  if groups.count_ones() < 2 {
+    prove every a in 0..fault_set.max_faults {
+      every b in 0..fault_set.max_faults {
+        if has(suspects, a) and has(suspects, b) { catalog.are_alike(a, b) }
+      }
+    } by {
+      splits.one_group_is_alike(groups, a, b)
+    }
   }
+
+  prove groups.count_ones() >= 2
+  splits.narrows_its_faults(best_split(splits, groups), groups)
+}
+
+proof fn answers_stay_covered(catalog: Catalog, costs: Costs, question: Question, answer: Int) {
+  spec splits = costs.splits
+  spec groups = splits.groups_with(question.suspects)
+
+  require identical(splits.catalog, catalog), is_best(catalog, costs, question)
+  require 0 <= answer < catalog.checks[question.check].answer_count()
+
+  claim costs.covers(catalog.checks[question.check].faults_answering(answer, question.suspects))
+
+  best = best_split(splits, groups)
+  splits.stands_for_check(best)
+  splits.part_has_its_faults(best, answer, groups)
+  splits.groups_come_back(splits.part(best, answer, groups))
+  costs.has_solved_parts(groups, answer)
 }
 
 // `next` was planned for just these suspects.
@@ -42,6 +94,7 @@ spec fn is_planned(catalog: Catalog, questions: [Question], step: Step, at: Int)
 
 proof fn plan_guides(
   catalog: Catalog,
+  costs: Costs,
   questions: [Question],
   steps: [Step],
   fault: FaultId,
@@ -49,7 +102,7 @@ proof fn plan_guides(
   suspects: FaultSet,
   earliest_step: Int,
 ) {
-  require steps.size == questions.size, all_narrow(catalog, questions)
+  require steps.size == questions.size, all_best(catalog, costs, questions)
   require every at in 0..steps.size { is_planned(catalog, questions, steps[at], at) }
   require fault < catalog.faults.size, has(suspects, fault)
   require receives(catalog, questions, next, suspects, earliest_step)
@@ -60,6 +113,15 @@ proof fn plan_guides(
     check = catalog.checks[steps[at].check]
     answer = check.answer_of[fault]
     remaining = check.faults_answering(answer, suspects)
-    plan_guides(catalog, questions, steps, fault, steps[at].branches[answer], remaining, at + 1)
+    plan_guides(
+      catalog,
+      costs,
+      questions,
+      steps,
+      fault,
+      steps[at].branches[answer],
+      remaining,
+      at + 1,
+    )
   }
 }

@@ -37,6 +37,14 @@ spec fn are_the_checks(catalog: Catalog, order: [Size], efforts: [Amount], width
     }
 }
 
+spec fn is_in_tie_order(catalog: Catalog, order: [Size]) -> Bool {
+  opaque
+
+  every j in 0..order.size {
+    every i in 0..j { catalog.wins_a_tie(order[i], order[j]) }
+  }
+}
+
 spec fn are_the_efforts(catalog: Catalog, efforts: [Amount], least_effort: Int) -> Bool {
   opaque
 
@@ -586,4 +594,151 @@ pub spec fn Splits.other_answer(self, split: Int, answer: Int, set: GroupSet) ->
   }
 
   @answer(split, (set & ~@part(split, answer, set)).trailing_zeros())
+}
+
+pub proof fn Splits.earlier_wins_a_tie(self, a: Int, b: Int) {
+  require 0 <= a < b < @checks.size
+  claim @catalog.wins_a_tie(@checks[a], @checks[b])
+}
+
+// The fault that stands for a group.
+pub spec fn Splits.member_of(self, group: Int) -> FaultId {
+  opaque
+
+  claim if 0 <= group < @groups.size {
+    has(@groups[group], result) and result < @catalog.faults.size
+  } by {
+    prove @catalog.is_group(@groups[group])
+    fault_set.first_member(@groups[group])
+  }
+
+  min((@groups.get(group) else 0).trailing_zeros(), max_faults - 1)
+}
+
+pub proof fn Splits.stands_for_check(self, split: Int) {
+  require 0 <= split < @checks.size
+  claim @checks[split] < @catalog.checks.size
+    and @effort(split) == @catalog.checks[@checks[split]].effort
+  claim @catalog.checks[@checks[split]].answer_count() <= @width
+  claim every group in 0..@groups.size {
+    @answer(split, group) == @catalog.checks[@checks[split]].answer_of[@member_of(group)]
+  } by {
+    prove @catalog.is_group(@groups[group])
+    fault_set.first_member(@groups[group])
+    unfold @member_of(group)
+  }
+}
+
+// The split that stands for a check.
+pub spec fn Splits.split_for(self, check: Int) -> Int {
+  opaque
+
+  claim if 0 <= check < @catalog.checks.size {
+    0 <= result < @checks.size and @checks[result] == check
+  }
+
+  @checks.find_where(index => index == check) else 0
+}
+
+pub proof fn Splits.is_like_its_group(self, fault: FaultId) {
+  require fault < @catalog.faults.size
+  claim @catalog.are_alike(fault, @member_of(@group_of(fault)))
+
+  prove @catalog.is_group(@groups[@group_of(fault)])
+}
+
+pub proof fn Splits.groups_come_back(self, set: GroupSet) {
+  require @has_all(set)
+  claim @groups_with(@faults_in(set)) == set
+  claim every group in 0..max_faults {
+    not has(set, group) or has(@faults_in(set), @member_of(group))
+  }
+
+  @has_whole_groups(set)
+  @members_are_groups(set)
+  prove every group in 0..@groups.size { @group_of(@member_of(group)) == group } by {
+    @is_in_one_group(group, @member_of(group))
+  }
+
+  prove every group in 0..@groups.size {
+    (@groups[group] & @faults_in(set) != 0) == has(set, group)
+  } by {
+    both = @groups[group] & @faults_in(set)
+    if both != 0 {
+      fault_set.first_member(both)
+      @is_in_one_group(group, both.trailing_zeros())
+    } else {
+      prove not has(both, @member_of(group))
+    }
+  }
+
+  fault_set.same_members(@groups_with(@faults_in(set)), set)
+}
+
+pub proof fn Splits.everyone_has_all_faults(self) {
+  claim @faults_in(@everyone()) == @catalog.all_faults()
+
+  @has_whole_groups(@everyone())
+  fault_set.same_members(@faults_in(@everyone()), @catalog.all_faults())
+}
+
+pub proof fn Splits.part_has_its_faults(self, split: Int, answer: Int, set: GroupSet) {
+  require 0 <= split < @checks.size, 0 <= answer < @width, @has_all(set)
+  claim @checks[split] < @catalog.checks.size
+  claim @faults_in(@part(split, answer, set))
+    == @catalog.checks[@checks[split]].faults_answering(answer, @faults_in(set))
+
+  @stands_for_check(split)
+  @has_whole_groups(set)
+  @has_whole_groups(@part(split, answer, set))
+  @parts_follow_answers(split, answer, set)
+  check = @catalog.checks[@checks[split]]
+  prove every fault in 0..@catalog.faults.size {
+    check.answer_of[fault] == @answer(split, @group_of(fault))
+  } by {
+    @is_like_its_group(fault)
+  }
+
+  fault_set.same_members(
+    @faults_in(@part(split, answer, set)),
+    check.faults_answering(answer, @faults_in(set)),
+  )
+}
+
+pub proof fn Splits.narrows_its_faults(self, split: Int, set: GroupSet) {
+  require @has_all(set), @narrows(split, set)
+  claim @checks[split] < @catalog.checks.size
+  claim any a in 0..max_faults {
+    any b in 0..max_faults {
+      has(@faults_in(set), a)
+        and has(@faults_in(set), b)
+        and @catalog.checks[@checks[split]].answer_of[a]
+          != @catalog.checks[@checks[split]].answer_of[b]
+    }
+  }
+
+  prove @part(split, 0, set) != set
+
+  fault_set.first_member(set)
+  first = set.trailing_zeros()
+  other = @other_answer(split, @answer(split, first), set)
+  fault_set.first_member(@part(split, other, set))
+  second = @part(split, other, set).trailing_zeros()
+  @parts_follow_answers(split, other, set)
+  @members_are_groups(set)
+  @stands_for_check(split)
+  @groups_come_back(set)
+  prove has(@faults_in(set), @member_of(first)) and has(@faults_in(set), @member_of(second))
+}
+
+pub proof fn Splits.one_group_is_alike(self, set: GroupSet, a: FaultId, b: FaultId) {
+  require @has_all(set), set.count_ones() < 2, has(@faults_in(set), a), has(@faults_in(set), b)
+  claim @catalog.are_alike(a, b)
+
+  @has_whole_groups(set)
+  @is_like_its_group(a)
+  @is_like_its_group(b)
+  fault_set.first_member(set)
+  prove fault_set.without_first(set) == 0
+  prove @group_of(a) == @group_of(b)
 }
