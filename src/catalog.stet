@@ -53,6 +53,15 @@ pub spec fn tells_apart(check: Check, suspects: FaultSet) -> Bool {
   }
 }
 
+pub proof fn Check.narrows_unless_all_answer(self, fault: FaultId, suspects: FaultSet) {
+  require has(suspects, fault)
+  claim tells_apart(self, suspects) == (@faults_answering(@answer_of[fault], suspects) != suspects)
+
+  if not tells_apart(self, suspects) {
+    fault_set.same_members(@faults_answering(@answer_of[fault], suspects), suspects)
+  }
+}
+
 pub fn Check.narrows(self, suspects: FaultSet) -> Bool {
   claim result == tells_apart(self, suspects)
 

@@ -54,6 +54,8 @@ fn efforts_by_fault(catalog: Catalog, shortest: Script, current: Script) -> Text
 }
 
 fn describe_effort(catalog: Catalog, script: Script, fault: FaultId) -> Text {
+  proved require fault < catalog.faults.size
+
   journey = script.follow(catalog, fault)
   if journey.outcome is :ending(_) { "{journey.effort}" } else { "-" }
 }

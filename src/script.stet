@@ -1,6 +1,8 @@
 // A numbered script, and what happens to a customer who follows it.
-import ./catalog { Catalog }
-import ./fault_set { FaultId, FaultSet }
+part proofs/script
+
+import ./catalog { Catalog, Check, tells_apart }
+import ./fault_set { FaultId, FaultSet, has, max_faults }
 
 // Steps count from 0 here, and from 1 in what people read. A script needs no branch for an answer
 // that nobody gives, and leaves it `missing`.
@@ -20,25 +22,145 @@ pub data Journey {
   wasted_steps: List<Size>,  // The steps that didn't narrow the suspects.
 }
 
+// The check that's asked here, unless the script has stopped.
+pub spec fn Script.check_at(self, catalog: Catalog, place: Next) -> Check? {
+  :step(at) = place else return none
+  step = @steps.get(at) else return none
+  catalog.checks.get(step.check)
+}
+
+// Where this fault's answer leads. Someone who has stopped stays where they are.
+pub spec fn Script.after(self, catalog: Catalog, fault: FaultId, place: Next) -> Next {
+  :step(at) = place else return place
+  check = @check_at(catalog, place) else return :missing
+  @steps[at].branches.get(check.answer_of[fault]) else :missing
+}
+
+// Where a customer with this fault is, after so many questions.
+pub spec fn Script.place(self, catalog: Catalog, fault: FaultId, questions: Int) -> Next {
+  if questions <= 0 {
+    @start
+  } else {
+    @after(catalog, fault, @place(catalog, fault, questions - 1))
+  }
+}
+
+// What they've spent by then.
+pub spec fn Script.spent(self, catalog: Catalog, fault: FaultId, questions: Int) -> Int {
+  if questions <= 0 { return 0 }
+  @spent(catalog, fault, questions - 1)
+    + (@check_at(catalog, @place(catalog, fault, questions - 1))?.effort else 0)
+}
+
+// The faults that would have given all the same answers by then.
+pub spec fn Script.suspects(self, catalog: Catalog, fault: FaultId, questions: Int) -> FaultSet {
+  if questions <= 0 { return catalog.all_faults() }
+  before = @suspects(catalog, fault, questions - 1)
+  check = @check_at(catalog, @place(catalog, fault, questions - 1)) else return before
+  check.faults_answering(check.answer_of[fault], before)
+}
+
+// Anyone who hasn't stopped after as many questions as there are steps is in a loop.
+pub spec fn Script.destination(self, catalog: Catalog, fault: FaultId) -> Next {
+  @place(catalog, fault, @steps.size)
+}
+
+// The ending has the customer's fault, and no other that a check could have ruled out.
+pub spec fn is_right_ending(catalog: Catalog, fault: FaultId, place: Next) -> Bool {
+  place is :ending(faults) and has(faults, fault) and every other in 0..max_faults {
+    not has(faults, other) or (other < catalog.faults.size and catalog.are_alike(other, fault))
+  }
+}
+
+pub spec fn Script.serves_everyone(self, catalog: Catalog) -> Bool {
+  every fault in 0..catalog.faults.size {
+    is_right_ending(catalog, fault, @destination(catalog, fault))
+  }
+}
+
+// Each fault's effort, weighted by its frequency.
+pub spec fn Script.total(self, catalog: Catalog) -> Int {
+  range_list(0, catalog.faults.size)
+    .sum(fault => catalog.frequency(fault) * @spent(catalog, fault, @steps.size))
+}
+
+// The first time that the customer comes to this step, it can't narrow the suspects.
+pub spec fn Script.wastes(self, catalog: Catalog, fault: FaultId, step: Int) -> Bool {
+  any asked in 0..@steps.size { @is_wasted(catalog, fault, step, asked) }
+}
+
+spec fn Script.is_wasted(self, catalog: Catalog, fault: FaultId, step: Int, asked: Int) -> Bool {
+  place = @place(catalog, fault, asked)
+  place is :step(at)
+    and at == step
+    and (every earlier in 0..asked { @place(catalog, fault, earlier) != place })
+    and @check_at(catalog, place) is some(check)
+    and not tells_apart(check, @suspects(catalog, fault, asked))
+}
+
+pub spec fn Script.ends_in(self, catalog: Catalog, fault: FaultId, outcome: Outcome) -> Bool {
+  destination = @destination(catalog, fault)
+  match outcome {
+    :ending(faults) => destination == :ending(faults)
+    :no_branch(step) => destination == :missing
+      and (@start == :missing or any asked in 0..@steps.size {
+        @place(catalog, fault, asked) == :step(step)
+          and @place(catalog, fault, asked + 1) == :missing
+      })
+    :loops(step) => destination is :step(_) and any again in 0..=@steps.size {
+      @place(catalog, fault, again) == :step(step)
+        and any first in 0..again { @place(catalog, fault, first) == :step(step) }
+    }
+  }
+}
+
 // Gives a fault's answers to a script, which may have any mistakes that a writer could make.
 pub fn Script.follow(self, catalog: Catalog, fault: FaultId) -> Journey {
+  proved require fault < catalog.faults.size
   claim terminates
+  claim @ends_in(catalog, fault, result.outcome)
+  claim if result.outcome is :ending(_) { result.effort == @spent(catalog, fault, @steps.size) }
+  claim every step in 0..@steps.size {
+    result.wasted_steps.has(step) == @wastes(catalog, fault, step)
+  }
 
   var effort: i128 = 0, suspects = catalog.all_faults(), wasted_steps = List<Size>()
   var next = @start, last_step: Size = 0, is_visited = List.filled(@steps.size, false)
+  spec var asked = 0
   while next is :step(at) and not is_visited[at] {
+    invariant is_visited.size == @steps.size and asked == is_visited.count(visited => visited)
+    invariant next == @place(catalog, fault, asked) and effort == @spent(catalog, fault, asked)
+    invariant suspects == @suspects(catalog, fault, asked) and has(suspects, fault)
+    invariant asked == 0 or @place(catalog, fault, asked - 1) == :step(last_step)
+    invariant has_visited(self, catalog, fault, asked, is_visited)
+    invariant every each in 0..@steps.size {
+      wasted_steps.has(each)
+        == any earlier in 0..asked { @is_wasted(catalog, fault, each, earlier) }
+    }
+
     decreases is_visited.count(visited => not visited)
 
     step = @steps[at]
     check = catalog.checks[step.check]
     answer = check.answer_of[fault]
     remaining = check.faults_answering(answer, suspects)
+    proof check.narrows_unless_all_answer(fault, suspects)
+    prove every each in 0..@steps.size {
+      @is_wasted(catalog, fault, each, asked) == (each == at and remaining == suspects)
+    }
+
     if remaining == suspects { wasted_steps.push(at) }
     effort += check.effort
     suspects = remaining
     is_visited[at] = true
     last_step = at
     next = step.branches[answer]
+    spec asked += 1
+  }
+
+  proof nothing_new_follows(self, catalog, fault, asked, is_visited, @steps.size)
+  prove every each in 0..@steps.size {
+    every later in asked..@steps.size { not @is_wasted(catalog, fault, each, later) }
   }
 
   outcome: Outcome = match next {
@@ -52,8 +174,16 @@ pub fn Script.follow(self, catalog: Catalog, fault: FaultId) -> Journey {
 
 // Returns the effort of all the customers together, or none if some never reach an ending.
 pub fn Script.total_effort(self, catalog: Catalog) -> i128? {
+  claim (result is not none)
+    == every fault in 0..catalog.faults.size { @destination(catalog, fault) is :ending(_) }
+  claim if result is some(total) { total == @total(catalog) }
+
   var total: i128 = 0
   for id, fault in catalog.faults {
+    invariant every earlier in 0..id { @destination(catalog, earlier) is :ending(_) }
+    invariant total == range_list(0, id)
+      .sum(earlier => catalog.frequency(earlier) * @spent(catalog, earlier, @steps.size))
+
     journey = @follow(catalog, id)
     if journey.outcome is not :ending(_) { return none }
     total += journey.effort * fault.frequency
