@@ -1,11 +1,12 @@
 // Turns the table of costs into the shortest script.
-part proofs/planner
+part proofs/planner, proofs/shortest
 
 import ./catalog { Catalog, tells_apart }
 import ./costs { Costs }
-import ./fault_set { FaultId, FaultSet, has }
-import ./optimum { best_split }
-import ./script { Next, Script, Step }
+import ./fault_set { FaultId, FaultSet, has, listed }
+import ./optimum { asking, best_split, optimum }
+import ./script { Next, Script, Step, is_right_ending }
+import ./splits { GroupSet, Splits }
 
 // A step that has its number and its check, and may not have its branches yet.
 type Question { check: Size, suspects: FaultSet }
@@ -50,6 +51,13 @@ pub fn shortest_script(catalog: Catalog) -> Script {
     }
   }
 
+  // No script that takes everyone to the right ending has a lower total, whatever its shape.
+  claim if succeeds {
+    result.serves_everyone(catalog) and every other: Script {
+      if other.serves_everyone(catalog) { result.total(catalog) <= other.total(catalog) }
+    }
+  }
+
   costs = Costs.solve(catalog)
   var questions = List<Question>(), steps = List<Step>()
   start = plan_next(catalog, costs, catalog.all_faults(), edit questions)
@@ -68,7 +76,15 @@ pub fn shortest_script(catalog: Catalog) -> Script {
     plan_guides(catalog, costs, questions, steps, fault, start, catalog.all_faults(), 0)
   }
 
-  Script { start, steps }
+  script = Script { start, steps }
+  proof plan_has_lowest_total(catalog, costs, questions, script)
+  prove every other: Script {
+    if other.serves_everyone(catalog) { script.total(catalog) <= other.total(catalog) }
+  } by {
+    no_script_is_shorter(costs.splits, other)
+  }
+
+  script
 }
 
 fn plan_step(catalog: Catalog, costs: Costs, at: Size, edit questions: List<Question>) -> Step {

@@ -114,3 +114,15 @@ pub proof fn subset_has_fewer(part: FaultSet, whole: FaultSet) {
 
   lists_union(part, whole & ~part)
 }
+
+pub proof fn lists_first(count: FaultCount) {
+  claim listed(first(count)) == range_list(0, count)
+
+  lists_all(first(count))
+  prove first(count).count_ones() == count by { cases count }
+  prove every at in 0..count { listed(first(count))[at] >= at }
+  prove every back in 0..count { listed(first(count))[count - 1 - back] <= count - 1 - back }
+  prove every at in 0..count { listed(first(count))[at] == at } by {
+    prove listed(first(count))[count - 1 - (count - 1 - at)] <= at
+  }
+}

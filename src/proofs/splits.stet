@@ -742,3 +742,33 @@ pub proof fn Splits.one_group_is_alike(self, set: GroupSet, a: FaultId, b: Fault
   prove fault_set.without_first(set) == 0
   prove @group_of(a) == @group_of(b)
 }
+
+pub proof fn Splits.first_group_is_apart(self, set: GroupSet) {
+  spec group = set.trailing_zeros()
+
+  require @has_all(set), set != 0
+
+  claim group < @groups.size and @groups[group] & @faults_in(fault_set.without_first(set)) == 0
+  claim @weight(group) == @catalog.cases(@groups[group])
+
+  fault_set.first_member(set)
+  @members_are_groups(set)
+  @has_whole_groups(fault_set.without_first(set))
+  prove every fault in 0..max_faults {
+    not has(@groups[group], fault) or @group_of(fault) == group
+  } by {
+    @is_in_one_group(group, fault)
+  }
+
+  fault_set.same_members(@groups[group] & @faults_in(fault_set.without_first(set)), 0)
+}
+
+pub proof fn Splits.groups_differ(self, a: Int, b: Int) {
+  require 0 <= a < b < @groups.size
+  claim not @catalog.are_alike(@member_of(b), @member_of(a))
+
+  prove @catalog.is_group(@groups[a])
+
+  @is_in_one_group(a, @member_of(b))
+  @is_in_one_group(b, @member_of(b))
+}
