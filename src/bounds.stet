@@ -4,6 +4,7 @@
 // effort and had the most answers, and could divide the suspects in any way.
 part proofs/bounds, proofs/huffman
 
+import ./catalog { max_amount }
 import ./fault_set { FaultId, has, listed, max_faults, without_first }
 import ./optimum { afterward, best_split, is_costly, optimum, starting_with }
 import ./splits { GroupSet, Splits, lanes }
@@ -14,6 +15,7 @@ pub const unreachable = 1 << 62
 // Returns the total in that ideal case, which is a Huffman code's.
 pub inline fn of_set(splits: Splits, set: GroupSet) -> Int {
   proved require splits.has_all(set) and is_costly(splits, set)
+  claim never panics
   claim 0 <= result <= optimum(splits, set)
 
   // No split can do better either, even if its own question took only the least effort.
@@ -37,6 +39,9 @@ pub inline fn of_set(splits: Splits, set: GroupSet) -> Int {
     }
 
     proof splits.frequency_of_one(group)
+    proof splits.members_are_groups(set)
+    proof splits.members_are_groups(fault_set.only(group))
+    proof optimum.least_effort_is_limited(splits, fault_set.only(group))
     leaves[size - 1 - rank] = splits.least_effort * splits.frequency_of(fault_set.only(group))
   })
 
@@ -47,6 +52,7 @@ pub inline fn of_set(splits: Splits, set: GroupSet) -> Int {
   spec var rounds = (size - 2) / (width - 1)
   while leaf < size or node + 1 < made {
     invariant 0 <= leaf <= size and 0 <= node <= made and total >= 0 and 2 <= branches <= width
+    invariant total <= made * max_amount
     invariant every at in made..max_faults { nodes[at] == unreachable }
     invariant every at in 0..made { nodes[at] >= 0 }
     invariant leaves[leaf..size].sum() + nodes[node..made].sum() == whole
@@ -81,6 +87,7 @@ pub inline fn of_set(splits: Splits, set: GroupSet) -> Int {
 
     spec waiting = nodes[node..made]
     proof unfold merging(leaves[leaf..size], waiting, width, 0, merged)
+    prove leaves[leaf..size].sum() >= 0 and waiting.sum() >= 0
     nodes[made] = merged
     made += 1
     total += merged
@@ -97,6 +104,7 @@ pub inline fn of_set(splits: Splits, set: GroupSet) -> Int {
 pub inline fn of_block(splits: Splits, block: Size, set: GroupSet) -> [Int; lanes] {
   proved require splits.has_all(set) and is_costly(splits, set)
   proved require block * lanes < splits.checks.size
+  claim never panics
   claim every lane in 0..lanes {
     split = block * lanes + lane
     if splits.narrows(split, set) {
@@ -164,6 +172,9 @@ pub inline fn of_block(splits: Splits, block: Size, set: GroupSet) -> [Int; lane
   frequency = splits.frequency_of(set)
   for lane in 0..lanes {
     if kept_whole[lane] != 0 { continue }
+    proof optimum.totals_fit(splits, block * lanes + lane, set)
+    proof splits.frequency_is_limited(asked_twice[lane])
+    proof splits.frequency_is_limited(asked_thrice[lane])
     later = splits.frequency_of(asked_twice[lane]) + splits.frequency_of(asked_thrice[lane])
     bounds[lane] = splits.efforts[block * lanes + lane] * frequency + splits.least_effort * later
   }

@@ -157,11 +157,14 @@ pub spec fn Catalog.is_within_limits(self) -> Bool {
 }
 
 pub fn Catalog.frequency_of(self, faults: FaultSet) -> Int {
-  claim result == @cases(faults)
+  require faults & ~@all_faults() == 0
+  claim never panics
+  claim result == @cases(faults) and result <= max_faults * max_amount
 
   var total = 0
   fault_set.each_member(faults, (rank, fault) => {
     invariant total == listed(faults)[..rank].sum(each => @frequency(each))
+    invariant 0 <= total <= rank * max_amount
 
     total += @faults[fault].frequency
   })
@@ -186,7 +189,7 @@ pub spec fn Catalog.is_group_of(self, set: FaultSet, fault: FaultId) -> Bool {
 }
 
 pub spec fn Catalog.is_group(self, set: FaultSet) -> Bool {
-  set != 0 and every fault in 0..max_faults {
+  set != 0 and set & ~@all_faults() == 0 and every fault in 0..max_faults {
     if has(set, fault) { @is_group_of(set, fault) }
   }
 }
@@ -201,6 +204,7 @@ pub fn Catalog.answering_like(self, fault: FaultId) -> FaultSet {
     alike = check.faults_answering(check.answer_of[fault], alike)
   }
 
+  proof fault_set.same_members(alike & ~@all_faults(), 0)
   alike
 }
 

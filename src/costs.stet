@@ -37,6 +37,7 @@ pub spec fn Costs.covers(self, suspects: FaultSet) -> Bool {
 }
 
 pub fn Costs.solve(catalog: Catalog) -> Costs {
+  claim never panics except ["deep recursion"]
   claim succeeds == catalog.is_within_limits()
   claim if succeeds {
     identical(result.splits.catalog, catalog) and result.covers(catalog.all_faults())
@@ -78,6 +79,7 @@ pub fn Costs.lowest(self, suspects: FaultSet) -> Int {
 pub fn Costs.best_check(self, suspects: FaultSet) -> Size {
   spec groups = @splits.groups_with(suspects)
   proved require @covers(suspects) and groups.count_ones() >= 2
+  claim never panics
   claim result == @splits.checks[best_split(@splits, groups)]
   claim every split, check in @splits.checks {
     if is_best(@splits, split, groups) {

@@ -5,7 +5,7 @@
 // solved together: an answer takes all of them to one other row, which a vector can read at once.
 part proofs/batches, proofs/full_table
 
-import ./catalog { Amount }
+import ./catalog { Amount, max_amount }
 import ./fault_set { FaultId, has, max_faults }
 import ./optimum { is_best, is_first_best, optimum }
 import ./reachable
@@ -61,6 +61,7 @@ fn Batches.add(
   effort: Amount,
   answers: [Answer],
 ) {
+  proved require 0 < answers.size <= max_faults + 1
   proved require are_batches(splits, self)
     and is_easier_than(self, effort)
     and is_entry(splits, split, effort, answers)
@@ -100,6 +101,7 @@ fn answers_of(parts: [GroupSet]) -> List<Answer> {
 }
 
 pub fn FullTable.fill(splits: Splits) -> FullTable {
+  claim never panics
   claim result.is_right(splits) and result.has(splits, splits.everyone())
 
   all = batches_of(splits)
@@ -152,6 +154,7 @@ fn distinct_splits(splits: Splits) -> List<(Size, List<Answer>)> {
 }
 
 fn batches_of(splits: Splits) -> Batches {
+  claim never panics
   claim are_batches(splits, result) and has_twins(splits, result) and has_highs(splits, result)
   claim every answer in result.answers { is_high(splits, answer.high) }
 
@@ -171,7 +174,9 @@ fn batches_of(splits: Splits) -> Batches {
 
     invariant every answer in all.answers { is_high(splits, answer.high) }
 
+    prove is_entry(splits, split, splits.effort(split), answers)
     proof highs_are_added(splits, all.answers, split)
+    proof has_few_answers(splits, split)
     all.add(proof_only(splits), proof_only(split), splits.efforts[split], answers)
   }
 
@@ -181,24 +186,38 @@ fn batches_of(splits: Splits) -> Batches {
 
 // Returns the lowest total effort that tells the suspects apart. They have to be reachable.
 pub fn FullTable.lowest(self, suspects: GroupSet) -> Int {
+  require suspects >> row_bits < @rows.size
+
   @rows[suspects >> row_bits][suspects % row_size]
 }
 
 // Returns the lowest total effort if the suspects are asked this split first.
 pub fn FullTable.starting_with(self, splits: Splits, split: Size, suspects: GroupSet) -> Int {
   proved require @is_right(splits) and @has(splits, suspects) and split < splits.checks.size
+  claim never panics
   claim result == optimum.starting_with(splits, split, suspects)
 
   parts = splits.parts(split, suspects)
   proof optimum.parts_stand_for_answers(splits, split, suspects, parts)
   proof @has_parts(splits, split, suspects)
   prove every part in parts { @has(splits, part) and @total(part) == optimum(splits, part) }
-  splits.efforts[split] * splits.frequency_of(suspects) + parts.sum(part => @lowest(part))
+  proof optimum.totals_fit(splits, split, suspects)
+  var total = splits.efforts[split] * splits.frequency_of(suspects)
+  for done, part in parts {
+    invariant total
+      == optimum.asking(splits, split, suspects) + parts[..done].sum(each => optimum(splits, each))
+
+    proof optimum.first_parts_cost_less(splits, parts, done + 1)
+    total += @lowest(part)
+  }
+
+  total
 }
 
 // Returns the first split that narrows the suspects and gives the lowest total.
 pub fn FullTable.best_split(self, splits: Splits, suspects: GroupSet) -> Size {
   proved require @is_right(splits) and @has(splits, suspects) and suspects.count_ones() >= 2
+  claim never panics
   claim is_first_best(splits, result, suspects)
 
   for split in 0..splits.checks.size {
@@ -227,14 +246,19 @@ simd fn solve_row(
   proved require are_batches(splits, all)
     and has_twins(splits, all)
     and is_ready(splits, rows, high)
+  claim never panics
   claim is_solved_row(splits, rows, high) and differ_only_at(old rows, rows, high)
 
   var frequencies: [Frequency; row_size] = [0; row_size], first: Row = [0; row_size]
   for lane in 0..row_size {
-    invariant every each in 0..lane { is_begun(splits, high, each, frequencies[each], first[each]) }
+    invariant every each in 0..lane {
+      is_begun(splits, high, each, frequencies[each], first[each])
+        and is_affordable(splits, frequencies[each])
+    }
 
     set = (high << row_bits) | u32(lane)
-    frequencies[lane] = splits.frequency_of(set)
+    proof lane_is_limited(splits, set)
+    frequencies[lane] = splits.frequency_of(set & splits.everyone())
     first[lane] = if set.count_ones() > 1 { unsolved } else { 0 }
     proof lane_is_begun(splits, high, lane)
   }
@@ -273,6 +297,7 @@ inline fn improved(
   edit same_row: Batches,
 ) -> Row {
   proved require high < rows.size and are_batches(splits, tried)
+  proved require every lane in 0..row_size { is_affordable(splits, frequencies[lane]) }
   proved require not gathers or (same_row.batches.is_empty() and same_row.answers.is_empty())
   claim is_lowered(splits, rows, high, frequencies, result)
   claim if gathers { are_batches(splits, same_row) }
@@ -301,6 +326,7 @@ inline fn improved(
       }
     }
 
+    proof batch_is_affordable(splits, tried.answers, batch, frequencies)
     var asking = [0; row_size], can_improve = false
     for lane in 0..row_size {
       asking[lane] = batch.effort * frequencies[lane]
@@ -372,6 +398,7 @@ inline fn least_afterward(
     proof batch_has_entry(splits, all_answers, batch, done)
     spec split = batch.members[done]
     answers = all_answers[at..at + batch.width]
+    proof has_few_answers(splits, split)
     (totals, patterns) = lowered(rows, high, answers, least)
     proof least_with_one_more(splits, rows, high, batch.members, done, least, totals)
     least = totals

@@ -32,6 +32,7 @@ pub inline fn Memo.get(self, set: GroupSet) -> Finding {
 
 pub fn Memo.put(edit self, set: GroupSet, finding: Finding) {
   require set != 0
+  claim never panics
   claim every other: GroupSet {
     @finding(other) == if other == set { finding } else { (old self).finding(other) }
   }

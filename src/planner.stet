@@ -44,6 +44,7 @@ pub spec fn is_inseparable(catalog: Catalog, suspects: FaultSet) -> Bool {
 
 // Steps are numbered in the order that they're first mentioned, so a script never goes back.
 pub fn shortest_script(catalog: Catalog) -> Script {
+  claim never panics except ["deep recursion"]
   claim succeeds == catalog.is_within_limits()
   claim if succeeds {
     every fault in 0..catalog.faults.size {

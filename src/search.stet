@@ -8,7 +8,6 @@ part proofs/search
 import ./bounds { unreachable }
 import ./fault_set { max_faults }
 import ./memo { Finding, Memo }
-import ./optimum
 import ./optimum { afterward, asking, is_costly, is_first_best, optimum, starting_with }
 import ./shapes { Shapes }
 import ./splits { GroupSet, Splits, lanes }
@@ -28,7 +27,7 @@ const tries_before_shapes = 200
 type Search {
   memo: Memo,
   patience: Int,  // How many more blocks and splits may be tried.
-  tries: Int = 0,
+  tries_until_shapes: Size = tries_before_shapes,
   shapes: Shapes? = none,
   candidates: List<Choice> = [],  // A stack, with a run for each set that's being solved.
 }
@@ -78,6 +77,7 @@ pub fn solve(splits: Splits, patience: Int) -> Memo {
 // narrows the set. From then on, none narrows any part of it either.
 fn Search.lowest_total(edit self, splits: Splits, set: GroupSet) -> Int {
   proved require splits.has_all(set) and is_sound(splits, @memo, @shapes)
+  claim never panics except ["deep recursion"]
   claim if succeeds {
     result == optimum(splits, set)
       and is_solved(@memo, set)
@@ -103,6 +103,7 @@ fn Search.lowest_total(edit self, splits: Splits, set: GroupSet) -> Int {
       invariant total == parts[..done].sum(each => optimum(splits, each))
       invariant every each in parts[..done] { is_solved(@memo, each) }
 
+      proof optimum.first_parts_cost_less(splits, parts, done + 1)
       total += @lowest_total(splits, part)
     }
 
@@ -119,6 +120,7 @@ fn Search.lowest_total(edit self, splits: Splits, set: GroupSet) -> Int {
 // that's at least the limit.
 simd fn Search.total_below(edit self, splits: Splits, set: GroupSet, limit: Int) -> Int {
   proved require can_search(splits, set, @memo, @shapes) and 0 < limit <= unreachable
+  claim never panics except ["deep recursion"]
   claim if succeeds {
     0 <= result <= optimum(splits, set)
       and (result >= limit or (result == optimum(splits, set) and is_solved(@memo, set)))
@@ -140,6 +142,8 @@ simd fn Search.total_below(edit self, splits: Splits, set: GroupSet, limit: Int)
     :at_least(total) => max(total, @bound_by_shapes(splits, set))
   }
 
+  proof optimum.least_effort_is_limited(splits, set)
+  proof optimum.fits_in_a_word(splits, set)
   frequency = splits.frequency_of(set)
   after_first = bounds.of_set(splits, set) - splits.least_effort * frequency
   prove is_floor(splits, set, after_first, known)
@@ -151,6 +155,7 @@ simd fn Search.total_below(edit self, splits: Splits, set: GroupSet, limit: Int)
     invariant every split in 0..next { is_ruled_out(splits, set, best, limit, lowest_bound, split) }
     decreases splits.efforts.size + lanes - next
 
+    proof optimum.totals_fit(splits, next, set)
     effort = splits.efforts[next]
     ideal = max(effort * frequency + after_first, known)  // No split from here on does better.
     if ideal >= best.total {
@@ -215,7 +220,7 @@ simd fn Search.total_below(edit self, splits: Splits, set: GroupSet, limit: Int)
       }
 
       next += lanes
-      @patience -= 1
+      spend(edit @patience)
       if most_promising.total <= effort * frequency + after_first { break }
     }
 
@@ -384,11 +389,13 @@ inline fn Search.try_split(
 
   decreases (set, 0)
 
-  @patience -= 1
-  if @patience < 0 { fail GaveUp {} }
-  @tries += 1
-  if @tries == tries_before_shapes { @shapes = Shapes.of(splits) }
+  spend(edit @patience)
+  if @tries_until_shapes > 0 {
+    @tries_until_shapes -= 1
+    if @tries_until_shapes == 0 { @shapes = Shapes.of(splits) }
+  }
 
+  proof optimum.totals_fit(splits, split, set)
   rows = splits.block(split / lanes)
   var total = splits.efforts[split] * splits.frequency_of(set), part_bounds = [0; max_faults + 1]
   for answer, row in rows {
@@ -408,6 +415,7 @@ inline fn Search.try_split(
         max(known, max(bounds.of_set(splits, part), @bound_by_shapes(splits, part)))
     }
 
+    proof optimum.first_answers_cost_less(splits, split, set, answer + 1)
     total += part_bounds[answer]
   }
 
@@ -433,6 +441,11 @@ inline fn Search.try_split(
 
   if total < limit { best = Choice { total, split } }
   total
+}
+
+inline fn spend(edit patience: Int) {
+  if patience <= 0 { fail GaveUp {} }
+  patience -= 1
 }
 
 // Nothing goes in the memo unless it's true.

@@ -38,6 +38,7 @@ pub spec fn Shapes.hold_for(self, splits: Splits) -> Bool {
 
 // The free splits are left out, as they are from the other bounds.
 pub fn Shapes.of(splits: Splits) -> Shapes {
+  claim never panics
   claim result.hold_for(splits)
 
   easiest = easiest_efforts(splits)
@@ -75,9 +76,11 @@ pub fn Shapes.of(splits: Splits) -> Shapes {
 
 pub inline fn Shapes.bound(self, splits: Splits, set: GroupSet) -> Int {
   proved require @hold_for(splits) and splits.has_all(set) and is_costly(splits, set)
+  claim never panics
   claim 0 <= result <= optimum(splits, set)
 
   proof shares_are_below(self, splits, set)
+  proof optimum.fits_in_a_word(splits, set)
   size = set.count_ones()
   var total = 0
   fault_set.each_member(set, (rank, group) => {
@@ -88,6 +91,8 @@ pub inline fn Shapes.bound(self, splits: Splits, set: GroupSet) -> Int {
     proof splits.members_are_groups(fault_set.only(group))
     proof unfold first_shares(self, splits, set, rank + 1)
     sum = if rank + 1 == size { @alone[size] } else { @with_another[rank + 1] }
+    prove total + (sum - @with_another[rank]) * splits.weight(group)
+      == first_shares(self, splits, set, rank + 1)
     total += (sum - @with_another[rank]) * splits.frequency_of(fault_set.only(group))
   })
 
@@ -110,6 +115,7 @@ fn easiest_efforts(splits: Splits) -> List<Efforts> {
     proof counts_answers(splits, split, splits.width)
     prove sizes.size == answers_given(splits, split)
       and (sizes.max() else 0) == most_alike(splits, split)
+    proof parts_are_few(splits, split)
     if effort == 0 or sizes.size < 2 { continue }
     easiest[sizes.size - 2][..=splits.groups.size - (sizes.max() else 0)].fill(effort)
   }

@@ -51,11 +51,13 @@ type FrequencyTable = [[Frequency; piece_values]; 3]
 pub data TooLarge {}
 
 pub fn Splits.of(catalog: Catalog) -> Splits {
+  claim never panics
   claim if succeeds { identical(result.catalog, catalog) }
   claim succeeds == catalog.is_within_limits()
 
   var checks = List<Size>.filled_by(catalog.checks.size, index => index)
   checks.sort_by_int(index => catalog.checks[index].effort)
+  prove every index in checks { index < catalog.checks.size }
   efforts = checks.map(index => catalog.checks[index].effort)
   prove every index in 0..catalog.checks.size { checks.has(index) }
   prove every j in 0..efforts.size {
@@ -91,7 +93,8 @@ fn groups_by_frequency(catalog: Catalog) -> List<FaultSet> {
 }
 
 fn frequency_table(catalog: Catalog, groups: [FaultSet]) -> FrequencyTable {
-  proved require groups.size <= max_faults
+  proved require groups.size <= max_faults and are_the_groups(catalog, groups)
+  claim never panics
   claim are_the_frequencies(catalog, groups, groups.size, result)
 
   var table: FrequencyTable = [[0; piece_values]; 3]
@@ -102,7 +105,13 @@ fn frequency_table(catalog: Catalog, groups: [FaultSet]) -> FrequencyTable {
     edit piece = table[group / piece_bits]
     frequency = catalog.frequency_of(faults)
     bit = 1 << (group % piece_bits)
-    for lower in 0..bit { piece[bit + lower] = piece[lower] + frequency }
+    proof entries_fit(catalog, groups, group, before)
+    for lower in 0..bit {
+      invariant every each in 0..bit { piece[each] == before[group / piece_bits][each] }
+
+      piece[bit + lower] = piece[lower] + frequency
+    }
+
     proof table_grows(catalog, groups, group, before, table)
   }
 
@@ -115,8 +124,10 @@ simd fn answer_rows(
   groups: [FaultSet],
   width: Size,
 ) -> List<[GroupSet; lanes]> {
-  proved require groups.size <= max_faults and width >= 2
+  proved require groups.size <= max_faults and 2 <= width <= max_faults + 1
+  proved require order.size == checks.size and every index in order { index < checks.size }
   proved require every faults in groups { faults != 0 }
+  claim never panics
   claim result.size == order.size.ceil_div(lanes) * width
   claim are_the_rows(checks, order, groups, width, result)
 
@@ -225,6 +236,7 @@ pub fn Splits.groups_with(self, faults: FaultSet) -> GroupSet {
 
 pub inline fn Splits.frequency_of(self, set: GroupSet) -> Int {
   claim if @has_all(set) { result == @frequency(set) } by { pieces_add_up(self, set) }
+  claim 0 <= result <= 3 * max_faults * max_amount
 
   @frequencies[0][set % piece_values]
     + @frequencies[1][(set >> piece_bits) % piece_values]
@@ -233,6 +245,8 @@ pub inline fn Splits.frequency_of(self, set: GroupSet) -> Int {
 
 // Returns a row for each answer, with a lane for each of the block's splits.
 pub inline fn Splits.block(self, block: Size) -> [[GroupSet; lanes]] {
+  proved require block * lanes < @checks.size
+  claim never panics
   claim result.size == @width
   claim every answer in 0..@width {
     every lane in 0..lanes {
@@ -240,11 +254,15 @@ pub inline fn Splits.block(self, block: Size) -> [[GroupSet; lanes]] {
     }
   }
 
+  prove block + 1 <= @checks.size.ceil_div(lanes)
+  prove (block + 1) * @width <= @rows.size
   @rows[block * @width..(block + 1) * @width]
 }
 
 // Returns the parts that a split divides a set into.
 pub fn Splits.parts(self, split: Size, set: GroupSet) -> List<GroupSet> {
+  proved require split < @checks.size
+  claim never panics
   claim result == @parts_before(split, set, @width)
 
   @block(split / lanes)

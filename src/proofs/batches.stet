@@ -44,6 +44,7 @@ spec fn is_batch(splits: Splits, answers: [Answer], batch: Batch) -> Bool {
 
   batch.end == batch.start + batch.members.size * batch.width
     and batch.end <= answers.size
+    and batch.members.size > 0
     and every index, split in batch.members {
       at = batch.start + index * batch.width
       0 <= at
@@ -486,4 +487,49 @@ proof fn batch_was_tried(
       prove guess(splits, rows, high, frequencies, split, lane) <= after[lane]
     }
   }
+}
+
+// No split takes so much effort that a set with this frequency would overflow.
+spec fn is_affordable(splits: Splits, frequency: Int) -> Bool {
+  opaque
+
+  every split in 0..splits.checks.size { splits.effort(split) * frequency <= max_amount }
+}
+
+proof fn lane_is_limited(splits: Splits, set: GroupSet) {
+  spec known = set & splits.everyone()
+  claim splits.has_all(known) and (known == set or not splits.has_all(set))
+  claim splits.frequency(known) <= max_faults * max_amount
+    and is_affordable(splits, splits.frequency(known))
+
+  if splits.has_all(set) { splits.has_few_members(set) }
+  splits.frequency_is_limited(known)
+  prove every split in 0..splits.checks.size {
+    splits.effort(split) * splits.frequency(known) <= max_amount
+  } by {
+    splits.asking_is_limited(split, known)
+  }
+}
+
+proof fn batch_is_affordable(
+  splits: Splits,
+  answers: [Answer],
+  batch: Batch,
+  frequencies: [Frequency; row_size],
+) {
+  require is_batch(splits, answers, batch),
+    every lane in 0..row_size { is_affordable(splits, frequencies[lane]) }
+  claim every lane in 0..row_size { 0 <= batch.effort * frequencies[lane] <= max_amount } by {
+    unfold is_batch(splits, answers, batch)
+    unfold is_affordable(splits, frequencies[lane])
+    prove splits.effort(batch.members[0]) == batch.effort
+  }
+}
+
+proof fn has_few_answers(splits: Splits, split: Int) {
+  require 0 <= split < splits.checks.size
+  claim 0 < answers_for(splits, split).size <= max_faults + 1
+
+  parts_share_answers(splits, split, 0, 0)
+  unfold all_parts(splits, split)
 }

@@ -570,7 +570,7 @@ proof fn huffman_is_a_bound(splits: Splits, set: GroupSet) {
 
   require splits.has_all(set), is_costly(splits, set)
 
-  claim leaves_of(splits, set).sum() == whole and 0 <= whole < unreachable
+  claim leaves_of(splits, set).sum() == whole and 0 <= whole <= max_amount
   claim if set.count_ones() >= 2 {
     whole <= optimum(splits, set)
       and huffman(splits, set) <= optimum(splits, set)

@@ -367,3 +367,36 @@ proof fn part_is_kept_whole(splits: Splits, split: Int, answer: Int, other: Int,
     part_costs_no_more(splits, other, part, shared, splits.width)
   }
 }
+
+// No total that's worked out for the set comes near the end of a word.
+pub proof fn totals_fit(splits: Splits, split: Int, set: GroupSet) {
+  require splits.has_all(set), 0 <= split < splits.checks.size
+  claim asking(splits, split, set) <= max_amount
+    and splits.frequency(set) <= max_faults * max_amount
+  claim afterward(splits, split, set, splits.width)
+    <= optimum(splits, set)
+    <= (max_faults - 1) * max_amount
+
+  splits.asking_is_limited(split, set)
+  splits.frequency_is_limited(set)
+  free_answer_helps(splits, split, set)
+  fits_in_a_word(splits, set)
+}
+
+pub proof fn first_parts_cost_less(splits: Splits, parts: [GroupSet], end: Int) {
+  require 0 <= end <= parts.size
+  claim parts[..end].sum(part => optimum(splits, part)) <= parts.sum(part => optimum(splits, part))
+
+  sum_join(parts[..end], parts[end..], part => optimum(splits, part))
+  prove parts[end..].sum(part => optimum(splits, part)) >= 0
+}
+
+pub proof fn first_answers_cost_less(splits: Splits, split: Int, set: GroupSet, end: Int) {
+  require 0 < end <= splits.width
+  decreases splits.width - end
+  claim afterward(splits, split, set, end) <= afterward(splits, split, set, splits.width)
+  claim afterward(splits, split, set, end)
+    == afterward(splits, split, set, end - 1) + optimum(splits, splits.part(split, end - 1, set))
+
+  if end < splits.width { first_answers_cost_less(splits, split, set, end + 1) }
+}

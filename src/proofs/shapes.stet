@@ -838,3 +838,14 @@ proof fn shares_are_below(shapes: Shapes, splits: Splits, set: GroupSet) {
     later_shares_are_below(shapes, splits, set, 0, set)
   }
 }
+
+proof fn parts_are_few(splits: Splits, split: Int) {
+  claim 0 <= most_alike(splits, split) <= splits.groups.size
+    and answers_given(splits, split) <= splits.width
+
+  prove every answer in 0..splits.width {
+    splits.part(split, answer, splits.everyone()).count_ones() <= splits.groups.size
+  } by {
+    splits.has_few_members(splits.part(split, answer, splits.everyone()))
+  }
+}

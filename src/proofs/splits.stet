@@ -511,9 +511,10 @@ pub proof fn Splits.has_whole_groups(self, set: GroupSet) {
 
 pub proof fn Splits.frequency_is_limited(self, set: GroupSet) {
   require @has_all(set)
-  claim @frequency(set) <= @catalog.cases(@catalog.all_faults())
+  claim @frequency(set) <= @catalog.cases(@catalog.all_faults()) <= max_faults * max_amount
 
   @has_whole_groups(set)
+  sum_is_limited(@catalog, @catalog.all_faults())
   (faults, all) = (@faults_in(set), @catalog.all_faults())
   fault_set.same_members(faults | (all & ~faults), all)
   fault_set.sum_of_union(faults, all & ~faults, fault => @catalog.frequency(fault))
@@ -771,4 +772,69 @@ pub proof fn Splits.groups_differ(self, a: Int, b: Int) {
 
   @is_in_one_group(a, @member_of(b))
   @is_in_one_group(b, @member_of(b))
+}
+
+// A set has at most twenty faults, and each has a limited frequency.
+proof fn sum_is_limited(catalog: Catalog, faults: FaultSet) {
+  claim catalog.cases(faults) <= max_faults * max_amount
+
+  sum_bounds(listed(faults), fault => catalog.frequency(fault), 0, max_amount)
+}
+
+// The faults of the groups before `end`.
+spec fn faults_before(groups: [FaultSet], end: Int) -> FaultSet {
+  group = groups.get(end - 1) else return 0
+  faults_before(groups, end - 1) | group
+}
+
+proof fn weights_are_limited(catalog: Catalog, groups: [FaultSet], end: Int) {
+  require are_the_groups(catalog, groups), 0 <= end <= groups.size
+  claim range_list(0, end).sum(group => weight_in(catalog, groups, group))
+    == catalog.cases(faults_before(groups, end))
+  claim every later in end..groups.size { faults_before(groups, end) & groups[later] == 0 }
+
+  if end > 0 {
+    weights_are_limited(catalog, groups, end - 1)
+    fault_set.sum_of_union(
+      faults_before(groups, end - 1),
+      groups[end - 1],
+      fault => catalog.frequency(fault),
+    )
+    prove every later in end..groups.size { groups[end - 1] & groups[later] == 0 } by {
+      both = groups[end - 1] & groups[later]
+      prove groups[end - 1] != groups[later]
+        and catalog.is_group(groups[end - 1])
+        and catalog.is_group(groups[later])
+      fault_set.first_member(both)
+      prove has(groups[end - 1], both.trailing_zeros())
+        and has(groups[later], both.trailing_zeros())
+      fault_set.same_members(groups[end - 1], groups[later])
+    }
+  }
+}
+
+proof fn entries_fit(catalog: Catalog, groups: [FaultSet], group: FaultId, table: FrequencyTable) {
+  require are_the_groups(catalog, groups),
+    group < groups.size,
+    are_the_frequencies(catalog, groups, group, table)
+  claim catalog.is_group(groups[group])
+  claim every lower in 0..1 << (group % piece_bits) {
+    table[group / piece_bits][lower] + catalog.cases(groups[group]) <= max_faults * max_amount
+  } by {
+    set = GroupSet(lower << (piece_bits * (group / piece_bits)))
+    earlier = fault_set.first(group)
+    prove set < 1 << group
+        and piece_of(set, group / piece_bits) == set
+        and entry_for(table, set, group / piece_bits) == table[group / piece_bits][lower] by {
+      cases group
+    }
+
+    prove set | (earlier & ~set) == earlier by bits
+    fault_set.sum_of_union(set, earlier & ~set, each => weight_in(catalog, groups, each))
+    fault_set.lists_first(group)
+    weights_are_limited(catalog, groups, group + 1)
+    sum_is_limited(catalog, faults_before(groups, group + 1))
+    prove frequency_in(catalog, groups, set)
+      <= range_list(0, group).sum(each => weight_in(catalog, groups, each))
+  }
 }
