@@ -1,7 +1,7 @@
 // Turns the table of costs into the shortest script.
 part proofs/planner, proofs/shortest
 
-import ./catalog { Catalog, tells_apart }
+import ./catalog { Catalog, Check, tells_apart }
 import ./costs { Costs }
 import ./fault_set { FaultId, FaultSet, has, listed }
 import ./optimum { asking, best_split, optimum }
@@ -44,6 +44,7 @@ pub spec fn is_inseparable(catalog: Catalog, suspects: FaultSet) -> Bool {
 
 // Steps are numbered in the order that they're first mentioned, so a script never goes back.
 pub fn shortest_script(catalog: Catalog) -> Script {
+  claim terminates
   claim never panics except ["deep recursion"]
   claim succeeds == catalog.is_within_limits()
   claim if succeeds {
@@ -67,8 +68,11 @@ pub fn shortest_script(catalog: Catalog) -> Script {
 
     // Questions are only ever added, so a step that's been planned stays right.
     invariant every at in 0..steps.size { is_planned(catalog, questions, steps[at], at) }
+    decreases work_in(questions[steps.size..])
 
+    spec before = questions
     steps.push(plan_step(catalog, costs, steps.size, edit questions))
+    proof work_gets_done(before, questions, steps.size - 1)
   }
 
   prove every fault in 0..catalog.faults.size {
@@ -92,14 +96,18 @@ fn plan_step(catalog: Catalog, costs: Costs, at: Size, edit questions: List<Ques
   proved require at < questions.size and all_best(catalog, costs, questions)
   claim (old questions).is_prefix_of(questions) and all_best(catalog, costs, questions)
   claim is_planned(catalog, questions, result, at)
+  claim work_in(questions) < work_in(old questions) + work_for((old questions)[at].suspects)
 
   question = questions[at]
   check = catalog.checks[question.check]
   var branches = List<Next>()
   for answer in 0..check.answer_count() {
     invariant branches.size == answer
+    invariant 32 * (work_in(questions) - work_in(old questions))
+      <= answer * work_for(question.suspects)
 
     remaining = check.faults_answering(answer, question.suspects)
+    proof answer_leaves_less_work(check, answer, question.suspects)
     proof answers_stay_covered(catalog, costs, question, answer)
     branches.push(plan_next(catalog, costs, remaining, edit questions))
   }
@@ -117,6 +125,7 @@ fn plan_next(
   proved require all_best(catalog, costs, questions) and costs.covers(suspects)
   claim (old questions).is_prefix_of(questions) and all_best(catalog, costs, questions)
   claim receives(catalog, questions, result, suspects, (old questions).size)
+  claim work_in(questions) <= work_in(old questions) + work_for(suspects)
 
   if suspects == 0 { return :missing }
   check = best_check(catalog, costs, suspects) else return :ending(suspects)

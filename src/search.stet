@@ -77,6 +77,7 @@ pub fn solve(splits: Splits, patience: Int) -> Memo {
 // narrows the set. From then on, none narrows any part of it either.
 fn Search.lowest_total(edit self, splits: Splits, set: GroupSet) -> Int {
   proved require splits.has_all(set) and is_sound(splits, @memo, @shapes)
+  claim terminates
   claim never panics except ["deep recursion"]
   claim if succeeds {
     result == optimum(splits, set)
@@ -120,6 +121,7 @@ fn Search.lowest_total(edit self, splits: Splits, set: GroupSet) -> Int {
 // that's at least the limit.
 simd fn Search.total_below(edit self, splits: Splits, set: GroupSet, limit: Int) -> Int {
   proved require can_search(splits, set, @memo, @shapes) and 0 < limit <= unreachable
+  claim terminates
   claim never panics except ["deep recursion"]
   claim if succeeds {
     0 <= result <= optimum(splits, set)

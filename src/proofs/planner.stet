@@ -125,3 +125,48 @@ proof fn plan_guides(
     )
   }
 }
+
+// Planning ends, since a question has fewer than 32 answers, and each leaves fewer suspects.
+spec fn work_for(suspects: FaultSet) -> Int {
+  opaque
+
+  claim result >= 1
+
+  1 << (5 * suspects.count_ones())
+}
+
+spec fn work_in(questions: [Question]) -> Int {
+  claim result >= 0
+
+  questions.sum(question => work_for(question.suspects))
+}
+
+proof fn answer_leaves_less_work(check: Check, answer: Int, suspects: FaultSet) {
+  spec remaining = check.faults_answering(answer, suspects)
+
+  require tells_apart(check, suspects)
+
+  claim 32 * work_for(remaining) <= work_for(suspects)
+
+  fault_set.same_members(remaining & suspects, remaining)
+  fault_set.subset_has_fewer(remaining, suspects)
+  prove remaining != suspects
+  prove suspects & ~remaining != 0
+  unfold work_for(remaining)
+  unfold work_for(suspects)
+  shift_of_sum(5 * remaining.count_ones(), 5)
+  shift_of_sum(
+    5 * remaining.count_ones() + 5,
+    5 * (suspects.count_ones() - remaining.count_ones() - 1),
+  )
+}
+
+proof fn work_gets_done(before: [Question], after: [Question], at: Int) {
+  require 0 <= at < before.size,
+    before.is_prefix_of(after),
+    work_in(after) < work_in(before) + work_for(before[at].suspects)
+  claim work_in(after[at + 1..]) < work_in(before[at..])
+
+  prove before == before[..at] + before[at..]
+    and after == before[..at] + [before[at]] + after[at + 1..]
+}
