@@ -1,47 +1,169 @@
 // Finds the ways in which a handwritten script fails its customers.
 import ./catalog { Catalog }
-import ./fault_set { FaultId, FaultSet }
-import ./script { Journey, Script }
+import ./fault_set { FaultId, FaultSet, has, max_faults }
+import ./script { Outcome, Script, is_right_ending }
 
-// Returns a sentence for each flaw.
-pub fn flaws(script: Script, catalog: Catalog) -> List<Text> {
-  var found = List<Text>(), wasted_for = List.filled(script.steps.size, FaultSet(0))
-  for id, fault in catalog.faults {
-    journey = script.follow(catalog, id)
-    if bad_outcome(script, catalog, id, journey) is some(flaw) {
-      found.push("{fault.name}: {flaw}")
+pub type Flaw =
+  | loops(fault: FaultId, step: Size)
+  | no_branch(fault: FaultId, step: Size)
+  | wrong_fix(fault: FaultId, ending: FaultSet)
+  | vague_fix(fault: FaultId, separable: FaultSet)
+  | wasted(step: Size, faults: FaultSet)
+
+// The flaw really is one, and its details are right.
+pub spec fn is_real(script: Script, catalog: Catalog, flaw: Flaw) -> Bool {
+  match flaw {
+    :loops(fault, step) => script.ends_in(catalog, fault, :loops(step))
+    :no_branch(fault, step) => script.ends_in(catalog, fault, :no_branch(step))
+    :wrong_fix(fault, ending) =>
+      script.destination(catalog, fault) == :ending(ending) and not has(ending, fault)
+    :vague_fix(fault, separable) => separable != 0
+      and script.destination(catalog, fault) is :ending(ending)
+      and has(ending, fault)
+      and every other in 0..max_faults {
+        has(separable, other)
+          == (has(ending, other)
+            and not (other < catalog.faults.size and catalog.are_alike(other, fault)))
+      }
+    :wasted(step, faults) => faults != 0 and every fault in 0..max_faults {
+      has(faults, fault) == (fault < catalog.faults.size and script.wastes(catalog, fault, step))
     }
+  }
+}
 
-    for step in journey.wasted_steps { wasted_for[step] |= fault_set.only(id) }
+// The flaw is that this fault doesn't get to its right ending.
+pub spec fn misleads(flaw: Flaw, fault: FaultId) -> Bool {
+  match flaw {
+    :loops(whose, _) | :no_branch(whose, _) | :wrong_fix(whose, _) | :vague_fix(whose, _) =>
+      whose == fault
+    :wasted(_, _) => false
+  }
+}
+
+pub fn find_flaws(script: Script, catalog: Catalog) -> List<Flaw> {
+  claim every flaw in result { is_real(script, catalog, flaw) }
+
+  // A fault is named exactly when the script fails it.
+  claim every fault in 0..catalog.faults.size {
+    is_right_ending(catalog, fault, script.destination(catalog, fault))
+      == every flaw in result { not misleads(flaw, fault) }
   }
 
-  for step, faults in wasted_for {
-    if faults != 0 {
-      found.push("step {step + 1} rules nothing out for {catalog.names_of(faults)}")
+  // No wasted question goes unreported.
+  claim every step in 0..script.steps.size {
+    every fault in 0..catalog.faults.size {
+      not script.wastes(catalog, fault, step)
+        or any flaw in result { flaw is :wasted(at, _) and at == step }
     }
+  }
+
+  var found = List<Flaw>(), wasted_for = List.filled(script.steps.size, FaultSet(0))
+  for fault in 0..catalog.faults.size {
+    invariant every flaw in found { is_real(script, catalog, flaw) }
+    invariant every each in 0..max_faults {
+      (each >= fault or is_right_ending(catalog, each, script.destination(catalog, each)))
+        == every flaw in found { not misleads(flaw, each) }
+    }
+
+    invariant wasted_for.size == script.steps.size and every step, faults in wasted_for {
+      every each in 0..max_faults {
+        has(faults, each) == (each < fault and script.wastes(catalog, each, step))
+      }
+    }
+
+    journey = script.follow(catalog, fault)
+    if bad_outcome(proof_only(script), catalog, fault, journey.outcome) is some(flaw) {
+      found.push(flaw)
+    }
+
+    add_fault(edit wasted_for, journey.wasted_steps, fault)
+  }
+
+  spec misleading = found
+  for step, faults in wasted_for {
+    invariant misleading.is_prefix_of(found)
+    invariant every at in misleading.size..found.size {
+      found[at] is :wasted(_, _) and is_real(script, catalog, found[at])
+    }
+
+    invariant every earlier in 0..step {
+      wasted_for[earlier] == 0 or any flaw in found { flaw is :wasted(at, _) and at == earlier }
+    }
+
+    if faults != 0 { found.push(:wasted(step, faults)) }
   }
 
   found
 }
 
-fn bad_outcome(script: Script, catalog: Catalog, fault: FaultId, journey: Journey) -> Text? {
-  match journey.outcome {
-    :loops(step) => "keeps coming back to step {step + 1}"
-    :no_branch(step) => {
-      check = script.steps[step].check
-      answer = catalog.answers(check)[catalog.checks[check].answer_of[fault]]
-      "step {step + 1} has nowhere to go for \"{answer}\""
+fn add_fault(edit wasted_for: [FaultSet], steps: [Size], fault: FaultId) {
+  claim every step, faults in wasted_for {
+    every each in 0..max_faults {
+      has(faults, each)
+        == (has((old wasted_for)[step], each) or (each == fault and steps.has(step)))
     }
-    :ending(faults) => bad_ending(catalog, fault, faults)
+  }
+
+  for done, step in steps {
+    invariant every at, faults in wasted_for {
+      faults
+        == if steps[..done].has(at) {
+          (old wasted_for)[at] | fault_set.only(fault)
+        } else {
+          (old wasted_for)[at]
+        }
+    }
+
+    wasted_for[step] |= fault_set.only(fault)
   }
 }
 
-fn bad_ending(catalog: Catalog, fault: FaultId, ending: FaultSet) -> Text? {
-  if not fault_set.has(ending, fault) {
-    return "gets the wrong fix, for {catalog.names_of(ending)}"
+fn bad_outcome(
+  script: ProofOnly<Script>,
+  catalog: Catalog,
+  fault: FaultId,
+  outcome: Outcome,
+) -> Flaw? {
+  proved require fault < catalog.faults.size and script.ends_in(catalog, fault, outcome)
+  claim (result is none) == is_right_ending(catalog, fault, script.destination(catalog, fault))
+  claim if result is some(flaw) {
+    is_real(script, catalog, flaw)
+      and every each in 0..max_faults { misleads(flaw, each) == (each == fault) }
   }
 
-  separable = ending & ~catalog.answering_like(fault)
-  if separable == 0 { return none }
-  "its ending also lists {catalog.names_of(separable)}, which the checks can rule out"
+  match outcome {
+    :loops(step) => :loops(fault, step)
+    :no_branch(step) => :no_branch(fault, step)
+    :ending(ending) => {
+      if not has(ending, fault) { return :wrong_fix(fault, ending) }
+      separable = ending & ~catalog.answering_like(fault)
+      proof if separable != 0 { fault_set.first_member(separable) }
+      if separable == 0 { none } else { :vague_fix(fault, separable) }
+    }
+  }
+}
+
+// Returns a sentence for each flaw.
+pub fn flaws(script: Script, catalog: Catalog) -> List<Text> {
+  claim result.size == find_flaws(script, catalog).size
+
+  find_flaws(script, catalog).map(flaw => describe(flaw, script, catalog))
+}
+
+fn describe(flaw: Flaw, script: Script, catalog: Catalog) -> Text {
+  match flaw {
+    :loops(fault, step) => "{catalog.faults[fault].name}: keeps coming back to step {step + 1}"
+    :no_branch(fault, step) => {
+      check = script.steps[step].check
+      answer = catalog.answers(check)[catalog.checks[check].answer_of[fault]]
+      "{catalog.faults[fault].name}: step {step + 1} has nowhere to go for \"{answer}\""
+    }
+    :wrong_fix(fault, ending) =>
+      "{catalog.faults[fault].name}: gets the wrong fix, for {catalog.names_of(ending)}"
+    :vague_fix(fault, separable) => {
+      name = catalog.faults[fault].name
+      "{name}: its ending also lists {catalog.names_of(separable)}, which the checks can rule out"
+    }
+    :wasted(step, faults) => "step {step + 1} rules nothing out for {catalog.names_of(faults)}"
+  }
 }

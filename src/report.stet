@@ -67,10 +67,15 @@ fn describe_total(catalog: Catalog, total: i128) -> Text {
   "average effort {two_places(total, cases)}, total {total} over {cases} {noun}"
 }
 
-// Writes a quotient, and rounds a half up.
 fn two_places(dividend: i128, divisor: i128) -> Text {
-  require dividend >= 0, divisor > 0
-
-  hundredths = (200 * dividend + divisor) / (2 * divisor)
+  hundredths = in_hundredths(dividend, divisor)
   "{hundredths / 100}.{Int(hundredths % 100).zero_pad(2)}"
+}
+
+// Returns the nearest number of hundredths to a quotient, and rounds a half up.
+fn in_hundredths(dividend: i128, divisor: i128) -> i128 {
+  require dividend >= 0, divisor > 0
+  claim -divisor < 2 * (result * divisor - 100 * dividend) <= divisor
+
+  (200 * dividend + divisor) / (2 * divisor)
 }
