@@ -1,4 +1,6 @@
 // What the writers know: the faults, and the checks that tell them apart.
+part proofs/catalog
+
 import ./fault_set { FaultId, FaultSet, has, listed, max_faults }
 import ./fingerprint
 
@@ -20,12 +22,79 @@ pub type AnswerOf = [AnswerId; max_faults]
 // A check is a plain value, and its words are in the catalog's `wording`, from `wording_start` on.
 pub data Check { effort: Amount, wording_start: Size, question_hash: u32, answer_of: AnswerOf }
 
-pub data Catalog {
-  faults: List<Fault>,
-  checks: List<Check> = [],
+// A check as its writer put it. Fault f gives the answer labels[answer_of[f]].
+pub spec data Written {
+  effort: Int,
+  question: List<u8>,
+  labels: List<List<u8>>,
+  answer_of: List<Int>,
+}
+
+pub type Catalog {
+  pub readonly faults: List<Fault>,
+  pub readonly checks: List<Check>,
   // Each check's question and then its answers, in UTF-8, with a newline after each.
-  wording: List<u8> = [],
+  pub readonly wording: List<u8>,
+  pub readonly written: ProofOnly<List<Written>>,
 } where 1 <= faults.size <= max_faults
+  claim @written.size == @checks.size and stand_for(@faults.size, @checks, @wording, @written)
+
+// Each fault's answer has a label, and the items past the last fault are 0.
+pub spec fn Written.is_complete(self, fault_count: Int) -> Bool {
+  is_line(@question)
+    and (every label in @labels { is_line(label) })
+    and @answer_of.size == max_faults
+    and every fault, answer in @answer_of {
+      0 <= answer < @labels.size and (fault < fault_count or answer == 0)
+    }
+}
+
+pub spec fn is_line(text: [u8]) -> Bool { is_utf8(text) and not text.has('\n') }
+
+pub spec fn as_lines(lines: [List<u8>]) -> List<u8> { lines.flat_map(line => line + ['\n']) }
+
+// The check and its words are the written one's, which is complete.
+pub spec fn Check.stands_for(self, fault_count: Int, words: [u8], written: Written) -> Bool {
+  written.is_complete(fault_count)
+    and @effort == written.effort
+    and words == written.question + ['\n'] + as_lines(written.labels)
+    and every fault in 0..max_faults { @answer_of[fault] == written.answer_of[fault] }
+}
+
+pub spec fn stand_for(
+  fault_count: Int,
+  checks: [Check],
+  wording: [u8],
+  written: [Written],
+) -> Bool {
+  opaque
+
+  claim not result or written.size == checks.size
+
+  written.size == checks.size and every index, check in checks {
+    end = checks.get(index + 1)?.wording_start else wording.size
+    check.wording_start <= end <= wording.size
+      and check.stands_for(fault_count, wording[check.wording_start..end], written[index])
+  }
+}
+
+pub fn Catalog.new(take faults: List<Fault>) -> Catalog {
+  claim result.faults == faults and result.written.size == 0
+
+  Catalog { faults, checks: [], wording: [], written: proof_only([]) }
+}
+
+pub fn Catalog.of_parts(
+  take faults: List<Fault>,
+  take checks: List<Check>,
+  take wording: List<u8>,
+  take written: ProofOnly<List<Written>>,
+) -> Catalog {
+  proved require stand_for(faults.size, checks, wording, written)
+  claim result.faults == faults and result.written == written
+
+  Catalog { faults, checks, wording, written }
+}
 
 pub inline fn Check.faults_answering(self, answer: Int, suspects: FaultSet) -> FaultSet {
   claim every fault in 0..max_faults {
@@ -85,21 +154,88 @@ pub fn Catalog.add_check(
   answers: [Text],
   answer_of: AnswerOf,
 ) {
-  question_hash = fingerprint.of(question)
-  @checks.push(Check { effort, wording_start: @wording.size, question_hash, answer_of })
-  @wording.extend("{question}\n")
-  for answer in answers { @wording.extend("{answer}\n") }
+  spec written = Written {
+    effort,
+    question: question.bytes,
+    labels: answers.map(answer => answer.bytes),
+    answer_of: answer_of.map(answer => Int(answer)),
+  }
+
+  proved require written.is_complete(@faults.size)
+  claim @faults == old @faults and @written == old @written + [written]
+
+  check = Check {
+    effort,
+    wording_start: @wording.size,
+    question_hash: fingerprint.of(question),
+    answer_of,
+  }
+
+  words = words_for(question, answers)
+  proof one_more_stands(@faults.size, @checks, @wording, @written, check, words, written)
+  @checks.push(check)
+  @wording.extend(words)
+  @written = proof_only(@written + [written])
 }
 
-pub fn Catalog.question(self, check: Size) -> Str { @words_of(check).0 }
+fn words_for(question: Str, answers: [Text]) -> Text {
+  claim result.bytes == question.bytes + ['\n'] + as_lines(answers.map(answer => answer.bytes))
 
-pub fn Catalog.answers(self, check: Size) -> List<Str> { @words_of(check).1.split('\n').list() }
+  var words = "{question}\n"
+  for done, answer in answers {
+    invariant words.bytes
+      == question.bytes + ['\n'] + as_lines(answers[..done].map(each => each.bytes))
+
+    words.add("{answer}\n")
+  }
+
+  words
+}
+
+pub fn Catalog.question(self, check: Size) -> Str {
+  require check < @checks.size
+  claim never panics
+  claim result.bytes == @written[check].question
+
+  @words_of(check).0
+}
+
+pub fn Catalog.answers(self, check: Size) -> List<Str> {
+  require check < @checks.size
+  claim never panics
+  claim result.map(label => label.bytes) == @written[check].labels
+  claim result.size >= @checks[check].answer_count()
+
+  proof @has_words(check)
+  @words_of(check).1.split('\n').list()
+}
 
 fn Catalog.words_of(self, check: Size) -> (Str, Str) {
+  require check < @checks.size
+  claim never panics
+  claim result.0.bytes == @written[check].question
+    and result.1.bytes == @written[check].labels.join("\n")
+
+  proof @has_words(check)
   end = @checks.get(check + 1)?.wording_start else @wording.size
   words = @wording[@checks[check].wording_start..end - 1].utf8() else panic("the wording is UTF-8")
   (question, some(answers)) = words.cut('\n') else panic("every check has an answer")
   (question, answers)
+}
+
+// Each of the catalog's faults gives exactly one answer, which has a label, and nobody else gives
+// any.
+pub proof fn Catalog.answers_divide_faults(self, check: Size, answer: Int) {
+  spec giving = @checks[check].faults_answering(answer, @all_faults())
+
+  require check < @checks.size
+
+  claim @written[check].is_complete(@faults.size)
+  claim every fault in 0..max_faults {
+    has(giving, fault) == (fault < @faults.size and @written[check].answer_of[fault] == answer)
+  }
+
+  @has_words(check)
 }
 
 pub fn Catalog.find_question(self, question: Str) -> Size? {

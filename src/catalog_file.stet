@@ -31,7 +31,7 @@ pub fn read(file: Str) -> Catalog {
 
   if faults.is_empty() { fail Mistake { line: none, message: "there are no faults" } }
 
-  var catalog = Catalog { faults }, questions = Set<Text>()
+  var catalog = Catalog(faults), questions = Set<Text>()
   for entry in entries {
     if entry.kind != :check { continue }
     if not questions.add(entry.name) { fail entry.line.mistake("this question is listed twice") }

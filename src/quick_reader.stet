@@ -3,7 +3,7 @@
 // It declines any file that has a mistake or an unusual layout, such as a fault that's listed after
 // a check. catalog_file then reads that file from the start, so all the messages come from there.
 import masks
-import ./catalog { Amount, AnswerId, AnswerOf, Catalog, Check, Fault }
+import ./catalog { Amount, AnswerId, AnswerOf, Catalog, Check, Fault, Written }
 import ./catalog_file
 import ./fault_set { FaultByte, FaultId, FaultSet, max_faults }
 import ./fingerprint
@@ -47,6 +47,7 @@ type Reader {
   faults: List<Fault> = [],
   checks: List<Check> = [],
   wording: List<u8> = [],
+  written: ProofOnly<List<Written>> = proof_only([]),
   names: Names = Names {},
   draft: Draft? = none,
   unused_labels: List<u8> = [],  // The draft's answers that list no faults.
@@ -75,9 +76,9 @@ pub fn read<E>(file_size: Size, fill: fn(edit [u8]) -> Int fails E) -> Catalog f
   buffer[filled] = '\n'
   reader.read_lines(buffer[start..], filled + 1 - start)
   reader.finish_check()
-  Reader { faults, checks, wording, .. } = take reader
+  Reader { faults, checks, wording, written, .. } = take reader
   if faults.is_empty() { fail Declined {} }
-  catalog = Catalog { faults, checks, wording }
+  catalog = Catalog.of_parts(faults, checks, wording, written)
   if catalog.repeats_a_question() { fail Declined {} }
   catalog
 }

@@ -1,20 +1,28 @@
 import random
 import ./lines { Mistake }
 
-fn read_quickly(file: [u8]) -> Catalog? {
+// All that a catalog holds at run time.
+type Contents = (List<Fault>, List<Check>, List<u8>)
+
+fn contents_of(catalog: Catalog) -> Contents { (catalog.faults, catalog.checks, catalog.wording) }
+
+fn read_quickly(file: [u8]) -> Contents? {
   var at = 0
-  read(file.size, (edit buffer) => {
+  catalog = read(file.size, (edit buffer) => {
     piece = file[at..].first_items(buffer.size)
     buffer[..piece.size].copy_from(piece)
     at += piece.size
     piece.size
   }) catch _ {
-    none
+    return none
   }
+
+  contents_of(catalog)
 }
 
-fn read_plainly(file: [u8]) -> Catalog? {
-  catalog_file.read(try file.utf8()) catch _ { none }
+fn read_plainly(file: [u8]) -> Contents? {
+  catalog = catalog_file.read(try file.utf8()) catch _ { return none }
+  contents_of(catalog)
 }
 
 const names: List<Text> = [

@@ -27,12 +27,8 @@ pub fn Sample.catalog(self) -> Catalog {
 // Each check is an effort and a digit for each fault's answer. The faults are named f0, f1 and so
 // on, the questions q0?, q1?, and the answers a0 to a9.
 pub fn catalog_of(frequencies: [Int], checks: [(Int, Text)]) -> Catalog {
-  var catalog = Catalog {
-    faults: List.filled_by(frequencies.size, i => Fault {
-      name: "f{i}",
-      frequency: frequencies[i],
-    }),
-  }
+  faults = List.filled_by(frequencies.size, i => Fault { name: "f{i}", frequency: frequencies[i] })
+  var catalog = Catalog(faults)
 
   answers = List.filled_by(10, answer => "a{answer}")
   for i, (effort, digits) in checks {
@@ -42,6 +38,17 @@ pub fn catalog_of(frequencies: [Int], checks: [(Int, Text)]) -> Catalog {
   }
 
   catalog
+}
+
+// Returns the same catalog with other efforts.
+pub fn with_efforts(catalog: Catalog, efforts: [Int]) -> Catalog {
+  var changed = Catalog(catalog.faults)
+  for index, check in catalog.checks {
+    answers = catalog.answers(index).map(answer => "{answer}")
+    changed.add_check(efforts[index], catalog.question(index), answers, check.answer_of)
+  }
+
+  changed
 }
 
 // Generated samples have few faults, so this fills the whole word.

@@ -1,7 +1,7 @@
 import random
 import ./catalog { Catalog }
 import ./full_table { FullTable }
-import ./samples { Sample, help_center, twenty_faults }
+import ./samples { Sample, help_center, twenty_faults, with_efforts }
 
 // Whichever of the two is used, the script has to be the same.
 fn expect_same_as_full_table(catalog: Catalog) {
@@ -38,8 +38,9 @@ test "a help center's catalog takes little searching" {
 }
 
 test "a free check doesn't slow the search" {
-  var catalog = help_center(1, 20, 300)
-  catalog.checks[7].effort = 0
-  splits = Splits.of(catalog)
+  catalog = help_center(1, 20, 300)
+  var efforts = catalog.checks.map(check => Int(check.effort))
+  efforts[7] = 0
+  splits = Splits.of(with_efforts(catalog, efforts))
   expect solve(splits, 20_000).get(splits.everyone()) is :solved(_, 0)
 }

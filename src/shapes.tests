@@ -1,7 +1,7 @@
 import random
 import ./catalog { Catalog }
 import ./full_table { FullTable }
-import ./samples { Sample, catalog_of, help_center }
+import ./samples { Sample, catalog_of, help_center, with_efforts }
 
 fn bound_of(catalog: Catalog) -> Int {
   splits = Splits.of(catalog)
@@ -39,9 +39,10 @@ test "it's never above a set's lowest total" (sample: Sample) {
 }
 
 test "nor for a help center's checks, with efforts that differ widely" (seed: u64) {
-  var rng = random.new(seed), catalog = help_center(seed, 2 + rng.below(8), rng.below(15))
-  for edit check in catalog.checks { check.effort = check.answer_count() * rng.below(9) }
-  expect_bounds_hold(catalog)
+  var rng = random.new(seed)
+  catalog = help_center(seed, 2 + rng.below(8), rng.below(15))
+  efforts = catalog.checks.map(check => check.answer_count() * rng.below(9))
+  expect_bounds_hold(with_efforts(catalog, efforts))
 }
 
 test "it holds for the largest efforts" {
