@@ -5,8 +5,14 @@
 //   check 2: Is the power light on?
 //     no: unplugged
 //     yes: *
-import ./catalog { Amount, AnswerId, AnswerOf, Catalog, Fault, max_amount }
-import ./fault_set { FaultSet, max_faults }
+part proofs/catalog_file
+
+import ./catalog { Amount, AnswerId, AnswerOf, Catalog, Fault, Written, max_amount }
+import ./catalog_format {
+  Block, Listing, Pair, amount_in, are_listed, has_distinct_names, labels_of, names_in, naming,
+  pair_of, starred, unused, used,
+}
+import ./fault_set { FaultSet, has, max_faults }
 import ./lines { Line, Mistake }
 
 // In place of a list of faults, this stands for all those that give no other answer.
@@ -21,21 +27,34 @@ table Kind | form: Str                | amount_name: Str {
 }
 
 pub fn read(file: Str) -> Catalog {
+  claim if succeeds { catalog_format.is_meaning_of(result, file.bytes) }
+
   entries = read_entries(file)
 
   // The faults come first, so that a check can name one that's listed below it.
   var faults = List<Fault>()
-  for entry in entries {
+  for done, entry in entries {
+    invariant faults.size <= max_faults
+      and are_listed(faults, listing_from(entries[..done]).faults)
+      and has_distinct_names(faults)
+
+    proof one_more_entry(entries, done)
     if entry.kind == :fault { faults.push(read_fault(entry, faults)) }
   }
 
   if faults.is_empty() { fail Mistake { line: none, message: "there are no faults" } }
 
   var catalog = Catalog(faults), questions = Set<Text>()
-  for entry in entries {
+  spec listed = listing_from(entries).faults
+  for done, entry in entries {
+    invariant are_listed(catalog.faults, listed) and has_distinct_names(catalog.faults)
+    invariant catalog.written
+      == catalog_format.all_written(listing_from(entries[..done]).checks, listed)
+
+    proof one_more_entry(entries, done)
     if entry.kind != :check { continue }
     if not questions.add(entry.name) { fail entry.line.mistake("this question is listed twice") }
-    read_check(entry, edit catalog)
+    read_check(entry, edit catalog, proof_only(listed))
   }
 
   catalog
@@ -43,6 +62,15 @@ pub fn read(file: Str) -> Catalog {
 
 // Reads a trimmed line such as "fault 40: unplugged". Returns none for any other, or for a mistake.
 pub fn read_fault_line(text: Str, earlier: [Fault]) -> Fault? {
+  spec pair = pair_of(text.bytes)
+  claim if result is some(fault) {
+    pair.before.starts_with("fault")
+      and fault.name.bytes == pair.after
+      and amount_in(pair) == fault.frequency
+      and earlier.size != max_faults
+      and every other in earlier { other.name != fault.name }
+  }
+
   entry = read_heading(Line { number: 0, is_indented: false, text }) catch _ { return none }
   if entry.kind != :fault { return none }
   read_fault(entry, earlier) catch _ { none }
@@ -50,8 +78,25 @@ pub fn read_fault_line(text: Str, earlier: [Fault]) -> Fault? {
 
 // Reads names that are separated by commas.
 pub fn read_fault_names(line: Line, names: Str, faults: [Fault]) -> FaultSet {
+  claim if succeeds and has_distinct_names(faults) {
+    every id in 0..max_faults {
+      has(result, id) == (id < faults.size and names_in(names.bytes).has(faults[id].name.bytes))
+    }
+  }
+
   var set: FaultSet = 0
-  for part in names.split(',') {
+  parts = names.split(',').list()
+  spec trimmed = names_in(names.bytes)
+  proof unfold names_in(names.bytes)
+  prove trimmed.size == parts.size and every at, part in parts { trimmed[at] == part.bytes.trim() }
+  for done, part in parts {
+    invariant if has_distinct_names(faults) {
+      every id in 0..max_faults {
+        has(set, id) == (id < faults.size and trimmed[..done].has(faults[id].name.bytes))
+      }
+    }
+
+    prove trimmed[..done + 1] == trimmed[..done] + [part.bytes.trim()]
     name = part.trim()
     id = faults.find_where(fault => fault.name == name)
       else fail line.mistake("no fault is named \"{name}\"")
@@ -63,8 +108,19 @@ pub fn read_fault_names(line: Line, names: Str, faults: [Fault]) -> FaultSet {
 }
 
 fn read_entries(file: Str) -> List<Entry> {
+  claim if succeeds {
+    listing_from(result)
+        == catalog_format.listing_of(catalog_format.without_mark(file.bytes).parts('\n'))
+      and every entry in result { is_read(entry) }
+  }
+
   var entries = List<Entry>()
-  for line in lines.significant(file) {
+  all_lines = lines.significant(file)
+  for done, line in all_lines {
+    invariant listing_from(entries) == lines.listing_in(all_lines[..done])
+    invariant every entry in entries { is_read(entry) }
+
+    spec before = entries
     if not line.is_indented {
       entries.push(read_heading(line))
     } else if edit entries.last() is some(entry) and entry.kind == :check {
@@ -72,12 +128,20 @@ fn read_entries(file: Str) -> List<Entry> {
     } else {
       fail line.mistake("an indented line is an answer, and has to follow a check")
     }
+
+    proof entries_follow_line(before, entries, line)
   }
 
   entries
 }
 
 fn read_heading(line: Line) -> Entry {
+  claim if succeeds {
+    has_heading(result) and result.line == line and result.answers.is_empty()
+  }
+
+  claim if succeeds and not line.text.has('\n') { is_read(result) }
+
   kind = Kind.all.first_where(kind => line.text.starts_with(kind.name)) else fail line.mistake(
     "expected `{Kind.fault.form}`, `{Kind.check.form}` or an indented answer"
   )
@@ -87,7 +151,7 @@ fn read_heading(line: Line) -> Entry {
     fail line.mistake("expected `{kind.form}`")
   }
 
-  amount = read_amount(words[1])
+  amount = read_amount(head[kind.name.size..].trim())
     else fail line.mistake("the {kind.amount_name} has to be a whole number from 0 to {max_amount}")
   Entry { line, kind, amount, name }
 }
@@ -95,6 +159,13 @@ fn read_heading(line: Line) -> Entry {
 fn read_amount(digits: Str) -> Amount? { Amount.of(try digits.parse_digits(10)) }
 
 fn read_fault(entry: Entry, earlier: [Fault]) -> Fault {
+  claim if succeeds {
+    result.name == entry.name
+      and result.frequency == entry.amount
+      and earlier.size != max_faults
+      and every other in earlier { other.name != result.name }
+  }
+
   line = entry.line
   if earlier.size == max_faults {
     fail line.mistake("there can be at most {max_faults} faults")
@@ -111,36 +182,100 @@ fn read_fault(entry: Entry, earlier: [Fault]) -> Fault {
   Fault { name: entry.name, frequency: entry.amount }
 }
 
-fn read_check(entry: Entry, edit catalog: Catalog) {
-  faults = catalog.faults
-  var labels = Set<Text>(), answers = List<Text>(), unused = List<Text>()
-  var given: [AnswerId?; max_faults] = [none; max_faults], otherwise: AnswerId? = none
-  for line in entry.answers {
-    (label, names) = line.cut_at_colon("ANSWER: FAULT, FAULT")
-    if not labels.add(label) { fail line.mistake("this answer is listed twice") }
-    if names.is_empty() {
-      unused.push(label)
-      continue
-    }
+// The answers to a check that have been read so far.
+type Answers {
+  labels: Set<Text> = Set(),
+  used: List<Text> = [],
+  unused: List<Text> = [],  // These list no faults.
+  given: [AnswerId?; max_faults] = [none; max_faults],
+  otherwise: AnswerId? = none,
+}
 
-    if names == all_others {
-      if otherwise is not none { fail line.mistake("only one answer can have {all_others}") }
-      otherwise = u8(answers.size)
-    } else {
-      for id in fault_set.members(read_fault_names(line, names, faults)) {
-        if given[id] is not none { fail line.mistake("\"{faults[id].name}\" has two answers") }
-        given[id] = u8(answers.size)
-      }
-    }
+fn read_check(entry: Entry, edit catalog: Catalog, listed: ProofOnly<List<Pair>>) {
+  proved require is_read(entry)
+    and are_listed(catalog.faults, listed)
+    and has_distinct_names(catalog.faults)
+  claim catalog.faults == old catalog.faults
+  claim if succeeds {
+    catalog.written
+      == old catalog.written + [catalog_format.written_from(block_from(entry), listed)]
+  }
 
-    answers.push(label)
+  var answers = Answers {}
+  spec pairs = block_from(entry).answers
+  proof no_answers_yet(catalog.faults, answers)
+  for done, line in entry.answers {
+    invariant are_answers(catalog.faults, answers, pairs[..done])
+
+    prove pairs[..done + 1] == pairs[..done] + [pair_of(line.text.bytes)]
+    answers.read(line, catalog.faults, proof_only(pairs[..done]))
   }
 
   var answer_of: AnswerOf = [0; max_faults]
-  for id, fault in faults {
-    answer = given[id] else otherwise else fail entry.line.mistake("\"{fault.name}\" has no answer")
-    answer_of[id] = answer
+  for id, fault in catalog.faults {
+    invariant every each in 0..max_faults {
+      if each < id { answers.has_answer(each, answer_of[each]) } else { answer_of[each] == 0 }
+    }
+
+    answer_of[id] = answers.given[id]
+      else answers.otherwise
+      else fail entry.line.mistake("\"{fault.name}\" has no answer")
   }
 
-  catalog.add_check(entry.amount, entry.name, answers + unused, answer_of)
+  prove pairs[..pairs.size] == pairs
+  proof check_is_written(catalog.faults, listed, entry, answers, answer_of)
+  catalog.add_check(entry.amount, entry.name, answers.used + answers.unused, answer_of)
+}
+
+fn Answers.read(edit self, line: Line, faults: [Fault], earlier: ProofOnly<List<Pair>>) {
+  spec pair = pair_of(line.text.bytes)
+  proved require are_answers(faults, self, earlier)
+    and has_distinct_names(faults)
+    and not line.text.has('\n')
+  claim if succeeds { are_answers(faults, self, earlier + [pair]) }
+
+  (label, names) = line.cut_at_colon("ANSWER: FAULT, FAULT")
+  if not @labels.add(label) { fail line.mistake("this answer is listed twice") }
+  proof catalog_format.one_more_answer(earlier, pair)
+  prove every fault in faults {
+    name = fault.name.bytes
+    naming(used(earlier + [pair]), name)
+      == if naming(used(earlier), name) is none
+          and pair.after.size > 0
+          and pair.after != "*"
+          and names_in(pair.after).has(name) {
+            some(@used.size)
+          } else {
+            naming(used(earlier), name)
+          }
+  } by {
+    catalog_format.one_more_naming(earlier, pair, fault.name.bytes)
+  }
+
+  if names.is_empty() {
+    @unused.push(label)
+    return
+  }
+
+  if names == all_others {
+    if @otherwise is not none { fail line.mistake("only one answer can have {all_others}") }
+    @otherwise = u8(@used.size)
+  } else {
+    named = read_fault_names(line, names, faults)
+    for id, fault in faults {
+      invariant every each in 0..max_faults {
+        if each < id and has(named, each) {
+          (old @given)[each] is none and @given[each] is some(answer) and answer == @used.size
+        } else {
+          @given[each] == (old @given)[each]
+        }
+      }
+
+      if not has(named, id) { continue }
+      if @given[id] is not none { fail line.mistake("\"{fault.name}\" has two answers") }
+      @given[id] = u8(@used.size)
+    }
+  }
+
+  @used.push(label)
 }

@@ -1,4 +1,5 @@
 // What the catalog's file and the script's file have in common.
+import ./catalog_format { Listing, pair_of }
 
 // Its text is trimmed.
 pub data Line { number: Int, is_indented: Bool, text: Str }
@@ -8,16 +9,33 @@ pub data Mistake { line: Int?, message: Text }
 
 pub fn Line.mistake(self, message: Str) -> Mistake { Mistake { line: @number, message } }
 
+// What these lines list, if they're from a catalog.
+pub spec fn listing_in(lines: [Line]) -> Listing {
+  last = lines.last() else return Listing {}
+  listing_in(lines[..lines.size - 1]).with_pair(last.is_indented, pair_of(last.text.bytes))
+}
+
 // Returns the lines that aren't blank or comments.
 pub fn significant(file: Str) -> List<Line> {
-  var lines = List<Line>()
-  for index, raw in file.trim_prefix("\u{feff}").lines() {
-    line = Line {
-      number: index + 1,
-      is_indented: raw.trim_start().size < raw.size,
-      text: raw.trim(),
-    }
+  claim if succeeds {
+    listing_in(result)
+        == catalog_format.listing_of(catalog_format.without_mark(file.bytes).parts('\n'))
+      and every line in result { not line.text.has('\n') }
+  }
 
+  var lines = List<Line>()
+  raw_lines = file.trim_prefix("\u{feff}").split('\n').list()
+  spec parts = catalog_format.without_mark(file.bytes).parts('\n')
+  prove parts.size == raw_lines.size
+    and every index, raw in raw_lines { raw.bytes == parts[index] and not raw.has('\n') }
+  for index, raw in raw_lines {
+    invariant listing_in(lines) == catalog_format.listing_of(parts[..index])
+    invariant every line in lines { not line.text.has('\n') }
+
+    prove catalog_format.listing_of(parts[..index + 1]) == listing_in(lines).with_line(raw.bytes)
+    proof unfold listing_in(lines).with_line(raw.bytes)
+    is_indented = not raw.is_empty() and raw[0].is_space()
+    line = Line { number: index + 1, is_indented, text: raw.trim() }
     if line.text.is_empty() or line.text.starts_with("#") { continue }
 
     // Names are printed as they're written, so they mustn't be able to control a terminal.
@@ -30,6 +48,14 @@ pub fn significant(file: Str) -> List<Line> {
 
 // Splits a line such as "yes: paper jam" at its first colon.
 pub fn Line.cut_at_colon(self, expected: Str) -> (Str, Str) {
+  spec pair = pair_of(@text.bytes)
+  claim if succeeds {
+    result.0.bytes == pair.before and result.1.bytes == pair.after
+  }
+
+  claim if succeeds and not @text.has('\n') { not result.0.has('\n') and not result.1.has('\n') }
+
+  proof unfold pair_of(@text.bytes)
   (before, some(after)) = @text.cut(':') else fail @mistake("expected `{expected}`")
   if before.is_blank() { fail @mistake("expected `{expected}`") }
   (before.trim(), after.trim())
