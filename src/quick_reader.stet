@@ -2,10 +2,15 @@
 //
 // It declines any file that has a mistake or an unusual layout, such as a fault that's listed after
 // a check. catalog_file then reads that file from the start, so all the messages come from there.
+part proofs/quick_reader
+
 import masks
-import ./catalog { Amount, AnswerId, AnswerOf, Catalog, Check, Fault, Written }
+import ./catalog { Amount, AnswerId, AnswerOf, Catalog, Check, Fault, as_lines, is_line }
 import ./catalog_file
-import ./fault_set { FaultByte, FaultId, FaultSet, max_faults }
+import ./catalog_format {
+  Block, Listing, Pair, are_spaces, names_in, naming, pair_of, starred, used,
+}
+import ./fault_set { FaultByte, FaultId, FaultSet, has, max_faults }
 import ./fingerprint
 
 // Text is examined this many bytes at a time, so the buffer has that many to spare at its end.
@@ -47,7 +52,6 @@ type Reader {
   faults: List<Fault> = [],
   checks: List<Check> = [],
   wording: List<u8> = [],
-  written: ProofOnly<List<Written>> = proof_only([]),
   names: Names = Names {},
   draft: Draft? = none,
   unused_labels: List<u8> = [],  // The draft's answers that list no faults.
@@ -56,6 +60,19 @@ type Reader {
 // `fill` copies the file's next bytes into a buffer. It returns how many, which is less than the
 // buffer's size only at the end of the file.
 pub fn read<E>(file_size: Size, fill: fn(edit [u8]) -> Int fails E) -> Catalog fails Declined | E {
+  var file: ProofOnly<List<u8>> = proof_only([])
+  read_file(file_size, fill, edit file)
+}
+
+// `file` collects all the bytes that `fill` gives.
+inline fn read_file<E>(
+  file_size: Size,
+  fill: fn(edit [u8]) -> Int fails E,
+  edit file: ProofOnly<List<u8>>,
+) -> Catalog fails Declined | E {
+  proved require file.size == 0
+  claim if succeeds { catalog_format.is_meaning_of(result, file) }
+
   var reader = Reader {}, buffer = List.filled(buffer_size + window, u8(0))
 
   // Room that isn't used costs nothing, while growing copies a list to pages that are new.
@@ -63,71 +80,140 @@ pub fn read<E>(file_size: Size, fill: fn(edit [u8]) -> Int fails E) -> Catalog f
   reader.checks.reserve(file_size / 160)
 
   var filled = fill(edit buffer[..buffer_size])
+  file = proof_only(buffer[..filled])
   var start = if buffer[..filled].starts_with("\u{feff}") { 3 } else { 0 }
+  spec var done: List<u8> = []
+  proof starts_consistent(reader)
   while filled == buffer_size {
+    invariant 0 <= start <= filled <= buffer_size and buffer.size == buffer_size + window
+    invariant filled < buffer_size or file.size >= 3
+    invariant catalog_format.without_mark(file) == done + buffer[start..filled]
+    invariant ends_with_line(done) and is_consistent(reader, reading(Listing {}, done))
+
     end = (buffer[..filled].find_last('\n') else fail Declined {}) + 1
-    reader.read_lines(buffer[start..], end - start)
+    reader.read_lines(buffer[start..], end - start, proof_only(reading(Listing {}, done)))
+    spec (whole_lines, rest) = (buffer[start..end], buffer[end..filled])
+    prove buffer[start..][..end - start] == whole_lines
+      and buffer[start..filled] == whole_lines + rest
+    proof readings_join(Listing {}, done, whole_lines)
+    spec done += whole_lines
+
     buffer.copy_items(end, 0, filled - end)
     filled -= end
-    filled += fill(edit buffer[filled..buffer_size])
+    prove buffer[..filled] == rest
+    added = fill(edit buffer[filled..buffer_size])
+    if added < 0 or added > buffer_size - filled { panic("`fill` says how much it copied") }
+    spec more = buffer[filled..filled + added]
+    prove buffer[0..filled + added] == rest + more
+    proof mark_stays(file, more)
+    file = proof_only(file + more)
+    filled += added
     start = 0
   }
 
+  spec last_lines = buffer[start..filled]
   buffer[filled] = '\n'
-  reader.read_lines(buffer[start..], filled + 1 - start)
-  reader.finish_check()
-  Reader { faults, checks, wording, written, .. } = take reader
+  prove buffer[start..][..filled + 1 - start] == last_lines + ['\n']
+  reader.read_lines(buffer[start..], filled + 1 - start, proof_only(reading(Listing {}, done)))
+  proof last_lines_are_read(done, last_lines)
+  spec listing = catalog_format.listing_of(catalog_format.without_mark(file).parts('\n'))
+  reader.finish_check(proof_only(listing))
+  Reader { faults, checks, wording, .. } = take reader
   if faults.is_empty() { fail Declined {} }
-  catalog = Catalog.of_parts(faults, checks, wording, written)
+  catalog = Catalog.of_parts(
+    faults,
+    checks,
+    wording,
+    proof_only(catalog_format.all_written(listing.checks, listing.faults)),
+  )
   if catalog.repeats_a_question() { fail Declined {} }
   catalog
 }
 
 // Reads the text up to `end`, which follows a newline. Each helper reads from a position in one
 // line, and returns the position of that line's end.
-simd fn Reader.read_lines(edit self, text: [u8], end: Size) {
+simd fn Reader.read_lines(edit self, text: [u8], end: Size, before: ProofOnly<Listing>) {
   require end + window <= text.size
+  proved require ends_with_line(text[..end]) and is_consistent(self, before)
+  claim if succeeds { is_consistent(self, reading(before, text[..end])) }
 
   if not is_plain_ascii(text[..end]) and not is_printable(text[..end]) { fail Declined {} }
+  prove is_clean(text, end)
   var at: Size = 0
+  spec var listing = before
   while at < end {
+    invariant at <= end and is_consistent(self, listing)
+    invariant reading(listing, text[at..end]) == reading(before, text[..end])
+
     first = skip_spaces(text, at)
-    if text[first] is '\n' | '\r' {
-      at = first + 1
+    stop = if text[first] is '\n' | '\r' {
+      first
     } else if text[first] == '#' {
-      at = line_end(text, first) + 1
+      line_end(text, first)
     } else if first > at {
-      at = @read_answer(text, first) + 1
+      @read_answer(text, first, proof_only(end), proof_only(listing))
     } else {
-      at = @read_heading(text, first) + 1
+      @read_heading(text, first, proof_only(end), proof_only(listing))
     }
+
+    prove ends_line(text, first, stop, end)
+    proof catalog_format.line_from_first(listing, text, at, first, stop)
+    proof line_is_read(listing, text, at, stop, end)
+    spec listing = listing.with_line(text[at..stop])
+    at = stop + 1
   }
 }
 
-inline fn Reader.read_heading(edit self, text: [u8], start: Size) -> Size {
-  if not text[start..start + 6].starts_with("check ") { return @read_fault(text, start) }
+inline fn Reader.read_heading(
+  edit self,
+  text: [u8],
+  start: Size,
+  clean: ProofOnly<Size>,
+  before: ProofOnly<Listing>,
+) -> Size {
+  proved require start < clean and is_clean(text, clean) and is_consistent(self, before)
+  claim if succeeds { has_read(self, before, false, text, start, result, clean) }
 
-  @finish_check()
+  if not text[start..start + 6].starts_with("check ") {
+    return @read_fault(text, start, clean, before)
+  }
+
+  if @faults.is_empty() { fail Declined {} }
+
+  @finish_check(before)
   colon = colon_from(text, start)
   end = line_end(text, colon)
-  number = trimmed_end(text, skip_spaces(text, start + 6), colon).parse_digits(10)
-    else fail Declined {}
+  proof heading_is_read(text, start, colon, end)
+  number = trimmed(text, start + 6, colon, clean).parse_digits(10) else fail Declined {}
   effort = Amount.of(number) else fail Declined {}
-  question = trimmed_end(text, skip_spaces(text, colon + 1), end)
+  question = trimmed(text, colon + 1, end, clean)
   if question.is_empty() { fail Declined {} }
 
+  spec finished = self
   @draft = Draft { effort, wording_start: @wording.size, question_hash: fingerprint.of(question) }
   @wording.extend(question)
   @wording.push('\n')
+  proof check_is_begun(finished, self, before, pair_of(text[start..end].trim()))
   end
 }
 
-fn Reader.read_fault(edit self, text: [u8], start: Size) -> Size {
+fn Reader.read_fault(
+  edit self,
+  text: [u8],
+  start: Size,
+  clean: ProofOnly<Size>,
+  before: ProofOnly<Listing>,
+) -> Size {
+  proved require start < clean and is_clean(text, clean) and is_consistent(self, before)
+  claim if succeeds { has_read(self, before, false, text, start, result, clean) }
+
   end = start + text[start..].find_or_end('\n')
   line = text[start..end].trim().utf8() else fail Declined {}
   fault = catalog_file.read_fault_line(line, @faults) else fail Declined {}
   if @draft is not none { fail Declined {} }
 
+  prove every at in start..end { text[start..][at - start] != '\n' and text[at] != '\n' }
+  proof catalog_format.after_is_trimmed(line.bytes)
   id = @faults.size
   if fault.name.size < window {
     @names.spellings[id][..fault.name.size].copy_from(fault.name)
@@ -136,13 +222,25 @@ fn Reader.read_fault(edit self, text: [u8], start: Size) -> Size {
   }
 
   @faults.push(fault)
+  proof fault_is_added(old self, self, before, pair_of(line.bytes))
   end
 }
 
-inline fn Reader.read_answer(edit self, text: [u8], start: Size) -> Size {
+inline fn Reader.read_answer(
+  edit self,
+  text: [u8],
+  start: Size,
+  clean: ProofOnly<Size>,
+  before: ProofOnly<Listing>,
+) -> Size {
+  proved require 0 < start < clean and is_clean(text, clean) and is_consistent(self, before)
+  proved require text[start - 1].is_space() and not text[start].is_space()
+  claim if succeeds { has_read(self, before, true, text, start, result, clean) }
+
   edit draft = @draft else fail Declined {}
   colon = colon_from(text, start)
   label = trimmed_end(text, start, colon)
+  proof piece_is_trimmed(text, start, start, label, colon, clean)
   if label.is_empty() or draft.label_count == most_answers { fail Declined {} }
   if label[0] > '~' and is_blank(label) { fail Declined {} }
 
@@ -155,37 +253,74 @@ inline fn Reader.read_answer(edit self, text: [u8], start: Size) -> Size {
   draft.label_hashes |= bit
   draft.label_count += 1
 
-  var at = skip_spaces(text, colon + 1)
-  if text[at] is '\n' | '\r' {
+  first = skip_spaces(text, colon + 1)
+  spec stop = line_stop(text, first)
+  spec pair = pair_of(text[start..stop].trim())
+  proof answer_is_read(text, start, colon, first, clean)
+  if text[first] is '\n' | '\r' {
     @unused_labels.extend(label)
     @unused_labels.push('\n')
-    return at
+    proof answer_is_added(old self, self, before, pair)
+    return first
   }
 
   @wording.extend(label)
   @wording.push('\n')
   answer = AnswerId.of(draft.next_answer) else fail Declined {}
   draft.next_answer += 1
-  if text[at] == '*' and text[skip_spaces(text, at + 1)] is '\n' | '\r' {
+  if text[first] == '*' and text[skip_spaces(text, first + 1)] is '\n' | '\r' {
     if draft.otherwise is not none { fail Declined {} }
     draft.otherwise = answer
-    return skip_spaces(text, at + 1)
+    proof answer_is_added(old self, self, before, pair)
+    return skip_spaces(text, first + 1)
   }
 
-  var named = draft.named
+  (named, end) = @names.read_list(@faults, text, first, draft.named, clean)
+  give_answer(edit draft.answer_of, named & ~draft.named, answer)
+  draft.named = named
+  proof answer_is_added(old self, self, before, pair)
+  end
+}
+
+// Adds the faults that the rest of the line names to those that have been named. Also returns where
+// the line ends.
+inline fn Names.read_list(
+  self,
+  faults: [Fault],
+  text: [u8],
+  start: Size,
+  earlier: FaultSet,
+  clean: ProofOnly<Size>,
+) -> (FaultSet, Size) {
+  spec stop = line_stop(text, start)
+  proved require start <= stop < clean and is_clean(text, clean) and are_names(self, faults)
+  claim if succeeds {
+    result.1 == stop and every id in 0..max_faults {
+      has(result.0, id) == (has(earlier, id) or mentions(text[start..stop], faults, id))
+    }
+  }
+
+  var named = earlier, at = start
   loop {
-    (fault, size) = @names.at_start_of(text[at..at + window]) else find_slowly(@faults, text[at..])
-    if fault_set.has(named, fault) { fail Declined {} }
+    invariant start <= at <= stop
+    invariant every id in 0..max_faults {
+      (has(named, id) or mentions(text[at..stop], faults, id))
+        == (has(earlier, id) or mentions(text[start..stop], faults, id))
+    }
+
+    (fault, size) =
+      @at_start_of(text[at..at + window], proof_only(faults)) else find_slowly(faults, text[at..])
+    proof name_is_read(self, faults, text, start, at, fault, size)
+    if has(named, fault) { fail Declined {} }
     named |= fault_set.only(fault)
     at += size
     if text.load_le16(at) == comma_and_space {
+      proof space_is_skipped(text, start, at)
       at += 2
     } else if text[at] == ',' {
       at += 1
     } else {
-      give_answer(edit draft.answer_of, named & ~draft.named, answer)
-      draft.named = named
-      return at
+      return (named, at)
     }
   }
 }
@@ -193,12 +328,20 @@ inline fn Reader.read_answer(edit self, text: [u8], start: Size) -> Size {
 const comma_and_space = ", ".bytes.load_le16(0)
 
 inline fn give_answer(edit answer_of: AnswerRow, faults: u32, answer: AnswerId) {
+  claim every fault in 0..32 {
+    answer_of[fault] == if (faults >> fault) & 1 == 1 { answer } else { (old answer_of)[fault] }
+  }
+
   for fault in 0..32 {
     answer_of[fault] = if (faults >> fault) & 1 == 1 { answer } else { answer_of[fault] }
   }
 }
 
-inline fn Reader.finish_check(edit self) {
+inline fn Reader.finish_check(edit self, listing: ProofOnly<Listing>) {
+  proved require is_consistent(self, listing)
+  claim if succeeds { is_finished(self, listing) }
+
+  proof if @draft is none { nothing_to_finish(self, listing) }
   draft = @draft else return
   unnamed = fault_set.first(@faults.size) & ~draft.named
   var row = copy draft.answer_of, answer_of: AnswerOf = [0; max_faults]
@@ -219,16 +362,22 @@ inline fn Reader.finish_check(edit self) {
     @wording.extend(@unused_labels)
     @unused_labels.clear()
   }
+
+  proof check_is_finished(old self, self, listing)
 }
 
 // Returns the fault and the size of its name, unless the name is long or has spaces around it.
-inline fn Names.at_start_of(self, text: [u8]) -> (FaultId, Size)? {
+inline fn Names.at_start_of(self, text: [u8], faults: ProofOnly<[Fault]>) -> (FaultId, Size)? {
   require text.size == window
+  proved require are_names(self, faults)
+  claim if result is some((id, size)) { starts_with_name(text, faults, id, size) and size < window }
 
   size = masks.bitmask_x32(k => is_name_end(text[k])).trailing_zeros()
   id = @slots[slot_of(text, size)]
   differences = masks.bitmask_x32(k => text[k] != @spellings[id][k])
   if size != @sizes[id] or differences.trailing_zeros() < size { return none }
+  prove every at in 0..size { text[at] == @spellings[id][at] and not is_name_end(text[at]) }
+  prove text[..size] == faults[id].name.bytes
   (id, size)
 }
 
@@ -253,6 +402,8 @@ inline fn slot_of(text: [u8], size: Size) -> Int {
 
 // Returns the fault that the text starts with, and the size of its name with the spaces around it.
 fn find_slowly(faults: [Fault], text: [u8]) -> (FaultId, Size) {
+  claim if succeeds { starts_with_name(text, faults, result.0, result.1) }
+
   size = text.find_in_or_end(name_ends)
   name = text[..size].trim()
   (faults.find_where(fault => fault.name.bytes == name) else fail Declined {}, size)
@@ -268,23 +419,61 @@ fn is_blank(label: [u8]) -> Bool { (label.utf8() else panic("the buffer is UTF-8
 fn has_line(lines: [u8], line: [u8]) -> Bool { lines.split('\n').any(each => each == line) }
 
 inline fn skip_spaces(text: [u8], start: Size) -> Size {
+  claim is_gap(text, start, result) and result < text.size and text[result] is not ' ' | '\t'
+
   var at = start + (text.load_le64(start) ^ eight_spaces).trailing_zeros() / 8
+  proof leading_bytes_match(text, start)
   while text[at] is ' ' | '\t' { at += 1 }
   at
 }
 
 const eight_spaces: u64 = 0x2020_2020_2020_2020
 
+inline fn trimmed(text: [u8], start: Size, end: Size, clean: ProofOnly<Size>) -> [u8] {
+  proved require 0 < start <= end < clean
+    and is_clean(text, clean)
+    and text[start - 1] < 0x80
+    and text[end] is ':' | '\n'
+  proved require every at in start..end { text[at] != '\n' }
+  claim result == text[start..end].trim() and is_line(result)
+
+  first = skip_spaces(text, start)
+  piece = trimmed_end(text, first, end)
+  proof piece_is_trimmed(text, start, first, piece, end, clean)
+  piece
+}
+
 // This is quicker than `trim_end`, for text that has no other control characters.
 inline fn trimmed_end(text: [u8], start: Size, end: Size) -> [u8] {
+  claim is_cut_back(text, start, result, end)
+
   var last = end
-  while last > start and text[last - 1] <= ' ' { last -= 1 }
+  while last > start and text[last - 1] <= ' ' {
+    invariant last <= end
+      and (last == end or end <= text.size)
+      and every at in last..end { text[at] <= ' ' }
+
+    last -= 1
+  }
+
   text[start..last]
 }
 
-inline fn line_end(text: [u8], start: Size) -> Size { first_where(text, start, b => b == '\n') }
+inline fn line_end(text: [u8], start: Size) -> Size {
+  claim start <= result < text.size
+    and text[result] == '\n'
+    and every at in start..result { text[at] != '\n' }
+
+  first_where(text, start, byte => byte == '\n')
+}
 
 inline fn colon_from(text: [u8], start: Size) -> Size {
+  claim if succeeds {
+    start <= result < text.size
+      and text[result] == ':'
+      and every at in start..result { text[at] is not ':' | '\n' }
+  }
+
   at = first_where(text, start, byte => (byte == ':') | (byte == '\n'))
   if text[at] != ':' { fail Declined {} }
   at
@@ -292,8 +481,16 @@ inline fn colon_from(text: [u8], start: Size) -> Size {
 
 // The test has to be true of a newline, so that the search ends within the line.
 inline fn first_where(text: [u8], start: Size, is_wanted: fn(u8) -> Bool) -> Size {
+  claim start <= result < text.size
+    and is_wanted(text[result])
+    and every at in start..result { not is_wanted(text[at]) }
+
   var at = start
   loop {
+    invariant start <= at
+      and (at == start or at <= text.size)
+      and every earlier in start..at { not is_wanted(text[earlier]) }
+
     bytes = text[at..at + window]
     found = masks.bitmask_x32(k => is_wanted(bytes[k]))
     if found != 0 { return at + found.trailing_zeros() }
@@ -302,6 +499,10 @@ inline fn first_where(text: [u8], start: Size, is_wanted: fn(u8) -> Bool) -> Siz
 }
 
 inline fn is_plain_ascii(text: [u8]) -> Bool {
+  claim if result {
+    every byte in text { byte == '\n' or ' ' <= byte <= '~' }
+  }
+
   var lowest = u8(' '), highest = u8(' ')
   for byte in text {
     lowest = min(lowest, if byte == '\n' { 0xff } else { byte })
@@ -314,8 +515,14 @@ inline fn is_plain_ascii(text: [u8]) -> Bool {
 // The text has to be UTF-8, with no control characters but tabs, LF and CR LF. Those that aren't
 // ASCII are C2 80 to C2 9F. The last byte is known to be a newline.
 simd fn is_printable(text: [u8]) -> Bool {
+  claim if result {
+    is_utf8(text) and every at in 1..text.size { is_allowed(text[at - 1], text[at]) }
+  }
+
   var is_odd = u8(0)
   for at in 1..text.size {
+    invariant is_odd != 0 or every earlier in 1..at { is_allowed(text[earlier - 1], text[earlier]) }
+
     (byte, next) = (text[at - 1], text[at])
     is_layout = (byte == '\n') | (byte == '\t') | ((byte == '\r') & (next == '\n'))
     is_control = (byte < ' ') | (byte == 0x7f) | ((byte == 0xc2) & (next < 0xa0))

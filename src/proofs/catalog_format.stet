@@ -42,7 +42,160 @@ pub spec fn has_distinct_names(faults: [Fault]) -> Bool {
   }
 }
 
-pub proof fn trimming_keeps_lines(text: [u8]) {
-  require not text.has('\n')
-  claim not text.trim().has('\n')
+pub spec fn are_spaces(text: [u8], from: Int, to: Int) -> Bool {
+  0 <= from <= to <= text.size and every at in from..to { text[at].is_space() }
+}
+
+proof fn spaces_end_at(text: [u8], from: Int, to: Int) {
+  require are_spaces(text, from, to)
+  decreases to - from
+  claim spaces_from(text, from) == spaces_from(text, to)
+
+  if from < to { spaces_end_at(text, from + 1, to) }
+}
+
+proof fn spaces_start_at(text: [u8], start: Int, from: Int, to: Int) {
+  require 0 <= start <= from, are_spaces(text, from, to)
+  decreases to - from
+  claim spaces_back(text, start, to) == spaces_back(text, start, from)
+
+  if from < to { spaces_start_at(text, start, from, to - 1) }
+}
+
+// What's left between two runs of spaces is the trimmed text.
+pub proof fn trims_to(text: [u8], from: Int, first: Int, last: Int, to: Int) {
+  require are_spaces(text, from, first), first <= last, are_spaces(text, last, to)
+  require first == last or not (text[first].is_space() or text[last - 1].is_space())
+  claim text[from..to].trim() == text[first..last]
+
+  piece = text[from..to]
+  unfold piece.trim()
+  if first == last {
+    spaces_end_at(piece, 0, piece.size)
+  } else {
+    spaces_end_at(piece, 0, first - from)
+    spaces_start_at(piece, first - from, last - from, piece.size)
+    prove piece[first - from..last - from] == text[first..last]
+  }
+}
+
+// Where the trimmed text is, within the whole.
+pub spec fn trimmed_range(text: [u8], from: Int, to: Int) -> (Int, Int) {
+  opaque
+
+  require 0 <= from <= to <= text.size
+  decreases to - from
+  claim are_spaces(text, from, result.0) and result.0 <= result.1 and are_spaces(text, result.1, to)
+  claim result.0 == result.1 or not (text[result.0].is_space() or text[result.1 - 1].is_space())
+
+  if from == to { return (from, to) }
+  if text[from].is_space() { return trimmed_range(text, from + 1, to) }
+  if text[to - 1].is_space() { trimmed_range(text, from, to - 1) } else { (from, to) }
+}
+
+pub proof fn trim_ignores_spaces(text: [u8], from: Int, first: Int, last: Int, to: Int) {
+  require are_spaces(text, from, first), first <= last, are_spaces(text, last, to)
+  claim text[from..to].trim() == text[first..last].trim()
+
+  (start, end) = trimmed_range(text, first, last)
+  trims_to(text, first, start, end, last)
+  trims_to(text, from, start, end, to)
+}
+
+pub proof fn pair_at_colon(text: [u8], from: Int, colon: Int, to: Int) {
+  require 0 <= from <= colon < to <= text.size,
+    text[colon] == ':',
+    every at in from..colon { text[at] != ':' }
+  claim pair_of(text[from..to].trim())
+    == Pair { before: text[from..colon].trim(), after: text[colon + 1..to].trim() }
+
+  (start, end) = trimmed_range(text, from, to)
+  trims_to(text, from, start, end, to)
+  line = text[start..end]
+  prove start <= colon < end and line[colon - start] == ':'
+  prove line.find_or_end(':') == colon - start
+  unfold pair_of(line)
+  prove line[..colon - start] == text[start..colon]
+    and line[colon - start + 1..] == text[colon + 1..end]
+  trim_ignores_spaces(text, from, start, colon, colon)
+  trim_ignores_spaces(text, colon + 1, colon + 1, end, to)
+}
+
+// A line's first byte that isn't a space says what kind of line it is.
+pub proof fn line_from_first(listing: Listing, text: [u8], from: Int, first: Int, to: Int) {
+  require are_spaces(text, from, first),
+    first <= to <= text.size,
+    first == to or not text[first].is_space()
+  claim listing.with_line(text[from..to])
+    == if first == to or text[first] == '#' {
+      listing
+    } else {
+      listing.with_pair(first > from, pair_of(text[first..to].trim()))
+    }
+
+  unfold listing.with_line(text[from..to])
+  (start, end) = trimmed_range(text, from, to)
+  trims_to(text, from, start, end, to)
+  trim_ignores_spaces(text, from, first, to, to)
+  prove first == to or (start == first and first < end)
+}
+
+pub proof fn line_ignores_return(listing: Listing, text: [u8], from: Int, to: Int) {
+  require 0 <= from <= to < text.size, text[to] == '\r'
+  claim listing.with_line(text[from..to + 1]) == listing.with_line(text[from..to])
+
+  trim_ignores_spaces(text, from, from, to, to + 1)
+  unfold listing.with_line(text[from..to])
+  unfold listing.with_line(text[from..to + 1])
+}
+
+pub proof fn first_name(text: [u8], from: Int, comma: Int, to: Int) {
+  require 0 <= from <= comma <= to <= text.size,
+    comma == to or text[comma] == ',',
+    every at in from..comma { text[at] != ',' }
+  claim names_in(text[from..to])
+    == [text[from..comma].trim()] + if comma == to { [] } else { names_in(text[comma + 1..to]) }
+
+  unfold names_in(text[from..to])
+  parts_one(text[from..comma], ',')
+  if comma < to {
+    unfold names_in(text[comma + 1..to])
+    prove text[from..to] == text[from..comma] + [','] + text[comma + 1..to]
+    parts_join(text[from..comma], ',', text[comma + 1..to])
+  }
+}
+
+pub proof fn names_ignore_spaces(text: [u8], from: Int, first: Int, last: Int, to: Int) {
+  require are_spaces(text, from, first), first <= last, are_spaces(text, last, to)
+  decreases last - first
+  claim names_in(text[from..to]) == names_in(text[first..last])
+
+  comma = first + text[first..last].find_or_end(',')
+  prove every at in first..comma { text[first..last][at - first] != ',' and text[at] != ',' }
+  first_name(text, first, comma, last)
+  if comma == last {
+    first_name(text, from, to, to)
+    trim_ignores_spaces(text, from, first, last, to)
+  } else {
+    first_name(text, from, comma, to)
+    trim_ignores_spaces(text, from, first, comma, comma)
+    names_ignore_spaces(text, comma + 1, comma + 1, last, to)
+  }
+}
+
+pub proof fn names_ignore_trimming(text: [u8], from: Int, to: Int) {
+  require 0 <= from <= to <= text.size
+  claim names_in(text[from..to].trim()) == names_in(text[from..to])
+
+  (start, end) = trimmed_range(text, from, to)
+  trims_to(text, from, start, end, to)
+  names_ignore_spaces(text, from, start, end, to)
+}
+
+pub proof fn after_is_trimmed(text: [u8]) {
+  claim pair_of(text).after.trim() == pair_of(text).after
+
+  unfold pair_of(text)
+  after = pair_of(text).after
+  trims_to(after, 0, 0, after.size, after.size)
 }
