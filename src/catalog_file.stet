@@ -9,8 +9,8 @@ part proofs/catalog_file
 
 import ./catalog { Amount, AnswerId, AnswerOf, Catalog, Fault, Written, max_amount }
 import ./catalog_format {
-  Block, Listing, Pair, amount_in, are_listed, has_distinct_names, labels_of, names_in, naming,
-  pair_of, starred, unused, used,
+  Block, Listing, Pair, amount_in, are_listed, has_distinct_names, has_label, is_heading, labels_of,
+  names_in, naming, pair_of, starred, unused, used,
 }
 import ./fault_set { FaultSet, has, max_faults }
 import ./lines { Line, Mistake }
@@ -27,6 +27,7 @@ table Kind | form: Str                | amount_name: Str {
 }
 
 pub fn read(file: Str) -> Catalog {
+  claim succeeds == catalog_format.is_valid(catalog_format.listing_in(file.bytes))
   claim if succeeds { catalog_format.is_meaning_of(result, file.bytes) }
 
   entries = read_entries(file)
@@ -37,11 +38,20 @@ pub fn read(file: Str) -> Catalog {
     invariant faults.size <= max_faults
       and are_listed(faults, listing_from(entries[..done]).faults)
       and has_distinct_names(faults)
+    invariant catalog_format.are_valid_faults(listing_from(entries[..done]).faults)
 
     proof one_more_entry(entries, done)
+    proof first_entries_come_first(entries, done + 1)
+    proof one_more_fault(
+      faults,
+      listing_from(entries[..done]).faults,
+      block_from(entry).heading,
+      listing_from(entries).faults,
+    )
     if entry.kind == :fault { faults.push(read_fault(entry, faults)) }
   }
 
+  prove entries[..entries.size] == entries
   if faults.is_empty() { fail Mistake { line: none, message: "there are no faults" } }
 
   var catalog = Catalog(faults), questions = Set<Text>()
@@ -50,8 +60,16 @@ pub fn read(file: Str) -> Catalog {
     invariant are_listed(catalog.faults, listed) and has_distinct_names(catalog.faults)
     invariant catalog.written
       == catalog_format.all_written(listing_from(entries[..done]).checks, listed)
+    invariant are_valid_so_far(listing_from(entries[..done]), listed)
+    invariant every question: Text {
+      questions.has(question) == any block in listing_from(entries[..done]).checks {
+        block.heading.after == question.bytes
+      }
+    }
 
     proof one_more_entry(entries, done)
+    proof first_entries_come_first(entries, done + 1)
+    proof one_more_check(listing_from(entries[..done]), entry, listing_from(entries))
     if entry.kind != :check { continue }
     if not questions.add(entry.name) { fail entry.line.mistake("this question is listed twice") }
     read_check(entry, edit catalog, proof_only(listed))
@@ -60,15 +78,24 @@ pub fn read(file: Str) -> Catalog {
   catalog
 }
 
+pub spec fn can_add(faults: [Fault], name: [u8]) -> Bool {
+  faults.size != max_faults
+    and not name.has(',')
+    and name != all_others
+    and every fault in faults { fault.name.bytes != name }
+}
+
 // Reads a trimmed line such as "fault 40: unplugged". Returns none for any other, or for a mistake.
 pub fn read_fault_line(text: Str, earlier: [Fault]) -> Fault? {
   spec pair = pair_of(text.bytes)
+  proved require text.size > 0 and not text[0].is_space()
   claim if result is some(fault) {
     pair.before.starts_with("fault")
       and fault.name.bytes == pair.after
       and amount_in(pair) == fault.frequency
-      and earlier.size != max_faults
-      and every other in earlier { other.name != fault.name }
+      and has_label(text.bytes)
+      and is_heading(pair)
+      and can_add(earlier, pair.after)
   }
 
   entry = read_heading(Line { number: 0, is_indented: false, text }) catch _ { return none }
@@ -78,6 +105,10 @@ pub fn read_fault_line(text: Str, earlier: [Fault]) -> Fault? {
 
 // Reads names that are separated by commas.
 pub fn read_fault_names(line: Line, names: Str, faults: [Fault]) -> FaultSet {
+  claim if has_distinct_names(faults) {
+    succeeds == catalog_format.are_named(names_in(names.bytes), faults)
+  }
+
   claim if succeeds and has_distinct_names(faults) {
     every id in 0..max_faults {
       has(result, id) == (id < faults.size and names_in(names.bytes).has(faults[id].name.bytes))
@@ -91,7 +122,7 @@ pub fn read_fault_names(line: Line, names: Str, faults: [Fault]) -> FaultSet {
   prove trimmed.size == parts.size and every at, part in parts { trimmed[at] == part.bytes.trim() }
   for done, part in parts {
     invariant if has_distinct_names(faults) {
-      every id in 0..max_faults {
+      catalog_format.are_named(trimmed[..done], faults) and every id in 0..max_faults {
         has(set, id) == (id < faults.size and trimmed[..done].has(faults[id].name.bytes))
       }
     }
@@ -109,9 +140,11 @@ pub fn read_fault_names(line: Line, names: Str, faults: [Fault]) -> FaultSet {
 
 fn read_entries(file: Str) -> List<Entry> {
   claim if succeeds {
-    listing_from(result)
-        == catalog_format.listing_of(catalog_format.without_mark(file.bytes).parts('\n'))
+    listing_from(result) == catalog_format.listing_in(file.bytes)
+      and has_good_headings(listing_from(result))
       and every entry in result { is_read(entry) }
+  } else {
+    not catalog_format.has_good_lines(catalog_format.listing_in(file.bytes))
   }
 
   var entries = List<Entry>()
@@ -120,6 +153,12 @@ fn read_entries(file: Str) -> List<Entry> {
     invariant listing_from(entries) == lines.listing_in(all_lines[..done])
     invariant every entry in entries { is_read(entry) }
 
+    proof lines.first_lines_are_good(all_lines, done + 1)
+    prove lines.listing_in(all_lines[..done + 1])
+      == listing_from(entries).with_text(line.is_indented, line.text.bytes)
+    proof catalog_format.good_lines_grow(listing_from(entries), line.is_indented, line.text.bytes)
+    proof unfold catalog_format.is_well_formed(line.text.bytes)
+    proof unfold listing_from(entries)
     spec before = entries
     if not line.is_indented {
       entries.push(read_heading(line))
@@ -132,26 +171,36 @@ fn read_entries(file: Str) -> List<Entry> {
     proof entries_follow_line(before, entries, line)
   }
 
+  proof headings_are_good(entries)
   entries
 }
 
 fn read_heading(line: Line) -> Entry {
+  proved require line.text.size > 0 and not line.text[0].is_space()
+  claim succeeds == (has_label(line.text.bytes) and is_heading(pair_of(line.text.bytes)))
   claim if succeeds {
     has_heading(result) and result.line == line and result.answers.is_empty()
   }
 
-  claim if succeeds and not line.text.has('\n') { is_read(result) }
+  claim if succeeds and line.is_clean() { is_read(result) }
 
+  proof catalog_format.starts_as_its_pair(line.text.bytes, "fault")
+  proof catalog_format.starts_as_its_pair(line.text.bytes, "check")
+  proof unfold is_heading(pair_of(line.text.bytes))
   kind = Kind.all.first_where(kind => line.text.starts_with(kind.name)) else fail line.mistake(
     "expected `{Kind.fault.form}`, `{Kind.check.form}` or an indented answer"
   )
   (head, name) = line.cut_at_colon(kind.form)
-  words = head.words().list()
-  if words.size != 2 or words[0] != kind.name or name.is_empty() {
+  rest = head[kind.name.size..]
+  number = rest.trim()
+  if rest.is_empty()
+      or not rest[0].is_space()
+      or number.bytes.any(byte => byte.is_space())
+      or name.is_empty() {
     fail line.mistake("expected `{kind.form}`")
   }
 
-  amount = read_amount(head[kind.name.size..].trim())
+  amount = read_amount(number)
     else fail line.mistake("the {kind.amount_name} has to be a whole number from 0 to {max_amount}")
   Entry { line, kind, amount, name }
 }
@@ -159,11 +208,9 @@ fn read_heading(line: Line) -> Entry {
 fn read_amount(digits: Str) -> Amount? { Amount.of(try digits.parse_digits(10)) }
 
 fn read_fault(entry: Entry, earlier: [Fault]) -> Fault {
+  claim succeeds == can_add(earlier, entry.name.bytes)
   claim if succeeds {
-    result.name == entry.name
-      and result.frequency == entry.amount
-      and earlier.size != max_faults
-      and every other in earlier { other.name != result.name }
+    result.name == entry.name and result.frequency == entry.amount
   }
 
   line = entry.line
@@ -196,6 +243,7 @@ fn read_check(entry: Entry, edit catalog: Catalog, listed: ProofOnly<List<Pair>>
     and are_listed(catalog.faults, listed)
     and has_distinct_names(catalog.faults)
   claim catalog.faults == old catalog.faults
+  claim succeeds == (has_labels(entry) and catalog_format.is_valid_check(block_from(entry), listed))
   claim if succeeds {
     catalog.written
       == old catalog.written + [catalog_format.written_from(block_from(entry), listed)]
@@ -204,13 +252,20 @@ fn read_check(entry: Entry, edit catalog: Catalog, listed: ProofOnly<List<Pair>>
   var answers = Answers {}
   spec pairs = block_from(entry).answers
   proof no_answers_yet(catalog.faults, answers)
+  proof unfold catalog_format.is_valid_check(block_from(entry), listed)
   for done, line in entry.answers {
     invariant are_answers(catalog.faults, answers, pairs[..done])
+    invariant catalog_format.are_valid_answers(pairs[..done], listed)
+      and every i in 0..done { has_label(entry.answers[i].text.bytes) }
 
+    proof catalog_format.first_answers_are_valid(pairs, listed, done + 1)
+    prove pairs[..done + 1][..done] == pairs[..done]
+    proof unfold catalog_format.are_valid_answers(pairs[..done + 1], listed)
     prove pairs[..done + 1] == pairs[..done] + [pair_of(line.text.bytes)]
-    answers.read(line, catalog.faults, proof_only(pairs[..done]))
+    answers.read(line, catalog.faults, proof_only(pairs[..done]), listed)
   }
 
+  prove pairs[..pairs.size] == pairs
   var answer_of: AnswerOf = [0; max_faults]
   for id, fault in catalog.faults {
     invariant every each in 0..max_faults {
@@ -222,18 +277,29 @@ fn read_check(entry: Entry, edit catalog: Catalog, listed: ProofOnly<List<Pair>>
       else fail entry.line.mistake("\"{fault.name}\" has no answer")
   }
 
-  prove pairs[..pairs.size] == pairs
   proof check_is_written(catalog.faults, listed, entry, answers, answer_of)
   catalog.add_check(entry.amount, entry.name, answers.used + answers.unused, answer_of)
 }
 
-fn Answers.read(edit self, line: Line, faults: [Fault], earlier: ProofOnly<List<Pair>>) {
+fn Answers.read(
+  edit self,
+  line: Line,
+  faults: [Fault],
+  earlier: ProofOnly<List<Pair>>,
+  listed: ProofOnly<List<Pair>>,
+) {
   spec pair = pair_of(line.text.bytes)
   proved require are_answers(faults, self, earlier)
     and has_distinct_names(faults)
     and not line.text.has('\n')
+  proved require are_listed(faults, listed)
+  claim succeeds
+    == (has_label(line.text.bytes) and catalog_format.can_follow(earlier, pair, listed))
   claim if succeeds { are_answers(faults, self, earlier + [pair]) }
 
+  proof unfold catalog_format.can_follow(earlier, pair, listed)
+  proof catalog_format.named_means_listed(names_in(pair.after), faults, listed)
+  prove labels_of(earlier + [pair]) == labels_of(earlier) + [pair.before]
   (label, names) = line.cut_at_colon("ANSWER: FAULT, FAULT")
   if not @labels.add(label) { fail line.mistake("this answer is listed twice") }
   proof catalog_format.one_more_answer(earlier, pair)

@@ -1,21 +1,29 @@
-// What a catalog's file means. Nothing here is compiled: both readers are proved to give this
-// meaning to any file that they accept. It doesn't say which files are mistakes.
+// Which files are catalogs, and what they mean. Nothing here is compiled: it's what both readers
+// are proved against.
 part proofs/catalog_format
 
-import ./catalog { Catalog, Fault, Written }
+import ./catalog { Catalog, Fault, Written, max_amount }
 import ./fault_set { max_faults }
 
 // The two sides of a line's first colon, without the spaces around them.
 pub spec data Pair { before: List<u8>, after: List<u8> }
 
 pub spec data Block { heading: Pair, answers: List<Pair> }
-pub spec data Listing { faults: List<Pair> = [], checks: List<Block> = [] }
+
+pub spec data Listing {
+  faults: List<Pair> = [],
+  checks: List<Block> = [],
+  is_in_check: Bool = false,  // The latest heading is a check's.
+  has_bad_line: Bool = false,
+}
 
 pub spec fn is_meaning_of(catalog: Catalog, file: [u8]) -> Bool {
-  listing = listing_of(without_mark(file).parts('\n'))
+  listing = listing_in(file)
   are_listed(catalog.faults, listing.faults)
     and catalog.written == all_written(listing.checks, listing.faults)
 }
+
+pub spec fn listing_in(file: [u8]) -> Listing { listing_of(without_mark(file).parts('\n')) }
 
 pub spec fn without_mark(file: [u8]) -> List<u8> { file.strip_prefix("\u{feff}") else file }
 
@@ -28,11 +36,12 @@ pub spec fn Listing.with_line(self, line: [u8]) -> Listing {
   opaque
 
   text = line.trim()
-  if text.size == 0 or text[0] == '#' {
-    self
-  } else {
-    @with_pair(line[0].is_space(), pair_of(text))
-  }
+  if text.size == 0 or text[0] == '#' { self } else { @with_text(line[0].is_space(), text) }
+}
+
+pub spec fn Listing.with_text(self, is_indented: Bool, text: [u8]) -> Listing {
+  is_bad = not is_well_formed(text) or (is_indented and not @is_in_check)
+  Listing { ..@with_pair(is_indented, pair_of(text)), has_bad_line: @has_bad_line or is_bad }
 }
 
 pub spec fn Listing.with_pair(self, is_indented: Bool, pair: Pair) -> Listing {
@@ -43,9 +52,9 @@ pub spec fn Listing.with_pair(self, is_indented: Bool, pair: Pair) -> Listing {
       checks: @checks[..@checks.size - 1] + [Block { ..last, answers: last.answers + [pair] }],
     }
   } else if pair.before.starts_with("fault") {
-    Listing { ..self, faults: @faults + [pair] }
+    Listing { ..self, faults: @faults + [pair], is_in_check: false }
   } else {
-    Listing { ..self, checks: @checks + [Block { heading: pair, answers: [] }] }
+    Listing { ..self, checks: @checks + [Block { heading: pair, answers: [] }], is_in_check: true }
   }
 }
 
@@ -117,4 +126,92 @@ pub spec fn names_in(list: [u8]) -> List<List<u8>> {
   opaque
 
   list.parts(',').map(name => name.trim())
+}
+
+// The rest says which files have no mistakes.
+
+pub spec fn is_valid(listing: Listing) -> Bool {
+  has_good_lines(listing)
+    and listing.faults.size > 0
+    and are_valid_faults(listing.faults)
+    and (every block in listing.checks { is_valid_check(block, listing.faults) })
+    and listing.checks.all_distinct(block => block.heading.after)
+}
+
+pub spec fn has_good_lines(listing: Listing) -> Bool {
+  not listing.has_bad_line
+    and (every fault in listing.faults { is_heading(fault) })
+    and every block in listing.checks { is_heading(block.heading) }
+}
+
+pub spec fn is_well_formed(text: [u8]) -> Bool {
+  opaque
+
+  not has_control(text) and has_label(text)
+}
+
+pub spec fn has_label(text: [u8]) -> Bool { text.has(':') and not is_blank(pair_of(text).before) }
+
+// In UTF-8, the control characters that aren't ASCII are C2 80 to C2 9F.
+pub spec fn has_control(text: [u8]) -> Bool {
+  any at, byte in text {
+    (byte < ' ' and byte != '\t')
+      or byte == 0x7f
+      or (byte == 0xc2 and at + 1 < text.size and text[at + 1] < 0xa0)
+  }
+}
+
+pub spec fn is_blank(text: [u8]) -> Bool {
+  opaque
+
+  every character in utf8_chars(text) { is_blank_char(character) }
+}
+
+pub spec fn is_heading(pair: Pair) -> Bool {
+  opaque
+
+  (pair.before.starts_with("fault") or pair.before.starts_with("check"))
+    and pair.before.size > 5
+    and pair.before[5].is_space()
+    and amount_in(pair) is some(amount)
+    and amount <= max_amount
+    and pair.after.size > 0
+}
+
+pub spec fn are_valid_faults(faults: [Pair]) -> Bool {
+  faults.size <= max_faults
+    and faults.all_distinct(fault => fault.after)
+    and every fault in faults { not fault.after.has(',') and fault.after != "*" }
+}
+
+pub spec fn is_valid_check(block: Block, faults: [Pair]) -> Bool {
+  opaque
+
+  are_valid_answers(block.answers, faults) and every fault in faults {
+    naming(used(block.answers), fault.after) is not none or starred(used(block.answers)) is not none
+  }
+}
+
+pub spec fn are_valid_answers(answers: [Pair], faults: [Pair]) -> Bool {
+  last = answers.last() else return true
+  are_valid_answers(answers[..answers.size - 1], faults)
+    and can_follow(answers[..answers.size - 1], last, faults)
+}
+
+// No label is repeated, there's only one `*`, and no fault is named twice.
+pub spec fn can_follow(earlier: [Pair], answer: Pair, faults: [Pair]) -> Bool {
+  opaque
+
+  if labels_of(earlier).has(answer.before) { return false }
+  if answer.after.size == 0 { return true }
+  if answer.after == "*" { return starred(used(earlier)) is none }
+  are_faults(names_in(answer.after), faults) and every fault in faults {
+    not names_in(answer.after).has(fault.after) or naming(used(earlier), fault.after) is none
+  }
+}
+
+pub spec fn are_faults(names: [List<u8>], faults: [Pair]) -> Bool {
+  names.all_distinct(name => name) and every name in names {
+    any fault in faults { fault.after == name }
+  }
 }

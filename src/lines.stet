@@ -1,5 +1,5 @@
 // What the catalog's file and the script's file have in common.
-import ./catalog_format { Listing, pair_of }
+import ./catalog_format { Listing, has_control, has_label, pair_of }
 
 // Its text is trimmed.
 pub data Line { number: Int, is_indented: Bool, text: Str }
@@ -9,18 +9,39 @@ pub data Mistake { line: Int?, message: Text }
 
 pub fn Line.mistake(self, message: Str) -> Mistake { Mistake { line: @number, message } }
 
+pub spec fn Line.is_clean(self) -> Bool {
+  not @text.has('\n')
+    and not has_control(@text.bytes)
+    and @text.size > 0
+    and not @text[0].is_space()
+}
+
 // What these lines list, if they're from a catalog.
 pub spec fn listing_in(lines: [Line]) -> Listing {
   last = lines.last() else return Listing {}
-  listing_in(lines[..lines.size - 1]).with_pair(last.is_indented, pair_of(last.text.bytes))
+  listing_in(lines[..lines.size - 1]).with_text(last.is_indented, last.text.bytes)
+}
+
+pub proof fn first_lines_are_good(lines: [Line], count: Int) {
+  require 0 <= count <= lines.size
+  claim not catalog_format.has_good_lines(listing_in(lines))
+    or catalog_format.has_good_lines(listing_in(lines[..count]))
+
+  if count < lines.size {
+    (earlier, last) = (lines[..lines.size - 1], lines[lines.size - 1])
+    prove earlier[..count] == lines[..count]
+    first_lines_are_good(earlier, count)
+    catalog_format.good_lines_grow(listing_in(earlier), last.is_indented, last.text.bytes)
+  }
 }
 
 // Returns the lines that aren't blank or comments.
 pub fn significant(file: Str) -> List<Line> {
   claim if succeeds {
-    listing_in(result)
-        == catalog_format.listing_of(catalog_format.without_mark(file.bytes).parts('\n'))
-      and every line in result { not line.text.has('\n') }
+    listing_in(result) == catalog_format.listing_in(file.bytes)
+      and every line in result { line.is_clean() }
+  } else {
+    catalog_format.listing_in(file.bytes).has_bad_line
   }
 
   var lines = List<Line>()
@@ -30,7 +51,7 @@ pub fn significant(file: Str) -> List<Line> {
     and every index, raw in raw_lines { raw.bytes == parts[index] and not raw.has('\n') }
   for index, raw in raw_lines {
     invariant listing_in(lines) == catalog_format.listing_of(parts[..index])
-    invariant every line in lines { not line.text.has('\n') }
+    invariant every line in lines { line.is_clean() }
 
     prove catalog_format.listing_of(parts[..index + 1]) == listing_in(lines).with_line(raw.bytes)
     proof unfold listing_in(lines).with_line(raw.bytes)
@@ -39,7 +60,12 @@ pub fn significant(file: Str) -> List<Line> {
     if line.text.is_empty() or line.text.starts_with("#") { continue }
 
     // Names are printed as they're written, so they mustn't be able to control a terminal.
-    if line.text.chars.any(is_control) { fail line.mistake("the line has a control character") }
+    if any_control(line.text) {
+      proof unfold catalog_format.is_well_formed(line.text.bytes)
+      proof catalog_format.bad_line_stays(parts, index + 1)
+      fail line.mistake("the line has a control character")
+    }
+
     lines.push(line)
   }
 
@@ -49,6 +75,7 @@ pub fn significant(file: Str) -> List<Line> {
 // Splits a line such as "yes: paper jam" at its first colon.
 pub fn Line.cut_at_colon(self, expected: Str) -> (Str, Str) {
   spec pair = pair_of(@text.bytes)
+  claim succeeds == has_label(@text.bytes)
   claim if succeeds {
     result.0.bytes == pair.before and result.1.bytes == pair.after
   }
@@ -57,11 +84,21 @@ pub fn Line.cut_at_colon(self, expected: Str) -> (Str, Str) {
 
   proof unfold pair_of(@text.bytes)
   (before, some(after)) = @text.cut(':') else fail @mistake("expected `{expected}`")
-  if before.is_blank() { fail @mistake("expected `{expected}`") }
+  proof unfold catalog_format.is_blank(pair.before)
+  if before.trim().is_blank() { fail @mistake("expected `{expected}`") }
   (before.trim(), after.trim())
 }
 
-fn is_control(c: Char) -> Bool { c != '\t' and (c < ' ' or c is '\u{7f}'..='\u{9f}') }
+fn any_control(text: [u8]) -> Bool {
+  claim result == has_control(text)
+
+  for at, byte in text {
+    if (byte < ' ' and byte != '\t') or byte == 0x7f { return true }
+    if byte == 0xc2 and text.get(at + 1) is some(next) and next < 0xa0 { return true }
+  }
+
+  false
+}
 
 test "comments, blank lines, a byte-order mark and CR LF are passed over" {
   expect significant("\u{feff}a #1 \r\n\r\n  # note\n\tb\n") == [
@@ -71,3 +108,12 @@ test "comments, blank lines, a byte-order mark and CR LF are passed over" {
 }
 
 expect significant("a\nb\u{1b}[2J") fails Mistake { line: 2, .. }
+
+test "a line is refused for just the control characters, other than a tab" {
+  for code in 0..u32(0x300) {
+    is_control = code != '\t' and (code < 0x20 or 0x7f <= code <= 0x9f)
+    character = Char.of(code) else continue
+    is_refused = significant("a{character}b").is_empty() catch _ { true }
+    expect is_refused == (is_control and character != '\n')
+  }
+}

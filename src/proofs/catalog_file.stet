@@ -10,8 +10,13 @@ spec fn has_heading(entry: Entry) -> Bool {
 
 spec fn is_read(entry: Entry) -> Bool {
   has_heading(entry)
+    and is_heading(pair_of(entry.line.text.bytes))
     and not entry.name.has('\n')
-    and every line in entry.answers { not line.text.has('\n') }
+    and every line in entry.answers { line.is_clean() }
+}
+
+spec fn has_labels(entry: Entry) -> Bool {
+  every line in entry.answers { has_label(line.text.bytes) }
 }
 
 spec fn block_from(entry: Entry) -> Block {
@@ -23,8 +28,17 @@ spec fn block_from(entry: Entry) -> Block {
 
 spec fn with_entry(listing: Listing, entry: Entry) -> Listing {
   match entry.kind {
-    :fault => Listing { ..listing, faults: listing.faults + [block_from(entry).heading] }
-    :check => Listing { ..listing, checks: listing.checks + [block_from(entry)] }
+    :fault => Listing {
+      ..listing,
+      faults: listing.faults + [block_from(entry).heading],
+      is_in_check: false,
+    }
+    :check => Listing {
+      ..listing,
+      checks: listing.checks + [block_from(entry)],
+      is_in_check: true,
+      has_bad_line: listing.has_bad_line or not has_labels(entry),
+    }
   }
 }
 
@@ -48,6 +62,7 @@ proof fn one_more_entry(entries: [Entry], done: Int) {
 proof fn entries_follow_line(before: [Entry], after: [Entry], line: Line) {
   spec last = after.size - 1
 
+  require line.is_clean(), line.is_indented or has_label(line.text.bytes)
   require last >= 0,
     before.size == last + Int(line.is_indented),
     identical(after[..last], before[..last])
@@ -60,11 +75,14 @@ proof fn entries_follow_line(before: [Entry], after: [Entry], line: Line) {
     has_heading(after[last]) and after[last].line == line and after[last].answers.size == 0
   }
 
-  claim listing_from(after)
-    == listing_from(before).with_pair(line.is_indented, pair_of(line.text.bytes))
+  claim listing_from(after) == listing_from(before).with_text(line.is_indented, line.text.bytes)
 
   unfold listing_from(after)
+  unfold catalog_format.is_well_formed(line.text.bytes)
   if line.is_indented {
+    prove after[last].answers[before[last].answers.size] == line
+    prove every at, each in before[last].answers { after[last].answers[at] == each }
+    prove has_labels(after[last]) == (has_labels(before[last]) and has_label(line.text.bytes))
     unfold listing_from(before)
     prove block_from(after[last]).answers
       == block_from(before[last]).answers + [pair_of(line.text.bytes)]
@@ -76,6 +94,9 @@ spec fn are_answers(faults: [Fault], answers: Answers, pairs: [Pair]) -> Bool {
     and answers.unused.map(label => label.bytes) == labels_of(unused(pairs))
     and (every label in answers.used { not label.has('\n') })
     and (every label in answers.unused { not label.has('\n') })
+    and (every label: Text {
+      answers.labels.has(label) == labels_of(pairs).has(label.bytes)
+    })
     and answers.otherwise == starred(used(pairs))
     and faults.size <= max_faults
     and every id, fault in faults { answers.given[id] == naming(used(pairs), fault.name.bytes) }
@@ -85,7 +106,8 @@ proof fn no_answers_yet(faults: [Fault], answers: Answers) {
   require faults.size <= max_faults,
     answers.used.size == 0,
     answers.unused.size == 0,
-    answers.otherwise is none
+    answers.otherwise is none,
+    answers.labels.is_empty()
   require every given in answers.given { given is none }
   claim are_answers(faults, answers, [])
 }
@@ -128,4 +150,73 @@ proof fn check_is_written(
 
   prove written.answer_of
     == range_list(0, max_faults).map(id => catalog_format.answer_for(pairs, listed, id))
+}
+
+spec fn has_good_headings(listing: Listing) -> Bool {
+  (every fault in listing.faults { is_heading(fault) })
+    and every block in listing.checks { is_heading(block.heading) }
+}
+
+proof fn headings_are_good(entries: [Entry]) {
+  require every entry in entries { is_read(entry) }
+  claim has_good_headings(listing_from(entries))
+
+  unfold listing_from(entries)
+  if entries.size > 0 { headings_are_good(entries[..entries.size - 1]) }
+}
+
+spec fn comes_first(first: Listing, whole: Listing) -> Bool {
+  first.faults.is_prefix_of(whole.faults)
+    and first.checks.is_prefix_of(whole.checks)
+    and (whole.has_bad_line or not first.has_bad_line)
+}
+
+proof fn first_entries_come_first(entries: [Entry], count: Int) {
+  require 0 <= count <= entries.size
+  claim comes_first(listing_from(entries[..count]), listing_from(entries))
+
+  if count < entries.size {
+    prove entries[..entries.size - 1][..count] == entries[..count]
+    first_entries_come_first(entries[..entries.size - 1], count)
+    unfold listing_from(entries)
+  } else {
+    prove entries[..count] == entries
+  }
+}
+
+proof fn one_more_fault(faults: [Fault], earlier: [Pair], added: Pair, all: [Pair]) {
+  spec grown = earlier + [added]
+
+  require are_listed(faults, earlier), catalog_format.are_valid_faults(earlier)
+
+  claim can_add(faults, added.after) == catalog_format.are_valid_faults(grown)
+  claim if grown.is_prefix_of(all) and catalog_format.are_valid_faults(all) {
+    catalog_format.are_valid_faults(grown)
+  }
+
+  prove grown[earlier.size] == added
+    and every at, fault in faults { grown[at].after == fault.name.bytes }
+}
+
+spec fn are_valid_so_far(listing: Listing, faults: [Pair]) -> Bool {
+  not listing.has_bad_line
+    and (every block in listing.checks { catalog_format.is_valid_check(block, faults) })
+    and listing.checks.all_distinct(block => block.heading.after)
+}
+
+proof fn one_more_check(earlier: Listing, entry: Entry, whole: Listing) {
+  spec grown = with_entry(earlier, entry)
+  spec is_good = has_labels(entry)
+    and catalog_format.is_valid_check(block_from(entry), whole.faults)
+    and every block in earlier.checks { block.heading.after != entry.name.bytes }
+
+  require is_read(entry), are_valid_so_far(earlier, whole.faults), comes_first(grown, whole)
+
+  claim entry.kind != :check or is_good or not catalog_format.is_valid(whole)
+  claim are_valid_so_far(grown, whole.faults) or (entry.kind == :check and not is_good)
+
+  if entry.kind == :check {
+    prove whole.checks[earlier.checks.size] == block_from(entry)
+    prove every at, block in earlier.checks { whole.checks[at] == block }
+  }
 }

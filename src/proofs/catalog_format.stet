@@ -130,7 +130,7 @@ pub proof fn line_from_first(listing: Listing, text: [u8], from: Int, first: Int
     == if first == to or text[first] == '#' {
       listing
     } else {
-      listing.with_pair(first > from, pair_of(text[first..to].trim()))
+      listing.with_text(first > from, text[first..to].trim())
     }
 
   unfold listing.with_line(text[from..to])
@@ -198,4 +198,73 @@ pub proof fn after_is_trimmed(text: [u8]) {
   unfold pair_of(text)
   after = pair_of(text).after
   trims_to(after, 0, 0, after.size, after.size)
+}
+
+pub proof fn first_answers_are_valid(answers: [Pair], faults: [Pair], count: Int) {
+  require 0 <= count <= answers.size
+  claim not are_valid_answers(answers, faults) or are_valid_answers(answers[..count], faults)
+
+  if count < answers.size {
+    first_answers_are_valid(answers[..answers.size - 1], faults, count)
+    prove answers[..answers.size - 1][..count] == answers[..count]
+  }
+}
+
+pub proof fn bad_line_stays(lines: [List<u8>], count: Int) {
+  require 0 <= count <= lines.size, listing_of(lines[..count]).has_bad_line
+  claim listing_of(lines).has_bad_line
+
+  if count < lines.size {
+    prove lines[..lines.size - 1][..count] == lines[..count]
+    bad_line_stays(lines[..lines.size - 1], count)
+    unfold listing_of(lines[..lines.size - 1]).with_line(lines[lines.size - 1])
+  }
+}
+
+// A line that begins with a word has that word before its colon, and no other line does.
+pub proof fn starts_as_its_pair(text: [u8], word: [u8]) {
+  require text.size > 0,
+    not text[0].is_space(),
+    word.size > 0,
+    every byte in word { byte.is_letter() }
+  claim text.starts_with(word) == pair_of(text).before.starts_with(word)
+
+  unfold pair_of(text)
+  colon = text.find_or_end(':')
+  (first, last) = trimmed_range(text, 0, colon)
+  trims_to(text, 0, first, last, colon)
+  prove colon == 0 or first == 0
+  if text.starts_with(word) {
+    prove every at in 0..word.size { text[at] == word[at] and text[at].is_letter() }
+    prove word.size <= colon and text[word.size - 1].is_letter()
+    prove word.size <= last
+  }
+}
+
+pub proof fn good_lines_grow(listing: Listing, is_indented: Bool, text: [u8]) {
+  spec after = listing.with_text(is_indented, text)
+  claim has_good_lines(after)
+    == (has_good_lines(listing)
+      and is_well_formed(text)
+      and if is_indented { listing.is_in_check } else { is_heading(pair_of(text)) })
+
+  prove every at, fault in listing.faults { after.faults[at] == fault }
+  prove every at, block in listing.checks { after.checks[at].heading == block.heading }
+  prove is_indented
+    or after.faults.last() == pair_of(text)
+    or after.checks.last()?.heading == pair_of(text)
+}
+
+// This is `are_faults`, for the faults that a reader holds.
+pub spec fn are_named(names: [List<u8>], faults: [Fault]) -> Bool {
+  names.all_distinct(name => name) and every name in names {
+    any fault in faults { fault.name.bytes == name }
+  }
+}
+
+pub proof fn named_means_listed(names: [List<u8>], faults: [Fault], listed: [Pair]) {
+  require are_listed(faults, listed)
+  claim are_named(names, faults) == are_faults(names, listed)
+
+  prove every at, pair in listed { faults[at].name.bytes == pair.after }
 }
