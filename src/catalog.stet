@@ -57,6 +57,7 @@ pub spec fn as_lines(lines: [List<u8>]) -> List<u8> { lines.flat_map(line => lin
 pub spec fn Check.stands_for(self, fault_count: Int, words: [u8], written: Written) -> Bool {
   written.is_complete(fault_count)
     and @effort == written.effort
+    and @question_hash == fingerprint.hash_of(written.question)
     and words == written.question + ['\n'] + as_lines(written.labels)
     and every fault in 0..max_faults { @answer_of[fault] == written.answer_of[fault] }
 }
@@ -171,6 +172,7 @@ pub fn Catalog.add_check(
     answer_of,
   }
 
+  proof unfold fingerprint.hash_of(question.bytes)
   words = words_for(question, answers)
   proof one_more_stands(@faults.size, @checks, @wording, @written, check, words, written)
   @checks.push(check)
@@ -239,7 +241,15 @@ pub proof fn Catalog.answers_divide_faults(self, check: Size, answer: Int) {
 }
 
 pub fn Catalog.find_question(self, question: Str) -> Size? {
+  claim if result is some(index) {
+    index < @checks.size and @written[index].question == question.bytes
+  } else {
+    every written in @written { written.question != question.bytes }
+  }
+
   hash = fingerprint.of(question)
+  proof unfold fingerprint.hash_of(question.bytes)
+  proof @has_hashes()
   for index, check in @checks {
     if check.question_hash == hash and @question(index) == question { return index }
   }
@@ -249,23 +259,63 @@ pub fn Catalog.find_question(self, question: Str) -> Size? {
 
 // The hashes go in a table first, so that only questions with the same hash have to be compared.
 pub fn Catalog.repeats_a_question(self) -> Bool {
-  var slots = List.filled(1 << (@checks.size * 3 / 2).bit_width(), u32(0)), repeated = Set<u32>()
-  last = slots.size - 1
-  for check in @checks {
-    hash = check.question_hash | 1  // 0 marks a free slot.
-    var at = Int(hash >> 1) & last
-    while slots[at] != 0 and slots[at] != hash { at = (at + 1) & last }
-    if slots[at] == hash { _ = repeated.add(hash) }
-    slots[at] = hash
-  }
+  claim result or @written.all_distinct(written => written.question)
 
+  proof @has_hashes()
+  repeated = repeated_hashes(@checks)
   if repeated.is_empty() { return false }
   var questions = Set<Text>()
   for index, check in @checks {
+    invariant every j in 0..index {
+      if repeated.has(@checks[j].question_hash | 1) {
+        any question in questions { question.bytes == @written[j].question }
+      }
+    }
+
+    invariant @written[..index].all_distinct(written => written.question)
+
     if repeated.has(check.question_hash | 1) and not questions.add(@question(index)) { return true }
   }
 
   false
+}
+
+// A hash's lowest bit is set, since 0 marks a free slot.
+fn repeated_hashes(checks: [Check]) -> Set<u32> {
+  claim every j in 0..checks.size {
+    every i in 0..j {
+      checks[i].question_hash != checks[j].question_hash or result.has(checks[j].question_hash | 1)
+    }
+  }
+
+  var slots = List.filled(1 << (checks.size * 3 / 2).bit_width(), u32(0)), repeated = Set<u32>()
+  last = slots.size - 1
+  prove slots.size & last == 0
+  for done, check in checks {
+    invariant slots.size == last + 1
+      and every i in 0..done { is_findable(slots, checks[i].question_hash | 1) }
+    invariant every j in 0..done {
+      every i in 0..j {
+        checks[i].question_hash != checks[j].question_hash
+          or repeated.has(checks[j].question_hash | 1)
+      }
+    }
+
+    hash = check.question_hash | 1
+    var at = Int(hash >> 1) & last
+    while slots[at] != 0 and slots[at] != hash {
+      invariant 0 <= at <= last and is_passed(slots, hash, at)
+
+      proof mask_wraps(slots.size, at)
+      at = (at + 1) & last
+    }
+
+    if slots[at] == hash { _ = repeated.add(hash) }
+    proof stays_findable(slots, hash, at)
+    slots[at] = hash
+  }
+
+  repeated
 }
 
 pub fn Catalog.all_faults(self) -> FaultSet {

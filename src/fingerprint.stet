@@ -2,6 +2,13 @@
 
 pub const multiplier: u64 = 0x9e37_79b9_7f4a_7c15
 
+// The same hash, for a claim. No real text is longer than this.
+pub spec fn hash_of(text: [u8]) -> u32 {
+  opaque
+
+  if text.size <= 1 << 48 { of(text) } else { 0 }
+}
+
 pub inline fn of(text: [u8]) -> u32 {
   if text.size < 8 {
     return u32(mixed(u64(text.size), text.load_le64_padded()) >> 32)

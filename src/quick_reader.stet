@@ -71,7 +71,10 @@ inline fn read_file<E>(
   edit file: ProofOnly<List<u8>>,
 ) -> Catalog fails Declined | E {
   proved require file.size == 0
-  claim if succeeds { catalog_format.is_meaning_of(result, file) }
+  claim if succeeds {
+    catalog_format.is_valid(catalog_format.listing_in(file))
+      and catalog_format.is_meaning_of(result, file)
+  }
 
   var reader = Reader {}, buffer = List.filled(buffer_size + window, u8(0))
 
@@ -116,7 +119,7 @@ inline fn read_file<E>(
   prove buffer[start..][..filled + 1 - start] == last_lines + ['\n']
   reader.read_lines(buffer[start..], filled + 1 - start, proof_only(reading(Listing {}, done)))
   proof last_lines_are_read(done, last_lines)
-  spec listing = catalog_format.listing_of(catalog_format.without_mark(file).parts('\n'))
+  spec listing = catalog_format.listing_in(file)
   reader.finish_check(proof_only(listing))
   Reader { faults, checks, wording, .. } = take reader
   if faults.is_empty() { fail Declined {} }
@@ -127,7 +130,16 @@ inline fn read_file<E>(
     proof_only(catalog_format.all_written(listing.checks, listing.faults)),
   )
   if catalog.repeats_a_question() { fail Declined {} }
+  proof questions_are_headings(listing)
   catalog
+}
+
+// Whenever this reader accepts a file, the plain one does too, and gives the same catalog.
+pub proof fn readers_agree(quick: Catalog, file: Str) {
+  require catalog_format.is_valid(catalog_format.listing_in(file.bytes)),
+    catalog_format.is_meaning_of(quick, file.bytes)
+  claim catalog_file.read(file).faults == quick.faults
+    and catalog_file.read(file).written == quick.written
 }
 
 // Reads the text up to `end`, which follows a newline. Each helper reads from a position in one
@@ -172,6 +184,7 @@ inline fn Reader.read_heading(
   before: ProofOnly<Listing>,
 ) -> Size {
   proved require start < clean and is_clean(text, clean) and is_consistent(self, before)
+  proved require not text[start].is_space()
   claim if succeeds { has_read(self, before, false, text, start, result, clean) }
 
   if not text[start..start + 6].starts_with("check ") {
@@ -193,7 +206,10 @@ inline fn Reader.read_heading(
   @draft = Draft { effort, wording_start: @wording.size, question_hash: fingerprint.of(question) }
   @wording.extend(question)
   @wording.push('\n')
-  proof check_is_begun(finished, self, before, pair_of(text[start..end].trim()))
+  proof line_is_well_formed(text, start, colon, end, clean)
+  proof unfold fingerprint.hash_of(question)
+  proof unfold catalog_format.is_heading(pair_of(text[start..end].trim()))
+  proof check_is_begun(finished, self, before, text[start..end].trim())
   end
 }
 
@@ -205,14 +221,17 @@ fn Reader.read_fault(
   before: ProofOnly<Listing>,
 ) -> Size {
   proved require start < clean and is_clean(text, clean) and is_consistent(self, before)
+  proved require not text[start].is_space()
   claim if succeeds { has_read(self, before, false, text, start, result, clean) }
 
   end = start + text[start..].find_or_end('\n')
   line = text[start..end].trim().utf8() else fail Declined {}
+  prove every at in start..end { text[start..][at - start] != '\n' and text[at] != '\n' }
+  proof line_has_no_control(text, start, end, clean)
+  proof unfold catalog_format.is_well_formed(line.bytes)
   fault = catalog_file.read_fault_line(line, @faults) else fail Declined {}
   if @draft is not none { fail Declined {} }
 
-  prove every at in start..end { text[start..][at - start] != '\n' and text[at] != '\n' }
   proof catalog_format.after_is_trimmed(line.bytes)
   id = @faults.size
   if fault.name.size < window {
@@ -222,7 +241,7 @@ fn Reader.read_fault(
   }
 
   @faults.push(fault)
-  proof fault_is_added(old self, self, before, pair_of(line.bytes))
+  proof fault_is_added(old self, self, before, line.bytes)
   end
 }
 
@@ -244,7 +263,9 @@ inline fn Reader.read_answer(
   if label.is_empty() or draft.label_count == most_answers { fail Declined {} }
   if label[0] > '~' and is_blank(label) { fail Declined {} }
 
-  bit = u64(1) << (slot_of(text[start..start + window], min(label.size, window)) % 64)
+  bit = u64(1) << (fingerprint.of(label) >> 26)
+  proof unfold fingerprint.hash_of(label)
+  proof label_is_new(old self, before, label)
   if draft.label_hashes & bit != 0 {
     if has_line(@wording[draft.wording_start..], label) { fail Declined {} }
     if has_line(@unused_labels, label) { fail Declined {} }
@@ -255,12 +276,13 @@ inline fn Reader.read_answer(
 
   first = skip_spaces(text, colon + 1)
   spec stop = line_stop(text, first)
-  spec pair = pair_of(text[start..stop].trim())
+  spec line = text[start..stop].trim()
   proof answer_is_read(text, start, colon, first, clean)
+  proof line_is_well_formed(text, start, colon, stop, clean)
   if text[first] is '\n' | '\r' {
     @unused_labels.extend(label)
     @unused_labels.push('\n')
-    proof answer_is_added(old self, self, before, pair)
+    proof answer_is_added(old self, self, before, line)
     return first
   }
 
@@ -271,14 +293,14 @@ inline fn Reader.read_answer(
   if text[first] == '*' and text[skip_spaces(text, first + 1)] is '\n' | '\r' {
     if draft.otherwise is not none { fail Declined {} }
     draft.otherwise = answer
-    proof answer_is_added(old self, self, before, pair)
+    proof answer_is_added(old self, self, before, line)
     return skip_spaces(text, first + 1)
   }
 
   (named, end) = @names.read_list(@faults, text, first, draft.named, clean)
   give_answer(edit draft.answer_of, named & ~draft.named, answer)
   draft.named = named
-  proof answer_is_added(old self, self, before, pair)
+  proof answer_is_added(old self, self, before, line)
   end
 }
 
@@ -294,6 +316,7 @@ inline fn Names.read_list(
 ) -> (FaultSet, Size) {
   spec stop = line_stop(text, start)
   proved require start <= stop < clean and is_clean(text, clean) and are_names(self, faults)
+  claim if succeeds { are_new(names_in(text[start..stop]), faults, earlier) }
   claim if succeeds {
     result.1 == stop and every id in 0..max_faults {
       has(result.0, id) == (has(earlier, id) or mentions(text[start..stop], faults, id))
@@ -303,6 +326,8 @@ inline fn Names.read_list(
   var named = earlier, at = start
   loop {
     invariant start <= at <= stop
+    invariant not are_new(names_in(text[at..stop]), faults, named)
+      or are_new(names_in(text[start..stop]), faults, earlier)
     invariant every id in 0..max_faults {
       (has(named, id) or mentions(text[at..stop], faults, id))
         == (has(earlier, id) or mentions(text[start..stop], faults, id))
@@ -312,6 +337,12 @@ inline fn Names.read_list(
       @at_start_of(text[at..at + window], proof_only(faults)) else find_slowly(faults, text[at..])
     proof name_is_read(self, faults, text, start, at, fault, size)
     if has(named, fault) { fail Declined {} }
+    proof one_more_is_new(
+      faults,
+      named,
+      fault,
+      if at + size < stop { names_in(text[at + size + 1..stop]) } else { [] },
+    )
     named |= fault_set.only(fault)
     at += size
     if text.load_le16(at) == comma_and_space {
@@ -414,9 +445,17 @@ const name_ends = ascii_set(",\r\n")
 inline fn is_name_end(byte: u8) -> Bool { (byte == ',') | (byte == '\r') | (byte == '\n') }
 
 // Unicode has many spaces.
-fn is_blank(label: [u8]) -> Bool { (label.utf8() else panic("the buffer is UTF-8")).is_blank() }
+fn is_blank(label: [u8]) -> Bool {
+  claim result == catalog_format.is_blank(label)
 
-fn has_line(lines: [u8], line: [u8]) -> Bool { lines.split('\n').any(each => each == line) }
+  (label.utf8() else panic("the buffer is UTF-8")).is_blank()
+}
+
+fn has_line(lines: [u8], line: [u8]) -> Bool {
+  claim result == lines.parts('\n').has(line)
+
+  lines.split('\n').any(each => each == line)
+}
 
 inline fn skip_spaces(text: [u8], start: Size) -> Size {
   claim is_gap(text, start, result) and result < text.size and text[result] is not ' ' | '\t'

@@ -56,3 +56,59 @@ proof fn Catalog.has_words(self, index: Size) {
   lines_come_back(written.labels)
   prove @wording[check.wording_start..end] == words + ['\n']
 }
+
+proof fn Catalog.has_hashes(self) {
+  claim every index, check in @checks {
+    check.question_hash == fingerprint.hash_of(@written[index].question)
+  } by {
+    @has_words(index)
+  }
+}
+
+// How many slots a search for the hash passes on its way to this one.
+spec fn distance(size: Int, hash: u32, at: Int) -> Int {
+  start = Int(hash >> 1) & (size - 1)
+  if at >= start { at - start } else { at + size - start }
+}
+
+spec fn is_passed(slots: [u32], hash: u32, at: Int) -> Bool {
+  every i in 0..slots.size {
+    if distance(slots.size, hash, i) < distance(slots.size, hash, at) {
+      slots[i] != 0 and slots[i] != hash
+    }
+  }
+}
+
+spec fn is_findable(slots: [u32], hash: u32) -> Bool {
+  opaque
+
+  hash != 0 and any at, slot in slots { slot == hash and is_passed(slots, hash, at) }
+}
+
+proof fn mask_wraps(size: Size, at: Size) {
+  require size & (size - 1) == 0, at < size
+  claim (at + 1) & (size - 1) == if at + 1 == size { 0 } else { at + 1 } by bits
+}
+
+proof fn stays_findable(slots: [u32], hash: u32, at: Int) {
+  spec after = slots.with_item_at(at, hash)
+
+  require hash != 0,
+    0 <= at < slots.size,
+    slots[at] == 0 or slots[at] == hash,
+    is_passed(slots, hash, at)
+
+  claim is_findable(after, hash) and (slots[at] == hash or not is_findable(slots, hash))
+  claim every other: u32 { not is_findable(slots, other) or is_findable(after, other) }
+
+  prove after[at] == hash and is_passed(after, hash, at)
+  prove every other: u32 { not is_findable(slots, other) or is_findable(after, other) } by {
+    unfold is_findable(slots, other)
+    unfold is_findable(after, other)
+    prove every place, slot in slots {
+      if slot == other and is_passed(slots, other, place) {
+        after[place] == other and is_passed(after, other, place)
+      }
+    }
+  }
+}

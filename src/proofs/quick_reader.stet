@@ -78,7 +78,9 @@ proof fn mark_stays(file: [u8], more: [u8]) {
 }
 
 spec fn is_allowed(byte: u8, next: u8) -> Bool {
-  byte >= ' ' or byte is '\t' | '\n' or (byte == '\r' and next == '\n')
+  (byte >= ' ' or byte is '\t' | '\n' or (byte == '\r' and next == '\n'))
+    and byte != 0x7f
+    and (byte != 0xc2 or next >= 0xa0)
 }
 
 // Up to `end`, the text is whole lines of UTF-8, whose only spaces are those that are skipped.
@@ -199,6 +201,9 @@ proof fn heading_is_read(text: [u8], start: Int, colon: Int, end: Int) {
   require text[colon] == ':', every at in start..colon { text[at] != ':' }
 
   claim start + 6 <= colon and text[start + 5] == ' '
+  claim pair.before.starts_with("check")
+    and (text[start + 6..colon].trim().size == 0
+      or (pair.before.size > 5 and pair.before[5] == ' '))
   claim not pair.before.starts_with("fault") and pair.after == text[colon + 1..end].trim()
   claim catalog_format.amount_in(pair) == text[start + 6..colon].trim().parse_digits(10)
 
@@ -286,6 +291,9 @@ proof fn name_is_read(
       and at + window <= text.size
       and starts_with_name(text[at..at + window], faults, fault, size))
 
+  claim names_in(text[at..stop])
+    == [faults[fault].name.bytes]
+      + if at + size < stop { names_in(text[at + size + 1..stop]) } else { [] }
   claim at + size <= stop and (at + size == stop) == (text[at + size] != ',')
   claim every id in 0..max_faults {
     mentions(text[at..stop], faults, id)
@@ -319,6 +327,8 @@ proof fn space_is_skipped(text: [u8], start: Size, at: Size) {
 spec fn has_faults(reader: Reader, listing: Listing) -> Bool {
   catalog_format.are_listed(reader.faults, listing.faults)
     and are_names(reader.names, reader.faults)
+    and catalog_format.has_good_lines(listing)
+    and catalog_format.are_valid_faults(listing.faults)
 }
 
 spec fn has_checks(reader: Reader, wording: [u8], blocks: [Block], faults: [Pair]) -> Bool {
@@ -327,7 +337,7 @@ spec fn has_checks(reader: Reader, wording: [u8], blocks: [Block], faults: [Pair
     reader.checks,
     wording,
     catalog_format.all_written(blocks, faults),
-  )
+  ) and every block in blocks { catalog_format.is_valid_check(block, faults) }
 }
 
 spec fn is_draft(
@@ -339,6 +349,7 @@ spec fn is_draft(
 ) -> Bool {
   answers = used(block.answers)
   catalog_format.amount_in(block.heading) == draft.effort
+    and draft.question_hash == fingerprint.hash_of(block.heading.after)
     and is_line(block.heading.after)
     and (every label in catalog_format.labels_of(answers) { is_line(label) })
     and (every label in catalog_format.labels_of(catalog_format.unused(block.answers)) {
@@ -366,6 +377,8 @@ spec fn is_consistent(reader: Reader, listing: Listing) -> Bool {
   has_faults(reader, listing)
     and if reader.draft is some(draft) {
       listing.checks.last() is some(block)
+        and listing.is_in_check
+        and has_good_answers(draft, block, listing.faults)
         and reader.faults.size > 0
         and draft.wording_start <= reader.wording.size
         and has_checks(
@@ -405,7 +418,7 @@ spec fn has_read(
   end: Int,
 ) -> Bool {
   ends_line(text, start, stop, end)
-    and is_consistent(reader, before.with_pair(is_indented, pair_of(text[start..stop].trim())))
+    and is_consistent(reader, before.with_text(is_indented, text[start..stop].trim()))
 }
 
 proof fn starts_consistent(reader: Reader) {
@@ -432,7 +445,12 @@ proof fn nothing_to_finish(reader: Reader, listing: Listing) {
   )
 }
 
-proof fn fault_is_added(before: Reader, after: Reader, listing: Listing, pair: Pair) {
+proof fn fault_is_added(before: Reader, after: Reader, listing: Listing, line: [u8]) {
+  spec pair = pair_of(line)
+
+  require catalog_format.is_well_formed(line),
+    catalog_format.is_heading(pair),
+    catalog_file.can_add(before.faults, pair.after)
   require is_consistent(before, listing),
     before.draft is none,
     after.draft is none,
@@ -442,13 +460,19 @@ proof fn fault_is_added(before: Reader, after: Reader, listing: Listing, pair: P
     after.unused_labels == before.unused_labels
   require catalog_format.are_listed(after.faults, listing.faults + [pair]),
     are_names(after.names, after.faults)
-  claim is_consistent(after, listing.with_pair(false, pair))
+
+  claim is_consistent(after, listing.with_text(false, line))
 
   unfold is_consistent(before, listing)
-  unfold is_consistent(after, listing.with_pair(false, pair))
+  catalog_format.good_lines_grow(listing, false, line)
+  prove every at, fault in listing.faults { before.faults[at].name.bytes == fault.after }
+  unfold is_consistent(after, listing.with_text(false, line))
 }
 
-proof fn check_is_begun(before: Reader, after: Reader, listing: Listing, pair: Pair) {
+proof fn check_is_begun(before: Reader, after: Reader, listing: Listing, line: [u8]) {
+  spec pair = pair_of(line)
+
+  require catalog_format.is_well_formed(line), catalog_format.is_heading(pair)
   require is_finished(before, listing),
     before.faults.size > 0,
     not pair.before.starts_with("fault"),
@@ -460,24 +484,28 @@ proof fn check_is_begun(before: Reader, after: Reader, listing: Listing, pair: P
   require after.wording == before.wording + pair.after + ['\n']
   require after.draft is some(draft)
     and catalog_format.amount_in(pair) == draft.effort
+    and draft.question_hash == fingerprint.hash_of(pair.after)
     and draft.wording_start == before.wording.size
     and draft.named == 0
     and draft.otherwise is none
     and draft.next_answer == 0
     and every answer in draft.answer_of { answer == 0 }
-  claim is_consistent(after, listing.with_pair(false, pair))
 
-  checks = listing.with_pair(false, pair).checks
+  claim is_consistent(after, listing.with_text(false, line))
+
+  catalog_format.good_lines_grow(listing, false, line)
+  checks = listing.with_text(false, line).checks
   prove checks[..checks.size - 1] == listing.checks
   prove after.wording[..before.wording.size] == before.wording
     and after.wording[before.wording.size..] == pair.after + ['\n']
-  unfold is_consistent(after, listing.with_pair(false, pair))
+  unfold is_consistent(after, listing.with_text(false, line))
 }
 
 // What the code does to the draft, for each kind of answer.
 spec fn takes_answer(before: Draft, after: Draft, faults: [Fault], pair: Pair) -> Bool {
   is_list = pair.after.size > 0 and pair.after != "*"
   after.effort == before.effort
+    and after.question_hash == before.question_hash
     and after.wording_start == before.wording_start
     and after.next_answer == before.next_answer + Int(pair.after.size > 0)
     and (if pair.after == "*" {
@@ -529,7 +557,8 @@ proof fn draft_takes_answer(
   }
 }
 
-proof fn answer_is_added(before: Reader, after: Reader, listing: Listing, pair: Pair) {
+proof fn answer_is_added(before: Reader, after: Reader, listing: Listing, text: [u8]) {
+  spec pair = pair_of(text)
   spec line = pair.before + ['\n']
 
   require is_consistent(before, listing), is_line(pair.before)
@@ -543,14 +572,19 @@ proof fn answer_is_added(before: Reader, after: Reader, listing: Listing, pair: 
   require before.draft is some(was)
     and after.draft is some(now)
     and takes_answer(was, now, before.faults, pair)
+    and now.label_hashes == was.label_hashes | bit_for(pair.before)
+    and (pair.after.size == 0
+      or pair.after == "*"
+      or are_new(names_in(pair.after), before.faults, was.named))
+  require catalog_format.is_well_formed(text), is_new_label(listing, pair.before)
 
-  claim is_consistent(after, listing.with_pair(true, pair))
+  claim is_consistent(after, listing.with_text(true, text))
 
   unfold is_consistent(before, listing)
   if before.draft is some(was)
       and after.draft is some(now)
       and listing.checks.last() is some(block) {
-    (start, checks) = (was.wording_start, listing.with_pair(true, pair).checks)
+    (start, checks) = (was.wording_start, listing.with_text(true, text).checks)
     draft_takes_answer(
       was,
       now,
@@ -560,18 +594,30 @@ proof fn answer_is_added(before: Reader, after: Reader, listing: Listing, pair: 
       before.unused_labels,
       pair,
     )
+    answers_stay_good(
+      was,
+      now,
+      before.faults,
+      listing.faults,
+      block,
+      before.wording[start..],
+      before.unused_labels,
+      pair,
+    )
+    catalog_format.good_lines_grow(listing, true, text)
     prove checks[..checks.size - 1] == listing.checks[..listing.checks.size - 1]
     prove after.wording[..start] == before.wording[..start]
     prove after.wording[start..]
       == before.wording[start..] + if pair.after.size > 0 { line } else { [] }
   }
 
-  unfold is_consistent(after, listing.with_pair(true, pair))
+  unfold is_consistent(after, listing.with_text(true, text))
 }
 
 // The check is the draft, with its `*` answer given to all the faults that weren't named.
 spec fn is_from_draft(check: Check, draft: Draft, fault_count: Int) -> Bool {
   check.effort == draft.effort
+    and check.question_hash == draft.question_hash
     and check.wording_start == draft.wording_start
     and every id in 0..max_faults {
       if id < fault_count and not has(draft.named, id) {
@@ -630,6 +676,14 @@ proof fn check_is_finished(before: Reader, after: Reader, listing: Listing) {
     draft_is_written(
       check, draft, before.faults, listing.faults, block, words, before.unused_labels,
     )
+    prove every id, fault in listing.faults {
+      before.faults[id].name.bytes == fault.after
+        and (has(draft.named, id) or draft.otherwise is not none)
+    }
+
+    unfold catalog_format.is_valid_check(block, listing.faults)
+    prove catalog_format.is_valid_check(block, listing.faults)
+    prove listing.checks == listing.checks[..listing.checks.size - 1] + [block]
     catalog.one_more_stands(
       before.faults.size,
       before.checks,
@@ -641,5 +695,164 @@ proof fn check_is_finished(before: Reader, after: Reader, listing: Listing) {
     )
     prove after.wording == earlier + (words + before.unused_labels)
     prove catalog_format.all_written(listing.checks, listing.faults) == written + [added]
+  }
+}
+
+proof fn line_has_no_control(text: [u8], start: Int, stop: Int, clean: Int) {
+  spec line = text[start..stop].trim()
+
+  require is_clean(text, clean), ends_line(text, start, stop, clean)
+
+  claim not catalog_format.has_control(line)
+    and (start == stop or text[start].is_space() or (line.size > 0 and line[0] == text[start]))
+
+  (first, last) = catalog_format.trimmed_range(text, start, stop)
+  catalog_format.trims_to(text, start, first, last, stop)
+  prove every at, byte in line {
+    byte == text[first + at]
+      and is_allowed(byte, text[first + at + 1])
+      and byte != '\n'
+      and byte != '\r'
+  }
+}
+
+proof fn line_is_well_formed(text: [u8], start: Int, colon: Int, stop: Int, clean: Int) {
+  spec line = text[start..stop].trim()
+  spec label = text[start..colon].trim()
+
+  require is_clean(text, clean),
+    ends_line(text, start, stop, clean),
+    start <= colon < stop,
+    text[colon] == ':'
+  require every at in start..colon { text[at] != ':' }
+  require not text[start].is_space(),
+    label.size > 0,
+    label[0] <= '~' or not catalog_format.is_blank(label)
+
+  claim catalog_format.is_well_formed(line)
+
+  line_has_no_control(text, start, stop, clean)
+  catalog_format.pair_at_colon(text, start, colon, stop)
+  (first, last) = catalog_format.trimmed_range(text, start, stop)
+  catalog_format.trims_to(text, start, first, last, stop)
+  prove first == start and line[colon - start] == ':'
+  (from, to) = catalog_format.trimmed_range(text, start, colon)
+  catalog_format.trims_to(text, start, from, to, colon)
+  prove label[0] == text[start] and is_allowed(text[start], text[start + 1])
+  unfold catalog_format.is_blank(label)
+  if label[0] <= '~' { prove utf8_chars(label).first() == Int(label[0]) }
+  unfold catalog_format.is_well_formed(line)
+}
+
+spec fn bit_for(label: [u8]) -> u64 { u64(1) << (fingerprint.hash_of(label) >> 26) }
+
+spec fn has_good_answers(draft: Draft, block: Block, faults: [Pair]) -> Bool {
+  catalog_format.are_valid_answers(block.answers, faults)
+    and every answer in block.answers { draft.label_hashes & bit_for(answer.before) != 0 }
+}
+
+spec fn is_new_label(listing: Listing, label: [u8]) -> Bool {
+  listing.checks.last() is some(block) and not catalog_format.labels_of(block.answers).has(label)
+}
+
+proof fn lines_are_parts(lines: [List<u8>]) {
+  require every line in lines { is_line(line) }
+  claim as_lines(lines).parts('\n') == lines + [[]]
+
+  if lines.size > 0 {
+    prove lines == [lines[0]] + lines[1..]
+    prove as_lines(lines) == lines[0] + ['\n'] + as_lines(lines[1..])
+    lines_are_parts(lines[1..])
+    parts_join(lines[0], '\n', as_lines(lines[1..]))
+  }
+}
+
+proof fn label_is_new(reader: Reader, listing: Listing, label: [u8]) {
+  require is_consistent(reader, listing)
+  claim if reader.draft is some(draft) {
+    draft.wording_start <= reader.wording.size
+      and (is_new_label(listing, label)
+        or (draft.label_hashes & bit_for(label) != 0
+          and (reader.wording[draft.wording_start..].parts('\n').has(label)
+            or reader.unused_labels.parts('\n').has(label))))
+  }
+
+  unfold is_consistent(reader, listing)
+  if reader.draft is some(draft)
+      and listing.checks.last() is some(block)
+      and block.answers.first_where(each => each.before == label) is some(answer) {
+    (labels, unused) = (
+      catalog_format.labels_of(used(block.answers)),
+      catalog_format.labels_of(catalog_format.unused(block.answers)),
+    )
+    lines_are_parts(labels)
+    lines_are_parts(unused)
+    parts_join(block.heading.after, '\n', as_lines(labels))
+    prove used(block.answers).has(answer) or catalog_format.unused(block.answers).has(answer)
+    prove labels.has(label) or unused.has(label)
+  }
+}
+
+// Each name is that of a different fault, and none of those has been named before.
+spec fn are_new(names: [List<u8>], faults: [Fault], named: FaultSet) -> Bool {
+  catalog_format.are_named(names, faults) and every id in 0..max_faults {
+    not has(named, id) or id >= faults.size or not names.has(faults[id].name.bytes)
+  }
+}
+
+proof fn one_more_is_new(faults: [Fault], named: FaultSet, fault: FaultId, later: [List<u8>]) {
+  require fault < faults.size, catalog_format.has_distinct_names(faults), not has(named, fault)
+  claim not are_new(later, faults, named | fault_set.only(fault))
+    or are_new([faults[fault].name.bytes] + later, faults, named)
+
+  prove every id in 0..max_faults {
+    has(named | fault_set.only(fault), id) == (has(named, id) or id == fault)
+  } by bits
+}
+
+proof fn answers_stay_good(
+  before: Draft,
+  after: Draft,
+  faults: [Fault],
+  listed: [Pair],
+  block: Block,
+  words: [u8],
+  unused_labels: [u8],
+  pair: Pair,
+) {
+  spec grown = Block { ..block, answers: block.answers + [pair] }
+
+  require is_draft(before, faults, block, words, unused_labels),
+    has_good_answers(before, block, listed),
+    catalog_format.are_listed(faults, listed),
+    faults.size <= max_faults
+  require not catalog_format.labels_of(block.answers).has(pair.before),
+    after.label_hashes == before.label_hashes | bit_for(pair.before)
+  require pair.after.size == 0
+    or if pair.after == "*" {
+      before.otherwise is none
+    } else {
+      are_new(names_in(pair.after), faults, before.named)
+    }
+
+  claim has_good_answers(after, grown, listed)
+
+  catalog_format.named_means_listed(names_in(pair.after), faults, listed)
+  prove every id, fault in listed {
+    faults[id].name.bytes == fault.after
+      and (has(before.named, id) or naming(used(block.answers), fault.after) is none)
+  }
+
+  unfold catalog_format.can_follow(block.answers, pair, listed)
+  prove catalog_format.can_follow(block.answers, pair, listed)
+  prove grown.answers[..block.answers.size] == block.answers
+  prove after.label_hashes & bit_for(pair.before) != 0
+}
+
+proof fn questions_are_headings(listing: Listing) {
+  claim every at, block in listing.checks {
+    catalog_format.all_written(listing.checks, listing.faults)[at].question == block.heading.after
+  } by {
+    unfold catalog_format.written_from(block, listing.faults)
   }
 }
