@@ -49,6 +49,20 @@ pub spec fn Written.is_complete(self, fault_count: Int) -> Bool {
     }
 }
 
+// Nothing that a script prints could be taken for something else.
+pub spec fn Catalog.is_unambiguous(self) -> Bool {
+  opaque
+
+  (every fault in @faults { not fault.name.has('\n') })
+    and @written.all_distinct(written => written.question)
+    and every written in @written { are_labels(written.labels) }
+}
+
+pub spec fn are_labels(labels: [List<u8>]) -> Bool {
+  labels.all_distinct(label => label)
+    and every label in labels { not label.has(':') and not label.starts_with(" ") }
+}
+
 pub spec fn is_line(text: [u8]) -> Bool { is_utf8(text) and not text.has('\n') }
 
 pub spec fn as_lines(lines: [List<u8>]) -> List<u8> { lines.flat_map(line => line + ['\n']) }

@@ -28,7 +28,9 @@ table Kind | form: Str                | amount_name: Str {
 
 pub fn read(file: Str) -> Catalog {
   claim succeeds == catalog_format.is_valid(catalog_format.listing_in(file.bytes))
-  claim if succeeds { catalog_format.is_meaning_of(result, file.bytes) }
+  claim if succeeds {
+    catalog_format.is_meaning_of(result, file.bytes) and result.is_unambiguous()
+  }
 
   entries = read_entries(file)
 
@@ -75,6 +77,7 @@ pub fn read(file: Str) -> Catalog {
     read_check(entry, edit catalog, proof_only(listed))
   }
 
+  proof catalog_format.valid_is_unambiguous(catalog, file.bytes)
   catalog
 }
 

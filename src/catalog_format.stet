@@ -2,7 +2,7 @@
 // are proved against.
 part proofs/catalog_format
 
-import ./catalog { Catalog, Fault, Written, max_amount }
+import ./catalog { Catalog, Fault, Written, are_labels, max_amount }
 import ./fault_set { max_faults }
 
 // The two sides of a line's first colon, without the spaces around them.

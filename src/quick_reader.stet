@@ -60,8 +60,12 @@ type Reader {
 // `fill` copies the file's next bytes into a buffer. It returns how many, which is less than the
 // buffer's size only at the end of the file.
 pub fn read<E>(file_size: Size, fill: fn(edit [u8]) -> Int fails E) -> Catalog fails Declined | E {
+  claim if succeeds { result.is_unambiguous() }
+
   var file: ProofOnly<List<u8>> = proof_only([])
-  read_file(file_size, fill, edit file)
+  catalog = read_file(file_size, fill, edit file)
+  proof catalog_format.valid_is_unambiguous(catalog, file)
+  catalog
 }
 
 // `file` collects all the bytes that `fill` gives.

@@ -268,3 +268,70 @@ pub proof fn named_means_listed(names: [List<u8>], faults: [Fault], listed: [Pai
 
   prove every at, pair in listed { faults[at].name.bytes == pair.after }
 }
+
+spec fn is_tidy(pair: Pair) -> Bool {
+  not pair.before.has(':') and not pair.before.starts_with(" ") and not pair.after.has('\n')
+}
+
+spec fn is_all_tidy(listing: Listing) -> Bool {
+  (every fault in listing.faults { is_tidy(fault) }) and every block in listing.checks {
+    every answer in block.answers { is_tidy(answer) }
+  }
+}
+
+proof fn pairs_are_tidy(lines: [List<u8>]) {
+  require every line in lines { not line.has('\n') }
+  claim is_all_tidy(listing_of(lines))
+
+  if lines.last() is some(last) {
+    pairs_are_tidy(lines[..lines.size - 1])
+    unfold listing_of(lines[..lines.size - 1]).with_line(last)
+    pair_is_tidy(last.trim())
+  }
+}
+
+proof fn pair_is_tidy(text: [u8]) {
+  require not text.has('\n')
+  claim is_tidy(pair_of(text))
+
+  unfold pair_of(text)
+}
+
+proof fn labels_are_distinct(answers: [Pair], faults: [Pair]) {
+  spec labels = labels_of(used(answers)) + labels_of(unused(answers))
+
+  require are_valid_answers(answers, faults)
+
+  claim labels_of(answers).all_distinct(label => label)
+    and is_permutation(labels, labels_of(answers))
+
+  if answers.last() is some(last) {
+    earlier = answers[..answers.size - 1]
+    labels_are_distinct(earlier, faults)
+    unfold can_follow(earlier, last, faults)
+    prove answers == earlier + [last]
+    one_more_answer(earlier, last)
+    prove labels_of(answers) == labels_of(earlier) + [last.before]
+  }
+}
+
+pub proof fn valid_is_unambiguous(catalog: Catalog, file: [u8]) {
+  require is_valid(listing_in(file)), is_meaning_of(catalog, file)
+  claim catalog.is_unambiguous()
+
+  listing = listing_in(file)
+  pairs_are_tidy(without_mark(file).parts('\n'))
+  prove every at, block in listing.checks {
+    catalog.written[at].question == block.heading.after and are_labels(catalog.written[at].labels)
+  } by {
+    unfold written_from(block, listing.faults)
+    unfold is_valid_check(block, listing.faults)
+    labels_are_distinct(block.answers, listing.faults)
+    prove every label in labels_of(block.answers) {
+      not label.has(':') and not label.starts_with(" ")
+    }
+  }
+
+  prove every id, fault in catalog.faults { fault.name.bytes == listing.faults[id].after }
+  unfold catalog.is_unambiguous()
+}
