@@ -247,6 +247,11 @@ pub proof fn Catalog.answers_divide_faults(self, check: Size, answer: Int) {
   require check < @checks.size
 
   claim @written[check].is_complete(@faults.size)
+    and @written[check].effort == @checks[check].effort
+  claim every fault in 0..max_faults {
+    @written[check].answer_of[fault] == @checks[check].answer_of[fault]
+  }
+
   claim every fault in 0..max_faults {
     has(giving, fault) == (fault < @faults.size and @written[check].answer_of[fault] == answer)
   }
@@ -372,8 +377,20 @@ pub fn Catalog.frequency_of(self, faults: FaultSet) -> Int {
   total
 }
 
+pub spec fn Catalog.name(self, fault: Int) -> List<u8> { @faults.get(fault)?.name.bytes else [] }
+
+pub spec fn Catalog.names(self, faults: FaultSet) -> List<u8> {
+  opaque
+
+  listed(faults).map(fault => @name(fault)).join(", ")
+}
+
 pub fn Catalog.names_of(self, faults: FaultSet) -> Text {
-  fault_set.members(faults).map(fault => @faults[fault].name).join(", ")
+  claim result.bytes == @names(faults)
+
+  names = fault_set.members(faults).map(fault => @faults[fault].name)
+  prove names.map(name => name.bytes) == listed(faults).map(fault => @name(fault))
+  names.join(", ")
 }
 
 // No check separates the two faults.

@@ -5,7 +5,6 @@ import system
 import ./catalog { Catalog, max_amount }
 import ./catalog_file
 import ./lines { Mistake }
-import ./planner
 import ./quick_reader
 import ./report
 import ./script_file
@@ -31,6 +30,8 @@ fn read_file<T: Owned>(file: cli.File, parse: fn(Str) -> T fails Mistake) -> T {
 // Returns none if anything's amiss, and leaves it to the plain reader to say what. A pipe is left
 // to that too, since it can't be read a second time.
 fn read_quickly(path: Path) -> Catalog? {
+  claim if result is some(catalog) { catalog.is_unambiguous() }
+
   {
     stat = try io.stat(path)
     if stat.kind != :file { return none }
@@ -50,20 +51,16 @@ fn run(options: Options) -> Text {
   catalog = read_quickly(options.catalog.path())
     else read_file(options.catalog, text => catalog_file.read(text))
   current = options.current.map(file => read_file(file, text => script_file.read(text, catalog)))
-  shortest = planner.shortest_script(catalog) catch _ {
+  report.output_for(catalog, current) catch _ {
     fail Failure.bad_input("the total frequency times the largest effort is above {max_amount}")
   }
-
-  var output = script_file.write(shortest, catalog)
-  output.add("{script_file.end_mark}\n{report.summary(catalog, shortest)}")
-  if current is some(script) {
-    output.add("\n{report.comparison(catalog, shortest, script)}")
-  }
-
-  output
 }
 
 fn main() -> u8 {
+  claim before io.write_stdout(bytes) {
+    any report.output_for(_, _) returned text { bytes == text.bytes }
+  }
+
   options = cli.read<Options>("helpscript") catch e { return cli.report(e) }
   output = run(options) catch failure {
     return match failure {

@@ -1,5 +1,6 @@
 // These tests run the real main on a simulated machine.
 import server/scenarios { CommandResult, run_command, write_file }
+import ./planner
 
 const printer: [u8] = embed "../examples/printer.txt"
 const current: [u8] = embed "../examples/printer-current.txt"

@@ -53,11 +53,8 @@ pub fn shortest_script(catalog: Catalog) -> Script {
     }
   }
 
-  // No script that takes everyone to the right ending has a lower total, whatever its shape.
   claim if succeeds {
-    result.serves_everyone(catalog) and every other: Script {
-      if other.serves_everyone(catalog) { result.total(catalog) <= other.total(catalog) }
-    }
+    result.is_shortest(catalog) and result.start is :ending(_) | :step(0)
   }
 
   costs = Costs.solve(catalog)
@@ -126,6 +123,7 @@ fn plan_next(
   claim (old questions).is_prefix_of(questions) and all_best(catalog, costs, questions)
   claim receives(catalog, questions, result, suspects, (old questions).size)
   claim work_in(questions) <= work_in(old questions) + work_for(suspects)
+  claim if result is :step(at) { at == (old questions).size }
 
   if suspects == 0 { return :missing }
   check = best_check(catalog, costs, suspects) else return :ending(suspects)

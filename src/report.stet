@@ -3,7 +3,25 @@ import unicode
 import ./audit
 import ./catalog { Catalog }
 import ./fault_set { FaultId }
+import ./planner
 import ./script { Script }
+import ./script_file
+
+// Returns all that the command prints. It fails only if the totals would be too large.
+pub fn output_for(catalog: Catalog, current: Script?) -> Text {
+  proved require catalog.is_unambiguous()
+  claim succeeds == catalog.is_within_limits()
+  claim if succeeds {
+    any script: Script {
+      script.is_shortest(catalog) and script_file.shows(result.bytes, script, catalog)
+    }
+  }
+
+  shortest = planner.shortest_script(catalog)
+  var notes = summary(catalog, shortest)
+  if current is some(script) { notes.add("\n{comparison(catalog, shortest, script)}") }
+  script_file.write_with_notes(shortest, catalog, notes)
+}
 
 pub fn summary(catalog: Catalog, shortest: Script) -> Text {
   var text = "Shortest script: {describe_total(catalog, lowest_total(catalog, shortest))}\n"

@@ -1,6 +1,4 @@
-import ./planner
 import ./samples { catalog_of }
-import ./script_file
 
 fn summary_of(catalog: Catalog) -> Text { summary(catalog, planner.shortest_script(catalog)) }
 

@@ -84,6 +84,13 @@ pub spec fn Script.total(self, catalog: Catalog) -> Int {
     .sum(fault => catalog.frequency(fault) * @spent(catalog, fault, @steps.size))
 }
 
+// No script that takes everyone to the right ending has a lower total, whatever its shape.
+pub spec fn Script.is_shortest(self, catalog: Catalog) -> Bool {
+  @serves_everyone(catalog) and every other: Script {
+    if other.serves_everyone(catalog) { @total(catalog) <= other.total(catalog) }
+  }
+}
+
 // The first time that the customer comes to this step, it can't narrow the suspects.
 pub spec fn Script.wastes(self, catalog: Catalog, fault: FaultId, step: Int) -> Bool {
   any asked in 0..@steps.size { @is_wasted(catalog, fault, step, asked) }

@@ -3,31 +3,80 @@
 //   1. Is the power light on?
 //      no: fix unplugged
 //      yes: go to 2
-import ./catalog { Catalog }
+part proofs/script_file
+
+import ./catalog { Catalog, are_labels, as_lines, lines_come_first }
 import ./catalog_file
+import ./customer
+import ./fault_set { FaultId, FaultSet }
 import ./lines { Line, Mistake }
 import ./script { Next, Script, Step }
 
 // Nothing after this line is part of the script, so a whole output can be read back.
-pub const end_mark = "---"
+const end_mark = "---"
+
+// A customer who follows the text is told the fix at the script's ending, for the same effort.
+pub spec fn is_followed(text: [u8], script: Script, catalog: Catalog, fault: FaultId) -> Bool {
+  if script.destination(catalog, fault) is :ending(faults) {
+    customer.progress(text.parts('\n'), catalog, fault, script.steps.size) is some(end)
+      and end.instruction == customer.fix(catalog, faults)
+      and end.effort == script.spent(catalog, fault, script.steps.size)
+  }
+}
+
+pub spec fn shows(text: [u8], script: Script, catalog: Catalog) -> Bool {
+  every fault in 0..catalog.faults.size { is_followed(text, script, catalog, fault) }
+}
+
+// Writes the script, and then the end mark and some notes.
+pub fn write_with_notes(script: Script, catalog: Catalog, notes: Str) -> Text {
+  proved require catalog.is_unambiguous() and script.start is :ending(_) | :step(0)
+  claim shows(result.bytes, script, catalog)
+
+  ending = "{end_mark}\n{notes}"
+  proof page_is_followed(script, catalog, ending.bytes)
+  write(script, catalog) + ending
+}
 
 pub fn write(script: Script, catalog: Catalog) -> Text {
+  claim result.bytes == as_lines(page(script, catalog, script.steps.size))
+
   var text = ""
   if script.start is :ending(faults) { text.add("fix {catalog.names_of(faults)}\n") }
   for index, step in script.steps {
-    answers = catalog.answers(step.check)
-    number = "{index + 1}. "
-    text.add("{number}{catalog.question(step.check)}\n")
-    for answer, next in step.branches {
-      instruction = instruction_for(next, catalog) else continue
-      text.add("{" ".repeat(number.size)}{answers[answer]}: {instruction}\n")
-    }
+    invariant text.bytes == as_lines(page(script, catalog, index))
+
+    text.add(write_step(step, index, catalog))
+  }
+
+  text
+}
+
+fn write_step(step: Step, index: Size, catalog: Catalog) -> Text {
+  claim result.bytes == as_lines(step_lines(catalog, step, index))
+
+  answers = catalog.answers(step.check)
+  number = "{index + 1}. "
+  indent = " ".repeat(number.size)
+  var text = "{number}{catalog.question(step.check)}\n"
+  spec written = catalog.written[step.check]
+  prove number.bytes == number_of(index) and indent.bytes == repeated_byte(' ', number.size)
+  for answer, next in step.branches {
+    invariant text.bytes == as_lines(
+      [number.bytes + written.question]
+        + branch_lines(catalog, written.labels, step.branches, number.size, answer)
+    )
+
+    instruction = instruction_for(next, catalog) else continue
+    text.add("{indent}{answers[answer]}: {instruction}\n")
   }
 
   text
 }
 
 fn instruction_for(next: Next, catalog: Catalog) -> Text? {
+  claim result?.bytes == instruction_of(catalog, next)
+
   match next {
     :step(index) => "go to {index + 1}"
     :ending(faults) => "fix {catalog.names_of(faults)}"

@@ -112,3 +112,15 @@ proof fn stays_findable(slots: [u32], hash: u32, at: Int) {
     }
   }
 }
+
+pub proof fn lines_come_first(lines: [List<u8>], rest: [u8]) {
+  require every line in lines { not line.has('\n') }
+  claim (as_lines(lines) + rest).parts('\n') == lines + rest.parts('\n')
+
+  if lines.size > 0 {
+    prove lines == [lines[0]] + lines[1..]
+    prove as_lines(lines) + rest == lines[0] + ['\n'] + (as_lines(lines[1..]) + rest)
+    lines_come_first(lines[1..], rest)
+    parts_join(lines[0], '\n', as_lines(lines[1..]) + rest)
+  }
+}

@@ -755,18 +755,6 @@ spec fn is_new_label(listing: Listing, label: [u8]) -> Bool {
   listing.checks.last() is some(block) and not catalog_format.labels_of(block.answers).has(label)
 }
 
-proof fn lines_are_parts(lines: [List<u8>]) {
-  require every line in lines { is_line(line) }
-  claim as_lines(lines).parts('\n') == lines + [[]]
-
-  if lines.size > 0 {
-    prove lines == [lines[0]] + lines[1..]
-    prove as_lines(lines) == lines[0] + ['\n'] + as_lines(lines[1..])
-    lines_are_parts(lines[1..])
-    parts_join(lines[0], '\n', as_lines(lines[1..]))
-  }
-}
-
 proof fn label_is_new(reader: Reader, listing: Listing, label: [u8]) {
   require is_consistent(reader, listing)
   claim if reader.draft is some(draft) {
@@ -785,8 +773,8 @@ proof fn label_is_new(reader: Reader, listing: Listing, label: [u8]) {
       catalog_format.labels_of(used(block.answers)),
       catalog_format.labels_of(catalog_format.unused(block.answers)),
     )
-    lines_are_parts(labels)
-    lines_are_parts(unused)
+    catalog.lines_come_first(labels, [])
+    catalog.lines_come_first(unused, [])
     parts_join(block.heading.after, '\n', as_lines(labels))
     prove used(block.answers).has(answer) or catalog_format.unused(block.answers).has(answer)
     prove labels.has(label) or unused.has(label)

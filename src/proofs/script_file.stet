@@ -1,0 +1,364 @@
+// Why a customer who reads the printed script goes the same way as the script in memory.
+part of script_file
+
+spec fn instruction_of(catalog: Catalog, next: Next) -> List<u8>? {
+  match next {
+    :step(index) => customer.go_to(index + 1)
+    :ending(faults) => customer.fix(catalog, faults)
+    :missing => none
+  }
+}
+
+spec fn number_of(index: Int) -> List<u8> { signed_decimal(index + 1) + ". " }
+
+spec fn branch_lines(
+  catalog: Catalog,
+  labels: [List<u8>],
+  branches: [Next],
+  indent: Int,
+  end: Int,
+) -> List<List<u8>> {
+  next = branches.get(end - 1) else return []
+  earlier = branch_lines(catalog, labels, branches, indent, end - 1)
+  label = labels.get(end - 1) else return earlier
+  instruction = instruction_of(catalog, next) else return earlier
+  earlier + [repeated_byte(' ', max(indent, 1)) + (label + ": " + instruction)]
+}
+
+spec fn step_lines(catalog: Catalog, step: Step, index: Int) -> List<List<u8>> {
+  written = catalog.written.get(step.check) else return []
+  [number_of(index) + written.question] + branch_lines(
+    catalog,
+    written.labels,
+    step.branches,
+    number_of(index).size,
+    step.branches.size,
+  )
+}
+
+// The lines of the script, as far as its first `count` steps.
+spec fn page(script: Script, catalog: Catalog, count: Int) -> List<List<u8>> {
+  step = script.steps.get(count - 1)
+    else return if script.start is :ending(faults) { [customer.fix(catalog, faults)] } else { [] }
+  page(script, catalog, count - 1) + step_lines(catalog, step, count - 1)
+}
+
+proof fn digits_are_plain(number: Int) {
+  require number > 0
+  claim signed_decimal(number).size > 0
+    and every byte in signed_decimal(number) { '0' <= byte <= '9' }
+}
+
+proof fn names_fit_a_line(catalog: Catalog, faults: FaultSet) {
+  require catalog.is_unambiguous()
+  claim not catalog.names(faults).has('\n')
+
+  unfold catalog.is_unambiguous()
+  unfold catalog.names(faults)
+  joined_names_fit(fault_set.listed(faults).map(fault => catalog.name(fault)))
+}
+
+proof fn joined_names_fit(names: [List<u8>]) {
+  require every name in names { not name.has('\n') }
+  claim not names.join(", ").has('\n')
+
+  if names.size > 1 { joined_names_fit(names[..names.size - 1]) }
+}
+
+proof fn branches_are_indented(
+  catalog: Catalog,
+  labels: [List<u8>],
+  branches: [Next],
+  indent: Int,
+  end: Int,
+) {
+  require catalog.is_unambiguous(), every label in labels { not label.has('\n') }
+  claim every line in branch_lines(catalog, labels, branches, indent, end) {
+    line.starts_with(" ") and not line.has('\n')
+  }
+
+  if branches.get(end - 1) is some(next) {
+    branches_are_indented(catalog, labels, branches, indent, end - 1)
+    if next is :ending(faults) { names_fit_a_line(catalog, faults) }
+    if next is :step(index) { digits_are_plain(index + 1) }
+  }
+}
+
+proof fn numbers_differ(index: Int, other: Int, question: [u8]) {
+  require 0 <= index < other
+  claim not (number_of(index) + question).starts_with(number_of(other))
+
+  digits_are_plain(index + 1)
+  digits_are_plain(other + 1)
+  line = number_of(index) + question
+  if line.starts_with(number_of(other)) {
+    rest = line[number_of(other).size..]
+    prove signed_decimal(index + 1) + ['.'] + (" " + question)
+      == signed_decimal(other + 1) + ['.'] + (" " + rest)
+    joined_parts_match(
+      signed_decimal(index + 1),
+      " " + question,
+      '.',
+      signed_decimal(other + 1),
+      " " + rest,
+    )
+  }
+}
+
+// No line of the first steps has a later step's number.
+proof fn page_is_plain(script: Script, catalog: Catalog, count: Int, later: Int) {
+  require catalog.is_unambiguous(), 0 <= count <= later
+  claim every line in page(script, catalog, count) {
+    not line.has('\n') and not line.starts_with(number_of(later))
+  }
+
+  digits_are_plain(later + 1)
+  prove '0' <= number_of(later)[0] <= '9'
+  if script.steps.get(count - 1) is some(step) {
+    page_is_plain(script, catalog, count - 1, later)
+    if catalog.written.get(step.check) is some(written) {
+      catalog.answers_divide_faults(step.check, 0)
+      digits_are_plain(count)
+      numbers_differ(count - 1, later, written.question)
+      branches_are_indented(
+        catalog,
+        written.labels,
+        step.branches,
+        number_of(count - 1).size,
+        step.branches.size,
+      )
+      prove every line in step_lines(catalog, step, count - 1) {
+        not line.has('\n') and not line.starts_with(number_of(later))
+      }
+    }
+  } else if script.start is :ending(faults) {
+    names_fit_a_line(catalog, faults)
+    prove customer.fix(catalog, faults)[0] == 'f'
+  }
+}
+
+proof fn page_grows(script: Script, catalog: Catalog, count: Int, end: Int) {
+  require 0 <= count <= end <= script.steps.size
+  decreases end
+  claim page(script, catalog, count).is_prefix_of(page(script, catalog, end))
+
+  if count < end { page_grows(script, catalog, count, end - 1) }
+}
+
+proof fn other_lines_are_passed(passed: [List<u8>], rest: [List<u8>], number: [u8]) {
+  require every line in passed { not line.starts_with(number + ". ") }
+  claim customer.find_step(passed + rest, number) == customer.find_step(rest, number)
+
+  if passed.size > 0 {
+    prove (passed + rest)[1..] == passed[1..] + rest and (passed + rest)[0] == passed[0]
+    other_lines_are_passed(passed[1..], rest, number)
+  }
+}
+
+proof fn indent_is_passed(indent: Int, text: [u8]) {
+  require indent >= 0, not text.starts_with(" ")
+  claim customer.unindented(repeated_byte(' ', indent) + text) == text
+
+  if indent > 0 {
+    prove (repeated_byte(' ', indent) + text)[1..] == repeated_byte(' ', indent - 1) + text
+    prove (repeated_byte(' ', indent) + text).starts_with(" ")
+    indent_is_passed(indent - 1, text)
+  } else {
+    prove repeated_byte(' ', indent) + text == text
+  }
+}
+
+// A customer takes a branch exactly when it has their label.
+proof fn branch_is_read(
+  indent: Int,
+  label: [u8],
+  instruction: [u8],
+  rest: [List<u8>],
+  wanted: [u8],
+) {
+  spec text = label + ": " + instruction
+
+  require indent >= 1, not label.has(':'), not wanted.has(':'), not label.starts_with(" ")
+
+  claim customer.instruction_for([repeated_byte(' ', indent) + text] + rest, wanted)
+    == if label == wanted { some(instruction) } else { customer.instruction_for(rest, wanted) }
+
+  line = repeated_byte(' ', indent) + text
+  prove text[0] != ' ' and line.starts_with(" ") and ([line] + rest)[1..] == rest
+  indent_is_passed(indent, text)
+  if text.starts_with(wanted + ": ") {
+    after = text[wanted.size + 2..]
+    prove label + [':'] + (" " + instruction) == wanted + [':'] + (" " + after)
+    joined_parts_match(label, " " + instruction, ':', wanted, " " + after)
+  }
+
+  prove text.strip_prefix(wanted + ": ") == if label == wanted { some(instruction) } else { none }
+  unfold customer.instruction_for([line] + rest, wanted)
+}
+
+proof fn branches_are_read(
+  catalog: Catalog,
+  labels: [List<u8>],
+  branches: [Next],
+  indent: Int,
+  end: Int,
+  rest: [List<u8>],
+  answer: Int,
+) {
+  spec lines = branch_lines(catalog, labels, branches, indent, end) + rest
+
+  require are_labels(labels),
+    0 <= end <= branches.size,
+    0 <= answer < labels.size,
+    answer < branches.size,
+    branches[answer] is not :missing
+  decreases end
+
+  claim customer.instruction_for(lines, labels[answer])
+    == if answer < end {
+      instruction_of(catalog, branches[answer])
+    } else {
+      customer.instruction_for(rest, labels[answer])
+    }
+
+  if end > 0 {
+    if labels.get(end - 1) is some(label)
+        and instruction_of(catalog, branches[end - 1]) is some(instruction) {
+      line = repeated_byte(' ', max(indent, 1)) + (label + ": " + instruction)
+      prove lines == branch_lines(catalog, labels, branches, indent, end - 1) + ([line] + rest)
+      branches_are_read(catalog, labels, branches, indent, end - 1, [line] + rest, answer)
+      branch_is_read(max(indent, 1), label, instruction, rest, labels[answer])
+    } else {
+      branches_are_read(catalog, labels, branches, indent, end - 1, rest, answer)
+    }
+  }
+}
+
+proof fn step_is_read(script: Script, catalog: Catalog, lines: [List<u8>], at: Size, answer: Int) {
+  spec step = script.steps[at]
+  spec written = catalog.written[step.check]
+
+  require catalog.is_unambiguous(), page(script, catalog, script.steps.size).is_prefix_of(lines)
+  require at < script.steps.size, step.check < catalog.written.size
+  require 0 <= answer < written.labels.size,
+    answer < step.branches.size,
+    step.branches[answer] is not :missing
+
+  claim customer.find_step(lines, signed_decimal(at + 1)) is some((question, below))
+    and question == written.question
+    and customer.instruction_for(below, written.labels[answer])
+      == instruction_of(catalog, step.branches[answer])
+
+  page_grows(script, catalog, at + 1, script.steps.size)
+  page_is_plain(script, catalog, at, at)
+  heading = number_of(at) + written.question
+  branches =
+    branch_lines(catalog, written.labels, step.branches, number_of(at).size, step.branches.size)
+  rest = lines[page(script, catalog, at + 1).size..]
+  prove lines == page(script, catalog, at + 1) + rest
+  prove page(script, catalog, at + 1) == page(script, catalog, at) + ([heading] + branches)
+  prove lines == page(script, catalog, at) + ([heading] + (branches + rest))
+  other_lines_are_passed(
+    page(script, catalog, at),
+    [heading] + (branches + rest),
+    signed_decimal(at + 1),
+  )
+  prove heading.strip_prefix(signed_decimal(at + 1) + ". ") == written.question
+  prove ([heading] + (branches + rest))[1..] == branches + rest
+  unfold customer.find_step([heading] + (branches + rest), signed_decimal(at + 1))
+  unfold catalog.is_unambiguous()
+  branches_are_read(
+    catalog,
+    written.labels,
+    step.branches,
+    number_of(at).size,
+    step.branches.size,
+    rest,
+    answer,
+  )
+}
+
+proof fn start_is_read(script: Script, catalog: Catalog, lines: [List<u8>], fault: FaultId) {
+  require page(script, catalog, script.steps.size).is_prefix_of(lines)
+  require script.start is :ending(_)
+    or (script.start == :step(0) and script.check_at(catalog, script.start) is not none)
+  claim customer.progress(lines, catalog, fault, 0) is some(now)
+    and instruction_of(catalog, script.start) == now.instruction
+    and now.effort == 0
+
+  if script.start is :ending(faults) {
+    page_grows(script, catalog, 0, script.steps.size)
+    prove lines[0] == customer.fix(catalog, faults) and lines[0].starts_with("fix ")
+  } else {
+    page_grows(script, catalog, 1, script.steps.size)
+    digits_are_plain(1)
+    prove page(script, catalog, 1) == step_lines(catalog, script.steps[0], 0)
+    prove lines[0] == number_of(0) + catalog.written[script.steps[0].check].question
+      and lines[0][0] == signed_decimal(1)[0]
+  }
+}
+
+proof fn customer_keeps_up(
+  script: Script,
+  catalog: Catalog,
+  lines: [List<u8>],
+  fault: FaultId,
+  questions: Int,
+) {
+  spec place = script.place(catalog, fault, questions)
+
+  require catalog.is_unambiguous(),
+    page(script, catalog, script.steps.size).is_prefix_of(lines),
+    questions >= 0
+  require script.start is :ending(_)
+    or (script.start == :step(0) and script.check_at(catalog, script.start) is not none)
+  require place is not :missing
+
+  claim customer.progress(lines, catalog, fault, questions) is some(now)
+    and instruction_of(catalog, place) == now.instruction
+    and now.effort == script.spent(catalog, fault, questions)
+
+  if questions == 0 {
+    start_is_read(script, catalog, lines, fault)
+  } else {
+    before = script.place(catalog, fault, questions - 1)
+    customer_keeps_up(script, catalog, lines, fault, questions - 1)
+    unfold customer.progress(lines, catalog, fault, questions)
+    if before is :step(at) {
+      check = script.steps[at].check
+      written = catalog.written[check]
+      catalog.answers_divide_faults(check, 0)
+      step_is_read(script, catalog, lines, at, written.answer_of[fault])
+      prove customer.go_to(at + 1).strip_prefix("go to ") == signed_decimal(at + 1)
+      unfold catalog.is_unambiguous()
+      prove catalog.written.first_where(each => each.question == written.question) == written
+    } else if before is :ending(faults) {
+      prove customer.fix(catalog, faults)[0] == 'f'
+      prove customer.fix(catalog, faults).strip_prefix("go to ") is none
+    }
+  }
+}
+
+proof fn starts_with_a_check(script: Script, catalog: Catalog, fault: FaultId, questions: Int) {
+  require script.start is :step(_), script.check_at(catalog, script.start) is none
+  claim script.place(catalog, fault, questions) is not :ending(_)
+  claim questions <= 0 or script.place(catalog, fault, questions) is :missing
+}
+
+proof fn page_is_followed(script: Script, catalog: Catalog, rest: [u8]) {
+  spec text = as_lines(page(script, catalog, script.steps.size)) + rest
+
+  require catalog.is_unambiguous(), script.start is :ending(_) | :step(0)
+
+  claim shows(text, script, catalog)
+
+  page_is_plain(script, catalog, script.steps.size, script.steps.size)
+  lines_come_first(page(script, catalog, script.steps.size), rest)
+  prove every fault in 0..catalog.faults.size { is_followed(text, script, catalog, fault) } by {
+    if script.start is :step(_) and script.check_at(catalog, script.start) is none {
+      starts_with_a_check(script, catalog, fault, script.steps.size)
+    } else {
+      customer_keeps_up(script, catalog, text.parts('\n'), fault, script.steps.size)
+    }
+  }
+}
