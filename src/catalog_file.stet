@@ -27,6 +27,8 @@ table Kind | form: Str                | amount_name: Str {
 }
 
 pub fn read(file: Str) -> Catalog {
+  claim never panics
+  claim terminates
   claim succeeds == catalog_format.is_valid(catalog_format.listing_in(file.bytes))
   claim if succeeds {
     catalog_format.is_meaning_of(result, file.bytes) and result.is_unambiguous()
@@ -331,6 +333,9 @@ fn Answers.read(
     @otherwise = u8(@used.size)
   } else {
     named = read_fault_names(line, names, faults)
+    proof unfold names_in(names.bytes)
+    prove names_in(names.bytes).has(names_in(names.bytes)[0])
+    prove any id in 0..faults.size { has(named, id) }
     for id, fault in faults {
       invariant every each in 0..max_faults {
         if each < id and has(named, each) {
@@ -340,8 +345,12 @@ fn Answers.read(
         }
       }
 
+      invariant answered_in(@given)
+        >= answered_in(old @given) + Int(any each in 0..id { has(named, each) })
+
       if not has(named, id) { continue }
       if @given[id] is not none { fail line.mistake("\"{fault.name}\" has two answers") }
+      prove answered_in(@given) < max_faults
       @given[id] = u8(@used.size)
     }
   }

@@ -89,6 +89,8 @@ proof fn entries_follow_line(before: [Entry], after: [Entry], line: Line) {
   }
 }
 
+spec fn answered_in(given: [AnswerId?]) -> Int { given.count(answer => answer is not none) }
+
 spec fn are_answers(faults: [Fault], answers: Answers, pairs: [Pair]) -> Bool {
   answers.used.map(label => label.bytes) == labels_of(used(pairs))
     and answers.unused.map(label => label.bytes) == labels_of(unused(pairs))
@@ -99,6 +101,7 @@ spec fn are_answers(faults: [Fault], answers: Answers, pairs: [Pair]) -> Bool {
     })
     and answers.otherwise == starred(used(pairs))
     and faults.size <= max_faults
+    and answers.used.size <= answered_in(answers.given) + Int(answers.otherwise is not none)
     and every id, fault in faults { answers.given[id] == naming(used(pairs), fault.name.bytes) }
 }
 
