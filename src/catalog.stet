@@ -278,6 +278,7 @@ pub fn Catalog.find_question(self, question: Str) -> Size? {
 
 // The hashes go in a table first, so that only questions with the same hash have to be compared.
 pub fn Catalog.repeats_a_question(self) -> Bool {
+  claim never panics
   claim result or @written.all_distinct(written => written.question)
 
   proof @has_hashes()

@@ -151,25 +151,27 @@ pub proof fn readers_agree(quick: Catalog, file: Str) {
 simd fn Reader.read_lines(edit self, text: [u8], end: Size, before: ProofOnly<Listing>) {
   require end + window <= text.size
   proved require ends_with_line(text[..end]) and is_consistent(self, before)
+  claim never panics
   claim if succeeds { is_consistent(self, reading(before, text[..end])) }
 
   if not is_plain_ascii(text[..end]) and not is_printable(text[..end]) { fail Declined {} }
   prove is_clean(text, end)
+  clean: ProofOnly<Size> = proof_only(end)
   var at: Size = 0
   spec var listing = before
   while at < end {
     invariant at <= end and is_consistent(self, listing)
     invariant reading(listing, text[at..end]) == reading(before, text[..end])
 
-    first = skip_spaces(text, at)
+    first = skip_spaces(text, at, clean)
     stop = if text[first] is '\n' | '\r' {
       first
     } else if text[first] == '#' {
-      line_end(text, first)
+      line_end(text, first, clean)
     } else if first > at {
-      @read_answer(text, first, proof_only(end), proof_only(listing))
+      @read_answer(text, first, clean, proof_only(listing))
     } else {
-      @read_heading(text, first, proof_only(end), proof_only(listing))
+      @read_heading(text, first, clean, proof_only(listing))
     }
 
     prove ends_line(text, first, stop, end)
@@ -189,6 +191,7 @@ inline fn Reader.read_heading(
 ) -> Size {
   proved require start < clean and is_clean(text, clean) and is_consistent(self, before)
   proved require not text[start].is_space()
+  claim never panics
   claim if succeeds { has_read(self, before, false, text, start, result, clean) }
 
   if not text[start..start + 6].starts_with("check ") {
@@ -198,8 +201,8 @@ inline fn Reader.read_heading(
   if @faults.is_empty() { fail Declined {} }
 
   @finish_check(before)
-  colon = colon_from(text, start)
-  end = line_end(text, colon)
+  colon = colon_from(text, start, clean)
+  end = line_end(text, colon, clean)
   proof heading_is_read(text, start, colon, end)
   number = trimmed(text, start + 6, colon, clean).parse_digits(10) else fail Declined {}
   effort = Amount.of(number) else fail Declined {}
@@ -226,6 +229,7 @@ fn Reader.read_fault(
 ) -> Size {
   proved require start < clean and is_clean(text, clean) and is_consistent(self, before)
   proved require not text[start].is_space()
+  claim never panics
   claim if succeeds { has_read(self, before, false, text, start, result, clean) }
 
   end = start + text[start..].find_or_end('\n')
@@ -258,13 +262,14 @@ inline fn Reader.read_answer(
 ) -> Size {
   proved require 0 < start < clean and is_clean(text, clean) and is_consistent(self, before)
   proved require text[start - 1].is_space() and not text[start].is_space()
+  claim never panics
   claim if succeeds { has_read(self, before, true, text, start, result, clean) }
 
   edit draft = @draft else fail Declined {}
-  colon = colon_from(text, start)
+  colon = colon_from(text, start, clean)
   label = trimmed_end(text, start, colon)
   proof piece_is_trimmed(text, start, start, label, colon, clean)
-  if label.is_empty() or draft.label_count == most_answers { fail Declined {} }
+  if label.is_empty() or draft.label_count >= most_answers { fail Declined {} }
   if label[0] > '~' and is_blank(label) { fail Declined {} }
 
   bit = u64(1) << (fingerprint.of(label) >> 26)
@@ -278,7 +283,7 @@ inline fn Reader.read_answer(
   draft.label_hashes |= bit
   draft.label_count += 1
 
-  first = skip_spaces(text, colon + 1)
+  first = skip_spaces(text, colon + 1, clean)
   spec stop = line_stop(text, first)
   spec line = text[start..stop].trim()
   proof answer_is_read(text, start, colon, first, clean)
@@ -294,11 +299,11 @@ inline fn Reader.read_answer(
   @wording.push('\n')
   answer = AnswerId.of(draft.next_answer) else fail Declined {}
   draft.next_answer += 1
-  if text[first] == '*' and text[skip_spaces(text, first + 1)] is '\n' | '\r' {
+  if text[first] == '*' and text[skip_spaces(text, first + 1, clean)] is '\n' | '\r' {
     if draft.otherwise is not none { fail Declined {} }
     draft.otherwise = answer
     proof answer_is_added(old self, self, before, line)
-    return skip_spaces(text, first + 1)
+    return skip_spaces(text, first + 1, clean)
   }
 
   (named, end) = @names.read_list(@faults, text, first, draft.named, clean)
@@ -320,6 +325,7 @@ inline fn Names.read_list(
 ) -> (FaultSet, Size) {
   spec stop = line_stop(text, start)
   proved require start <= stop < clean and is_clean(text, clean) and are_names(self, faults)
+  claim never panics
   claim if succeeds { are_new(names_in(text[start..stop]), faults, earlier) }
   claim if succeeds {
     result.1 == stop and every id in 0..max_faults {
@@ -461,12 +467,19 @@ fn has_line(lines: [u8], line: [u8]) -> Bool {
   lines.split('\n').any(each => each == line)
 }
 
-inline fn skip_spaces(text: [u8], start: Size) -> Size {
+inline fn skip_spaces(text: [u8], start: Size, clean: ProofOnly<Size>) -> Size {
+  proved require has_room(text, start, clean)
+  claim never panics
   claim is_gap(text, start, result) and result < text.size and text[result] is not ' ' | '\t'
 
   var at = start + (text.load_le64(start) ^ eight_spaces).trailing_zeros() / 8
   proof leading_bytes_match(text, start)
-  while text[at] is ' ' | '\t' { at += 1 }
+  while text[at] is ' ' | '\t' {
+    invariant at < clean and is_gap(text, start, at)
+
+    at += 1
+  }
+
   at
 }
 
@@ -480,7 +493,7 @@ inline fn trimmed(text: [u8], start: Size, end: Size, clean: ProofOnly<Size>) ->
   proved require every at in start..end { text[at] != '\n' }
   claim result == text[start..end].trim() and is_line(result)
 
-  first = skip_spaces(text, start)
+  first = skip_spaces(text, start, clean)
   piece = trimmed_end(text, first, end)
   proof piece_is_trimmed(text, start, first, piece, end, clean)
   piece
@@ -502,39 +515,46 @@ inline fn trimmed_end(text: [u8], start: Size, end: Size) -> [u8] {
   text[start..last]
 }
 
-inline fn line_end(text: [u8], start: Size) -> Size {
+inline fn line_end(text: [u8], start: Size, clean: ProofOnly<Size>) -> Size {
+  proved require has_room(text, start, clean)
   claim start <= result < text.size
     and text[result] == '\n'
     and every at in start..result { text[at] != '\n' }
 
-  first_where(text, start, byte => byte == '\n')
+  first_where(text, start, clean, byte => byte == '\n')
 }
 
-inline fn colon_from(text: [u8], start: Size) -> Size {
+inline fn colon_from(text: [u8], start: Size, clean: ProofOnly<Size>) -> Size {
+  proved require has_room(text, start, clean)
   claim if succeeds {
     start <= result < text.size
       and text[result] == ':'
       and every at in start..result { text[at] is not ':' | '\n' }
   }
 
-  at = first_where(text, start, byte => (byte == ':') | (byte == '\n'))
+  at = first_where(text, start, clean, byte => (byte == ':') | (byte == '\n'))
   if text[at] != ':' { fail Declined {} }
   at
 }
 
 // The test has to be true of a newline, so that the search ends within the line.
-inline fn first_where(text: [u8], start: Size, is_wanted: fn(u8) -> Bool) -> Size {
+inline fn first_where(
+  text: [u8],
+  start: Size,
+  clean: ProofOnly<Size>,
+  is_wanted: fn(u8) -> Bool,
+) -> Size {
+  proved require has_room(text, start, clean) and is_wanted('\n')
   claim start <= result < text.size
     and is_wanted(text[result])
     and every at in start..result { not is_wanted(text[at]) }
 
   var at = start
   loop {
-    invariant start <= at
-      and (at == start or at <= text.size)
-      and every earlier in start..at { not is_wanted(text[earlier]) }
+    invariant start <= at < clean and every earlier in start..at { not is_wanted(text[earlier]) }
 
     bytes = text[at..at + window]
+    prove bytes.size == window
     found = masks.bitmask_x32(k => is_wanted(bytes[k]))
     if found != 0 { return at + found.trailing_zeros() }
     at += window

@@ -83,13 +83,19 @@ spec fn is_allowed(byte: u8, next: u8) -> Bool {
     and (byte != 0xc2 or next >= 0xa0)
 }
 
-// Up to `end`, the text is whole lines of UTF-8, whose only spaces are those that are skipped.
+// Up to `end`, the text is whole lines of UTF-8, with no control characters. A window can be read
+// from anywhere in it.
 spec fn is_clean(text: [u8], end: Int) -> Bool {
-  0 <= end <= text.size
+  0 <= end <= text.size - window
     and ends_with_line(text[..end])
     and is_text(text, end)
     and (end == 0 or text[end - 1] == '\n')
     and every at in 0..end - 1 { is_allowed(text[at], text[at + 1]) }
+}
+
+// There's a newline from `start` on, with a whole window after it.
+spec fn has_room(text: [u8], start: Int, end: Int) -> Bool {
+  0 <= start < end <= text.size - window and text[end - 1] == '\n'
 }
 
 spec fn is_text(text: [u8], end: Int) -> Bool {
