@@ -130,3 +130,12 @@ test "a damaged script is compared or refused" {
 
   expect accepted > 100
 }
+
+// The quick reader takes the file a buffer at a time, and main has to hand it every piece.
+test "the check that matters can be at the end of a long file" with scenarios {
+  useless = List.filled_by(3000, i => "check 1: q{i}\n  yes: *\n").join("")
+  with_tool(() => {
+    write_file("long", "fault 1: a\nfault 2: b\n{useless}check 5: last\n  yes: a\n  no: b")
+    expect run_command("long").stdout.starts_with("1. last\n   yes: fix a\n   no: fix b\n---\n")
+  })
+}

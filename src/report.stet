@@ -48,6 +48,8 @@ pub fn comparison(catalog: Catalog, shortest: Script, current: Script) -> Text {
 }
 
 fn lowest_total(catalog: Catalog, shortest: Script) -> i128 {
+  claim result == shortest.total(catalog)
+
   shortest.total_effort(catalog) else panic("the shortest script always reaches an ending")
 }
 

@@ -1,4 +1,6 @@
-import ./samples { catalog_of }
+import sim
+import ./model
+import ./samples { Sample, catalog_of }
 
 fn summary_of(catalog: Catalog) -> Text { summary(catalog, planner.shortest_script(catalog)) }
 
@@ -58,4 +60,118 @@ test "a long script's total is exact beyond 64 bits" {
   steps = List.filled_by(99, i => "{i + 1}. q0?\n a0: go to {i + 2}\n").join("")
   expect comparison_with(catalog, "{steps}100. q0?\n a0: fix f0").lines()[1]
     == "The shortest script saves 10000000000000000000, or 100.00%."
+}
+
+// Follows a printed script by its text alone. Returns the effort and the faults that it says to
+// fix, or none if the customer is stuck or goes round in a loop.
+fn follow_text(text: Str, catalog: Catalog, fault: Int) -> (Int, List<Text>)? {
+  lines = text.lines()
+  var instruction = if text.starts_with("fix ") { "{lines[0]}" } else { "go to 1" }, effort = 0
+  for _ in 0..lines.size {
+    if instruction.strip_prefix("fix ") is some(names) {
+      return (effort, names.split_text(", ").map(name => "{name}"))
+    }
+
+    number = instruction.trim_prefix("go to ")
+    at = try lines.find_where(line => line.starts_with("{number}. q"))
+    check = catalog.checks[try lines[at].trim_prefix("{number}. q").trim_suffix("?").to_int()]
+    below = lines[at + 1..]
+    answers = below[..below.find_where(line => not line.starts_with(" ")) else below.size]
+    label = "a{check.answer_of[fault]}: "
+    line = try answers.first_where(each => each.trim().starts_with(label))
+    instruction = "{line.trim().trim_prefix(label)}"
+    effort += check.effort
+  }
+
+  none
+}
+
+fn names_like(catalog: Catalog, fault: Int) -> List<Text> {
+  List
+    .filled_by(catalog.faults.size, other => other)
+    .filter(other => catalog.checks.all(check => check.answer_of[other] == check.answer_of[fault]))
+    .map(other => "f{other}")
+}
+
+fn expect_total(output: Str, heading: Str, catalog: Catalog, total: Int) {
+  cases = catalog.faults.sum(fault => fault.frequency)
+  line = output.lines().first_where(each => each.starts_with(heading)) else panic("it has a total")
+  expect line.contains(
+    if cases == 0 { "total effort 0," } else { ", total {total} over {cases} case" }
+  )
+}
+
+test "the printed total and groups are those of the printed script" (sample: Sample) {
+  catalog = sample.catalog()
+  output = output_for(catalog, none)
+  var total = 0, groups = List<Text>()
+  for id, fault in catalog.faults {
+    (effort, fixes) = follow_text(output, catalog, id) else panic("everyone reaches an ending")
+    expect fixes == names_like(catalog, id)
+    if fixes.size > 1 { groups.push_unique("No check separates: {fixes.join(", ")}") }
+    total += effort * fault.frequency
+  }
+
+  expect total == model.lowest_total(catalog)
+  expect_total(output, "Shortest script:", catalog, total)
+  expect output.lines().filter(line => line.starts_with("No check")).map(line => "{line}") == groups
+}
+
+// Writes a few steps, which may share others, loop, leave out answers or give the wrong fix.
+fn any_script(catalog: Catalog) -> Text {
+  var text = ""
+  step_count = 1 + Sim.below(4)
+  for step in 1..=step_count {
+    text.add("{step}. q{Sim.below(catalog.checks.size)}?\n")
+    for answer in 0..3 {
+      fault = Sim.below(catalog.faults.size)
+      instruction = match Sim.below(12) {
+        0 => continue
+        1..=3 => "go to {1 + Sim.below(step_count)}"
+        4 => "fix {catalog.names_of(catalog.all_faults())}"
+        5 => "fix f{fault}"
+        else => "fix {names_like(catalog, fault).join(", ")}"
+      }
+
+      text.add(" a{answer}: {instruction}\n")
+    }
+  }
+
+  text
+}
+
+test "the comparison is true of any current script" (sample: Sample) {
+  catalog = sample.catalog()
+  if catalog.checks.is_empty() { return }
+  current = any_script(catalog)
+  output = output_for(catalog, script_file.read(current, catalog))
+  var total = 0, has_total = true
+  for id, fault in catalog.faults {
+    journey = follow_text(current, catalog, id)
+    is_served = journey is some((_, fixes))
+      and fixes.has("f{id}")
+      and fixes.all(fix => names_like(catalog, id).has(fix))
+    expect output.contains("\n- f{id}: ") == not is_served
+
+    before = if journey is some((effort, _)) { "{effort}" } else { "-" }
+    (after, _) = follow_text(output, catalog, id) else panic("everyone reaches an ending")
+    expect output.lines()
+      .any(line => line.words().list().join(" ") == "f{id} {fault.frequency} {before} {after}")
+    total += (journey?.0 else 0) * fault.frequency
+    has_total &= journey is not none
+  }
+
+  expect output.contains("Current script: no total") == not has_total
+  if not has_total { return }
+  expect_total(output, "Current script:", catalog, total)
+  saved = total - model.lowest_total(catalog)
+  expect output.contains(
+    if saved > 0 {
+      "saves {saved}, or"
+    } else if saved == 0 {
+      "the same effort"
+    } else {
+      "less effort only"
+    }
+  )
 }
