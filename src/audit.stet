@@ -59,7 +59,6 @@ pub fn find_flaws(script: Script, catalog: Catalog) -> List<Flaw> {
 
   var found = List<Flaw>(), wasted_for = List.filled(script.steps.size, FaultSet(0))
   for fault in 0..catalog.faults.size {
-    invariant every flaw in found { is_real(script, catalog, flaw) }
     invariant every each in 0..max_faults {
       (each >= fault or is_right_ending(catalog, each, script.destination(catalog, each)))
         == every flaw in found { not misleads(flaw, each) }
@@ -79,17 +78,7 @@ pub fn find_flaws(script: Script, catalog: Catalog) -> List<Flaw> {
     add_fault(edit wasted_for, journey.wasted_steps, fault)
   }
 
-  spec misleading = found
   for step, faults in wasted_for {
-    invariant misleading.is_prefix_of(found)
-    invariant every at in misleading.size..found.size {
-      found[at] is :wasted(_, _) and is_real(script, catalog, found[at])
-    }
-
-    invariant every earlier in 0..step {
-      wasted_for[earlier] == 0 or any flaw in found { flaw is :wasted(at, _) and at == earlier }
-    }
-
     if faults != 0 { found.push(:wasted(step, faults)) }
   }
 
@@ -104,18 +93,7 @@ fn add_fault(edit wasted_for: [FaultSet], steps: [Size], fault: FaultId) {
     }
   }
 
-  for done, step in steps {
-    invariant every at, faults in wasted_for {
-      faults
-        == if steps[..done].has(at) {
-          (old wasted_for)[at] | fault_set.only(fault)
-        } else {
-          (old wasted_for)[at]
-        }
-    }
-
-    wasted_for[step] |= fault_set.only(fault)
-  }
+  for step in steps { wasted_for[step] |= fault_set.only(fault) }
 }
 
 fn bad_outcome(
@@ -137,7 +115,6 @@ fn bad_outcome(
     :ending(ending) => {
       if not has(ending, fault) { return :wrong_fix(fault, ending) }
       separable = ending & ~catalog.answering_like(fault)
-      proof if separable != 0 { fault_set.first_member(separable) }
       if separable == 0 { none } else { :vague_fix(fault, separable) }
     }
   }

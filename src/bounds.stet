@@ -40,7 +40,6 @@ pub inline fn of_set(splits: Splits, set: GroupSet) -> Int {
 
     proof splits.frequency_of_one(group)
     proof splits.members_are_groups(set)
-    proof splits.members_are_groups(fault_set.only(group))
     proof optimum.least_effort_is_limited(splits, fault_set.only(group))
     leaves[size - 1 - rank] = splits.least_effort * splits.frequency_of(fault_set.only(group))
   })
@@ -53,12 +52,9 @@ pub inline fn of_set(splits: Splits, set: GroupSet) -> Int {
   while leaf < size or node + 1 < made {
     invariant 0 <= leaf <= size and 0 <= node <= made and total >= 0 and 2 <= branches <= width
     invariant total <= made * max_amount
-    invariant every at in made..max_faults { nodes[at] == unreachable }
-    invariant every at in 0..made { nodes[at] >= 0 }
     invariant leaves[leaf..size].sum() + nodes[node..made].sum() == whole
     invariant size - leaf + made - node == branches + rounds * (width - 1) and rounds >= -1
     invariant size - leaf + made - node + made <= size and (made > node or leaf == 0)
-    invariant if rounds < 0 { branches == width and leaf == size }
     invariant huffman(splits, set)
       == total
         + if rounds < 0 {
@@ -86,7 +82,6 @@ pub inline fn of_set(splits: Splits, set: GroupSet) -> Int {
     }
 
     spec waiting = nodes[node..made]
-    proof unfold merging(leaves[leaf..size], waiting, width, 0, merged)
     prove leaves[leaf..size].sum() >= 0 and waiting.sum() >= 0
     nodes[made] = merged
     made += 1

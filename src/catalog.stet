@@ -140,10 +140,6 @@ pub spec fn tells_apart(check: Check, suspects: FaultSet) -> Bool {
 pub proof fn Check.narrows_unless_all_answer(self, fault: FaultId, suspects: FaultSet) {
   require has(suspects, fault)
   claim tells_apart(self, suspects) == (@faults_answering(@answer_of[fault], suspects) != suspects)
-
-  if not tells_apart(self, suspects) {
-    fault_set.same_members(@faults_answering(@answer_of[fault], suspects), suspects)
-  }
 }
 
 pub fn Check.narrows(self, suspects: FaultSet) -> Bool {
@@ -188,7 +184,6 @@ pub fn Catalog.add_check(
 
   proof unfold fingerprint.hash_of(question.bytes)
   words = words_for(question, answers)
-  proof one_more_stands(@faults.size, @checks, @wording, @written, check, words, written)
   @checks.push(check)
   @wording.extend(words)
   @written = proof_only(@written + [written])
@@ -198,12 +193,7 @@ fn words_for(question: Str, answers: [Text]) -> Text {
   claim result.bytes == question.bytes + ['\n'] + as_lines(answers.map(answer => answer.bytes))
 
   var words = "{question}\n"
-  for done, answer in answers {
-    invariant words.bytes
-      == question.bytes + ['\n'] + as_lines(answers[..done].map(each => each.bytes))
-
-    words.add("{answer}\n")
-  }
+  for answer in answers { words.add("{answer}\n") }
 
   words
 }
@@ -255,8 +245,6 @@ pub proof fn Catalog.answers_divide_faults(self, check: Size, answer: Int) {
   claim every fault in 0..max_faults {
     has(giving, fault) == (fault < @faults.size and @written[check].answer_of[fault] == answer)
   }
-
-  @has_words(check)
 }
 
 pub fn Catalog.find_question(self, question: Str) -> Size? {
@@ -268,7 +256,6 @@ pub fn Catalog.find_question(self, question: Str) -> Size? {
 
   hash = fingerprint.of(question)
   proof unfold fingerprint.hash_of(question.bytes)
-  proof @has_hashes()
   for index, check in @checks {
     if check.question_hash == hash and @question(index) == question { return index }
   }
@@ -292,8 +279,6 @@ pub fn Catalog.repeats_a_question(self) -> Bool {
       }
     }
 
-    invariant @written[..index].all_distinct(written => written.question)
-
     if repeated.has(check.question_hash | 1) and not questions.add(@question(index)) { return true }
   }
 
@@ -310,16 +295,9 @@ fn repeated_hashes(checks: [Check]) -> Set<u32> {
 
   var slots = List.filled(1 << (checks.size * 3 / 2).bit_width(), u32(0)), repeated = Set<u32>()
   last = slots.size - 1
-  prove slots.size & last == 0
   for done, check in checks {
     invariant slots.size == last + 1
       and every i in 0..done { is_findable(slots, checks[i].question_hash | 1) }
-    invariant every j in 0..done {
-      every i in 0..j {
-        checks[i].question_hash != checks[j].question_hash
-          or repeated.has(checks[j].question_hash | 1)
-      }
-    }
 
     hash = check.question_hash | 1
     var at = Int(hash >> 1) & last

@@ -123,8 +123,6 @@ pub fn read_fault_names(line: Line, names: Str, faults: [Fault]) -> FaultSet {
   var set: FaultSet = 0
   parts = names.split(',').list()
   spec trimmed = names_in(names.bytes)
-  proof unfold names_in(names.bytes)
-  prove trimmed.size == parts.size and every at, part in parts { trimmed[at] == part.bytes.trim() }
   for done, part in parts {
     invariant if has_distinct_names(faults) {
       catalog_format.are_named(trimmed[..done], faults) and every id in 0..max_faults {
@@ -132,7 +130,6 @@ pub fn read_fault_names(line: Line, names: Str, faults: [Fault]) -> FaultSet {
       }
     }
 
-    prove trimmed[..done + 1] == trimmed[..done] + [part.bytes.trim()]
     name = part.trim()
     id = faults.find_where(fault => fault.name == name)
       else fail line.mistake("no fault is named \"{name}\"")
@@ -156,14 +153,9 @@ fn read_entries(file: Str) -> List<Entry> {
   all_lines = lines.significant(file)
   for done, line in all_lines {
     invariant listing_from(entries) == lines.listing_in(all_lines[..done])
-    invariant every entry in entries { is_read(entry) }
 
     proof lines.first_lines_are_good(all_lines, done + 1)
-    prove lines.listing_in(all_lines[..done + 1])
-      == listing_from(entries).with_text(line.is_indented, line.text.bytes)
     proof catalog_format.good_lines_grow(listing_from(entries), line.is_indented, line.text.bytes)
-    proof unfold catalog_format.is_well_formed(line.text.bytes)
-    proof unfold listing_from(entries)
     spec before = entries
     if not line.is_indented {
       entries.push(read_heading(line))
@@ -176,7 +168,6 @@ fn read_entries(file: Str) -> List<Entry> {
     proof entries_follow_line(before, entries, line)
   }
 
-  proof headings_are_good(entries)
   entries
 }
 
@@ -189,9 +180,6 @@ fn read_heading(line: Line) -> Entry {
 
   claim if succeeds and line.is_clean() { is_read(result) }
 
-  proof catalog_format.starts_as_its_pair(line.text.bytes, "fault")
-  proof catalog_format.starts_as_its_pair(line.text.bytes, "check")
-  proof unfold is_heading(pair_of(line.text.bytes))
   kind = Kind.all.first_where(kind => line.text.starts_with(kind.name)) else fail line.mistake(
     "expected `{Kind.fault.form}`, `{Kind.check.form}` or an indented answer"
   )
@@ -256,21 +244,15 @@ fn read_check(entry: Entry, edit catalog: Catalog, listed: ProofOnly<List<Pair>>
 
   var answers = Answers {}
   spec pairs = block_from(entry).answers
-  proof no_answers_yet(catalog.faults, answers)
-  proof unfold catalog_format.is_valid_check(block_from(entry), listed)
   for done, line in entry.answers {
     invariant are_answers(catalog.faults, answers, pairs[..done])
     invariant catalog_format.are_valid_answers(pairs[..done], listed)
       and every i in 0..done { has_label(entry.answers[i].text.bytes) }
 
     proof catalog_format.first_answers_are_valid(pairs, listed, done + 1)
-    prove pairs[..done + 1][..done] == pairs[..done]
-    proof unfold catalog_format.are_valid_answers(pairs[..done + 1], listed)
-    prove pairs[..done + 1] == pairs[..done] + [pair_of(line.text.bytes)]
     answers.read(line, catalog.faults, proof_only(pairs[..done]), listed)
   }
 
-  prove pairs[..pairs.size] == pairs
   var answer_of: AnswerOf = [0; max_faults]
   for id, fault in catalog.faults {
     invariant every each in 0..max_faults {

@@ -67,7 +67,6 @@ pub fn Costs.lowest(self, suspects: FaultSet) -> Int {
 
   set = @splits.groups_with(suspects)
   proof if set.count_ones() < 2 { optimum.lone_suspect_is_free(@splits, set) }
-  proof if @solved is :searched(memo) { search.finding_is_true(@splits, memo, set) }
   match @solved {
     :searched(memo) => if set.count_ones() < 2 { 0 } else { solution(memo, set).0 }
     :filled(full) => full.lowest(set)
@@ -85,8 +84,6 @@ pub fn Costs.best_check(self, suspects: FaultSet) -> Size {
     if is_best(@splits, split, groups) {
       check == result or @splits.catalog.wins_a_tie(result, check)
     }
-  } by {
-    @splits.earlier_wins_a_tie(best_split(@splits, groups), split)
   }
 
   set = @splits.groups_with(suspects)
@@ -96,7 +93,6 @@ pub fn Costs.best_check(self, suspects: FaultSet) -> Size {
     :filled(full) => full.best_split(@splits, set)
   }
 
-  prove split == best_split(@splits, set)
   @splits.checks[split]
 }
 
@@ -113,10 +109,7 @@ pub proof fn Costs.has_solved_parts(self, set: GroupSet, answer: Int) {
   require @has_solved(set), set.count_ones() >= 2, 0 <= answer < @splits.width
   claim @has_solved(@splits.part(best_split(@splits, set), answer, set))
 
-  if @solved is :searched(memo) {
-    search.finding_is_true(@splits, memo, set)
-    prove memo.finding(set) is :solved(_, split) and split == best_split(@splits, set)
-  }
+  if @solved is :searched(memo) { search.finding_is_true(@splits, memo, set) }
 
   if @solved is :filled(full) { full.has_parts(@splits, best_split(@splits, set), set) }
 }

@@ -92,7 +92,6 @@ fn answers_of(parts: [GroupSet]) -> List<Answer> {
     if parts.any(part => part & pair == pair) { together |= u32(1) << bit }
   }
 
-  prove together == pairs_kept(parts)
   parts.map(part => Answer {
     high: part >> row_bits,
     low: part % row_size,
@@ -111,7 +110,7 @@ pub fn FullTable.fill(splits: Splits) -> FullTable {
   proof rows_are_closed(splits, all, highs, reachable_rows)
   var rows = List<Row>.filled(1 << high_bits, [0; row_size]), repeated = Batches {}
   for done, high in reachable_rows {
-    invariant rows.size == 1 << high_bits
+    // A row depends only on itself and on earlier ones, which stay solved.
     invariant every i in 0..done { is_solved_row(splits, rows, reachable_rows[i]) }
 
     proof earlier_rows_are_enough(splits, rows, reachable_rows, done)
@@ -144,7 +143,6 @@ fn distinct_splits(splits: Splits) -> List<(Size, List<Answer>)> {
     }
 
     parts = splits.parts(split, splits.everyone())
-    proof unfold all_parts(splits, split)
     key = parts.sorted()
     proof same_parts_make_twins(splits, split, key)
     if seen.add(key) { found.push((split, answers_of(parts))) }
@@ -172,9 +170,6 @@ fn batches_of(splits: Splits) -> Batches {
       all.has(entries[i].0) and has_highs_of(splits, all.answers, entries[i].0)
     }
 
-    invariant every answer in all.answers { is_high(splits, answer.high) }
-
-    prove is_entry(splits, split, splits.effort(split), answers)
     proof highs_are_added(splits, all.answers, split)
     proof has_few_answers(splits, split)
     all.add(proof_only(splits), proof_only(split), splits.efforts[split], answers)
@@ -251,11 +246,6 @@ simd fn solve_row(
 
   var frequencies: [Frequency; row_size] = [0; row_size], first: Row = [0; row_size]
   for lane in 0..row_size {
-    invariant every each in 0..lane {
-      is_begun(splits, high, each, frequencies[each], first[each])
-        and is_affordable(splits, frequencies[each])
-    }
-
     set = (high << row_bits) | u32(lane)
     proof lane_is_limited(splits, set)
     frequencies[lane] = splits.frequency_of(set & splits.everyone())
@@ -264,7 +254,6 @@ simd fn solve_row(
   }
 
   rows[high] = first
-  proof stays_ready(splits, old rows, rows, high)
   repeated.batches.clear()
   repeated.answers.clear()
   spec begun = rows
@@ -273,11 +262,9 @@ simd fn solve_row(
 
   var unused = Batches {}
   for round in 0..row_bits {
-    invariant differ_only_at(old rows, rows, high)
     invariant is_under_way(splits, high, rows[high], repeated)
       and is_exact_below(splits, high, rows[high], round + 1)
 
-    proof stays_ready(splits, old rows, rows, high)
     row = improved(proof_only(splits), rows, high, frequencies, repeated, false, edit unused)
     proof later_pass_settles(splits, rows, high, frequencies, repeated, row, unused)
     if row == rows[high] { break }
@@ -309,7 +296,6 @@ inline fn improved(
 
   var best = rows[high], seen_patterns: u64 = 0
   for index, batch in tried.batches {
-    invariant is_lowered(splits, rows, high, frequencies, best)
     invariant if gathers {
       has_seen(
         splits,
@@ -318,12 +304,6 @@ inline fn improved(
         seen_patterns,
         if index == 0 { 0 } else { tried.batches[index - 1].effort },
       )
-    }
-
-    invariant every i in 0..index {
-      every split in tried.batches[i].members {
-        was_tried(splits, rows, high, frequencies, best, gathers, same_row, split)
-      }
     }
 
     proof batch_is_affordable(splits, tried.answers, batch, frequencies)
@@ -400,7 +380,6 @@ inline fn least_afterward(
     answers = all_answers[at..at + batch.width]
     proof has_few_answers(splits, split)
     (totals, patterns) = lowered(rows, high, answers, least)
-    proof least_with_one_more(splits, rows, high, batch.members, done, least, totals)
     least = totals
     spec (gathered_before, seen_before) = (same_row, seen_patterns)
     if gathers and patterns & ~seen_patterns != 0 {
@@ -437,7 +416,6 @@ inline fn lowered(rows: [Row], high: GroupSet, answers: [Answer], least: Row) ->
 
     invariant patterns == patterns_in(high, answers[..done])
 
-    proof one_more_answer(rows, high, answers, done)
     next = high & answer.high
     patterns |= answer.pattern * u64(next == high)
     row = rows[next]

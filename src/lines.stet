@@ -29,9 +29,7 @@ pub proof fn first_lines_are_good(lines: [Line], count: Int) {
 
   if count < lines.size {
     (earlier, last) = (lines[..lines.size - 1], lines[lines.size - 1])
-    prove earlier[..count] == lines[..count]
     first_lines_are_good(earlier, count)
-    catalog_format.good_lines_grow(listing_in(earlier), last.is_indented, last.text.bytes)
   }
 }
 
@@ -54,7 +52,6 @@ pub fn significant(file: Str) -> List<Line> {
     invariant every line in lines { line.is_clean() }
 
     prove catalog_format.listing_of(parts[..index + 1]) == listing_in(lines).with_line(raw.bytes)
-    proof unfold listing_in(lines).with_line(raw.bytes)
     is_indented = not raw.is_empty() and raw[0].is_space()
     line = Line { number: index + 1, is_indented, text: raw.trim() }
     if line.text.is_empty() or line.text.starts_with("#") { continue }
@@ -82,9 +79,7 @@ pub fn Line.cut_at_colon(self, expected: Str) -> (Str, Str) {
 
   claim if succeeds and not @text.has('\n') { not result.0.has('\n') and not result.1.has('\n') }
 
-  proof unfold pair_of(@text.bytes)
   (before, some(after)) = @text.cut(':') else fail @mistake("expected `{expected}`")
-  proof unfold catalog_format.is_blank(pair.before)
   if before.trim().is_blank() { fail @mistake("expected `{expected}`") }
   (before.trim(), after.trim())
 }

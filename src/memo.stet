@@ -55,12 +55,11 @@ fn doubled(slots: [Slot]) -> List<Slot> {
   claim used_in(result) == used_in(slots)
   claim every set: GroupSet { finding_in(result, set) == finding_in(slots, set) }
 
-  proof doubling_keeps_size(slots.size)
   var larger = free_slots(2 * slots.size)
   for at, slot in slots {
-    invariant larger.size == 2 * slots.size and is_well_placed(larger)
-    invariant used_in(larger) == used_in(slots[..at])
+    // It answers every lookup as the slots that have been moved would.
     invariant every set: GroupSet { finding_in(larger, set) == finding_in(slots[..at], set) }
+    invariant used_in(larger) == used_in(slots[..at])
     invariant every moved in larger {
       moved.set == 0 or any i in 0..at { slots[i].set == moved.set }
     }

@@ -61,8 +61,6 @@ pub fn shortest_script(catalog: Catalog) -> Script {
   var questions = List<Question>(), steps = List<Step>()
   start = plan_next(catalog, costs, catalog.all_faults(), edit questions)
   while steps.size < questions.size {
-    invariant all_best(catalog, costs, questions)
-
     // Questions are only ever added, so a step that's been planned stays right.
     invariant every at in 0..steps.size { is_planned(catalog, questions, steps[at], at) }
     decreases work_in(questions[steps.size..])
@@ -99,7 +97,6 @@ fn plan_step(catalog: Catalog, costs: Costs, at: Size, edit questions: List<Ques
   check = catalog.checks[question.check]
   var branches = List<Next>()
   for answer in 0..check.answer_count() {
-    invariant branches.size == answer
     invariant 32 * (work_in(questions) - work_in(old questions))
       <= answer * work_for(question.suspects)
 

@@ -90,29 +90,23 @@ inline fn read_file<E>(
   file = proof_only(buffer[..filled])
   var start = if buffer[..filled].starts_with("\u{feff}") { 3 } else { 0 }
   spec var done: List<u8> = []
-  proof starts_consistent(reader)
   while filled == buffer_size {
-    invariant 0 <= start <= filled <= buffer_size and buffer.size == buffer_size + window
+    // The reader holds the meaning of the whole lines so far, and the buffer holds the rest.
+    invariant ends_with_line(done) and is_consistent(reader, reading(Listing {}, done))
     invariant filled < buffer_size or file.size >= 3
     invariant catalog_format.without_mark(file) == done + buffer[start..filled]
-    invariant ends_with_line(done) and is_consistent(reader, reading(Listing {}, done))
 
     end = (buffer[..filled].find_last('\n') else fail Declined {}) + 1
     reader.read_lines(buffer[start..], end - start, proof_only(reading(Listing {}, done)))
     spec (whole_lines, rest) = (buffer[start..end], buffer[end..filled])
-    prove buffer[start..][..end - start] == whole_lines
-      and buffer[start..filled] == whole_lines + rest
     proof readings_join(Listing {}, done, whole_lines)
     spec done += whole_lines
 
     buffer.copy_items(end, 0, filled - end)
     filled -= end
-    prove buffer[..filled] == rest
     added = fill(edit buffer[filled..buffer_size])
     if added < 0 or added > buffer_size - filled { panic("`fill` says how much it copied") }
     spec more = buffer[filled..filled + added]
-    prove buffer[0..filled + added] == rest + more
-    proof mark_stays(file, more)
     file = proof_only(file + more)
     filled += added
     start = 0
@@ -155,7 +149,6 @@ simd fn Reader.read_lines(edit self, text: [u8], end: Size, before: ProofOnly<Li
   claim if succeeds { is_consistent(self, reading(before, text[..end])) }
 
   if not is_plain_ascii(text[..end]) and not is_printable(text[..end]) { fail Declined {} }
-  prove is_clean(text, end)
   clean: ProofOnly<Size> = proof_only(end)
   var at: Size = 0
   spec var listing = before
@@ -174,7 +167,6 @@ simd fn Reader.read_lines(edit self, text: [u8], end: Size, before: ProofOnly<Li
       @read_heading(text, first, clean, proof_only(listing))
     }
 
-    prove ends_line(text, first, stop, end)
     proof catalog_format.line_from_first(listing, text, at, first, stop)
     proof line_is_read(listing, text, at, stop, end)
     spec listing = listing.with_line(text[at..stop])
@@ -214,8 +206,6 @@ inline fn Reader.read_heading(
   @wording.extend(question)
   @wording.push('\n')
   proof line_is_well_formed(text, start, colon, end, clean)
-  proof unfold fingerprint.hash_of(question)
-  proof unfold catalog_format.is_heading(pair_of(text[start..end].trim()))
   proof check_is_begun(finished, self, before, text[start..end].trim())
   end
 }
@@ -234,9 +224,7 @@ fn Reader.read_fault(
 
   end = start + text[start..].find_or_end('\n')
   line = text[start..end].trim().utf8() else fail Declined {}
-  prove every at in start..end { text[start..][at - start] != '\n' and text[at] != '\n' }
   proof line_has_no_control(text, start, end, clean)
-  proof unfold catalog_format.is_well_formed(line.bytes)
   fault = catalog_file.read_fault_line(line, @faults) else fail Declined {}
   if @draft is not none { fail Declined {} }
 
@@ -335,7 +323,6 @@ inline fn Names.read_list(
 
   var named = earlier, at = start
   loop {
-    invariant start <= at <= stop
     invariant not are_new(names_in(text[at..stop]), faults, named)
       or are_new(names_in(text[start..stop]), faults, earlier)
     invariant every id in 0..max_faults {
@@ -382,7 +369,6 @@ inline fn Reader.finish_check(edit self, listing: ProofOnly<Listing>) {
   proved require is_consistent(self, listing)
   claim if succeeds { is_finished(self, listing) }
 
-  proof if @draft is none { nothing_to_finish(self, listing) }
   draft = @draft else return
   unnamed = fault_set.first(@faults.size) & ~draft.named
   var row = copy draft.answer_of, answer_of: AnswerOf = [0; max_faults]
@@ -551,10 +537,7 @@ inline fn first_where(
 
   var at = start
   loop {
-    invariant start <= at < clean and every earlier in start..at { not is_wanted(text[earlier]) }
-
     bytes = text[at..at + window]
-    prove bytes.size == window
     found = masks.bitmask_x32(k => is_wanted(bytes[k]))
     if found != 0 { return at + found.trailing_zeros() }
     at += window
@@ -584,8 +567,6 @@ simd fn is_printable(text: [u8]) -> Bool {
 
   var is_odd = u8(0)
   for at in 1..text.size {
-    invariant is_odd != 0 or every earlier in 1..at { is_allowed(text[earlier - 1], text[earlier]) }
-
     (byte, next) = (text[at - 1], text[at])
     is_layout = (byte == '\n') | (byte == '\t') | ((byte == '\r') & (next == '\n'))
     is_control = (byte < ' ') | (byte == 0x7f) | ((byte == 0xc2) & (next < 0xa0))

@@ -29,10 +29,6 @@ pub fn sets(fault_count: FaultCount, answers: [FaultSet]) -> List<FaultSet> {
       (enclosing[each] != each and each != 0) or found.has(u32(each))
     }
 
-    invariant every j in 0..found.size {
-      every i in 0..j { found[i] < found[j] }
-    }
-
     if smallest == set or set == 0 { found.push(u32(set)) }
   }
 
@@ -53,11 +49,7 @@ fn enclosing_sets(fault_count: FaultCount, answers: [FaultSet]) -> List<u32> {
   claim encloses(result, fault_count, answers) and is_nested(result, fault_count)
 
   var enclosing = List.filled(1 << fault_count, u32(fault_set.first(fault_count)))
-  for at, set in answers {
-    invariant encloses(enclosing, fault_count, answers[..at])
-
-    enclosing[set] = set
-  }
+  for set in answers { enclosing[set] = set }
 
   for fault in 0..fault_count {
     invariant encloses(enclosing, fault_count, answers) and is_nested(enclosing, fault)
@@ -78,8 +70,6 @@ inline fn pass_down(edit enclosing: [u32], fault_count: FaultCount, fault: Fault
   half = 1 << fault
   var start = 0
   while start < enclosing.size {
-    invariant 0 <= start <= enclosing.size and start & (2 * half - 1) == 0
-    invariant is_passed_down(old enclosing, enclosing, fault, start)
     decreases enclosing.size - start
 
     proof halves_differ_in_fault(fault_count, fault, start)

@@ -187,7 +187,6 @@ pub fn Script.total_effort(self, catalog: Catalog) -> i128? {
 
   var total: i128 = 0
   for id, fault in catalog.faults {
-    invariant every earlier in 0..id { @destination(catalog, earlier) is :ending(_) }
     invariant total == range_list(0, id)
       .sum(earlier => catalog.frequency(earlier) * @spent(catalog, earlier, @steps.size))
 

@@ -43,11 +43,7 @@ pub fn write(script: Script, catalog: Catalog) -> Text {
 
   var text = ""
   if script.start is :ending(faults) { text.add("fix {catalog.names_of(faults)}\n") }
-  for index, step in script.steps {
-    invariant text.bytes == as_lines(page(script, catalog, index))
-
-    text.add(write_step(step, index, catalog))
-  }
+  for index, step in script.steps { text.add(write_step(step, index, catalog)) }
 
   text
 }
@@ -60,7 +56,6 @@ fn write_step(step: Step, index: Size, catalog: Catalog) -> Text {
   indent = " ".repeat(number.size)
   var text = "{number}{catalog.question(step.check)}\n"
   spec written = catalog.written[step.check]
-  prove number.bytes == number_of(index) and indent.bytes == repeated_byte(' ', number.size)
   for answer, next in step.branches {
     invariant text.bytes == as_lines(
       [number.bytes + written.question]

@@ -88,7 +88,6 @@ fn Search.lowest_total(edit self, splits: Splits, set: GroupSet) -> Int {
 
   decreases set
 
-  proof splits.efforts_rise()
   proof optimum.fits_in_a_word(splits, set)
   for split, effort in splits.efforts {
     invariant every earlier in 0..split { not splits.narrows(earlier, set) }
@@ -113,7 +112,6 @@ fn Search.lowest_total(edit self, splits: Splits, set: GroupSet) -> Int {
     return total
   }
 
-  prove is_costly(splits, set)
   @total_below(splits, set, unreachable)
 }
 
@@ -145,10 +143,8 @@ simd fn Search.total_below(edit self, splits: Splits, set: GroupSet, limit: Int)
   }
 
   proof optimum.least_effort_is_limited(splits, set)
-  proof optimum.fits_in_a_word(splits, set)
   frequency = splits.frequency_of(set)
   after_first = bounds.of_set(splits, set) - splits.least_effort * frequency
-  prove is_floor(splits, set, after_first, known)
   var best = Choice { total: limit, split: 0 }, lowest_bound = unreachable, next: Size = 0
   while next < splits.efforts.size {
     invariant next % lanes == 0 and best.split <= next and best.total <= lowest_bound <= unreachable
@@ -163,10 +159,6 @@ simd fn Search.total_below(edit self, splits: Splits, set: GroupSet, limit: Int)
     if ideal >= best.total {
       lowest_bound = min(lowest_bound, ideal)
       proof later_splits_lose(splits, set, after_first, known, next)
-      prove every split in 0..splits.efforts.size {
-        is_ruled_out(splits, set, best, limit, lowest_bound, split)
-      }
-
       break
     }
 
@@ -212,12 +204,10 @@ simd fn Search.total_below(edit self, splits: Splits, set: GroupSet, limit: Int)
           most_promising,
           Choice { total, split: next + lane },
         )
-        spec earlier = @candidates[start..]
         lowest_bound = min(lowest_bound, if total < best.total { unreachable } else { total })
         if total >= best.total { continue }
         candidate = Choice { total, split: next + lane }
         @candidates.push(candidate)
-        prove @candidates[start..] == earlier + [candidate]
         if total < most_promising.total { most_promising = candidate }
       }
 
@@ -299,7 +289,6 @@ inline fn Search.try_candidates(
   // Trying one usually rules out most of the others, which then needn't be sorted.
   var lowest = @try_split(splits, set, most_promising, edit best), end = start
   for at in start..@candidates.size {
-    invariant start <= end <= at and @candidates.size == (old @candidates).size
     invariant every i in 0..@candidates.size {
       start <= i < at or @candidates[i] == (old @candidates)[i]
     }
@@ -324,8 +313,6 @@ inline fn Search.try_candidates(
   spec unsorted = @candidates[start..]
   @candidates[start..].sort_by(candidate => candidate.total)
   spec sorted = @candidates
-  prove sorted[..start] == (old @candidates)[..start]
-  prove every i in start..end { is_candidate(splits, set, old best, next, sorted[i]) }
 
   // The sort has to be stable, or the loop could stop short of a split that wins a tie.
   prove is_by_split(unsorted)
@@ -333,11 +320,6 @@ inline fn Search.try_candidates(
     every i in start..j {
       (sorted[i].total, sorted[i].split) < (sorted[j].total, sorted[j].split)
     }
-  }
-
-  prove every candidate in gathered {
-    is_settled(splits, set, old best, best, lowest, candidate.split)
-      or sorted[start..].has(candidate)
   }
 
   for at in start..end {
@@ -403,12 +385,8 @@ inline fn Search.try_split(
   for answer, row in rows {
     invariant total == asking(splits, split, set) + part_bounds[..answer].sum()
     invariant total <= asking(splits, split, set) + afterward(splits, split, set, answer)
-    invariant every each in 0..answer {
-      0 <= part_bounds[each] <= optimum(splits, splits.part(split, each, set))
-    }
 
     part = row[split % lanes] & set
-    prove part == splits.part(split, answer, set)
     proof optimum.parts_stay_costly(splits, split, answer, set)
     proof finding_is_true(splits, @memo, part)
     part_bounds[answer] = match @memo.get(part) {
@@ -457,9 +435,6 @@ inline fn record(edit memo: Memo, splits: ProofOnly<Splits>, set: GroupSet, find
 
   memo.put(set, finding)
   prove extends(old memo, memo, set)
-  prove every other: GroupSet { is_true(splits, memo, other) } by {
-    finding_is_true(splits, old memo, other)
-  }
 }
 
 inline fn Search.bound_by_shapes(self, splits: Splits, set: GroupSet) -> Int {

@@ -46,7 +46,6 @@ pub fn Shapes.of(splits: Splits) -> Shapes {
   // Item k of these is for suspects who have already been spread over k + 1 answers.
   var alone = List<Sums>.filled(splits.width - 1, [0; max_faults + 1]), with_another = copy alone
   for size in 1..splits.groups.size + 1 {
-    invariant alone.size == easiest.size and with_another.size == easiest.size
     invariant are_settled(easiest, alone, with_another, size - 1)
 
     spec (alone_before, with_another_before) = (alone, with_another)
@@ -89,7 +88,6 @@ pub inline fn Shapes.bound(self, splits: Splits, set: GroupSet) -> Int {
     proof splits.frequency_of_one(group)
     proof splits.members_are_groups(set)
     proof splits.members_are_groups(fault_set.only(group))
-    proof unfold first_shares(self, splits, set, rank + 1)
     sum = if rank + 1 == size { @alone[size] } else { @with_another[rank + 1] }
     prove total + (sum - @with_another[rank]) * splits.weight(group)
       == first_shares(self, splits, set, rank + 1)

@@ -57,7 +57,6 @@ pub fn Splits.of(catalog: Catalog) -> Splits {
 
   var checks = List<Size>.filled_by(catalog.checks.size, index => index)
   checks.sort_by_int(index => catalog.checks[index].effort)
-  prove every index in checks { index < catalog.checks.size }
   efforts = checks.map(index => catalog.checks[index].effort)
   prove every index in 0..catalog.checks.size { checks.has(index) }
   prove every j in 0..efforts.size {
@@ -137,9 +136,6 @@ simd fn answer_rows(
 
   var rows = List<[GroupSet; lanes]>.filled(order.size.ceil_div(lanes) * width, [0; lanes])
   for split, index in order {
-    invariant rows.size == order.size.ceil_div(lanes) * width
-    invariant is_filled_to(checks, order, groups, width, rows, split, 0)
-
     var by_fault = [u8(0); 32], given = [u8(0); 32]
     for fault in 0..max_faults { by_fault[fault] = checks[index].answer_of[fault] }
     for group in 0..32 { given[group] = by_fault[member[group]] }
@@ -148,9 +144,6 @@ simd fn answer_rows(
     }
 
     for answer in 0..width {
-      invariant rows.size == order.size.ceil_div(lanes) * width
-      invariant is_filled_to(checks, order, groups, width, rows, split, answer)
-
       wanted = u8(answer)
       giving = masks.bitmask_x32(group => given[group] == wanted) & everyone
       spec before = rows
@@ -160,9 +153,6 @@ simd fn answer_rows(
   }
 
   for spare in order.size..order.size.round_up(lanes) {
-    invariant rows.size == order.size.ceil_div(lanes) * width
-    invariant is_filled_to(checks, order, groups, width, rows, spare, 0)
-
     spec before = rows
     rows[spare / lanes * width][spare % lanes] = everyone
     proof row_is_filled(checks, order, groups, width, before, rows, spare, 0, everyone)

@@ -87,36 +87,6 @@ proof fn batch_has_entry(splits: Splits, answers: [Answer], batch: Batch, index:
       and batch.end <= answers.size
       and is_entry(splits, batch.members[index], batch.effort, answers[at..at + batch.width])
   }
-
-  unfold is_batch(splits, answers, batch)
-}
-
-proof fn batch_stays(splits: Splits, answers: [Answer], more: [Answer], batch: Batch) {
-  require is_batch(splits, answers, batch)
-  claim is_batch(splits, answers + more, batch)
-
-  unfold is_batch(splits, answers, batch)
-  unfold is_batch(splits, answers + more, batch)
-}
-
-proof fn batch_grows(
-  splits: Splits,
-  answers: [Answer],
-  more: [Answer],
-  before: Batch,
-  after: Batch,
-  split: Size,
-) {
-  require is_batch(splits, answers, before), before.end == answers.size, before.width == more.size
-  require is_entry(splits, split, before.effort, more)
-  require after.effort == before.effort, after.width == before.width, after.start == before.start
-  require after.end == before.end + more.size, after.members == before.members + [split]
-  claim is_batch(splits, answers + more, after)
-
-  batch_stays(splits, answers, more, before)
-  unfold is_batch(splits, answers + more, before)
-  unfold is_batch(splits, answers + more, after)
-  prove (answers + more)[before.end..after.end] == more
 }
 
 proof fn adding_keeps_batches(
@@ -152,24 +122,6 @@ proof fn adding_keeps_batches(
   claim every other in 0..splits.checks.size {
     after.has(other) == (before.has(other) or other == split)
   }
-
-  prove every i in 0..last { is_batch(splits, after.answers, after.batches[i]) } by {
-    batch_stays(splits, before.answers, answers, before.batches[i])
-  }
-
-  if before.batches.get(last) is some(was) {
-    batch_grows(splits, before.answers, answers, was, after.batches[last], split)
-  } else {
-    unfold is_batch(splits, after.answers, after.batches[last])
-    prove after.answers[before.answers.size..after.answers.size] == answers
-  }
-
-  prove after.batches[last].members[after.batches[last].members.size - 1] == split
-  prove every other in 0..splits.checks.size { not before.has(other) or after.has(other) } by {
-    if before.batches.find_where(batch => batch.members.any(member => member == other)) is some(i) {
-      prove any member in after.batches[i].members { member == other }
-    }
-  }
 }
 
 // What the table says that one set of the row spends after giving one of these answers.
@@ -202,20 +154,6 @@ spec fn patterns_of(splits: Splits, high: GroupSet, split: Int) -> u64 {
   patterns_in(high, answers_for(splits, split))
 }
 
-proof fn one_more_answer(rows: [Row], high: GroupSet, answers: [Answer], done: Int) {
-  require 0 <= done < answers.size
-  claim every lane in 0..row_size {
-    looked_up(rows, high, answers[..done + 1], lane)
-      == looked_up(rows, high, answers[..done], lane) + entry_after(rows, high, answers[done], lane)
-  }
-
-  claim patterns_in(high, answers[..done + 1])
-    == patterns_in(high, answers[..done])
-      | if high & answers[done].high == high { answers[done].pattern } else { 0 }
-
-  unfold patterns_in(high, answers[..done + 1])
-}
-
 spec fn is_least(splits: Splits, rows: [Row], high: GroupSet, members: [Size], least: Row) -> Bool {
   every lane in 0..row_size {
     (every split in members {
@@ -225,26 +163,6 @@ spec fn is_least(splits: Splits, rows: [Row], high: GroupSet, members: [Size], l
         least[lane] == looked_up(rows, high, answers_for(splits, split), lane)
       })
   }
-}
-
-proof fn least_with_one_more(
-  splits: Splits,
-  rows: [Row],
-  high: GroupSet,
-  members: [Size],
-  done: Int,
-  before: Row,
-  after: Row,
-) {
-  require 0 <= done < members.size, is_least(splits, rows, high, members[..done], before)
-  require every lane in 0..row_size {
-    after[lane]
-      == min(looked_up(rows, high, answers_for(splits, members[done]), lane), before[lane])
-  }
-
-  claim is_least(splits, rows, high, members[..done + 1], after)
-
-  prove members[..done + 1] == members[..done] + [members[done]]
 }
 
 // A split that's no harder, and has a pattern in common with this one, has been gathered.
@@ -313,8 +231,6 @@ proof fn pattern_was_seen(
     prove patterns_of(splits, high, other) & seen_before != 0
       or (seen != seen_before and patterns & patterns_of(splits, high, other) != 0) by bits
   }
-
-  prove patterns == 0 or patterns & seen != 0 by bits
 }
 
 // What the table says that a set of the row spends if this split is asked first.
@@ -385,8 +301,6 @@ proof fn member_has_effort(splits: Splits, answers: [Answer], batch: Batch) {
   claim every split in batch.members {
     split < splits.checks.size and splits.effort(split) == batch.effort
   }
-
-  unfold is_batch(splits, answers, batch)
 }
 
 proof fn later_batches_cost_more(
@@ -417,11 +331,6 @@ proof fn later_batches_cost_more(
     }
   } by {
     member_has_effort(splits, tried.answers, tried.batches[i])
-    prove every lane in 0..row_size {
-      tried.batches[index].effort * frequencies[lane] <= splits.effort(split) * frequencies[lane]
-    }
-
-    unfold was_tried(splits, rows, high, frequencies, best, gathers, gathered, split)
   }
 }
 
@@ -474,18 +383,6 @@ proof fn batch_was_tried(
     }
   } by {
     unfold was_tried(splits, rows, high, frequencies, before, gathers, gathered_before, split)
-    unfold was_tried(splits, rows, high, frequencies, after, gathers, gathered, split)
-  }
-
-  prove every lane in 0..row_size {
-    after[lane] == before[lane] or is_reached(splits, rows, high, frequencies, lane, after[lane])
-  } by {
-    prove tried.batches[index].effort * frequencies[lane] >= 0
-    if tried.batches[index].members.first_where(
-      split => least[lane] == looked_up(rows, high, answers_for(splits, split), lane)
-    ) is some(split) {
-      prove guess(splits, rows, high, frequencies, split, lane) <= after[lane]
-    }
   }
 }
 
@@ -502,7 +399,6 @@ proof fn lane_is_limited(splits: Splits, set: GroupSet) {
   claim splits.frequency(known) <= max_faults * max_amount
     and is_affordable(splits, splits.frequency(known))
 
-  if splits.has_all(set) { splits.has_few_members(set) }
   splits.frequency_is_limited(known)
   prove every split in 0..splits.checks.size {
     splits.effort(split) * splits.frequency(known) <= max_amount
@@ -520,8 +416,6 @@ proof fn batch_is_affordable(
   require is_batch(splits, answers, batch),
     every lane in 0..row_size { is_affordable(splits, frequencies[lane]) }
   claim every lane in 0..row_size { 0 <= batch.effort * frequencies[lane] <= max_amount } by {
-    unfold is_batch(splits, answers, batch)
-    unfold is_affordable(splits, frequencies[lane])
     prove splits.effort(batch.members[0]) == batch.effort
   }
 }
@@ -531,5 +425,4 @@ proof fn has_few_answers(splits: Splits, split: Int) {
   claim 0 < answers_for(splits, split).size <= max_faults + 1
 
   parts_share_answers(splits, split, 0, 0)
-  unfold all_parts(splits, split)
 }

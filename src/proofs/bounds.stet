@@ -88,7 +88,6 @@ proof fn crowd_is_from_parts(splits: Splits, split: Int, set: GroupSet, skipped:
     part = splits.part(split, end - 1, set)
     before = crowded(splits, split, set, skipped, end - 1)
     added = unless_alone(without_firsts(part, skipped))
-    prove added & part == added and part & set == part
     fault_set.union_is_within(before, added, part, set)
   }
 }
@@ -105,7 +104,6 @@ proof fn crowd_grows(splits: Splits, split: Int, set: GroupSet, skipped: Int, an
 
   crowd_is_from_parts(splits, split, set, skipped, answer)
   splits.parts_follow_answers(split, answer, set)
-  fault_set.same_members(before & added, 0)
   splits.frequencies_add(before, added)
 }
 
@@ -186,8 +184,6 @@ proof fn first_two_questions(splits: Splits, set: GroupSet) {
 
 proof fn alone_means_one(set: GroupSet) {
   claim unless_alone(set) == if set.count_ones() < 2 { 0 } else { set }
-
-  if set != 0 { fault_set.first_member(set) }
 }
 
 proof fn fewer_without_firsts(set: GroupSet, count: Int) {
@@ -214,10 +210,6 @@ proof fn firsts_are_most_frequent(splits: Splits, set: GroupSet, chosen: GroupSe
     prove rest | (set & ~rest) == set
     splits.frequencies_add(rest, set & ~rest)
   } else {
-    fault_set.first_member(set)
-    fault_set.first_member(chosen)
-    prove set.trailing_zeros() <= chosen.trailing_zeros()
-    prove without_first(chosen) & without_first(set) == without_first(chosen) by bits
     splits.weights_fall(set.trailing_zeros(), chosen.trailing_zeros())
     splits.frequency_from_first(set)
     splits.frequency_from_first(chosen)

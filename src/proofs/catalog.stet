@@ -14,14 +14,6 @@ pub proof fn one_more_stands(
     check.wording_start == wording.size,
     check.stands_for(fault_count, words, added)
   claim stand_for(fault_count, checks + [check], wording + words, written + [added])
-
-  unfold stand_for(fault_count, checks, wording, written)
-  unfold stand_for(fault_count, checks + [check], wording + words, written + [added])
-  prove (wording + words)[wording.size..(wording + words).size] == words
-  prove every index, each in checks {
-    end = checks.get(index + 1)?.wording_start else wording.size
-    (wording + words)[each.wording_start..end] == wording[each.wording_start..end]
-  }
 }
 
 proof fn lines_come_back(lines: [List<u8>]) {
@@ -30,12 +22,7 @@ proof fn lines_come_back(lines: [List<u8>]) {
   claim lines.join("\n").parts('\n') == lines
 
   (earlier, last) = (lines[..lines.size - 1], lines[lines.size - 1])
-  prove lines == earlier + [last]
-  parts_one(last, '\n')
-  if earlier.size > 0 {
-    lines_come_back(earlier)
-    parts_join(earlier.join("\n"), '\n', last)
-  }
+  if earlier.size > 0 { lines_come_back(earlier) }
 }
 
 proof fn Catalog.has_words(self, index: Size) {
@@ -51,17 +38,12 @@ proof fn Catalog.has_words(self, index: Size) {
   claim @wording[check.wording_start..end - 1] == words and is_utf8(words)
   claim written.labels.join("\n").parts('\n') == written.labels
 
-  unfold stand_for(@faults.size, @checks, @wording, @written)
-  prove written.answer_of[0] < written.labels.size
   lines_come_back(written.labels)
-  prove @wording[check.wording_start..end] == words + ['\n']
 }
 
 proof fn Catalog.has_hashes(self) {
   claim every index, check in @checks {
     check.question_hash == fingerprint.hash_of(@written[index].question)
-  } by {
-    @has_words(index)
   }
 }
 
@@ -100,17 +82,6 @@ proof fn stays_findable(slots: [u32], hash: u32, at: Int) {
 
   claim is_findable(after, hash) and (slots[at] == hash or not is_findable(slots, hash))
   claim every other: u32 { not is_findable(slots, other) or is_findable(after, other) }
-
-  prove after[at] == hash and is_passed(after, hash, at)
-  prove every other: u32 { not is_findable(slots, other) or is_findable(after, other) } by {
-    unfold is_findable(slots, other)
-    unfold is_findable(after, other)
-    prove every place, slot in slots {
-      if slot == other and is_passed(slots, other, place) {
-        after[place] == other and is_passed(after, other, place)
-      }
-    }
-  }
 }
 
 pub proof fn lines_come_first(lines: [List<u8>], rest: [u8]) {
@@ -118,9 +89,7 @@ pub proof fn lines_come_first(lines: [List<u8>], rest: [u8]) {
   claim (as_lines(lines) + rest).parts('\n') == lines + rest.parts('\n')
 
   if lines.size > 0 {
-    prove lines == [lines[0]] + lines[1..]
     prove as_lines(lines) + rest == lines[0] + ['\n'] + (as_lines(lines[1..]) + rest)
     lines_come_first(lines[1..], rest)
-    parts_join(lines[0], '\n', as_lines(lines[1..]) + rest)
   }
 }

@@ -55,8 +55,6 @@ proof fn one_more_entry(entries: [Entry], done: Int) {
   require 0 <= done < entries.size
   claim listing_from(entries[..done + 1])
     == with_entry(listing_from(entries[..done]), entries[done])
-
-  unfold listing_from(entries[..done + 1])
 }
 
 proof fn entries_follow_line(before: [Entry], after: [Entry], line: Line) {
@@ -76,17 +74,6 @@ proof fn entries_follow_line(before: [Entry], after: [Entry], line: Line) {
   }
 
   claim listing_from(after) == listing_from(before).with_text(line.is_indented, line.text.bytes)
-
-  unfold listing_from(after)
-  unfold catalog_format.is_well_formed(line.text.bytes)
-  if line.is_indented {
-    prove after[last].answers[before[last].answers.size] == line
-    prove every at, each in before[last].answers { after[last].answers[at] == each }
-    prove has_labels(after[last]) == (has_labels(before[last]) and has_label(line.text.bytes))
-    unfold listing_from(before)
-    prove block_from(after[last]).answers
-      == block_from(before[last]).answers + [pair_of(line.text.bytes)]
-  }
 }
 
 spec fn answered_in(given: [AnswerId?]) -> Int { given.count(answer => answer is not none) }
@@ -103,16 +90,6 @@ spec fn are_answers(faults: [Fault], answers: Answers, pairs: [Pair]) -> Bool {
     and faults.size <= max_faults
     and answers.used.size <= answered_in(answers.given) + Int(answers.otherwise is not none)
     and every id, fault in faults { answers.given[id] == naming(used(pairs), fault.name.bytes) }
-}
-
-proof fn no_answers_yet(faults: [Fault], answers: Answers) {
-  require faults.size <= max_faults,
-    answers.used.size == 0,
-    answers.unused.size == 0,
-    answers.otherwise is none,
-    answers.labels.is_empty()
-  require every given in answers.given { given is none }
-  claim are_answers(faults, answers, [])
 }
 
 spec fn Answers.has_answer(self, id: fault_set.FaultId, answer: AnswerId) -> Bool {
@@ -145,27 +122,15 @@ proof fn check_is_written(
     and written == catalog_format.written_from(block_from(entry), listed)
 
   pairs = used(block_from(entry).answers)
-  unfold catalog_format.written_from(block_from(entry), listed)
   prove answers.has_answer(0, answer_of[0]) and pairs.size == answers.used.size
   prove every id in 0..max_faults {
     answer_of[id] == catalog_format.answer_for(pairs, listed, id) and answer_of[id] < pairs.size
   }
-
-  prove written.answer_of
-    == range_list(0, max_faults).map(id => catalog_format.answer_for(pairs, listed, id))
 }
 
 spec fn has_good_headings(listing: Listing) -> Bool {
   (every fault in listing.faults { is_heading(fault) })
     and every block in listing.checks { is_heading(block.heading) }
-}
-
-proof fn headings_are_good(entries: [Entry]) {
-  require every entry in entries { is_read(entry) }
-  claim has_good_headings(listing_from(entries))
-
-  unfold listing_from(entries)
-  if entries.size > 0 { headings_are_good(entries[..entries.size - 1]) }
 }
 
 spec fn comes_first(first: Listing, whole: Listing) -> Bool {
@@ -178,13 +143,7 @@ proof fn first_entries_come_first(entries: [Entry], count: Int) {
   require 0 <= count <= entries.size
   claim comes_first(listing_from(entries[..count]), listing_from(entries))
 
-  if count < entries.size {
-    prove entries[..entries.size - 1][..count] == entries[..count]
-    first_entries_come_first(entries[..entries.size - 1], count)
-    unfold listing_from(entries)
-  } else {
-    prove entries[..count] == entries
-  }
+  if count < entries.size { first_entries_come_first(entries[..entries.size - 1], count) }
 }
 
 proof fn one_more_fault(faults: [Fault], earlier: [Pair], added: Pair, all: [Pair]) {
@@ -196,9 +155,6 @@ proof fn one_more_fault(faults: [Fault], earlier: [Pair], added: Pair, all: [Pai
   claim if grown.is_prefix_of(all) and catalog_format.are_valid_faults(all) {
     catalog_format.are_valid_faults(grown)
   }
-
-  prove grown[earlier.size] == added
-    and every at, fault in faults { grown[at].after == fault.name.bytes }
 }
 
 spec fn are_valid_so_far(listing: Listing, faults: [Pair]) -> Bool {
@@ -217,9 +173,4 @@ proof fn one_more_check(earlier: Listing, entry: Entry, whole: Listing) {
 
   claim entry.kind != :check or is_good or not catalog_format.is_valid(whole)
   claim are_valid_so_far(grown, whole.faults) or (entry.kind == :check and not is_good)
-
-  if entry.kind == :check {
-    prove whole.checks[earlier.checks.size] == block_from(entry)
-    prove every at, block in earlier.checks { whole.checks[at] == block }
-  }
 }

@@ -15,10 +15,6 @@ pub proof fn one_more_answer(answers: [Pair], added: Pair) {
     } else {
       starred(before)
     }
-
-  prove after == before + if is_used { [added] } else { [] }
-  unfold starred(before)
-  unfold starred(after)
 }
 
 pub proof fn one_more_naming(answers: [Pair], added: Pair, name: [u8]) {
@@ -30,10 +26,6 @@ pub proof fn one_more_naming(answers: [Pair], added: Pair, name: [u8]) {
     } else {
       naming(before, name)
     }
-
-  prove after == before + if added.after.size > 0 { [added] } else { [] }
-  unfold naming(before, name)
-  unfold naming(after, name)
 }
 
 pub spec fn has_distinct_names(faults: [Fault]) -> Bool {
@@ -46,37 +38,11 @@ pub spec fn are_spaces(text: [u8], from: Int, to: Int) -> Bool {
   0 <= from <= to <= text.size and every at in from..to { text[at].is_space() }
 }
 
-proof fn spaces_end_at(text: [u8], from: Int, to: Int) {
-  require are_spaces(text, from, to)
-  decreases to - from
-  claim spaces_from(text, from) == spaces_from(text, to)
-
-  if from < to { spaces_end_at(text, from + 1, to) }
-}
-
-proof fn spaces_start_at(text: [u8], start: Int, from: Int, to: Int) {
-  require 0 <= start <= from, are_spaces(text, from, to)
-  decreases to - from
-  claim spaces_back(text, start, to) == spaces_back(text, start, from)
-
-  if from < to { spaces_start_at(text, start, from, to - 1) }
-}
-
 // What's left between two runs of spaces is the trimmed text.
 pub proof fn trims_to(text: [u8], from: Int, first: Int, last: Int, to: Int) {
   require are_spaces(text, from, first), first <= last, are_spaces(text, last, to)
   require first == last or not (text[first].is_space() or text[last - 1].is_space())
   claim text[from..to].trim() == text[first..last]
-
-  piece = text[from..to]
-  unfold piece.trim()
-  if first == last {
-    spaces_end_at(piece, 0, piece.size)
-  } else {
-    spaces_end_at(piece, 0, first - from)
-    spaces_start_at(piece, first - from, last - from, piece.size)
-    prove piece[first - from..last - from] == text[first..last]
-  }
 }
 
 // Where the trimmed text is, within the whole.
@@ -96,10 +62,6 @@ pub spec fn trimmed_range(text: [u8], from: Int, to: Int) -> (Int, Int) {
 pub proof fn trim_ignores_spaces(text: [u8], from: Int, first: Int, last: Int, to: Int) {
   require are_spaces(text, from, first), first <= last, are_spaces(text, last, to)
   claim text[from..to].trim() == text[first..last].trim()
-
-  (start, end) = trimmed_range(text, first, last)
-  trims_to(text, first, start, end, last)
-  trims_to(text, from, start, end, to)
 }
 
 pub proof fn pair_at_colon(text: [u8], from: Int, colon: Int, to: Int) {
@@ -114,11 +76,7 @@ pub proof fn pair_at_colon(text: [u8], from: Int, colon: Int, to: Int) {
   line = text[start..end]
   prove start <= colon < end and line[colon - start] == ':'
   prove line.find_or_end(':') == colon - start
-  unfold pair_of(line)
-  prove line[..colon - start] == text[start..colon]
-    and line[colon - start + 1..] == text[colon + 1..end]
   trim_ignores_spaces(text, from, start, colon, colon)
-  trim_ignores_spaces(text, colon + 1, colon + 1, end, to)
 }
 
 // A line's first byte that isn't a space says what kind of line it is.
@@ -132,21 +90,11 @@ pub proof fn line_from_first(listing: Listing, text: [u8], from: Int, first: Int
     } else {
       listing.with_text(first > from, text[first..to].trim())
     }
-
-  unfold listing.with_line(text[from..to])
-  (start, end) = trimmed_range(text, from, to)
-  trims_to(text, from, start, end, to)
-  trim_ignores_spaces(text, from, first, to, to)
-  prove first == to or (start == first and first < end)
 }
 
 pub proof fn line_ignores_return(listing: Listing, text: [u8], from: Int, to: Int) {
   require 0 <= from <= to < text.size, text[to] == '\r'
   claim listing.with_line(text[from..to + 1]) == listing.with_line(text[from..to])
-
-  trim_ignores_spaces(text, from, from, to, to + 1)
-  unfold listing.with_line(text[from..to])
-  unfold listing.with_line(text[from..to + 1])
 }
 
 pub proof fn first_name(text: [u8], from: Int, comma: Int, to: Int) {
@@ -155,14 +103,6 @@ pub proof fn first_name(text: [u8], from: Int, comma: Int, to: Int) {
     every at in from..comma { text[at] != ',' }
   claim names_in(text[from..to])
     == [text[from..comma].trim()] + if comma == to { [] } else { names_in(text[comma + 1..to]) }
-
-  unfold names_in(text[from..to])
-  parts_one(text[from..comma], ',')
-  if comma < to {
-    unfold names_in(text[comma + 1..to])
-    prove text[from..to] == text[from..comma] + [','] + text[comma + 1..to]
-    parts_join(text[from..comma], ',', text[comma + 1..to])
-  }
 }
 
 pub proof fn names_ignore_spaces(text: [u8], from: Int, first: Int, last: Int, to: Int) {
@@ -171,14 +111,11 @@ pub proof fn names_ignore_spaces(text: [u8], from: Int, first: Int, last: Int, t
   claim names_in(text[from..to]) == names_in(text[first..last])
 
   comma = first + text[first..last].find_or_end(',')
-  prove every at in first..comma { text[first..last][at - first] != ',' and text[at] != ',' }
   first_name(text, first, comma, last)
   if comma == last {
     first_name(text, from, to, to)
-    trim_ignores_spaces(text, from, first, last, to)
   } else {
     first_name(text, from, comma, to)
-    trim_ignores_spaces(text, from, first, comma, comma)
     names_ignore_spaces(text, comma + 1, comma + 1, last, to)
   }
 }
@@ -188,16 +125,11 @@ pub proof fn names_ignore_trimming(text: [u8], from: Int, to: Int) {
   claim names_in(text[from..to].trim()) == names_in(text[from..to])
 
   (start, end) = trimmed_range(text, from, to)
-  trims_to(text, from, start, end, to)
   names_ignore_spaces(text, from, start, end, to)
 }
 
 pub proof fn after_is_trimmed(text: [u8]) {
   claim pair_of(text).after.trim() == pair_of(text).after
-
-  unfold pair_of(text)
-  after = pair_of(text).after
-  trims_to(after, 0, 0, after.size, after.size)
 }
 
 pub proof fn first_answers_are_valid(answers: [Pair], faults: [Pair], count: Int) {
@@ -206,7 +138,6 @@ pub proof fn first_answers_are_valid(answers: [Pair], faults: [Pair], count: Int
 
   if count < answers.size {
     first_answers_are_valid(answers[..answers.size - 1], faults, count)
-    prove answers[..answers.size - 1][..count] == answers[..count]
   }
 }
 
@@ -214,11 +145,7 @@ pub proof fn bad_line_stays(lines: [List<u8>], count: Int) {
   require 0 <= count <= lines.size, listing_of(lines[..count]).has_bad_line
   claim listing_of(lines).has_bad_line
 
-  if count < lines.size {
-    prove lines[..lines.size - 1][..count] == lines[..count]
-    bad_line_stays(lines[..lines.size - 1], count)
-    unfold listing_of(lines[..lines.size - 1]).with_line(lines[lines.size - 1])
-  }
+  if count < lines.size { bad_line_stays(lines[..lines.size - 1], count) }
 }
 
 // A line that begins with a word has that word before its colon, and no other line does.
@@ -228,17 +155,6 @@ pub proof fn starts_as_its_pair(text: [u8], word: [u8]) {
     word.size > 0,
     every byte in word { byte.is_letter() }
   claim text.starts_with(word) == pair_of(text).before.starts_with(word)
-
-  unfold pair_of(text)
-  colon = text.find_or_end(':')
-  (first, last) = trimmed_range(text, 0, colon)
-  trims_to(text, 0, first, last, colon)
-  prove colon == 0 or first == 0
-  if text.starts_with(word) {
-    prove every at in 0..word.size { text[at] == word[at] and text[at].is_letter() }
-    prove word.size <= colon and text[word.size - 1].is_letter()
-    prove word.size <= last
-  }
 }
 
 pub proof fn good_lines_grow(listing: Listing, is_indented: Bool, text: [u8]) {
@@ -247,12 +163,6 @@ pub proof fn good_lines_grow(listing: Listing, is_indented: Bool, text: [u8]) {
     == (has_good_lines(listing)
       and is_well_formed(text)
       and if is_indented { listing.is_in_check } else { is_heading(pair_of(text)) })
-
-  prove every at, fault in listing.faults { after.faults[at] == fault }
-  prove every at, block in listing.checks { after.checks[at].heading == block.heading }
-  prove is_indented
-    or after.faults.last() == pair_of(text)
-    or after.checks.last()?.heading == pair_of(text)
 }
 
 // This is `are_faults`, for the faults that a reader holds.
@@ -265,8 +175,6 @@ pub spec fn are_named(names: [List<u8>], faults: [Fault]) -> Bool {
 pub proof fn named_means_listed(names: [List<u8>], faults: [Fault], listed: [Pair]) {
   require are_listed(faults, listed)
   claim are_named(names, faults) == are_faults(names, listed)
-
-  prove every at, pair in listed { faults[at].name.bytes == pair.after }
 }
 
 spec fn is_tidy(pair: Pair) -> Bool {
@@ -285,7 +193,6 @@ proof fn pairs_are_tidy(lines: [List<u8>]) {
 
   if lines.last() is some(last) {
     pairs_are_tidy(lines[..lines.size - 1])
-    unfold listing_of(lines[..lines.size - 1]).with_line(last)
     pair_is_tidy(last.trim())
   }
 }
@@ -293,8 +200,6 @@ proof fn pairs_are_tidy(lines: [List<u8>]) {
 proof fn pair_is_tidy(text: [u8]) {
   require not text.has('\n')
   claim is_tidy(pair_of(text))
-
-  unfold pair_of(text)
 }
 
 proof fn labels_are_distinct(answers: [Pair], faults: [Pair]) {
@@ -325,13 +230,9 @@ pub proof fn valid_is_unambiguous(catalog: Catalog, file: [u8]) {
     catalog.written[at].question == block.heading.after and are_labels(catalog.written[at].labels)
   } by {
     unfold written_from(block, listing.faults)
-    unfold is_valid_check(block, listing.faults)
     labels_are_distinct(block.answers, listing.faults)
     prove every label in labels_of(block.answers) {
       not label.has(':') and not label.starts_with(" ")
     }
   }
-
-  prove every id, fault in catalog.faults { fault.name.bytes == listing.faults[id].after }
-  unfold catalog.is_unambiguous()
 }

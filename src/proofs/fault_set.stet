@@ -43,7 +43,6 @@ proof fn first_of_union(a: FaultSet, b: FaultSet) {
 
   first_member(a)
   first_member(a | b)
-  prove (a | b).trailing_zeros() == a.trailing_zeros()
   prove without_first(a | b) == without_first(a) | b by bits
 }
 
@@ -53,7 +52,6 @@ pub proof fn lists_union(a: FaultSet, b: FaultSet) {
   claim is_permutation(listed(a | b), listed(a) + listed(b))
 
   if a != 0 and b != 0 {
-    first_member(a | b)
     if has(a, (a | b).trailing_zeros()) {
       first_of_union(a, b)
       lists_union(without_first(a), b)
@@ -74,20 +72,10 @@ pub proof fn sum_of_union(a: FaultSet, b: FaultSet, term: fn(FaultId) -> Int) {
   sum_join(listed(a), listed(b), term)
 }
 
-pub proof fn lists_one(fault: FaultId) {
-  claim listed(only(fault)) == [fault]
-
-  first_member(only(fault))
-}
+pub proof fn lists_one(fault: FaultId) { claim listed(only(fault)) == [fault] }
 
 pub proof fn is_below(set: FaultSet, count: FaultCount) {
   claim (set < 1 << count) == every fault in 0..max_faults { not has(set, fault) or fault < count }
-
-  if set >= 1 << count {
-    prove has(set, set.bit_width() - 1) and set.bit_width() > count by bits
-  } else {
-    prove every fault in 0..max_faults { not has(set, fault) or fault < count } by bits
-  }
 }
 
 pub proof fn union_is_within(a: FaultSet, b: FaultSet, part: FaultSet, whole: FaultSet) {
@@ -101,28 +89,18 @@ pub proof fn union_is_within(a: FaultSet, b: FaultSet, part: FaultSet, whole: Fa
 pub proof fn adds_one(set: FaultSet, fault: FaultId) {
   require not has(set, fault)
   claim (set | only(fault)).count_ones() == set.count_ones() + 1
-
-  lists_one(fault)
-  lists_union(set, only(fault))
 }
 
 pub proof fn subset_has_fewer(part: FaultSet, whole: FaultSet) {
   require part & whole == part
   claim part.count_ones() + (whole & ~part).count_ones() == whole.count_ones()
-
-  prove part | (whole & ~part) == whole
-
-  lists_union(part, whole & ~part)
 }
 
 pub proof fn lists_first(count: FaultCount) {
   claim listed(first(count)) == range_list(0, count)
 
   lists_all(first(count))
-  prove first(count).count_ones() == count by { cases count }
+  prove first(count).count_ones() == count
   prove every at in 0..count { listed(first(count))[at] >= at }
   prove every back in 0..count { listed(first(count))[count - 1 - back] <= count - 1 - back }
-  prove every at in 0..count { listed(first(count))[at] == at } by {
-    prove listed(first(count))[count - 1 - (count - 1 - at)] <= at
-  }
 }

@@ -10,18 +10,13 @@ spec fn is_high(splits: Splits, high: GroupSet) -> Bool {
   high < 1 << max(splits.groups.size - row_bits, 0)
 }
 
-proof fn high_is_in_range(splits: Splits, set: GroupSet) {
-  require splits.has_all(set)
-  claim is_high(splits, set >> row_bits) by { cases splits.groups.size }
-}
-
 proof fn lane_of_part(high: GroupSet, lane: Int, part: GroupSet) {
   spec low = u32(lane) & (part % row_size)
 
   require high < 1 << (max_faults - row_bits), 0 <= lane < row_size
 
   claim set_in(high & (part >> row_bits), low) == part & set_in(high, lane) by bits
-  claim low == lane or low.count_ones() < lane.count_ones() by { cases lane }
+  claim low == lane or low.count_ones() < lane.count_ones()
 }
 
 // A part of everyone has just the groups that give one answer.
@@ -41,14 +36,6 @@ proof fn parts_share_answers(splits: Splits, split: Int, a: FaultId, b: FaultId)
   optimum.empty_parts_are_free(splits, split, everyone, splits.width)
   prove has(everyone, a) and has(everyone, b)
   splits.has_own_answer(split, everyone, a)
-  prove every answer in 0..splits.width {
-    part = splits.part(split, answer, everyone)
-    if has(part, a) {
-      has(part, b) == (splits.answer(split, a) == splits.answer(split, b))
-    }
-  } by {
-    splits.parts_follow_answers(split, answer, everyone)
-  }
 }
 
 spec fn has_parts(splits: Splits, split: Int, parts: [GroupSet]) -> Bool {
@@ -70,9 +57,6 @@ proof fn same_parts_make_twins(splits: Splits, split: Int, key: [GroupSet]) {
   claim every twin in 0..=split {
     not has_parts(splits, twin, key) or is_twin(splits, twin, split)
   }
-
-  splits.efforts_rise()
-  prove every part in all_parts(splits, split) { key.has(part) }
 }
 
 proof fn twin_is_best(splits: Splits, twin: Int, best: Int, set: GroupSet) {
@@ -80,7 +64,6 @@ proof fn twin_is_best(splits: Splits, twin: Int, best: Int, set: GroupSet) {
   claim is_best(splits, twin, set)
 
   unfold is_twin(splits, twin, best)
-  splits.members_are_groups(set)
   prove every a in 0..max_faults {
     every b in 0..max_faults {
       if has(set, a) and has(set, b) and splits.answer(best, a) != splits.answer(best, b) {
@@ -137,13 +120,6 @@ proof fn highs_are_added(splits: Splits, answers: [Answer], split: Int) {
 
   answers_match_parts(splits, split)
   parts_share_answers(splits, split, 0, 0)
-  prove every part in all_parts(splits, split) { is_high(splits, part >> row_bits) } by {
-    high_is_in_range(splits, part)
-  }
-
-  prove every at, part in all_parts(splits, split) {
-    (answers + added)[answers.size + at].high == part >> row_bits
-  }
 }
 
 proof fn twins_have_highs(splits: Splits, all: Batches) {
@@ -169,11 +145,8 @@ proof fn pair_is_kept(parts: [GroupSet], a: FaultId, b: FaultId) {
     == any part in parts { has(part, a) and has(part, b) }
 
   pair: u32 = if a + b == 1 { 0b011 } else if a + b == 2 { 0b101 } else { 0b110 }
-  prove every part in parts { (part & pair == pair) == (has(part, a) and has(part, b)) } by {
-    prove (part & pair == pair) == (has(part, a) and has(part, b)) by bits
-  }
 
-  prove (pairs_kept(parts) >> (a + b - 1)) & 1 == keeps_pair(parts, pair) by { cases a + b }
+  prove (pairs_kept(parts) >> (a + b - 1)) & 1 == keeps_pair(parts, pair)
 }
 
 proof fn pattern_tells_all(
@@ -230,7 +203,6 @@ proof fn no_pattern_is_left_out(high: GroupSet, answers: [Answer]) {
   require patterns_in(high, answers) == 0
   claim every answer in answers { high & answer.high != high or answer.pattern == 0 }
 
-  unfold patterns_in(high, answers)
   if answers.size > 0 { no_pattern_is_left_out(high, answers[..answers.size - 1]) }
 }
 
@@ -304,11 +276,6 @@ spec fn is_ready(splits: Splits, rows: [Row], high: GroupSet) -> Bool {
 spec fn differ_only_at(before: [Row], after: [Row], high: GroupSet) -> Bool {
   after.size == before.size
     and every at in 0..before.size { at == high or identical(after[at], before[at]) }
-}
-
-proof fn stays_ready(splits: Splits, before: [Row], after: [Row], high: GroupSet) {
-  require is_ready(splits, before, high), differ_only_at(before, after, high)
-  claim is_ready(splits, after, high)
 }
 
 spec fn is_begun(splits: Splits, high: GroupSet, lane: Int, frequency: Int, total: Int) -> Bool {
@@ -412,7 +379,6 @@ proof fn guess_is_close(
   }
 
   (parts, answers) = (all_parts(splits, split), answers_for(splits, split))
-  unfold all_parts(splits, split)
   unfold looked_up(rows, high, answers, lane)
   parts_of_everyone(splits, split, set, splits.width)
   is_settled = splits.narrows(split, set)
@@ -618,9 +584,6 @@ proof fn later_pass_settles(
   claim if identical(row, rows[high]) { is_solved_row(splits, rows, high) }
 
   stays_above(splits, rows, high, frequencies, row)
-  prove every lane in 0..row_size {
-    not is_exact(splits, high, rows[high], lane) or is_exact(splits, high, row, lane)
-  }
 
   prove every lane in 0..row_size {
     is_exact(splits, high, row, lane)
@@ -659,12 +622,6 @@ proof fn rows_are_closed(splits: Splits, all: Batches, highs: [GroupSet], reache
   }
 
   claim is_closed(splits, reached)
-
-  prove every split in 0..splits.checks.size {
-    every part in all_parts(splits, split) { highs.has(part >> row_bits) }
-  } by {
-    unfold has_highs_of(splits, all.answers, split)
-  }
 }
 
 proof fn earlier_rows_are_enough(splits: Splits, rows: [Row], reached: [GroupSet], done: Int) {
@@ -680,14 +637,11 @@ proof fn earlier_rows_are_enough(splits: Splits, rows: [Row], reached: [GroupSet
   claim is_ready(splits, rows, reached[done])
 
   unfold is_closed(splits, reached)
-  prove every high in reached { high >= reached[done] or is_solved_row(splits, rows, high) }
 }
 
 proof fn table_is_right(splits: Splits, rows: [Row], reached: [GroupSet]) {
   require every high in reached { is_solved_row(splits, rows, high) }
-  claim splits.everyone() >> row_bits == fault_set.first(max(splits.groups.size - row_bits, 0)) by {
-    cases splits.groups.size
-  }
+  claim splits.everyone() >> row_bits == fault_set.first(max(splits.groups.size - row_bits, 0))
 
   claim every set: GroupSet {
     if splits.has_all(set) and reached.has(set >> row_bits) {
@@ -695,7 +649,6 @@ proof fn table_is_right(splits: Splits, rows: [Row], reached: [GroupSet]) {
     }
   } by {
     prove set_in(set >> row_bits, set % row_size) == set by bits
-    prove is_solved_row(splits, rows, set >> row_bits)
   }
 }
 
@@ -703,8 +656,6 @@ pub proof fn FullTable.has_parts(self, splits: Splits, split: Int, set: GroupSet
   require @is_right(splits), @has(splits, set), 0 <= split < splits.checks.size
   claim every answer in 0..splits.width { @has(splits, splits.part(split, answer, set)) }
 
-  unfold is_closed(splits, @reached)
-  unfold all_parts(splits, split)
   parts_of_everyone(splits, split, set, splits.width)
   prove every part in all_parts(splits, split) { @reached.has((part & set) >> row_bits) } by {
     prove (part & set) >> row_bits == (set >> row_bits) & (part >> row_bits) by bits

@@ -92,12 +92,6 @@ proof fn lighter_is_next(
         merged + nodes[node],
       )
   }
-
-  prove leaves[leaf..size].sum() >= 0 and nodes[node..made].sum() >= 0
-  prove leaf == size or leaves[leaf] <= leaves[leaf..size].sum()
-  prove node == made or nodes[node] <= nodes[node..made].sum()
-
-  unfold merging(leaves[leaf..size], nodes[node..made], width, wanted, merged)
 }
 
 // How much of a full tree lies below a node at this depth.
@@ -125,11 +119,7 @@ proof fn room_by_forks(width: Int, depth: Int, last: Int) {
   claim room(width, depth)
     == room(width, last) + room(width, last) * (width - 1) * forks(width, depth, last)
 
-  unfold forks(width, depth, last)
-  if depth < last {
-    room_by_forks(width, depth + 1, last)
-    unfold room(width, depth)
-  }
+  if depth < last { room_by_forks(width, depth + 1, last) }
 }
 
 spec data Item { weight: Int, depth: Int }
@@ -152,7 +142,6 @@ proof fn rooms_by_forks(items: [Item], width: Int, last: Int) {
   if items.size > 0 {
     rooms_by_forks(items[1..], width, last)
     room_by_forks(width, items[0].depth, last)
-    prove items == [items[0]] + items[1..]
   }
 }
 
@@ -165,18 +154,9 @@ proof fn a_fork_fits(items: [Item], width: Int, last: Int, rounds: Int) {
 
   rooms_by_forks(items, width, last)
   room_by_forks(width, 0, last)
-  unfold room(width, last - 1)
   step = room(width, last) * (width - 1)
   made = rounds + items.sum(item => forks(width, item.depth, last))
   prove room_for(items, width) == step * made
-  next_multiple(step, made, forks(width, 0, last))
-}
-
-proof fn next_multiple(step: Int, a: Int, b: Int) {
-  require step > 0, step * a < step * b
-  claim step * a + step <= step * b
-
-  prove a + 1 <= b
 }
 
 // Takes out the item at `light`, and moves the deepest item to its depth.
@@ -198,11 +178,8 @@ proof fn trading_costs_nothing(items: [Item], width: Int, light: Int, deep: Int)
   claim every item in traded(items, light, deep) { 0 <= item.depth <= items[deep].depth }
 
   moved = Item { weight: items[deep].weight, depth: items[light].depth }
-  sum_with(items, deep, moved, item => room(width, item.depth))
   sum_with(items, deep, moved, item => item.weight * item.depth)
-  sum_without(items.with_item_at(deep, moved), light, item => room(width, item.depth))
   sum_without(items.with_item_at(deep, moved), light, item => item.weight * item.depth)
-  prove (items[deep].weight - items[light].weight) * (items[deep].depth - items[light].depth) >= 0
 }
 
 spec fn deepest(items: [Item]) -> Int {
@@ -255,10 +232,6 @@ proof fn taking_keeps_order(leaves: [Int], nodes: [Int], width: Int, merge: Merg
   }
 
   claim rises_from(next.floor, leaves) and rises_from(next.floor, nodes)
-
-  prove next.floor >= merge.floor
-  prove merge.wanted * (next.floor - merge.floor) >= 0
-    and (width - merge.wanted) * (next.floor - merge.floor) >= 0
 }
 
 proof fn merging_is_lowest(leaves: [Int], nodes: [Int], items: [Item], width: Int, merge: Merge) {
@@ -274,17 +247,11 @@ proof fn merging_is_lowest(leaves: [Int], nodes: [Int], items: [Item], width: In
   claim merging(leaves, nodes, width, merge.wanted, merge.merged)
     <= merge.merged * merge.last + cost_of(items)
 
-  unfold merging(leaves, nodes, width, merge.wanted, merge.merged)
-  prove merge.rounds * (width - 1) >= 0
   if merge.wanted == 0 {
     a_fork_fits(items, width, merge.last, merge.rounds)
-    prove merge.merged * (merge.last - 1) >= 0
     if items.size > 0 {
       parent = Item { weight: merge.merged, depth: merge.last - 1 }
       next = Merge { ..merge, wanted: width, merged: 0, rounds: merge.rounds - 1, used: 0 }
-      prove cost_of(items + [parent]) == cost_of(items) + merge.merged * (merge.last - 1)
-      prove room_for(items + [parent], width)
-        == room_for(items, width) + room(width, merge.last - 1)
       merging_is_lowest(leaves, nodes + [merge.merged], items + [parent], width, next)
     }
   } else {
@@ -302,12 +269,9 @@ proof fn merging_is_lowest(leaves: [Int], nodes: [Int], items: [Item], width: In
 
     taking_keeps_order(leaves, nodes, width, merge, next)
     trading_costs_nothing(items, width, light, deep)
-    prove merge.merged * (merge.last - last) >= 0
     if is_leaf_next(leaves, nodes) {
-      prove weighs(traded(items, light, deep), leaves[1..], nodes)
       merging_is_lowest(leaves[1..], nodes, traded(items, light, deep), width, next)
     } else {
-      prove weighs(traded(items, light, deep), leaves, nodes[1..])
       merging_is_lowest(leaves, nodes[1..], traded(items, light, deep), width, next)
     }
   }
@@ -355,17 +319,6 @@ proof fn questions_in_part(splits: Splits, split: Int, answer: Int, set: GroupSe
   }
 
   splits.parts_follow_answers(split, answer, set)
-  prove every group in listed(part) {
-    questions_for(splits, split, set, group)
-      == 1
-        + if part.count_ones() < 2 {
-          0
-        } else {
-          questions_for(splits, best_split(splits, part), part, group)
-        }
-  } by {
-    unfold questions_for(splits, split, set, group)
-  }
 }
 
 proof fn questions_are_few(splits: Splits, split: Int, set: GroupSet, group: FaultId) {
@@ -373,7 +326,6 @@ proof fn questions_are_few(splits: Splits, split: Int, set: GroupSet, group: Fau
   decreases set
   claim questions_for(splits, split, set, group) < set.count_ones()
 
-  unfold questions_for(splits, split, set, group)
   part = splits.part(split, splits.answer(split, group), set)
   optimum.parts_are_smaller(splits, split, splits.answer(split, group), set)
   if part != set and part.count_ones() >= 2 {
@@ -512,7 +464,6 @@ proof fn leaves_are_in_order(splits: Splits, set: GroupSet) {
   }
 
   unfold leaves_of(splits, set)
-  unfold splits.frequency(set)
   sum_scaled(
     listed(set),
     splits.least_effort,
@@ -543,7 +494,6 @@ proof fn no_split_beats_huffman(splits: Splits, split: Int, set: GroupSet) {
   }
 
   script_fits(splits, split, set, 0)
-  prove room_for(items, width) == room_of_members(splits, split, set, set, 0)
   sum_scaled(
     listed(set),
     least,
@@ -590,8 +540,6 @@ proof fn huffman_is_a_bound(splits: Splits, set: GroupSet) {
       if splits.narrows(split, set) {
         huffman(splits, set) <= whole + afterward(splits, split, set, splits.width)
       }
-    } by {
-      no_split_beats_huffman(splits, split, set)
     }
   }
 }

@@ -51,22 +51,9 @@ proof fn mask_wraps(size: Size, at: Size) {
   claim (at + 1) & (size - 1) == if at + 1 == size { 0 } else { at + 1 } by bits
 }
 
-proof fn doubling_keeps_size(size: Size) {
-  require is_table_size(size)
-  claim is_table_size(2 * size) by bits
-}
-
-proof fn has_one_place(slots: [Slot], set: GroupSet, at: Int) {
-  require is_well_placed(slots), is_place(slots, set, at), set != 0
-  claim every i in 0..slots.size { slots[i].set != set or i == at }
-}
-
 proof fn place_has_finding(slots: [Slot], set: GroupSet, at: Int) {
   require is_well_placed(slots), is_place(slots, set, at)
   claim slots[at].finding == finding_in(slots, set)
-
-  unfold finding_in(slots, set)
-  if set != 0 { has_one_place(slots, set, at) }
 }
 
 proof fn storing_keeps_places(slots: [Slot], at: Int, slot: Slot) {
@@ -77,15 +64,6 @@ proof fn storing_keeps_places(slots: [Slot], at: Int, slot: Slot) {
   claim is_well_placed(after)
   claim every set: GroupSet {
     finding_in(after, set) == if set == slot.set { slot.finding } else { finding_in(slots, set) }
-  }
-
-  has_one_place(slots, slot.set, at)
-  prove is_well_placed(after)
-  prove every set: GroupSet {
-    finding_in(after, set) == if set == slot.set { slot.finding } else { finding_in(slots, set) }
-  } by {
-    unfold finding_in(slots, set)
-    unfold finding_in(after, set)
   }
 }
 
@@ -99,18 +77,5 @@ proof fn one_more_slot(slots: [Slot], at: Int) {
       } else {
         finding_in(slots[..at], set)
       }
-  }
-
-  if slots[at].set != 0 { has_one_place(slots, slots[at].set, at) }
-  prove every set: GroupSet {
-    finding_in(slots[..at + 1], set)
-      == if set == slots[at].set and set != 0 {
-        slots[at].finding
-      } else {
-        finding_in(slots[..at], set)
-      }
-  } by {
-    unfold finding_in(slots[..at], set)
-    unfold finding_in(slots[..at + 1], set)
   }
 }

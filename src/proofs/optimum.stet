@@ -6,7 +6,6 @@ proof fn totals_agree(splits: Splits, split: Int, set: GroupSet, end: Int) {
   claim total_if_narrowed(splits, split, set, end)
     == asking(splits, split, set) + afterward(splits, split, set, end)
 
-  unfold total_if_narrowed(splits, split, set, end)
   if end > 0 { totals_agree(splits, split, set, end - 1) }
 }
 
@@ -24,10 +23,7 @@ proof fn best_among_is_best(splits: Splits, set: GroupSet, count: Int) {
   }
 
   if splits.narrows(count - 1, set) { totals_agree(splits, count - 1, set, splits.width) }
-  if count > 0 {
-    best_among_is_best(splits, set, count - 1)
-    unfold best_among(splits, set, count)
-  }
+  if count > 0 { best_among_is_best(splits, set, count - 1) }
 }
 
 pub proof fn is_lowest(splits: Splits, split: Int, set: GroupSet) {
@@ -36,11 +32,8 @@ pub proof fn is_lowest(splits: Splits, split: Int, set: GroupSet) {
 
   if splits.narrows(split, set) {
     best_among_is_best(splits, set, splits.checks.size)
-    unfold optimum(splits, set)
   } else if range_list(0, splits.width).find_where(answer => splits.part(split, answer, set) == set)
-      is some(answer) {
-    part_costs_no_more(splits, split, set, answer, splits.width)
-  }
+      is some(answer) {}
 }
 
 pub proof fn part_costs_no_more(splits: Splits, split: Int, set: GroupSet, answer: Int, end: Int) {
@@ -54,18 +47,12 @@ pub proof fn lone_suspect_is_free(splits: Splits, set: GroupSet) {
   claim every split in 0..splits.checks.size { not splits.narrows(split, set) }
 
   prove every split in 0..splits.checks.size { not splits.narrows(split, set) } by {
-    if set == 0 {
-      prove splits.part(split, 0, set) == set
-    } else {
-      fault_set.first_member(set)
+    if set == 0 {} else {
       answer = splits.answer(split, set.trailing_zeros())
       splits.parts_follow_answers(split, answer, set)
-      prove without_first(set) == 0
       fault_set.same_members(splits.part(split, answer, set), set)
     }
   }
-
-  unfold optimum(splits, set)
 }
 
 // Being told one answer for nothing can't raise the total.
@@ -77,7 +64,6 @@ pub proof fn free_answer_helps(splits: Splits, split: Int, set: GroupSet) {
   answers = range_list(0, splits.width)
   if set.count_ones() < 2 {
     prove every answer in answers { optimum(splits, splits.part(split, answer, set)) == 0 } by {
-      parts_are_smaller(splits, split, answer, set)
       lone_suspect_is_free(splits, splits.part(split, answer, set))
     }
   } else {
@@ -206,8 +192,6 @@ proof fn is_at_most(splits: Splits, set: GroupSet, questions: Int) {
 pub proof fn easier_costs_less(splits: Splits, a: Int, b: Int, set: GroupSet) {
   require 0 <= a <= b < splits.checks.size
   claim asking(splits, a, set) <= asking(splits, b, set)
-
-  splits.efforts_rise()
 }
 
 pub proof fn parts_stay_costly(splits: Splits, split: Int, answer: Int, set: GroupSet) {
@@ -219,10 +203,6 @@ pub proof fn parts_stay_costly(splits: Splits, split: Int, answer: Int, set: Gro
     splits.effort(other) > 0 or not splits.narrows(other, part)
   } by {
     prove not splits.narrows(other, set)
-    if range_list(0, splits.width).find_where(each => splits.part(other, each, set) == set)
-        is some(whole) {
-      prove splits.part(other, whole, part) == part
-    }
   }
 }
 
@@ -230,15 +210,12 @@ pub proof fn takes_least_effort(splits: Splits, split: Int, set: GroupSet) {
   require is_costly(splits, set), splits.narrows(split, set)
   claim splits.effort(split) > 0 and splits.effort(split) >= splits.least_effort
   claim asking(splits, split, set) >= splits.least_effort * splits.frequency(set)
-
-  splits.efforts_rise()
 }
 
 pub proof fn least_effort_is_limited(splits: Splits, set: GroupSet) {
   require splits.has_all(set)
   claim splits.least_effort * splits.frequency(set) <= max_amount
 
-  splits.efforts_rise()
   if splits.efforts.find_where(effort => effort == splits.least_effort) is some(split) {
     splits.asking_is_limited(split, set)
   }
@@ -263,17 +240,14 @@ pub proof fn parts_stand_for_answers(splits: Splits, split: Int, set: GroupSet, 
   splits.parts_add_up(split, set)
   prove every part in parts { part != set or parts.size < 2 } by {
     if parts.find_where(each => each == set) is some(at) {
-      sum_without(parts, at, each => each.count_ones())
       sum_bounds(parts.without(at), each => each.count_ones(), 1, max_faults)
     }
   }
 
   if parts.size == 0 { prove splits.part(split, 0, set) == set }
   if parts.size == 1 {
-    prove parts[0] & set == parts[0]
     fault_set.subset_has_fewer(parts[0], set)
     prove set & ~parts[0] == 0
-    prove parts[0] == set
   }
 }
 
@@ -294,8 +268,6 @@ pub proof fn empty_parts_are_free(splits: Splits, split: Int, set: GroupSet, end
     empty_parts_are_free(splits, split, set, end - 1)
     lone_suspect_is_free(splits, 0)
     prove range_list(0, end) == range_list(0, end - 1) + [end - 1]
-    last = splits.part(split, end - 1, set)
-    prove parts == splits.parts_before(split, set, end - 1) + if last == 0 { [] } else { [last] }
   }
 }
 
@@ -343,7 +315,6 @@ pub proof fn finer_is_best(splits: Splits, split: Int, best: Int, set: GroupSet)
   )
   is_lowest(splits, split, set)
   prove asking(splits, split, set) <= asking(splits, best, set)
-  prove every answer in 0..splits.width { splits.part(split, answers[answer], set) != set }
 }
 
 proof fn part_is_kept_whole(splits: Splits, split: Int, answer: Int, other: Int, set: GroupSet) {
@@ -354,12 +325,7 @@ proof fn part_is_kept_whole(splits: Splits, split: Int, answer: Int, other: Int,
 
   claim part != set and optimum(splits, part) <= afterward(splits, other, part, splits.width)
 
-  is_lowest(splits, other, part)
-  if part == 0 {
-    lone_suspect_is_free(splits, 0)
-    prove splits.part(other, 0, set) != set
-  } else {
-    fault_set.first_member(part)
+  if part == 0 {} else {
     shared = splits.answer(other, part.trailing_zeros())
     splits.parts_follow_answers(split, answer, set)
     splits.parts_follow_answers(other, shared, part)
@@ -386,9 +352,6 @@ pub proof fn totals_fit(splits: Splits, split: Int, set: GroupSet) {
 pub proof fn first_parts_cost_less(splits: Splits, parts: [GroupSet], end: Int) {
   require 0 <= end <= parts.size
   claim parts[..end].sum(part => optimum(splits, part)) <= parts.sum(part => optimum(splits, part))
-
-  sum_join(parts[..end], parts[end..], part => optimum(splits, part))
-  prove parts[end..].sum(part => optimum(splits, part)) >= 0
 }
 
 pub proof fn first_answers_cost_less(splits: Splits, split: Int, set: GroupSet, end: Int) {

@@ -55,7 +55,6 @@ proof fn answers_stay_covered(catalog: Catalog, costs: Costs, question: Question
   claim costs.covers(catalog.checks[question.check].faults_answering(answer, question.suspects))
 
   best = best_split(splits, groups)
-  splits.stands_for_check(best)
   splits.part_has_its_faults(best, answer, groups)
   splits.groups_come_back(splits.part(best, answer, groups))
   costs.has_solved_parts(groups, answer)
@@ -148,13 +147,9 @@ proof fn answer_leaves_less_work(check: Check, answer: Int, suspects: FaultSet) 
 
   claim 32 * work_for(remaining) <= work_for(suspects)
 
-  fault_set.same_members(remaining & suspects, remaining)
   fault_set.subset_has_fewer(remaining, suspects)
   prove remaining != suspects
   prove suspects & ~remaining != 0
-  unfold work_for(remaining)
-  unfold work_for(suspects)
-  shift_of_sum(5 * remaining.count_ones(), 5)
   shift_of_sum(
     5 * remaining.count_ones() + 5,
     5 * (suspects.count_ones() - remaining.count_ones() - 1),

@@ -18,11 +18,6 @@ spec fn reading(listing: Listing, text: [u8]) -> Listing {
 proof fn first_line_is_read(listing: Listing, line: [u8], rest: [u8]) {
   require not line.has('\n')
   claim reading(listing, line + ['\n'] + rest) == reading(listing.with_line(line), rest)
-
-  text = line + ['\n'] + rest
-  prove text[line.size] == '\n' and text.find_or_end('\n') == line.size
-  prove text[..line.size] == line and text[line.size + 1..] == rest
-  unfold reading(listing, text)
 }
 
 proof fn readings_join(listing: Listing, first: [u8], second: [u8]) {
@@ -33,9 +28,6 @@ proof fn readings_join(listing: Listing, first: [u8], second: [u8]) {
   if first.size > 0 {
     end = first.find_or_end('\n')
     (line, rest) = (first[..end], first[end + 1..])
-    prove first == line + ['\n'] + rest and first + second == line + ['\n'] + (rest + second)
-    first_line_is_read(listing, line, rest)
-    first_line_is_read(listing, line, rest + second)
     readings_join(listing.with_line(line), rest, second)
   }
 }
@@ -47,17 +39,7 @@ proof fn reading_is_listing(earlier: [List<u8>], text: [u8]) {
 
   end = text.find_or_end('\n')
   line = text[..end]
-  rest = if end == text.size { [] } else { text[end + 1..] + ['\n'] }
-  prove text + ['\n'] == line + ['\n'] + rest
-  first_line_is_read(catalog_format.listing_of(earlier), line, rest)
-  prove catalog_format.listing_of(earlier + [line])
-    == catalog_format.listing_of(earlier).with_line(line)
-  if end < text.size {
-    reading_is_listing(earlier + [line], text[end + 1..])
-    prove earlier + text.parts('\n') == earlier + [line] + text[end + 1..].parts('\n')
-  } else {
-    prove text.parts('\n') == [line]
-  }
+  if end < text.size { reading_is_listing(earlier + [line], text[end + 1..]) }
 }
 
 proof fn last_lines_are_read(done: [u8], rest: [u8]) {
@@ -67,14 +49,6 @@ proof fn last_lines_are_read(done: [u8], rest: [u8]) {
 
   readings_join(Listing {}, done, rest + ['\n'])
   reading_is_listing([], done + rest)
-  prove done + (rest + ['\n']) == done + rest + ['\n']
-}
-
-proof fn mark_stays(file: [u8], more: [u8]) {
-  require file.size >= 3
-  claim catalog_format.without_mark(file + more) == catalog_format.without_mark(file) + more
-
-  prove (file + more)[..3] == file[..3]
 }
 
 spec fn is_allowed(byte: u8, next: u8) -> Bool {
@@ -130,18 +104,10 @@ proof fn line_is_read(listing: Listing, text: [u8], start: Int, stop: Int, end: 
   claim reading(listing, text[start..end])
     == reading(listing.with_line(text[start..stop]), text[stop + 1..end])
 
-  if text[stop] == '\n' {
-    prove text[start..end] == text[start..stop] + ['\n'] + text[stop + 1..end]
-    first_line_is_read(listing, text[start..stop], text[stop + 1..end])
-  } else {
+  if text[stop] == '\n' {} else {
     after = listing.with_line(text[start..stop])
-    prove stop + 1 < end and text[stop + 1] == '\n'
-    prove text[start..end] == text[start..stop + 1] + ['\n'] + text[stop + 2..end]
-    prove text[stop + 1..end] == text[stop + 1..stop + 1] + ['\n'] + text[stop + 2..end]
-    first_line_is_read(listing, text[start..stop + 1], text[stop + 2..end])
     first_line_is_read(after, text[stop + 1..stop + 1], text[stop + 2..end])
     catalog_format.line_ignores_return(listing, text, start, stop)
-    catalog_format.line_from_first(after, text, stop + 1, stop + 1, stop + 1)
   }
 }
 
@@ -156,14 +122,9 @@ proof fn leading_bytes_match(text: [u8], start: Size) {
   }
 
   word = text.load_le64(start)
-  prove every k in 0..8 { text[start + k] == (word >> (8 * k)) & 0xff }
   prove every k in 0..8 {
     k >= (word ^ eight_spaces).trailing_zeros() / 8 or (word >> (8 * k)) & 0xff == 0x20
   } by bits
-
-  prove every at in start..start + (word ^ eight_spaces).trailing_zeros() / 8 {
-    text[start + (at - start)] == ' '
-  }
 }
 
 spec fn is_cut_back(text: [u8], start: Int, piece: [u8], end: Int) -> Bool {
@@ -187,15 +148,7 @@ proof fn piece_is_trimmed(text: [u8], start: Int, first: Int, piece: [u8], end: 
     every at in start..end { text[at] != '\n' }
   claim piece == text[start..end].trim() and is_line(piece)
 
-  last = first + piece.size
-  prove every at in last..end { is_allowed(text[at], text[at + 1]) and text[at].is_space() }
-  prove first == last or (is_allowed(text[first], text[first + 1]) and not text[first].is_space())
-  catalog_format.trims_to(text, start, first, last, end)
-  unfold is_text(text, clean)
-  prove utf8_ok(text[..clean], start - 1)
   utf8_part(text[..clean], start, end)
-  prove text[..clean][start..end] == text[start..end]
-  utf8_trimmed(text[start..end])
 }
 
 proof fn heading_is_read(text: [u8], start: Int, colon: Int, end: Int) {
@@ -213,16 +166,10 @@ proof fn heading_is_read(text: [u8], start: Int, colon: Int, end: Int) {
   claim not pair.before.starts_with("fault") and pair.after == text[colon + 1..end].trim()
   claim catalog_format.amount_in(pair) == text[start + 6..colon].trim().parse_digits(10)
 
-  prove every k in 0..6 { text[start + k] == "check ".bytes[k] }
-  prove text[start] == 'c' and text[start + 4] == 'k' and text[start + 5] == ' '
-  prove start + 6 <= colon by { cases colon - start }
   catalog_format.pair_at_colon(text, start, colon, end)
   (first, last) = catalog_format.trimmed_range(text, start, colon)
   catalog_format.trims_to(text, start, first, last, colon)
   prove first == start and last >= start + 5 and pair.before[0] == 'c'
-  prove pair.before[5..] == text[start + 5..last]
-  catalog_format.trim_ignores_spaces(text, start + 5, start + 5, last, colon)
-  catalog_format.trim_ignores_spaces(text, start + 5, start + 6, colon, colon)
 }
 
 proof fn answer_is_read(text: [u8], start: Int, colon: Int, first: Int, clean: Int) {
@@ -240,18 +187,9 @@ proof fn answer_is_read(text: [u8], start: Int, colon: Int, first: Int, clean: I
   claim names_in(pair.after) == names_in(text[first..stop])
   claim (pair.after == "*") == (text[first] == '*' and is_gap(text, first + 1, stop))
 
-  prove first < clean and stop < clean
   catalog_format.pair_at_colon(text, start, colon, stop)
   catalog_format.trim_ignores_spaces(text, colon + 1, first, stop, stop)
   catalog_format.names_ignore_trimming(text, first, stop)
-  prove every at in first..stop {
-    is_allowed(text[at], text[at + 1]) and text[at].is_space() == (text[at] is ' ' | '\t')
-  }
-
-  (from, to) = catalog_format.trimmed_range(text, first, stop)
-  catalog_format.trims_to(text, first, from, to, stop)
-  prove first == stop or (from == first and first < to)
-  prove (pair.after == "*") == (to == first + 1 and text[first] == '*')
 }
 
 // A name that's in the table of spellings is its fault's.
@@ -305,14 +243,6 @@ proof fn name_is_read(
     mentions(text[at..stop], faults, id)
       == (id == fault or (at + size < stop and mentions(text[at + size + 1..stop], faults, id)))
   }
-
-  prove text[at..][..size] == text[at..at + size]
-  prove size >= window
-    or at + window > text.size
-    or text[at..at + window][..size] == text[at..at + size]
-  prove every each in at..at + size { not is_name_end(text[at + (each - at)]) }
-  prove at + size <= stop and is_name_end(text[at + size])
-  catalog_format.first_name(text, at, at + size, stop)
 }
 
 proof fn space_is_skipped(text: [u8], start: Size, at: Size) {
@@ -326,7 +256,6 @@ proof fn space_is_skipped(text: [u8], start: Size, at: Size) {
     and at + 2 <= stop
     and names_in(text[at + 1..stop]) == names_in(text[at + 2..stop])
 
-  prove text[at] == ',' and text[at + 1] == ' '
   catalog_format.names_ignore_spaces(text, at + 1, at + 2, stop, stop)
 }
 
@@ -427,30 +356,6 @@ spec fn has_read(
     and is_consistent(reader, before.with_text(is_indented, text[start..stop].trim()))
 }
 
-proof fn starts_consistent(reader: Reader) {
-  require reader.faults.size == 0,
-    reader.checks.size == 0,
-    reader.wording.size == 0,
-    reader.unused_labels.size == 0
-  require reader.draft is none, every size in reader.names.sizes { size > window }
-  claim is_consistent(reader, Listing {})
-
-  unfold is_consistent(reader, Listing {})
-}
-
-proof fn nothing_to_finish(reader: Reader, listing: Listing) {
-  require is_consistent(reader, listing), reader.draft is none
-  claim is_finished(reader, listing)
-
-  unfold is_consistent(reader, listing)
-  unfold catalog.stand_for(
-    reader.faults.size,
-    reader.checks,
-    reader.wording,
-    catalog_format.all_written(listing.checks, listing.faults),
-  )
-}
-
 proof fn fault_is_added(before: Reader, after: Reader, listing: Listing, line: [u8]) {
   spec pair = pair_of(line)
 
@@ -468,11 +373,6 @@ proof fn fault_is_added(before: Reader, after: Reader, listing: Listing, line: [
     are_names(after.names, after.faults)
 
   claim is_consistent(after, listing.with_text(false, line))
-
-  unfold is_consistent(before, listing)
-  catalog_format.good_lines_grow(listing, false, line)
-  prove every at, fault in listing.faults { before.faults[at].name.bytes == fault.after }
-  unfold is_consistent(after, listing.with_text(false, line))
 }
 
 proof fn check_is_begun(before: Reader, after: Reader, listing: Listing, line: [u8]) {
@@ -498,13 +398,6 @@ proof fn check_is_begun(before: Reader, after: Reader, listing: Listing, line: [
     and every answer in draft.answer_of { answer == 0 }
 
   claim is_consistent(after, listing.with_text(false, line))
-
-  catalog_format.good_lines_grow(listing, false, line)
-  checks = listing.with_text(false, line).checks
-  prove checks[..checks.size - 1] == listing.checks
-  prove after.wording[..before.wording.size] == before.wording
-    and after.wording[before.wording.size..] == pair.after + ['\n']
-  unfold is_consistent(after, listing.with_text(false, line))
 }
 
 // What the code does to the draft, for each kind of answer.
@@ -654,12 +547,7 @@ proof fn draft_is_written(
   )
 
   answers = used(block.answers)
-  unfold catalog_format.written_from(block, listed)
   prove check.answer_of[0] < answers.size
-  prove every id in 0..max_faults {
-    check.answer_of[id] == catalog_format.answer_for(answers, listed, id)
-      and check.answer_of[id] < answers.size
-  }
 }
 
 proof fn check_is_finished(before: Reader, after: Reader, listing: Listing) {
@@ -671,7 +559,6 @@ proof fn check_is_finished(before: Reader, after: Reader, listing: Listing) {
     and is_from_draft(check, draft, before.faults.size)
   claim is_finished(after, listing)
 
-  unfold is_consistent(before, listing)
   if before.draft is some(draft)
       and after.checks.last() is some(check)
       and listing.checks.last() is some(block) {
@@ -682,24 +569,8 @@ proof fn check_is_finished(before: Reader, after: Reader, listing: Listing) {
     draft_is_written(
       check, draft, before.faults, listing.faults, block, words, before.unused_labels,
     )
-    prove every id, fault in listing.faults {
-      before.faults[id].name.bytes == fault.after
-        and (has(draft.named, id) or draft.otherwise is not none)
-    }
 
     unfold catalog_format.is_valid_check(block, listing.faults)
-    prove catalog_format.is_valid_check(block, listing.faults)
-    prove listing.checks == listing.checks[..listing.checks.size - 1] + [block]
-    catalog.one_more_stands(
-      before.faults.size,
-      before.checks,
-      earlier,
-      written,
-      check,
-      words + before.unused_labels,
-      added,
-    )
-    prove after.wording == earlier + (words + before.unused_labels)
     prove catalog_format.all_written(listing.checks, listing.faults) == written + [added]
   }
 }
@@ -711,15 +582,6 @@ proof fn line_has_no_control(text: [u8], start: Int, stop: Int, clean: Int) {
 
   claim not catalog_format.has_control(line)
     and (start == stop or text[start].is_space() or (line.size > 0 and line[0] == text[start]))
-
-  (first, last) = catalog_format.trimmed_range(text, start, stop)
-  catalog_format.trims_to(text, start, first, last, stop)
-  prove every at, byte in line {
-    byte == text[first + at]
-      and is_allowed(byte, text[first + at + 1])
-      and byte != '\n'
-      and byte != '\r'
-  }
 }
 
 proof fn line_is_well_formed(text: [u8], start: Int, colon: Int, stop: Int, clean: Int) {
@@ -737,17 +599,7 @@ proof fn line_is_well_formed(text: [u8], start: Int, colon: Int, stop: Int, clea
 
   claim catalog_format.is_well_formed(line)
 
-  line_has_no_control(text, start, stop, clean)
-  catalog_format.pair_at_colon(text, start, colon, stop)
-  (first, last) = catalog_format.trimmed_range(text, start, stop)
-  catalog_format.trims_to(text, start, first, last, stop)
-  prove first == start and line[colon - start] == ':'
-  (from, to) = catalog_format.trimmed_range(text, start, colon)
-  catalog_format.trims_to(text, start, from, to, colon)
-  prove label[0] == text[start] and is_allowed(text[start], text[start + 1])
   unfold catalog_format.is_blank(label)
-  if label[0] <= '~' { prove utf8_chars(label).first() == Int(label[0]) }
-  unfold catalog_format.is_well_formed(line)
 }
 
 spec fn bit_for(label: [u8]) -> u64 { u64(1) << (fingerprint.hash_of(label) >> 26) }
@@ -771,7 +623,6 @@ proof fn label_is_new(reader: Reader, listing: Listing, label: [u8]) {
             or reader.unused_labels.parts('\n').has(label))))
   }
 
-  unfold is_consistent(reader, listing)
   if reader.draft is some(draft)
       and listing.checks.last() is some(block)
       and block.answers.first_where(each => each.before == label) is some(answer) {
@@ -781,7 +632,6 @@ proof fn label_is_new(reader: Reader, listing: Listing, label: [u8]) {
     )
     catalog.lines_come_first(labels, [])
     catalog.lines_come_first(unused, [])
-    parts_join(block.heading.after, '\n', as_lines(labels))
     prove used(block.answers).has(answer) or catalog_format.unused(block.answers).has(answer)
     prove labels.has(label) or unused.has(label)
   }
@@ -798,10 +648,6 @@ proof fn one_more_is_new(faults: [Fault], named: FaultSet, fault: FaultId, later
   require fault < faults.size, catalog_format.has_distinct_names(faults), not has(named, fault)
   claim not are_new(later, faults, named | fault_set.only(fault))
     or are_new([faults[fault].name.bytes] + later, faults, named)
-
-  prove every id in 0..max_faults {
-    has(named | fault_set.only(fault), id) == (has(named, id) or id == fault)
-  } by bits
 }
 
 proof fn answers_stay_good(
@@ -838,15 +684,11 @@ proof fn answers_stay_good(
   }
 
   unfold catalog_format.can_follow(block.answers, pair, listed)
-  prove catalog_format.can_follow(block.answers, pair, listed)
-  prove grown.answers[..block.answers.size] == block.answers
   prove after.label_hashes & bit_for(pair.before) != 0
 }
 
 proof fn questions_are_headings(listing: Listing) {
   claim every at, block in listing.checks {
     catalog_format.all_written(listing.checks, listing.faults)[at].question == block.heading.after
-  } by {
-    unfold catalog_format.written_from(block, listing.faults)
   }
 }

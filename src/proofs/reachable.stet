@@ -49,10 +49,6 @@ proof fn halves_differ_in_fault(fault_count: FaultCount, fault: FaultId, start: 
   claim start + 2 * half <= 1 << fault_count and (start + 2 * half) & (2 * half - 1) == 0 by bits
   claim every set in start..start + 2 * half {
     with_fault(set, fault) == if set < start + half { set + half } else { set }
-  } by {
-    prove u32(set) | fault_set.only(fault)
-      == if set < start + half { set + half } else { set } by bits
-    unfold with_fault(set, fault)
   }
 }
 
@@ -82,11 +78,7 @@ proof fn block_is_passed_down(
   prove every set in start..start + 2 * half {
     after[set] == first[set] & first[with_fault(set, fault)]
   } by {
-    if set < start + half {
-      prove before[set] == first[set] and before[set + half] == first[set + half]
-    } else {
-      prove first[set] & first[set] == first[set] by bits
-    }
+    if set < start + half {} else { prove first[set] & first[set] == first[set] by bits }
   }
 }
 
@@ -106,21 +98,15 @@ proof fn nests_further(
     if set < before.size {
       (set | bit) < before.size and after[set] == before[set] & before[set | bit]
     }
-  } by {
-    prove (set | bit) < 1 << fault_count by bits
-    unfold with_fault(set, fault)
   }
 
   prove every set in 0..after.size {
     after[set] & u32(set) == set and after[set] <= before[set]
   } by {
     prove after[u32(set)] == before[set] & before[u32(set) | bit]
-    prove before[u32(set) | bit] & (u32(set) | bit) == u32(set) | bit
   }
 
-  prove every answer in answers { after.get(answer) == answer } by {
-    prove after[answer] & answer == answer and after[answer] == answer & before[answer | bit]
-  }
+  prove every answer in answers { after.get(answer) == answer }
 
   prove every set: FaultSet {
     every larger: FaultSet {

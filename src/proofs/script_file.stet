@@ -43,26 +43,12 @@ spec fn page(script: Script, catalog: Catalog, count: Int) -> List<List<u8>> {
   page(script, catalog, count - 1) + step_lines(catalog, step, count - 1)
 }
 
-proof fn digits_are_plain(number: Int) {
-  require number > 0
-  claim signed_decimal(number).size > 0
-    and every byte in signed_decimal(number) { '0' <= byte <= '9' }
-}
-
 proof fn names_fit_a_line(catalog: Catalog, faults: FaultSet) {
   require catalog.is_unambiguous()
   claim not catalog.names(faults).has('\n')
 
   unfold catalog.is_unambiguous()
   unfold catalog.names(faults)
-  joined_names_fit(fault_set.listed(faults).map(fault => catalog.name(fault)))
-}
-
-proof fn joined_names_fit(names: [List<u8>]) {
-  require every name in names { not name.has('\n') }
-  claim not names.join(", ").has('\n')
-
-  if names.size > 1 { joined_names_fit(names[..names.size - 1]) }
 }
 
 proof fn branches_are_indented(
@@ -80,29 +66,12 @@ proof fn branches_are_indented(
   if branches.get(end - 1) is some(next) {
     branches_are_indented(catalog, labels, branches, indent, end - 1)
     if next is :ending(faults) { names_fit_a_line(catalog, faults) }
-    if next is :step(index) { digits_are_plain(index + 1) }
   }
 }
 
 proof fn numbers_differ(index: Int, other: Int, question: [u8]) {
   require 0 <= index < other
   claim not (number_of(index) + question).starts_with(number_of(other))
-
-  digits_are_plain(index + 1)
-  digits_are_plain(other + 1)
-  line = number_of(index) + question
-  if line.starts_with(number_of(other)) {
-    rest = line[number_of(other).size..]
-    prove signed_decimal(index + 1) + ['.'] + (" " + question)
-      == signed_decimal(other + 1) + ['.'] + (" " + rest)
-    joined_parts_match(
-      signed_decimal(index + 1),
-      " " + question,
-      '.',
-      signed_decimal(other + 1),
-      " " + rest,
-    )
-  }
 }
 
 // No line of the first steps has a later step's number.
@@ -112,13 +81,9 @@ proof fn page_is_plain(script: Script, catalog: Catalog, count: Int, later: Int)
     not line.has('\n') and not line.starts_with(number_of(later))
   }
 
-  digits_are_plain(later + 1)
-  prove '0' <= number_of(later)[0] <= '9'
   if script.steps.get(count - 1) is some(step) {
     page_is_plain(script, catalog, count - 1, later)
     if catalog.written.get(step.check) is some(written) {
-      catalog.answers_divide_faults(step.check, 0)
-      digits_are_plain(count)
       numbers_differ(count - 1, later, written.question)
       branches_are_indented(
         catalog,
@@ -127,13 +92,9 @@ proof fn page_is_plain(script: Script, catalog: Catalog, count: Int, later: Int)
         number_of(count - 1).size,
         step.branches.size,
       )
-      prove every line in step_lines(catalog, step, count - 1) {
-        not line.has('\n') and not line.starts_with(number_of(later))
-      }
     }
   } else if script.start is :ending(faults) {
     names_fit_a_line(catalog, faults)
-    prove customer.fix(catalog, faults)[0] == 'f'
   }
 }
 
@@ -149,23 +110,14 @@ proof fn other_lines_are_passed(passed: [List<u8>], rest: [List<u8>], number: [u
   require every line in passed { not line.starts_with(number + ". ") }
   claim customer.find_step(passed + rest, number) == customer.find_step(rest, number)
 
-  if passed.size > 0 {
-    prove (passed + rest)[1..] == passed[1..] + rest and (passed + rest)[0] == passed[0]
-    other_lines_are_passed(passed[1..], rest, number)
-  }
+  if passed.size > 0 { other_lines_are_passed(passed[1..], rest, number) }
 }
 
 proof fn indent_is_passed(indent: Int, text: [u8]) {
   require indent >= 0, not text.starts_with(" ")
   claim customer.unindented(repeated_byte(' ', indent) + text) == text
 
-  if indent > 0 {
-    prove (repeated_byte(' ', indent) + text)[1..] == repeated_byte(' ', indent - 1) + text
-    prove (repeated_byte(' ', indent) + text).starts_with(" ")
-    indent_is_passed(indent - 1, text)
-  } else {
-    prove repeated_byte(' ', indent) + text == text
-  }
+  if indent > 0 { indent_is_passed(indent - 1, text) }
 }
 
 // A customer takes a branch exactly when it has their label.
@@ -183,17 +135,7 @@ proof fn branch_is_read(
   claim customer.instruction_for([repeated_byte(' ', indent) + text] + rest, wanted)
     == if label == wanted { some(instruction) } else { customer.instruction_for(rest, wanted) }
 
-  line = repeated_byte(' ', indent) + text
-  prove text[0] != ' ' and line.starts_with(" ") and ([line] + rest)[1..] == rest
   indent_is_passed(indent, text)
-  if text.starts_with(wanted + ": ") {
-    after = text[wanted.size + 2..]
-    prove label + [':'] + (" " + instruction) == wanted + [':'] + (" " + after)
-    joined_parts_match(label, " " + instruction, ':', wanted, " " + after)
-  }
-
-  prove text.strip_prefix(wanted + ": ") == if label == wanted { some(instruction) } else { none }
-  unfold customer.instruction_for([line] + rest, wanted)
 }
 
 proof fn branches_are_read(
@@ -225,7 +167,6 @@ proof fn branches_are_read(
     if labels.get(end - 1) is some(label)
         and instruction_of(catalog, branches[end - 1]) is some(instruction) {
       line = repeated_byte(' ', max(indent, 1)) + (label + ": " + instruction)
-      prove lines == branch_lines(catalog, labels, branches, indent, end - 1) + ([line] + rest)
       branches_are_read(catalog, labels, branches, indent, end - 1, [line] + rest, answer)
       branch_is_read(max(indent, 1), label, instruction, rest, labels[answer])
     } else {
@@ -257,16 +198,12 @@ proof fn step_is_read(script: Script, catalog: Catalog, lines: [List<u8>], at: S
   rest = lines[page(script, catalog, at + 1).size..]
   prove lines == page(script, catalog, at + 1) + rest
   prove page(script, catalog, at + 1) == page(script, catalog, at) + ([heading] + branches)
-  prove lines == page(script, catalog, at) + ([heading] + (branches + rest))
   other_lines_are_passed(
     page(script, catalog, at),
     [heading] + (branches + rest),
     signed_decimal(at + 1),
   )
   prove heading.strip_prefix(signed_decimal(at + 1) + ". ") == written.question
-  prove ([heading] + (branches + rest))[1..] == branches + rest
-  unfold customer.find_step([heading] + (branches + rest), signed_decimal(at + 1))
-  unfold catalog.is_unambiguous()
   branches_are_read(
     catalog,
     written.labels,
@@ -288,13 +225,8 @@ proof fn start_is_read(script: Script, catalog: Catalog, lines: [List<u8>], faul
 
   if script.start is :ending(faults) {
     page_grows(script, catalog, 0, script.steps.size)
-    prove lines[0] == customer.fix(catalog, faults) and lines[0].starts_with("fix ")
   } else {
     page_grows(script, catalog, 1, script.steps.size)
-    digits_are_plain(1)
-    prove page(script, catalog, 1) == step_lines(catalog, script.steps[0], 0)
-    prove lines[0] == number_of(0) + catalog.written[script.steps[0].check].question
-      and lines[0][0] == signed_decimal(1)[0]
   }
 }
 
@@ -323,14 +255,12 @@ proof fn customer_keeps_up(
   } else {
     before = script.place(catalog, fault, questions - 1)
     customer_keeps_up(script, catalog, lines, fault, questions - 1)
-    unfold customer.progress(lines, catalog, fault, questions)
     if before is :step(at) {
       check = script.steps[at].check
       written = catalog.written[check]
       catalog.answers_divide_faults(check, 0)
       step_is_read(script, catalog, lines, at, written.answer_of[fault])
       prove customer.go_to(at + 1).strip_prefix("go to ") == signed_decimal(at + 1)
-      unfold catalog.is_unambiguous()
       prove catalog.written.first_where(each => each.question == written.question) == written
     } else if before is :ending(faults) {
       prove customer.fix(catalog, faults)[0] == 'f'

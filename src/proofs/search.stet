@@ -197,7 +197,6 @@ proof fn later_splits_lose(splits: Splits, set: GroupSet, after_first: Int, know
     not splits.narrows(split, set) or ideal <= starting_with(splits, split, set)
   } by {
     optimum.is_lowest(splits, split, set)
-    optimum.easier_costs_less(splits, next, split, set)
   }
 }
 

@@ -11,10 +11,7 @@ proof fn counts_answers(splits: Splits, split: Int, end: Int) {
       .filter(part => part != 0).size
     == range_list(0, end).count(answer => splits.part(split, answer, splits.everyone()) != 0)
 
-  if end > 0 {
-    counts_answers(splits, split, end - 1)
-    prove range_list(0, end) == range_list(0, end - 1) + [end - 1]
-  }
+  if end > 0 { counts_answers(splits, split, end - 1) }
 }
 
 spec fn most_alike(splits: Splits, split: Int) -> Int {
@@ -99,11 +96,6 @@ proof fn stay_settled(
     agree_below(with_another_before, with_another, size)
   require is_settled(easiest, alone, with_another, size)
   claim are_settled(easiest, alone, with_another, size)
-
-  prove every n in 1..size { is_settled(easiest, alone, with_another, n) } by {
-    unfold is_settled(easiest, alone_before, with_another_before, n)
-    unfold is_settled(easiest, alone, with_another, n)
-  }
 }
 
 // The effort that a member spends in the shortest script for the set.
@@ -163,12 +155,6 @@ proof fn paid_in_part(splits: Splits, set: GroupSet, chosen: GroupSet, answer: I
   }
 
   splits.parts_follow_answers(best, answer, chosen)
-  prove every group in listed(splits.part(best, answer, chosen)) {
-    paid(splits, set, group)
-      == splits.effort(best) + paid(splits, splits.part(best, answer, set), group)
-  } by {
-    unfold paid(splits, set, group)
-  }
 }
 
 proof fn spent_by_parts(splits: Splits, set: GroupSet, chosen: GroupSet) {
@@ -189,7 +175,6 @@ proof fn spent_by_parts(splits: Splits, set: GroupSet, chosen: GroupSet) {
   } by {
     part = splits.part(best, answer, chosen)
     paid_in_part(splits, set, chosen, answer)
-    unfold spent(splits, splits.part(best, answer, set), part)
     sum_bounds(
       listed(part),
       group => paid(splits, set, group) - paid(splits, splits.part(best, answer, set), group),
@@ -201,12 +186,6 @@ proof fn spent_by_parts(splits: Splits, set: GroupSet, chosen: GroupSet) {
   unfold spent(splits, set, chosen)
   splits.sum_by_parts(best, chosen, group => paid(splits, set, group))
   splits.parts_add_up(best, chosen)
-  sum_scaled(
-    answers,
-    effort,
-    answer => splits.part(best, answer, chosen).count_ones(),
-    answer => effort * splits.part(best, answer, chosen).count_ones(),
-  )
   sum_same(
     answers,
     answer => listed(splits.part(best, answer, chosen)).sum(group => paid(splits, set, group)),
@@ -349,12 +328,9 @@ proof fn others_are_spread(
   if end > 0 {
     others_are_spread(splits, sums, alone, set, chosen, kept, base, first, end - 1)
     if end - 1 != kept and end - 1 != base {
-      taken = splits.part(best, end - 1, chosen).count_ones()
       splits.everyone_has_part(best, end - 1, chosen)
       if splits.part(best, end - 1, splits.everyone()) != 0 {
         prove is_spread(sums, alone, first + rest.suspects)
-        prove sums[rest.answers][first + rest.suspects]
-          <= sums[rest.answers - 1][first + rest.suspects - taken] + alone[taken]
       }
     }
   }
@@ -423,12 +399,6 @@ proof fn complete_sums_are_spread(
   require are_complete(splits, easiest, alone, with_another)
   claim are_spread(alone, alone[0], splits.groups.size)
     and are_spread(with_another, alone[0], splits.groups.size)
-
-  prove every size in 1..=splits.groups.size {
-    is_spread(alone, alone[0], size) and is_spread(with_another, alone[0], size)
-  } by {
-    unfold is_settled(easiest, alone, with_another, size)
-  }
 }
 
 spec fn parts_are_below(
@@ -537,7 +507,6 @@ proof fn shape_is_settled(
   claim with_another[0][size] <= asking + with_another[0][size - moved] + alone[k][moved]
   claim with_another[0][size] <= asking + alone[0][size + 1 - moved] + with_another[k][moved - 1]
 
-  prove has_shape(splits, easiest, split)
   unfold is_settled(easiest, alone, with_another, size)
   if easiest[k][moved] is some(effort) { prove effort * size <= asking }
 }
@@ -567,11 +536,8 @@ proof fn alone_is_below(
   } else {
     prove staying.count_ones() > 0
     base = splits.other_answer(best, kept, chosen)
-    splits.everyone_has_part(best, kept, chosen)
-    splits.everyone_has_part(best, base, chosen)
     splits.has_few_members(chosen)
     optimum.parts_are_smaller(splits, best, kept, chosen)
-    optimum.takes_least_effort(splits, best, set)
     complete_sums_are_spread(splits, easiest, alone, with_another)
     spent_by_shape(splits, alone, alone[0], with_another[0], set, chosen, kept, base)
     shape_is_settled(
@@ -609,8 +575,6 @@ proof fn another_gives_one_answer(
   claim splits.answer(split, other) != answer
     or splits.part(split, answer, chosen) != splits.part(split, answer, set)
 
-  fault_set.first_member(set & ~chosen)
-  prove has(set, other) and not has(chosen, other)
   fault_set.adds_one(chosen, other)
   prove both & set == both and both <= set by bits
   splits.parts_follow_answers(split, answer, set)
@@ -639,7 +603,6 @@ proof fn with_another_is_below(
   claim with_another[0][chosen.count_ones()] <= spent(splits, set, chosen)
 
   best = best_split(splits, set)
-  fault_set.first_member(set & ~chosen)
   other = (set & ~chosen).trailing_zeros()
   both: GroupSet = chosen | fault_set.only(other)
   its_answer = splits.answer(best, other)
@@ -681,8 +644,6 @@ proof fn sums_are_below(
   decreases set
   claim are_below(splits, alone[0], with_another[0], set, chosen)
 
-  prove chosen <= set
-
   if chosen != 0 and set.count_ones() >= 2 {
     best = best_split(splits, set)
     prove every answer in 0..splits.width {
@@ -711,7 +672,6 @@ proof fn sums_are_below(
     }
   } else if chosen != 0 {
     fault_set.first_member(set)
-    prove without_first(set) == 0
     prove chosen == set by bits
     unfold is_settled(easiest, alone, with_another, 1)
   }
@@ -794,7 +754,6 @@ proof fn later_shares_are_below(
   spends_more(splits, set, done, group)
   prove are_below(splits, shapes.alone, shapes.with_another, set, now_done)
   prove listed(set)[count] == group
-  unfold first_shares(shapes, splits, set, count + 1)
   prove weighted(splits, set, rest)
     == weight * paid(splits, set, group) + weighted(splits, set, now_rest)
   now_least = least_spent(shapes, set, count + 1)

@@ -62,7 +62,6 @@ proof fn alike_spend_the_same(
     == spent_from(script, catalog, b, place, questions)
 
   if questions > 0 {
-    prove script.after(catalog, a, place) == script.after(catalog, b, place)
     alike_spend_the_same(script, catalog, a, b, script.after(catalog, a, place), questions - 1)
   }
 }
@@ -102,10 +101,8 @@ proof fn groups_stand_for_faults(splits: Splits, script: Script, set: GroupSet) 
     == faults_total(splits.catalog, script, splits.faults_in(set))
 
   (catalog, start, size) = (splits.catalog, script.start, script.steps.size)
-  unfold splits.faults_in(set)
   if set != 0 {
     fault_set.first_member(set)
-    splits.members_are_groups(set)
     (group, rest) = (set.trailing_zeros(), fault_set.without_first(set))
     groups_stand_for_faults(splits, script, rest)
     splits.first_group_is_apart(set)
@@ -182,7 +179,6 @@ proof fn part_takes_branch(
 
   splits.stands_for_check(split)
   splits.members_are_groups(set)
-  splits.parts_follow_answers(split, answer, set)
 }
 
 // Everyone pays for the question, and then each part goes its own way.
@@ -257,14 +253,11 @@ proof fn one_answer(
         - share_of(splits, script, branch, questions - 1, group)
       == splits.effort(split) * splits.weight(group)
   } by {
-    unfold share_of(splits, script, :step(at), questions, group)
-    unfold share_of(splits, script, branch, questions - 1, group)
     prove spent_from(script, splits.catalog, splits.member_of(group), :step(at), questions)
       == splits.effort(split)
         + spent_from(script, splits.catalog, splits.member_of(group), branch, questions - 1)
   }
 
-  unfold splits.frequency(part)
   sum_scaled(
     listed(part),
     splits.effort(split),
@@ -321,7 +314,6 @@ proof fn part_is_served(
       )
   } by {
     fault_set.lists_all(set)
-    unfold onward(script, splits.catalog, splits.member_of(group), :step(at), questions)
   }
 }
 
@@ -377,7 +369,6 @@ proof fn costs_at_least_optimum(
   } else {
     // With nothing more asked, two groups would share an ending, which can't be right for both.
     fault_set.lists_all(set)
-    splits.members_are_groups(set)
     (a, b) = (splits.member_of(listed(set)[0]), splits.member_of(listed(set)[1]))
     splits.groups_differ(listed(set)[0], listed(set)[1])
     stop: Next = if questions > 0 and place is :step(_) { :missing } else { place }

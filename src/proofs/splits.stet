@@ -153,13 +153,6 @@ proof fn row_is_filled(
   require is_filled_to(checks, order, groups, width, before, split, answer)
 
   claim is_filled_to(checks, order, groups, width, after, split, answer + 1)
-
-  prove every other in 0..order.size.round_up(lanes) {
-    every each in 0..width {
-      row_in(after, width, other, each)
-        == if other == split and each == answer { row } else { row_in(before, width, other, each) }
-    }
-  }
 }
 
 spec fn frequency_in(catalog: Catalog, groups: [FaultSet], set: GroupSet) -> Int {
@@ -275,9 +268,6 @@ pub proof fn Splits.parts_follow_answers(self, split: Int, answer: Int, set: Gro
   claim every group in 0..max_faults {
     has(@part(split, answer, set), group) == (has(set, group) and @answer(split, group) == answer)
   }
-
-  @members_are_groups(set)
-  prove is_row(@catalog.checks, @checks, @groups, split, answer, @giving(split, answer))
 }
 
 pub proof fn Splits.members_are_groups(self, set: GroupSet) {
@@ -292,7 +282,6 @@ pub proof fn Splits.spare_keeps_whole(self, split: Int, set: GroupSet) {
   claim @part(split, 0, set) == set
 
   @parts_follow_answers(split, 0, set)
-  fault_set.same_members(@part(split, 0, set), set)
 }
 
 pub proof fn Splits.narrows_if_answers_differ(
@@ -305,10 +294,6 @@ pub proof fn Splits.narrows_if_answers_differ(
   require 0 <= split < @checks.size, @has_all(set), has(set, a), has(set, b)
   require @answer(split, a) != @answer(split, b)
   claim @narrows(split, set)
-
-  prove every answer in 0..@width { @part(split, answer, set) != set } by {
-    @parts_follow_answers(split, answer, set)
-  }
 }
 
 pub proof fn Splits.some_split_narrows(self, set: GroupSet) {
@@ -316,7 +301,6 @@ pub proof fn Splits.some_split_narrows(self, set: GroupSet) {
   claim any split in 0..@checks.size { @narrows(split, set) }
 
   fault_set.lists_all(set)
-  @members_are_groups(set)
   (a, b) = (listed(set)[0], listed(set)[1])
   (of_a, of_b) = (@groups[a], @groups[b])
   prove of_a != of_b and @catalog.is_group(of_a) and @catalog.is_group(of_b)
@@ -442,10 +426,6 @@ pub proof fn Splits.asking_is_limited(self, split: Int, set: GroupSet) {
   claim @effort(split) * @frequency(set) <= max_amount
 
   @frequency_is_limited(set)
-  @efforts_rise()
-  prove @effort(split) <= (@efforts.last() else 0)
-  prove @effort(split) * @frequency(set)
-    <= (@efforts.last() else 0) * @catalog.cases(@catalog.all_faults())
 }
 
 // The faults in these groups.
@@ -491,10 +471,8 @@ pub proof fn Splits.has_whole_groups(self, set: GroupSet) {
 
   claim @frequency(set) == @catalog.cases(@faults_in(set))
 
-  unfold @faults_in(set)
   if set != 0 {
     fault_set.first_member(set)
-    @members_are_groups(set)
     (first, rest) = (set.trailing_zeros(), fault_set.without_first(set))
     @has_whole_groups(rest)
     prove every fault in 0..max_faults {
@@ -526,14 +504,11 @@ pub proof fn Splits.frequencies_add(self, a: GroupSet, b: GroupSet) {
   claim (a | b).count_ones() == a.count_ones() + b.count_ones()
 
   fault_set.sum_of_union(a, b, group => @weight(group))
-  fault_set.lists_union(a, b)
 }
 
 pub proof fn Splits.frequency_from_first(self, set: GroupSet) {
   require set != 0
   claim @frequency(set) == @weight(set.trailing_zeros()) + @frequency(fault_set.without_first(set))
-
-  fault_set.first_member(set)
 }
 
 pub proof fn Splits.frequency_of_one(self, group: FaultId) {
@@ -546,19 +521,11 @@ pub proof fn Splits.has_few_members(self, set: GroupSet) {
   require @has_all(set)
   claim set & @everyone() == set
   claim set.count_ones() <= @groups.size and @everyone().count_ones() == @groups.size
-
-  prove set & @everyone() == set and @everyone().count_ones() == @groups.size by {
-    cases @groups.size
-  }
-
-  fault_set.subset_has_fewer(set, @everyone())
 }
 
 pub proof fn Splits.everyone_has_part(self, split: Int, answer: Int, set: GroupSet) {
   require @has_all(set)
   claim @part(split, answer, set) == 0 or @part(split, answer, @everyone()) != 0
-
-  @has_few_members(set)
 }
 
 // An answer leaves out no more of a set than it does of everyone.
@@ -623,10 +590,6 @@ pub proof fn Splits.stands_for_check(self, split: Int) {
   claim @catalog.checks[@checks[split]].answer_count() <= @width
   claim every group in 0..@groups.size {
     @answer(split, group) == @catalog.checks[@checks[split]].answer_of[@member_of(group)]
-  } by {
-    prove @catalog.is_group(@groups[group])
-    fault_set.first_member(@groups[group])
-    unfold @member_of(group)
   }
 }
 
@@ -644,8 +607,6 @@ pub spec fn Splits.split_for(self, check: Int) -> Int {
 pub proof fn Splits.is_like_its_group(self, fault: FaultId) {
   require fault < @catalog.faults.size
   claim @catalog.are_alike(fault, @member_of(@group_of(fault)))
-
-  prove @catalog.is_group(@groups[@group_of(fault)])
 }
 
 pub proof fn Splits.groups_come_back(self, set: GroupSet) {
@@ -666,7 +627,6 @@ pub proof fn Splits.groups_come_back(self, set: GroupSet) {
   } by {
     both = @groups[group] & @faults_in(set)
     if both != 0 {
-      fault_set.first_member(both)
       @is_in_one_group(group, both.trailing_zeros())
     } else {
       prove not has(both, @member_of(group))
@@ -724,12 +684,9 @@ pub proof fn Splits.narrows_its_faults(self, split: Int, set: GroupSet) {
   first = set.trailing_zeros()
   other = @other_answer(split, @answer(split, first), set)
   fault_set.first_member(@part(split, other, set))
-  second = @part(split, other, set).trailing_zeros()
   @parts_follow_answers(split, other, set)
-  @members_are_groups(set)
   @stands_for_check(split)
   @groups_come_back(set)
-  prove has(@faults_in(set), @member_of(first)) and has(@faults_in(set), @member_of(second))
 }
 
 pub proof fn Splits.one_group_is_alike(self, set: GroupSet, a: FaultId, b: FaultId) {
@@ -741,7 +698,6 @@ pub proof fn Splits.one_group_is_alike(self, set: GroupSet, a: FaultId, b: Fault
   @is_like_its_group(b)
   fault_set.first_member(set)
   prove fault_set.without_first(set) == 0
-  prove @group_of(a) == @group_of(b)
 }
 
 pub proof fn Splits.first_group_is_apart(self, set: GroupSet) {
@@ -768,9 +724,6 @@ pub proof fn Splits.groups_differ(self, a: Int, b: Int) {
   require 0 <= a < b < @groups.size
   claim not @catalog.are_alike(@member_of(b), @member_of(a))
 
-  prove @catalog.is_group(@groups[a])
-
-  @is_in_one_group(a, @member_of(b))
   @is_in_one_group(b, @member_of(b))
 }
 
