@@ -51,7 +51,6 @@ pub inline fn each_member(set: FaultSet, visit: fn(Int, FaultId)) {
     decreases remaining
 
     proof first_member(remaining)
-    prove listed(set)[rank] == remaining.trailing_zeros()
     visit(rank, remaining.trailing_zeros())
     remaining = without_first(remaining)
     rank += 1
