@@ -30,7 +30,8 @@
 - Names, questions and answers match exactly, apart from the spaces around them, and can't be
   repeated. A fault's name can't have a comma or be `*`, and an answer can't have a colon or begin
   with `#`. An answer may list no faults.
-- Files are UTF-8, with no control characters but tabs and line endings.
+- Files are UTF-8, with no control characters but tabs and line endings. One may begin with a single
+  byte-order mark.
 - The current script's steps are numbered 1, 2, 3 and so on, and it starts at step 1. Several
   branches may share a step.
 - Flaws in the current script are reported, and the exit code is still 0. If some fault never reaches

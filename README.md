@@ -55,7 +55,7 @@ A set of suspects is a 20-bit mask, and what's known about it is kept in a flat 
 
 | Twenty faults, and | Time | Memory |
 |-|-|-|
-| a help center's 40 to 1,000 checks (TICKET.md) | 0.9 ms, half of it starting up | 1 MB |
+| a help center's 40 to 1,000 checks | 0.9 ms, half of it starting up | 1 MB |
 | 20,000 such checks | 11 ms | 3.5 MB |
 | 1,000 checks where many scripts nearly tie, as when effort grows with the number of answers | 0.1 to 0.5 s | 2.5 MB |
 | 10,000 of those, which fill the whole table | 2 to 4 s | 13 MB |
@@ -64,22 +64,56 @@ It uses one core, because just linking in threads would add a third to a usual r
 takes about twice as long on a processor without AVX-512.
 
 ## What's proved
-Whenever a script is built, for any catalog:
-- Following any fault's answers leads to an ending that includes that fault.
-- An ending lists just the suspects who are left, and no check could tell them apart.
+The claims are about the tuned code that runs, and hold for any catalog. Three files say what their
+words mean, and are the ones to review: src/catalog_format.stet for a catalog's text, src/script.stet
+for following a script, and src/customer.stet for following a printed one.
 
-That every question narrows the suspects is checked on every run: the search proposes each question,
-and the program would stop with a panic if one didn't. So it's proved that no finished script has one.
+**The shortest script** (src/planner.stet)
+- Following any fault's answers leads to an ending that includes that fault. An ending lists just
+  the suspects who are left, and no check could tell them apart.
+- Every question narrows the suspects.
+- No script that takes everyone to such an ending has a lower total, even one that shares steps or
+  repeats a question. This covers the search, its three bounds, its memo and the full table.
+- Where checks give the same total, the easier one is chosen, and then the one that's listed first
+  (src/costs.stet).
+- Planning always ends, and never panics, given enough memory and stack. It refuses a catalog only
+  if the total frequency times the largest effort is above 10^17.
 
-These are about the script in memory. Following a current script is also proved to end, even if the
-script has a loop.
+**The printed script** (src/report.stet, src/script_file.stet)
+- A customer who goes by the text alone, finding each step by its number and each answer by its
+  label, is told the fix that a shortest script gives them, for the same effort.
+- The command prints no script but that text (src/main.stet).
+
+**Reading a catalog** (src/catalog_file.stet, src/quick_reader.stet)
+- The plain reader accepts exactly the valid files, and gives the faults, checks and answers that
+  they list. It always ends, and never panics.
+- The quick reader accepts only files that the plain one does, and gives the same catalog.
+- In every catalog, each fault has one answer to each check, and that answer has a label.
+
+**The figures and findings** (src/script.stet, src/audit.stet, src/catalog.stet)
+- Two faults are grouped as inseparable exactly when no check tells them apart.
+- A script's total, and each fault's effort, are what its customers spend. It has no total exactly
+  when some fault never reaches an ending. Following it always ends, even if it has a loop.
+- Every flaw that's found in the current script is real, with the right faults and step. Every fault
+  that the script fails is found, and so is every question that rules nothing out.
+- Averages and percentages are rounded to the nearest hundredth, with halves going up.
+
+The proofs trust the compiler, and some of the standard library.
 
 ## What's only tested
-- That a script is built at all, that its total effort is the lowest possible, and how ties are broken.
-  It's compared with a plain version on twenty faults and forty checks, on nine faults and a hundred,
-  and with a Huffman code on over 1,000 checks. The search and its bounds are also compared with the
-  full table.
-- That the quick reader gives the plain reader's catalog, on generated and damaged files.
-- Reading the files, printing the script, naming the inseparable faults, and the comparison.
+- Getting a file's bytes to a reader, and passing its catalog on (src/main.stet). The readers' proofs
+  start from the bytes that they're given.
+- That the quick reader ends, doesn't panic as it refills its buffer, and accepts ordinary files. If
+  it declined them all, the program would only be slower.
+- Reading the current script. The proofs about it start from the script in memory.
+- The words below `---`, and that each proved figure or finding is put in the right sentence or
+  column. They're compared with a customer who reads only the text, on generated scripts.
+- That printing and comparing finish without a panic. Their claims say what they give when they do.
+- The messages for mistakes, the exit codes, and the speed.
 
-Totals are checked at run time, so one is never silently wrong from overflow.
+The tests also compare the planner with a plain version, the search with the full table, and the two
+readers with each other.
+
+## What's checked at run time
+A current script's totals are kept in 128 bits. One that overflowed would stop the program, so it's
+never silently wrong.
