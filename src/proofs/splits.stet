@@ -159,6 +159,14 @@ spec fn frequency_in(catalog: Catalog, groups: [FaultSet], set: GroupSet) -> Int
   listed(set).sum(group => weight_in(catalog, groups, group))
 }
 
+proof fn frequencies_add(catalog: Catalog, groups: [FaultSet], a: GroupSet, b: GroupSet) {
+  require a & b == 0
+  claim frequency_in(catalog, groups, a | b)
+    == frequency_in(catalog, groups, a) + frequency_in(catalog, groups, b)
+
+  fault_set.sum_of_union(a, b, group => weight_in(catalog, groups, group))
+}
+
 spec fn piece_of(set: GroupSet, piece: Int) -> GroupSet {
   if piece == 0 { set & 0x7f } else if piece == 1 { set & 0x3f80 } else { set & 0xf_c000 }
 }
@@ -228,18 +236,22 @@ proof fn table_grows(
     prove entry_for(before, rest, piece) == frequency_in(catalog, groups, piece_of(rest, piece))
     if piece == group / piece_bits and has(set, group) {
       prove piece_of(set, piece) == piece_of(rest, piece) | fault_set.only(group) by bits
-      fault_set.sum_of_union(
-        piece_of(rest, piece),
-        fault_set.only(group),
-        each => weight_in(catalog, groups, each),
-      )
-      fault_set.lists_one(group)
+      prove piece_of(rest, piece) & fault_set.only(group) == 0 by bits
+      prove frequency_in(catalog, groups, piece_of(set, piece))
+          == frequency_in(catalog, groups, piece_of(rest, piece))
+            + weight_in(catalog, groups, group) by {
+        frequencies_add(catalog, groups, piece_of(rest, piece), fault_set.only(group))
+        fault_set.lists_one(group)
+      }
+
       prove entry_for(after, set, piece)
           == entry_for(before, rest, piece) + weight_in(catalog, groups, group) by {
         cases group
       }
     } else {
       prove piece_of(set, piece) == piece_of(rest, piece) by bits
+      prove frequency_in(catalog, groups, piece_of(set, piece))
+        == frequency_in(catalog, groups, piece_of(rest, piece))
       prove entry_for(after, set, piece) == entry_for(before, rest, piece) by { cases group }
     }
   }
@@ -253,13 +265,21 @@ proof fn pieces_add_up(splits: Splits, set: GroupSet) {
         + entry_for(splits.frequencies, set, 2)
   }
 
-  fault_set.sum_of_union(piece_of(set, 0), piece_of(set, 1), group => splits.weight(group))
-  fault_set.sum_of_union(
-    piece_of(set, 0) | piece_of(set, 1),
-    piece_of(set, 2),
-    group => splits.weight(group),
-  )
-  prove piece_of(set, 0) | piece_of(set, 1) | piece_of(set, 2) == set by bits
+  (low, middle, high) = (piece_of(set, 0), piece_of(set, 1), piece_of(set, 2))
+  prove low & middle == 0 and (low | middle) & high == 0 and low | middle | high == set by bits
+  frequencies_add(splits.catalog, splits.groups, low, middle)
+  frequencies_add(splits.catalog, splits.groups, low | middle, high)
+  prove splits.frequency(set) == frequency_in(splits.catalog, splits.groups, set)
+  if splits.has_all(set) {
+    prove every piece in 0..3 {
+      entry_for(splits.frequencies, set, piece)
+        == frequency_in(splits.catalog, splits.groups, piece_of(set, piece))
+    } by {
+      unfold are_the_frequencies(
+        splits.catalog, splits.groups, splits.groups.size, splits.frequencies,
+      )
+    }
+  }
 }
 
 // A spare lane counts as a split here.
