@@ -309,7 +309,6 @@ fn repeated_hashes(checks: [Check]) -> Set<u32> {
     }
 
     if slots[at] == hash { _ = repeated.add(hash) }
-    proof stays_findable(slots, hash, at)
     slots[at] = hash
   }
 

@@ -245,7 +245,6 @@ fn read_check(entry: Entry, edit catalog: Catalog, listed: ProofOnly<List<Pair>>
   var answers = Answers {}
   spec pairs = block_from(entry).answers
   for done, line in entry.answers {
-    invariant are_answers(catalog.faults, answers, pairs[..done])
     invariant catalog_format.are_valid_answers(pairs[..done], listed)
       and every i in 0..done { has_label(entry.answers[i].text.bytes) }
 

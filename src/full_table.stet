@@ -410,6 +410,7 @@ inline fn lowered(rows: [Row], high: GroupSet, answers: [Answer], least: Row) ->
 
   var totals: Row = [0; row_size], patterns: u64 = 0
   for done, answer in answers {
+    // Capping a sum as it grows gives the same as capping it at the end.
     invariant every lane in 0..row_size {
       totals[lane] == min(looked_up(rows, high, answers[..done], lane), least[lane])
     }

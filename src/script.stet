@@ -187,9 +187,6 @@ pub fn Script.total_effort(self, catalog: Catalog) -> i128? {
 
   var total: i128 = 0
   for id, fault in catalog.faults {
-    invariant total == range_list(0, id)
-      .sum(earlier => catalog.frequency(earlier) * @spent(catalog, earlier, @steps.size))
-
     journey = @follow(catalog, id)
     if journey.outcome is not :ending(_) { return none }
     total += journey.effort * fault.frequency

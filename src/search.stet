@@ -168,7 +168,6 @@ simd fn Search.total_below(edit self, splits: Splits, set: GroupSet, limit: Int)
     spec first = next
     while next < splits.efforts.size and splits.efforts[next] == effort {
       invariant next % lanes == 0 and first <= next and best.total <= lowest_bound <= unreachable
-      invariant (old @candidates).is_prefix_of(@candidates)
       invariant is_gathered(
         splits,
         set,

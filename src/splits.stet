@@ -139,9 +139,6 @@ simd fn answer_rows(
     var by_fault = [u8(0); 32], given = [u8(0); 32]
     for fault in 0..max_faults { by_fault[fault] = checks[index].answer_of[fault] }
     for group in 0..32 { given[group] = by_fault[member[group]] }
-    prove every group in 0..groups.size {
-      given[group] == answer_in(checks, order, groups, split, group)
-    }
 
     for answer in 0..width {
       wanted = u8(answer)

@@ -212,7 +212,6 @@ proof fn firsts_are_most_frequent(splits: Splits, set: GroupSet, chosen: GroupSe
   } else {
     splits.weights_fall(set.trailing_zeros(), chosen.trailing_zeros())
     splits.frequency_from_first(set)
-    splits.frequency_from_first(chosen)
     fewer_without_firsts(set, count - 1)
     firsts_are_most_frequent(splits, without_first(set), without_first(chosen), count - 1)
   }

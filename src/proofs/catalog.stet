@@ -72,18 +72,6 @@ proof fn mask_wraps(size: Size, at: Size) {
   claim (at + 1) & (size - 1) == if at + 1 == size { 0 } else { at + 1 } by bits
 }
 
-proof fn stays_findable(slots: [u32], hash: u32, at: Int) {
-  spec after = slots.with_item_at(at, hash)
-
-  require hash != 0,
-    0 <= at < slots.size,
-    slots[at] == 0 or slots[at] == hash,
-    is_passed(slots, hash, at)
-
-  claim is_findable(after, hash) and (slots[at] == hash or not is_findable(slots, hash))
-  claim every other: u32 { not is_findable(slots, other) or is_findable(after, other) }
-}
-
 pub proof fn lines_come_first(lines: [List<u8>], rest: [u8]) {
   require every line in lines { not line.has('\n') }
   claim (as_lines(lines) + rest).parts('\n') == lines + rest.parts('\n')

@@ -72,11 +72,9 @@ pub proof fn pair_at_colon(text: [u8], from: Int, colon: Int, to: Int) {
     == Pair { before: text[from..colon].trim(), after: text[colon + 1..to].trim() }
 
   (start, end) = trimmed_range(text, from, to)
-  trims_to(text, from, start, end, to)
   line = text[start..end]
   prove start <= colon < end and line[colon - start] == ':'
   prove line.find_or_end(':') == colon - start
-  trim_ignores_spaces(text, from, start, colon, colon)
 }
 
 // A line's first byte that isn't a space says what kind of line it is.
@@ -191,15 +189,7 @@ proof fn pairs_are_tidy(lines: [List<u8>]) {
   require every line in lines { not line.has('\n') }
   claim is_all_tidy(listing_of(lines))
 
-  if lines.last() is some(last) {
-    pairs_are_tidy(lines[..lines.size - 1])
-    pair_is_tidy(last.trim())
-  }
-}
-
-proof fn pair_is_tidy(text: [u8]) {
-  require not text.has('\n')
-  claim is_tidy(pair_of(text))
+  if lines.last() is some(last) { pairs_are_tidy(lines[..lines.size - 1]) }
 }
 
 proof fn labels_are_distinct(answers: [Pair], faults: [Pair]) {

@@ -32,7 +32,6 @@ proof fn parts_share_answers(splits: Splits, split: Int, a: FaultId, b: FaultId)
   claim any part in all_parts(splits, split) { has(part, a) }
 
   everyone = splits.everyone()
-  unfold all_parts(splits, split)
   optimum.empty_parts_are_free(splits, split, everyone, splits.width)
   prove has(everyone, a) and has(everyone, b)
   splits.has_own_answer(split, everyone, a)
@@ -379,7 +378,6 @@ proof fn guess_is_close(
   }
 
   (parts, answers) = (all_parts(splits, split), answers_for(splits, split))
-  unfold looked_up(rows, high, answers, lane)
   parts_of_everyone(splits, split, set, splits.width)
   is_settled = splits.narrows(split, set)
     and (patterns_of(splits, high, split) == 0
@@ -394,45 +392,6 @@ proof fn guess_is_close(
     prove splits.has_all(parts[at] & set)
     prove not splits.narrows(split, set) or parts[at] & set != set
     if patterns_of(splits, high, split) == 0 { no_pattern_is_left_out(high, answers) }
-  }
-
-  lookups_compare(splits, rows, high, answers, parts, lane, set, is_settled)
-}
-
-proof fn lookups_compare(
-  splits: Splits,
-  rows: [Row],
-  high: GroupSet,
-  answers: [Answer],
-  parts: [GroupSet],
-  lane: Int,
-  set: GroupSet,
-  are_equal: Bool,
-) {
-  require answers.size == parts.size,
-    every at in 0..parts.size {
-      entry_after(rows, high, answers[at], lane) >= optimum(splits, parts[at] & set)
-        and (not are_equal
-          or entry_after(rows, high, answers[at], lane) == optimum(splits, parts[at] & set))
-    }
-
-  claim answers.sum(answer => entry_after(rows, high, answer, lane))
-    >= parts.sum(part => optimum(splits, part & set))
-  claim not are_equal
-    or answers.sum(answer => entry_after(rows, high, answer, lane))
-      == parts.sum(part => optimum(splits, part & set))
-
-  if parts.size > 0 {
-    lookups_compare(
-      splits,
-      rows,
-      high,
-      answers[..parts.size - 1],
-      parts[..parts.size - 1],
-      lane,
-      set,
-      are_equal,
-    )
   }
 }
 
@@ -597,6 +556,7 @@ proof fn later_pass_settles(
   }
 
   if identical(row, rows[high]) {
+    // A pass that changes nothing would do the same again, so each size follows from the last.
     prove is_exact_below(splits, high, row, 1)
     prove is_exact_below(splits, high, row, 2)
     prove is_exact_below(splits, high, row, 3)

@@ -179,7 +179,6 @@ proof fn trading_costs_nothing(items: [Item], width: Int, light: Int, deep: Int)
 
   moved = Item { weight: items[deep].weight, depth: items[light].depth }
   sum_with(items, deep, moved, item => item.weight * item.depth)
-  sum_without(items.with_item_at(deep, moved), light, item => item.weight * item.depth)
 }
 
 spec fn deepest(items: [Item]) -> Int {

@@ -201,8 +201,6 @@ pub proof fn parts_stay_costly(splits: Splits, split: Int, answer: Int, set: Gro
   part = splits.part(split, answer, set)
   prove every other in 0..splits.checks.size {
     splits.effort(other) > 0 or not splits.narrows(other, part)
-  } by {
-    prove not splits.narrows(other, set)
   }
 }
 
@@ -328,7 +326,6 @@ proof fn part_is_kept_whole(splits: Splits, split: Int, answer: Int, other: Int,
   if part == 0 {} else {
     shared = splits.answer(other, part.trailing_zeros())
     splits.parts_follow_answers(split, answer, set)
-    splits.parts_follow_answers(other, shared, part)
     fault_set.same_members(splits.part(other, shared, part), part)
     part_costs_no_more(splits, other, part, shared, splits.width)
   }

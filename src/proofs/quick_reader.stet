@@ -15,11 +15,6 @@ spec fn reading(listing: Listing, text: [u8]) -> Listing {
   reading(listing.with_line(text[..end]), text[min(end + 1, text.size)..])
 }
 
-proof fn first_line_is_read(listing: Listing, line: [u8], rest: [u8]) {
-  require not line.has('\n')
-  claim reading(listing, line + ['\n'] + rest) == reading(listing.with_line(line), rest)
-}
-
 proof fn readings_join(listing: Listing, first: [u8], second: [u8]) {
   require ends_with_line(first)
   decreases first.size
@@ -105,8 +100,6 @@ proof fn line_is_read(listing: Listing, text: [u8], start: Int, stop: Int, end: 
     == reading(listing.with_line(text[start..stop]), text[stop + 1..end])
 
   if text[stop] == '\n' {} else {
-    after = listing.with_line(text[start..stop])
-    first_line_is_read(after, text[stop + 1..stop + 1], text[stop + 2..end])
     catalog_format.line_ignores_return(listing, text, start, stop)
   }
 }
@@ -564,14 +557,11 @@ proof fn check_is_finished(before: Reader, after: Reader, listing: Listing) {
       and listing.checks.last() is some(block) {
     (earlier, words) =
       (before.wording[..draft.wording_start], before.wording[draft.wording_start..])
-    written = catalog_format.all_written(listing.checks[..listing.checks.size - 1], listing.faults)
-    added = catalog_format.written_from(block, listing.faults)
     draft_is_written(
       check, draft, before.faults, listing.faults, block, words, before.unused_labels,
     )
 
     unfold catalog_format.is_valid_check(block, listing.faults)
-    prove catalog_format.all_written(listing.checks, listing.faults) == written + [added]
   }
 }
 

@@ -106,8 +106,6 @@ proof fn nests_further(
     prove after[u32(set)] == before[set] & before[u32(set) | bit]
   }
 
-  prove every answer in answers { after.get(answer) == answer }
-
   prove every set: FaultSet {
     every larger: FaultSet {
       if set < after.size

@@ -196,7 +196,6 @@ proof fn step_is_read(script: Script, catalog: Catalog, lines: [List<u8>], at: S
   branches =
     branch_lines(catalog, written.labels, step.branches, number_of(at).size, step.branches.size)
   rest = lines[page(script, catalog, at + 1).size..]
-  prove lines == page(script, catalog, at + 1) + rest
   prove page(script, catalog, at + 1) == page(script, catalog, at) + ([heading] + branches)
   other_lines_are_passed(
     page(script, catalog, at),
@@ -263,7 +262,6 @@ proof fn customer_keeps_up(
       prove customer.go_to(at + 1).strip_prefix("go to ") == signed_decimal(at + 1)
       prove catalog.written.first_where(each => each.question == written.question) == written
     } else if before is :ending(faults) {
-      prove customer.fix(catalog, faults)[0] == 'f'
       prove customer.fix(catalog, faults).strip_prefix("go to ") is none
     }
   }

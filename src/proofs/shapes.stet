@@ -575,7 +575,6 @@ proof fn another_gives_one_answer(
   claim splits.answer(split, other) != answer
     or splits.part(split, answer, chosen) != splits.part(split, answer, set)
 
-  fault_set.adds_one(chosen, other)
   prove both & set == both and both <= set by bits
   splits.parts_follow_answers(split, answer, set)
   giving = splits.giving(split, answer)

@@ -126,7 +126,6 @@ proof fn groups_stand_for_faults(splits: Splits, script: Script, set: GroupSet) 
       fault => catalog.frequency(fault),
       fault => catalog.frequency(fault) * spent_from(script, catalog, fault, start, size),
     )
-    unfold share_of(splits, script, start, size, group)
     prove share_of(splits, script, start, size, group)
       == faults_total(catalog, script, splits.groups[group])
   }

@@ -241,18 +241,15 @@ proof fn table_grows(
           == frequency_in(catalog, groups, piece_of(rest, piece))
             + weight_in(catalog, groups, group) by {
         frequencies_add(catalog, groups, piece_of(rest, piece), fault_set.only(group))
-        fault_set.lists_one(group)
       }
 
       prove entry_for(after, set, piece)
-          == entry_for(before, rest, piece) + weight_in(catalog, groups, group) by {
-        cases group
-      }
+        == entry_for(before, rest, piece) + weight_in(catalog, groups, group)
     } else {
       prove piece_of(set, piece) == piece_of(rest, piece) by bits
       prove frequency_in(catalog, groups, piece_of(set, piece))
         == frequency_in(catalog, groups, piece_of(rest, piece))
-      prove entry_for(after, set, piece) == entry_for(before, rest, piece) by { cases group }
+      prove entry_for(after, set, piece) == entry_for(before, rest, piece)
     }
   }
 }
@@ -270,16 +267,6 @@ proof fn pieces_add_up(splits: Splits, set: GroupSet) {
   frequencies_add(splits.catalog, splits.groups, low, middle)
   frequencies_add(splits.catalog, splits.groups, low | middle, high)
   prove splits.frequency(set) == frequency_in(splits.catalog, splits.groups, set)
-  if splits.has_all(set) {
-    prove every piece in 0..3 {
-      entry_for(splits.frequencies, set, piece)
-        == frequency_in(splits.catalog, splits.groups, piece_of(set, piece))
-    } by {
-      unfold are_the_frequencies(
-        splits.catalog, splits.groups, splits.groups.size, splits.frequencies,
-      )
-    }
-  }
 }
 
 // A spare lane counts as a split here.
