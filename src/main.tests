@@ -76,6 +76,13 @@ test "its own output can be the current script" with scenarios {
   })
 }
 
+test "a note below the current script may have colors in it" with scenarios {
+  with_tool(() => {
+    write_file("noted", concat([current, "---\n\u{1b}[1mApproved\u{1b}[0m\n"]))
+    expect run_command("printer --current noted") == run_command("printer --current current")
+  })
+}
+
 test "a catalog that the quick reader declines gets the same script" with scenarios {
   with_tool(() => {
     write_file("odd", concat(["# This comment has a bell: \u{7}\n", printer]))
