@@ -29,6 +29,14 @@ test "a long script reads back, and what follows the end mark is ignored" {
   expect read("{write(planned, catalog)}---\nanything\n", catalog) == planned
 }
 
+test "no text below the end mark changes the script" (notes: List<Char>) {
+  catalog = catalog_of([1, 1], [(1, "01")])
+  script = each("fix f0\n", "1. q0?\r\n a0: fix f0\r\n")
+  mark = each("---\n", "--- \r\n", "  ---\n")
+  below = notes.map(character => "{character}").join("")
+  expect read("{script}{mark}{below}", catalog) == read(script, catalog)
+}
+
 fn refusal(file: Str) -> Text {
   catalog = catalog_of([1, 1], [(1, "01")])
   _ = read(file, catalog) catch mistake { return "{mistake.line else 0}: {mistake.message}" }
