@@ -81,8 +81,7 @@ fn instruction_for(next: Next, catalog: Catalog) -> Text? {
 
 // Accepts a script that misleads customers, since the comparison is there to report that.
 pub fn read(file: Str, catalog: Catalog) -> Script {
-  all_lines = lines.significant(file)
-  body = all_lines[..all_lines.find_where(line => line.text == end_mark) else all_lines.size]
+  body = lines.significant(above_end_mark(file))
   if body.is_empty() { fail Mistake { line: none, message: "the script is empty" } }
   if body is [line] and line.text.starts_with("fix ") {
     return Script { start: read_instruction(line, line.text, catalog, 0), steps: [] }
@@ -105,6 +104,16 @@ pub fn read(file: Str, catalog: Catalog) -> Script {
   }
 
   Script { start: :step(0), steps }
+}
+
+fn above_end_mark(file: Str) -> Str {
+  var start = 0
+  for line in file.split('\n') {
+    if line.trim() == end_mark { return file[..start] }
+    start += line.size + 1
+  }
+
+  file
 }
 
 fn read_question(line: Line, number: Int, catalog: Catalog) -> Step {
