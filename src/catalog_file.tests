@@ -65,3 +65,8 @@ test "each fault has exactly one answer to a check" {
   expect refusal("{two_faults} y: a")
     == "3: an indented line is an answer, and has to follow a check"
 }
+
+test "a check isn't lost behind a comment that ends in a lone CR" {
+  expect refusal("{two_faults}# new\rcheck 1: q\r y: a\r n: b\r")
+    == "3: the line has a control character"
+}
