@@ -54,16 +54,17 @@ pub fn significant(file: Str) -> List<Line> {
     prove catalog_format.listing_of(parts[..index + 1]) == listing_in(lines).with_line(raw.bytes)
     is_indented = not raw.is_empty() and raw[0].is_space()
     line = Line { number: index + 1, is_indented, text: raw.trim() }
-    if line.text.is_empty() or line.text.starts_with("#") { continue }
+    if line.text.is_empty() { continue }
 
-    // Names are printed as they're written, so they mustn't be able to control a terminal.
+    // Names are printed as they're written, so they mustn't be able to control a terminal. In a
+    // comment, a lone CR would hide what an editor shows as the next line.
     if any_control(line.text) {
       proof unfold catalog_format.is_well_formed(line.text.bytes)
       proof catalog_format.bad_line_stays(parts, index + 1)
       fail line.mistake("the line has a control character")
     }
 
-    lines.push(line)
+    if not line.text.starts_with("#") { lines.push(line) }
   }
 
   lines
@@ -105,10 +106,11 @@ test "comments, blank lines, a byte-order mark and CR LF are passed over" {
 expect significant("a\nb\u{1b}[2J") fails Mistake { line: 2, .. }
 
 test "a line is refused for just the control characters, other than a tab" {
+  start = each("a", "a\n#")
   for code in 0..u32(0x300) {
     is_control = code != '\t' and (code < 0x20 or 0x7f <= code <= 0x9f)
     character = Char.of(code) else continue
-    is_refused = significant("a{character}b").is_empty() catch _ { true }
+    is_refused = significant("{start}{character}b").is_empty() catch _ { true }
     expect is_refused == (is_control and character != '\n')
   }
 }

@@ -85,7 +85,10 @@ test "a note below the current script may have colors in it" with scenarios {
 
 test "a catalog that the quick reader declines gets the same script" with scenarios {
   with_tool(() => {
-    write_file("odd", concat(["# This comment has a bell: \u{7}\n", printer]))
+    write_file("odd", concat([
+      "# This line is too long for its buffer{".".repeat(20_000)}\n",
+      printer,
+    ]))
     expect run_command("odd") == CommandResult { stdout: printer_output }
   })
 }

@@ -128,6 +128,7 @@ test "it declines every kind of mistake" {
     "check 1: q\n y: *",
     "fault 1: a\nfault 2: a",
     "fault 1: a\n y: a",
+    "fault 1: a\n# \u{1b}",
     "fault 1: a\ncheck 100000000000000001: q\n y: a",
     List.filled_by(21, i => "fault 1: f{i}\n").join(""),
     check,
@@ -155,7 +156,6 @@ test "it leaves unusual layouts to the plain reader" {
     "fault 1: a\ncheck 1: q\n y: *\nfault 1: b",
     "fault 1: {"a".repeat(buffer_size)}",
     "fault 1: a\ncheck 1: q\n y: *\n" + List.filled_by(99, i => " {i}:\n").join(""),
-    "fault 1: a\n# \u{1b}",
   )
   expect read_quickly(file) is none and read_plainly(file) is not none
 }
