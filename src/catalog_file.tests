@@ -70,3 +70,8 @@ test "a check isn't lost behind a comment that ends in a lone CR" {
   expect refusal("{two_faults}# new\rcheck 1: q\r y: a\r n: b\r")
     == "3: the line has a control character"
 }
+
+test "an answer that begins with # isn't taken for a comment" {
+  expect refusal("{two_faults}check 1: Which light is on?\n  #1: a\n  none: *")
+    == "4: an answer can't begin with #. If this is a comment, put a space after the #"
+}
