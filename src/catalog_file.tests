@@ -75,3 +75,12 @@ test "an answer that begins with # isn't taken for a comment" {
   expect refusal("{two_faults}check 1: Which light is on?\n  #1: a\n  none: *")
     == "4: an answer can't begin with #. If this is a comment, put a space after the #"
 }
+
+test "an answer is kept or refused, unless it's commented out with # and a space" (
+  characters: List<Char>,
+) {
+  label = each("", "#") + characters.map(character => "{character}").join("")
+  if label.has('\n') or "{label}:".words().first() == "#" { return }
+  catalog = read("{two_faults}check 1: q\n {label}: a\n other: *") catch _ { return }
+  expect catalog.answers(0) == [label.trim(), "other"] and catalog.inseparable_groups().is_empty()
+}

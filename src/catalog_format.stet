@@ -38,11 +38,14 @@ pub spec fn Listing.with_line(self, line: [u8]) -> Listing {
   text = line.trim()
   if text.size == 0 { return self }
   if text[0] != '#' { return @with_text(line[0].is_space(), text) }
-  if is_comment(text) { self } else { Listing { ..self, has_bad_line: true } }
+  if is_comment(line[0].is_space(), text) { self } else { Listing { ..self, has_bad_line: true } }
 }
 
-// A line that begins with `#` is only passed over if it can't be hiding part of the catalog.
-pub spec fn is_comment(text: [u8]) -> Bool { not has_control(text) }
+// A line that begins with `#` is a mistake if it seems to hide part of the catalog.
+pub spec fn is_comment(is_indented: Bool, text: [u8]) -> Bool {
+  looks_like_answer = is_indented and text.has(':') and text.size > 1 and not text[1].is_space()
+  not has_control(text) and not looks_like_answer
+}
 
 pub spec fn Listing.with_text(self, is_indented: Bool, text: [u8]) -> Listing {
   is_bad = not is_well_formed(text) or (is_indented and not @is_in_check)

@@ -82,7 +82,7 @@ pub proof fn line_from_first(listing: Listing, text: [u8], from: Int, first: Int
   require are_spaces(text, from, first),
     first <= to <= text.size,
     first == to or not text[first].is_space()
-  require first == to or text[first] != '#' or is_comment(text[first..to].trim())
+  require first == to or text[first] != '#' or is_comment(first > from, text[first..to].trim())
   claim listing.with_line(text[from..to])
     == if first == to or text[first] == '#' {
       listing
