@@ -64,7 +64,14 @@ pub fn significant(file: Str) -> List<Line> {
       fail line.mistake("the line has a control character")
     }
 
-    if not line.text.starts_with("#") { lines.push(line) }
+    if not line.text.starts_with("#") {
+      lines.push(line)
+    } else if is_indented and line.text.has(':') and not line.text[1].is_space() {
+      proof catalog_format.bad_line_stays(parts, index + 1)
+      fail line.mistake(
+        "an answer can't begin with #. If this is a comment, put a space after the #"
+      )
+    }
   }
 
   lines

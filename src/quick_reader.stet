@@ -160,6 +160,7 @@ simd fn Reader.read_lines(edit self, text: [u8], end: Size, before: ProofOnly<Li
     stop = if text[first] is '\n' | '\r' {
       first
     } else if text[first] == '#' {
+      if first > at and not text[first + 1].is_space() { fail Declined {} }  // It may be an answer.
       line_end(text, first, clean)
     } else if first > at {
       @read_answer(text, first, clean, proof_only(listing))

@@ -138,6 +138,7 @@ test "it declines every kind of mistake" {
     "{check} y: a, b,",
     "{check} y: *, a",
     "{check} : *",
+    "{check} #1: a\n y: *",
     "{check} \u{feff}: *",
     "{check} \u{a0} \u{2003}: *",
     "{check} y: *\n n: *",
@@ -155,6 +156,7 @@ test "it leaves unusual layouts to the plain reader" {
     "check 1: q\n y: *\nfault 1: a",
     "fault 1: a\ncheck 1: q\n y: *\nfault 1: b",
     "fault 1: {"a".repeat(buffer_size)}",
+    "#to do: more\nfault 1: a\n #note",
     "fault 1: a\ncheck 1: q\n y: *\n" + List.filled_by(99, i => " {i}:\n").join(""),
   )
   expect read_quickly(file) is none and read_plainly(file) is not none
