@@ -17,3 +17,13 @@ expect_line() {
 { two_faults; many ' unused &:'; } > catalog
 { printf '1. q\n y: fix a\n'; many ' unused &: fix a'; echo ' n: fix b'; } > script
 expect_line 'Both scripts take the same effort.'
+
+# Many steps each ask a different one of many checks.
+{ two_faults; many 'check 1: q&| y: *' | tr '|' '\n'; } > catalog
+many '&. q&' > script
+expect_line '- b: step 1 has nowhere to go for "y"'
+
+# Many steps ask one check that has many answers.
+{ two_faults; many ' unused &:'; } > catalog
+many '&. q| y: fix a| n: fix b' | tr '|' '\n' > script
+expect_line 'Both scripts take the same effort.'
