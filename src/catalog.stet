@@ -247,20 +247,28 @@ pub proof fn Catalog.answers_divide_faults(self, check: Size, answer: Int) {
   }
 }
 
-pub fn Catalog.find_question(self, question: Str) -> Size? {
-  claim if result is some(index) {
+// Finds the checks that ask these questions, in one pass. It may find a few others too.
+pub fn Catalog.find_questions(self, questions: [Str]) -> Map<Text, Size> {
+  claim every question, index in result {
     index < @checks.size and @written[index].question == question.bytes
-  } else {
-    every written in @written { written.question != question.bytes }
   }
 
-  hash = fingerprint.of(question)
-  proof unfold fingerprint.hash_of(question.bytes)
+  claim every question in questions {
+    result.has(question) or every written in @written { written.question != question.bytes }
+  }
+
+  proof @has_hashes()
+  hashes = Set.of(questions.map(question => fingerprint.of(question)))
+  prove every question in questions { hashes.has(fingerprint.hash_of(question.bytes)) } by {
+    unfold fingerprint.hash_of(question.bytes)
+  }
+
+  var found = Map<Text, Size>()
   for index, check in @checks {
-    if check.question_hash == hash and @question(index) == question { return index }
+    if hashes.has(check.question_hash) { found[@question(index)] = index }
   }
 
-  none
+  found
 }
 
 // The hashes go in a table first, so that only questions with the same hash have to be compared.

@@ -87,20 +87,29 @@ pub fn read(file: Str, catalog: Catalog) -> Script {
     return Script { start: read_instruction(line, line.text, catalog, 0), steps: [] }
   }
 
-  step_count = body.count(line => not line.is_indented)
-  var steps = List<Step>()
+  headings = body.filter(line => not line.is_indented)
+  checks = catalog.find_questions(headings.map(line => question_in(line.text)))
+  var steps = List<Step>(), answers_by_check = Map<Size, Answers>(), listed = Set<Size>()
   for line in body {
     if line.is_indented {
       edit step = steps.last() else fail line.mistake("an indented answer has to follow a step")
-      read_branch(edit step, line, catalog, step_count)
-    } else {
-      steps.push(read_question(line, steps.size + 1, catalog))
-    }
-  }
+      answers = answers_by_check.get_or_insert_by(step.check, () => answers_to(step.check, catalog))
+      (label, instruction) = line.cut_at_colon("ANSWER: INSTRUCTION")
+      answer = answers.get(label) else fail line.mistake("this check has no answer \"{label}\"")
+      if not listed.add(answer) { fail line.mistake("this answer is listed twice") }
+      next = read_instruction(line, instruction, catalog, headings.size)
 
-  // Nobody takes a branch for an answer that no fault gives.
-  for edit step in steps {
-    step.branches.truncate(catalog.checks[step.check].answer_count())
+      // Nobody takes a branch for an answer that no fault gives, so the step has no room for one.
+      if answer < step.branches.size { step.branches[answer] = next }
+    } else {
+      check = read_question(line, steps.size + 1, checks)
+      steps.push(Step {
+        check,
+        branches: List.filled(catalog.checks[check].answer_count(), Next.missing),
+      })
+
+      listed = Set()
+    }
   }
 
   Script { start: :step(0), steps }
@@ -116,19 +125,22 @@ fn above_end_mark(file: Str) -> Str {
   file
 }
 
-fn read_question(line: Line, number: Int, catalog: Catalog) -> Step {
-  rest = line.text.strip_prefix("{number}.") else fail line.mistake("expected `{number}. QUESTION`")
-  question = rest.trim()
-  check = catalog.find_question(question) else fail line.mistake("no check asks \"{question}\"")
-  Step { check, branches: List.filled(catalog.answers(check).size, Next.missing) }
+// Returns the check that a step's first line asks.
+fn read_question(line: Line, number: Int, checks: Map<Text, Size>) -> Size {
+  if not line.text.starts_with("{number}.") { fail line.mistake("expected `{number}. QUESTION`") }
+  question = question_in(line.text)
+  checks.get(question) else fail line.mistake("no check asks \"{question}\"")
 }
 
-fn read_branch(edit step: Step, line: Line, catalog: Catalog, step_count: Int) {
-  (label, instruction) = line.cut_at_colon("ANSWER: INSTRUCTION")
-  answer = catalog.answers(step.check).find_where(each => each == label)
-    else fail line.mistake("this check has no answer \"{label}\"")
-  if step.branches[answer] is not :missing { fail line.mistake("this answer is listed twice") }
-  step.branches[answer] = read_instruction(line, instruction, catalog, step_count)
+fn question_in(heading: Str) -> Str { (heading.cut('.').1 else "").trim() }
+
+// The position of each of a check's answers, by its label.
+type Answers = Map<Text, Size>
+
+fn answers_to(check: Size, catalog: Catalog) -> Answers {
+  var answers = Answers()
+  for answer, label in catalog.answers(check) { answers[label] = answer }
+  answers
 }
 
 fn read_instruction(line: Line, instruction: Str, catalog: Catalog, step_count: Int) -> Next {

@@ -57,6 +57,12 @@ test "a script that can't be understood is refused" {
     == "2: expected `go to STEP` or `fix FAULT, FAULT`"
 }
 
+test "a branch that nobody takes is still checked for mistakes" {
+  expect refusal("1. q0?\n a9: fix f0\n a9: fix f1") == "3: this answer is listed twice"
+  expect refusal("1. q0?\n a9: go to 2") == "2: there's no step 2"
+  expect refusal("1. q0?\n a9: go to 2\n2. q0?\n a9: fix f0") == "accepted"
+}
+
 test "a script that's only a bad one is accepted" {
   expect refusal(each("1. q0?", "1. q0?\n a0: go to 1\n a1: fix f0")) == "accepted"
 }
