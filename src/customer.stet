@@ -3,8 +3,8 @@
 import ./catalog { Catalog, Written }
 import ./fault_set { FaultId, FaultSet }
 
-// What the customer was last told to do, and the effort that they've spent.
-pub spec data Progress { instruction: List<u8>, effort: Int }
+// What the customer was last told to do, the questions so far, and the effort that they've spent.
+pub spec data Progress { instruction: List<u8>, asked: List<List<u8>>, effort: Int }
 
 // Where a customer with this fault has got to after so many questions, unless they're stuck.
 pub spec fn progress(
@@ -17,6 +17,7 @@ pub spec fn progress(
     first = lines.first() else return none
     return Progress {
       instruction: if first.starts_with("fix ") { first } else { go_to(1) },
+      asked: [],
       effort: 0,
     }
   }
@@ -26,7 +27,7 @@ pub spec fn progress(
   (question, below) = find_step(lines, number) else return none
   check = catalog.written.first_where(written => written.question == question) else return none
   instruction = instruction_for(below, label_for(check, fault)) else return none
-  Progress { instruction, effort: before.effort + check.effort }
+  Progress { instruction, asked: before.asked + [question], effort: before.effort + check.effort }
 }
 
 // The question on the first line that has this number, and all the lines below it.

@@ -38,6 +38,12 @@ pub spec fn guides(
   }
 }
 
+pub spec fn guides_everyone(catalog: Catalog, script: Script) -> Bool {
+  every fault in 0..catalog.faults.size {
+    guides(catalog, script.steps, fault, script.start, catalog.all_faults(), 0)
+  }
+}
+
 pub spec fn is_inseparable(catalog: Catalog, suspects: FaultSet) -> Bool {
   every check in catalog.checks { not tells_apart(check, suspects) }
 }
@@ -47,12 +53,7 @@ pub fn shortest_script(catalog: Catalog) -> Script {
   claim terminates
   claim never panics except ["deep recursion"]
   claim succeeds == catalog.is_within_limits()
-  claim if succeeds {
-    every fault in 0..catalog.faults.size {
-      guides(catalog, result.steps, fault, result.start, catalog.all_faults(), 0)
-    }
-  }
-
+  claim if succeeds { guides_everyone(catalog, result) }
   claim if succeeds {
     result.is_shortest(catalog) and result.start is :ending(_) | :step(0)
   }

@@ -13,7 +13,9 @@ pub fn output_for(catalog: Catalog, current: Script?) -> Text {
   claim succeeds == catalog.is_within_limits()
   claim if succeeds {
     any script: Script {
-      script.is_shortest(catalog) and script_file.shows(result.bytes, script, catalog)
+      script.is_shortest(catalog)
+        and planner.guides_everyone(catalog, script)
+        and script_file.shows(result.bytes, script, catalog)
     }
   }
 

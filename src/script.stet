@@ -45,6 +45,16 @@ pub spec fn Script.place(self, catalog: Catalog, fault: FaultId, questions: Int)
   }
 }
 
+// What they've been asked by then.
+pub spec fn Script.asked(self, catalog: Catalog, fault: FaultId, questions: Int) -> List<List<u8>> {
+  if questions <= 0 { return [] }
+  before = @asked(catalog, fault, questions - 1)
+  :step(at) = @place(catalog, fault, questions - 1) else return before
+  step = @steps.get(at) else return before
+  check = catalog.written.get(step.check) else return before
+  before + [check.question]
+}
+
 // What they've spent by then.
 pub spec fn Script.spent(self, catalog: Catalog, fault: FaultId, questions: Int) -> Int {
   if questions <= 0 { return 0 }

@@ -15,11 +15,13 @@ import ./script { Next, Script, Step }
 // Nothing after this line is part of the script, so a whole output can be read back.
 const end_mark = "---"
 
-// A customer who follows the text is told the fix at the script's ending, for the same effort.
+// A customer who follows the text is asked the script's questions, for the same effort, and is told
+// the fix at its ending.
 pub spec fn is_followed(text: [u8], script: Script, catalog: Catalog, fault: FaultId) -> Bool {
   if script.destination(catalog, fault) is :ending(faults) {
     customer.progress(text.parts('\n'), catalog, fault, script.steps.size) is some(end)
       and end.instruction == customer.fix(catalog, faults)
+      and end.asked == script.asked(catalog, fault, script.steps.size)
       and end.effort == script.spent(catalog, fault, script.steps.size)
   }
 }

@@ -220,6 +220,7 @@ proof fn start_is_read(script: Script, catalog: Catalog, lines: [List<u8>], faul
     or (script.start == :step(0) and script.check_at(catalog, script.start) is not none)
   claim customer.progress(lines, catalog, fault, 0) is some(now)
     and instruction_of(catalog, script.start) == now.instruction
+    and now.asked.size == 0
     and now.effort == 0
 
   if script.start is :ending(faults) {
@@ -247,6 +248,7 @@ proof fn customer_keeps_up(
 
   claim customer.progress(lines, catalog, fault, questions) is some(now)
     and instruction_of(catalog, place) == now.instruction
+    and now.asked == script.asked(catalog, fault, questions)
     and now.effort == script.spent(catalog, fault, questions)
 
   if questions == 0 {
