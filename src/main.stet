@@ -48,6 +48,12 @@ fn read_quickly(path: Path) -> Catalog? {
 }
 
 fn run(options: Options) -> Text {
+  // The catalog that's solved is the one that a reader gave.
+  claim before report.output_for(solved, _) {
+    (any quick_reader.read(_, _) returned given { identical(solved, given) })
+      or any catalog_file.read(_) returned given { identical(solved, given) }
+  }
+
   catalog = read_quickly(options.catalog.path())
     else read_file(options.catalog, text => catalog_file.read(text))
   current = options.current.map(file => read_file(file, text => script_file.read(text, catalog)))
@@ -57,9 +63,15 @@ fn run(options: Options) -> Text {
 }
 
 fn main() -> u8 {
+  // Apart from --help, the report is all that's printed, and just once.
+  claim never uses Stdout except [io.write_stdout, cli.read, cli.report]
+  claim io.write_stdout.calls.size <= 1
   claim before io.write_stdout(bytes) {
     any report.output_for(_, _) returned text { bytes == text.bytes }
   }
+
+  // It never reports success if the script was lost.
+  claim if result == 0 { io.write_stdout returned _ or cli.report called }
 
   options = cli.read<Options>("helpscript") catch e { return cli.report(e) }
   output = run(options) catch failure {

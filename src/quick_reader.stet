@@ -61,6 +61,9 @@ type Reader {
 // buffer's size only at the end of the file.
 pub fn read<E>(file_size: Size, fill: fn(edit [u8]) -> Int fails E) -> Catalog fails Declined | E {
   claim if succeeds { result.is_unambiguous() }
+  claim if succeeds {
+    any read_file(_, _, _) returned given { identical(result, given) }
+  }
 
   var file: ProofOnly<List<u8>> = proof_only([])
   catalog = read_file(file_size, fill, edit file)
