@@ -141,11 +141,33 @@ test "a damaged script is compared or refused" {
   expect accepted > 100
 }
 
+fn long_catalog() -> Text {
+  useless = List.filled_by(3000, i => "check 1: q{i}\n  yes: *\n").join("")
+  "fault 1: a\nfault 2: b\n{useless}check 5: last\n  yes: a\n  no: b"
+}
+
 // The quick reader takes the file a buffer at a time, and main has to hand it every piece.
 test "the check that matters can be at the end of a long file" with scenarios {
-  useless = List.filled_by(3000, i => "check 1: q{i}\n  yes: *\n").join("")
   with_tool(() => {
-    write_file("long", "fault 1: a\nfault 2: b\n{useless}check 5: last\n  yes: a\n  no: b")
+    write_file("long", long_catalog())
     expect run_command("long").stdout.starts_with("1. last\n   yes: fix a\n   no: fix b\n---\n")
+  })
+}
+
+test "a failed read or write is reported, and never gives a different script" with scenarios {
+  with_tool(() => {
+    write_file("long", long_catalog())
+    write_file("script", "1. last\n yes: fix a\n no: fix b")
+    whole = run_command("long --current script")
+    simulate(only: [:error], () => {
+      outcome = run_command("long --current script")
+      if outcome.exit_code == 0 {
+        expect outcome == whole
+      } else if outcome.stderr.contains("output was lost") {
+        expect outcome.exit_code == 3
+      } else {
+        expect outcome.exit_code == 2 and outcome.stdout == ""
+      }
+    })
   })
 }

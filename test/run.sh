@@ -43,3 +43,10 @@ expect_text err 'no such file or folder'
 
 printf '\377\n' > binary
 expect_exit 2 binary
+
+if [ -c /dev/full ]; then
+  code=0
+  "$PROGRAM" catalog > /dev/full 2> err || code=$?
+  [ "$code" = 3 ]
+  expect_text err 'output was lost'
+fi
