@@ -135,7 +135,7 @@ inline fn read_file<E>(
   catalog
 }
 
-// Whenever this reader accepts a file, the plain one does too, and gives the same catalog.
+// Whenever this reader accepts a UTF-8 file, the plain one does too, and gives the same catalog.
 pub proof fn readers_agree(quick: Catalog, file: Str) {
   require catalog_format.is_valid(catalog_format.listing_in(file.bytes)),
     catalog_format.is_meaning_of(quick, file.bytes)

@@ -151,6 +151,11 @@ test "it declines every kind of mistake" {
   expect read_quickly(file) is none
 }
 
+test "it declines bytes that aren't UTF-8, even in a comment" {
+  byte: u8 = each(0x80, 0xc3, 0xff)
+  expect read_quickly(concat(["fault 1: a\n# caf", [byte], each("", "\n")])) is none
+}
+
 test "it leaves unusual layouts to the plain reader" {
   file = each(
     "check 1: q\n y: *\nfault 1: a",
