@@ -12,6 +12,14 @@
 - May a script give up early, where asking on would cost more than trying several fixes? The spec
   gives fixes no effort, so a script that asks nothing would always win. A script therefore goes on
   until no check can narrow the suspects, even for a fault whose frequency is 0.
+- How many checks does "within seconds" cover? We accept any number. A help center's 20,000 take
+  milliseconds, but where many scripts nearly tie, each 10,000 can add about 6 s. The alternatives
+  are a limit on checks, or more cores at the cost of a slower usual run.
+- Should an indented line such as `# of beeps is 3: paper jam` be refused? It looks just like an
+  answer that's been commented out, so it's a comment, and its faults go to the answer that has `*`.
+  The alternative is to allow a colon only in comments that aren't indented.
+- Is a step or a branch of the current script that no fault reaches a flaw? It costs no customer
+  anything, so it isn't reported, even if it loops or gives a wrong fix.
 
 ## Rules that must always hold
 1. If I answer truthfully, the script takes me to an ending that includes my fault.
@@ -30,8 +38,11 @@
 - Names, questions and answers match exactly, apart from the spaces around them, and can't be
   repeated. A fault's name can't have a comma or be `*`, and an answer can't have a colon or begin
   with `#`. An answer may list no faults.
-- Files are UTF-8, with no control characters but tabs and line endings. One may begin with a single
-  byte-order mark.
+- An indented line that has a colon, and begins with `#` and no space, is refused, as in `#1: jam`.
+- Files are UTF-8, and may begin with a single byte-order mark. Only LF or CR LF ends a line. Within
+  a line, even a comment, the only control character allowed is a tab. Below a script's `---`, any
+  UTF-8 will do.
+- In the comparison's table, a tab or a text-direction override in a fault's name is shown as U+FFFD.
 - The current script's steps are numbered 1, 2, 3 and so on, and it starts at step 1. Several
   branches may share a step.
 - Flaws in the current script are reported, and the exit code is still 0. If some fault never reaches

@@ -7,12 +7,13 @@ effort. It also names the faults that no check separates, and compares the scrip
     tmp/main examples/printer.txt --current examples/printer-current.txt
 
 It exits with 1 for a mistake in a file, 2 for a wrong option or a file that can't be read, and 3 if
-its output was lost.
+its output was lost. Running out of memory gives 102.
 
 ## The catalog
 List up to twenty faults with their frequencies, and any number of checks with their efforts. Both
 are whole numbers. Indent each answer, and list the faults that give it. Every fault gives exactly
 one answer to each check, and `*` stands for all the rest. A line that begins with `#` is a comment.
+If you indent one, put a space after the `#`.
 
     fault 6: paper jam
     fault 3: unplugged
@@ -57,8 +58,9 @@ A set of suspects is a 20-bit mask, and what's known about it is kept in a flat 
 |-|-|-|
 | a help center's 40 to 1,000 checks | 0.9 ms, half of it starting up | 1 MB |
 | 20,000 such checks | 11 ms | 3.5 MB |
-| 1,000 checks where many scripts nearly tie, as when effort grows with the number of answers | 0.1 to 0.5 s | 2.5 MB |
-| 10,000 of those, which fill the whole table | 2 to 4 s | 13 MB |
+| 1,000 checks where many scripts nearly tie, as when effort grows with the number of answers | 0.1 to 2 s | 2.5 MB |
+| 10,000 of those, which fill the whole table | 2 to 7 s | 13 MB |
+| 20,000 of those | 4 to 13 s | 18 MB |
 
 It uses one core, because just linking in threads would add a third to a usual run. Filling the table
 takes about twice as long on a processor without AVX-512.
@@ -81,13 +83,15 @@ for following a script, and src/customer.stet for following a printed one.
 
 **The printed script** (src/report.stet, src/script_file.stet)
 - A customer who goes by the text alone, finding each step by its number and each answer by its
-  label, is told the fix that a shortest script gives them, for the same effort.
-- The command prints no script but that text (src/main.stet).
+  label, is asked a shortest script's questions and told its fix, for the same effort. Each of those
+  questions narrows the suspects.
+- The command prints no script but that text, for the catalog that a reader gave. It doesn't exit
+  with 0 if the text couldn't be written (src/main.stet).
 
 **Reading a catalog** (src/catalog_file.stet, src/quick_reader.stet)
 - The plain reader accepts exactly the valid files, and gives the faults, checks and answers that
   they list. It always ends, and never panics.
-- The quick reader accepts only files that the plain one does, and gives the same catalog.
+- The quick reader accepts no UTF-8 file that the plain one refuses, and gives the same catalog.
 - In every catalog, each fault has one answer to each check, and that answer has a label.
 
 **The figures and findings** (src/script.stet, src/audit.stet, src/catalog.stet)
@@ -95,16 +99,18 @@ for following a script, and src/customer.stet for following a printed one.
 - A script's total, and each fault's effort, are what its customers spend. It has no total exactly
   when some fault never reaches an ending. Following it always ends, even if it has a loop.
 - Every flaw that's found in the current script is real, with the right faults and step. Every fault
-  that the script fails is found, and so is every question that rules nothing out.
+  that the script fails is found, and so is every question that rules nothing out when a customer
+  first comes to it.
 - Averages and percentages are rounded to the nearest hundredth, with halves going up.
 
 The proofs trust the compiler, and some of the standard library.
 
 ## What's only tested
-- Getting a file's bytes to a reader, and passing its catalog on (src/main.stet). The readers' proofs
-  start from the bytes that they're given.
+- Getting a file's bytes to a reader (src/main.stet). The readers' proofs start from the bytes that
+  they're given.
 - That the quick reader ends, doesn't panic as it refills its buffer, and accepts ordinary files. If
   it declined them all, the program would only be slower.
+- That a file which isn't UTF-8 is refused.
 - Reading the current script. The proofs about it start from the script in memory.
 - The words below `---`, and that each proved figure or finding is put in the right sentence or
   column. They're compared with a customer who reads only the text, on generated scripts.
