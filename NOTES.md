@@ -1,38 +1,32 @@
 # Notes
 
 ## Open questions
-- Does "solves each reachable subset once in a flat table" call for solving even the subsets that
-  can't be in the shortest script? We take it to mean that none is solved twice. The search skips
-  those that a lower bound rules out, and may come back to one that it had only bounded. Its table is
-  indexed by a hash of the mask. If it gives up, every reachable subset is solved afresh, in a table
-  that's indexed by the mask. The script is the same either way.
-- Can a fault give different answers to one check, as in "sometimes it beeps"? The spec speaks of
-  "any fault's answers", so each fault gives exactly one. A fault that varies has to be listed as
-  two.
-- May a script give up early, where asking on would cost more than trying several fixes? The spec
-  gives fixes no effort, so a script that asks nothing would always win. A script therefore goes on
-  until no check can narrow the suspects, even for a fault whose frequency is 0.
-- How many checks does "within seconds" cover? We accept any number. A help center's 20,000 take
-  milliseconds, but where many scripts nearly tie, each 10,000 can add about 6 s. The alternatives
-  are a limit on checks, or more cores at the cost of a slower usual run.
-- Should an indented line such as `# of beeps is 3: paper jam` be refused? It looks just like an
-  answer that's been commented out, so it's a comment, and its faults go to the answer that has `*`.
-  The alternative is to allow a colon only in comments that aren't indented.
-- Is a step or a branch of the current script that no fault reaches a flaw? It costs no customer
-  anything, so it isn't reported, even if it loops or gives a wrong fix.
+None.
 
 ## Rules that must always hold
-1. If I answer truthfully, the script takes me to an ending that includes my fault.
-2. I'm never asked a question that can't narrow down what's wrong.
-3. An ending lists several faults only if no check tells them apart, and the report names them.
-4. No script that these checks allow has a lower total effort, weighted by the frequencies.
-5. The comparison is honest: its totals are exact, and it says when the current script fails a fault.
-6. With twenty faults, I have my answer within seconds.
+1. If any fix cures my fault, the script has me try one that does, and stops there. Either way, if I
+   answer truthfully, my ending names my fault.
+2. I'm never asked a question that narrows nothing, or told to try a fix that can't help.
+3. A `fix a, b` ending lists only faults that have no fix. It lists several only if no check tells
+   them apart, and the report names them.
+4. No script that cures every curable fault, and narrows the rest as far as checks allow, has a lower
+   total effort, weighted by the frequencies.
+5. The comparison is honest: its totals are exact and include every fix that's tried, and it says
+   when the current script fails a fault.
+6. With twenty faults, I have my answer within seconds. That covers 10,000 checks without fixes, or
+   1,000 checks and 100 fixes. More are still accepted.
 
 ## Other rules
 - A frequency or an effort may be 0. Neither may be above 10^17, and nor may the total frequency
-  times the largest effort, so that the search's totals fit in 64 bits. Larger ones are refused.
-- If two checks give the same total, the easier one is asked, and then the one that's listed first.
+  times the largest effort of a check or a fix, so that totals fit in 64 bits. Larger ones are refused.
+- The script goes on until no check narrows the suspects and no fix cures any, even for a fault whose
+  frequency is 0. Only a listed fix may be tried early.
+- If two steps give the same total, the easier one is chosen, then a fix before a check, and then the
+  one that's listed first.
+- No set of suspects is solved twice by one solver, and those that can't be in the shortest script
+  needn't be solved at all.
+- A fix has exactly one `cures` line, which has `*` or at least one fault, and no fault twice. Its
+  text can't repeat a question or another fix. The message names the later of the two lines.
 - The script leaves out answers that no remaining suspect gives. If there's nothing to ask, it's one
   unnumbered line, such as `fix paper jam`.
 - Names, questions and answers match exactly, apart from the spaces around them, and can't be
@@ -44,7 +38,13 @@
   UTF-8 will do.
 - In the comparison's table, a tab or a text-direction override in a fault's name is shown as U+FFFD.
 - The current script's steps are numbered 1, 2, 3 and so on, and it starts at step 1. Several
-  branches may share a step.
+  branches may share a step. A step or a branch that no fault reaches isn't a flaw.
+- In the current script, a fix's step may have `solved` once, and `not solved` once. Cured customers
+  stop there, whatever follows `solved:`. A fix that cures none of the suspects "rules nothing out".
+- At its `fix a, b` ending, a customer tries each named fault's easiest fix (the first listed, on
+  ties) in the order written, until cured. They skip faults without one, and fixes that they've tried
+  anywhere. A cured customer's ending is never wrong or vague, and "also lists" counts only faults
+  without a fix. A fix that's tried at an ending isn't a step, so it never "rules nothing out".
 - Flaws in the current script are reported, and the exit code is still 0. If some fault never reaches
   an ending, that script has no total.
 - Averages and percentages are rounded to two places, with halves going up. Totals are exact.
