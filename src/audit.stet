@@ -23,7 +23,8 @@ pub spec fn is_real(script: Script, catalog: Catalog, flaw: Flaw) -> Bool {
       and every other in 0..max_faults {
         has(separable, other)
           == (has(ending, other)
-            and not (other < catalog.faults.size and catalog.are_alike(other, fault)))
+            and not (other < catalog.faults.size
+              and catalog.are_alike(other, fault, :checks_alone)))
       }
     :wasted(step, faults) => faults != 0 and every fault in 0..max_faults {
       has(faults, fault) == (fault < catalog.faults.size and script.wastes(catalog, fault, step))
@@ -114,7 +115,7 @@ fn bad_outcome(
     :no_branch(step) => :no_branch(fault, step)
     :ending(ending) => {
       if not has(ending, fault) { return :wrong_fix(fault, ending) }
-      separable = ending & ~catalog.answering_like(fault)
+      separable = ending & ~catalog.answering_like(fault, :checks_alone)
       if separable == 0 { none } else { :vague_fix(fault, separable) }
     }
   }

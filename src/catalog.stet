@@ -1,11 +1,11 @@
-// What the writers know: the faults, and the checks that tell them apart.
+// What the writers know: the faults, the checks that tell them apart, and the fixes.
 part proofs/catalog
 
 import ./fault_set { FaultId, FaultSet, has, listed, max_faults }
 import ./fingerprint
 
-// The most that all the frequencies together, times the largest effort, may come to. A customer is
-// asked at most 19 questions, so this keeps every total that the search works out within 64 bits.
+// The most that all the frequencies together, times the largest effort, may come to. A customer
+// takes at most 20 steps, so this keeps every total that the solvers work out within 64 bits.
 pub const max_amount = 100_000_000_000_000_000
 
 pub type Amount = Int where 0 <= it <= max_amount
@@ -19,8 +19,19 @@ pub type AnswerId = u8 where it <= max_faults
 // Fault f gives the answer answer_of[f]. The items past the catalog's last fault are 0.
 pub type AnswerOf = [AnswerId; max_faults]
 
+// A fix is kept as a check. Its text is the question, and it has these two answers.
+pub const solved: AnswerId = 0
+pub const not_solved: AnswerId = 1
+const fix_labels: List<Text> = ["solved", "not solved"]
+
 // A check is a plain value, and its words are in the catalog's `wording`, from `wording_start` on.
-pub data Check { effort: Amount, wording_start: Size, question_hash: u32, answer_of: AnswerOf }
+pub data Check {
+  effort: Amount,
+  wording_start: Size,
+  question_hash: u32,
+  answer_of: AnswerOf,
+  is_fix: Bool = false,
+} where not is_fix or answer_of.all(answer => answer <= not_solved)
 
 // A check as its writer put it. Fault f gives the answer labels[answer_of[f]].
 pub spec data Written {
@@ -28,6 +39,7 @@ pub spec data Written {
   question: List<u8>,
   labels: List<List<u8>>,
   answer_of: List<Int>,
+  is_fix: Bool = false,
 }
 
 pub type Catalog {
@@ -71,6 +83,7 @@ pub spec fn as_lines(lines: [List<u8>]) -> List<u8> { lines.flat_map(line => lin
 pub spec fn Check.stands_for(self, fault_count: Int, words: [u8], written: Written) -> Bool {
   written.is_complete(fault_count)
     and @effort == written.effort
+    and @is_fix == written.is_fix
     and @question_hash == fingerprint.hash_of(written.question)
     and words == written.question + ['\n'] + as_lines(written.labels)
     and every fault in 0..max_faults { @answer_of[fault] == written.answer_of[fault] }
@@ -137,14 +150,27 @@ pub spec fn tells_apart(check: Check, suspects: FaultSet) -> Bool {
   }
 }
 
+pub inline fn Check.cures(self, fault: FaultId) -> Bool { @is_fix and @answer_of[fault] == solved }
+
+// A question helps if it tells two of the suspects apart, and a fix if it cures one.
+pub spec fn helps(check: Check, suspects: FaultSet) -> Bool {
+  if check.is_fix {
+    any fault in 0..max_faults { has(suspects, fault) and check.cures(fault) }
+  } else {
+    tells_apart(check, suspects)
+  }
+}
+
 pub proof fn Check.narrows_unless_all_answer(self, fault: FaultId, suspects: FaultSet) {
   require has(suspects, fault)
-  claim tells_apart(self, suspects) == (@faults_answering(@answer_of[fault], suspects) != suspects)
+  claim helps(self, suspects)
+    == (@cures(fault) or @faults_answering(@answer_of[fault], suspects) != suspects)
 }
 
 pub fn Check.narrows(self, suspects: FaultSet) -> Bool {
-  claim result == tells_apart(self, suspects)
+  claim result == helps(self, suspects)
 
+  if @is_fix { return @faults_answering(solved, suspects) != 0 }
   for a in 0..max_faults {
     if not has(suspects, a) { continue }
     for b in a + 1..max_faults {
@@ -164,15 +190,17 @@ pub fn Catalog.add_check(
   question: Str,
   answers: [Text],
   answer_of: AnswerOf,
+  is_fix: Bool = false,
 ) {
   spec written = Written {
     effort,
     question: question.bytes,
     labels: answers.map(answer => answer.bytes),
     answer_of: answer_of.map(answer => Int(answer)),
+    is_fix,
   }
 
-  proved require written.is_complete(@faults.size)
+  proved require written.is_complete(@faults.size) and (not is_fix or answers.size == 2)
   claim @faults == old @faults and @written == old @written + [written]
 
   check = Check {
@@ -180,6 +208,7 @@ pub fn Catalog.add_check(
     wording_start: @wording.size,
     question_hash: fingerprint.of(question),
     answer_of,
+    is_fix,
   }
 
   proof unfold fingerprint.hash_of(question.bytes)
@@ -187,6 +216,29 @@ pub fn Catalog.add_check(
   @checks.push(check)
   @wording.extend(words)
   @written = proof_only(@written + [written])
+}
+
+pub fn Catalog.add_fix(edit self, effort: Amount, text: Str, cured: FaultSet) {
+  proved require not text.has('\n')
+  claim @faults == old @faults
+  claim @written
+    == old @written + [
+      Written {
+        effort,
+        question: text.bytes,
+        labels: ["solved", "not solved"],
+        answer_of: range_list(0, max_faults)
+          .map(fault => if fault < @faults.size and not has(cured, fault) { 1 } else { 0 }),
+        is_fix: true,
+      },
+    ]
+
+  var answer_of: AnswerOf = [0; max_faults]
+  for fault in 0..@faults.size {
+    answer_of[fault] = if has(cured, fault) { solved } else { not_solved }
+  }
+
+  @add_check(effort, text, fix_labels, answer_of, is_fix: true)
 }
 
 fn words_for(question: Str, answers: [Text]) -> Text {
@@ -329,6 +381,27 @@ pub fn Catalog.all_faults(self) -> FaultSet {
   fault_set.first(@faults.size)
 }
 
+pub spec fn Catalog.effort(self, check: Int) -> Int { @checks.get(check)?.effort else 0 }
+
+pub spec fn Catalog.cures(self, fix: Int, fault: FaultId) -> Bool {
+  @checks.get(fix) is some(check) and check.cures(fault)
+}
+
+pub spec fn Catalog.is_curable(self, fault: FaultId) -> Bool {
+  fault < @faults.size and any check in @checks { check.cures(fault) }
+}
+
+pub fn Catalog.curable_faults(self) -> FaultSet {
+  claim every fault in 0..max_faults { has(result, fault) == @is_curable(fault) }
+
+  var curable: FaultSet = 0
+  for check in @checks {
+    if check.is_fix { curable |= check.faults_answering(solved, @all_faults()) }
+  }
+
+  curable
+}
+
 // The first check is easier than the second, or as easy and listed earlier.
 pub spec fn Catalog.wins_a_tie(self, a: Int, b: Int) -> Bool {
   (@checks.get(a)?.effort else 0, a) < (@checks.get(b)?.effort else 0, b)
@@ -379,31 +452,37 @@ pub fn Catalog.names_of(self, faults: FaultSet) -> Text {
   names.join(", ")
 }
 
-// No check separates the two faults.
-pub spec fn Catalog.are_alike(self, a: FaultId, b: FaultId) -> Bool {
-  every check in @checks { check.answer_of[a] == check.answer_of[b] }
+// What may separate two faults. A fix does if it cures just one of them.
+pub type Means = checks_alone | checks_or_fixes
+
+// Nothing separates the two faults.
+pub spec fn Catalog.are_alike(self, a: FaultId, b: FaultId, means: Means) -> Bool {
+  every check in @checks {
+    (check.is_fix and means == :checks_alone) or check.answer_of[a] == check.answer_of[b]
+  }
 }
 
-// The set has this fault, all those that no check separates from it, and no others.
-pub spec fn Catalog.is_group_of(self, set: FaultSet, fault: FaultId) -> Bool {
+// The set has this fault, all those that nothing separates from it, and no others.
+pub spec fn Catalog.is_group_of(self, set: FaultSet, fault: FaultId, means: Means) -> Bool {
   fault < @faults.size and every other in 0..max_faults {
-    has(set, other) == (other < @faults.size and @are_alike(other, fault))
+    has(set, other) == (other < @faults.size and @are_alike(other, fault, means))
   }
 }
 
-pub spec fn Catalog.is_group(self, set: FaultSet) -> Bool {
+pub spec fn Catalog.is_group(self, set: FaultSet, means: Means) -> Bool {
   set != 0 and set & ~@all_faults() == 0 and every fault in 0..max_faults {
-    if has(set, fault) { @is_group_of(set, fault) }
+    if has(set, fault) { @is_group_of(set, fault, means) }
   }
 }
 
-pub fn Catalog.answering_like(self, fault: FaultId) -> FaultSet {
+pub fn Catalog.answering_like(self, fault: FaultId, means: Means) -> FaultSet {
   require fault < @faults.size
-  claim @is_group_of(result, fault) and @is_group(result)
+  claim @is_group_of(result, fault, means) and @is_group(result, means)
 
   var alike = @all_faults()
   for check in @checks {
     if alike == fault_set.only(fault) { break }
+    if check.is_fix and means == :checks_alone { continue }
     alike = check.faults_answering(check.answer_of[fault], alike)
   }
 
@@ -411,29 +490,29 @@ pub fn Catalog.answering_like(self, fault: FaultId) -> FaultSet {
   alike
 }
 
-// Groups the faults that give the same answer to every check.
-pub fn Catalog.groups(self) -> List<FaultSet> {
+// Groups the faults that nothing separates.
+pub fn Catalog.groups(self, means: Means) -> List<FaultSet> {
   claim result.size <= @faults.size and result.all_distinct(group => group)
-  claim every group in result { @is_group(group) }
+  claim every group in result { @is_group(group, means) }
   claim every fault in 0..@faults.size {
     any group in result { has(group, fault) }
   }
 
   var groups = List<FaultSet>()
-  for fault in 0..@faults.size { groups.push_unique(@answering_like(fault)) }
+  for fault in 0..@faults.size { groups.push_unique(@answering_like(fault, means)) }
   groups
 }
 
 pub fn Catalog.inseparable_groups(self) -> List<FaultSet> {
   claim result.all_distinct(group => group)
-  claim every group in result { @is_group(group) and group.count_ones() > 1 }
+  claim every group in result { @is_group(group, :checks_alone) and group.count_ones() > 1 }
 
   // Two faults are named together exactly when no check separates them.
   claim every a in 0..@faults.size {
     every b in 0..a {
-      @are_alike(a, b) == any group in result { has(group, a) and has(group, b) }
+      @are_alike(a, b, :checks_alone) == any group in result { has(group, a) and has(group, b) }
     }
   }
 
-  @groups().filter(group => group.count_ones() > 1)
+  @groups(:checks_alone).filter(group => group.count_ones() > 1)
 }

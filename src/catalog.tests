@@ -1,4 +1,4 @@
-import ./samples { Sample, catalog_of }
+import ./samples { Sample, SampleWithFixes, catalog_of, with_fixes }
 
 test "a check narrows only suspects whose answers differ" {
   check = catalog_of([1, 1, 1, 1], [(1, "0120")]).checks[0]
@@ -26,4 +26,15 @@ test "two faults share a group exactly when no check separates them" (sample: Sa
       expect shared == Int(are_alike)
     }
   }
+}
+
+test "a fix helps if it cures any suspect, even the only one" {
+  catalog = with_fixes(catalog_of([1, 1, 1], []), [(2, 0b011)])
+  expect catalog.checks[0].narrows(each(0b001, 0b011, 0b110))
+  expect not catalog.checks[0].narrows(each(0b100, 0))
+  expect catalog.curable_faults() == 0b011
+}
+
+test "fixes don't change which faults are called inseparable" (fixed: SampleWithFixes) {
+  expect fixed.catalog().inseparable_groups() == fixed.sample.catalog().inseparable_groups()
 }

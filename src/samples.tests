@@ -24,6 +24,23 @@ pub fn Sample.catalog(self) -> Catalog {
   )
 }
 
+// A sample with some fixes too. Each has a mask, which is spread over the sets that aren't empty.
+pub data SampleWithFixes { sample: Sample, fixes: List<(Small, u8)> where it.size <= 5 }
+
+pub fn SampleWithFixes.catalog(self) -> Catalog {
+  catalog = @sample.catalog()
+  with_fixes(
+    catalog,
+    @fixes.map(((effort, mask)) => (Int(effort), 1 + u32(mask) % catalog.all_faults())),
+  )
+}
+
+// Each fix is an effort and the faults that it cures. Their texts are x0., x1. and so on.
+pub fn with_fixes(take catalog: Catalog, fixes: [(Int, u32)]) -> Catalog {
+  for i, (effort, cured) in fixes { catalog.add_fix(effort, "x{i}.", cured) }
+  catalog
+}
+
 // Each check is an effort and a digit for each fault's answer. The faults are named f0, f1 and so
 // on, the questions q0?, q1?, and the answers a0 to a9.
 pub fn catalog_of(frequencies: [Int], checks: [(Int, Text)]) -> Catalog {

@@ -78,7 +78,8 @@ pub spec fn Script.destination(self, catalog: Catalog, fault: FaultId) -> Next {
 // The ending has the customer's fault, and no other that a check could have ruled out.
 pub spec fn is_right_ending(catalog: Catalog, fault: FaultId, place: Next) -> Bool {
   place is :ending(faults) and has(faults, fault) and every other in 0..max_faults {
-    not has(faults, other) or (other < catalog.faults.size and catalog.are_alike(other, fault))
+    not has(faults, other)
+      or (other < catalog.faults.size and catalog.are_alike(other, fault, :checks_alone))
   }
 }
 

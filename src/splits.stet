@@ -88,7 +88,7 @@ fn groups_by_frequency(catalog: Catalog) -> List<FaultSet> {
   claim 1 <= result.size <= max_faults
   claim are_the_groups(catalog, result) and is_by_frequency(catalog, result)
 
-  catalog.groups().sorted_by(group => -catalog.frequency_of(group))
+  catalog.groups(:checks_or_fixes).sorted_by(group => -catalog.frequency_of(group))
 }
 
 fn frequency_table(catalog: Catalog, groups: [FaultSet]) -> FrequencyTable {

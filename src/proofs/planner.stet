@@ -34,7 +34,7 @@ proof fn best_check_narrows(catalog: Catalog, costs: Costs, suspects: FaultSet) 
   if groups.count_ones() < 2 {
     prove every a in 0..fault_set.max_faults {
       every b in 0..fault_set.max_faults {
-        if has(suspects, a) and has(suspects, b) { catalog.are_alike(a, b) }
+        if has(suspects, a) and has(suspects, b) { catalog.are_alike(a, b, :checks_or_fixes) }
       }
     } by {
       splits.one_group_is_alike(groups, a, b)

@@ -57,7 +57,7 @@ proof fn alike_spend_the_same(
   place: Next,
   questions: Int,
 ) {
-  require catalog.are_alike(a, b)
+  require catalog.are_alike(a, b, :checks_or_fixes)
   claim spent_from(script, catalog, a, place, questions)
     == spent_from(script, catalog, b, place, questions)
 

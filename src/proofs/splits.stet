@@ -5,7 +5,7 @@ spec fn are_the_groups(catalog: Catalog, groups: [FaultSet]) -> Bool {
   opaque
 
   groups.all_distinct(group => group)
-    and (every group in groups { catalog.is_group(group) })
+    and (every group in groups { catalog.is_group(group, :checks_or_fixes) })
     and every fault in 0..catalog.faults.size {
       any group in groups { has(group, fault) }
     }
@@ -310,11 +310,13 @@ pub proof fn Splits.some_split_narrows(self, set: GroupSet) {
   fault_set.lists_all(set)
   (a, b) = (listed(set)[0], listed(set)[1])
   (of_a, of_b) = (@groups[a], @groups[b])
-  prove of_a != of_b and @catalog.is_group(of_a) and @catalog.is_group(of_b)
+  prove of_a != of_b
+    and @catalog.is_group(of_a, :checks_or_fixes)
+    and @catalog.is_group(of_b, :checks_or_fixes)
   fault_set.first_member(of_a)
   fault_set.first_member(of_b)
   (first_a, first_b) = (of_a.trailing_zeros(), of_b.trailing_zeros())
-  if @catalog.are_alike(first_a, first_b) { fault_set.same_members(of_a, of_b) }
+  if @catalog.are_alike(first_a, first_b, :checks_or_fixes) { fault_set.same_members(of_a, of_b) }
   if @catalog.checks.find_where(check => check.answer_of[first_a] != check.answer_of[first_b])
       is some(index) {
     prove @checks.has(index)
@@ -461,10 +463,10 @@ pub proof fn Splits.is_in_one_group(self, group: Int, fault: FaultId) {
   require 0 <= group < @groups.size
   claim has(@groups[group], fault) == (fault < @catalog.faults.size and @group_of(fault) == group)
 
-  prove @catalog.is_group(@groups[group])
+  prove @catalog.is_group(@groups[group], :checks_or_fixes)
 
   if has(@groups[group], fault) {
-    prove @catalog.is_group(@groups[@group_of(fault)])
+    prove @catalog.is_group(@groups[@group_of(fault)], :checks_or_fixes)
     fault_set.same_members(@groups[group], @groups[@group_of(fault)])
   }
 }
@@ -583,7 +585,7 @@ pub spec fn Splits.member_of(self, group: Int) -> FaultId {
   claim if 0 <= group < @groups.size {
     has(@groups[group], result) and result < @catalog.faults.size
   } by {
-    prove @catalog.is_group(@groups[group])
+    prove @catalog.is_group(@groups[group], :checks_or_fixes)
     fault_set.first_member(@groups[group])
   }
 
@@ -613,7 +615,7 @@ pub spec fn Splits.split_for(self, check: Int) -> Int {
 
 pub proof fn Splits.is_like_its_group(self, fault: FaultId) {
   require fault < @catalog.faults.size
-  claim @catalog.are_alike(fault, @member_of(@group_of(fault)))
+  claim @catalog.are_alike(fault, @member_of(@group_of(fault)), :checks_or_fixes)
 }
 
 pub proof fn Splits.groups_come_back(self, set: GroupSet) {
@@ -698,7 +700,7 @@ pub proof fn Splits.narrows_its_faults(self, split: Int, set: GroupSet) {
 
 pub proof fn Splits.one_group_is_alike(self, set: GroupSet, a: FaultId, b: FaultId) {
   require @has_all(set), set.count_ones() < 2, has(@faults_in(set), a), has(@faults_in(set), b)
-  claim @catalog.are_alike(a, b)
+  claim @catalog.are_alike(a, b, :checks_or_fixes)
 
   @has_whole_groups(set)
   @is_like_its_group(a)
@@ -729,7 +731,7 @@ pub proof fn Splits.first_group_is_apart(self, set: GroupSet) {
 
 pub proof fn Splits.groups_differ(self, a: Int, b: Int) {
   require 0 <= a < b < @groups.size
-  claim not @catalog.are_alike(@member_of(b), @member_of(a))
+  claim not @catalog.are_alike(@member_of(b), @member_of(a), :checks_or_fixes)
 
   @is_in_one_group(b, @member_of(b))
 }
@@ -763,8 +765,8 @@ proof fn weights_are_limited(catalog: Catalog, groups: [FaultSet], end: Int) {
     prove every later in end..groups.size { groups[end - 1] & groups[later] == 0 } by {
       both = groups[end - 1] & groups[later]
       prove groups[end - 1] != groups[later]
-        and catalog.is_group(groups[end - 1])
-        and catalog.is_group(groups[later])
+        and catalog.is_group(groups[end - 1], :checks_or_fixes)
+        and catalog.is_group(groups[later], :checks_or_fixes)
       fault_set.first_member(both)
       prove has(groups[end - 1], both.trailing_zeros())
         and has(groups[later], both.trailing_zeros())
@@ -777,7 +779,7 @@ proof fn entries_fit(catalog: Catalog, groups: [FaultSet], group: FaultId, table
   require are_the_groups(catalog, groups),
     group < groups.size,
     are_the_frequencies(catalog, groups, group, table)
-  claim catalog.is_group(groups[group])
+  claim catalog.is_group(groups[group], :checks_or_fixes)
   claim every lower in 0..1 << (group % piece_bits) {
     table[group / piece_bits][lower] + catalog.cases(groups[group]) <= max_faults * max_amount
   } by {
