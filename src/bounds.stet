@@ -7,13 +7,13 @@ part proofs/bounds, proofs/huffman
 import ./catalog { max_amount }
 import ./fault_set { FaultId, has, listed, max_faults, without_first }
 import ./optimum { afterward, best_split, is_costly, optimum, starting_with }
-import ./splits { GroupSet, Splits, lanes }
+import ./splits { CheckSplits, GroupSet, lanes }
 
 // No total is as high as this.
 pub const unreachable = 1 << 62
 
 // Returns the total in that ideal case, which is a Huffman code's.
-pub inline fn of_set(splits: Splits, set: GroupSet) -> Int {
+pub inline fn of_set(splits: CheckSplits, set: GroupSet) -> Int {
   proved require splits.has_all(set) and is_costly(splits, set)
   claim never panics
   claim 0 <= result <= optimum(splits, set)
@@ -96,7 +96,7 @@ pub inline fn of_set(splits: Splits, set: GroupSet) -> Int {
 
 // For each split of a block, returns a bound on the total if it's asked first, or `unreachable` if
 // it doesn't narrow the set. This only counts each suspect's first three questions.
-pub inline fn of_block(splits: Splits, block: Size, set: GroupSet) -> [Int; lanes] {
+pub inline fn of_block(splits: CheckSplits, block: Size, set: GroupSet) -> [Int; lanes] {
   proved require splits.has_all(set) and is_costly(splits, set)
   proved require block * lanes < splits.checks.size
   claim never panics

@@ -383,6 +383,8 @@ pub fn Catalog.all_faults(self) -> FaultSet {
 
 pub spec fn Catalog.effort(self, check: Int) -> Int { @checks.get(check)?.effort else 0 }
 
+pub spec fn Catalog.is_fix(self, check: Int) -> Bool { @checks.get(check)?.is_fix else false }
+
 pub spec fn Catalog.cures(self, fix: Int, fault: FaultId) -> Bool {
   @checks.get(fix) is some(check) and check.cures(fault)
 }
@@ -402,9 +404,10 @@ pub fn Catalog.curable_faults(self) -> FaultSet {
   curable
 }
 
-// The first check is easier than the second, or as easy and listed earlier.
+// A tie goes to the easier step, then to a fix before a check, and then to the one that's listed
+// first.
 pub spec fn Catalog.wins_a_tie(self, a: Int, b: Int) -> Bool {
-  (@checks.get(a)?.effort else 0, a) < (@checks.get(b)?.effort else 0, b)
+  (@effort(a), Int(not @is_fix(a)), a) < (@effort(b), Int(not @is_fix(b)), b)
 }
 
 pub spec fn Catalog.frequency(self, fault: Int) -> Int { @faults.get(fault)?.frequency else 0 }

@@ -14,7 +14,7 @@ type Solved = searched(Memo) | filled(FullTable)
 
 spec fn is_right(splits: Splits, solved: Solved) -> Bool {
   match solved {
-    :searched(memo) => search.is_all_true(splits, memo)
+    :searched(memo) => splits.curable == 0 and search.is_all_true(splits, memo)
     :filled(full) => full.is_right(splits)
   }
 }
@@ -44,13 +44,23 @@ pub fn Costs.solve(catalog: Catalog) -> Costs {
   }
 
   splits = Splits.of(catalog)
-  solved = Solved.searched(search.solve(splits, patience_for(splits))) catch _ {
-    Solved.filled(FullTable.fill(splits))
-  }
+  solved = searched(splits) else Solved.filled(FullTable.fill(splits))
 
   proof splits.everyone_has_all_faults()
   proof splits.groups_come_back(splits.everyone())
   Costs { splits, solved }
+}
+
+// Returns none if there are fixes, which the search can't bound, or if it gives up.
+fn searched(splits: Splits) -> Solved? {
+  claim if result is some(solved) {
+    is_right(splits, solved)
+      and solved is :searched(memo)
+      and search.is_solved(memo, splits.everyone())
+  }
+
+  if splits.curable != 0 { return none }
+  Solved.searched(search.solve(splits, patience_for(splits))) catch _ { none }
 }
 
 // The search gives up after roughly half of the time that a table of every set would take. With
@@ -60,24 +70,24 @@ fn patience_for(splits: Splits) -> Int {
   (1 << splits.groups.size).ceil_div(256) * min(checks + 32, checks / 8 + 1000)
 }
 
-// Returns the lowest total effort that tells the suspects apart, as far as the checks can.
+// Returns the lowest total effort that cures the suspects or tells them apart, as far as possible.
 pub fn Costs.lowest(self, suspects: FaultSet) -> Int {
   proved require @covers(suspects)
   claim result == optimum(@splits, @splits.groups_with(suspects))
 
   set = @splits.groups_with(suspects)
-  proof if set.count_ones() < 2 { optimum.lone_suspect_is_free(@splits, set) }
+  proof if @splits.is_finished(set) { optimum.lone_suspect_is_free(@splits, set) }
   match @solved {
     :searched(memo) => if set.count_ones() < 2 { 0 } else { solution(memo, set).0 }
     :filled(full) => full.lowest(set)
   }
 }
 
-// Returns the check that gives the lowest total, for suspects that some check narrows. A tie goes
-// to the easier check, and then to the one that's listed first.
+// Returns the check or fix that gives the lowest total and wins any tie, for suspects that some
+// step helps.
 pub fn Costs.best_check(self, suspects: FaultSet) -> Size {
   spec groups = @splits.groups_with(suspects)
-  proved require @covers(suspects) and groups.count_ones() >= 2
+  proved require @covers(suspects) and not @splits.is_finished(groups)
   claim never panics
   claim result == @splits.checks[best_split(@splits, groups)]
   claim every split, check in @splits.checks {
@@ -106,7 +116,7 @@ fn solution(memo: Memo, set: GroupSet) -> (Int, Size) {
 
 // Whatever answer the best check gets, the suspects who are left have been solved too.
 pub proof fn Costs.has_solved_parts(self, set: GroupSet, answer: Int) {
-  require @has_solved(set), set.count_ones() >= 2, 0 <= answer < @splits.width
+  require @has_solved(set), not @splits.is_finished(set), 0 <= answer < @splits.width
   claim @has_solved(@splits.part(best_split(@splits, set), answer, set))
 
   if @solved is :searched(memo) { search.finding_is_true(@splits, memo, set) }

@@ -1,6 +1,6 @@
 import ./catalog { max_amount }
 import ./model
-import ./samples { Sample, catalog_of, twenty_faults }
+import ./samples { Sample, catalog_of, twenty_faults, with_fixes }
 import ./splits { TooLarge }
 
 fn lowest_total(catalog: Catalog) -> Int { Costs.solve(catalog).lowest(catalog.all_faults()) }
@@ -46,4 +46,10 @@ test "the largest totals are exact, and larger ones are refused" {
     == max_amount / 8 * (1 + 2 + 3 + 4 + 5 + 6 + 7 + 7)
   expect Costs.solve(catalog_of([1, 1, 1, 1, 1, 1, 1, 2], checks)) fails TooLarge {}
   expect Costs.solve(catalog_of([max_amount; 2], [(max_amount, "01")])) fails TooLarge {}
+}
+
+test "a fix's effort has the same limit, though a customer may try twenty" {
+  fixes = List.filled_by(20, fault => (max_amount / 20, u32(1) << fault))
+  expect lowest_total(with_fixes(catalog_of([1; 20], []), fixes)) == max_amount / 20 * 210
+  expect Costs.solve(with_fixes(catalog_of([2], []), [(max_amount / 2 + 1, 1)])) fails TooLarge {}
 }

@@ -84,6 +84,19 @@ fn Batches.add(
   proof adding_keeps_batches(splits, old self, self, split, effort, answers)
 }
 
+// No check keeps just these two pairs together, so this value is free to mark a split with one
+// part. That's a fix, which drops the low bits that a check would have sent to another part.
+const one_part: u32 = 0b011
+
+// A fix that cures everyone leads to the empty set, so that every split has an answer.
+fn parts_of(splits: Splits, split: Size) -> List<GroupSet> {
+  proved require split < splits.checks.size
+  claim result == all_parts(splits, split)
+
+  parts = splits.parts(split, splits.everyone())
+  if parts.is_empty() { [0] } else { parts }
+}
+
 fn answers_of(parts: [GroupSet]) -> List<Answer> {
   claim result == answers_from(parts)
 
@@ -92,6 +105,7 @@ fn answers_of(parts: [GroupSet]) -> List<Answer> {
     if parts.any(part => part & pair == pair) { together |= u32(1) << bit }
   }
 
+  if parts.size == 1 { together = one_part }
   parts.map(part => Answer {
     high: part >> row_bits,
     low: part % row_size,
@@ -142,7 +156,7 @@ fn distinct_splits(splits: Splits) -> List<(Size, List<Answer>)> {
       any entry in found { has_parts(splits, entry.0, key) }
     }
 
-    parts = splits.parts(split, splits.everyone())
+    parts = parts_of(splits, split)
     key = parts.sorted()
     proof same_parts_make_twins(splits, split, key)
     if seen.add(key) { found.push((split, answers_of(parts))) }
@@ -179,7 +193,7 @@ fn batches_of(splits: Splits) -> Batches {
   all
 }
 
-// Returns the lowest total effort that tells the suspects apart. They have to be reachable.
+// Returns the lowest total effort for the suspects. They have to be reachable.
 pub fn FullTable.lowest(self, suspects: GroupSet) -> Int {
   require suspects >> row_bits < @rows.size
 
@@ -211,7 +225,7 @@ pub fn FullTable.starting_with(self, splits: Splits, split: Size, suspects: Grou
 
 // Returns the first split that narrows the suspects and gives the lowest total.
 pub fn FullTable.best_split(self, splits: Splits, suspects: GroupSet) -> Size {
-  proved require @is_right(splits) and @has(splits, suspects) and suspects.count_ones() >= 2
+  proved require @is_right(splits) and @has(splits, suspects) and not splits.is_finished(suspects)
   claim never panics
   claim is_first_best(splits, result, suspects)
 
@@ -221,7 +235,7 @@ pub fn FullTable.best_split(self, splits: Splits, suspects: GroupSet) -> Size {
     if @starting_with(splits, split, suspects) != @lowest(suspects) { continue }
     parts = splits.parts(split, suspects)
     proof optimum.parts_stand_for_answers(splits, split, suspects, parts)
-    if parts.size > 1 { return split }
+    if not parts.has(suspects) { return split }
   }
 
   prove not is_best(splits, optimum.best_split(splits, suspects), suspects)
@@ -249,7 +263,7 @@ simd fn solve_row(
     set = (high << row_bits) | u32(lane)
     proof lane_is_limited(splits, set)
     frequencies[lane] = splits.frequency_of(set & splits.everyone())
-    first[lane] = if set.count_ones() > 1 { unsolved } else { 0 }
+    first[lane] = if splits.is_finished(set) { 0 } else { unsolved }
     proof lane_is_begun(splits, high, lane)
   }
 

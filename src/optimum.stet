@@ -48,7 +48,7 @@ spec fn total_if_narrowed(splits: Splits, split: Int, set: GroupSet, end: Int) -
   total_if_narrowed(splits, split, set, end - 1) + optimum(splits, splits.part(split, end - 1, set))
 }
 
-// The effort that the set's customers spend on this one question.
+// The effort that the set's customers spend on this one step.
 pub spec fn asking(splits: Splits, split: Int, set: GroupSet) -> Int {
   claim result >= 0
 
@@ -80,7 +80,9 @@ pub spec fn is_first_best(splits: Splits, split: Int, set: GroupSet) -> Bool {
 pub spec fn best_split(splits: Splits, set: GroupSet) -> Int {
   opaque
 
-  claim if splits.has_all(set) and set.count_ones() >= 2 { is_first_best(splits, result, set) } by {
+  claim if splits.has_all(set) and not splits.is_finished(set) {
+    is_first_best(splits, result, set)
+  } by {
     best_among_is_best(splits, set, splits.checks.size)
     splits.some_split_narrows(set)
     unfold optimum(splits, set)

@@ -1,7 +1,7 @@
 // Turns the table of costs into the shortest script.
 part proofs/planner, proofs/shortest
 
-import ./catalog { Catalog, Check, tells_apart }
+import ./catalog { Catalog, Check, helps, solved }
 import ./costs { Costs }
 import ./fault_set { FaultId, FaultSet, has, listed }
 import ./optimum { asking, best_split, optimum }
@@ -12,8 +12,8 @@ import ./splits { GroupSet, Splits }
 type Question { check: Size, suspects: FaultSet }
 
 // A customer with this fault is sent to `next` while these are the suspects. From there they only
-// go forward, every question narrows the suspects, and they reach an ending that lists the suspects
-// who are left. It includes their fault, and no check could narrow it.
+// go forward, every step helps, and they reach an ending that lists the suspects who are left. It
+// includes their fault. Either a fix has just cured them, or no step could help any more.
 pub spec fn guides(
   catalog: Catalog,
   steps: [Step],
@@ -26,14 +26,19 @@ pub spec fn guides(
 
   match next {
     :missing => false
-    :ending(faults) => faults == suspects and has(faults, fault) and is_inseparable(catalog, faults)
+    :ending(faults) => faults == suspects and has(faults, fault) and is_finished(catalog, faults)
     :step(at) => {
       if at < earliest_step or at >= steps.size { return false }
       check = catalog.checks.get(steps[at].check) else return false
       answer = check.answer_of[fault]
       branch = steps[at].branches.get(answer) else return false
       remaining = check.faults_answering(answer, suspects)
-      tells_apart(check, suspects) and guides(catalog, steps, fault, branch, remaining, at + 1)
+      helps(check, suspects)
+        and if check.cures(fault) {
+          branch == :ending(remaining) and has(remaining, fault)
+        } else {
+          guides(catalog, steps, fault, branch, remaining, at + 1)
+        }
     }
   }
 }
@@ -44,8 +49,8 @@ pub spec fn guides_everyone(catalog: Catalog, script: Script) -> Bool {
   }
 }
 
-pub spec fn is_inseparable(catalog: Catalog, suspects: FaultSet) -> Bool {
-  every check in catalog.checks { not tells_apart(check, suspects) }
+pub spec fn is_finished(catalog: Catalog, suspects: FaultSet) -> Bool {
+  every check in catalog.checks { not helps(check, suspects) }
 }
 
 // Steps are numbered in the order that they're first mentioned, so a script never goes back.
@@ -102,6 +107,11 @@ fn plan_step(catalog: Catalog, costs: Costs, at: Size, edit questions: List<Ques
       <= answer * work_for(question.suspects)
 
     remaining = check.faults_answering(answer, question.suspects)
+    if check.is_fix and answer == solved {
+      branches.push(:ending(remaining))
+      continue
+    }
+
     proof answer_leaves_less_work(check, answer, question.suspects)
     proof answers_stay_covered(catalog, costs, question, answer)
     branches.push(plan_next(catalog, costs, remaining, edit questions))
@@ -129,18 +139,17 @@ fn plan_next(
   :step(questions.size - 1)
 }
 
-// Returns none if no check narrows the suspects.
+// Returns none if no check narrows the suspects, and no fix cures any.
 fn best_check(catalog: Catalog, costs: Costs, suspects: FaultSet) -> Size? {
   proved require identical(costs.splits.catalog, catalog) and costs.covers(suspects)
   claim if result is some(check) {
     is_best(catalog, costs, Question { check, suspects })
   } else {
-    is_inseparable(catalog, suspects)
+    is_finished(catalog, suspects)
   }
 
-  if suspects.count_ones() < 2 or not catalog.checks.any(check => check.narrows(suspects)) {
-    return none
-  }
+  if suspects.count_ones() < 2 and costs.splits.curable == 0 { return none }
+  if not catalog.checks.any(check => check.narrows(suspects)) { return none }
 
   proof best_check_narrows(catalog, costs, suspects)
   costs.best_check(suspects)

@@ -1,5 +1,7 @@
 import ./model
-import ./samples { Sample, catalog_of, help_center, twenty_faults }
+import ./samples {
+  Sample, SampleWithFixes, catalog_of, help_center, twenty_faults, with_any_fixes, with_fixes,
+}
 
 fn expect_shortest(catalog: Catalog) {
   planned = shortest_script(catalog)
@@ -12,7 +14,8 @@ fn expect_shortest(catalog: Catalog) {
     }
 
     journey = planned.follow(catalog, fault)
-    expect journey.outcome == :ending(alike)
+    is_curable = catalog.checks.any(check => check.cures(fault))
+    expect journey.outcome == :ending(if is_curable { journey.suspects } else { alike })
     expect journey.wasted_steps.is_empty()
   }
 
@@ -40,4 +43,27 @@ test "with nothing to ask, the script is one ending" {
 test "a fault that never occurs is still told apart, by the easiest check" {
   planned = shortest_script(catalog_of([0, 0], [(0, "00"), (5, "01"), (2, "10"), (2, "01")]))
   expect planned.steps.map(step => step.check) == [2]
+}
+
+test "the same holds with fixes" (sample: SampleWithFixes) { expect_shortest(sample.catalog()) }
+
+test "the same holds for fixes that reach across the table's rows" (seed: u64) {
+  catalog = help_center(seed, 5 + Int(seed % 4), Int(seed / 4 % 8))
+  expect_shortest(with_any_fixes(catalog, seed, 1 + Int(seed / 32 % 10)))
+}
+
+test "the same holds for twenty faults and some fixes" {
+  expect_shortest(with_any_fixes(twenty_faults(4, 5), each(1, 2), 4))
+}
+
+test "a lone fault's fix is tried, even if it never occurs" {
+  planned = shortest_script(with_fixes(catalog_of([0], []), [(7, 1), (3, 1), (3, 1)]))
+  expect planned.steps.map(step => step.check) == [1]
+}
+
+test "a fix wins a tie with a check, unless the check is easier" {
+  as_easy = with_fixes(catalog_of([0, 0], [(2, "01")]), [(2, 0b01)])
+  expect shortest_script(as_easy).steps.map(step => step.check) == [1]
+  harder = with_fixes(catalog_of([0, 0], [(2, "01")]), [(3, 0b01)])
+  expect shortest_script(harder).steps.map(step => step.check) == [0, 1]
 }

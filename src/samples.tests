@@ -41,6 +41,18 @@ pub fn with_fixes(take catalog: Catalog, fixes: [(Int, u32)]) -> Catalog {
   catalog
 }
 
+// Adds fixes that each cure one fault, a few or many.
+pub fn with_any_fixes(catalog: Catalog, seed: u64, count: Size) -> Catalog {
+  var rng = random.new(seed), fixes = List<(Int, u32)>()
+  for _ in 0..count {
+    var cured: u32 = 0
+    for _ in 0..1 << rng.below(4) { cured |= fault_set.only(rng.below(catalog.faults.size)) }
+    fixes.push((rng.below(12), cured))
+  }
+
+  with_fixes(catalog, fixes)
+}
+
 // Each check is an effort and a digit for each fault's answer. The faults are named f0, f1 and so
 // on, the questions q0?, q1?, and the answers a0 to a9.
 pub fn catalog_of(frequencies: [Int], checks: [(Int, Text)]) -> Catalog {

@@ -1,7 +1,7 @@
 // A numbered script, and what happens to a customer who follows it.
 part proofs/script
 
-import ./catalog { Catalog, Check, tells_apart }
+import ./catalog { Catalog, Check, helps }
 import ./fault_set { FaultId, FaultSet, has, max_faults }
 
 // Steps count from 0 here, and from 1 in what people read. A script needs no branch for an answer
@@ -19,7 +19,7 @@ pub data Journey {
   effort: i128,
   outcome: Outcome,
   suspects: FaultSet,        // The faults that would have given all the same answers.
-  wasted_steps: List<Size>,  // The steps that didn't narrow the suspects.
+  wasted_steps: List<Size>,  // The steps that neither narrowed the suspects nor cured any.
 }
 
 // The check that's asked here, unless the script has stopped.
@@ -102,7 +102,7 @@ pub spec fn Script.is_shortest(self, catalog: Catalog) -> Bool {
   }
 }
 
-// The first time that the customer comes to this step, it can't narrow the suspects.
+// The first time that the customer comes to this step, it can't help.
 pub spec fn Script.wastes(self, catalog: Catalog, fault: FaultId, step: Int) -> Bool {
   any asked in 0..@steps.size { @is_wasted(catalog, fault, step, asked) }
 }
@@ -113,7 +113,7 @@ spec fn Script.is_wasted(self, catalog: Catalog, fault: FaultId, step: Int, aske
     and at == step
     and (every earlier in 0..asked { @place(catalog, fault, earlier) != place })
     and @check_at(catalog, place) is some(check)
-    and not tells_apart(check, @suspects(catalog, fault, asked))
+    and not helps(check, @suspects(catalog, fault, asked))
 }
 
 pub spec fn Script.ends_in(self, catalog: Catalog, fault: FaultId, outcome: Outcome) -> Bool {
@@ -164,10 +164,11 @@ pub fn Script.follow(self, catalog: Catalog, fault: FaultId) -> Journey {
     remaining = check.faults_answering(answer, suspects)
     proof check.narrows_unless_all_answer(fault, suspects)
     prove every each in 0..@steps.size {
-      @is_wasted(catalog, fault, each, asked) == (each == at and remaining == suspects)
+      @is_wasted(catalog, fault, each, asked)
+        == (each == at and remaining == suspects and not check.cures(fault))
     }
 
-    if remaining == suspects { wasted_steps.push(at) }
+    if remaining == suspects and not check.cures(fault) { wasted_steps.push(at) }
     effort += check.effort
     suspects = remaining
     is_visited[at] = true

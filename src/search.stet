@@ -10,7 +10,7 @@ import ./fault_set { max_faults }
 import ./memo { Finding, Memo }
 import ./optimum { afterward, asking, is_costly, is_first_best, optimum, starting_with }
 import ./shapes { Shapes }
-import ./splits { GroupSet, Splits, lanes }
+import ./splits { CheckSplits, GroupSet, lanes }
 
 // A split, and its total or a lower bound on that.
 type Choice { total: Int, split: Size }
@@ -38,7 +38,7 @@ pub spec fn is_solved(memo: Memo, set: GroupSet) -> Bool {
 
 // A bound is no higher than the lowest total. A solution has that total and the first split that
 // gives it, and the parts that this split leaves are solved too.
-pub spec fn is_true(splits: Splits, memo: Memo, set: GroupSet) -> Bool {
+pub spec fn is_true(splits: CheckSplits, memo: Memo, set: GroupSet) -> Bool {
   match memo.finding(set) {
     :at_least(total) => 0 <= total <= optimum(splits, set)
     :solved(total, split) => total == optimum(splits, set)
@@ -48,7 +48,7 @@ pub spec fn is_true(splits: Splits, memo: Memo, set: GroupSet) -> Bool {
 }
 
 pub spec fn parts_are_solved(
-  splits: Splits,
+  splits: CheckSplits,
   memo: Memo,
   split: Int,
   set: GroupSet,
@@ -57,13 +57,13 @@ pub spec fn parts_are_solved(
   every answer in 0..end { is_solved(memo, splits.part(split, answer, set)) }
 }
 
-pub spec fn is_all_true(splits: Splits, memo: Memo) -> Bool {
+pub spec fn is_all_true(splits: CheckSplits, memo: Memo) -> Bool {
   opaque
 
   every set: GroupSet { is_true(splits, memo, set) }
 }
 
-pub fn solve(splits: Splits, patience: Int) -> Memo {
+pub fn solve(splits: CheckSplits, patience: Int) -> Memo {
   claim if succeeds {
     is_all_true(splits, result) and is_solved(result, splits.everyone())
   }
@@ -75,7 +75,7 @@ pub fn solve(splits: Splits, patience: Int) -> Memo {
 
 // A free split can't raise the total, and it wins a tie, so there's no choice to make until none
 // narrows the set. From then on, none narrows any part of it either.
-fn Search.lowest_total(edit self, splits: Splits, set: GroupSet) -> Int {
+fn Search.lowest_total(edit self, splits: CheckSplits, set: GroupSet) -> Int {
   proved require splits.has_all(set) and is_sound(splits, @memo, @shapes)
   claim terminates
   claim never panics except ["deep recursion"]
@@ -117,7 +117,7 @@ fn Search.lowest_total(edit self, splits: Splits, set: GroupSet) -> Int {
 
 // Returns the set's lowest total if that's below the limit. Otherwise it returns a lower bound
 // that's at least the limit.
-simd fn Search.total_below(edit self, splits: Splits, set: GroupSet, limit: Int) -> Int {
+simd fn Search.total_below(edit self, splits: CheckSplits, set: GroupSet, limit: Int) -> Int {
   proved require can_search(splits, set, @memo, @shapes) and 0 < limit <= unreachable
   claim terminates
   claim never panics except ["deep recursion"]
@@ -246,7 +246,7 @@ simd fn Search.total_below(edit self, splits: Splits, set: GroupSet, limit: Int)
 // Returns the lowest of the totals and bounds that the tries gave.
 inline fn Search.try_candidates(
   edit self,
-  splits: Splits,
+  splits: CheckSplits,
   set: GroupSet,
   start: Size,
   most_promising: Size,
@@ -346,7 +346,7 @@ inline fn Search.try_candidates(
 // loses.
 inline fn Search.try_split(
   edit self,
-  splits: Splits,
+  splits: CheckSplits,
   set: GroupSet,
   split: Size,
   edit best: Choice,
@@ -428,7 +428,7 @@ inline fn spend(edit patience: Int) {
 }
 
 // Nothing goes in the memo unless it's true.
-inline fn record(edit memo: Memo, splits: ProofOnly<Splits>, set: GroupSet, finding: Finding) {
+inline fn record(edit memo: Memo, splits: ProofOnly<CheckSplits>, set: GroupSet, finding: Finding) {
   proved require set != 0 and is_all_true(splits, memo) and can_record(splits, memo, set, finding)
   claim is_all_true(splits, memo) and extends(old memo, memo, set) and memo.finding(set) == finding
 
@@ -436,7 +436,7 @@ inline fn record(edit memo: Memo, splits: ProofOnly<Splits>, set: GroupSet, find
   prove extends(old memo, memo, set)
 }
 
-inline fn Search.bound_by_shapes(self, splits: Splits, set: GroupSet) -> Int {
+inline fn Search.bound_by_shapes(self, splits: CheckSplits, set: GroupSet) -> Int {
   proved require can_search(splits, set, @memo, @shapes)
   claim 0 <= result <= optimum(splits, set)
 

@@ -2,6 +2,7 @@ import random
 import ./catalog { Catalog }
 import ./full_table { FullTable }
 import ./samples { Sample, help_center, twenty_faults, with_efforts }
+import ./splits { Splits }
 
 // Whichever of the two is used, the script has to be the same.
 fn expect_same_as_full_table(catalog: Catalog) {

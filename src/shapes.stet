@@ -9,7 +9,7 @@ part proofs/shapes
 import ./catalog { Amount }
 import ./fault_set { FaultCount, has, listed, max_faults, without_first }
 import ./optimum { best_split, is_costly, optimum }
-import ./splits { GroupSet, Splits }
+import ./splits { CheckSplits, GroupSet }
 
 // This stands for a sum that no shape gives. Where that's too low, the bound is still a bound.
 const no_way = 1 << 61
@@ -24,7 +24,7 @@ type Efforts = [Amount?; max_faults + 1]
 pub type Shapes { alone: Sums, with_another: Sums }
 
 // No shortest script asks less of any of its suspects than these sums say.
-pub spec fn Shapes.hold_for(self, splits: Splits) -> Bool {
+pub spec fn Shapes.hold_for(self, splits: CheckSplits) -> Bool {
   opaque
 
   every set: GroupSet {
@@ -37,7 +37,7 @@ pub spec fn Shapes.hold_for(self, splits: Splits) -> Bool {
 }
 
 // The free splits are left out, as they are from the other bounds.
-pub fn Shapes.of(splits: Splits) -> Shapes {
+pub fn Shapes.of(splits: CheckSplits) -> Shapes {
   claim never panics
   claim result.hold_for(splits)
 
@@ -73,7 +73,7 @@ pub fn Shapes.of(splits: Splits) -> Shapes {
   Shapes { alone: alone[0], with_another: with_another[0] }
 }
 
-pub inline fn Shapes.bound(self, splits: Splits, set: GroupSet) -> Int {
+pub inline fn Shapes.bound(self, splits: CheckSplits, set: GroupSet) -> Int {
   proved require @hold_for(splits) and splits.has_all(set) and is_costly(splits, set)
   claim never panics
   claim 0 <= result <= optimum(splits, set)
@@ -99,7 +99,7 @@ pub inline fn Shapes.bound(self, splits: Splits, set: GroupSet) -> Int {
 
 // Item [k][moved] is the least effort of a split that has k + 2 answers, and at least that many
 // groups outside the commonest one.
-fn easiest_efforts(splits: Splits) -> List<Efforts> {
+fn easiest_efforts(splits: CheckSplits) -> List<Efforts> {
   claim result.size == splits.width - 1
   claim every split in 0..splits.efforts.size { has_shape(splits, result, split) }
 

@@ -2,6 +2,7 @@ import random
 import ./catalog { Catalog }
 import ./full_table { FullTable }
 import ./samples { Sample, catalog_of, help_center, with_efforts }
+import ./splits { Splits }
 
 fn bound_of(catalog: Catalog) -> Int {
   splits = Splits.of(catalog)

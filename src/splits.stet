@@ -1,13 +1,14 @@
 // The catalog as the solvers see it.
 //
-// Faults that no check separates are merged into one group, so any two members of a set can be told
-// apart. The groups are numbered from the most frequent down, and a mask here has a bit for each
-// group. A split is a check, and the splits are in the order that settles a tie: the easiest first,
-// and then as listed.
+// Faults that no check or fix separates are merged into one group, so any two members of a set can
+// be told apart. The groups are numbered from the most frequent down, and a mask here has a bit for
+// each group. A split is a check or a fix, and the splits are in the order that settles a tie.
+//
+// A split's parts are the suspects who go on after each answer. Those that a fix cures are in none.
 part proofs/splits
 
 import masks
-import ./catalog { Amount, Catalog, Check, max_amount }
+import ./catalog { Amount, Catalog, Check, max_amount, solved }
 import ./fault_set { FaultByte, FaultId, FaultSet, has, listed, max_faults }
 
 pub type GroupSet = FaultSet
@@ -24,6 +25,8 @@ pub type Frequency = Int where 0 <= it <= max_faults * max_amount
 
 pub type Splits {
   pub readonly groups: List<FaultSet>,
+  // The groups that some fix cures.
+  pub readonly curable: GroupSet,
   // The most answers that a split has, and at least two.
   pub readonly width: Size,
   // Each split's position in the catalog, and its effort.
@@ -40,10 +43,14 @@ pub type Splits {
   claim @efforts.size == @checks.size and @checks.size == @catalog.checks.size
   claim @rows.size == @checks.size.ceil_div(lanes) * @width
   claim are_the_groups(@catalog, @groups) and is_by_frequency(@catalog, @groups)
+  claim are_the_curable(@catalog, @groups, @curable)
   claim are_the_checks(@catalog, @checks, @efforts, @width) and is_in_tie_order(@catalog, @checks)
   claim are_the_efforts(@catalog, @efforts, @least_effort)
   claim are_the_rows(@catalog.checks, @checks, @groups, @width, @rows)
   claim are_the_frequencies(@catalog, @groups, @groups.size, @frequencies)
+
+// The search's bounds count questions, so they hold only if there are no fixes.
+pub type CheckSplits = Splits where it.curable == 0
 
 type FrequencyTable = [[Frequency; piece_values]; 3]
 
@@ -56,7 +63,7 @@ pub fn Splits.of(catalog: Catalog) -> Splits {
   claim succeeds == catalog.is_within_limits()
 
   var checks = List<Size>.filled_by(catalog.checks.size, index => index)
-  checks.sort_by_int(index => catalog.checks[index].effort)
+  checks.sort_by_int(index => rank_of(catalog.checks[index]))
   efforts = checks.map(index => catalog.checks[index].effort)
   prove every index in 0..catalog.checks.size { checks.has(index) }
   prove every j in 0..efforts.size {
@@ -74,6 +81,7 @@ pub fn Splits.of(catalog: Catalog) -> Splits {
 
   Splits {
     groups,
+    curable: groups_having(groups, catalog.curable_faults()),
     width,
     checks,
     efforts,
@@ -83,6 +91,9 @@ pub fn Splits.of(catalog: Catalog) -> Splits {
     catalog: proof_only(catalog),
   }
 }
+
+// Easier steps come first, and a fix comes before a check that's as easy.
+inline fn rank_of(check: Check) -> Int { 2 * check.effort + Int(not check.is_fix) }
 
 fn groups_by_frequency(catalog: Catalog) -> List<FaultSet> {
   claim 1 <= result.size <= max_faults
@@ -142,7 +153,8 @@ simd fn answer_rows(
 
     for answer in 0..width {
       wanted = u8(answer)
-      giving = masks.bitmask_x32(group => given[group] == wanted) & everyone
+      going_on = if checks[index].is_fix and wanted == solved { 0 } else { everyone }
+      giving = masks.bitmask_x32(group => given[group] == wanted) & going_on
       spec before = rows
       rows[split / lanes * width + answer][split % lanes] = giving
       proof row_is_filled(checks, order, groups, width, before, rows, split, answer, giving)
@@ -176,11 +188,15 @@ pub spec fn Splits.answer(self, split: Int, group: Int) -> Int {
   answer_in(@catalog.checks, @checks, @groups, split, group)
 }
 
+pub spec fn Splits.cures(self, split: Int, group: Int) -> Bool {
+  cures_in(@catalog.checks, @checks, @groups, split, group)
+}
+
 pub spec fn Splits.giving(self, split: Int, answer: Int) -> GroupSet {
   row_in(@rows, @width, split, answer)
 }
 
-// The members of the set that give this answer.
+// The members of the set that give this answer and go on.
 pub spec fn Splits.part(self, split: Int, answer: Int, set: GroupSet) -> GroupSet {
   claim result <= set
 
@@ -194,9 +210,14 @@ pub spec fn Splits.parts_before(self, split: Int, set: GroupSet, end: Int) -> Li
 
 pub spec fn Splits.effort(self, split: Int) -> Int { @efforts.get(split) else 0 }
 
-// Not all of the set's members give the same answer.
+// Whatever the answer, fewer of the set's members go on.
 pub spec fn Splits.narrows(self, split: Int, set: GroupSet) -> Bool {
   0 <= split < @checks.size and every answer in 0..@width { @part(split, answer, set) != set }
+}
+
+// No split narrows the set, so the script ends there.
+pub inline fn Splits.is_finished(self, set: GroupSet) -> Bool {
+  set.count_ones() < 2 and set & @curable == 0
 }
 
 pub spec fn Splits.has_all(self, set: GroupSet) -> Bool { set < 1 << @groups.size }
@@ -213,8 +234,17 @@ pub fn Splits.groups_with(self, faults: FaultSet) -> GroupSet {
     has(result, group) == (group < @groups.size and @groups[group] & faults != 0)
   }
 
+  groups_having(@groups, faults)
+}
+
+fn groups_having(groups: [FaultSet], faults: FaultSet) -> GroupSet {
+  proved require groups.size <= max_faults
+  claim every group in 0..max_faults {
+    has(result, group) == (group < groups.size and groups[group] & faults != 0)
+  }
+
   var set: GroupSet = 0
-  for group, members in @groups {
+  for group, members in groups {
     if members & faults != 0 { set |= fault_set.only(group) }
   }
 

@@ -8,14 +8,20 @@ spec fn without_firsts(set: GroupSet, count: Int) -> GroupSet {
 }
 
 // Those who are left with company in their part, once its first `skipped` members are taken out.
-spec fn crowded(splits: Splits, split: Int, set: GroupSet, skipped: Int, end: Int) -> GroupSet {
+spec fn crowded(
+  splits: CheckSplits,
+  split: Int,
+  set: GroupSet,
+  skipped: Int,
+  end: Int,
+) -> GroupSet {
   if end <= 0 { return 0 }
   crowded(splits, split, set, skipped, end - 1)
     | unless_alone(without_firsts(splits.part(split, end - 1, set), skipped))
 }
 
 spec fn is_tallied(
-  splits: Splits,
+  splits: CheckSplits,
   split: Int,
   set: GroupSet,
   end: Int,
@@ -34,7 +40,7 @@ spec fn is_tallied(
 }
 
 spec fn is_block_bound(
-  splits: Splits,
+  splits: CheckSplits,
   split: Int,
   set: GroupSet,
   twice: GroupSet,
@@ -50,7 +56,7 @@ spec fn is_block_bound(
 }
 
 proof fn tally_is_bound(
-  splits: Splits,
+  splits: CheckSplits,
   split: Int,
   set: GroupSet,
   twice: GroupSet,
@@ -72,7 +78,13 @@ proof fn tally_is_bound(
   }
 }
 
-proof fn crowd_is_from_parts(splits: Splits, split: Int, set: GroupSet, skipped: Int, end: Int) {
+proof fn crowd_is_from_parts(
+  splits: CheckSplits,
+  split: Int,
+  set: GroupSet,
+  skipped: Int,
+  end: Int,
+) {
   spec crowd = crowded(splits, split, set, skipped, end)
 
   require splits.has_all(set),
@@ -92,7 +104,7 @@ proof fn crowd_is_from_parts(splits: Splits, split: Int, set: GroupSet, skipped:
   }
 }
 
-proof fn crowd_grows(splits: Splits, split: Int, set: GroupSet, skipped: Int, answer: Int) {
+proof fn crowd_grows(splits: CheckSplits, split: Int, set: GroupSet, skipped: Int, answer: Int) {
   spec before = crowded(splits, split, set, skipped, answer)
   spec after = crowded(splits, split, set, skipped, answer + 1)
   spec added = unless_alone(without_firsts(splits.part(split, answer, set), skipped))
@@ -107,7 +119,7 @@ proof fn crowd_grows(splits: Splits, split: Int, set: GroupSet, skipped: Int, an
   splits.frequencies_add(before, added)
 }
 
-proof fn one_more_question(splits: Splits, split: Int, set: GroupSet, end: Int) {
+proof fn one_more_question(splits: CheckSplits, split: Int, set: GroupSet, end: Int) {
   spec crowd = crowded(splits, split, set, 0, end)
 
   require splits.has_all(set),
@@ -133,7 +145,7 @@ proof fn one_more_question(splits: Splits, split: Int, set: GroupSet, end: Int) 
   }
 }
 
-proof fn two_more_questions(splits: Splits, split: Int, set: GroupSet, end: Int) {
+proof fn two_more_questions(splits: CheckSplits, split: Int, set: GroupSet, end: Int) {
   spec twice = crowded(splits, split, set, 0, end)
   spec thrice = crowded(splits, split, set, splits.width - 1, end)
 
@@ -154,7 +166,7 @@ proof fn two_more_questions(splits: Splits, split: Int, set: GroupSet, end: Int)
   }
 }
 
-proof fn first_two_questions(splits: Splits, set: GroupSet) {
+proof fn first_two_questions(splits: CheckSplits, set: GroupSet) {
   spec rest = without_firsts(set, splits.width - 1)
 
   require splits.has_all(set), is_costly(splits, set)
@@ -199,7 +211,12 @@ proof fn fewer_without_firsts(set: GroupSet, count: Int) {
   }
 }
 
-proof fn firsts_are_most_frequent(splits: Splits, set: GroupSet, chosen: GroupSet, count: Int) {
+proof fn firsts_are_most_frequent(
+  splits: CheckSplits,
+  set: GroupSet,
+  chosen: GroupSet,
+  count: Int,
+) {
   require chosen & set == chosen, chosen.count_ones() <= count
   decreases count
   claim splits.frequency(chosen) + splits.frequency(without_firsts(set, count))

@@ -30,7 +30,7 @@ spec fn is_leaf_next(leaves: [Int], nodes: [Int]) -> Bool {
 }
 
 // What each member spends on a question of the least effort, from the rarest up.
-spec fn leaves_of(splits: Splits, set: GroupSet) -> List<Int> {
+spec fn leaves_of(splits: CheckSplits, set: GroupSet) -> List<Int> {
   opaque
 
   claim result.size == set.count_ones()
@@ -42,7 +42,7 @@ spec fn leaves_of(splits: Splits, set: GroupSet) -> List<Int> {
   listed(set).reversed().map(group => splits.least_effort * splits.weight(group))
 }
 
-spec fn huffman(splits: Splits, set: GroupSet) -> Int {
+spec fn huffman(splits: CheckSplits, set: GroupSet) -> Int {
   require set.count_ones() >= 2
 
   merging(
@@ -277,7 +277,7 @@ proof fn merging_is_lowest(leaves: [Int], nodes: [Int], items: [Item], width: In
 }
 
 // How many questions a member is asked, if this split comes first and the best ones follow.
-spec fn questions_for(splits: Splits, split: Int, set: GroupSet, group: Int) -> Int {
+spec fn questions_for(splits: CheckSplits, split: Int, set: GroupSet, group: Int) -> Int {
   opaque
 
   decreases set
@@ -289,7 +289,7 @@ spec fn questions_for(splits: Splits, split: Int, set: GroupSet, group: Int) -> 
 }
 
 spec fn room_of_members(
-  splits: Splits,
+  splits: CheckSplits,
   split: Int,
   set: GroupSet,
   members: GroupSet,
@@ -298,11 +298,11 @@ spec fn room_of_members(
   listed(members).sum(group => room(splits.width, depth + questions_for(splits, split, set, group)))
 }
 
-spec fn questions_in_all(splits: Splits, split: Int, set: GroupSet, members: GroupSet) -> Int {
+spec fn questions_in_all(splits: CheckSplits, split: Int, set: GroupSet, members: GroupSet) -> Int {
   listed(members).sum(group => splits.weight(group) * questions_for(splits, split, set, group))
 }
 
-proof fn questions_in_part(splits: Splits, split: Int, answer: Int, set: GroupSet) {
+proof fn questions_in_part(splits: CheckSplits, split: Int, answer: Int, set: GroupSet) {
   spec part = splits.part(split, answer, set)
 
   require splits.has_all(set), splits.narrows(split, set), 0 <= answer < splits.width
@@ -320,7 +320,7 @@ proof fn questions_in_part(splits: Splits, split: Int, answer: Int, set: GroupSe
   splits.parts_follow_answers(split, answer, set)
 }
 
-proof fn questions_are_few(splits: Splits, split: Int, set: GroupSet, group: FaultId) {
+proof fn questions_are_few(splits: CheckSplits, split: Int, set: GroupSet, group: FaultId) {
   require set.count_ones() >= 2
   decreases set
   claim questions_for(splits, split, set, group) < set.count_ones()
@@ -333,7 +333,7 @@ proof fn questions_are_few(splits: Splits, split: Int, set: GroupSet, group: Fau
 }
 
 // This is Kraft's inequality.
-proof fn script_fits(splits: Splits, split: Int, set: GroupSet, depth: Int) {
+proof fn script_fits(splits: CheckSplits, split: Int, set: GroupSet, depth: Int) {
   require splits.has_all(set),
     splits.narrows(split, set),
     set.count_ones() >= 2,
@@ -381,7 +381,7 @@ proof fn script_fits(splits: Splits, split: Int, set: GroupSet, depth: Int) {
   unfold room(splits.width, depth)
 }
 
-proof fn questions_take_effort(splits: Splits, split: Int, set: GroupSet) {
+proof fn questions_take_effort(splits: CheckSplits, split: Int, set: GroupSet) {
   spec least = splits.least_effort
 
   require splits.has_all(set), splits.narrows(split, set), is_costly(splits, set)
@@ -451,7 +451,7 @@ proof fn questions_take_effort(splits: Splits, split: Int, set: GroupSet) {
       + afterward(splits, split, set, splits.width)
 }
 
-proof fn leaves_are_in_order(splits: Splits, set: GroupSet) {
+proof fn leaves_are_in_order(splits: CheckSplits, set: GroupSet) {
   spec leaves = leaves_of(splits, set)
   claim rises_from(0, leaves) and leaves.sum() == splits.least_effort * splits.frequency(set)
 
@@ -471,7 +471,7 @@ proof fn leaves_are_in_order(splits: Splits, set: GroupSet) {
   )
 }
 
-proof fn no_split_beats_huffman(splits: Splits, split: Int, set: GroupSet) {
+proof fn no_split_beats_huffman(splits: CheckSplits, split: Int, set: GroupSet) {
   spec least = splits.least_effort
 
   require splits.has_all(set),
@@ -514,7 +514,7 @@ proof fn no_split_beats_huffman(splits: Splits, split: Int, set: GroupSet) {
   merging_is_lowest(leaves_of(splits, set), [], items, width, merge)
 }
 
-proof fn huffman_is_a_bound(splits: Splits, set: GroupSet) {
+proof fn huffman_is_a_bound(splits: CheckSplits, set: GroupSet) {
   spec whole = splits.least_effort * splits.frequency(set)
 
   require splits.has_all(set), is_costly(splits, set)

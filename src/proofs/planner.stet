@@ -9,7 +9,7 @@ spec fn is_best(catalog: Catalog, costs: Costs, question: Question) -> Bool {
     and groups.count_ones() >= 2
     and costs.splits.checks.get(best_split(costs.splits, groups)) == question.check
     and question.check < catalog.checks.size
-    and tells_apart(catalog.checks[question.check], question.suspects)
+    and helps(catalog.checks[question.check], question.suspects)
 }
 
 spec fn all_best(catalog: Catalog, costs: Costs, questions: [Question]) -> Bool {
@@ -23,7 +23,7 @@ proof fn best_check_narrows(catalog: Catalog, costs: Costs, suspects: FaultSet) 
 
   require identical(splits.catalog, catalog),
     costs.covers(suspects),
-    not is_inseparable(catalog, suspects)
+    not is_finished(catalog, suspects)
 
   claim groups.count_ones() >= 2
   claim is_best(catalog, costs, Question {
@@ -70,7 +70,7 @@ spec fn receives(
 ) -> Bool {
   match next {
     :missing => suspects == 0
-    :ending(faults) => faults == suspects and is_inseparable(catalog, faults)
+    :ending(faults) => faults == suspects and is_finished(catalog, faults)
     :step(at) => earliest_step <= at < questions.size and questions[at].suspects == suspects
   }
 }
@@ -143,7 +143,7 @@ spec fn work_in(questions: [Question]) -> Int {
 proof fn answer_leaves_less_work(check: Check, answer: Int, suspects: FaultSet) {
   spec remaining = check.faults_answering(answer, suspects)
 
-  require tells_apart(check, suspects)
+  require helps(check, suspects)
 
   claim 32 * work_for(remaining) <= work_for(suspects)
 

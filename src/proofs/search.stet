@@ -1,11 +1,11 @@
 // Why the search finds the lowest total. Every split is either tried, or ruled out by a bound.
 part of search
 
-spec fn is_sound(splits: Splits, memo: Memo, shapes: Shapes?) -> Bool {
+spec fn is_sound(splits: CheckSplits, memo: Memo, shapes: Shapes?) -> Bool {
   is_all_true(splits, memo) and if shapes is some(sums) { sums.hold_for(splits) }
 }
 
-spec fn can_search(splits: Splits, set: GroupSet, memo: Memo, shapes: Shapes?) -> Bool {
+spec fn can_search(splits: CheckSplits, set: GroupSet, memo: Memo, shapes: Shapes?) -> Bool {
   splits.has_all(set) and is_costly(splits, set) and is_sound(splits, memo, shapes)
 }
 
@@ -17,7 +17,7 @@ spec fn extends(before: Memo, after: Memo, top: Int) -> Bool {
   }
 }
 
-spec fn can_record(splits: Splits, memo: Memo, set: GroupSet, finding: Finding) -> Bool {
+spec fn can_record(splits: CheckSplits, memo: Memo, set: GroupSet, finding: Finding) -> Bool {
   match finding {
     :at_least(total) => 0 <= total <= optimum(splits, set) and not is_solved(memo, set)
     :solved(total, split) => total == optimum(splits, set)
@@ -26,7 +26,7 @@ spec fn can_record(splits: Splits, memo: Memo, set: GroupSet, finding: Finding) 
   }
 }
 
-pub proof fn finding_is_true(splits: Splits, memo: Memo, set: GroupSet) {
+pub proof fn finding_is_true(splits: CheckSplits, memo: Memo, set: GroupSet) {
   require is_all_true(splits, memo)
   claim is_true(splits, memo, set)
 }
@@ -35,20 +35,20 @@ spec fn is_limit(best: Choice) -> Bool {
   0 <= best.total and best.total + Int(best.split > 0) <= unreachable
 }
 
-spec fn is_found(splits: Splits, memo: Memo, set: GroupSet, best: Choice) -> Bool {
+spec fn is_found(splits: CheckSplits, memo: Memo, set: GroupSet, best: Choice) -> Bool {
   splits.narrows(best.split, set)
     and best.total == starting_with(splits, best.split, set)
     and parts_are_solved(splits, memo, best.split, set, splits.width)
 }
 
 // The best so far is a real split's total, or else still the limit.
-spec fn is_held(splits: Splits, memo: Memo, set: GroupSet, best: Choice, limit: Int) -> Bool {
+spec fn is_held(splits: CheckSplits, memo: Memo, set: GroupSet, best: Choice, limit: Int) -> Bool {
   (best.total == limit and best.split == 0)
     or (best.total < limit and is_found(splits, memo, set, best))
 }
 
 spec fn is_kept_or_bettered(
-  splits: Splits,
+  splits: CheckSplits,
   memo: Memo,
   set: GroupSet,
   before: Choice,
@@ -59,13 +59,13 @@ spec fn is_kept_or_bettered(
       and is_found(splits, memo, set, after))
 }
 
-spec fn is_beaten(splits: Splits, set: GroupSet, best: Choice, split: Int) -> Bool {
+spec fn is_beaten(splits: CheckSplits, set: GroupSet, best: Choice, split: Int) -> Bool {
   starting_with(splits, split, set) >= best.total + Int(split < best.split)
 }
 
 // The split can't win. Unless another has come in below the limit, `bound` allows for it too.
 spec fn is_ruled_out(
-  splits: Splits,
+  splits: CheckSplits,
   set: GroupSet,
   best: Choice,
   limit: Int,
@@ -78,7 +78,7 @@ spec fn is_ruled_out(
 }
 
 spec fn is_settled(
-  splits: Splits,
+  splits: CheckSplits,
   set: GroupSet,
   before: Choice,
   best: Choice,
@@ -90,7 +90,7 @@ spec fn is_settled(
 }
 
 spec fn is_candidate(
-  splits: Splits,
+  splits: CheckSplits,
   set: GroupSet,
   best: Choice,
   next: Int,
@@ -110,7 +110,7 @@ spec fn is_by_split(candidates: [Choice]) -> Bool {
 
 // Each split before `next` is ruled out, or else is a candidate.
 spec fn is_gathered(
-  splits: Splits,
+  splits: CheckSplits,
   set: GroupSet,
   best: Choice,
   limit: Int,
@@ -135,7 +135,7 @@ spec fn is_gathered(
 }
 
 proof fn one_more_is_gathered(
-  splits: Splits,
+  splits: CheckSplits,
   set: GroupSet,
   best: Choice,
   limit: Int,
@@ -178,13 +178,19 @@ proof fn one_more_is_gathered(
 }
 
 // These two are lower bounds on what follows any first question, and on the whole.
-spec fn is_floor(splits: Splits, set: GroupSet, after_first: Int, known: Int) -> Bool {
+spec fn is_floor(splits: CheckSplits, set: GroupSet, after_first: Int, known: Int) -> Bool {
   known <= optimum(splits, set) and every split in 0..splits.checks.size {
     not splits.narrows(split, set) or after_first <= afterward(splits, split, set, splits.width)
   }
 }
 
-proof fn later_splits_lose(splits: Splits, set: GroupSet, after_first: Int, known: Int, next: Int) {
+proof fn later_splits_lose(
+  splits: CheckSplits,
+  set: GroupSet,
+  after_first: Int,
+  known: Int,
+  next: Int,
+) {
   spec ideal = max(asking(splits, next, set) + after_first, known)
 
   require is_floor(splits, set, after_first, known), 0 <= next
@@ -201,7 +207,7 @@ proof fn later_splits_lose(splits: Splits, set: GroupSet, after_first: Int, know
 }
 
 proof fn no_split_is_left(
-  splits: Splits,
+  splits: CheckSplits,
   memo: Memo,
   set: GroupSet,
   best: Choice,
@@ -225,7 +231,7 @@ proof fn no_split_is_left(
 }
 
 proof fn bounds_are_below(
-  splits: Splits,
+  splits: CheckSplits,
   split: Int,
   set: GroupSet,
   part_bounds: [Int],

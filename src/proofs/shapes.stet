@@ -1,11 +1,11 @@
 // Why the sums that come from the splits' shapes give a lower bound.
 part of shapes
 
-spec fn answers_given(splits: Splits, split: Int) -> Int {
+spec fn answers_given(splits: CheckSplits, split: Int) -> Int {
   range_list(0, splits.width).count(answer => splits.part(split, answer, splits.everyone()) != 0)
 }
 
-proof fn counts_answers(splits: Splits, split: Int, end: Int) {
+proof fn counts_answers(splits: CheckSplits, split: Int, end: Int) {
   claim range_list(0, end)
       .map(answer => splits.part(split, answer, splits.everyone()))
       .filter(part => part != 0).size
@@ -14,7 +14,7 @@ proof fn counts_answers(splits: Splits, split: Int, end: Int) {
   if end > 0 { counts_answers(splits, split, end - 1) }
 }
 
-spec fn most_alike(splits: Splits, split: Int) -> Int {
+spec fn most_alike(splits: CheckSplits, split: Int) -> Int {
   range_list(0, splits.width)
       .map(answer => splits.part(split, answer, splits.everyone()))
       .filter(part => part != 0)
@@ -24,7 +24,7 @@ spec fn most_alike(splits: Splits, split: Int) -> Int {
 }
 
 // The table has an effort that's no higher than this split's, for each way that it can move groups.
-spec fn has_shape(splits: Splits, easiest: [Efforts], split: Int) -> Bool {
+spec fn has_shape(splits: CheckSplits, easiest: [Efforts], split: Int) -> Bool {
   k = answers_given(splits, split) - 2
   splits.effort(split) == 0
     or k < 0
@@ -99,7 +99,7 @@ proof fn stay_settled(
 }
 
 // The effort that a member spends in the shortest script for the set.
-spec fn paid(splits: Splits, set: GroupSet, group: Int) -> Int {
+spec fn paid(splits: CheckSplits, set: GroupSet, group: Int) -> Int {
   opaque
 
   decreases set
@@ -110,7 +110,7 @@ spec fn paid(splits: Splits, set: GroupSet, group: Int) -> Int {
   splits.effort(best) + paid(splits, splits.part(best, splits.answer(best, group), set), group)
 }
 
-spec fn spent(splits: Splits, set: GroupSet, chosen: GroupSet) -> Int {
+spec fn spent(splits: CheckSplits, set: GroupSet, chosen: GroupSet) -> Int {
   opaque
 
   claim result >= 0
@@ -118,20 +118,20 @@ spec fn spent(splits: Splits, set: GroupSet, chosen: GroupSet) -> Int {
   listed(chosen).sum(group => paid(splits, set, group))
 }
 
-spec fn weighted(splits: Splits, set: GroupSet, chosen: GroupSet) -> Int {
+spec fn weighted(splits: CheckSplits, set: GroupSet, chosen: GroupSet) -> Int {
   claim result >= 0
 
   listed(chosen).sum(group => splits.weight(group) * paid(splits, set, group))
 }
 
 // What the chosen suspects who give this answer to the best split spend afterward.
-spec fn spent_after(splits: Splits, set: GroupSet, chosen: GroupSet, answer: Int) -> Int {
+spec fn spent_after(splits: CheckSplits, set: GroupSet, chosen: GroupSet, answer: Int) -> Int {
   best = best_split(splits, set)
   spent(splits, splits.part(best, answer, set), splits.part(best, answer, chosen))
 }
 
 spec fn are_below(
-  splits: Splits,
+  splits: CheckSplits,
   alone: Sums,
   with_another: Sums,
   set: GroupSet,
@@ -141,7 +141,7 @@ spec fn are_below(
     and (chosen == set or with_another[chosen.count_ones()] <= spent(splits, set, chosen))
 }
 
-proof fn paid_in_part(splits: Splits, set: GroupSet, chosen: GroupSet, answer: Int) {
+proof fn paid_in_part(splits: CheckSplits, set: GroupSet, chosen: GroupSet, answer: Int) {
   spec best = best_split(splits, set)
 
   require splits.has_all(set),
@@ -157,7 +157,7 @@ proof fn paid_in_part(splits: Splits, set: GroupSet, chosen: GroupSet, answer: I
   splits.parts_follow_answers(best, answer, chosen)
 }
 
-proof fn spent_by_parts(splits: Splits, set: GroupSet, chosen: GroupSet) {
+proof fn spent_by_parts(splits: CheckSplits, set: GroupSet, chosen: GroupSet) {
   spec best = best_split(splits, set)
 
   require splits.has_all(set), splits.has_all(chosen), set.count_ones() >= 2
@@ -194,7 +194,7 @@ proof fn spent_by_parts(splits: Splits, set: GroupSet, chosen: GroupSet) {
   )
 }
 
-proof fn optimum_is_paid(splits: Splits, set: GroupSet) {
+proof fn optimum_is_paid(splits: CheckSplits, set: GroupSet) {
   require splits.has_all(set)
   decreases set
   claim weighted(splits, set, set) == optimum(splits, set)
@@ -240,7 +240,7 @@ proof fn optimum_is_paid(splits: Splits, set: GroupSet) {
 spec data Others { answers: Int, suspects: Int, spent: Int }
 
 spec fn others(
-  splits: Splits,
+  splits: CheckSplits,
   set: GroupSet,
   chosen: GroupSet,
   kept: Int,
@@ -261,7 +261,7 @@ spec fn others(
 }
 
 proof fn others_are_the_rest(
-  splits: Splits,
+  splits: CheckSplits,
   set: GroupSet,
   chosen: GroupSet,
   kept: Int,
@@ -300,7 +300,7 @@ spec fn are_spread(sums: [Sums], alone: Sums, most: FaultCount) -> Bool {
 
 // Each further answer adds no less than `spread` allowed for.
 proof fn others_are_spread(
-  splits: Splits,
+  splits: CheckSplits,
   sums: [Sums],
   alone: Sums,
   set: GroupSet,
@@ -337,14 +337,14 @@ proof fn others_are_spread(
 }
 
 // An answer that some of the set give, and that leaves no more of them out than the shape says.
-spec fn is_kept(splits: Splits, split: Int, set: GroupSet, answer: Int) -> Bool {
+spec fn is_kept(splits: CheckSplits, split: Int, set: GroupSet, answer: Int) -> Bool {
   0 <= answer < splits.width
     and splits.part(split, answer, set) != 0
     and set.count_ones() - splits.part(split, answer, set).count_ones() + most_alike(splits, split)
       <= splits.groups.size
 }
 
-spec fn kept_answer(splits: Splits, split: Int, set: GroupSet) -> Int {
+spec fn kept_answer(splits: CheckSplits, split: Int, set: GroupSet) -> Int {
   opaque
 
   require 0 <= split < splits.checks.size, splits.has_all(set), set != 0
@@ -353,7 +353,7 @@ spec fn kept_answer(splits: Splits, split: Int, set: GroupSet) -> Int {
   range_list(0, splits.width).first_where(answer => is_kept(splits, split, set, answer)) else 0
 }
 
-proof fn some_answer_is_kept(splits: Splits, split: Int, set: GroupSet) {
+proof fn some_answer_is_kept(splits: CheckSplits, split: Int, set: GroupSet) {
   require 0 <= split < splits.checks.size, splits.has_all(set), set != 0
   claim any answer in range_list(0, splits.width) { is_kept(splits, split, set, answer) }
 
@@ -378,7 +378,7 @@ proof fn some_answer_is_kept(splits: Splits, split: Int, set: GroupSet) {
 }
 
 spec fn are_complete(
-  splits: Splits,
+  splits: CheckSplits,
   easiest: [Efforts],
   alone: [Sums],
   with_another: [Sums],
@@ -391,7 +391,7 @@ spec fn are_complete(
 }
 
 proof fn complete_sums_are_spread(
-  splits: Splits,
+  splits: CheckSplits,
   easiest: [Efforts],
   alone: [Sums],
   with_another: [Sums],
@@ -402,7 +402,7 @@ proof fn complete_sums_are_spread(
 }
 
 spec fn parts_are_below(
-  splits: Splits,
+  splits: CheckSplits,
   alone: Sums,
   with_another: Sums,
   set: GroupSet,
@@ -422,7 +422,7 @@ spec fn parts_are_below(
 
 // What the chosen suspects spend, when the answer `kept` has all but `moved` of them.
 proof fn spent_by_shape(
-  splits: Splits,
+  splits: CheckSplits,
   sums: [Sums],
   alone: Sums,
   with_another: Sums,
@@ -469,7 +469,7 @@ proof fn spent_by_shape(
 }
 
 // If these suspects all give one answer, they spend at least what that answer's part does.
-proof fn spent_in_part(splits: Splits, set: GroupSet, chosen: GroupSet, answer: Int) {
+proof fn spent_in_part(splits: CheckSplits, set: GroupSet, chosen: GroupSet, answer: Int) {
   require splits.has_all(set),
     splits.has_all(chosen),
     set.count_ones() >= 2,
@@ -485,7 +485,7 @@ proof fn spent_in_part(splits: Splits, set: GroupSet, chosen: GroupSet, answer: 
 }
 
 proof fn shape_is_settled(
-  splits: Splits,
+  splits: CheckSplits,
   easiest: [Efforts],
   alone: [Sums],
   with_another: [Sums],
@@ -512,7 +512,7 @@ proof fn shape_is_settled(
 }
 
 proof fn alone_is_below(
-  splits: Splits,
+  splits: CheckSplits,
   easiest: [Efforts],
   alone: [Sums],
   with_another: [Sums],
@@ -554,7 +554,7 @@ proof fn alone_is_below(
 
 // The chosen suspects and one more from the set make `both`.
 proof fn another_gives_one_answer(
-  splits: Splits,
+  splits: CheckSplits,
   split: Int,
   answer: Int,
   set: GroupSet,
@@ -588,7 +588,7 @@ proof fn another_gives_one_answer(
 }
 
 proof fn with_another_is_below(
-  splits: Splits,
+  splits: CheckSplits,
   easiest: [Efforts],
   alone: [Sums],
   with_another: [Sums],
@@ -631,7 +631,7 @@ proof fn with_another_is_below(
 }
 
 proof fn sums_are_below(
-  splits: Splits,
+  splits: CheckSplits,
   easiest: [Efforts],
   alone: [Sums],
   with_another: [Sums],
@@ -677,7 +677,7 @@ proof fn sums_are_below(
 }
 
 proof fn settled_sums_hold(
-  splits: Splits,
+  splits: CheckSplits,
   easiest: [Efforts],
   alone: [Sums],
   with_another: [Sums],
@@ -703,7 +703,7 @@ spec fn least_spent(shapes: Shapes, set: GroupSet, count: Int) -> Int {
 }
 
 // Each member's frequency, times what it adds to the least that's spent.
-spec fn first_shares(shapes: Shapes, splits: Splits, set: GroupSet, count: Int) -> Int {
+spec fn first_shares(shapes: Shapes, splits: CheckSplits, set: GroupSet, count: Int) -> Int {
   opaque
 
   claim count != 0 or result == 0
@@ -717,7 +717,7 @@ spec fn first_shares(shapes: Shapes, splits: Splits, set: GroupSet, count: Int) 
 // fall.
 proof fn later_shares_are_below(
   shapes: Shapes,
-  splits: Splits,
+  splits: CheckSplits,
   set: GroupSet,
   done: GroupSet,
   rest: GroupSet,
@@ -774,7 +774,12 @@ proof fn later_shares_are_below(
   }
 }
 
-proof fn spends_more(splits: Splits, set: GroupSet, chosen: GroupSet, group: fault_set.FaultId) {
+proof fn spends_more(
+  splits: CheckSplits,
+  set: GroupSet,
+  chosen: GroupSet,
+  group: fault_set.FaultId,
+) {
   require not has(chosen, group)
   claim spent(splits, set, chosen | fault_set.only(group))
     == spent(splits, set, chosen) + paid(splits, set, group)
@@ -783,7 +788,7 @@ proof fn spends_more(splits: Splits, set: GroupSet, chosen: GroupSet, group: fau
   fault_set.sum_of_union(chosen, fault_set.only(group), each => paid(splits, set, each))
 }
 
-proof fn shares_are_below(shapes: Shapes, splits: Splits, set: GroupSet) {
+proof fn shares_are_below(shapes: Shapes, splits: CheckSplits, set: GroupSet) {
   require shapes.hold_for(splits), splits.has_all(set), is_costly(splits, set)
   claim every n in 0..=set.count_ones() {
     0 <= first_shares(shapes, splits, set, n) <= optimum(splits, set)
@@ -797,7 +802,7 @@ proof fn shares_are_below(shapes: Shapes, splits: Splits, set: GroupSet) {
   }
 }
 
-proof fn parts_are_few(splits: Splits, split: Int) {
+proof fn parts_are_few(splits: CheckSplits, split: Int) {
   claim 0 <= most_alike(splits, split) <= splits.groups.size
     and answers_given(splits, split) <= splits.width
 

@@ -11,6 +11,14 @@ spec fn are_the_groups(catalog: Catalog, groups: [FaultSet]) -> Bool {
     }
 }
 
+spec fn are_the_curable(catalog: Catalog, groups: [FaultSet], curable: GroupSet) -> Bool {
+  opaque
+
+  every group in 0..max_faults {
+    has(curable, group) == (group < groups.size and groups[group] & catalog.curable_faults() != 0)
+  }
+}
+
 spec fn weight_in(catalog: Catalog, groups: [FaultSet], group: Int) -> Int {
   opaque
 
@@ -74,6 +82,18 @@ spec fn answer_in(
   check.answer_of.get(faults.trailing_zeros()) else 0
 }
 
+spec fn cures_in(
+  checks: [Check],
+  order: [Size],
+  groups: [FaultSet],
+  split: Int,
+  group: Int,
+) -> Bool {
+  index = order.get(split) else return false
+  check = checks.get(index) else return false
+  check.is_fix and answer_in(checks, order, groups, split, group) == solved
+}
+
 spec fn row_in(rows: [[GroupSet; lanes]], width: Int, split: Int, answer: Int) -> GroupSet {
   opaque
 
@@ -92,7 +112,9 @@ spec fn is_row(
 ) -> Bool {
   every group in 0..max_faults {
     has(row, group)
-      == (group < groups.size and answer_in(checks, order, groups, split, group) == answer)
+      == (group < groups.size
+        and answer_in(checks, order, groups, split, group) == answer
+        and not cures_in(checks, order, groups, split, group))
   }
 }
 
