@@ -1,7 +1,7 @@
 // Finds the ways in which a handwritten script fails its customers.
 import ./catalog { Catalog }
 import ./fault_set { FaultId, FaultSet, has, max_faults }
-import ./script { Outcome, Script, is_right_ending }
+import ./script { Journey, Script, is_needless }
 
 pub type Flaw =
   | loops(fault: FaultId, step: Size)
@@ -15,16 +15,15 @@ pub spec fn is_real(script: Script, catalog: Catalog, flaw: Flaw) -> Bool {
   match flaw {
     :loops(fault, step) => script.ends_in(catalog, fault, :loops(step))
     :no_branch(fault, step) => script.ends_in(catalog, fault, :no_branch(step))
-    :wrong_fix(fault, ending) =>
-      script.destination(catalog, fault) == :ending(ending) and not has(ending, fault)
+    :wrong_fix(fault, ending) => script.ends_in(catalog, fault, :ending(ending))
+      and not script.cures(catalog, fault)
+      and (not has(ending, fault) or catalog.is_curable(fault))
     :vague_fix(fault, separable) => separable != 0
-      and script.destination(catalog, fault) is :ending(ending)
+      and script.destination(catalog, fault) is :ending(ending, _)
+      and not script.cures(catalog, fault)
       and has(ending, fault)
       and every other in 0..max_faults {
-        has(separable, other)
-          == (has(ending, other)
-            and not (other < catalog.faults.size
-              and catalog.are_alike(other, fault, :checks_alone)))
+        has(separable, other) == (has(ending, other) and is_needless(catalog, other, fault))
       }
     :wasted(step, faults) => faults != 0 and every fault in 0..max_faults {
       has(faults, fault) == (fault < catalog.faults.size and script.wastes(catalog, fault, step))
@@ -46,11 +45,10 @@ pub fn find_flaws(script: Script, catalog: Catalog) -> List<Flaw> {
 
   // A fault is named exactly when the script fails it.
   claim every fault in 0..catalog.faults.size {
-    is_right_ending(catalog, fault, script.destination(catalog, fault))
-      == every flaw in result { not misleads(flaw, fault) }
+    script.serves(catalog, fault) == every flaw in result { not misleads(flaw, fault) }
   }
 
-  // No wasted question goes unreported.
+  // No wasted step goes unreported.
   claim every step in 0..script.steps.size {
     every fault in 0..catalog.faults.size {
       not script.wastes(catalog, fault, step)
@@ -59,9 +57,10 @@ pub fn find_flaws(script: Script, catalog: Catalog) -> List<Flaw> {
   }
 
   var found = List<Flaw>(), wasted_for = List.filled(script.steps.size, FaultSet(0))
+  curable = catalog.curable_faults()
   for fault in 0..catalog.faults.size {
     invariant every each in 0..max_faults {
-      (each >= fault or is_right_ending(catalog, each, script.destination(catalog, each)))
+      (each >= fault or script.serves(catalog, each))
         == every flaw in found { not misleads(flaw, each) }
     }
 
@@ -72,7 +71,7 @@ pub fn find_flaws(script: Script, catalog: Catalog) -> List<Flaw> {
     }
 
     journey = script.follow(catalog, fault)
-    if bad_outcome(proof_only(script), catalog, fault, journey.outcome) is some(flaw) {
+    if bad_outcome(proof_only(script), catalog, curable, fault, journey) is some(flaw) {
       found.push(flaw)
     }
 
@@ -100,22 +99,30 @@ fn add_fault(edit wasted_for: [FaultSet], steps: [Size], fault: FaultId) {
 fn bad_outcome(
   script: ProofOnly<Script>,
   catalog: Catalog,
+  curable: FaultSet,
   fault: FaultId,
-  outcome: Outcome,
+  journey: Journey,
 ) -> Flaw? {
-  proved require fault < catalog.faults.size and script.ends_in(catalog, fault, outcome)
-  claim (result is none) == is_right_ending(catalog, fault, script.destination(catalog, fault))
+  proved require fault < catalog.faults.size and script.ends_in(catalog, fault, journey.outcome)
+  proved require if journey.outcome is :ending(_) {
+    journey.is_cured == script.cures(catalog, fault)
+  }
+
+  proved require every each in 0..max_faults { has(curable, each) == catalog.is_curable(each) }
+  claim (result is none) == script.serves(catalog, fault)
   claim if result is some(flaw) {
     is_real(script, catalog, flaw)
       and every each in 0..max_faults { misleads(flaw, each) == (each == fault) }
   }
 
-  match outcome {
+  match journey.outcome {
     :loops(step) => :loops(fault, step)
     :no_branch(step) => :no_branch(fault, step)
     :ending(ending) => {
-      if not has(ending, fault) { return :wrong_fix(fault, ending) }
-      separable = ending & ~catalog.answering_like(fault, :checks_alone)
+      if journey.is_cured { return none }
+      without_fix = ending & ~curable
+      if not has(without_fix, fault) { return :wrong_fix(fault, ending) }
+      separable = without_fix & ~catalog.answering_like(fault, :checks_alone)
       if separable == 0 { none } else { :vague_fix(fault, separable) }
     }
   }

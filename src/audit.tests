@@ -1,5 +1,5 @@
 import ./planner
-import ./samples { Sample, catalog_of }
+import ./samples { Sample, SampleWithFixes, catalog_of }
 import ./script_file
 
 fn flaws_of(file: Str) -> List<Text> {
@@ -8,6 +8,11 @@ fn flaws_of(file: Str) -> List<Text> {
 }
 
 test "the shortest script has no flaws" (sample: Sample) {
+  catalog = sample.catalog()
+  expect flaws(planner.shortest_script(catalog), catalog).is_empty()
+}
+
+test "nor has one with fixes" (sample: SampleWithFixes) {
   catalog = sample.catalog()
   expect flaws(planner.shortest_script(catalog), catalog).is_empty()
 }

@@ -393,6 +393,10 @@ pub spec fn Catalog.is_curable(self, fault: FaultId) -> Bool {
   fault < @faults.size and any check in @checks { check.cures(fault) }
 }
 
+pub spec fn Catalog.any_cures(self, fixes: [Size], fault: FaultId) -> Bool {
+  any fix in fixes { @cures(fix, fault) }
+}
+
 pub fn Catalog.curable_faults(self) -> FaultSet {
   claim every fault in 0..max_faults { has(result, fault) == @is_curable(fault) }
 

@@ -26,7 +26,8 @@ pub spec fn guides(
 
   match next {
     :missing => false
-    :ending(faults) => faults == suspects and has(faults, fault) and is_finished(catalog, faults)
+    :ending(faults, fixes) =>
+      faults == suspects and fixes.size == 0 and has(faults, fault) and is_finished(catalog, faults)
     :step(at) => {
       if at < earliest_step or at >= steps.size { return false }
       check = catalog.checks.get(steps[at].check) else return false
@@ -35,7 +36,7 @@ pub spec fn guides(
       remaining = check.faults_answering(answer, suspects)
       helps(check, suspects)
         and if check.cures(fault) {
-          branch == :ending(remaining) and has(remaining, fault)
+          branch == :ending(remaining, []) and has(remaining, fault)
         } else {
           guides(catalog, steps, fault, branch, remaining, at + 1)
         }
@@ -60,7 +61,7 @@ pub fn shortest_script(catalog: Catalog) -> Script {
   claim succeeds == catalog.is_within_limits()
   claim if succeeds { guides_everyone(catalog, result) }
   claim if succeeds {
-    result.is_shortest(catalog) and result.start is :ending(_) | :step(0)
+    result.is_shortest(catalog) and result.start is :ending(_, _) | :step(0)
   }
 
   costs = Costs.solve(catalog)
@@ -108,7 +109,7 @@ fn plan_step(catalog: Catalog, costs: Costs, at: Size, edit questions: List<Ques
 
     remaining = check.faults_answering(answer, question.suspects)
     if check.is_fix and answer == solved {
-      branches.push(:ending(remaining))
+      branches.push(:ending(remaining, []))
       continue
     }
 
@@ -134,7 +135,7 @@ fn plan_next(
   claim if result is :step(at) { at == (old questions).size }
 
   if suspects == 0 { return :missing }
-  check = best_check(catalog, costs, suspects) else return :ending(suspects)
+  check = best_check(catalog, costs, suspects) else return :ending(suspects, [])
   questions.push(Question { check, suspects })
   :step(questions.size - 1)
 }

@@ -16,6 +16,7 @@ fn expect_shortest(catalog: Catalog) {
     journey = planned.follow(catalog, fault)
     is_curable = catalog.checks.any(check => check.cures(fault))
     expect journey.outcome == :ending(if is_curable { journey.suspects } else { alike })
+    expect journey.is_cured == is_curable
     expect journey.wasted_steps.is_empty()
   }
 
@@ -37,7 +38,7 @@ test "the same holds for a help center's checks" {
 
 test "with nothing to ask, the script is one ending" {
   expect shortest_script(catalog_of([1, 2], [(0, "11")]))
-    == Script { start: :ending(0b11), steps: [] }
+    == Script { start: :ending(0b11, []), steps: [] }
 }
 
 test "a fault that never occurs is still told apart, by the easiest check" {

@@ -5,8 +5,9 @@ import ./catalog { Catalog, Check, helps }
 import ./fault_set { FaultId, FaultSet, has, max_faults }
 
 // Steps count from 0 here, and from 1 in what people read. A script needs no branch for an answer
-// that nobody gives, and leaves it `missing`.
-pub type Next = step(Size) | ending(FaultSet) | missing
+// that nobody gives, and leaves it `missing`. An ending names some faults, and may have fixes for
+// the customer to try in turn. A fix's `solved` branch is an ending too.
+pub type Next = step(Size) | ending(faults: FaultSet, fixes: List<Size>) | missing
 
 // There's a branch for each of the check's answers, up to the last that some fault gives.
 pub data Step { check: Size, branches: List<Next> }
@@ -18,6 +19,7 @@ pub type Outcome = ending(FaultSet) | no_branch(step: Size) | loops(step: Size)
 pub data Journey {
   effort: i128,
   outcome: Outcome,
+  is_cured: Bool = false,
   suspects: FaultSet,        // The faults that would have given all the same answers.
   wasted_steps: List<Size>,  // The steps that neither narrowed the suspects nor cured any.
 }
@@ -55,6 +57,16 @@ pub spec fn Script.asked(self, catalog: Catalog, fault: FaultId, questions: Int)
   before + [check.question]
 }
 
+// The checks and fixes that they've been through by then.
+pub spec fn Script.tried(self, catalog: Catalog, fault: FaultId, questions: Int) -> List<Size> {
+  if questions <= 0 { return [] }
+  @tried(catalog, fault, questions - 1) + @checks_at(@place(catalog, fault, questions - 1))
+}
+
+pub spec fn Script.checks_at(self, place: Next) -> List<Size> {
+  if place is :step(at) and @steps.get(at) is some(step) { [step.check] } else { [] }
+}
+
 // What they've spent by then.
 pub spec fn Script.spent(self, catalog: Catalog, fault: FaultId, questions: Int) -> Int {
   if questions <= 0 { return 0 }
@@ -75,24 +87,64 @@ pub spec fn Script.destination(self, catalog: Catalog, fault: FaultId) -> Next {
   @place(catalog, fault, @steps.size)
 }
 
-// The ending has the customer's fault, and no other that a check could have ruled out.
-pub spec fn is_right_ending(catalog: Catalog, fault: FaultId, place: Next) -> Bool {
-  place is :ending(faults) and has(faults, fault) and every other in 0..max_faults {
-    not has(faults, other)
-      or (other < catalog.faults.size and catalog.are_alike(other, fault, :checks_alone))
+pub spec fn fixes_at(place: Next) -> List<Size> {
+  if place is :ending(_, fixes) { fixes } else { [] }
+}
+
+// A customer tries an ending's fixes in turn until they're cured, and skips any that they've tried.
+pub spec fn spent_trying(catalog: Catalog, fault: FaultId, fixes: [Size], tried: [Size]) -> Int {
+  claim result >= 0
+
+  fix = fixes.first() else return 0
+  if catalog.any_cures(tried, fault) { return 0 }
+  (if tried.has(fix) { 0 } else { catalog.effort(fix) })
+    + spent_trying(catalog, fault, fixes[1..], tried + [fix])
+}
+
+// All that a customer spends, on the way to their ending and at it.
+pub spec fn Script.effort(self, catalog: Catalog, fault: FaultId) -> Int {
+  fixes = fixes_at(@destination(catalog, fault))
+  @spent(catalog, fault, @steps.size)
+    + spent_trying(catalog, fault, fixes, @tried(catalog, fault, @steps.size))
+}
+
+// The customer was cured on the way to this place, or will be there.
+pub spec fn is_cured(catalog: Catalog, fault: FaultId, place: Next, tried: [Size]) -> Bool {
+  catalog.any_cures(tried, fault) or catalog.any_cures(fixes_at(place), fault)
+}
+
+// This other fault has no fix, and a check could have ruled it out.
+pub spec fn is_needless(catalog: Catalog, other: FaultId, fault: FaultId) -> Bool {
+  not catalog.is_curable(other)
+    and not (other < catalog.faults.size and catalog.are_alike(other, fault, :checks_alone))
+}
+
+// The customer is cured. Or else their fault has no fix, and the ending names it and no needless
+// one.
+pub spec fn is_right_ending(catalog: Catalog, fault: FaultId, place: Next, tried: [Size]) -> Bool {
+  :ending(faults, _) = place else return false
+  if is_cured(catalog, fault, place, tried) { return true }
+  not catalog.is_curable(fault) and has(faults, fault) and every other in 0..max_faults {
+    not has(faults, other) or not is_needless(catalog, other, fault)
   }
 }
 
+pub spec fn Script.cures(self, catalog: Catalog, fault: FaultId) -> Bool {
+  is_cured(catalog, fault, @destination(catalog, fault), @tried(catalog, fault, @steps.size))
+}
+
+pub spec fn Script.serves(self, catalog: Catalog, fault: FaultId) -> Bool {
+  is_right_ending(catalog, fault, @destination(catalog, fault), @tried(catalog, fault, @steps.size))
+}
+
 pub spec fn Script.serves_everyone(self, catalog: Catalog) -> Bool {
-  every fault in 0..catalog.faults.size {
-    is_right_ending(catalog, fault, @destination(catalog, fault))
-  }
+  every fault in 0..catalog.faults.size { @serves(catalog, fault) }
 }
 
 // Each fault's effort, weighted by its frequency.
 pub spec fn Script.total(self, catalog: Catalog) -> Int {
   range_list(0, catalog.faults.size)
-    .sum(fault => catalog.frequency(fault) * @spent(catalog, fault, @steps.size))
+    .sum(fault => catalog.frequency(fault) * @effort(catalog, fault))
 }
 
 // No script that takes everyone to the right ending has a lower total, whatever its shape.
@@ -119,7 +171,7 @@ spec fn Script.is_wasted(self, catalog: Catalog, fault: FaultId, step: Int, aske
 pub spec fn Script.ends_in(self, catalog: Catalog, fault: FaultId, outcome: Outcome) -> Bool {
   destination = @destination(catalog, fault)
   match outcome {
-    :ending(faults) => destination == :ending(faults)
+    :ending(faults) => destination is :ending(named, _) and named == faults
     :no_branch(step) => destination == :missing
       and (@start == :missing or any asked in 0..@steps.size {
         @place(catalog, fault, asked) == :step(step)
@@ -137,18 +189,23 @@ pub fn Script.follow(self, catalog: Catalog, fault: FaultId) -> Journey {
   proved require fault < catalog.faults.size
   claim terminates
   claim @ends_in(catalog, fault, result.outcome)
-  claim if result.outcome is :ending(_) { result.effort == @spent(catalog, fault, @steps.size) }
+  claim if result.outcome is :ending(_) {
+    result.effort == @effort(catalog, fault) and result.is_cured == @cures(catalog, fault)
+  }
+
   claim every step in 0..@steps.size {
     result.wasted_steps.has(step) == @wastes(catalog, fault, step)
   }
 
   var effort: i128 = 0, suspects = catalog.all_faults(), wasted_steps = List<Size>()
   var next = @start, last_step: Size = 0, is_visited = List.filled(@steps.size, false)
+  var tried = List<Size>()
   spec var asked = 0
   while next is :step(at) and not is_visited[at] {
     invariant is_visited.size == @steps.size and asked == is_visited.count(visited => visited)
     invariant next == @place(catalog, fault, asked) and effort == @spent(catalog, fault, asked)
     invariant suspects == @suspects(catalog, fault, asked) and has(suspects, fault)
+    invariant tried == @tried(catalog, fault, asked)
     invariant asked == 0 or @place(catalog, fault, asked - 1) == :step(last_step)
     invariant has_visited(self, catalog, fault, asked, is_visited)
     invariant every each in 0..@steps.size {
@@ -170,6 +227,7 @@ pub fn Script.follow(self, catalog: Catalog, fault: FaultId) -> Journey {
 
     if remaining == suspects and not check.cures(fault) { wasted_steps.push(at) }
     effort += check.effort
+    tried.push(step.check)
     suspects = remaining
     is_visited[at] = true
     last_step = at
@@ -182,19 +240,46 @@ pub fn Script.follow(self, catalog: Catalog, fault: FaultId) -> Journey {
     every later in asked..@steps.size { not @is_wasted(catalog, fault, each, later) }
   }
 
+  if next is :ending(_, fixes) { effort += try_fixes(catalog, fault, fixes, edit tried) }
   outcome: Outcome = match next {
-    :ending(faults) => :ending(faults)
+    :ending(faults, _) => :ending(faults)
     :missing => :no_branch(last_step)
     :step(at) => :loops(at)
   }
 
-  Journey { effort, outcome, suspects, wasted_steps }
+  Journey { effort, outcome, is_cured: has_cure(catalog, fault, tried), suspects, wasted_steps }
+}
+
+// Returns the effort that the customer spends on an ending's fixes.
+fn try_fixes(catalog: Catalog, fault: FaultId, fixes: [Size], edit tried: List<Size>) -> i128 {
+  claim result == spent_trying(catalog, fault, fixes, old tried)
+  claim catalog.any_cures(tried, fault)
+    == (catalog.any_cures(old tried, fault) or catalog.any_cures(fixes, fault))
+
+  var effort: i128 = 0
+  for done, fix in fixes {
+    invariant tried == old tried + fixes[..done]
+    invariant effort + spent_trying(catalog, fault, fixes[done..], tried)
+      == spent_trying(catalog, fault, fixes, old tried)
+
+    if has_cure(catalog, fault, tried) { break }
+    if not tried.has(fix) { effort += catalog.checks[fix].effort }
+    tried.push(fix)
+  }
+
+  effort
+}
+
+fn has_cure(catalog: Catalog, fault: FaultId, tried: [Size]) -> Bool {
+  claim result == catalog.any_cures(tried, fault)
+
+  tried.any(check => catalog.checks[check].cures(fault))
 }
 
 // Returns the effort of all the customers together, or none if some never reach an ending.
 pub fn Script.total_effort(self, catalog: Catalog) -> i128? {
   claim (result is not none)
-    == every fault in 0..catalog.faults.size { @destination(catalog, fault) is :ending(_) }
+    == every fault in 0..catalog.faults.size { @destination(catalog, fault) is :ending(_, _) }
   claim if result is some(total) { total == @total(catalog) }
 
   var total: i128 = 0

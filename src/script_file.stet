@@ -18,7 +18,7 @@ const end_mark = "---"
 // A customer who follows the text is asked the script's questions, for the same effort, and is told
 // the fix at its ending.
 pub spec fn is_followed(text: [u8], script: Script, catalog: Catalog, fault: FaultId) -> Bool {
-  if script.destination(catalog, fault) is :ending(faults) {
+  if script.destination(catalog, fault) is :ending(faults, _) {
     customer.progress(text.parts('\n'), catalog, fault, script.steps.size) is some(end)
       and end.instruction == customer.fix(catalog, faults)
       and end.asked == script.asked(catalog, fault, script.steps.size)
@@ -32,7 +32,7 @@ pub spec fn shows(text: [u8], script: Script, catalog: Catalog) -> Bool {
 
 // Writes the script, and then the end mark and some notes.
 pub fn write_with_notes(script: Script, catalog: Catalog, notes: Str) -> Text {
-  proved require catalog.is_unambiguous() and script.start is :ending(_) | :step(0)
+  proved require catalog.is_unambiguous() and script.start is :ending(_, _) | :step(0)
   claim shows(result.bytes, script, catalog)
 
   ending = "{end_mark}\n{notes}"
@@ -44,7 +44,7 @@ pub fn write(script: Script, catalog: Catalog) -> Text {
   claim result.bytes == as_lines(page(script, catalog, script.steps.size))
 
   var text = ""
-  if script.start is :ending(faults) { text.add("fix {catalog.names_of(faults)}\n") }
+  if script.start is :ending(faults, _) { text.add("fix {catalog.names_of(faults)}\n") }
   for index, step in script.steps { text.add(write_step(step, index, catalog)) }
 
   text
@@ -76,7 +76,7 @@ fn instruction_for(next: Next, catalog: Catalog) -> Text? {
 
   match next {
     :step(index) => "go to {index + 1}"
-    :ending(faults) => "fix {catalog.names_of(faults)}"
+    :ending(faults, _) => "fix {catalog.names_of(faults)}"
     :missing => none
   }
 }
@@ -147,7 +147,7 @@ fn answers_to(check: Size, catalog: Catalog) -> Answers {
 
 fn read_instruction(line: Line, instruction: Str, catalog: Catalog, step_count: Int) -> Next {
   if instruction.strip_prefix("fix ") is some(names) {
-    return :ending(catalog_file.read_fault_names(line, names, catalog.faults))
+    return :ending(catalog_file.read_fault_names(line, names, catalog.faults), [])
   }
 
   number = instruction.strip_prefix("go to ")?.trim().to_int()

@@ -14,7 +14,8 @@ test "it writes only the answers that a suspect can give" {
     """
 }
 
-expect write(Script { start: :ending(0b11), steps: [] }, catalog_of([1, 1], [])) == "fix f0, f1\n"
+expect write(Script { start: :ending(0b11, []), steps: [] }, catalog_of([1, 1], []))
+  == "fix f0, f1\n"
 
 test "a script reads back as it was written" (sample: Sample) {
   catalog = sample.catalog()

@@ -70,7 +70,8 @@ spec fn receives(
 ) -> Bool {
   match next {
     :missing => suspects == 0
-    :ending(faults) => faults == suspects and is_finished(catalog, faults)
+    :ending(faults, fixes) =>
+      faults == suspects and fixes.size == 0 and is_finished(catalog, faults)
     :step(at) => earliest_step <= at < questions.size and questions[at].suspects == suspects
   }
 }

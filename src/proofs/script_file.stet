@@ -4,7 +4,7 @@ part of script_file
 spec fn instruction_of(catalog: Catalog, next: Next) -> List<u8>? {
   match next {
     :step(index) => customer.go_to(index + 1)
-    :ending(faults) => customer.fix(catalog, faults)
+    :ending(faults, _) => customer.fix(catalog, faults)
     :missing => none
   }
 }
@@ -39,7 +39,12 @@ spec fn step_lines(catalog: Catalog, step: Step, index: Int) -> List<List<u8>> {
 // The lines of the script, as far as its first `count` steps.
 spec fn page(script: Script, catalog: Catalog, count: Int) -> List<List<u8>> {
   step = script.steps.get(count - 1)
-    else return if script.start is :ending(faults) { [customer.fix(catalog, faults)] } else { [] }
+    else return if script.start is :ending(faults, _) {
+      [customer.fix(catalog, faults)]
+    } else {
+      []
+    }
+
   page(script, catalog, count - 1) + step_lines(catalog, step, count - 1)
 }
 
@@ -65,7 +70,7 @@ proof fn branches_are_indented(
 
   if branches.get(end - 1) is some(next) {
     branches_are_indented(catalog, labels, branches, indent, end - 1)
-    if next is :ending(faults) { names_fit_a_line(catalog, faults) }
+    if next is :ending(faults, _) { names_fit_a_line(catalog, faults) }
   }
 }
 
@@ -93,7 +98,7 @@ proof fn page_is_plain(script: Script, catalog: Catalog, count: Int, later: Int)
         step.branches.size,
       )
     }
-  } else if script.start is :ending(faults) {
+  } else if script.start is :ending(faults, _) {
     names_fit_a_line(catalog, faults)
   }
 }
@@ -216,14 +221,14 @@ proof fn step_is_read(script: Script, catalog: Catalog, lines: [List<u8>], at: S
 
 proof fn start_is_read(script: Script, catalog: Catalog, lines: [List<u8>], fault: FaultId) {
   require page(script, catalog, script.steps.size).is_prefix_of(lines)
-  require script.start is :ending(_)
+  require script.start is :ending(_, _)
     or (script.start == :step(0) and script.check_at(catalog, script.start) is not none)
   claim customer.progress(lines, catalog, fault, 0) is some(now)
     and instruction_of(catalog, script.start) == now.instruction
     and now.asked.size == 0
     and now.effort == 0
 
-  if script.start is :ending(faults) {
+  if script.start is :ending(faults, _) {
     page_grows(script, catalog, 0, script.steps.size)
   } else {
     page_grows(script, catalog, 1, script.steps.size)
@@ -242,7 +247,7 @@ proof fn customer_keeps_up(
   require catalog.is_unambiguous(),
     page(script, catalog, script.steps.size).is_prefix_of(lines),
     questions >= 0
-  require script.start is :ending(_)
+  require script.start is :ending(_, _)
     or (script.start == :step(0) and script.check_at(catalog, script.start) is not none)
   require place is not :missing
 
@@ -263,7 +268,7 @@ proof fn customer_keeps_up(
       step_is_read(script, catalog, lines, at, written.answer_of[fault])
       prove customer.go_to(at + 1).strip_prefix("go to ") == signed_decimal(at + 1)
       prove catalog.written.first_where(each => each.question == written.question) == written
-    } else if before is :ending(faults) {
+    } else if before is :ending(faults, _) {
       prove customer.fix(catalog, faults).strip_prefix("go to ") is none
     }
   }
@@ -271,14 +276,14 @@ proof fn customer_keeps_up(
 
 proof fn starts_with_a_check(script: Script, catalog: Catalog, fault: FaultId, questions: Int) {
   require script.start is :step(_), script.check_at(catalog, script.start) is none
-  claim script.place(catalog, fault, questions) is not :ending(_)
+  claim script.place(catalog, fault, questions) is not :ending(_, _)
   claim questions <= 0 or script.place(catalog, fault, questions) is :missing
 }
 
 proof fn page_is_followed(script: Script, catalog: Catalog, rest: [u8]) {
   spec text = as_lines(page(script, catalog, script.steps.size)) + rest
 
-  require catalog.is_unambiguous(), script.start is :ending(_) | :step(0)
+  require catalog.is_unambiguous(), script.start is :ending(_, _) | :step(0)
 
   claim shows(text, script, catalog)
 

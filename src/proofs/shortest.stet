@@ -278,6 +278,7 @@ spec fn serves_all(
       splits.catalog,
       splits.member_of(group),
       onward(script, splits.catalog, splits.member_of(group), place, questions),
+      [],
     )
   }
 }
@@ -373,7 +374,7 @@ proof fn costs_at_least_optimum(
     stop: Next = if questions > 0 and place is :step(_) { :missing } else { place }
     stays_put(script, catalog, a, stop, questions - 1)
     stays_put(script, catalog, b, stop, questions - 1)
-    prove is_right_ending(catalog, a, stop) and is_right_ending(catalog, b, stop)
+    prove is_right_ending(catalog, a, stop, []) and is_right_ending(catalog, b, stop, [])
   }
 }
 
@@ -387,6 +388,7 @@ proof fn no_script_is_shorter(splits: Splits, script: Script) {
       splits.catalog,
       splits.member_of(group),
       onward(script, splits.catalog, splits.member_of(group), script.start, script.steps.size),
+      [],
     )
   } by {
     journeys_join(script, splits.catalog, splits.member_of(group), 0, script.steps.size)
@@ -491,7 +493,7 @@ proof fn guided_customer_is_served(
   }
 
   decreases max(script.steps.size - earliest_step, 0)
-  claim is_right_ending(catalog, fault, onward(script, catalog, fault, place, left))
+  claim is_right_ending(catalog, fault, onward(script, catalog, fault, place, left), [])
 
   if place is :step(at) {
     check = catalog.checks[script.steps[at].check]
@@ -527,9 +529,7 @@ proof fn plan_has_lowest_total(
   claim script.serves_everyone(catalog)
     and script.total(catalog) <= optimum(splits, splits.everyone())
 
-  prove every fault in 0..catalog.faults.size {
-    is_right_ending(catalog, fault, script.destination(catalog, fault))
-  } by {
+  prove every fault in 0..catalog.faults.size { script.serves(catalog, fault) } by {
     guided_customer_is_served(
       catalog,
       script,
