@@ -1,5 +1,6 @@
 // How a customer follows a printed script. Nothing here is compiled. It goes by the text alone, and
-// is what the printing is proved against.
+// is what the printing is proved against. A fix reads as a question, whose answer is `solved` or
+// `not solved`.
 import ./catalog { Catalog, Written }
 import ./fault_set { FaultId, FaultSet }
 
@@ -55,5 +56,9 @@ pub spec fn label_for(check: Written, fault: FaultId) -> List<u8> {
 }
 
 pub spec fn go_to(number: Int) -> List<u8> { "go to " + signed_decimal(number) }
+
+pub spec fn done(catalog: Catalog, faults: FaultSet) -> List<u8> {
+  "done (" + catalog.names(faults) + ")"
+}
 
 pub spec fn fix(catalog: Catalog, faults: FaultSet) -> List<u8> { "fix " + catalog.names(faults) }

@@ -133,6 +133,11 @@ pub spec fn Script.cures(self, catalog: Catalog, fault: FaultId) -> Bool {
   is_cured(catalog, fault, @destination(catalog, fault), @tried(catalog, fault, @steps.size))
 }
 
+// The customer's latest step, after so many, was a fix that cured them.
+pub spec fn Script.has_just_cured(self, catalog: Catalog, fault: FaultId, questions: Int) -> Bool {
+  @tried(catalog, fault, questions).last() is some(fix) and catalog.cures(fix, fault)
+}
+
 pub spec fn Script.serves(self, catalog: Catalog, fault: FaultId) -> Bool {
   is_right_ending(catalog, fault, @destination(catalog, fault), @tried(catalog, fault, @steps.size))
 }

@@ -3,9 +3,12 @@
 //   1. Is the power light on?
 //      no: fix unplugged
 //      yes: go to 2
+//   2. Reinstall the driver.
+//      solved: done (old driver)
+//      not solved: fix paper jam
 part proofs/script_file
 
-import ./catalog { Catalog, are_labels, as_lines, lines_come_first }
+import ./catalog { Catalog, Written, are_labels, as_lines, lines_come_first, solved }
 import ./catalog_file
 import ./customer
 import ./fault_set { FaultId, FaultSet }
@@ -15,12 +18,17 @@ import ./script { Next, Script, Step }
 // Nothing after this line is part of the script, so a whole output can be read back.
 const end_mark = "---"
 
-// A customer who follows the text is asked the script's questions, for the same effort, and is told
-// the fix at its ending.
+// A customer who follows the text takes the script's steps, for the same effort, and is told the
+// faults at its ending. They're told that they're done just if their last step cured them.
 pub spec fn is_followed(text: [u8], script: Script, catalog: Catalog, fault: FaultId) -> Bool {
   if script.destination(catalog, fault) is :ending(faults, _) {
     customer.progress(text.parts('\n'), catalog, fault, script.steps.size) is some(end)
-      and end.instruction == customer.fix(catalog, faults)
+      and end.instruction
+        == if script.has_just_cured(catalog, fault, script.steps.size) {
+          customer.done(catalog, faults)
+        } else {
+          customer.fix(catalog, faults)
+        }
       and end.asked == script.asked(catalog, fault, script.steps.size)
       and end.effort == script.spent(catalog, fault, script.steps.size)
   }
@@ -61,21 +69,23 @@ fn write_step(step: Step, index: Size, catalog: Catalog) -> Text {
   for answer, next in step.branches {
     invariant text.bytes == as_lines(
       [number.bytes + written.question]
-        + branch_lines(catalog, written.labels, step.branches, number.size, answer)
+        + branch_lines(catalog, written, step.branches, number.size, answer)
     )
 
-    instruction = instruction_for(next, catalog) else continue
+    is_solved = catalog.checks[step.check].is_fix and answer == solved
+    instruction = instruction_for(next, is_solved, catalog) else continue
     text.add("{indent}{answers[answer]}: {instruction}\n")
   }
 
   text
 }
 
-fn instruction_for(next: Next, catalog: Catalog) -> Text? {
-  claim result?.bytes == instruction_of(catalog, next)
+fn instruction_for(next: Next, is_solved: Bool, catalog: Catalog) -> Text? {
+  claim result?.bytes == instruction_of(catalog, next, is_solved)
 
   match next {
     :step(index) => "go to {index + 1}"
+    :ending(faults, _) if is_solved => "done ({catalog.names_of(faults)})"
     :ending(faults, _) => "fix {catalog.names_of(faults)}"
     :missing => none
   }

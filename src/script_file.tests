@@ -1,5 +1,5 @@
 import ./planner
-import ./samples { Sample, catalog_of, twenty_faults }
+import ./samples { Sample, catalog_of, twenty_faults, with_fixes }
 
 test "it writes only the answers that a suspect can give" {
   catalog = catalog_of([5, 1, 1, 1], [(1, "1000"), (2, "2011")])
@@ -16,6 +16,18 @@ test "it writes only the answers that a suspect can give" {
 
 expect write(Script { start: :ending(0b11, []), steps: [] }, catalog_of([1, 1], []))
   == "fix f0, f1\n"
+
+test "a fix names the suspects that it cures, and has no `not solved` if that's all of them" {
+  catalog = with_fixes(catalog_of([1, 1, 9], []), [(1, 0b100), (5, 0b111)])
+  expect write(planner.shortest_script(catalog), catalog) == """
+    1. x0.
+       solved: done (f2)
+       not solved: go to 2
+    2. x1.
+       solved: done (f0, f1)
+
+    """
+}
 
 test "a script reads back as it was written" (sample: Sample) {
   catalog = sample.catalog()

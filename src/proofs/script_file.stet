@@ -1,39 +1,37 @@
 // Why a customer who reads the printed script goes the same way as the script in memory.
 part of script_file
 
-spec fn instruction_of(catalog: Catalog, next: Next) -> List<u8>? {
+spec fn instruction_of(catalog: Catalog, next: Next, is_solved: Bool) -> List<u8>? {
   match next {
     :step(index) => customer.go_to(index + 1)
+    :ending(faults, _) if is_solved => customer.done(catalog, faults)
     :ending(faults, _) => customer.fix(catalog, faults)
     :missing => none
   }
 }
 
+spec fn is_cure(written: Written, answer: Int) -> Bool { written.is_fix and answer == solved }
+
 spec fn number_of(index: Int) -> List<u8> { signed_decimal(index + 1) + ". " }
 
 spec fn branch_lines(
   catalog: Catalog,
-  labels: [List<u8>],
+  written: Written,
   branches: [Next],
   indent: Int,
   end: Int,
 ) -> List<List<u8>> {
   next = branches.get(end - 1) else return []
-  earlier = branch_lines(catalog, labels, branches, indent, end - 1)
-  label = labels.get(end - 1) else return earlier
-  instruction = instruction_of(catalog, next) else return earlier
+  earlier = branch_lines(catalog, written, branches, indent, end - 1)
+  label = written.labels.get(end - 1) else return earlier
+  instruction = instruction_of(catalog, next, is_cure(written, end - 1)) else return earlier
   earlier + [repeated_byte(' ', max(indent, 1)) + (label + ": " + instruction)]
 }
 
 spec fn step_lines(catalog: Catalog, step: Step, index: Int) -> List<List<u8>> {
   written = catalog.written.get(step.check) else return []
-  [number_of(index) + written.question] + branch_lines(
-    catalog,
-    written.labels,
-    step.branches,
-    number_of(index).size,
-    step.branches.size,
-  )
+  [number_of(index) + written.question]
+    + branch_lines(catalog, written, step.branches, number_of(index).size, step.branches.size)
 }
 
 // The lines of the script, as far as its first `count` steps.
@@ -58,18 +56,18 @@ proof fn names_fit_a_line(catalog: Catalog, faults: FaultSet) {
 
 proof fn branches_are_indented(
   catalog: Catalog,
-  labels: [List<u8>],
+  written: Written,
   branches: [Next],
   indent: Int,
   end: Int,
 ) {
-  require catalog.is_unambiguous(), every label in labels { not label.has('\n') }
-  claim every line in branch_lines(catalog, labels, branches, indent, end) {
+  require catalog.is_unambiguous(), every label in written.labels { not label.has('\n') }
+  claim every line in branch_lines(catalog, written, branches, indent, end) {
     line.starts_with(" ") and not line.has('\n')
   }
 
   if branches.get(end - 1) is some(next) {
-    branches_are_indented(catalog, labels, branches, indent, end - 1)
+    branches_are_indented(catalog, written, branches, indent, end - 1)
     if next is :ending(faults, _) { names_fit_a_line(catalog, faults) }
   }
 }
@@ -92,7 +90,7 @@ proof fn page_is_plain(script: Script, catalog: Catalog, count: Int, later: Int)
       numbers_differ(count - 1, later, written.question)
       branches_are_indented(
         catalog,
-        written.labels,
+        written,
         step.branches,
         number_of(count - 1).size,
         step.branches.size,
@@ -145,14 +143,15 @@ proof fn branch_is_read(
 
 proof fn branches_are_read(
   catalog: Catalog,
-  labels: [List<u8>],
+  written: Written,
   branches: [Next],
   indent: Int,
   end: Int,
   rest: [List<u8>],
   answer: Int,
 ) {
-  spec lines = branch_lines(catalog, labels, branches, indent, end) + rest
+  spec labels = written.labels
+  spec lines = branch_lines(catalog, written, branches, indent, end) + rest
 
   require are_labels(labels),
     0 <= end <= branches.size,
@@ -163,19 +162,20 @@ proof fn branches_are_read(
 
   claim customer.instruction_for(lines, labels[answer])
     == if answer < end {
-      instruction_of(catalog, branches[answer])
+      instruction_of(catalog, branches[answer], is_cure(written, answer))
     } else {
       customer.instruction_for(rest, labels[answer])
     }
 
   if end > 0 {
     if labels.get(end - 1) is some(label)
-        and instruction_of(catalog, branches[end - 1]) is some(instruction) {
+        and instruction_of(catalog, branches[end - 1], is_cure(written, end - 1))
+          is some(instruction) {
       line = repeated_byte(' ', max(indent, 1)) + (label + ": " + instruction)
-      branches_are_read(catalog, labels, branches, indent, end - 1, [line] + rest, answer)
+      branches_are_read(catalog, written, branches, indent, end - 1, [line] + rest, answer)
       branch_is_read(max(indent, 1), label, instruction, rest, labels[answer])
     } else {
-      branches_are_read(catalog, labels, branches, indent, end - 1, rest, answer)
+      branches_are_read(catalog, written, branches, indent, end - 1, rest, answer)
     }
   }
 }
@@ -193,13 +193,12 @@ proof fn step_is_read(script: Script, catalog: Catalog, lines: [List<u8>], at: S
   claim customer.find_step(lines, signed_decimal(at + 1)) is some((question, below))
     and question == written.question
     and customer.instruction_for(below, written.labels[answer])
-      == instruction_of(catalog, step.branches[answer])
+      == instruction_of(catalog, step.branches[answer], is_cure(written, answer))
 
   page_grows(script, catalog, at + 1, script.steps.size)
   page_is_plain(script, catalog, at, at)
   heading = number_of(at) + written.question
-  branches =
-    branch_lines(catalog, written.labels, step.branches, number_of(at).size, step.branches.size)
+  branches = branch_lines(catalog, written, step.branches, number_of(at).size, step.branches.size)
   rest = lines[page(script, catalog, at + 1).size..]
   prove page(script, catalog, at + 1) == page(script, catalog, at) + ([heading] + branches)
   other_lines_are_passed(
@@ -210,7 +209,7 @@ proof fn step_is_read(script: Script, catalog: Catalog, lines: [List<u8>], at: S
   prove heading.strip_prefix(signed_decimal(at + 1) + ". ") == written.question
   branches_are_read(
     catalog,
-    written.labels,
+    written,
     step.branches,
     number_of(at).size,
     step.branches.size,
@@ -224,7 +223,7 @@ proof fn start_is_read(script: Script, catalog: Catalog, lines: [List<u8>], faul
   require script.start is :ending(_, _)
     or (script.start == :step(0) and script.check_at(catalog, script.start) is not none)
   claim customer.progress(lines, catalog, fault, 0) is some(now)
-    and instruction_of(catalog, script.start) == now.instruction
+    and instruction_of(catalog, script.start, false) == now.instruction
     and now.asked.size == 0
     and now.effort == 0
 
@@ -252,7 +251,8 @@ proof fn customer_keeps_up(
   require place is not :missing
 
   claim customer.progress(lines, catalog, fault, questions) is some(now)
-    and instruction_of(catalog, place) == now.instruction
+    and instruction_of(catalog, place, script.has_just_cured(catalog, fault, questions))
+      == now.instruction
     and now.asked == script.asked(catalog, fault, questions)
     and now.effort == script.spent(catalog, fault, questions)
 
@@ -270,6 +270,7 @@ proof fn customer_keeps_up(
       prove catalog.written.first_where(each => each.question == written.question) == written
     } else if before is :ending(faults, _) {
       prove customer.fix(catalog, faults).strip_prefix("go to ") is none
+      prove customer.done(catalog, faults).strip_prefix("go to ") is none
     }
   }
 }
