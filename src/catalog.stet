@@ -408,6 +408,41 @@ pub fn Catalog.curable_faults(self) -> FaultSet {
   curable
 }
 
+// Returns each fault's easiest fix, which is the first listed on a tie.
+pub fn Catalog.easiest_fixes(self) -> [Size?; max_faults] {
+  claim every fault in 0..@faults.size { @is_easiest_fix(result[fault], fault, @checks.size) }
+
+  var easiest: [Size?; max_faults] = [none; max_faults]
+  for index, check in @checks {
+    invariant every fault in 0..@faults.size { @is_easiest_fix(easiest[fault], fault, index) }
+
+    if not check.is_fix { continue }
+    for fault in 0..@faults.size {
+      invariant every each in 0..@faults.size {
+        @is_easiest_fix(easiest[each], each, index + Int(each < fault))
+      }
+
+      is_easier = if easiest[fault] is some(fix) {
+        check.effort < @checks[fix].effort
+      } else {
+        true
+      }
+
+      if check.cures(fault) and is_easier { easiest[fault] = index }
+    }
+  }
+
+  easiest
+}
+
+// Among the first `count`, it cures the fault and beats the others that do. It's none if none do.
+spec fn Catalog.is_easiest_fix(self, choice: Size?, fault: FaultId, count: Int) -> Bool {
+  fix = choice else return every other in 0..count { not @cures(other, fault) }
+  fix < count and @cures(fix, fault) and every other in 0..count {
+    other == fix or not @cures(other, fault) or @wins_a_tie(fix, other)
+  }
+}
+
 // A tie goes to the easier step, then to a fix before a check, and then to the one that's listed
 // first.
 pub spec fn Catalog.wins_a_tie(self, a: Int, b: Int) -> Bool {

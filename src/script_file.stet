@@ -11,7 +11,7 @@ part proofs/script_file
 import ./catalog { Catalog, Written, are_labels, as_lines, lines_come_first, solved }
 import ./catalog_file
 import ./customer
-import ./fault_set { FaultId, FaultSet }
+import ./fault_set { FaultId, FaultSet, max_faults }
 import ./lines { Line, Mistake }
 import ./script { Next, Script, Step }
 
@@ -95,8 +95,9 @@ fn instruction_for(next: Next, is_solved: Bool, catalog: Catalog) -> Text? {
 pub fn read(file: Str, catalog: Catalog) -> Script {
   body = lines.significant(above_end_mark(file))
   if body.is_empty() { fail Mistake { line: none, message: "the script is empty" } }
+  easiest = catalog.easiest_fixes()
   if body is [line] and line.text.starts_with("fix ") {
-    return Script { start: read_instruction(line, line.text, catalog, 0), steps: [] }
+    return Script { start: read_instruction(line, line.text, catalog, easiest, 0), steps: [] }
   }
 
   headings = body.filter(line => not line.is_indented)
@@ -107,24 +108,34 @@ pub fn read(file: Str, catalog: Catalog) -> Script {
       edit step = steps.last() else fail line.mistake("an indented answer has to follow a step")
       answers = answers_by_check.get_or_insert_by(step.check, () => answers_to(step.check, catalog))
       (label, instruction) = line.cut_at_colon("ANSWER: INSTRUCTION")
-      answer = answers.get(label) else fail line.mistake("this check has no answer \"{label}\"")
+      is_fix = catalog.checks[step.check].is_fix
+      answer = answers.get(label) else fail line.mistake(
+        "this {if is_fix { "fix" } else { "check" }} has no answer \"{label}\""
+      )
       if not listed.add(answer) { fail line.mistake("this answer is listed twice") }
-      next = read_instruction(line, instruction, catalog, headings.size)
+      if is_fix and answer == solved { continue }
+      next = read_instruction(line, instruction, catalog, easiest, headings.size)
 
       // Nobody takes a branch for an answer that no fault gives, so the step has no room for one.
       if answer < step.branches.size { step.branches[answer] = next }
     } else {
-      check = read_question(line, steps.size + 1, checks)
-      steps.push(Step {
-        check,
-        branches: List.filled(catalog.checks[check].answer_count(), Next.missing),
-      })
-
+      steps.push(new_step(read_question(line, steps.size + 1, checks), catalog))
       listed = Set()
     }
   }
 
   Script { start: :step(0), steps }
+}
+
+// Cured customers stop at a fix, whatever its `solved` line says, and even if it has none.
+fn new_step(index: Size, catalog: Catalog) -> Step {
+  check = catalog.checks[index]
+  var branches = List.filled(check.answer_count(), Next.missing)
+  if check.is_fix {
+    branches[solved] = :ending(check.faults_answering(solved, catalog.all_faults()), [])
+  }
+
+  Step { check: index, branches }
 }
 
 fn above_end_mark(file: Str) -> Str {
@@ -137,7 +148,7 @@ fn above_end_mark(file: Str) -> Str {
   file
 }
 
-// Returns the check that a step's first line asks.
+// Returns the check or fix that a step's first line has.
 fn read_question(line: Line, number: Int, checks: Map<Text, Size>) -> Size {
   if not line.text.starts_with("{number}.") { fail line.mistake("expected `{number}. QUESTION`") }
   question = question_in(line.text)
@@ -155,9 +166,22 @@ fn answers_to(check: Size, catalog: Catalog) -> Answers {
   answers
 }
 
-fn read_instruction(line: Line, instruction: Str, catalog: Catalog, step_count: Int) -> Next {
+fn read_instruction(
+  line: Line,
+  instruction: Str,
+  catalog: Catalog,
+  easiest: [Size?; max_faults],
+  step_count: Int,
+) -> Next {
   if instruction.strip_prefix("fix ") is some(names) {
-    return :ending(catalog_file.read_fault_names(line, names, catalog.faults), [])
+    faults = catalog_file.read_fault_names(line, names, catalog.faults)
+
+    // The fixes are tried in the order that their faults are written, which the set doesn't keep.
+    fixes = names.split(',').filter_map(name => {
+      easiest[try catalog.faults.find_where(fault => fault.name == name.trim())]
+    })
+
+    return :ending(faults, fixes)
   }
 
   number = instruction.strip_prefix("go to ")?.trim().to_int()

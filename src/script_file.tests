@@ -79,3 +79,29 @@ test "a branch that nobody takes is still checked for mistakes" {
 test "a script that's only a bad one is accepted" {
   expect refusal(each("1. q0?", "1. q0?\n a0: go to 1\n a1: fix f0")) == "accepted"
 }
+
+fn three_fixes() -> Catalog {
+  with_fixes(catalog_of([1, 1, 1, 1], []), [(5, 0b0111), (2, 0b0100), (2, 0b0110)])
+}
+
+test "an ending has the easiest fix of each fault that has one, in the order written" {
+  expect read("fix f2,f3 , f0, f1", three_fixes()).start == :ending(0b1111, [1, 0, 2])
+}
+
+test "cured customers stop at a fix, whatever its step says" {
+  line = each("", " solved:\n", " solved: go to 9\n", " solved: fix: it's done\n")
+  expect read("1. x1.\n{line} not solved: go to 1", three_fixes()).steps
+    == [Step { check: 1, branches: [:ending(0b0100, []), :step(0)] }]
+}
+
+test "a fix's step is checked for mistakes" {
+  (lines, message) = each(
+    (" yes: go to 1", "this fix has no answer \"yes\""),
+    (" solved:\n solved:", "this answer is listed twice"),
+    (" not solved: done", "expected `go to STEP` or `fix FAULT, FAULT`"),
+  )
+  expect read("1. x0.\n{lines}", three_fixes()) fails Mistake {
+    line: 1 + lines.lines().size,
+    message,
+  }
+}
