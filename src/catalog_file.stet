@@ -5,6 +5,8 @@
 //   check 2: Is the power light on?
 //     no: unplugged
 //     yes: *
+//   fix 3: Plug it in.
+//     cures: unplugged
 part proofs/catalog_file
 
 import ./catalog { Amount, AnswerId, AnswerOf, Catalog, Fault, Written, max_amount }
@@ -15,15 +17,17 @@ import ./catalog_format {
 import ./fault_set { FaultSet, has, max_faults }
 import ./lines { Line, Mistake }
 
-// In place of a list of faults, this stands for all those that give no other answer.
+// In place of a list of faults, this stands for all those that give no other answer, or for all
+// that there are after `cures`.
 const all_others = "*"
 
-// A line that begins with `fault` or `check`, and the indented lines below it.
+// A line that begins with `fault`, `check` or `fix`, and the indented lines below it.
 type Entry { line: Line, kind: Kind, amount: Amount, name: Str, answers: List<Line> = [] }
 
 table Kind | form: Str                | amount_name: Str {
   fault    | "fault FREQUENCY: NAME"  | "frequency"
   check    | "check EFFORT: QUESTION" | "effort"
+  fix      | "fix EFFORT: TEXT"       | "effort"
 }
 
 pub fn read(file: Str) -> Catalog {
@@ -74,13 +78,27 @@ pub fn read(file: Str) -> Catalog {
     proof one_more_entry(entries, done)
     proof first_entries_come_first(entries, done + 1)
     proof one_more_check(listing_from(entries[..done]), entry, listing_from(entries))
-    if entry.kind != :check { continue }
-    if not questions.add(entry.name) { fail entry.line.mistake("this question is listed twice") }
-    read_check(entry, edit catalog, proof_only(listed))
+    if entry.kind == :fault { continue }
+    if not questions.add(entry.name) { fail repeated(entry, entries[..done]) }
+    if entry.kind == :fix {
+      read_fix(entry, edit catalog, proof_only(listed))
+    } else {
+      read_check(entry, edit catalog, proof_only(listed))
+    }
   }
 
   proof catalog_format.valid_is_unambiguous(catalog, file.bytes)
   catalog
+}
+
+fn repeated(entry: Entry, earlier: [Entry]) -> Mistake {
+  repeats_fix = earlier.any(other => other.kind == :fix and other.name == entry.name)
+  entry.line.mistake(match (entry.kind == :fix, repeats_fix) {
+    (false, false) => "this question is listed twice"
+    (false, true) => "this question repeats a fix"
+    (true, false) => "this fix repeats a question"
+    (true, true) => "this fix is listed twice"
+  })
 }
 
 pub spec fn can_add(faults: [Fault], name: [u8]) -> Bool {
@@ -159,10 +177,10 @@ fn read_entries(file: Str) -> List<Entry> {
     spec before = entries
     if not line.is_indented {
       entries.push(read_heading(line))
-    } else if edit entries.last() is some(entry) and entry.kind == :check {
+    } else if edit entries.last() is some(entry) and entry.kind != :fault {
       entry.answers.push(line)
     } else {
-      fail line.mistake("an indented line is an answer, and has to follow a check")
+      fail line.mistake("an indented line is an answer, and has to follow a check or a fix")
     }
 
     proof entries_follow_line(before, entries, line)
@@ -181,7 +199,7 @@ fn read_heading(line: Line) -> Entry {
   claim if succeeds and line.is_clean() { is_read(result) }
 
   kind = Kind.all.first_where(kind => line.text.starts_with(kind.name)) else fail line.mistake(
-    "expected `{Kind.fault.form}`, `{Kind.check.form}` or an indented answer"
+    "expected `{Kind.fault.form}`, `{Kind.check.form}`, `{Kind.fix.form}` or an indented answer"
   )
   (head, name) = line.cut_at_colon(kind.form)
   rest = head[kind.name.size..]
@@ -222,6 +240,34 @@ fn read_fault(entry: Entry, earlier: [Fault]) -> Fault {
   Fault { name: entry.name, frequency: entry.amount }
 }
 
+const cures_form = "cures: FAULT, FAULT"
+
+fn read_fix(entry: Entry, edit catalog: Catalog, listed: ProofOnly<List<Pair>>) {
+  proved require is_read(entry)
+    and entry.kind == :fix
+    and are_listed(catalog.faults, listed)
+    and has_distinct_names(catalog.faults)
+  claim catalog.faults == old catalog.faults
+  claim succeeds == (has_labels(entry) and catalog_format.is_valid_check(block_from(entry), listed))
+  claim if succeeds {
+    catalog.written
+      == old catalog.written + [catalog_format.written_from(block_from(entry), listed)]
+  }
+
+  line = entry.answers.first() else fail entry.line.mistake("this fix has no `cures` line")
+  (label, names) = line.cut_at_colon(cures_form)
+  if label != "cures" { fail line.mistake("expected `{cures_form}`") }
+  if names.is_empty() { fail line.mistake("a fix has to cure some fault") }
+  cured = if names == all_others {
+    catalog.all_faults()
+  } else {
+    read_fault_names(line, names, catalog.faults)
+  }
+
+  if entry.answers.get(1) is some(extra) { fail extra.mistake("a fix has just one `cures` line") }
+  catalog.add_fix(entry.amount, entry.name, cured)
+}
+
 // The answers to a check that have been read so far.
 type Answers {
   labels: Set<Text> = Set(),
@@ -233,6 +279,7 @@ type Answers {
 
 fn read_check(entry: Entry, edit catalog: Catalog, listed: ProofOnly<List<Pair>>) {
   proved require is_read(entry)
+    and entry.kind == :check
     and are_listed(catalog.faults, listed)
     and has_distinct_names(catalog.faults)
   claim catalog.faults == old catalog.faults

@@ -43,7 +43,7 @@ test "there are from one to twenty faults" {
 
 test "a bad heading is refused" {
   expect refusal("yes: a")
-    == "1: expected `fault FREQUENCY: NAME`, `check EFFORT: QUESTION` or an indented answer"
+    == "1: expected `fault FREQUENCY: NAME`, `check EFFORT: QUESTION`, `fix EFFORT: TEXT` or an indented answer"
   expect refusal(each("fault 1", "fault: a", "fault 1:", "faults 1: a", "fault 1 2: a"))
     == "1: expected `fault FREQUENCY: NAME`"
   expect refusal("check {each("-1", "1.5", "100000000000000001", "9".repeat(30))}: q")
@@ -63,7 +63,7 @@ test "each fault has exactly one answer to a check" {
   expect refusal("{check} y: a\n y: b") == "5: this answer is listed twice"
   expect refusal("{check} {each("y", ": a")}") == "4: expected `ANSWER: FAULT, FAULT`"
   expect refusal("{two_faults} y: a")
-    == "3: an indented line is an answer, and has to follow a check"
+    == "3: an indented line is an answer, and has to follow a check or a fix"
 }
 
 test "a check isn't lost behind a comment that ends in a lone CR" {
@@ -83,4 +83,37 @@ test "an answer is kept or refused, unless it's commented out with # and a space
   if label.has('\n') or "{label}:".words().first() == "#" { return }
   catalog = read("{two_faults}check 1: q\n {label}: a\n other: *") catch _ { return }
   expect catalog.answers(0) == [label.trim(), "other"] and catalog.inseparable_groups().is_empty()
+}
+
+test "a fix can stand wherever a check can" {
+  catalog =
+    read("fix 8: Try: this.\n cures : b\n{two_faults}check 1: q\n y: *\nfix 0: a\n cures: *")
+  expect catalog.checks.map(check => (check.is_fix, check.effort))
+    == [(true, 8), (false, 1), (true, 0)]
+  expect catalog.question(0) == "Try: this."
+  expect catalog.checks.map(check => (check.cures(0), check.cures(1)))
+    == [(false, true), (false, false), (true, true)]
+}
+
+test "a fix has exactly one list of faults" {
+  fix = "{two_faults}fix 1: x\n"
+  expect refusal(fix) == "3: this fix has no `cures` line"
+  expect refusal("{fix} {each("cures", "helps: a", ": a")}") == "4: expected `cures: FAULT, FAULT`"
+  expect refusal("{fix} cures: a\n {each("cures", "no")}: b")
+    == "5: a fix has just one `cures` line"
+  expect refusal("{fix} cures:") == "4: a fix has to cure some fault"
+  expect refusal("{fix} cures: a, c") == "4: no fault is named \"c\""
+  expect refusal("{fix} cures: a, *") == "4: no fault is named \"*\""
+  expect refusal("{fix} cures: a, a") == "4: \"a\" is named twice"
+}
+
+test "a fix needs an effort and a text of its own" {
+  expect refusal(each("fix 1", "fix: x", "fix 1:", "fixes 1: x"))
+    == "1: expected `fix EFFORT: TEXT`"
+  expect refusal("fix {each("-1", "100000000000000001")}: x")
+    == "1: the effort has to be a whole number from 0 to 100000000000000000"
+  (fix, check) = ("fix 1: x\n cures: a\n", "check 1: x\n y: *\n")
+  expect refusal("{two_faults}{fix}{fix}") == "5: this fix is listed twice"
+  expect refusal("{two_faults}{check}{fix}") == "5: this fix repeats a question"
+  expect refusal("{two_faults}{fix}{check}") == "5: this question repeats a fix"
 }

@@ -12,8 +12,8 @@ pub spec data Block { heading: Pair, answers: List<Pair> }
 
 pub spec data Listing {
   faults: List<Pair> = [],
-  checks: List<Block> = [],
-  is_in_check: Bool = false,  // The latest heading is a check's.
+  checks: List<Block> = [],   // The fixes are among these.
+  is_in_check: Bool = false,  // The latest heading is a check's or a fix's.
   has_bad_line: Bool = false,
 }
 
@@ -73,9 +73,16 @@ pub spec fn pair_of(text: [u8]) -> Pair {
   Pair { before: text[..colon].trim(), after: text[min(colon + 1, text.size)..].trim() }
 }
 
-// The number after `fault` or `check`, which both have five letters.
+pub spec fn is_fix(heading: Pair) -> Bool { heading.before.starts_with("fix") }
+
+// `fault` and `check` both have five letters.
+pub spec fn keyword_size(heading: Pair) -> Int {
+  if is_fix(heading) { 3 } else { 5 }
+}
+
+// The number after the heading's keyword.
 pub spec fn amount_in(heading: Pair) -> Int? {
-  heading.before[min(5, heading.before.size)..].trim().parse_digits(10)
+  heading.before[min(keyword_size(heading), heading.before.size)..].trim().parse_digits(10)
 }
 
 pub spec fn are_listed(faults: [Fault], pairs: [Pair]) -> Bool {
@@ -92,6 +99,7 @@ pub spec fn all_written(blocks: [Block], faults: [Pair]) -> List<Written> {
 pub spec fn written_from(block: Block, faults: [Pair]) -> Written {
   opaque
 
+  if is_fix(block.heading) { return written_fix(block, faults) }
   Written {
     effort: amount_in(block.heading) else 0,
     question: block.heading.after,
@@ -99,6 +107,25 @@ pub spec fn written_from(block: Block, faults: [Pair]) -> Written {
     answer_of: range_list(0, max_faults).map(id => answer_for(used(block.answers), faults, id)),
   }
 }
+
+// The faults that a fix cures answer `solved`, and the others `not solved`.
+pub spec fn written_fix(block: Block, faults: [Pair]) -> Written {
+  cured = block.answers.first()?.after else []
+  Written {
+    effort: amount_in(block.heading) else 0,
+    question: block.heading.after,
+    labels: ["solved", "not solved"],
+    answer_of: range_list(0, max_faults)
+      .map(id => if faults.get(id) is some(fault) and not covers(cured, fault.after) {
+        1
+      } else {
+        0
+      }),
+    is_fix: true,
+  }
+}
+
+pub spec fn covers(list: [u8], name: [u8]) -> Bool { list == "*" or names_in(list).has(name) }
 
 pub spec fn used(answers: [Pair]) -> List<Pair> { answers.filter(answer => answer.after.size > 0) }
 
@@ -178,9 +205,9 @@ pub spec fn is_blank(text: [u8]) -> Bool {
 pub spec fn is_heading(pair: Pair) -> Bool {
   opaque
 
-  (pair.before.starts_with("fault") or pair.before.starts_with("check"))
-    and pair.before.size > 5
-    and pair.before[5].is_space()
+  (pair.before.starts_with("fault") or pair.before.starts_with("check") or is_fix(pair))
+    and pair.before.size > keyword_size(pair)
+    and pair.before[keyword_size(pair)].is_space()
     and amount_in(pair) is some(amount)
     and amount <= max_amount
     and pair.after.size > 0
@@ -195,9 +222,18 @@ pub spec fn are_valid_faults(faults: [Pair]) -> Bool {
 pub spec fn is_valid_check(block: Block, faults: [Pair]) -> Bool {
   opaque
 
+  if is_fix(block.heading) { return are_valid_cures(block.answers, faults) }
   are_valid_answers(block.answers, faults) and every fault in faults {
     naming(used(block.answers), fault.after) is not none or starred(used(block.answers)) is not none
   }
+}
+
+// There's exactly one `cures` line. It has `*`, or names some faults once each.
+pub spec fn are_valid_cures(lines: [Pair], faults: [Pair]) -> Bool {
+  lines.size == 1
+    and lines[0].before == "cures"
+    and lines[0].after.size > 0
+    and (lines[0].after == "*" or are_faults(names_in(lines[0].after), faults))
 }
 
 pub spec fn are_valid_answers(answers: [Pair], faults: [Pair]) -> Bool {

@@ -1,7 +1,8 @@
 // Reads a catalog in one pass, through a small buffer and with vector instructions.
 //
-// It declines any file that has a mistake or an unusual layout, such as a fault that's listed after
-// a check. catalog_file then reads that file from the start, so all the messages come from there.
+// It declines any file that has a mistake, a fix or an unusual layout, such as a fault that's
+// listed after a check. catalog_file then reads it from the start, so all the messages come from
+// there.
 part proofs/quick_reader
 
 import masks

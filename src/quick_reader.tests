@@ -156,10 +156,12 @@ test "it declines bytes that aren't UTF-8, even in a comment" {
   expect read_quickly(concat(["fault 1: a\n# caf", [byte], each("", "\n")])) is none
 }
 
-test "it leaves unusual layouts to the plain reader" {
+test "it leaves fixes and unusual layouts to the plain reader" {
   file = each(
     "check 1: q\n y: *\nfault 1: a",
     "fault 1: a\ncheck 1: q\n y: *\nfault 1: b",
+    "fault 1: a\nfix 1: x\n cures: a",
+    "fault 1: a\ncheck 1: q\n y: *\nfix 1: x\n cures: *",
     "fault 1: {"a".repeat(buffer_size)}",
     "#to do: more\nfault 1: a\n #note",
     "fault 1: a\ncheck 1: q\n y: *\n" + List.filled_by(99, i => " {i}:\n").join(""),

@@ -4,6 +4,7 @@ part of catalog_file
 spec fn has_heading(entry: Entry) -> Bool {
   pair = pair_of(entry.line.text.bytes)
   (entry.kind == :fault) == pair.before.starts_with("fault")
+    and (entry.kind == :fix) == catalog_format.is_fix(pair)
     and amount_in(pair) == entry.amount
     and entry.name.bytes == pair.after
 }
@@ -33,7 +34,7 @@ spec fn with_entry(listing: Listing, entry: Entry) -> Listing {
       faults: listing.faults + [block_from(entry).heading],
       is_in_check: false,
     }
-    :check => Listing {
+    :check | :fix => Listing {
       ..listing,
       checks: listing.checks + [block_from(entry)],
       is_in_check: true,
@@ -65,8 +66,8 @@ proof fn entries_follow_line(before: [Entry], after: [Entry], line: Line) {
     before.size == last + Int(line.is_indented),
     identical(after[..last], before[..last])
   require if line.is_indented {
-    before[last].kind == :check
-      and after[last].kind == :check
+    before[last].kind != :fault
+      and after[last].kind != :fault
       and after[last].line == before[last].line
       and after[last].answers == before[last].answers + [line]
   } else {
@@ -111,6 +112,7 @@ proof fn check_is_written(
   }
 
   require is_read(entry),
+    entry.kind == :check,
     faults.size > 0,
     are_listed(faults, listed),
     are_answers(faults, answers, block_from(entry).answers)
@@ -171,6 +173,6 @@ proof fn one_more_check(earlier: Listing, entry: Entry, whole: Listing) {
 
   require is_read(entry), are_valid_so_far(earlier, whole.faults), comes_first(grown, whole)
 
-  claim entry.kind != :check or is_good or not catalog_format.is_valid(whole)
-  claim are_valid_so_far(grown, whole.faults) or (entry.kind == :check and not is_good)
+  claim entry.kind == :fault or is_good or not catalog_format.is_valid(whole)
+  claim are_valid_so_far(grown, whole.faults) or (entry.kind != :fault and not is_good)
 }
