@@ -203,6 +203,7 @@ pub fn Catalog.add_check(
   proved require written.is_complete(@faults.size) and (not is_fix or answers.size == 2)
   claim @faults == old @faults and @written == old @written + [written]
 
+  // allow(slow-guard): The loop is over twenty answers, and runs only for a fix.
   check = Check {
     effort,
     wording_start: @wording.size,

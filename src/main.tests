@@ -171,3 +171,236 @@ test "a failed read or write is reported, and never gives a different script" wi
     })
   })
 }
+
+fn expect_output(catalog: Str, script: Str?, output: Str) {
+  write_file("catalog", catalog)
+  if script is some(text) { write_file("current", text) }
+  expect run_command(if script is none { "catalog" } else { "catalog --current current" })
+    == CommandResult { stdout: output }
+}
+
+const with_cures = """
+  fault 6: paper jam
+  fault 3: unplugged
+  fault 1: old driver
+  fault 1: corrupt driver
+
+  check 1: Is the power light on?
+    no: unplugged
+    yes: *
+
+  check 4: Is any paper stuck?
+    yes: paper jam
+    no: *
+
+  fix 2: Plug it in.
+    cures: unplugged
+  fix 5: Clear the paper path.
+    cures: paper jam
+  fix 8: Reinstall the driver.
+    cures: corrupt driver, old driver
+
+  """
+
+const with_cures_output = """
+  1. Is the power light on?
+     no: go to 2
+     yes: go to 3
+  2. Plug it in.
+     solved: done (unplugged)
+  3. Clear the paper path.
+     solved: done (paper jam)
+     not solved: go to 4
+  4. Reinstall the driver.
+     solved: done (old driver, corrupt driver)
+  ---
+  Shortest script: average effort 6.64, total 73 over 11 cases
+  No check separates: old driver, corrupt driver
+
+  """
+
+const router = """
+  fault 5: stale session
+  fault 2: outage
+  fault 1: bad cable
+  fault 1: bad socket
+  fix 2: Restart the router.
+    cures: stale session
+  check 3: Is your area on the outage map?
+    yes: outage
+    no: *
+
+  """
+
+const router_output = """
+  1. Restart the router.
+     solved: done (stale session)
+     not solved: go to 2
+  2. Is your area on the outage map?
+     yes: fix outage
+     no: fix bad cable, bad socket
+  ---
+  Shortest script: average effort 3.33, total 30 over 9 cases
+  No check separates: stale session, bad cable, bad socket
+
+  """
+
+test "a fix is tried when that's less bother than asking" with scenarios {
+  with_tool(() => expect_output(with_cures, none, with_cures_output))
+}
+
+test "faults without a fix end as they would in a catalog with none" with scenarios {
+  with_tool(() => expect_output(router, none, router_output))
+}
+
+test "a fault that never occurs is cured too" with scenarios {
+  catalog = """
+    fault 3: worn roller
+    fault 2: dusty sensor
+    fault 0: dead board
+    fix 50: Swap the printer.
+      cures: *
+    fix 9: Replace the roller.
+      cures: worn roller
+    fix 2: Wipe the sensor.
+      cures: dusty sensor
+
+    """
+  output = """
+    1. Wipe the sensor.
+       solved: done (dusty sensor)
+       not solved: go to 2
+    2. Replace the roller.
+       solved: done (worn roller)
+       not solved: go to 3
+    3. Swap the printer.
+       solved: done (dead board)
+    ---
+    Shortest script: average effort 7.40, total 37 over 5 cases
+    No check separates: worn roller, dusty sensor, dead board
+
+    """
+  with_tool(() => expect_output(catalog, none, output))
+}
+
+test "a tie goes to the easier step, then to a fix, and then to the first listed" with scenarios {
+  catalog = """
+    fault 1: a
+    fault 1: b
+    fault 0: c
+    fault 0: d
+    fix 2: Mend b.
+      cures: b
+    fix 2: Mend a.
+      cures: a
+    check 1: Is it a?
+      yes: a
+      no: *
+    check 1: Is it c?
+      yes: c
+      no: *
+    fix 1: Mend d.
+      cures: d
+    fix 1: Mend c.
+      cures: c
+
+    """
+  output = """
+    1. Is it a?
+       yes: go to 2
+       no: go to 3
+    2. Mend a.
+       solved: done (a)
+    3. Mend b.
+       solved: done (b)
+       not solved: go to 4
+    4. Mend d.
+       solved: done (d)
+       not solved: go to 5
+    5. Mend c.
+       solved: done (c)
+    ---
+    Shortest script: average effort 3.00, total 6 over 2 cases
+    No check separates: b, d
+
+    """
+  with_tool(() => expect_output(catalog, none, output))
+}
+
+test "the current script pays for the fixes at its endings" with scenarios {
+  script = """
+    1. Is the power light on?
+       no: fix unplugged
+       yes: go to 2
+    2. Plug it in.
+       not solved: go to 3
+    3. Is any paper stuck?
+       yes: fix unplugged, old driver, paper jam
+       no: fix old driver
+
+    """
+  comparison = """
+
+    Current script: average effort 14.45, total 159 over 11 cases
+    The shortest script saves 86, or 54.09%.
+
+    Fault           Frequency  Current  Shortest
+    paper jam               6       20         6
+    unplugged               3        3         3
+    old driver              1       15        14
+    corrupt driver          1       15        14
+
+    Flaws in the current script:
+    - step 2 rules nothing out for paper jam, old driver, corrupt driver
+
+    """
+  with_tool(() => expect_output(with_cures, script, with_cures_output + comparison))
+}
+
+test "the flaws of a current script with fixes are found" with scenarios {
+  script = """
+    1. Restart the router.
+       solved: done
+       not solved: go to 2
+    2. Is your area on the outage map?
+       yes: go to 3
+       no: fix stale session, outage, bad cable
+    3. Restart the router.
+       solved: great, all done
+
+    """
+  comparison = """
+
+    Current script: no total, as some faults never reach an ending
+
+    Fault          Frequency  Current  Shortest
+    stale session          5        2         2
+    outage                 2        -         5
+    bad cable              1        5         5
+    bad socket             1        5         5
+
+    Flaws in the current script:
+    - outage: step 3 has nowhere to go for "not solved"
+    - bad cable: its ending also lists outage, which the checks can rule out
+    - bad socket: gets the wrong fix, for stale session, outage, bad cable
+    - step 3 rules nothing out for outage
+
+    """
+  with_tool(() => expect_output(router, script, router_output + comparison))
+}
+
+test "a bad fix gets a message and no script" with scenarios {
+  with_tool(() => {
+    write_file(
+      "typo",
+      "fault 1: paper jam\nfix 5: Clear the paper path.\n  cures: paper jam, toner\n",
+    )
+    write_file(
+      "huge",
+      "fault 2: paper jam\nfix 50000000000000001: Clear the paper path.\n  cures: paper jam\n",
+    )
+    expect run_command("typo") == refused(1, "typo:3: no fault is named \"toner\"")
+    expect run_command("huge")
+      == refused(1, "the total frequency times the largest effort is above 100000000000000000")
+  })
+}

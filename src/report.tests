@@ -1,6 +1,6 @@
 import sim
 import ./model
-import ./samples { Sample, catalog_of }
+import ./samples { Sample, SampleWithFixes, catalog_of }
 
 fn summary_of(catalog: Catalog) -> Text { summary(catalog, planner.shortest_script(catalog)) }
 
@@ -62,34 +62,68 @@ test "a long script's total is exact beyond 64 bits" {
     == "The shortest script saves 10000000000000000000, or 100.00%."
 }
 
-// Follows a printed script by its text alone. Returns the effort and the faults that it says to
-// fix, or none if the customer is stuck or goes round in a loop.
-fn follow_text(text: Str, catalog: Catalog, fault: Int) -> (Int, List<Text>)? {
+// What a customer spent, the faults that their ending named, and whether a fix cured them.
+type Visit { effort: Int = 0, named: List<Text> = [], is_cured: Bool = false }
+
+// Follows a script by its text alone. Returns none if the customer is stuck or goes round in a
+// loop.
+fn follow_text(text: Str, catalog: Catalog, fault: Int) -> Visit? {
   lines = text.lines()
-  var instruction = if text.starts_with("fix ") { "{lines[0]}" } else { "go to 1" }, effort = 0
-  for _ in 0..lines.size {
+  var instruction = if text.starts_with("fix ") { "{lines[0]}" } else { "go to 1" }
+  var visit = Visit {}, tried = Set<Int>()
+  for _ in 0..=lines.size {
     if instruction.strip_prefix("fix ") is some(names) {
-      return (effort, names.split_text(", ").map(name => "{name}"))
+      visit.named = names_in(names)
+      for name in visit.named {
+        fix = easiest_fix(catalog, try name.trim_prefix("f").to_int()) else continue
+        if visit.is_cured or not tried.add(fix) { continue }
+        visit.effort += catalog.checks[fix].effort
+        visit.is_cured = catalog.checks[fix].cures(fault)
+      }
+
+      return visit
     }
 
-    number = instruction.trim_prefix("go to ")
-    at = try lines.find_where(line => line.starts_with("{number}. q"))
-    check = catalog.checks[try lines[at].trim_prefix("{number}. q").trim_suffix("?").to_int()]
+    number = "{instruction.trim_prefix("go to ")}. "
+    at = try lines.find_where(line => line.starts_with(number))
+    index = try indexes(catalog.checks.size)
+      .first_where(each => lines[at] == number + catalog.question(each))
+    check = catalog.checks[index]
     below = lines[at + 1..]
     answers = below[..below.find_where(line => not line.starts_with(" ")) else below.size]
-    label = "a{check.answer_of[fault]}: "
+    visit.effort += check.effort
+    tried.add(index)
+    if check.cures(fault) {
+      done = answers.first()?.trim().strip_prefix("solved: done (") else ""
+      return Visit { effort: visit.effort, named: names_in(done.trim_suffix(")")), is_cured: true }
+    }
+
+    label = if check.is_fix { "not solved: " } else { "a{check.answer_of[fault]}: " }
     line = try answers.first_where(each => each.trim().starts_with(label))
     instruction = "{line.trim().trim_prefix(label)}"
-    effort += check.effort
   }
 
   none
 }
 
+fn names_in(list: Str) -> List<Text> { list.split_text(", ").map(name => "{name}") }
+
+fn indexes(count: Size) -> List<Int> { List.filled_by(count, index => index) }
+
+fn easiest_fix(catalog: Catalog, fault: Int) -> Int? {
+  indexes(catalog.checks.size)
+    .filter(index => catalog.checks[index].cures(fault))
+    .min_by(index => (catalog.checks[index].effort, index))
+}
+
+fn without_fix(catalog: Catalog, names: [Text]) -> List<Text> {
+  names.filter(name => easiest_fix(catalog, name[1..].to_int() else panic("it's f0 or so")) is none)
+}
+
 fn names_like(catalog: Catalog, fault: Int) -> List<Text> {
-  List
-    .filled_by(catalog.faults.size, other => other)
-    .filter(other => catalog.checks.all(check => check.answer_of[other] == check.answer_of[fault]))
+  checks = catalog.checks.filter(check => not check.is_fix)
+  indexes(catalog.faults.size)
+    .filter(other => checks.all(check => check.answer_of[other] == check.answer_of[fault]))
     .map(other => "f{other}")
 }
 
@@ -102,14 +136,23 @@ fn expect_total(output: Str, heading: Str, catalog: Catalog, total: Int) {
 }
 
 test "the printed total and groups are those of the printed script" (sample: Sample) {
-  catalog = sample.catalog()
+  expect_true_summary(sample.catalog())
+}
+
+test "with fixes too, and everyone who can be cured is" (sample: SampleWithFixes) {
+  expect_true_summary(sample.catalog())
+}
+
+fn expect_true_summary(catalog: Catalog) {
   output = output_for(catalog, none)
   var total = 0, groups = List<Text>()
   for id, fault in catalog.faults {
-    (effort, fixes) = follow_text(output, catalog, id) else panic("everyone reaches an ending")
-    expect fixes == names_like(catalog, id)
-    if fixes.size > 1 { groups.push_unique("No check separates: {fixes.join(", ")}") }
-    total += effort * fault.frequency
+    visit = follow_text(output, catalog, id) else panic("everyone reaches an ending")
+    alike = names_like(catalog, id)
+    expect visit.is_cured == (easiest_fix(catalog, id) is not none) and visit.named.has("f{id}")
+    expect visit.is_cured or visit.named == without_fix(catalog, alike)
+    if alike.size > 1 { groups.push_unique("No check separates: {alike.join(", ")}") }
+    total += visit.effort * fault.frequency
   }
 
   expect total == model.lowest_total(catalog)
@@ -122,18 +165,20 @@ fn any_script(catalog: Catalog) -> Text {
   var text = ""
   step_count = 1 + Sim.below(4)
   for step in 1..=step_count {
-    text.add("{step}. q{Sim.below(catalog.checks.size)}?\n")
-    for answer in 0..3 {
+    check = Sim.below(catalog.checks.size)
+    text.add("{step}. {catalog.question(check)}\n")
+    for label in catalog.answers(check).first_items(3) {
       fault = Sim.below(catalog.faults.size)
       instruction = match Sim.below(12) {
         0 => continue
         1..=3 => "go to {1 + Sim.below(step_count)}"
         4 => "fix {catalog.names_of(catalog.all_faults())}"
         5 => "fix f{fault}"
+        6 => "fix {indexes(fault + 1).reversed().map(other => "f{other}").join(", ")}"
         else => "fix {names_like(catalog, fault).join(", ")}"
       }
 
-      text.add(" a{answer}: {instruction}\n")
+      text.add(" {label}: {instruction}\n")
     }
   }
 
@@ -141,23 +186,31 @@ fn any_script(catalog: Catalog) -> Text {
 }
 
 test "the comparison is true of any current script" (sample: Sample) {
-  catalog = sample.catalog()
+  expect_true_comparison(sample.catalog())
+}
+
+test "and of any that has fixes" (sample: SampleWithFixes) {
+  expect_true_comparison(sample.catalog())
+}
+
+fn expect_true_comparison(catalog: Catalog) {
   if catalog.checks.is_empty() { return }
   current = any_script(catalog)
   output = output_for(catalog, script_file.read(current, catalog))
   var total = 0, has_total = true
   for id, fault in catalog.faults {
     journey = follow_text(current, catalog, id)
-    is_served = journey is some((_, fixes))
-      and fixes.has("f{id}")
-      and fixes.all(fix => names_like(catalog, id).has(fix))
+    is_served = journey is some(visit)
+      and (visit.is_cured
+        or (visit.named.has("f{id}")
+          and without_fix(catalog, visit.named).all(name => names_like(catalog, id).has(name))))
     expect output.contains("\n- f{id}: ") == not is_served
 
-    before = if journey is some((effort, _)) { "{effort}" } else { "-" }
-    (after, _) = follow_text(output, catalog, id) else panic("everyone reaches an ending")
+    before = if journey is some(visit) { "{visit.effort}" } else { "-" }
+    after = follow_text(output, catalog, id)?.effort else panic("everyone reaches an ending")
     expect output.lines()
       .any(line => line.words().list().join(" ") == "f{id} {fault.frequency} {before} {after}")
-    total += (journey?.0 else 0) * fault.frequency
+    total += (journey?.effort else 0) * fault.frequency
     has_total &= journey is not none
   }
 
@@ -165,6 +218,7 @@ test "the comparison is true of any current script" (sample: Sample) {
   if not has_total { return }
   expect_total(output, "Current script:", catalog, total)
   saved = total - model.lowest_total(catalog)
+  expect saved >= 0 or output.contains("\n- f")
   expect output.contains(
     if saved > 0 {
       "saves {saved}, or"
