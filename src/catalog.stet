@@ -152,6 +152,11 @@ pub spec fn tells_apart(check: Check, suspects: FaultSet) -> Bool {
 
 pub inline fn Check.cures(self, fault: FaultId) -> Bool { @is_fix and @answer_of[fault] == solved }
 
+// The suspects who give this answer, unless it means that they're cured.
+pub spec fn Check.going_on(self, answer: Int, suspects: FaultSet) -> FaultSet {
+  if @is_fix and answer == solved { 0 } else { @faults_answering(answer, suspects) }
+}
+
 // A question helps if it tells two of the suspects apart, and a fix if it cures one.
 pub spec fn helps(check: Check, suspects: FaultSet) -> Bool {
   if check.is_fix {
@@ -291,6 +296,7 @@ pub proof fn Catalog.answers_divide_faults(self, check: Size, answer: Int) {
 
   claim @written[check].is_complete(@faults.size)
     and @written[check].effort == @checks[check].effort
+    and @written[check].is_fix == @checks[check].is_fix
   claim every fault in 0..max_faults {
     @written[check].answer_of[fault] == @checks[check].answer_of[fault]
   }

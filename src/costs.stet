@@ -76,7 +76,7 @@ pub fn Costs.lowest(self, suspects: FaultSet) -> Int {
   claim result == optimum(@splits, @splits.groups_with(suspects))
 
   set = @splits.groups_with(suspects)
-  proof if @splits.is_finished(set) { optimum.lone_suspect_is_free(@splits, set) }
+  proof if @splits.is_finished(set) { optimum.finished_set_is_free(@splits, set) }
   match @solved {
     :searched(memo) => if set.count_ones() < 2 { 0 } else { solution(memo, set).0 }
     :filled(full) => full.lowest(set)

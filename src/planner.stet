@@ -5,7 +5,7 @@ import ./catalog { Catalog, Check, helps, solved }
 import ./costs { Costs }
 import ./fault_set { FaultId, FaultSet, has, listed }
 import ./optimum { asking, best_split, optimum }
-import ./script { Next, Script, Step, is_right_ending }
+import ./script { Next, Script, Step, fixes_at, is_right_ending, spent_trying }
 import ./splits { GroupSet, Splits }
 
 // A step that has its number and its check, and may not have its branches yet.
@@ -147,6 +147,10 @@ fn best_check(catalog: Catalog, costs: Costs, suspects: FaultSet) -> Size? {
     is_best(catalog, costs, Question { check, suspects })
   } else {
     is_finished(catalog, suspects)
+  }
+
+  proof if costs.splits.curable == 0 {
+    costs.splits.none_is_curable(costs.splits.groups_with(suspects))
   }
 
   if suspects.count_ones() < 2 and costs.splits.curable == 0 { return none }

@@ -134,7 +134,7 @@ simd fn Search.total_below(edit self, splits: CheckSplits, set: GroupSet, limit:
 
   decreases (set, 2)
 
-  proof if set.count_ones() < 2 { optimum.lone_suspect_is_free(splits, set) }
+  proof if set.count_ones() < 2 { optimum.finished_set_is_free(splits, set) }
   if set.count_ones() < 2 { return 0 }
   proof finding_is_true(splits, @memo, set)
   known = match @memo.get(set) {

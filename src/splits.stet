@@ -8,7 +8,7 @@
 part proofs/splits
 
 import masks
-import ./catalog { Amount, Catalog, Check, max_amount, solved }
+import ./catalog { Amount, Catalog, Check, max_amount, not_solved, solved }
 import ./fault_set { FaultByte, FaultId, FaultSet, has, listed, max_faults }
 
 pub type GroupSet = FaultSet
@@ -188,8 +188,33 @@ pub spec fn Splits.answer(self, split: Int, group: Int) -> Int {
   answer_in(@catalog.checks, @checks, @groups, split, group)
 }
 
-pub spec fn Splits.cures(self, split: Int, group: Int) -> Bool {
-  cures_in(@catalog.checks, @checks, @groups, split, group)
+pub spec fn Splits.cures(self, split: Int, group: FaultId) -> Bool {
+  opaque
+
+  claim not result or (has(@curable, group) and @is_fix(split)) by {
+    if group < @groups.size { cured_is_curable(self, split, group) }
+  }
+
+  group < @groups.size and cures_in(@catalog.checks, @checks, @groups, split, group)
+}
+
+pub spec fn Splits.is_fix(self, split: Int) -> Bool {
+  @checks.get(split) is some(index) and @catalog.is_fix(index)
+}
+
+// The members of the set that the split cures.
+pub spec fn Splits.cured(self, split: Int, set: GroupSet) -> GroupSet {
+  opaque
+
+  claim every group in 0..max_faults {
+    has(result, group) == (has(set, group) and @cures(split, group))
+  } by {
+    fix_has_two_answers(self, split)
+  }
+
+  claim result == 0 or (@curable != 0 and @is_fix(split))
+
+  if @is_fix(split) { set & @curable & ~@giving(split, not_solved) } else { 0 }
 }
 
 pub spec fn Splits.giving(self, split: Int, answer: Int) -> GroupSet {

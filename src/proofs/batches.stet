@@ -11,6 +11,12 @@ spec fn pairs_kept(parts: [GroupSet]) -> u32 {
   keeps_pair(parts, 0b011) + 2 * keeps_pair(parts, 0b101) + 4 * keeps_pair(parts, 0b110)
 }
 
+spec fn kind_of(parts: [GroupSet]) -> u32 {
+  claim result < row_size
+
+  if parts.size == 1 { one_part } else { pairs_kept(parts) }
+}
+
 spec fn answers_from(parts: [GroupSet]) -> List<Answer> {
   opaque
 
@@ -19,14 +25,17 @@ spec fn answers_from(parts: [GroupSet]) -> List<Answer> {
   parts.map(part => Answer {
     high: part >> row_bits,
     low: part % row_size,
-    pattern: u64(1) << (pairs_kept(parts) * row_size + part % row_size),
+    pattern: u64(1) << (kind_of(parts) * row_size + part % row_size),
   })
 }
 
 spec fn all_parts(splits: Splits, split: Int) -> List<GroupSet> {
   opaque
 
-  splits.parts_before(split, splits.everyone(), splits.width)
+  claim result.size > 0
+
+  parts = splits.parts_before(split, splits.everyone(), splits.width)
+  if parts.size == 0 { [0] } else { parts }
 }
 
 spec fn answers_for(splits: Splits, split: Int) -> List<Answer> {

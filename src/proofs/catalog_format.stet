@@ -221,9 +221,11 @@ pub proof fn valid_is_unambiguous(catalog: Catalog, file: [u8]) {
     catalog.written[at].question == block.heading.after and are_labels(catalog.written[at].labels)
   } by {
     unfold written_from(block, listing.faults)
-    labels_are_distinct(block.answers, listing.faults)
-    prove every label in labels_of(block.answers) {
-      not label.has(':') and not label.starts_with(" ")
+    if not is_fix(block.heading) {
+      labels_are_distinct(block.answers, listing.faults)
+      prove every label in labels_of(block.answers) {
+        not label.has(':') and not label.starts_with(" ")
+      }
     }
   }
 }

@@ -19,26 +19,38 @@ proof fn lane_of_part(high: GroupSet, lane: Int, part: GroupSet) {
   claim low == lane or low.count_ones() < lane.count_ones()
 }
 
-// A part of everyone has just the groups that give one answer.
+// A part of everyone has just the groups that go on with one answer.
 proof fn parts_share_answers(splits: Splits, split: Int, a: FaultId, b: FaultId) {
   require 0 <= split < splits.checks.size, a < splits.groups.size, b < splits.groups.size
   claim every part in all_parts(splits, split) {
     splits.has_all(part)
       and if has(part, a) {
-        has(part, b) == (splits.answer(split, a) == splits.answer(split, b))
+        not splits.cures(split, a) and has(part, b) == splits.keeps_together(split, a, b)
       }
   }
 
-  claim any part in all_parts(splits, split) { has(part, a) }
+  claim splits.cures(split, a) or any part in all_parts(splits, split) { has(part, a) }
 
   everyone = splits.everyone()
   optimum.empty_parts_are_free(splits, split, everyone, splits.width)
   prove has(everyone, a) and has(everyone, b)
-  splits.has_own_answer(split, everyone, a)
+  if not splits.cures(split, a) { splits.has_own_answer(split, everyone, a) }
+}
+
+proof fn fix_has_one_part(splits: Splits, split: Int, end: Int) {
+  require splits.is_fix(split), 0 <= end <= splits.width
+  claim splits.parts_before(split, splits.everyone(), end).size <= Int(end > 1)
+
+  if end > 0 {
+    fix_has_one_part(splits, split, end - 1)
+    if end != 2 { splits.fix_has_one_part(split, end - 1, splits.everyone()) }
+    prove range_list(0, end) == range_list(0, end - 1) + [end - 1]
+  }
 }
 
 spec fn has_parts(splits: Splits, split: Int, parts: [GroupSet]) -> Bool {
-  every part in parts { all_parts(splits, split).has(part) }
+  (every part in parts { all_parts(splits, split).has(part) })
+    and every part in all_parts(splits, split) { parts.has(part) }
 }
 
 // The first split is no harder than the second, and divides everyone into the same parts.
@@ -65,8 +77,8 @@ proof fn twin_is_best(splits: Splits, twin: Int, best: Int, set: GroupSet) {
   unfold is_twin(splits, twin, best)
   prove every a in 0..max_faults {
     every b in 0..max_faults {
-      if has(set, a) and has(set, b) and splits.answer(best, a) != splits.answer(best, b) {
-        splits.answer(twin, a) != splits.answer(twin, b)
+      if has(set, a) and has(set, b) and splits.keeps_together(twin, a, b) {
+        splits.keeps_together(best, a, b)
       }
     }
   } by {
@@ -100,7 +112,7 @@ proof fn answers_match_parts(splits: Splits, split: Int) {
   claim every at, answer in answers_for(splits, split) {
     answer.high == parts[at] >> row_bits
       and answer.low == parts[at] % row_size
-      and answer.pattern == u64(1) << (pairs_kept(parts) * row_size + answer.low)
+      and answer.pattern == u64(1) << (kind_of(parts) * row_size + answer.low)
   }
 
   unfold answers_from(parts)
@@ -131,10 +143,10 @@ proof fn twins_have_highs(splits: Splits, all: Batches) {
   claim has_highs(splits, all)
 }
 
-// Whether two members of a row's set give the same answer, going by a split's pattern.
+// Whether two members of a row's set go on together, going by a split's pattern.
 spec fn are_together(pairs: u32, low: u32, a: FaultId, b: FaultId) -> Bool {
-  if a == b { return true }
-  if a < row_bits and b < row_bits { return (pairs >> (a + b - 1)) & 1 == 1 }
+  if pairs != one_part and a == b { return true }
+  if pairs != one_part and a < row_bits and b < row_bits { return (pairs >> (a + b - 1)) & 1 == 1 }
   (a >= row_bits or (low >> a) & 1 == 1) and (b >= row_bits or (low >> b) & 1 == 1)
 }
 
@@ -146,6 +158,24 @@ proof fn pair_is_kept(parts: [GroupSet], a: FaultId, b: FaultId) {
   pair: u32 = if a + b == 1 { 0b011 } else if a + b == 2 { 0b101 } else { 0b110 }
 
   prove (pairs_kept(parts) >> (a + b - 1)) & 1 == keeps_pair(parts, pair)
+}
+
+// If 0 stays with 1 and with 2, then 1 stays with 2.
+proof fn mark_is_free(splits: Splits, split: Int) {
+  spec parts = all_parts(splits, split)
+
+  require 0 <= split < splits.checks.size
+
+  claim pairs_kept(parts) != one_part
+
+  pair_is_kept(parts, 0, 1)
+  pair_is_kept(parts, 0, 2)
+  pair_is_kept(parts, 1, 2)
+  parts_share_answers(splits, split, 0, 0)
+  if parts.first_where(part => has(part, 0) and has(part, 2)) is some(part) {
+    splits.members_are_groups(part)
+    parts_share_answers(splits, split, 0, 1)
+  }
 }
 
 proof fn pattern_tells_all(
@@ -164,13 +194,16 @@ proof fn pattern_tells_all(
     high & (part >> row_bits) == high
   require splits.has_all(set), has(set, a), has(set, b)
 
-  claim (splits.answer(split, a) == splits.answer(split, b))
-    == are_together(pairs_kept(all_parts(splits, split)), part % row_size, a, b)
+  claim splits.keeps_together(split, a, b)
+    == are_together(kind_of(all_parts(splits, split)), part % row_size, a, b)
 
   splits.members_are_groups(set)
   parts_share_answers(splits, split, a, b)
   parts_share_answers(splits, split, b, a)
-  if a < row_bits and b < row_bits {
+  mark_is_free(splits, split)
+  if splits.is_fix(split) { fix_has_one_part(splits, split, splits.width) }
+  prove all_parts(splits, split).size == 1 or not splits.is_fix(split)
+  if all_parts(splits, split).size > 1 and a < row_bits and b < row_bits {
     if a != b { pair_is_kept(all_parts(splits, split), a, b) }
   } else {
     prove has(part, a) == (a >= row_bits or ((part % row_size) >> a) & 1 == 1) by bits
@@ -220,15 +253,15 @@ proof fn match_is_best(splits: Splits, other: Int, best: Int, high: GroupSet, la
   answers_match_parts(splits, other)
   answers_match_parts(splits, best)
   same_pattern(
-    pairs_kept(all_parts(splits, other)),
+    kind_of(all_parts(splits, other)),
     others[i].low,
-    pairs_kept(all_parts(splits, best)),
+    kind_of(all_parts(splits, best)),
     bests[j].low,
   )
   prove every a in 0..max_faults {
     every b in 0..max_faults {
-      if has(set, a) and has(set, b) and splits.answer(best, a) != splits.answer(best, b) {
-        splits.answer(other, a) != splits.answer(other, b)
+      if has(set, a) and has(set, b) and splits.keeps_together(other, a, b) {
+        splits.keeps_together(best, a, b)
       }
     }
   } by {
@@ -282,7 +315,7 @@ spec fn is_begun(splits: Splits, high: GroupSet, lane: Int, frequency: Int, tota
   if splits.has_all(set) {
     frequency == splits.frequency(set)
       and total >= optimum(splits, set)
-      and (set.count_ones() >= 2 or total == 0)
+      and (not splits.is_finished(set) or total == 0)
   } else {
     true
   }
@@ -299,12 +332,12 @@ proof fn lane_is_begun(splits: Splits, high: GroupSet, lane: Int) {
     high,
     lane,
     splits.frequency(set),
-    if set.count_ones() > 1 { unsolved } else { 0 },
+    if splits.is_finished(set) { 0 } else { unsolved },
   )
 
   if splits.has_all(set) {
     optimum.fits_in_a_word(splits, set)
-    if set.count_ones() < 2 { optimum.lone_suspect_is_free(splits, set) }
+    if splits.is_finished(set) { optimum.finished_set_is_free(splits, set) }
   }
 }
 
@@ -342,7 +375,7 @@ proof fn parts_of_everyone(splits: Splits, split: Int, set: GroupSet, end: Int) 
 
   if end > 0 {
     parts_of_everyone(splits, split, set, end - 1)
-    optimum.lone_suspect_is_free(splits, 0)
+    optimum.finished_set_is_free(splits, 0)
     splits.has_few_members(set)
     prove range_list(0, end) == range_list(0, end - 1) + [end - 1]
     last = splits.part(split, end - 1, splits.everyone())
@@ -350,6 +383,30 @@ proof fn parts_of_everyone(splits: Splits, split: Int, set: GroupSet, end: Int) 
     prove parts
       == splits.parts_before(split, splits.everyone(), end - 1)
         + if last == 0 { [] } else { [last] }
+  }
+}
+
+proof fn all_parts_stand_for_answers(splits: Splits, split: Int, set: GroupSet) {
+  spec parts = all_parts(splits, split)
+
+  require splits.has_all(set)
+
+  claim parts.sum(part => optimum(splits, part & set))
+    == optimum.afterward(splits, split, set, splits.width)
+  claim every part in parts {
+    any answer in 0..splits.width { part & set == splits.part(split, answer, set) }
+  }
+
+  claim every answer in 0..splits.width {
+    splits.part(split, answer, set) == 0
+      or any part in parts { part & set == splits.part(split, answer, set) }
+  }
+
+  unfold all_parts(splits, split)
+  parts_of_everyone(splits, split, set, splits.width)
+  optimum.finished_set_is_free(splits, 0)
+  if splits.parts_before(split, splits.everyone(), splits.width).size == 0 {
+    prove splits.part(split, 0, set) == 0
   }
 }
 
@@ -378,7 +435,7 @@ proof fn guess_is_close(
   }
 
   (parts, answers) = (all_parts(splits, split), answers_for(splits, split))
-  parts_of_everyone(splits, split, set, splits.width)
+  all_parts_stand_for_answers(splits, split, set)
   is_settled = splits.narrows(split, set)
     and (patterns_of(splits, high, split) == 0
       or is_exact_below(splits, high, rows[high], lane.count_ones()))
@@ -501,7 +558,7 @@ proof fn first_pass_settles(
       or (lane.count_ones() > 0 and has_best(splits, repeated, set_in(high, lane)))
   } by {
     set = set_in(high, lane)
-    if set.count_ones() >= 2 {
+    if not splits.is_finished(set) {
       best = optimum.best_split(splits, set)
       prove every twin in 0..splits.checks.size {
         if all.has(twin) and is_twin(splits, twin, best) {
@@ -616,7 +673,7 @@ pub proof fn FullTable.has_parts(self, splits: Splits, split: Int, set: GroupSet
   require @is_right(splits), @has(splits, set), 0 <= split < splits.checks.size
   claim every answer in 0..splits.width { @has(splits, splits.part(split, answer, set)) }
 
-  parts_of_everyone(splits, split, set, splits.width)
+  all_parts_stand_for_answers(splits, split, set)
   prove every part in all_parts(splits, split) { @reached.has((part & set) >> row_bits) } by {
     prove (part & set) >> row_bits == (set >> row_bits) & (part >> row_bits) by bits
   }

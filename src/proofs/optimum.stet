@@ -41,30 +41,31 @@ pub proof fn part_costs_no_more(splits: Splits, split: Int, set: GroupSet, answe
   claim optimum(splits, splits.part(split, answer, set)) <= afterward(splits, split, set, end)
 }
 
-pub proof fn lone_suspect_is_free(splits: Splits, set: GroupSet) {
-  require splits.has_all(set), set.count_ones() < 2
+pub proof fn finished_set_is_free(splits: Splits, set: GroupSet) {
+  require splits.has_all(set), splits.is_finished(set)
   claim optimum(splits, set) == 0
   claim every split in 0..splits.checks.size { not splits.narrows(split, set) }
 
   prove every split in 0..splits.checks.size { not splits.narrows(split, set) } by {
     if set == 0 {} else {
       answer = splits.answer(split, set.trailing_zeros())
+      prove not has(set & splits.curable, set.trailing_zeros())
       splits.parts_follow_answers(split, answer, set)
       fault_set.same_members(splits.part(split, answer, set), set)
     }
   }
 }
 
-// Being told one answer for nothing can't raise the total.
+// Being told one answer for nothing, or given a fix, can't raise the total.
 pub proof fn free_answer_helps(splits: Splits, split: Int, set: GroupSet) {
   require 0 <= split < splits.checks.size, splits.has_all(set)
   decreases set
   claim afterward(splits, split, set, splits.width) <= optimum(splits, set)
 
   answers = range_list(0, splits.width)
-  if set.count_ones() < 2 {
+  if splits.is_finished(set) {
     prove every answer in answers { optimum(splits, splits.part(split, answer, set)) == 0 } by {
-      lone_suspect_is_free(splits, splits.part(split, answer, set))
+      finished_set_is_free(splits, splits.part(split, answer, set))
     }
   } else {
     // Ask each part the whole set's best split, and add up the same totals in the other order.
@@ -121,8 +122,9 @@ proof fn either_order(splits: Splits, a: Int, b: Int, set: GroupSet) {
 
 pub proof fn asking_adds_up(splits: Splits, asked: Int, split: Int, set: GroupSet) {
   require 0 <= split < splits.checks.size, splits.has_all(set)
-  claim asking(splits, asked, set) == range_list(0, splits.width)
-    .sum(answer => asking(splits, asked, splits.part(split, answer, set)))
+  claim asking(splits, asked, set)
+    == asking(splits, asked, splits.cured(split, set)) + range_list(0, splits.width)
+      .sum(answer => asking(splits, asked, splits.part(split, answer, set)))
 
   splits.parts_add_up(split, set)
   sum_scaled(
@@ -143,25 +145,25 @@ pub proof fn parts_are_smaller(splits: Splits, split: Int, answer: Int, set: Gro
   fault_set.lists_union(part, set & ~part)
 }
 
-// Nobody is asked more than 19 questions.
+// Nobody takes more than 20 steps.
 pub proof fn fits_in_a_word(splits: Splits, set: GroupSet) {
   require splits.has_all(set)
-  claim optimum(splits, set) <= (max_faults - 1) * max_amount
+  claim optimum(splits, set) <= max_faults * max_amount
 
-  is_at_most(splits, set, max_faults - 1)
+  is_at_most(splits, set, max_faults)
   splits.asking_is_limited(splits.checks.size - 1, set)
 }
 
 proof fn is_at_most(splits: Splits, set: GroupSet, questions: Int) {
   spec dearest = splits.checks.size - 1
 
-  require splits.has_all(set), 0 <= questions, set.count_ones() <= questions + 1
+  require splits.has_all(set), 0 <= questions, set.count_ones() <= questions
   decreases questions
 
   claim optimum(splits, set) <= questions * asking(splits, dearest, set)
 
-  if set.count_ones() < 2 {
-    lone_suspect_is_free(splits, set)
+  if splits.is_finished(set) {
+    finished_set_is_free(splits, set)
   } else {
     best = best_split(splits, set)
     answers = range_list(0, splits.width)
@@ -223,7 +225,8 @@ pub proof fn least_effort_is_limited(splits: Splits, set: GroupSet) {
 pub proof fn parts_stand_for_answers(splits: Splits, split: Int, set: GroupSet, parts: [GroupSet]) {
   require 0 <= split < splits.checks.size, splits.has_all(set)
   require parts == splits.parts_before(split, set, splits.width)
-  claim (parts.size >= 2) == splits.narrows(split, set)
+  claim splits.curable != 0 or (parts.size >= 2) == splits.narrows(split, set)
+  claim set == 0 or parts.has(set) == not splits.narrows(split, set)
   claim parts.sum(part => optimum(splits, part)) == afterward(splits, split, set, splits.width)
   claim every part in parts {
     any answer in 0..splits.width { part == splits.part(split, answer, set) }
@@ -242,8 +245,8 @@ pub proof fn parts_stand_for_answers(splits: Splits, split: Int, set: GroupSet, 
     }
   }
 
-  if parts.size == 0 { prove splits.part(split, 0, set) == set }
-  if parts.size == 1 {
+  if splits.curable == 0 and parts.size == 0 { prove splits.part(split, 0, set) == set }
+  if splits.curable == 0 and parts.size == 1 {
     fault_set.subset_has_fewer(parts[0], set)
     prove set & ~parts[0] == 0
   }
@@ -264,17 +267,18 @@ pub proof fn empty_parts_are_free(splits: Splits, split: Int, set: GroupSet, end
 
   if end > 0 {
     empty_parts_are_free(splits, split, set, end - 1)
-    lone_suspect_is_free(splits, 0)
+    finished_set_is_free(splits, 0)
     prove range_list(0, end) == range_list(0, end - 1) + [end - 1]
   }
 }
 
-// The first split tells apart any two of the set's members that the second does.
+// The first split tells apart any two of the set's members that the second does, and cures any
+// that it cures.
 pub spec fn is_as_fine(splits: Splits, split: Int, other: Int, set: GroupSet) -> Bool {
   every a in 0..max_faults {
     every b in 0..max_faults {
-      if has(set, a) and has(set, b) and splits.answer(other, a) != splits.answer(other, b) {
-        splits.answer(split, a) != splits.answer(split, b)
+      if has(set, a) and has(set, b) and splits.keeps_together(split, a, b) {
+        splits.keeps_together(other, a, b)
       }
     }
   }
@@ -326,6 +330,8 @@ proof fn part_is_kept_whole(splits: Splits, split: Int, answer: Int, other: Int,
   if part == 0 {} else {
     shared = splits.answer(other, part.trailing_zeros())
     splits.parts_follow_answers(split, answer, set)
+    fault_set.first_member(part)
+    splits.parts_follow_answers(other, shared, part)
     fault_set.same_members(splits.part(other, shared, part), part)
     part_costs_no_more(splits, other, part, shared, splits.width)
   }
@@ -338,7 +344,7 @@ pub proof fn totals_fit(splits: Splits, split: Int, set: GroupSet) {
     and splits.frequency(set) <= max_faults * max_amount
   claim afterward(splits, split, set, splits.width)
     <= optimum(splits, set)
-    <= (max_faults - 1) * max_amount
+    <= max_faults * max_amount
 
   splits.asking_is_limited(split, set)
   splits.frequency_is_limited(set)

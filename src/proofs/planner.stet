@@ -6,7 +6,7 @@ part of planner
 spec fn is_best(catalog: Catalog, costs: Costs, question: Question) -> Bool {
   groups = costs.splits.groups_with(question.suspects)
   costs.covers(question.suspects)
-    and groups.count_ones() >= 2
+    and not costs.splits.is_finished(groups)
     and costs.splits.checks.get(best_split(costs.splits, groups)) == question.check
     and question.check < catalog.checks.size
     and helps(catalog.checks[question.check], question.suspects)
@@ -25,23 +25,14 @@ proof fn best_check_narrows(catalog: Catalog, costs: Costs, suspects: FaultSet) 
     costs.covers(suspects),
     not is_finished(catalog, suspects)
 
-  claim groups.count_ones() >= 2
+  claim not splits.is_finished(groups)
   claim is_best(catalog, costs, Question {
     check: splits.checks[best_split(splits, groups)],
     suspects,
   })
 
-  if groups.count_ones() < 2 {
-    prove every a in 0..fault_set.max_faults {
-      every b in 0..fault_set.max_faults {
-        if has(suspects, a) and has(suspects, b) { catalog.are_alike(a, b, :checks_or_fixes) }
-      }
-    } by {
-      splits.one_group_is_alike(groups, a, b)
-    }
-  }
-
-  prove groups.count_ones() >= 2
+  if splits.is_finished(groups) { splits.nothing_helps(groups) }
+  prove not splits.is_finished(groups)
   splits.narrows_its_faults(best_split(splits, groups), groups)
 }
 
@@ -52,7 +43,7 @@ proof fn answers_stay_covered(catalog: Catalog, costs: Costs, question: Question
   require identical(splits.catalog, catalog), is_best(catalog, costs, question)
   require 0 <= answer < catalog.checks[question.check].answer_count()
 
-  claim costs.covers(catalog.checks[question.check].faults_answering(answer, question.suspects))
+  claim costs.covers(catalog.checks[question.check].going_on(answer, question.suspects))
 
   best = best_split(splits, groups)
   splits.part_has_its_faults(best, answer, groups)
@@ -82,13 +73,12 @@ spec fn is_planned(catalog: Catalog, questions: [Question], step: Step, at: Int)
   step.check == question.check
     and step.branches.size == check.answer_count()
     and every answer in 0..step.branches.size {
-      receives(
-        catalog,
-        questions,
-        step.branches[answer],
-        check.faults_answering(answer, question.suspects),
-        at + 1,
-      )
+      remaining = check.faults_answering(answer, question.suspects)
+      if check.is_fix and answer == solved {
+        step.branches[answer] == :ending(remaining, [])
+      } else {
+        receives(catalog, questions, step.branches[answer], remaining, at + 1)
+      }
     }
 }
 
@@ -109,7 +99,7 @@ proof fn plan_guides(
   claim guides(catalog, steps, fault, next, suspects, earliest_step)
   decreases max(steps.size - earliest_step, 0)
 
-  if next is :step(at) {
+  if next is :step(at) and not catalog.checks[steps[at].check].cures(fault) {
     check = catalog.checks[steps[at].check]
     answer = check.answer_of[fault]
     remaining = check.faults_answering(answer, suspects)
@@ -144,7 +134,7 @@ spec fn work_in(questions: [Question]) -> Int {
 proof fn answer_leaves_less_work(check: Check, answer: Int, suspects: FaultSet) {
   spec remaining = check.faults_answering(answer, suspects)
 
-  require helps(check, suspects)
+  require helps(check, suspects), not check.is_fix or answer != solved
 
   claim 32 * work_for(remaining) <= work_for(suspects)
 

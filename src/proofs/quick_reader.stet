@@ -156,6 +156,7 @@ proof fn heading_is_read(text: [u8], start: Int, colon: Int, end: Int) {
   claim pair.before.starts_with("check")
     and (text[start + 6..colon].trim().size == 0
       or (pair.before.size > 5 and pair.before[5] == ' '))
+  claim not catalog_format.is_fix(pair)
   claim not pair.before.starts_with("fault") and pair.after == text[colon + 1..end].trim()
   claim catalog_format.amount_in(pair) == text[start + 6..colon].trim().parse_digits(10)
 
@@ -277,6 +278,7 @@ spec fn is_draft(
 ) -> Bool {
   answers = used(block.answers)
   catalog_format.amount_in(block.heading) == draft.effort
+    and not catalog_format.is_fix(block.heading)
     and draft.question_hash == fingerprint.hash_of(block.heading.after)
     and is_line(block.heading.after)
     and (every label in catalog_format.labels_of(answers) { is_line(label) })
@@ -375,6 +377,7 @@ proof fn check_is_begun(before: Reader, after: Reader, listing: Listing, line: [
   require is_finished(before, listing),
     before.faults.size > 0,
     not pair.before.starts_with("fault"),
+    not catalog_format.is_fix(pair),
     is_line(pair.after)
   require after.faults == before.faults,
     after.names == before.names,
@@ -509,6 +512,7 @@ proof fn answer_is_added(before: Reader, after: Reader, listing: Listing, text: 
 // The check is the draft, with its `*` answer given to all the faults that weren't named.
 spec fn is_from_draft(check: Check, draft: Draft, fault_count: Int) -> Bool {
   check.effort == draft.effort
+    and not check.is_fix
     and check.question_hash == draft.question_hash
     and check.wording_start == draft.wording_start
     and every id in 0..max_faults {

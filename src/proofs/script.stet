@@ -38,6 +38,7 @@ proof fn nothing_new_follows(
     } else {
       script.place(catalog, fault, later) == last
         and script.spent(catalog, fault, later) == script.spent(catalog, fault, asked)
+        and script.tried(catalog, fault, later) == script.tried(catalog, fault, asked)
     }
   }
 

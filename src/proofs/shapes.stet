@@ -200,7 +200,7 @@ proof fn optimum_is_paid(splits: CheckSplits, set: GroupSet) {
   claim weighted(splits, set, set) == optimum(splits, set)
 
   if set.count_ones() < 2 {
-    optimum.lone_suspect_is_free(splits, set)
+    optimum.finished_set_is_free(splits, set)
     prove every group in listed(set) { paid(splits, set, group) == 0 } by {
       unfold paid(splits, set, group)
     }

@@ -2,51 +2,76 @@
 // any other script is at least as high.
 part of planner
 
-// Where a customer gets to from this place within so many questions, and what they spend on it.
-spec fn onward(
-  script: Script,
-  catalog: Catalog,
-  fault: FaultId,
-  place: Next,
-  questions: Int,
-) -> Next {
-  if questions <= 0 { return place }
-  onward(script, catalog, fault, script.after(catalog, fault, place), questions - 1)
+// Where a customer is, what they've tried, and how many more numbered steps they may take.
+spec data Stage { place: Next, tried: List<Size>, left: Int }
+
+spec fn Stage.is_at_step(self) -> Bool { @left > 0 and @place is :step(_) }
+
+spec fn Stage.moved_to(self, script: Script, next: Next) -> Stage {
+  Stage { place: next, tried: @tried + script.checks_at(@place), left: @left - 1 }
 }
 
-spec fn spent_from(
-  script: Script,
-  catalog: Catalog,
-  fault: FaultId,
-  place: Next,
-  questions: Int,
-) -> Int {
+spec fn first_stage(script: Script) -> Stage {
+  Stage { place: script.start, tried: [], left: script.steps.size }
+}
+
+// What a customer spends from this stage on, and whether they get to a right ending.
+spec fn spent_from(script: Script, catalog: Catalog, fault: FaultId, stage: Stage) -> Int {
+  decreases max(stage.left, 0)
   claim result >= 0
 
-  if questions <= 0 { return 0 }
-  (script.check_at(catalog, place)?.effort else 0)
-    + spent_from(script, catalog, fault, script.after(catalog, fault, place), questions - 1)
+  if not stage.is_at_step() {
+    return spent_trying(catalog, fault, fixes_at(stage.place), stage.tried)
+  }
+
+  next = stage.moved_to(script, script.after(catalog, fault, stage.place))
+  (script.check_at(catalog, stage.place)?.effort else 0) + spent_from(script, catalog, fault, next)
 }
 
-proof fn journeys_join(script: Script, catalog: Catalog, fault: FaultId, asked: Int, more: Int) {
-  spec place = script.place(catalog, fault, asked)
+spec fn is_served_from(script: Script, catalog: Catalog, fault: FaultId, stage: Stage) -> Bool {
+  decreases max(stage.left, 0)
 
-  require asked >= 0, more >= 0
-  decreases more
+  if not stage.is_at_step() {
+    return is_right_ending(catalog, fault, stage.place, stage.tried)
+  }
 
-  claim onward(script, catalog, fault, place, more) == script.place(catalog, fault, asked + more)
-  claim script.spent(catalog, fault, asked) + spent_from(script, catalog, fault, place, more)
-    == script.spent(catalog, fault, asked + more)
-
-  if more > 0 { journeys_join(script, catalog, fault, asked + 1, more - 1) }
+  next = stage.moved_to(script, script.after(catalog, fault, stage.place))
+  is_served_from(script, catalog, fault, next)
 }
 
-proof fn stays_put(script: Script, catalog: Catalog, fault: FaultId, place: Next, questions: Int) {
-  require place is not :step(_) or questions <= 0
-  claim onward(script, catalog, fault, place, questions) == place
-    and spent_from(script, catalog, fault, place, questions) == 0
+proof fn journeys_join(script: Script, catalog: Catalog, fault: FaultId, asked: Int) {
+  spec stage = Stage {
+    place: script.place(catalog, fault, asked),
+    tried: script.tried(catalog, fault, asked),
+    left: script.steps.size - asked,
+  }
 
-  if questions > 0 { stays_put(script, catalog, fault, place, questions - 1) }
+  require 0 <= asked <= script.steps.size
+  decreases script.steps.size - asked
+
+  claim is_served_from(script, catalog, fault, stage) == script.serves(catalog, fault)
+  claim script.spent(catalog, fault, asked) + spent_from(script, catalog, fault, stage)
+    == script.effort(catalog, fault)
+
+  if asked < script.steps.size { journeys_join(script, catalog, fault, asked + 1) }
+}
+
+proof fn alike_try_the_same(
+  catalog: Catalog,
+  a: FaultId,
+  b: FaultId,
+  fixes: [Size],
+  tried: [Size],
+) {
+  require catalog.are_alike(a, b, :checks_or_fixes)
+  decreases fixes.size
+  claim spent_trying(catalog, a, fixes, tried) == spent_trying(catalog, b, fixes, tried)
+
+  prove every fix in tried { catalog.cures(fix, a) == catalog.cures(fix, b) }
+
+  if fixes.size > 0 {
+    alike_try_the_same(catalog, a, b, fixes[1..], tried + [fixes[0]])
+  }
 }
 
 proof fn alike_spend_the_same(
@@ -54,53 +79,47 @@ proof fn alike_spend_the_same(
   catalog: Catalog,
   a: FaultId,
   b: FaultId,
-  place: Next,
-  questions: Int,
+  stage: Stage,
 ) {
   require catalog.are_alike(a, b, :checks_or_fixes)
-  claim spent_from(script, catalog, a, place, questions)
-    == spent_from(script, catalog, b, place, questions)
+  decreases max(stage.left, 0)
+  claim spent_from(script, catalog, a, stage) == spent_from(script, catalog, b, stage)
 
-  if questions > 0 {
-    alike_spend_the_same(script, catalog, a, b, script.after(catalog, a, place), questions - 1)
+  if stage.is_at_step() {
+    next = stage.moved_to(script, script.after(catalog, a, stage.place))
+    alike_spend_the_same(script, catalog, a, b, next)
+  } else {
+    alike_try_the_same(catalog, a, b, fixes_at(stage.place), stage.tried)
   }
 }
 
-spec fn share_of(splits: Splits, script: Script, place: Next, questions: Int, group: Int) -> Int {
+spec fn share_of(splits: Splits, script: Script, stage: Stage, group: Int) -> Int {
   opaque
 
   claim result >= 0
 
-  splits.weight(group)
-    * spent_from(script, splits.catalog, splits.member_of(group), place, questions)
+  splits.weight(group) * spent_from(script, splits.catalog, splits.member_of(group), stage)
 }
 
-spec fn total_from(
-  splits: Splits,
-  script: Script,
-  set: GroupSet,
-  place: Next,
-  questions: Int,
-) -> Int {
+spec fn total_from(splits: Splits, script: Script, set: GroupSet, stage: Stage) -> Int {
   claim result >= 0
 
-  listed(set).sum(group => share_of(splits, script, place, questions, group))
+  listed(set).sum(group => share_of(splits, script, stage, group))
 }
 
 spec fn faults_total(catalog: Catalog, script: Script, faults: FaultSet) -> Int {
   listed(faults).sum(
-    fault => catalog.frequency(fault)
-      * spent_from(script, catalog, fault, script.start, script.steps.size)
+    fault => catalog.frequency(fault) * spent_from(script, catalog, fault, first_stage(script))
   )
 }
 
 proof fn groups_stand_for_faults(splits: Splits, script: Script, set: GroupSet) {
   require splits.has_all(set)
   decreases set
-  claim total_from(splits, script, set, script.start, script.steps.size)
+  claim total_from(splits, script, set, first_stage(script))
     == faults_total(splits.catalog, script, splits.faults_in(set))
 
-  (catalog, start, size) = (splits.catalog, script.start, script.steps.size)
+  (catalog, start) = (splits.catalog, first_stage(script))
   if set != 0 {
     fault_set.first_member(set)
     (group, rest) = (set.trailing_zeros(), fault_set.without_first(set))
@@ -109,41 +128,40 @@ proof fn groups_stand_for_faults(splits: Splits, script: Script, set: GroupSet) 
     fault_set.sum_of_union(
       splits.groups[group],
       splits.faults_in(rest),
-      fault => catalog.frequency(fault) * spent_from(script, catalog, fault, start, size),
+      fault => catalog.frequency(fault) * spent_from(script, catalog, fault, start),
     )
-    each_spends = spent_from(script, catalog, splits.member_of(group), start, size)
+    each_spends = spent_from(script, catalog, splits.member_of(group), start)
     prove every fault in listed(splits.groups[group]) {
-      spent_from(script, catalog, fault, start, size) == each_spends
+      spent_from(script, catalog, fault, start) == each_spends
     } by {
       splits.is_in_one_group(group, fault)
       splits.is_like_its_group(fault)
-      alike_spend_the_same(script, catalog, fault, splits.member_of(group), start, size)
+      alike_spend_the_same(script, catalog, fault, splits.member_of(group), start)
     }
 
     sum_scaled(
       listed(splits.groups[group]),
       each_spends,
       fault => catalog.frequency(fault),
-      fault => catalog.frequency(fault) * spent_from(script, catalog, fault, start, size),
+      fault => catalog.frequency(fault) * spent_from(script, catalog, fault, start),
     )
-    prove share_of(splits, script, start, size, group)
+    prove share_of(splits, script, start, group)
       == faults_total(catalog, script, splits.groups[group])
   }
 }
 
 proof fn total_is_by_groups(splits: Splits, script: Script) {
   claim script.total(splits.catalog)
-    == total_from(splits, script, splits.everyone(), script.start, script.steps.size)
+    == total_from(splits, script, splits.everyone(), first_stage(script))
 
   catalog = splits.catalog
   groups_stand_for_faults(splits, script, splits.everyone())
   splits.everyone_has_all_faults()
   fault_set.lists_first(catalog.faults.size)
   prove every fault in 0..catalog.faults.size {
-    script.spent(catalog, fault, script.steps.size)
-      == spent_from(script, catalog, fault, script.start, script.steps.size)
+    script.effort(catalog, fault) == spent_from(script, catalog, fault, first_stage(script))
   } by {
-    journeys_join(script, catalog, fault, 0, script.steps.size)
+    journeys_join(script, catalog, fault, 0)
   }
 
   prove listed(catalog.all_faults()) == range_list(0, catalog.faults.size)
@@ -154,227 +172,282 @@ spec fn branch_of(script: Script, at: Int, answer: Int) -> Next {
   step.branches.get(answer) else :missing
 }
 
-spec fn asks(splits: Splits, script: Script, at: Size, split: Int) -> Bool {
-  0 <= split < splits.checks.size
-    and at < script.steps.size
-    and script.steps[at].check == splits.checks[split]
+// The stage after this answer. Each of an ending's fixes counts as a step with just one way on.
+spec fn Stage.after(self, script: Script, answer: Int) -> Stage {
+  if @place is :step(at) { return @moved_to(script, branch_of(script, at, answer)) }
+  :ending(faults, fixes) = @place else return self
+  fix = fixes.first() else return self
+  Stage { place: :ending(faults, fixes[1..]), tried: @tried + [fix], left: @left }
 }
 
-proof fn part_takes_branch(
+// The check or fix that's paid for at this stage.
+spec fn Stage.check(self, script: Script) -> Size? {
+  if @place is :step(at) {
+    return if @left > 0 { script.steps.get(at)?.check } else { none }
+  }
+
+  fix = fixes_at(@place).first() else return none
+  if @tried.has(fix) { none } else { fix }
+}
+
+spec fn are_uncured(splits: Splits, set: GroupSet, stage: Stage) -> Bool {
+  every group in listed(set) {
+    not splits.catalog.any_cures(stage.tried, splits.member_of(group))
+  }
+}
+
+// All of the set take this split next. At an ending, that's only so if none of them is cured yet.
+spec fn takes(splits: Splits, script: Script, set: GroupSet, stage: Stage, split: Int) -> Bool {
+  splits.has_all(set)
+    and 0 <= split < splits.checks.size
+    and stage.check(script) == splits.checks[split]
+    and (stage.is_at_step() or are_uncured(splits, set, stage))
+}
+
+proof fn cures_add_up(catalog: Catalog, fault: FaultId, tried: [Size], fixes: [Size]) {
+  require fixes.size > 0
+  claim catalog.any_cures(tried + [fixes[0]], fault)
+    == (catalog.any_cures(tried, fault) or catalog.cures(fixes[0], fault))
+  claim catalog.any_cures(fixes, fault)
+    == (catalog.cures(fixes[0], fault) or catalog.any_cures(fixes[1..], fault))
+
+  prove fixes == [fixes[0]] + fixes[1..]
+}
+
+proof fn group_takes_step(
   splits: Splits,
   script: Script,
-  at: Size,
-  split: Int,
-  answer: Int,
   set: GroupSet,
+  stage: Stage,
+  split: Int,
+  group: FaultId,
 ) {
-  require splits.has_all(set), asks(splits, script, at, split), 0 <= answer < splits.width
-  claim script.check_at(splits.catalog, :step(at))?.effort == splits.effort(split)
-  claim every group in listed(splits.part(split, answer, set)) {
-    has(set, group)
-      and script.after(splits.catalog, splits.member_of(group), :step(at))
-        == branch_of(script, at, answer)
-  }
+  spec (catalog, fault) = (splits.catalog, splits.member_of(group))
+  spec next = stage.after(script, splits.answer(split, group))
+
+  require takes(splits, script, set, stage, split), has(set, group)
+
+  claim spent_from(script, catalog, fault, stage)
+    == splits.effort(split) + spent_from(script, catalog, fault, next)
+  claim is_served_from(script, catalog, fault, stage)
+    == is_served_from(script, catalog, fault, next)
+  claim catalog.any_cures(next.tried, fault)
+    == (catalog.any_cures(stage.tried, fault) or splits.cures(split, group))
 
   splits.stands_for_check(split)
   splits.members_are_groups(set)
+  fault_set.lists_all(set)
+  prove next.tried == stage.tried + [splits.checks[split]]
+  if stage.is_at_step() {
+    cures_add_up(catalog, fault, stage.tried, [splits.checks[split]])
+    prove next == stage.moved_to(script, script.after(catalog, fault, stage.place))
+  } else {
+    prove listed(set).has(group)
+    cures_add_up(catalog, fault, stage.tried, fixes_at(stage.place))
+  }
 }
 
-// Everyone pays for the question, and then each part goes its own way.
-proof fn one_question(
+// What those who give this answer, and go on, spend afterward.
+spec fn total_after(
   splits: Splits,
   script: Script,
-  at: Size,
-  split: Int,
   set: GroupSet,
-  questions: Int,
-) {
-  require splits.has_all(set), asks(splits, script, at, split), questions > 0
-  claim total_from(splits, script, set, :step(at), questions)
-    == asking(splits, split, set) + range_list(0, splits.width).sum(
-      answer => total_from(
-        splits,
-        script,
-        splits.part(split, answer, set),
-        branch_of(script, at, answer),
-        questions - 1,
-      )
-    )
+  stage: Stage,
+  split: Int,
+  answer: Int,
+) -> Int {
+  total_from(splits, script, splits.part(split, answer, set), stage.after(script, answer))
+}
+
+// Everyone pays for the step, and then those it cures and each part go their own way.
+proof fn one_step(splits: Splits, script: Script, set: GroupSet, stage: Stage, split: Int) {
+  require takes(splits, script, set, stage, split)
+  claim total_from(splits, script, set, stage)
+    == asking(splits, split, set)
+      + total_from(splits, script, splits.cured(split, set), stage.after(script, solved))
+      + range_list(0, splits.width)
+        .sum(answer => total_after(splits, script, set, stage, split, answer))
 
   answers = range_list(0, splits.width)
   prove every answer in answers {
     part = splits.part(split, answer, set)
-    total_from(splits, script, part, :step(at), questions)
-      == asking(splits, split, part)
-        + total_from(splits, script, part, branch_of(script, at, answer), questions - 1)
+    total_from(splits, script, part, stage)
+      == asking(splits, split, part) + total_after(splits, script, set, stage, split, answer)
   } by {
-    one_answer(splits, script, at, split, answer, set, questions)
+    splits.parts_follow_answers(split, answer, set)
+    one_answer(splits, script, set, stage, split, answer, splits.part(split, answer, set))
   }
 
-  splits.sum_by_parts(split, set, group => share_of(splits, script, :step(at), questions, group))
+  splits.stands_for_check(split)
+  splits.members_are_groups(set)
+  one_answer(splits, script, set, stage, split, solved, splits.cured(split, set))
+  splits.sum_by_parts(split, set, group => share_of(splits, script, stage, group))
   optimum.asking_adds_up(splits, split, split, set)
   sum_same(
     answers,
-    answer => total_from(splits, script, splits.part(split, answer, set), :step(at), questions),
-    answer => asking(splits, split, splits.part(split, answer, set)) + total_from(
-      splits,
-      script,
-      splits.part(split, answer, set),
-      branch_of(script, at, answer),
-      questions - 1,
-    ),
+    answer => total_from(splits, script, splits.part(split, answer, set), stage),
+    answer => asking(splits, split, splits.part(split, answer, set))
+      + total_after(splits, script, set, stage, split, answer),
   )
 }
 
 proof fn one_answer(
   splits: Splits,
   script: Script,
-  at: Size,
+  set: GroupSet,
+  stage: Stage,
   split: Int,
   answer: Int,
-  set: GroupSet,
-  questions: Int,
+  part: GroupSet,
 ) {
-  spec part = splits.part(split, answer, set)
-  spec branch = branch_of(script, at, answer)
+  spec next = stage.after(script, answer)
 
-  require splits.has_all(set),
-    asks(splits, script, at, split),
-    questions > 0,
-    0 <= answer < splits.width
+  require takes(splits, script, set, stage, split)
+  require every group in listed(part) { has(set, group) and splits.answer(split, group) == answer }
 
-  claim total_from(splits, script, part, :step(at), questions)
-    == asking(splits, split, part) + total_from(splits, script, part, branch, questions - 1)
+  claim total_from(splits, script, part, stage)
+    == asking(splits, split, part) + total_from(splits, script, part, next)
 
-  part_takes_branch(splits, script, at, split, answer, set)
   prove every group in listed(part) {
-    share_of(splits, script, :step(at), questions, group)
-        - share_of(splits, script, branch, questions - 1, group)
+    share_of(splits, script, stage, group) - share_of(splits, script, next, group)
       == splits.effort(split) * splits.weight(group)
   } by {
-    prove spent_from(script, splits.catalog, splits.member_of(group), :step(at), questions)
-      == splits.effort(split)
-        + spent_from(script, splits.catalog, splits.member_of(group), branch, questions - 1)
+    group_takes_step(splits, script, set, stage, split, group)
+    prove spent_from(script, splits.catalog, splits.member_of(group), stage)
+      == splits.effort(split) + spent_from(script, splits.catalog, splits.member_of(group), next)
   }
 
   sum_scaled(
     listed(part),
     splits.effort(split),
     group => splits.weight(group),
-    group => share_of(splits, script, :step(at), questions, group)
-      - share_of(splits, script, branch, questions - 1, group),
+    group => share_of(splits, script, stage, group) - share_of(splits, script, next, group),
   )
 }
 
-spec fn serves_all(
-  splits: Splits,
-  script: Script,
-  set: GroupSet,
-  place: Next,
-  questions: Int,
-) -> Bool {
-  every group in listed(set) {
-    is_right_ending(
-      splits.catalog,
-      splits.member_of(group),
-      onward(script, splits.catalog, splits.member_of(group), place, questions),
-      [],
-    )
+// None of the set is cured yet, and all of them get to a right ending.
+spec fn serves_all(splits: Splits, script: Script, set: GroupSet, stage: Stage) -> Bool {
+  are_uncured(splits, set, stage) and every group in listed(set) {
+    is_served_from(script, splits.catalog, splits.member_of(group), stage)
   }
 }
 
 proof fn part_is_served(
   splits: Splits,
   script: Script,
-  at: Size,
+  set: GroupSet,
+  stage: Stage,
   split: Int,
   answer: Int,
-  set: GroupSet,
-  questions: Int,
 ) {
   spec part = splits.part(split, answer, set)
+  spec next = stage.after(script, answer)
 
-  require splits.has_all(set),
-    asks(splits, script, at, split),
-    questions > 0,
-    0 <= answer < splits.width
-  require serves_all(splits, script, set, :step(at), questions)
+  require takes(splits, script, set, stage, split), 0 <= answer < splits.width
+  require serves_all(splits, script, set, stage)
 
-  claim serves_all(splits, script, part, branch_of(script, at, answer), questions - 1)
+  claim serves_all(splits, script, part, next)
 
-  part_takes_branch(splits, script, at, split, answer, set)
+  splits.parts_follow_answers(split, answer, set)
   prove every group in listed(part) {
-    listed(set).has(group)
-      and onward(script, splits.catalog, splits.member_of(group), :step(at), questions) == onward(
-        script,
-        splits.catalog,
-        splits.member_of(group),
-        branch_of(script, at, answer),
-        questions - 1,
-      )
+    is_served_from(script, splits.catalog, splits.member_of(group), next)
+      and not splits.catalog.any_cures(next.tried, splits.member_of(group))
   } by {
     fault_set.lists_all(set)
+    prove listed(set).has(group)
+    group_takes_step(splits, script, set, stage, split, group)
   }
 }
 
-proof fn costs_at_least_optimum(
-  splits: Splits,
-  script: Script,
-  set: GroupSet,
-  place: Next,
-  questions: Int,
-) {
-  require splits.has_all(set), serves_all(splits, script, set, place, questions), questions >= 0
-  decreases questions
-  claim optimum(splits, set) <= total_from(splits, script, set, place, questions)
+// An ending's fix that has been tried, or isn't in the catalog, changes nothing.
+proof fn fix_is_skipped(splits: Splits, script: Script, set: GroupSet, stage: Stage) {
+  spec next = stage.after(script, 0)
+  spec fixes = fixes_at(stage.place)
+
+  require serves_all(splits, script, set, stage), fixes.size > 0
+  require stage.tried.has(fixes[0]) or fixes[0] >= splits.catalog.checks.size
+
+  claim serves_all(splits, script, set, next)
+  claim total_from(splits, script, set, stage) == total_from(splits, script, set, next)
+
+  prove every group in listed(set) {
+    fault = splits.member_of(group)
+    is_served_from(script, splits.catalog, fault, next)
+      and not splits.catalog.any_cures(next.tried, fault)
+      and share_of(splits, script, stage, group) == share_of(splits, script, next, group)
+  } by {
+    fault = splits.member_of(group)
+    cures_add_up(splits.catalog, fault, stage.tried, fixes)
+    prove spent_from(script, splits.catalog, fault, stage)
+      == spent_from(script, splits.catalog, fault, next)
+  }
+}
+
+// With nothing more to try, nobody can have a fix, and two groups can't share a right ending.
+proof fn last_stage_is_finished(splits: Splits, script: Script, set: GroupSet, stage: Stage) {
+  require splits.has_all(set), serves_all(splits, script, set, stage)
+  require fixes_at(stage.place).size == 0
+  require not stage.is_at_step() or script.check_at(splits.catalog, stage.place) is none
+  claim splits.is_finished(set)
 
   catalog = splits.catalog
-  if set.count_ones() < 2 {
-    optimum.lone_suspect_is_free(splits, set)
-  } else if questions > 0 and place is :step(at) and script.check_at(catalog, place) is not none {
-    split = splits.split_for(script.steps[at].check)
+  fault_set.lists_all(set)
+  splits.members_are_groups(set)
+  prove every group in listed(set) {
+    is_right_ending(catalog, splits.member_of(group), stage.place, stage.tried)
+      and not catalog.is_curable(splits.member_of(group))
+      and not has(splits.curable, group)
+  } by {
+    splits.curable_is_by_member(group)
+    prove not is_served_from(
+      script,
+      catalog,
+      splits.member_of(group),
+      stage.moved_to(script, :missing),
+    )
+  }
+
+  fault_set.same_members(set & splits.curable, 0)
+  if set.count_ones() >= 2 {
+    (a, b) = (splits.member_of(listed(set)[0]), splits.member_of(listed(set)[1]))
+    splits.groups_differ(listed(set)[0], listed(set)[1])
+    prove is_right_ending(catalog, a, stage.place, stage.tried)
+      and is_right_ending(catalog, b, stage.place, stage.tried)
+    prove catalog.are_alike(b, a, :checks_alone)
+    prove catalog.are_alike(b, a, :checks_or_fixes)
+  }
+}
+
+proof fn costs_at_least_optimum(splits: Splits, script: Script, set: GroupSet, stage: Stage) {
+  require splits.has_all(set), serves_all(splits, script, set, stage)
+  decreases (max(stage.left, 0), fixes_at(stage.place).size)
+  claim optimum(splits, set) <= total_from(splits, script, set, stage)
+
+  if stage.check(script) is some(check) and check < splits.catalog.checks.size {
+    split = splits.split_for(check)
     answers = range_list(0, splits.width)
     prove every answer in answers {
-      optimum(splits, splits.part(split, answer, set)) <= total_from(
-        splits,
-        script,
-        splits.part(split, answer, set),
-        branch_of(script, at, answer),
-        questions - 1,
-      )
+      optimum(splits, splits.part(split, answer, set))
+        <= total_after(splits, script, set, stage, split, answer)
     } by {
-      part_is_served(splits, script, at, split, answer, set, questions)
-      costs_at_least_optimum(
-        splits,
-        script,
-        splits.part(split, answer, set),
-        branch_of(script, at, answer),
-        questions - 1,
-      )
+      part_is_served(splits, script, set, stage, split, answer)
+      part = splits.part(split, answer, set)
+      costs_at_least_optimum(splits, script, part, stage.after(script, answer))
     }
 
-    one_question(splits, script, at, split, set, questions)
+    one_step(splits, script, set, stage, split)
     optimum.is_lowest(splits, split, set)
     sum_le(
       answers,
       answer => optimum(splits, splits.part(split, answer, set)),
-      answer => total_from(
-        splits,
-        script,
-        splits.part(split, answer, set),
-        branch_of(script, at, answer),
-        questions - 1,
-      ),
+      answer => total_after(splits, script, set, stage, split, answer),
     )
+  } else if fixes_at(stage.place).size > 0 {
+    fix_is_skipped(splits, script, set, stage)
+    costs_at_least_optimum(splits, script, set, stage.after(script, 0))
   } else {
-    // With nothing more asked, two groups would share an ending, which can't be right for both.
-    fault_set.lists_all(set)
-    (a, b) = (splits.member_of(listed(set)[0]), splits.member_of(listed(set)[1]))
-    splits.groups_differ(listed(set)[0], listed(set)[1])
-    stop: Next = if questions > 0 and place is :step(_) { :missing } else { place }
-    stays_put(script, catalog, a, stop, questions - 1)
-    stays_put(script, catalog, b, stop, questions - 1)
-    prove is_right_ending(catalog, a, stop, []) and is_right_ending(catalog, b, stop, [])
+    last_stage_is_finished(splits, script, set, stage)
+    optimum.finished_set_is_free(splits, set)
   }
 }
 
@@ -384,17 +457,12 @@ proof fn no_script_is_shorter(splits: Splits, script: Script) {
 
   splits.members_are_groups(splits.everyone())
   prove every group in listed(splits.everyone()) {
-    is_right_ending(
-      splits.catalog,
-      splits.member_of(group),
-      onward(script, splits.catalog, splits.member_of(group), script.start, script.steps.size),
-      [],
-    )
+    is_served_from(script, splits.catalog, splits.member_of(group), first_stage(script))
   } by {
-    journeys_join(script, splits.catalog, splits.member_of(group), 0, script.steps.size)
+    journeys_join(script, splits.catalog, splits.member_of(group), 0)
   }
 
-  costs_at_least_optimum(splits, script, splits.everyone(), script.start, script.steps.size)
+  costs_at_least_optimum(splits, script, splits.everyone(), first_stage(script))
   total_is_by_groups(splits, script)
 }
 
@@ -404,76 +472,63 @@ spec fn is_plan(catalog: Catalog, costs: Costs, questions: [Question], steps: [S
     and every at in 0..steps.size { is_planned(catalog, questions, steps[at], at) }
 }
 
+proof fn stopping_is_free(splits: Splits, script: Script, set: GroupSet, stage: Stage) {
+  require set == 0 or (stage.place is not :step(_) and fixes_at(stage.place).size == 0)
+  claim total_from(splits, script, set, stage) == 0
+
+  prove every group in listed(set) { share_of(splits, script, stage, group) == 0 } by {
+    unfold share_of(splits, script, stage, group)
+  }
+}
+
 proof fn plan_costs_optimum(
   catalog: Catalog,
   costs: Costs,
   questions: [Question],
   script: Script,
   set: GroupSet,
-  place: Next,
+  stage: Stage,
   earliest_step: Int,
-  left: Int,
 ) {
   spec splits = costs.splits
 
   require is_plan(catalog, costs, questions, script.steps),
     splits.has_all(set),
-    left >= script.steps.size - earliest_step
-  require receives(catalog, questions, place, splits.faults_in(set), earliest_step)
+    stage.left >= script.steps.size - earliest_step
+  require receives(catalog, questions, stage.place, splits.faults_in(set), earliest_step)
   decreases max(script.steps.size - earliest_step, 0)
 
-  claim total_from(splits, script, set, place, left) <= optimum(splits, set)
+  claim total_from(splits, script, set, stage) <= optimum(splits, set)
 
-  if place is :step(at) {
+  if stage.place is :step(at) {
     splits.groups_come_back(set)
     prove is_best(catalog, costs, questions[at])
       and is_planned(catalog, questions, script.steps[at], at)
     best = best_split(splits, set)
+    check = catalog.checks[splits.checks[best]]
     answers = range_list(0, splits.width)
     prove every answer in answers {
-      total_from(
-        splits,
-        script,
-        splits.part(best, answer, set),
-        branch_of(script, at, answer),
-        left - 1,
-      ) <= optimum(splits, splits.part(best, answer, set))
+      total_after(splits, script, set, stage, best, answer)
+        <= optimum(splits, splits.part(best, answer, set))
     } by {
+      (part, next) = (splits.part(best, answer, set), stage.after(script, answer))
       splits.part_has_its_faults(best, answer, set)
-      check = catalog.checks[splits.checks[best]]
-      if answer >= check.answer_count() {
-        fault_set.same_members(check.faults_answering(answer, splits.faults_in(set)), 0)
+      if answer >= check.answer_count() or (check.is_fix and answer == solved) {
+        stopping_is_free(splits, script, part, next)
+      } else {
+        plan_costs_optimum(catalog, costs, questions, script, part, next, at + 1)
       }
-
-      plan_costs_optimum(
-        catalog,
-        costs,
-        questions,
-        script,
-        splits.part(best, answer, set),
-        branch_of(script, at, answer),
-        at + 1,
-        left - 1,
-      )
     }
 
-    one_question(splits, script, at, best, set, left)
+    stopping_is_free(splits, script, splits.cured(best, set), stage.after(script, solved))
+    one_step(splits, script, set, stage, best)
     sum_le(
       answers,
-      answer => total_from(
-        splits,
-        script,
-        splits.part(best, answer, set),
-        branch_of(script, at, answer),
-        left - 1,
-      ),
+      answer => total_after(splits, script, set, stage, best, answer),
       answer => optimum(splits, splits.part(best, answer, set)),
     )
   } else {
-    prove every group in listed(set) { share_of(splits, script, place, left, group) == 0 } by {
-      stays_put(script, splits.catalog, splits.member_of(group), place, left)
-      unfold share_of(splits, script, place, left, group)
-    }
+    stopping_is_free(splits, script, set, stage)
   }
 }
 
@@ -481,34 +536,29 @@ proof fn guided_customer_is_served(
   catalog: Catalog,
   script: Script,
   fault: FaultId,
-  place: Next,
+  stage: Stage,
   suspects: FaultSet,
   earliest_step: Int,
-  left: Int,
 ) {
-  require guides(catalog, script.steps, fault, place, suspects, earliest_step),
-    left >= script.steps.size - earliest_step
+  require guides(catalog, script.steps, fault, stage.place, suspects, earliest_step),
+    stage.left >= script.steps.size - earliest_step
   require every other in 0..fault_set.max_faults {
     not has(suspects, other) or other < catalog.faults.size
   }
 
   decreases max(script.steps.size - earliest_step, 0)
-  claim is_right_ending(catalog, fault, onward(script, catalog, fault, place, left), [])
+  claim is_served_from(script, catalog, fault, stage)
 
-  if place is :step(at) {
+  if stage.place is :step(at) {
     check = catalog.checks[script.steps[at].check]
-    remaining = check.faults_answering(check.answer_of[fault], suspects)
-    guided_customer_is_served(
-      catalog,
-      script,
-      fault,
-      script.after(catalog, fault, place),
-      remaining,
-      at + 1,
-      left - 1,
-    )
-  } else {
-    stays_put(script, catalog, fault, place, left)
+    next = stage.moved_to(script, script.after(catalog, fault, stage.place))
+    if check.cures(fault) {
+      cures_add_up(catalog, fault, stage.tried, [script.steps[at].check])
+      prove is_served_from(script, catalog, fault, next)
+    } else {
+      remaining = check.faults_answering(check.answer_of[fault], suspects)
+      guided_customer_is_served(catalog, script, fault, next, remaining, at + 1)
+    }
   }
 }
 
@@ -530,28 +580,11 @@ proof fn plan_has_lowest_total(
     and script.total(catalog) <= optimum(splits, splits.everyone())
 
   prove every fault in 0..catalog.faults.size { script.serves(catalog, fault) } by {
-    guided_customer_is_served(
-      catalog,
-      script,
-      fault,
-      script.start,
-      catalog.all_faults(),
-      0,
-      script.steps.size,
-    )
-    journeys_join(script, catalog, fault, 0, script.steps.size)
+    guided_customer_is_served(catalog, script, fault, first_stage(script), catalog.all_faults(), 0)
+    journeys_join(script, catalog, fault, 0)
   }
 
   splits.everyone_has_all_faults()
-  plan_costs_optimum(
-    catalog,
-    costs,
-    questions,
-    script,
-    splits.everyone(),
-    script.start,
-    0,
-    script.steps.size,
-  )
+  plan_costs_optimum(catalog, costs, questions, script, splits.everyone(), first_stage(script), 0)
   total_is_by_groups(splits, script)
 }

@@ -291,12 +291,58 @@ proof fn pieces_add_up(splits: Splits, set: GroupSet) {
   prove splits.frequency(set) == frequency_in(splits.catalog, splits.groups, set)
 }
 
+proof fn cured_is_curable(splits: Splits, split: Int, group: FaultId) {
+  require group < splits.groups.size
+  claim not cures_in(splits.catalog.checks, splits.checks, splits.groups, split, group)
+    or has(splits.curable, group)
+
+  (faults, member) = (splits.groups[group], splits.member_of(group))
+  unfold are_the_curable(splits.catalog, splits.groups, splits.curable)
+  unfold answer_in(splits.catalog.checks, splits.checks, splits.groups, split, group)
+  prove faults != 0 and member == faults.trailing_zeros()
+  if cures_in(splits.catalog.checks, splits.checks, splits.groups, split, group) {
+    prove splits.catalog.checks[splits.checks[split]].cures(member)
+    prove has(faults & splits.catalog.curable_faults(), member)
+  }
+}
+
+// Under a fix, each group is either cured or in the row for `not solved`.
+proof fn fix_has_two_answers(splits: Splits, split: Int) {
+  claim if splits.is_fix(split) {
+    every group in 0..splits.groups.size {
+      splits.answer(split, group) == if splits.cures(split, group) { solved } else { not_solved }
+        and has(splits.giving(split, not_solved), group) == not splits.cures(split, group)
+    }
+  }
+
+  claim every group in splits.groups.size..max_faults { not has(splits.curable, group) }
+}
+
+// Both groups go on after the split, in the same part.
+pub spec fn Splits.keeps_together(self, split: Int, a: FaultId, b: FaultId) -> Bool {
+  not @cures(split, a) and not @cures(split, b) and @answer(split, a) == @answer(split, b)
+}
+
+// A fix leaves at most one part.
+pub proof fn Splits.fix_has_one_part(self, split: Int, answer: Int, set: GroupSet) {
+  require @is_fix(split), 0 <= answer < @width, answer != not_solved, @has_all(set)
+  claim @part(split, answer, set) == 0
+
+  fix_has_two_answers(self, split)
+  @members_are_groups(set)
+  @parts_follow_answers(split, answer, set)
+  fault_set.same_members(@part(split, answer, set), 0)
+}
+
 // A spare lane counts as a split here.
 pub proof fn Splits.parts_follow_answers(self, split: Int, answer: Int, set: GroupSet) {
   require 0 <= split < @checks.size.round_up(lanes), 0 <= answer < @width, @has_all(set)
   claim every group in 0..max_faults {
-    has(@part(split, answer, set), group) == (has(set, group) and @answer(split, group) == answer)
+    has(@part(split, answer, set), group)
+      == (has(set, group) and @answer(split, group) == answer and not @cures(split, group))
   }
+
+  @members_are_groups(set)
 }
 
 pub proof fn Splits.members_are_groups(self, set: GroupSet) {
@@ -321,11 +367,48 @@ pub proof fn Splits.narrows_if_answers_differ(
   b: FaultId,
 ) {
   require 0 <= split < @checks.size, @has_all(set), has(set, a), has(set, b)
-  require @answer(split, a) != @answer(split, b)
+  require not @keeps_together(split, a, b)
   claim @narrows(split, set)
 }
 
 pub proof fn Splits.some_split_narrows(self, set: GroupSet) {
+  require @has_all(set), not @is_finished(set)
+  claim any split in 0..@checks.size { @narrows(split, set) }
+
+  if set & @curable != 0 { some_fix_narrows(self, set) } else { @some_pair_is_parted(set) }
+}
+
+proof fn some_fix_narrows(splits: Splits, set: GroupSet) {
+  require splits.has_all(set), set & splits.curable != 0
+  claim any split in 0..splits.checks.size { splits.narrows(split, set) }
+
+  fault_set.first_member(set & splits.curable)
+  group = (set & splits.curable).trailing_zeros()
+  splits.members_are_groups(set)
+  splits.curable_is_by_member(group)
+  member = splits.member_of(group)
+  if splits.catalog.checks.find_where(check => check.cures(member)) is some(index) {
+    splits.stands_for_check(splits.split_for(index))
+    splits.narrows_if_answers_differ(splits.split_for(index), set, group, group)
+  }
+}
+
+pub proof fn Splits.curable_is_by_member(self, group: FaultId) {
+  require group < @groups.size
+  claim has(@curable, group) == @catalog.is_curable(@member_of(group))
+
+  unfold are_the_curable(@catalog, @groups, @curable)
+  both = @groups[group] & @catalog.curable_faults()
+  if both != 0 {
+    fault_set.first_member(both)
+    @is_in_one_group(group, both.trailing_zeros())
+    @is_like_its_group(both.trailing_zeros())
+  } else {
+    prove not has(both, @member_of(group))
+  }
+}
+
+proof fn Splits.some_pair_is_parted(self, set: GroupSet) {
   require @has_all(set), set.count_ones() >= 2
   claim any split in 0..@checks.size { @narrows(split, set) }
 
@@ -362,10 +445,10 @@ pub proof fn Splits.efforts_rise(self) {
   claim @least_effort == 0 or any effort in @efforts { effort == @least_effort }
 }
 
-// The members of the set whose answers come before this one.
+// The members of the set that are cured, or whose answers come before this one.
 spec fn members_before(splits: Splits, split: Int, end: Int, set: GroupSet) -> GroupSet {
   if end <= 0 {
-    0
+    splits.cured(split, set)
   } else {
     members_before(splits, split, end - 1, set) | splits.part(split, end - 1, set)
   }
@@ -375,7 +458,7 @@ proof fn parts_join(splits: Splits, split: Int, end: Int, set: GroupSet) {
   require 0 <= split < splits.checks.size, 0 <= end <= splits.width, splits.has_all(set)
   claim every group in 0..max_faults {
     has(members_before(splits, split, end, set), group)
-      == (has(set, group) and splits.answer(split, group) < end)
+      == (has(set, group) and (splits.cures(split, group) or splits.answer(split, group) < end))
   }
 
   claim is_permutation(
@@ -397,10 +480,10 @@ proof fn parts_join(splits: Splits, split: Int, end: Int, set: GroupSet) {
   }
 }
 
-// The members of each part, one part after another.
+// The members that are cured, and then those of each part, one part after another.
 spec fn by_answer(splits: Splits, split: Int, end: Int, set: GroupSet) -> List<FaultId> {
   if end <= 0 {
-    []
+    listed(splits.cured(split, set))
   } else {
     by_answer(splits, split, end - 1, set) + listed(splits.part(split, end - 1, set))
   }
@@ -414,7 +497,8 @@ proof fn sum_by_answer(
   term: fn(FaultId) -> Int,
 ) {
   claim by_answer(splits, split, end, set).sum(term)
-    == range_list(0, end).sum(answer => listed(splits.part(split, answer, set)).sum(term))
+    == listed(splits.cured(split, set)).sum(term)
+      + range_list(0, end).sum(answer => listed(splits.part(split, answer, set)).sum(term))
 
   if end > 0 {
     sum_by_answer(splits, split, end - 1, set, term)
@@ -434,7 +518,9 @@ proof fn parts_cover(splits: Splits, split: Int, set: GroupSet) {
 pub proof fn Splits.sum_by_parts(self, split: Int, set: GroupSet, term: fn(FaultId) -> Int) {
   require 0 <= split < @checks.size, @has_all(set)
   claim listed(set).sum(term)
-    == range_list(0, @width).sum(answer => listed(@part(split, answer, set)).sum(term))
+    == listed(@cured(split, set)).sum(term)
+      + range_list(0, @width).sum(answer => listed(@part(split, answer, set)).sum(term))
+  claim @curable != 0 or listed(@cured(split, set)).sum(term) == 0
 
   parts_cover(self, split, set)
   permutation_sum(listed(set), by_answer(self, split, @width, set), term)
@@ -444,9 +530,11 @@ pub proof fn Splits.sum_by_parts(self, split: Int, set: GroupSet, term: fn(Fault
 pub proof fn Splits.parts_add_up(self, split: Int, set: GroupSet) {
   require 0 <= split < @checks.size, @has_all(set)
   claim @frequency(set)
-    == range_list(0, @width).sum(answer => @frequency(@part(split, answer, set)))
+    == @frequency(@cured(split, set))
+      + range_list(0, @width).sum(answer => @frequency(@part(split, answer, set)))
   claim set.count_ones()
-    == range_list(0, @width).sum(answer => @part(split, answer, set).count_ones())
+    == @cured(split, set).count_ones()
+      + range_list(0, @width).sum(answer => @part(split, answer, set).count_ones())
 
   @sum_by_parts(split, set, group => @weight(group))
   @sum_by_parts(split, set, _ => 1)
@@ -573,7 +661,7 @@ pub proof fn Splits.leaves_out_fewer(self, split: Int, answer: Int, set: GroupSe
 }
 
 pub proof fn Splits.has_own_answer(self, split: Int, set: GroupSet, group: FaultId) {
-  require 0 <= split < @checks.size, @has_all(set), has(set, group)
+  require 0 <= split < @checks.size, @has_all(set), has(set, group), not @cures(split, group)
   claim has(@part(split, @answer(split, group), set), group)
 
   @parts_follow_answers(split, @answer(split, group), set)
@@ -584,7 +672,7 @@ pub spec fn Splits.other_answer(self, split: Int, answer: Int, set: GroupSet) ->
   opaque
 
   require 0 <= split < @checks.size, 0 <= answer < @width, @has_all(set)
-  require @part(split, answer, set) != set
+  require @part(split, answer, set) != set, @curable == 0
   claim 0 <= result < @width and result != answer and @part(split, result, set) != 0 by {
     rest = set & ~@part(split, answer, set)
     fault_set.first_member(rest)
@@ -621,6 +709,7 @@ pub proof fn Splits.stands_for_check(self, split: Int) {
   claim @catalog.checks[@checks[split]].answer_count() <= @width
   claim every group in 0..@groups.size {
     @answer(split, group) == @catalog.checks[@checks[split]].answer_of[@member_of(group)]
+      and @cures(split, group) == @catalog.checks[@checks[split]].cures(@member_of(group))
   }
 }
 
@@ -678,7 +767,7 @@ pub proof fn Splits.part_has_its_faults(self, split: Int, answer: Int, set: Grou
   require 0 <= split < @checks.size, 0 <= answer < @width, @has_all(set)
   claim @checks[split] < @catalog.checks.size
   claim @faults_in(@part(split, answer, set))
-    == @catalog.checks[@checks[split]].faults_answering(answer, @faults_in(set))
+    == @catalog.checks[@checks[split]].going_on(answer, @faults_in(set))
 
   @stands_for_check(split)
   @has_whole_groups(set)
@@ -687,37 +776,70 @@ pub proof fn Splits.part_has_its_faults(self, split: Int, answer: Int, set: Grou
   check = @catalog.checks[@checks[split]]
   prove every fault in 0..@catalog.faults.size {
     check.answer_of[fault] == @answer(split, @group_of(fault))
+      and check.cures(fault) == @cures(split, @group_of(fault))
   } by {
     @is_like_its_group(fault)
   }
 
   fault_set.same_members(
     @faults_in(@part(split, answer, set)),
-    check.faults_answering(answer, @faults_in(set)),
+    check.going_on(answer, @faults_in(set)),
   )
 }
 
 pub proof fn Splits.narrows_its_faults(self, split: Int, set: GroupSet) {
   require @has_all(set), @narrows(split, set)
   claim @checks[split] < @catalog.checks.size
-  claim any a in 0..max_faults {
-    any b in 0..max_faults {
-      has(@faults_in(set), a)
-        and has(@faults_in(set), b)
-        and @catalog.checks[@checks[split]].answer_of[a]
-          != @catalog.checks[@checks[split]].answer_of[b]
-    }
-  }
+  claim catalog.helps(@catalog.checks[@checks[split]], @faults_in(set))
 
   prove @part(split, 0, set) != set
 
   fault_set.first_member(set)
   first = set.trailing_zeros()
-  other = @other_answer(split, @answer(split, first), set)
-  fault_set.first_member(@part(split, other, set))
-  @parts_follow_answers(split, other, set)
+  @members_are_groups(set)
   @stands_for_check(split)
   @groups_come_back(set)
+  @parts_follow_answers(split, @answer(split, first), set)
+
+  // Some member doesn't go on with the first.
+  rest = set & ~@part(split, @answer(split, first), set)
+  prove rest != 0
+  fault_set.first_member(rest)
+  other = rest.trailing_zeros()
+  prove has(set, other) and not @keeps_together(split, first, other)
+  prove has(@faults_in(set), @member_of(first)) and has(@faults_in(set), @member_of(other))
+}
+
+// No step helps the faults of a finished set.
+pub proof fn Splits.nothing_helps(self, set: GroupSet) {
+  require @has_all(set), @is_finished(set)
+  claim every check in @catalog.checks { not catalog.helps(check, @faults_in(set)) }
+
+  prove every a in 0..max_faults {
+    every b in 0..max_faults {
+      if has(@faults_in(set), a) and has(@faults_in(set), b) {
+        @catalog.are_alike(a, b, :checks_or_fixes)
+      }
+    }
+  } by {
+    @one_group_is_alike(set, a, b)
+  }
+
+  @none_is_curable(set)
+}
+
+pub proof fn Splits.none_is_curable(self, set: GroupSet) {
+  require @has_all(set), set & @curable == 0
+  claim every fault in 0..max_faults {
+    if has(@faults_in(set), fault) {
+      fault < @catalog.faults.size and not @catalog.is_curable(fault)
+    }
+  } by {
+    @has_whole_groups(set)
+    prove not has(set & @curable, @group_of(fault))
+    @is_like_its_group(fault)
+    @curable_is_by_member(@group_of(fault))
+  }
 }
 
 pub proof fn Splits.one_group_is_alike(self, set: GroupSet, a: FaultId, b: FaultId) {
