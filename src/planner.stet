@@ -8,7 +8,7 @@ import ./optimum { asking, best_split, optimum }
 import ./script { Next, Script, Step, fixes_at, is_right_ending, spent_trying }
 import ./splits { GroupSet, Splits }
 
-// A step that has its number and its check, and may not have its branches yet.
+// A step that has its number and its check or fix, and may not have its branches yet.
 type Question { check: Size, suspects: FaultSet }
 
 // A customer with this fault is sent to `next` while these are the suspects. From there they only
@@ -50,6 +50,22 @@ pub spec fn guides_everyone(catalog: Catalog, script: Script) -> Bool {
   }
 }
 
+// The customer's ending names their fault, and costs nothing more. Their last step cured them if
+// any fix could, and no step before it had.
+pub spec fn ends_well(catalog: Catalog, script: Script, fault: FaultId) -> Bool {
+  tried = script.tried(catalog, fault, script.steps.size)
+  script.destination(catalog, fault) is :ending(faults, fixes)
+    and has(faults, fault)
+    and fixes.size == 0
+    and script.has_just_cured(catalog, fault, script.steps.size) == catalog.is_curable(fault)
+    and every at in 0..tried.size - 1 { not catalog.cures(tried[at], fault) }
+}
+
+pub spec fn all_end_well(catalog: Catalog, script: Script) -> Bool {
+  every fault in 0..catalog.faults.size { ends_well(catalog, script, fault) }
+}
+
+// No check narrows the suspects, and no fix cures any.
 pub spec fn is_finished(catalog: Catalog, suspects: FaultSet) -> Bool {
   every check in catalog.checks { not helps(check, suspects) }
 }
@@ -59,7 +75,10 @@ pub fn shortest_script(catalog: Catalog) -> Script {
   claim terminates
   claim never panics except ["deep recursion"]
   claim succeeds == catalog.is_within_limits()
-  claim if succeeds { guides_everyone(catalog, result) }
+  claim if succeeds {
+    guides_everyone(catalog, result) and all_end_well(catalog, result)
+  }
+
   claim if succeeds {
     result.is_shortest(catalog) and result.start is :ending(_, _) | :step(0)
   }
@@ -84,6 +103,10 @@ pub fn shortest_script(catalog: Catalog) -> Script {
   }
 
   script = Script { start, steps }
+  prove every fault in 0..catalog.faults.size { ends_well(catalog, script, fault) } by {
+    guided_customer_ends_well(catalog, script, fault, 0, catalog.all_faults(), 0)
+  }
+
   proof plan_has_lowest_total(catalog, costs, questions, script)
   prove every other: Script {
     if other.serves_everyone(catalog) { script.total(catalog) <= other.total(catalog) }

@@ -15,6 +15,7 @@ pub fn output_for(catalog: Catalog, current: Script?) -> Text {
     any script: Script {
       script.is_shortest(catalog)
         and planner.guides_everyone(catalog, script)
+        and planner.all_end_well(catalog, script)
         and script_file.shows(result.bytes, script, catalog)
     }
   }

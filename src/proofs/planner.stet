@@ -116,6 +116,47 @@ proof fn plan_guides(
   }
 }
 
+proof fn stays_put(catalog: Catalog, script: Script, fault: FaultId, asked: Int, later: Int) {
+  require 0 <= asked <= later, script.place(catalog, fault, asked) is :ending(_, _)
+  decreases later
+  claim script.place(catalog, fault, later) == script.place(catalog, fault, asked)
+  claim script.tried(catalog, fault, later) == script.tried(catalog, fault, asked)
+
+  if later > asked { stays_put(catalog, script, fault, asked, later - 1) }
+}
+
+proof fn guided_customer_ends_well(
+  catalog: Catalog,
+  script: Script,
+  fault: FaultId,
+  asked: Int,
+  suspects: FaultSet,
+  earliest_step: Int,
+) {
+  spec place = script.place(catalog, fault, asked)
+
+  require fault < catalog.faults.size, 0 <= asked <= earliest_step <= script.steps.size
+  require guides(catalog, script.steps, fault, place, suspects, earliest_step)
+  require not catalog.any_cures(script.tried(catalog, fault, asked), fault)
+  decreases script.steps.size - earliest_step
+
+  claim ends_well(catalog, script, fault)
+
+  if place is :step(at) {
+    check = catalog.checks[script.steps[at].check]
+    prove script.tried(catalog, fault, asked + 1)
+      == script.tried(catalog, fault, asked) + [script.steps[at].check]
+    if check.cures(fault) {
+      stays_put(catalog, script, fault, asked + 1, script.steps.size)
+    } else {
+      remaining = check.faults_answering(check.answer_of[fault], suspects)
+      guided_customer_ends_well(catalog, script, fault, asked + 1, remaining, at + 1)
+    }
+  } else {
+    stays_put(catalog, script, fault, asked, script.steps.size)
+  }
+}
+
 // Planning ends, since a question has fewer than 32 answers, and each leaves fewer suspects.
 spec fn work_for(suspects: FaultSet) -> Int {
   opaque
