@@ -425,10 +425,6 @@ pub fn Catalog.easiest_fixes(self) -> [Size?; max_faults] {
 
     if not check.is_fix { continue }
     for fault in 0..@faults.size {
-      invariant every each in 0..@faults.size {
-        @is_easiest_fix(easiest[each], each, index + Int(each < fault))
-      }
-
       is_easier = if easiest[fault] is some(fix) {
         check.effort < @checks[fix].effort
       } else {

@@ -263,7 +263,6 @@ fn try_fixes(catalog: Catalog, fault: FaultId, fixes: [Size], edit tried: List<S
 
   var effort: i128 = 0
   for done, fix in fixes {
-    invariant tried == old tried + fixes[..done]
     invariant effort + spent_trying(catalog, fault, fixes[done..], tried)
       == spent_trying(catalog, fault, fixes, old tried)
 

@@ -44,7 +44,6 @@ proof fn fix_has_one_part(splits: Splits, split: Int, end: Int) {
   if end > 0 {
     fix_has_one_part(splits, split, end - 1)
     if end != 2 { splits.fix_has_one_part(split, end - 1, splits.everyone()) }
-    prove range_list(0, end) == range_list(0, end - 1) + [end - 1]
   }
 }
 
@@ -170,10 +169,8 @@ proof fn mark_is_free(splits: Splits, split: Int) {
 
   pair_is_kept(parts, 0, 1)
   pair_is_kept(parts, 0, 2)
-  pair_is_kept(parts, 1, 2)
   parts_share_answers(splits, split, 0, 0)
   if parts.first_where(part => has(part, 0) and has(part, 2)) is some(part) {
-    splits.members_are_groups(part)
     parts_share_answers(splits, split, 0, 1)
   }
 }
@@ -202,7 +199,6 @@ proof fn pattern_tells_all(
   parts_share_answers(splits, split, b, a)
   mark_is_free(splits, split)
   if splits.is_fix(split) { fix_has_one_part(splits, split, splits.width) }
-  prove all_parts(splits, split).size == 1 or not splits.is_fix(split)
   if all_parts(splits, split).size > 1 and a < row_bits and b < row_bits {
     if a != b { pair_is_kept(all_parts(splits, split), a, b) }
   } else {
@@ -402,7 +398,6 @@ proof fn all_parts_stand_for_answers(splits: Splits, split: Int, set: GroupSet) 
       or any part in parts { part & set == splits.part(split, answer, set) }
   }
 
-  unfold all_parts(splits, split)
   parts_of_everyone(splits, split, set, splits.width)
   optimum.finished_set_is_free(splits, 0)
   if splits.parts_before(split, splits.everyone(), splits.width).size == 0 {

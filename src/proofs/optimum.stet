@@ -49,7 +49,6 @@ pub proof fn finished_set_is_free(splits: Splits, set: GroupSet) {
   prove every split in 0..splits.checks.size { not splits.narrows(split, set) } by {
     if set == 0 {} else {
       answer = splits.answer(split, set.trailing_zeros())
-      prove not has(set & splits.curable, set.trailing_zeros())
       splits.parts_follow_answers(split, answer, set)
       fault_set.same_members(splits.part(split, answer, set), set)
     }

@@ -32,7 +32,6 @@ proof fn best_check_narrows(catalog: Catalog, costs: Costs, suspects: FaultSet) 
   })
 
   if splits.is_finished(groups) { splits.nothing_helps(groups) }
-  prove not splits.is_finished(groups)
   splits.narrows_its_faults(best_split(splits, groups), groups)
 }
 
@@ -144,8 +143,6 @@ proof fn guided_customer_ends_well(
 
   if place is :step(at) {
     check = catalog.checks[script.steps[at].check]
-    prove script.tried(catalog, fault, asked + 1)
-      == script.tried(catalog, fault, asked) + [script.steps[at].check]
     if check.cures(fault) {
       stays_put(catalog, script, fault, asked + 1, script.steps.size)
     } else {

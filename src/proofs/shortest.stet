@@ -67,8 +67,6 @@ proof fn alike_try_the_same(
   decreases fixes.size
   claim spent_trying(catalog, a, fixes, tried) == spent_trying(catalog, b, fixes, tried)
 
-  prove every fix in tried { catalog.cures(fix, a) == catalog.cures(fix, b) }
-
   if fixes.size > 0 {
     alike_try_the_same(catalog, a, b, fixes[1..], tried + [fixes[0]])
   }
@@ -210,8 +208,6 @@ proof fn cures_add_up(catalog: Catalog, fault: FaultId, tried: [Size], fixes: [S
     == (catalog.any_cures(tried, fault) or catalog.cures(fixes[0], fault))
   claim catalog.any_cures(fixes, fault)
     == (catalog.cures(fixes[0], fault) or catalog.any_cures(fixes[1..], fault))
-
-  prove fixes == [fixes[0]] + fixes[1..]
 }
 
 proof fn group_takes_step(
@@ -313,8 +309,6 @@ proof fn one_answer(
       == splits.effort(split) * splits.weight(group)
   } by {
     group_takes_step(splits, script, set, stage, split, group)
-    prove spent_from(script, splits.catalog, splits.member_of(group), stage)
-      == splits.effort(split) + spent_from(script, splits.catalog, splits.member_of(group), next)
   }
 
   sum_scaled(
@@ -414,7 +408,6 @@ proof fn last_stage_is_finished(splits: Splits, script: Script, set: GroupSet, s
     prove is_right_ending(catalog, a, stage.place, stage.tried)
       and is_right_ending(catalog, b, stage.place, stage.tried)
     prove catalog.are_alike(b, a, :checks_alone)
-    prove catalog.are_alike(b, a, :checks_or_fixes)
   }
 }
 
@@ -552,10 +545,7 @@ proof fn guided_customer_is_served(
   if stage.place is :step(at) {
     check = catalog.checks[script.steps[at].check]
     next = stage.moved_to(script, script.after(catalog, fault, stage.place))
-    if check.cures(fault) {
-      cures_add_up(catalog, fault, stage.tried, [script.steps[at].check])
-      prove is_served_from(script, catalog, fault, next)
-    } else {
+    if not check.cures(fault) {
       remaining = check.faults_answering(check.answer_of[fault], suspects)
       guided_customer_is_served(catalog, script, fault, next, remaining, at + 1)
     }

@@ -297,12 +297,9 @@ proof fn cured_is_curable(splits: Splits, split: Int, group: FaultId) {
     or has(splits.curable, group)
 
   (faults, member) = (splits.groups[group], splits.member_of(group))
-  unfold are_the_curable(splits.catalog, splits.groups, splits.curable)
-  unfold answer_in(splits.catalog.checks, splits.checks, splits.groups, split, group)
   prove faults != 0 and member == faults.trailing_zeros()
   if cures_in(splits.catalog.checks, splits.checks, splits.groups, split, group) {
     prove splits.catalog.checks[splits.checks[split]].cures(member)
-    prove has(faults & splits.catalog.curable_faults(), member)
   }
 }
 
@@ -331,7 +328,6 @@ pub proof fn Splits.fix_has_one_part(self, split: Int, answer: Int, set: GroupSe
   fix_has_two_answers(self, split)
   @members_are_groups(set)
   @parts_follow_answers(split, answer, set)
-  fault_set.same_members(@part(split, answer, set), 0)
 }
 
 // A spare lane counts as a split here.
@@ -341,8 +337,6 @@ pub proof fn Splits.parts_follow_answers(self, split: Int, answer: Int, set: Gro
     has(@part(split, answer, set), group)
       == (has(set, group) and @answer(split, group) == answer and not @cures(split, group))
   }
-
-  @members_are_groups(set)
 }
 
 pub proof fn Splits.members_are_groups(self, set: GroupSet) {
@@ -382,7 +376,6 @@ proof fn some_fix_narrows(splits: Splits, set: GroupSet) {
   require splits.has_all(set), set & splits.curable != 0
   claim any split in 0..splits.checks.size { splits.narrows(split, set) }
 
-  fault_set.first_member(set & splits.curable)
   group = (set & splits.curable).trailing_zeros()
   splits.members_are_groups(set)
   splits.curable_is_by_member(group)
@@ -397,14 +390,10 @@ pub proof fn Splits.curable_is_by_member(self, group: FaultId) {
   require group < @groups.size
   claim has(@curable, group) == @catalog.is_curable(@member_of(group))
 
-  unfold are_the_curable(@catalog, @groups, @curable)
   both = @groups[group] & @catalog.curable_faults()
   if both != 0 {
-    fault_set.first_member(both)
     @is_in_one_group(group, both.trailing_zeros())
     @is_like_its_group(both.trailing_zeros())
-  } else {
-    prove not has(both, @member_of(group))
   }
 }
 
@@ -796,7 +785,6 @@ pub proof fn Splits.narrows_its_faults(self, split: Int, set: GroupSet) {
 
   fault_set.first_member(set)
   first = set.trailing_zeros()
-  @members_are_groups(set)
   @stands_for_check(split)
   @groups_come_back(set)
   @parts_follow_answers(split, @answer(split, first), set)
@@ -804,10 +792,8 @@ pub proof fn Splits.narrows_its_faults(self, split: Int, set: GroupSet) {
   // Some member doesn't go on with the first.
   rest = set & ~@part(split, @answer(split, first), set)
   prove rest != 0
-  fault_set.first_member(rest)
   other = rest.trailing_zeros()
   prove has(set, other) and not @keeps_together(split, first, other)
-  prove has(@faults_in(set), @member_of(first)) and has(@faults_in(set), @member_of(other))
 }
 
 // No step helps the faults of a finished set.
@@ -836,7 +822,6 @@ pub proof fn Splits.none_is_curable(self, set: GroupSet) {
     }
   } by {
     @has_whole_groups(set)
-    prove not has(set & @curable, @group_of(fault))
     @is_like_its_group(fault)
     @curable_is_by_member(@group_of(fault))
   }
