@@ -9,8 +9,8 @@ None.
 2. I'm never asked a question that narrows nothing, or told to try a fix that can't help.
 3. A `fix a, b` ending lists only faults that have no fix. It lists several only if no check tells
    them apart, and the report names them.
-4. No script that cures every curable fault, and narrows the rest as far as checks allow, has a lower
-   total effort, weighted by the frequencies.
+4. No script that cures every curable fault, and narrows the rest as far as checks allow, has a
+   lower total effort, weighted by the frequencies.
 5. The comparison is honest: its totals are exact and include every fix that's tried, and it says
    when the current script fails a fault.
 6. With twenty faults, I have my answer within seconds. That covers 10,000 checks without fixes, or
@@ -18,15 +18,12 @@ None.
 
 ## Other rules
 - A frequency or an effort may be 0. Neither may be above 10^17, and nor may the total frequency
-  times the largest effort of a check or a fix, so that totals fit in 64 bits. Larger ones are refused.
-- The script goes on until no check narrows the suspects and no fix cures any, even for a fault whose
-  frequency is 0. Only a listed fix may be tried early.
-- If two steps give the same total, the easier one is chosen, then a fix before a check, and then the
-  one that's listed first.
-- No set of suspects is solved twice by one solver, and those that can't be in the shortest script
-  needn't be solved at all.
-- A fix has exactly one `cures` line, which has `*` or at least one fault, and no fault twice. Its
-  text can't repeat a question or another fix. The message names the later of the two lines.
+  times the largest effort of a check or a fix, so that totals fit in 64 bits. Larger ones are
+  refused.
+- The script goes on until no check narrows the suspects and no fix cures any, even for a fault
+  whose frequency is 0. Only a listed fix may be tried early.
+- A `cures` line has `*` or at least one fault, and no fault twice. A fix's text can't repeat a
+  question or another fix, and the message names the later of the two lines.
 - The script leaves out answers that no remaining suspect gives. If there's nothing to ask, it's one
   unnumbered line, such as `fix paper jam`.
 - Names, questions and answers match exactly, apart from the spaces around them, and can't be
@@ -39,12 +36,11 @@ None.
 - In the comparison's table, a tab or a text-direction override in a fault's name is shown as U+FFFD.
 - The current script's steps are numbered 1, 2, 3 and so on, and it starts at step 1. Several
   branches may share a step. A step or a branch that no fault reaches isn't a flaw.
-- In the current script, a fix's step may have `solved` once, and `not solved` once. Cured customers
-  stop there, whatever follows `solved:`. A fix that cures none of the suspects "rules nothing out".
-- At its `fix a, b` ending, a customer tries each named fault's easiest fix (the first listed, on
-  ties) in the order written, until cured. They skip faults without one, and fixes that they've tried
-  anywhere. A cured customer's ending is never wrong or vague, and "also lists" counts only faults
-  without a fix. A fix that's tried at an ending isn't a step, so it never "rules nothing out".
+- In the current script, a fix's step may have `solved` once, and `not solved` once. Even after
+  `solved:`, a control character is refused. A fix that cures none of the suspects "rules nothing
+  out", but one that's tried at an ending isn't a step, so it's never reported.
+- If a fault's easiest fixes tie, an ending uses the first listed. A cured customer's ending is
+  never wrong or vague, and "also lists" counts only faults without a fix.
 - Flaws in the current script are reported, and the exit code is still 0. If some fault never reaches
   an ending, that script has no total.
 - Averages and percentages are rounded to two places, with halves going up. Totals are exact.

@@ -13,7 +13,8 @@ its output was lost. Running out of memory gives 102.
 List up to twenty faults with their frequencies, and any number of checks with their efforts. Both
 are whole numbers. Indent each answer, and list the faults that give it. Every fault gives exactly
 one answer to each check, and `*` stands for all the rest. A line that begins with `#` is a comment.
-If you indent one, put a space after the `#`.
+If you indent one, put a space after the `#`. Beware that an indented `# ` line is always a comment,
+even `# of beeps is 3: paper jam`, so any faults that it lists go to the answer that has `*`.
 
     fault 6: paper jam
     fault 3: unplugged
@@ -40,19 +41,55 @@ That catalog gives:
     Shortest script: average effort 3.91, total 43 over 11 cases
     No check separates: old driver, corrupt driver
 
+## Fixes
+A fix can stand wherever a check can. It has an effort, and one `cures` line that lists its faults,
+or has `*` for all. A fault may have several fixes, or none. Add these to the catalog above:
+
+    fix 2: Plug it in.
+      cures: unplugged
+    fix 5: Clear the paper path.
+      cures: paper jam
+    fix 8: Reinstall the driver.
+      cures: corrupt driver, old driver
+
+Now it's less bother to clear the paper path than to ask about it:
+
+    1. Is the power light on?
+       no: go to 2
+       yes: go to 3
+    2. Plug it in.
+       solved: done (unplugged)
+    3. Clear the paper path.
+       solved: done (paper jam)
+       not solved: go to 4
+    4. Reinstall the driver.
+       solved: done (old driver, corrupt driver)
+    ---
+    Shortest script: average effort 6.64, total 73 over 11 cases
+    No check separates: old driver, corrupt driver
+
+Everyone who reaches a fix pays its effort, and those it cures stop. Only faults without a fix end
+with a free `fix a, b`. "No check separates" is about checks alone.
+
 ## The current script
-Write it as the command prints it, with the catalog's questions, answers and faults. Everything from
-`---` on is ignored, so an earlier output will do. The comparison gives both scripts' efforts, in
-total and for each fault. It also lists the current one's flaws: wrong or vague endings, missing
-answers, loops, and questions that rule nothing out.
+Write it as the command prints it, with the catalog's questions, answers, fixes and faults.
+Everything from `---` on is ignored, so an earlier output will do. The comparison gives both scripts'
+efforts, in total and for each fault. It also lists the current one's flaws: wrong or vague endings,
+missing answers, loops, and steps that rule nothing out.
+
+Cured customers always stop at a fix, so its `solved` line is optional, and what follows the colon is
+ignored. At a `fix a, b` ending, a customer pays to try each named fault's easiest fix, in the order
+written, until cured. They skip faults without one, and fixes that they've already tried.
 
 ## Speed
 A set of suspects is a 20-bit mask, and what's known about it is kept in a flat table.
 - src/search.stet starts from all the faults, and solves only the sets that could be in the shortest
   script. Lower bounds (src/bounds.stet, src/shapes.stet) usually rule out all but a few dozen.
 - If they rule out too little, src/full_table.stet solves every reachable set, eight at a time.
-- src/quick_reader.stet reads a catalog in one pass. It leaves pipes, mistakes and unusual layouts,
-  such as a fault that's listed after a check, to src/catalog_file.stet, which is several times slower.
+  It also solves every catalog that has fixes, since the bounds only count questions.
+- src/quick_reader.stet reads a catalog in one pass. It leaves pipes, fixes, mistakes and unusual
+  layouts, such as a fault that's listed after a check, to src/catalog_file.stet, which is several
+  times slower.
 
 | Twenty faults, and | Time | Memory |
 |-|-|-|
@@ -61,6 +98,8 @@ A set of suspects is a 20-bit mask, and what's known about it is kept in a flat 
 | 1,000 checks where many scripts nearly tie, as when effort grows with the number of answers | 0.1 to 2 s | 2.5 MB |
 | 10,000 of those, which fill the whole table | 2 to 7 s | 13 MB |
 | 20,000 of those | 4 to 13 s | 18 MB |
+| 100 fixes, and 1,000 checks with up to five answers | 0.9 s | 10 MB |
+| 100 fixes, and 1,000 checks with up to twenty | 2 to 4 s | 12 MB |
 
 It uses one core, because just linking in threads would add a third to a usual run. Filling the table
 takes about twice as long on a processor without AVX-512.
@@ -71,35 +110,39 @@ words mean, and are the ones to review: src/catalog_format.stet for a catalog's 
 for following a script, and src/customer.stet for following a printed one.
 
 **The shortest script** (src/planner.stet)
+- If any fix cures a fault, the script has that customer try one that does, and stops there.
 - Following any fault's answers leads to an ending that includes that fault. An ending lists just
-  the suspects who are left, and no check could tell them apart.
-- Every question narrows the suspects.
-- No script that takes everyone to such an ending has a lower total, even one that shares steps or
-  repeats a question. This covers the search, its three bounds, its memo and the full table.
-- Where checks give the same total, the easier one is chosen, and then the one that's listed first
-  (src/costs.stet).
+  the suspects who were cured there, or else those who are left. Then none of them has a fix, and no
+  check could tell them apart.
+- Every question narrows the suspects, and every fix cures some of them.
+- No script that cures every curable fault, and narrows the rest as far as checks allow, has a lower
+  total, even one that shares or repeats steps, or tries fixes at its endings. This covers the
+  search, its three bounds, its memo and the full table.
+- Where steps give the same total, the easier one is chosen, then a fix before a check, and then the
+  one that's listed first (src/costs.stet).
 - Planning always ends, and never panics, given enough memory and stack. It refuses a catalog only
   if the total frequency times the largest effort is above 10^17.
 
 **The printed script** (src/report.stet, src/script_file.stet)
 - A customer who goes by the text alone, finding each step by its number and each answer by its
-  label, is asked a shortest script's questions and told its fix, for the same effort. Each of those
-  questions narrows the suspects.
+  label, takes a shortest script's steps for the same effort, and is told its ending's faults. Each
+  of those steps helps. The ending says `done` exactly when their fault has a fix.
 - The command prints no script but that text, for the catalog that a reader gave. It doesn't exit
   with 0 if the text couldn't be written (src/main.stet).
 
 **Reading a catalog** (src/catalog_file.stet, src/quick_reader.stet)
-- The plain reader accepts exactly the valid files, and gives the faults, checks and answers that
-  they list. It always ends, and never panics.
+- The plain reader accepts exactly the valid files, and gives the faults, checks, answers and fixes
+  that they list. It always ends, and never panics.
 - The quick reader accepts no UTF-8 file that the plain one refuses, and gives the same catalog.
 - In every catalog, each fault has one answer to each check, and that answer has a label.
 
 **The figures and findings** (src/script.stet, src/audit.stet, src/catalog.stet)
 - Two faults are grouped as inseparable exactly when no check tells them apart.
-- A script's total, and each fault's effort, are what its customers spend. It has no total exactly
-  when some fault never reaches an ending. Following it always ends, even if it has a loop.
+- A script's total, and each fault's effort, are what its customers spend, including the fixes that
+  they try at its endings. It has no total exactly when some fault never reaches an ending. Following
+  it always ends, even if it has a loop.
 - Every flaw that's found in the current script is real, with the right faults and step. Every fault
-  that the script fails is found, and so is every question that rules nothing out when a customer
+  that the script fails is found, and so is every step that rules nothing out when a customer
   first comes to it.
 - Averages and percentages are rounded to the nearest hundredth, with halves going up.
 
@@ -111,7 +154,9 @@ The proofs trust the compiler, and some of the standard library.
 - That the quick reader ends, doesn't panic as it refills its buffer, and accepts ordinary files. If
   it declined them all, the program would only be slower.
 - That a file which isn't UTF-8 is refused.
-- Reading the current script. The proofs about it start from the script in memory.
+- Reading the current script. The proofs about it start from the script in memory. So it's only
+  tested that cured customers stop at its fixes, and that each ending gets its faults' easiest fixes
+  in the order written.
 - The words below `---`, and that each proved figure or finding is put in the right sentence or
   column. They're compared with a customer who reads only the text, on generated scripts.
 - That printing and comparing finish without a panic. Their claims say what they give when they do.
