@@ -98,8 +98,8 @@ A set of suspects is a 20-bit mask, and what's known about it is kept in a flat 
 | 1,000 checks where many scripts nearly tie, as when effort grows with the number of answers | 0.1 to 2 s | 2.5 MB |
 | 10,000 of those, which fill the whole table | 2 to 7 s | 13 MB |
 | 20,000 of those | 4 to 13 s | 18 MB |
-| 100 fixes, and 1,000 checks with up to five answers | 0.9 s | 10 MB |
-| 100 fixes, and 1,000 checks with up to twenty | 2 to 4 s | 12 MB |
+| 100 fixes, and 1,000 checks with up to five answers | 1 to 2 s | 10 MB |
+| 100 fixes, and 1,000 checks with up to twenty | 2 to 6 s | 12 MB |
 
 It uses one core, because just linking in threads would add a third to a usual run. Filling the table
 takes about twice as long on a processor without AVX-512.
