@@ -1,7 +1,9 @@
 # Notes
 
 ## Open questions
-None.
+- Should a customer be given an opening step that can't help them? The ticket for `--first` has them
+  meet the opening's steps, but SPEC.md and rule 2 forbid a step that narrows nothing. Rule 2 is
+  kept, so a branch skips such a step, and the report doesn't mention it.
 
 ## Rules that must always hold
 1. If any fix cures my fault, the script has me try one that does, and stops there. Either way, if I
@@ -10,11 +12,14 @@ None.
 3. A `fix a, b` ending lists only faults that have no fix. It lists several only if no check tells
    them apart, and the report names them.
 4. No script that cures every curable fault, and narrows the rest as far as checks allow, has a
-   lower total effort, weighted by the frequencies.
+   lower total effort, weighted by the frequencies. With `--first`, that's among the scripts with
+   the same opening: from where it leaves off, no way of going on has a lower total.
 5. The comparison is honest: its totals are exact and include every fix that's tried, and it says
    when the current script fails a fault.
 6. With twenty faults, I have my answer within seconds. That covers 10,000 checks without fixes, or
    1,000 checks and 100 fixes. More are still accepted.
+7. I meet the opening's steps in the order given, and before any other step. I skip just those that
+   rule 2 forbids, and I stop if one cures me.
 
 ## Other rules
 - A frequency or an effort may be 0. Neither may be above 10^17, and nor may the total frequency
@@ -43,4 +48,9 @@ None.
   never wrong or vague, and "also lists" counts only faults without a fix.
 - Flaws in the current script are reported, and the exit code is still 0. If some fault never reaches
   an ending, that script has no total.
+- With `--first`, the summary says "with this opening" even if every step of it was skipped. A
+  current script with a lower total "takes less effort, by" so much even if it has flaws, which are
+  listed as usual.
+- A mistake in the catalog's text is reported before a wrong `--first`, and that before a mistake in
+  the current script. Two TEXTs that differ only in the spaces around them count as given twice.
 - Averages and percentages are rounded to two places, with halves going up. Totals are exact.
