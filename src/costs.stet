@@ -7,7 +7,8 @@ import ./optimum { best_split, is_best, optimum }
 import ./search
 import ./splits { GroupSet, Splits }
 
-pub type Costs { pub readonly splits: Splits, solved: Solved }
+// The sets are solved from where the opening leaves off. Its steps are positions in the catalog.
+pub type Costs { pub readonly splits: Splits, pub readonly opening: List<Size>, solved: Solved }
   claim is_right(@splits, @solved)
 
 type Solved = searched(Memo) | filled(FullTable)
@@ -36,7 +37,7 @@ pub spec fn Costs.covers(self, suspects: FaultSet) -> Bool {
   @has_solved(set) and @splits.faults_in(set) == suspects
 }
 
-pub fn Costs.solve(catalog: Catalog) -> Costs {
+pub fn Costs.solve(catalog: Catalog, opening: [Size] = []) -> Costs {
   claim never panics except ["deep recursion"]
   claim succeeds == catalog.is_within_limits()
   claim if succeeds {
@@ -44,23 +45,24 @@ pub fn Costs.solve(catalog: Catalog) -> Costs {
   }
 
   splits = Splits.of(catalog)
-  solved = searched(splits) else Solved.filled(FullTable.fill(splits))
+  solved = searched(splits, splits.left_by(opening)) else Solved.filled(FullTable.fill(splits))
 
   proof splits.everyone_has_all_faults()
   proof splits.groups_come_back(splits.everyone())
-  Costs { splits, solved }
+  Costs { splits, opening, solved }
 }
 
 // Returns none if there are fixes, which the search can't bound, or if it gives up.
-fn searched(splits: Splits) -> Solved? {
+fn searched(splits: Splits, starts: [GroupSet]) -> Solved? {
+  proved require every set in starts { splits.has_all(set) }
   claim if result is some(solved) {
     is_right(splits, solved)
       and solved is :searched(memo)
-      and search.is_solved(memo, splits.everyone())
+      and every set in starts { search.is_solved(memo, set) }
   }
 
   if splits.curable != 0 { return none }
-  Solved.searched(search.solve(splits, patience_for(splits))) catch _ { none }
+  Solved.searched(search.solve(splits, starts, patience_for(splits))) catch _ { none }
 }
 
 // The search gives up after roughly half of the time that a table of every set would take. With

@@ -106,3 +106,11 @@ pub fn help_center(seed: u64, fault_count: Size, check_count: Size) -> Catalog {
   rng.shuffle(edit frequencies)
   catalog_of(frequencies, checks)
 }
+
+// Picks a few of the catalog's checks and fixes, in any order.
+pub fn any_opening(catalog: Catalog, seed: u64) -> List<Size> {
+  var rng = random.new(seed), steps = List<Size>.filled_by(catalog.checks.size, index => index)
+  rng.shuffle(edit steps)
+  steps.truncate(1 + rng.below(4))
+  steps
+}

@@ -1,8 +1,9 @@
 // Solves just the sets of suspects that could be part of the shortest script.
 //
-// It starts from everyone, and tries the most promising split first. A split is dropped as soon as
-// the lower bounds on its parts show that it can't beat the best so far. For a help center's
-// catalog, that leaves a few dozen of the million sets. A set that's been solved is only looked up.
+// It starts from everyone, or from each set that an opening leaves, and tries the most promising
+// split first. A split is dropped as soon as the lower bounds on its parts show that it can't beat
+// the best so far. For a help center's catalog, that leaves a few dozen of the million sets. A set
+// that's been solved is only looked up.
 part proofs/search
 
 import ./bounds { unreachable }
@@ -63,13 +64,14 @@ pub spec fn is_all_true(splits: CheckSplits, memo: Memo) -> Bool {
   every set: GroupSet { is_true(splits, memo, set) }
 }
 
-pub fn solve(splits: CheckSplits, patience: Int) -> Memo {
+pub fn solve(splits: CheckSplits, starts: [GroupSet], patience: Int) -> Memo {
+  proved require every set in starts { splits.has_all(set) }
   claim if succeeds {
-    is_all_true(splits, result) and is_solved(result, splits.everyone())
+    is_all_true(splits, result) and every set in starts { is_solved(result, set) }
   }
 
   var search = Search { memo: Memo(), patience }
-  _ = search.lowest_total(splits, splits.everyone())
+  for set in starts { _ = search.lowest_total(splits, set) }
   take search.memo
 }
 

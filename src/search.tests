@@ -1,15 +1,15 @@
 import random
 import ./catalog { Catalog }
 import ./full_table { FullTable }
-import ./samples { Sample, help_center, twenty_faults, with_efforts }
+import ./samples { Sample, any_opening, help_center, twenty_faults, with_efforts }
 import ./splits { Splits }
 
 // Whichever of the two is used, the script has to be the same.
-fn expect_same_as_full_table(catalog: Catalog) {
+fn expect_same_as_full_table(catalog: Catalog, opening: [Size] = []) {
   splits = Splits.of(catalog)
-  memo = solve(splits, Int.max_value())
+  memo = solve(splits, splits.left_by(opening), Int.max_value())
   full = FullTable.fill(splits)
-  var waiting: List<GroupSet> = [splits.everyone()]
+  var waiting = splits.left_by(opening)
   while waiting.pop() is some(set) {
     if set.count_ones() < 2 { continue }
     split = full.best_split(splits, set)
@@ -32,10 +32,15 @@ test "it agrees on twenty faults" {
   expect_same_as_full_table(twenty_faults(each(7, 8), each(9, 25)))
 }
 
+test "it agrees on the sets that an opening leaves" (seed: u64, size: u8) {
+  catalog = help_center(seed, 11, 5 + Int(size) / 4)
+  expect_same_as_full_table(catalog, any_opening(catalog, seed))
+}
+
 test "a help center's catalog takes little searching" {
   splits = Splits.of(help_center(each(1, 2, 3), 20, each(40, 300)))
-  expect solve(splits, 20_000).get(splits.everyone()) is :solved(_, _)
-  expect solve(splits, 5) fails GaveUp {}
+  expect solve(splits, [splits.everyone()], 20_000).get(splits.everyone()) is :solved(_, _)
+  expect solve(splits, [splits.everyone()], 5) fails GaveUp {}
 }
 
 test "a free check doesn't slow the search" {
@@ -43,5 +48,5 @@ test "a free check doesn't slow the search" {
   var efforts = catalog.checks.map(check => Int(check.effort))
   efforts[7] = 0
   splits = Splits.of(with_efforts(catalog, efforts))
-  expect solve(splits, 20_000).get(splits.everyone()) is :solved(_, 0)
+  expect solve(splits, [splits.everyone()], 20_000).get(splits.everyone()) is :solved(_, 0)
 }

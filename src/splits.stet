@@ -311,3 +311,15 @@ pub fn Splits.parts(self, split: Size, set: GroupSet) -> List<GroupSet> {
     .map(row => fault_set.common(row[split % lanes], set))
     .filter(part => part != 0)
 }
+
+// Returns the sets of suspects who go on after these checks and fixes. A step that can't help a set
+// leaves it whole, just as skipping that step would.
+pub fn Splits.left_by(self, opening: [Size]) -> List<GroupSet> {
+  var sets: List<GroupSet> = [@everyone()]
+  for check in opening {
+    split = @checks.find_where(index => index == check) else panic("every check has a split")
+    sets = sets.flat_map(set => @parts(split, set))
+  }
+
+  sets
+}
