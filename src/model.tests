@@ -4,32 +4,57 @@ import ./catalog { Catalog, Check }
 
 type Known = Map<List<Int>, Int>
 
-pub fn lowest_total(catalog: Catalog) -> Int {
-  var known = Known()
-  lowest_for(catalog, everyone(catalog), edit known)
+pub fn lowest_total(catalog: Catalog, opening: [Size] = []) -> Int {
+  var known = Known(), branches: List<List<Int>> = [everyone(catalog)], total = 0
+  for index in opening {
+    check = catalog.checks[index]
+    for suspects in branches {
+      if is_useful(check, suspects) { total += asking(catalog, check, suspects) }
+    }
+
+    branches = branches.flat_map(suspects => groups_of(check, suspects))
+  }
+
+  total + branches.sum(suspects => lowest_for(catalog, suspects, edit known))
 }
 
 // Returns the check or fix of each step in the shortest script. A tie goes to the easier step, then
 // to a fix, and then to the one that's listed first.
-pub fn checks_asked(catalog: Catalog) -> List<Int> {
-  var known = Known(), waiting = Deque<List<Int>>(), asked = List<Int>()
-  waiting.push_back(everyone(catalog))
-  while waiting.pop_front() is some(suspects) {
-    var ranks = List<(Int, Int, Bool, Int)>()
-    for index, check in catalog.checks {
-      total = total_asking(catalog, check, suspects, edit known) else continue
-      ranks.push((total, check.effort, not check.is_fix, index))
+pub fn checks_asked(catalog: Catalog, opening: [Size] = []) -> List<Int> {
+  // Each branch has its suspects, and the opening's steps that it hasn't come to yet.
+  var known = Known(), waiting = Deque<(List<Int>, List<Size>)>(), asked = List<Int>()
+  waiting.push_back((everyone(catalog), copy opening))
+  while waiting.pop_front() is some((suspects, unmet)) {
+    var ahead = copy unmet
+    while ahead.first() is some(index) and not is_useful(catalog.checks[index], suspects) {
+      _ = ahead.remove(0)
     }
 
-    (_, _, _, best) = ranks.min() else continue
-    asked.push(best)
-    check = catalog.checks[best]
+    next: Int = if ahead.is_empty() {
+      best_step(catalog, suspects, edit known) else continue
+    } else {
+      ahead.remove(0)
+    }
+
+    asked.push(next)
+    check = catalog.checks[next]
     for group in groups_of(check, suspects).sorted_by(group => check.answer_of[group[0]]) {
-      waiting.push_back(group)
+      waiting.push_back((group, ahead))
     }
   }
 
   asked
+}
+
+fn best_step(catalog: Catalog, suspects: [Int], edit known: Known) -> Int? {
+  var ranks = List<(Int, Int, Bool, Int)>()
+  for index, check in catalog.checks {
+    total = total_asking(catalog, check, suspects, edit known) else continue
+    ranks.push((total, check.effort, not check.is_fix, index))
+  }
+
+  (_, _, _, best) = try ranks.min()
+  best
 }
 
 fn everyone(catalog: Catalog) -> List<Int> { List.filled_by(catalog.faults.size, fault => fault) }
@@ -56,9 +81,16 @@ fn lowest_for(catalog: Catalog, suspects: [Int], edit known: Known) -> Int {
 
 // Returns none if the check doesn't narrow the suspects, or the fix cures none.
 fn total_asking(catalog: Catalog, check: Check, suspects: [Int], edit known: Known) -> Int? {
-  groups = groups_of(check, suspects)
-  is_useful = if check.is_fix { suspects.any(fault => check.cures(fault)) } else { groups.size > 1 }
-  if not is_useful { return none }
-  asking = suspects.sum(fault => catalog.faults[fault].frequency * check.effort)
-  asking + groups.sum(group => lowest_for(catalog, group, edit known))
+  if not is_useful(check, suspects) { return none }
+  asking(catalog, check, suspects)
+    + groups_of(check, suspects).sum(group => lowest_for(catalog, group, edit known))
+}
+
+fn is_useful(check: Check, suspects: [Int]) -> Bool {
+  if check.is_fix { return suspects.any(fault => check.cures(fault)) }
+  suspects.any(fault => check.answer_of[fault] != check.answer_of[suspects[0]])
+}
+
+fn asking(catalog: Catalog, check: Check, suspects: [Int]) -> Int {
+  suspects.sum(fault => catalog.faults[fault].frequency * check.effort)
 }

@@ -4,6 +4,7 @@ part proofs/planner, proofs/shortest
 import ./catalog { Catalog, Check, helps, solved }
 import ./costs { Costs }
 import ./fault_set { FaultId, FaultSet, has, listed }
+import ./opening { next_step }
 import ./optimum { asking, best_split, optimum }
 import ./script { Next, Script, Step, fixes_at, is_right_ending, spent_trying }
 import ./splits { GroupSet, Splits }
@@ -71,7 +72,7 @@ pub spec fn is_finished(catalog: Catalog, suspects: FaultSet) -> Bool {
 }
 
 // Steps are numbered in the order that they're first mentioned, so a script never goes back.
-pub fn shortest_script(catalog: Catalog) -> Script {
+pub fn shortest_script(catalog: Catalog, opening: [Size] = []) -> Script {
   claim terminates
   claim never panics except ["deep recursion"]
   claim succeeds == catalog.is_within_limits()
@@ -83,7 +84,7 @@ pub fn shortest_script(catalog: Catalog) -> Script {
     result.is_shortest(catalog) and result.start is :ending(_, _) | :step(0)
   }
 
-  costs = Costs.solve(catalog)
+  costs = Costs.solve(catalog, opening)
   var questions = List<Question>(), steps = List<Step>()
   start = plan_next(catalog, costs, catalog.all_faults(), edit questions)
   while steps.size < questions.size {
@@ -158,7 +159,9 @@ fn plan_next(
   claim if result is :step(at) { at == (old questions).size }
 
   if suspects == 0 { return :missing }
-  check = best_check(catalog, costs, suspects) else return :ending(suspects, [])
+  check = next_step(catalog, costs.opening, suspects)
+    else best_check(catalog, costs, suspects)
+    else return :ending(suspects, [])
   questions.push(Question { check, suspects })
   :step(questions.size - 1)
 }

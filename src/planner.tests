@@ -1,10 +1,11 @@
 import ./model
 import ./samples {
-  Sample, SampleWithFixes, catalog_of, help_center, twenty_faults, with_any_fixes, with_fixes,
+  Sample, SampleWithFixes, any_opening, catalog_of, help_center, twenty_faults, with_any_fixes,
+  with_fixes,
 }
 
-fn expect_shortest(catalog: Catalog) {
-  planned = shortest_script(catalog)
+fn expect_shortest(catalog: Catalog, opening: [Size] = []) {
+  planned = shortest_script(catalog, opening)
   for fault in 0..catalog.faults.size {
     var alike: FaultSet = 0
     for other in 0..catalog.faults.size {
@@ -20,8 +21,8 @@ fn expect_shortest(catalog: Catalog) {
     expect journey.wasted_steps.is_empty()
   }
 
-  expect planned.total_effort(catalog) == i128(model.lowest_total(catalog))
-  expect planned.steps.map(step => Int(step.check)) == model.checks_asked(catalog)
+  expect planned.total_effort(catalog) == i128(model.lowest_total(catalog, opening))
+  expect planned.steps.map(step => Int(step.check)) == model.checks_asked(catalog, opening)
 }
 
 test "every fault reaches its ending, with no waste, at the lowest total" (sample: Sample) {
@@ -67,4 +68,36 @@ test "a fix wins a tie with a check, unless the check is easier" {
   expect shortest_script(as_easy).steps.map(step => step.check) == [1]
   harder = with_fixes(catalog_of([0, 0], [(2, "01")]), [(3, 0b01)])
   expect shortest_script(harder).steps.map(step => step.check) == [0, 1]
+}
+
+test "an opening comes first, and the rest is as short as can be" (sample: Sample, seed: u64) {
+  catalog = sample.catalog()
+  expect_shortest(catalog, any_opening(catalog, seed))
+}
+
+test "an opening may have fixes" (sample: SampleWithFixes, seed: u64) {
+  catalog = sample.catalog()
+  expect_shortest(catalog, any_opening(catalog, seed))
+}
+
+test "an opening works for twenty faults" {
+  catalog = with_any_fixes(twenty_faults(4, 7), 1, each(0, 4))
+  expect_shortest(catalog, any_opening(catalog, each(1, 2, 3)))
+}
+
+test "a branch skips an opening question that narrows nothing, and meets the next" {
+  catalog = catalog_of([1, 1, 1, 1], [(1, "0123"), (5, "0011"), (6, "0001"), (7, "0101")])
+  expect shortest_script(catalog, [1, 2, 3]).steps.map(step => step.check) == [1, 3, 2]
+}
+
+test "a branch skips an opening fix that cures none of its suspects" {
+  catalog = with_fixes(catalog_of([1, 1], [(1, "01")]), [(1, 0b10), (9, 0b10)])
+  planned = shortest_script(catalog, [0, 2])
+  expect planned.steps.map(step => step.check) == [0, 2]
+  expect planned.steps[0].branches == [:ending(0b01, []), :step(1)]
+}
+
+test "nothing follows an opening fix that cures everyone" {
+  catalog = with_fixes(catalog_of([1, 1], [(1, "01")]), [(9, 0b11)])
+  expect shortest_script(catalog, [1, 0]).steps.map(step => step.check) == [1]
 }
