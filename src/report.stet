@@ -8,7 +8,7 @@ import ./script { Script }
 import ./script_file
 
 // Returns all that the command prints. It fails only if the totals would be too large.
-pub fn output_for(catalog: Catalog, current: Script?) -> Text {
+pub fn output_for(catalog: Catalog, current: Script?, opening: [Size] = []) -> Text {
   proved require catalog.is_unambiguous()
   claim succeeds == catalog.is_within_limits()
   claim if succeeds {
@@ -20,25 +20,35 @@ pub fn output_for(catalog: Catalog, current: Script?) -> Text {
     }
   }
 
-  shortest = planner.shortest_script(catalog)
-  var notes = summary(catalog, shortest)
-  if current is some(script) { notes.add("\n{comparison(catalog, shortest, script)}") }
+  shortest = planner.shortest_script(catalog, opening)
+  has_opening = not opening.is_empty()
+  var notes = summary(catalog, shortest, has_opening)
+  if current is some(script) {
+    notes.add("\n{comparison(catalog, shortest, script, has_opening)}")
+  }
+
   script_file.write_with_notes(shortest, catalog, notes)
 }
 
-pub fn summary(catalog: Catalog, shortest: Script) -> Text {
-  var text = "Shortest script: {describe_total(catalog, lowest_total(catalog, shortest))}\n"
+pub fn summary(catalog: Catalog, shortest: Script, has_opening: Bool = false) -> Text {
+  heading = if has_opening { "Shortest script with this opening" } else { "Shortest script" }
+  var text = "{heading}: {describe_total(catalog, lowest_total(catalog, shortest))}\n"
   groups = catalog.inseparable_groups()
   if groups.is_empty() { text.add("The checks tell every fault apart.\n") }
   for group in groups { text.add("No check separates: {catalog.names_of(group)}\n") }
   text
 }
 
-pub fn comparison(catalog: Catalog, shortest: Script, current: Script) -> Text {
+pub fn comparison(
+  catalog: Catalog,
+  shortest: Script,
+  current: Script,
+  has_opening: Bool = false,
+) -> Text {
   var text = "Current script: "
   if current.total_effort(catalog) is some(total) {
     text.add("{describe_total(catalog, total)}\n")
-    text.add("{verdict(lowest_total(catalog, shortest), total)}\n")
+    text.add("{verdict(lowest_total(catalog, shortest), total, has_opening)}\n")
   } else {
     text.add("no total, as some faults never reach an ending\n")
   }
@@ -56,9 +66,14 @@ fn lowest_total(catalog: Catalog, shortest: Script) -> i128 {
   shortest.total_effort(catalog) else panic("the shortest script always reaches an ending")
 }
 
-fn verdict(lowest: i128, current: i128) -> Text {
+fn verdict(lowest: i128, current: i128, has_opening: Bool) -> Text {
   if current == lowest { return "Both scripts take the same effort." }
   if current < lowest {
+    // Without the opening to pay for, even a flawless script can have a lower total.
+    if has_opening {
+      return "The current script takes less effort, by {lowest - current}."
+    }
+
     return "The current script takes less effort only because some of its endings are flawed."
   }
 

@@ -1,6 +1,6 @@
 import sim
 import ./model
-import ./samples { Sample, SampleWithFixes, catalog_of }
+import ./samples { Sample, SampleWithFixes, any_opening, catalog_of }
 
 fn summary_of(catalog: Catalog) -> Text { summary(catalog, planner.shortest_script(catalog)) }
 
@@ -143,8 +143,13 @@ test "with fixes too, and everyone who can be cured is" (sample: SampleWithFixes
   expect_true_summary(sample.catalog())
 }
 
-fn expect_true_summary(catalog: Catalog) {
-  output = output_for(catalog, none)
+test "the printed total includes the opening" (sample: SampleWithFixes, seed: u64) {
+  catalog = sample.catalog()
+  expect_true_summary(catalog, any_opening(catalog, seed))
+}
+
+fn expect_true_summary(catalog: Catalog, opening: [Size] = []) {
+  output = output_for(catalog, none, opening)
   var total = 0, groups = List<Text>()
   for id, fault in catalog.faults {
     visit = follow_text(output, catalog, id) else panic("everyone reaches an ending")
@@ -155,8 +160,9 @@ fn expect_true_summary(catalog: Catalog) {
     total += visit.effort * fault.frequency
   }
 
-  expect total == model.lowest_total(catalog)
-  expect_total(output, "Shortest script:", catalog, total)
+  expect total == model.lowest_total(catalog, opening)
+  suffix = if opening.is_empty() { "" } else { " with this opening" }
+  expect_total(output, "Shortest script{suffix}:", catalog, total)
   expect output.lines().filter(line => line.starts_with("No check")).map(line => "{line}") == groups
 }
 
@@ -193,10 +199,15 @@ test "and of any that has fixes" (sample: SampleWithFixes) {
   expect_true_comparison(sample.catalog())
 }
 
-fn expect_true_comparison(catalog: Catalog) {
+test "and when the printed script has an opening" (sample: SampleWithFixes, seed: u64) {
+  catalog = sample.catalog()
+  expect_true_comparison(catalog, any_opening(catalog, seed))
+}
+
+fn expect_true_comparison(catalog: Catalog, opening: [Size] = []) {
   if catalog.checks.is_empty() { return }
   current = any_script(catalog)
-  output = output_for(catalog, script_file.read(current, catalog))
+  output = output_for(catalog, script_file.read(current, catalog), opening)
   var total = 0, has_total = true
   for id, fault in catalog.faults {
     journey = follow_text(current, catalog, id)
@@ -217,15 +228,17 @@ fn expect_true_comparison(catalog: Catalog) {
   expect output.contains("Current script: no total") == not has_total
   if not has_total { return }
   expect_total(output, "Current script:", catalog, total)
-  saved = total - model.lowest_total(catalog)
-  expect saved >= 0 or output.contains("\n- f")
+  saved = total - model.lowest_total(catalog, opening)
+  expect total >= model.lowest_total(catalog) or output.contains("\n- f")
   expect output.contains(
     if saved > 0 {
       "saves {saved}, or"
     } else if saved == 0 {
       "the same effort"
-    } else {
+    } else if opening.is_empty() {
       "less effort only"
+    } else {
+      "\nThe current script takes less effort, by {-saved}.\n"
     }
   )
 }
