@@ -1,10 +1,11 @@
-// helpscript CATALOG [--current SCRIPT]
+// helpscript CATALOG [--current SCRIPT] [--first TEXT]...
 import cli
 import io
 import system
 import ./catalog { Catalog, max_amount }
 import ./catalog_file
 import ./lines { Mistake }
+import ./opening { BadStep }
 import ./quick_reader
 import ./report
 import ./script_file
@@ -13,11 +14,14 @@ import ./script_file
 data Options {
   catalog: cli.File,   // the faults and the checks
   current: cli.File?,  // compare with the script that's in use
+  first: List<Text>,   // a question or fix to open the script with, in the order given
 }
 
-Options is cli.Cli { catalog as "CATALOG", current as "--current SCRIPT" }
+Options is cli.Cli {
+  catalog as "CATALOG", current as "--current SCRIPT", first as "--first TEXT"
+}
 
-type Failure = bad_input(Text) | cannot_read(io.Error)
+type Failure = bad_input(Text) | bad_opening(BadStep) | cannot_read(io.Error)
 
 fn read_file<T: Owned>(file: cli.File, parse: fn(Str) -> T fails Mistake) -> T {
   text = io.read_text(file.path()) catch e { fail Failure.cannot_read(e) }
@@ -49,15 +53,16 @@ fn read_quickly(path: Path) -> Catalog? {
 
 fn run(options: Options) -> Text {
   // The catalog that's solved is the one that a reader gave.
-  claim before report.output_for(solved, _) {
+  claim before report.output_for(solved, _, _) {
     (any quick_reader.read(_, _) returned given { identical(solved, given) })
       or any catalog_file.read(_) returned given { identical(solved, given) }
   }
 
   catalog = read_quickly(options.catalog.path())
     else read_file(options.catalog, text => catalog_file.read(text))
+  first_steps = opening.read(options.first, catalog) catch step { fail Failure.bad_opening(step) }
   current = options.current.map(file => read_file(file, text => script_file.read(text, catalog)))
-  report.output_for(catalog, current) catch _ {
+  report.output_for(catalog, current, first_steps) catch _ {
     fail Failure.bad_input("the total frequency times the largest effort is above {max_amount}")
   }
 }
@@ -67,7 +72,7 @@ fn main() -> u8 {
   claim never uses Stdout except [io.write_stdout, cli.read, cli.report]
   claim io.write_stdout.calls.size <= 1
   claim before io.write_stdout(bytes) {
-    any report.output_for(_, _) returned text { bytes == text.bytes }
+    any report.output_for(_, _, _) returned text { bytes == text.bytes }
   }
 
   // It never reports success if the script was lost.
@@ -77,6 +82,7 @@ fn main() -> u8 {
   output = run(options) catch failure {
     return match failure {
       :bad_input(message) => io.report(1, "helpscript: {system.unquoted_line(message)}")
+      :bad_opening(step) => io.report(2, "helpscript: {system.unquoted_line(step.message())}")
       :cannot_read(e) => io.report(2, "helpscript: {e}")
     }
   }

@@ -404,3 +404,269 @@ test "a bad fix gets a message and no script" with scenarios {
       == refused(1, "the total frequency times the largest effort is above 100000000000000000")
   })
 }
+
+const two_checks = """
+  fault 6: paper jam
+  fault 3: unplugged
+  fault 1: old driver
+  fault 1: corrupt driver
+  check 1: Is the power light on?
+    no: unplugged
+    yes: paper jam, old driver, corrupt driver
+  check 4: Is any paper stuck?
+    yes: paper jam
+    no: unplugged, old driver, corrupt driver
+
+  """
+
+fn run_with(catalog: Str, options: Str) -> CommandResult {
+  write_file("catalog", catalog)
+  run_command("catalog {options}")
+}
+
+test "the script opens with a chosen question" with scenarios {
+  output = """
+    1. Is any paper stuck?
+       yes: fix paper jam
+       no: go to 2
+    2. Is the power light on?
+       no: fix unplugged
+       yes: fix old driver, corrupt driver
+    ---
+    Shortest script with this opening: average effort 4.45, total 49 over 11 cases
+    No check separates: old driver, corrupt driver
+
+    """
+  options = `--first "Is any paper stuck?"`
+  with_tool(() => {
+    expect run_with(two_checks, options) == CommandResult { stdout: output }
+  })
+}
+
+test "an opening that costs nothing extra is still named" with scenarios {
+  output = """
+    1. Is the power light on?
+       no: fix unplugged
+       yes: go to 2
+    2. Is any paper stuck?
+       yes: fix paper jam
+       no: fix old driver, corrupt driver
+    ---
+    Shortest script with this opening: average effort 3.91, total 43 over 11 cases
+    No check separates: old driver, corrupt driver
+
+    """
+  options = `--first "Is the power light on?"`
+  with_tool(() => {
+    expect run_with(two_checks, options) == CommandResult { stdout: output }
+  })
+}
+
+test "it can open with a fix, and spaces around the text don't count" with scenarios {
+  output = """
+    1. Plug it in.
+       solved: done (unplugged)
+       not solved: go to 2
+    2. Clear the paper path.
+       solved: done (paper jam)
+       not solved: go to 3
+    3. Reinstall the driver.
+       solved: done (old driver, corrupt driver)
+    ---
+    Shortest script with this opening: average effort 7.09, total 78 over 11 cases
+    No check separates: old driver, corrupt driver
+
+    """
+  options = `--first " Plug it in. "`
+  with_tool(() => {
+    expect run_with(with_cures, options) == CommandResult { stdout: output }
+  })
+}
+
+test "a second opening question gets a step under each answer" with scenarios {
+  catalog = """
+    fault 8: old app
+    fault 4: app is offline
+    fault 2: no storage
+    fault 3: old browser
+    fault 1: blocked cookies
+    check 3: What does the diagnostics page say?
+      update: old app
+      network: app is offline
+      storage: no storage
+      browser: old browser
+      cookies: blocked cookies
+    check 2: Do you see an error?
+      yes: app is offline, no storage, blocked cookies
+      no: old app, old browser
+    check 1: Where are you signing in?
+      the app: old app, app is offline, no storage
+      the website: old browser, blocked cookies
+    check 1: Do other apps load?
+      yes: old app, no storage, old browser, blocked cookies
+      no: app is offline
+
+    """
+  output = """
+    1. Where are you signing in?
+       the app: go to 2
+       the website: go to 3
+    2. Do you see an error?
+       yes: go to 4
+       no: fix old app
+    3. Do you see an error?
+       yes: fix blocked cookies
+       no: fix old browser
+    4. Do other apps load?
+       yes: fix no storage
+       no: fix app is offline
+    ---
+    Shortest script with this opening: average effort 3.33, total 60 over 18 cases
+    The checks tell every fault apart.
+
+    """
+  options = `--first "Where are you signing in?" --first "Do you see an error?"`
+  with_tool(() => {
+    expect run_with(catalog, options) == CommandResult { stdout: output }
+  })
+}
+
+test "the comparison is with the script that has the opening" with scenarios {
+  catalog = """
+    fault 5: stale session
+    fault 2: outage
+    fault 1: bad cable
+    fault 1: bad socket
+    check 2: Does another cable work?
+      yes: bad cable
+      no: stale session, outage, bad socket
+    check 6: Is your area on the outage map?
+      yes: outage
+      no: stale session, bad cable, bad socket
+    fix 2: Restart the router.
+      cures: stale session
+
+    """
+  script = """
+    1. Is your area on the outage map?
+       yes: fix outage
+       no: go to 2
+    2. Does another cable work?
+       yes: fix bad cable
+       no: go to 3
+    3. Restart the router.
+       solved: done (stale session)
+       not solved: fix bad socket
+
+    """
+  output = """
+    1. Restart the router.
+       solved: done (stale session)
+       not solved: go to 2
+    2. Is your area on the outage map?
+       yes: fix outage
+       no: go to 3
+    3. Does another cable work?
+       yes: fix bad cable
+       no: fix bad socket
+    ---
+    Shortest script with this opening: average effort 5.11, total 46 over 9 cases
+    No check separates: stale session, bad socket
+
+    Current script: average effort 8.89, total 80 over 9 cases
+    The shortest script saves 34, or 42.50%.
+
+    Fault          Frequency  Current  Shortest
+    stale session          5       10         2
+    outage                 2        6         8
+    bad cable              1        8        10
+    bad socket             1       10        10
+
+    """
+  options =
+    `--first "Restart the router." --first "Is your area on the outage map?" --current current`
+  with_tool(() => {
+    write_file("current", script)
+    expect run_with(catalog, options) == CommandResult { stdout: output }
+  })
+}
+
+test "a current script without the opening may take less effort" with scenarios {
+  script = """
+    1. Is the power light on?
+       no: go to 2
+       yes: go to 3
+    2. Plug it in.
+       solved: done (unplugged)
+    3. Clear the paper path.
+       solved: done (paper jam)
+       not solved: go to 4
+    4. Reinstall the driver.
+       solved: done (old driver, corrupt driver)
+
+    """
+  output = """
+    1. Is any paper stuck?
+       yes: go to 2
+       no: go to 3
+    2. Clear the paper path.
+       solved: done (paper jam)
+    3. Plug it in.
+       solved: done (unplugged)
+       not solved: go to 4
+    4. Reinstall the driver.
+       solved: done (old driver, corrupt driver)
+    ---
+    Shortest script with this opening: average effort 9.09, total 100 over 11 cases
+    No check separates: old driver, corrupt driver
+
+    Current script: average effort 6.64, total 73 over 11 cases
+    The current script takes less effort, by 27.
+
+    Fault           Frequency  Current  Shortest
+    paper jam               6        6         9
+    unplugged               3        3         6
+    old driver              1       14        14
+    corrupt driver          1       14        14
+
+    """
+  options = `--first "Is any paper stuck?" --current current`
+  with_tool(() => {
+    write_file("current", script)
+    expect run_with(with_cures, options) == CommandResult { stdout: output }
+  })
+}
+
+test "an opening step has to be in the catalog, exactly" with scenarios {
+  text = each("Is the toner low?", "is any paper stuck?", "Is any  paper stuck?", "paper jam", "")
+  with_tool(() => {
+    expect run_with(two_checks, "--first \"{text}\"")
+      == refused(2, "--first: the catalog has no question or fix \"{text}\"")
+  })
+}
+
+test "an opening step can't be given twice" with scenarios {
+  again = each("Is any paper stuck?", " Is any paper stuck? ")
+  with_tool(() => {
+    expect run_with(two_checks, "--first \"Is any paper stuck?\" --first \"{again}\"")
+      == refused(2, `--first: "Is any paper stuck?" is given twice`)
+  })
+}
+
+test "an opening question that narrows nothing is never asked" with scenarios {
+  output = """
+    fix a, b
+    ---
+    Shortest script with this opening: average effort 0.00, total 0 over 2 cases
+    No check separates: a, b
+
+    """
+  with_tool(() => {
+    expect run_with("fault 1: a\nfault 1: b\ncheck 3: q\n  yes: *\n", "--first q")
+      == CommandResult { stdout: output }
+  })
+}
+
+test "the help lists --first" with scenarios {
+  with_tool(() => { expect run_command("--help").stdout.contains("--first TEXT") })
+}

@@ -2,6 +2,30 @@
 import ./catalog { Catalog }
 import ./fault_set { FaultSet }
 
+pub type BadStep = unknown(Text) | repeated(Text)
+
+pub fn BadStep.message(self) -> Text {
+  match self {
+    :unknown(text) => "--first: the catalog has no question or fix \"{text}\""
+    :repeated(text) => "--first: \"{text}\" is given twice"
+  }
+}
+
+// Finds the question or the fix that each text names.
+pub fn read(texts: [Text], catalog: Catalog) -> List<Size> {
+  if texts.is_empty() { return [] }  // This saves a pass over the catalog.
+  questions = texts.map(text => text.trim())
+  checks = catalog.find_questions(questions)
+  var opening = List<Size>(), seen = Set<Size>()
+  for question in questions {
+    check = checks.get(question) else fail BadStep.unknown(question)
+    if not seen.add(check) { fail BadStep.repeated(question) }
+    opening.push(check)
+  }
+
+  opening
+}
+
 // Returns the opening's next step for these suspects, or none if they're past the opening. A step
 // that can't help them is skipped. One that's been taken or skipped can't help later either, so
 // there's no need to count how far a branch has got.
