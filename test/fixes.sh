@@ -33,3 +33,6 @@ grep -qxF 'Shortest script: average effort 1107.87, total 19922898 over 17983 ca
 timeout 30 "$PROGRAM" catalog --current script > comparison
 grep -qxF 'Both scripts take the same effort.' comparison
 if grep -A 40 Flaws comparison; then exit 1; fi
+
+timeout 30 "$PROGRAM" catalog --first x99 --first q0 > opened
+grep -qF 'with this opening: average effort 2074.62, total 37307943 over 17983 cases' opened

@@ -31,3 +31,8 @@ cmp script piped
 
 timeout 30 "$PROGRAM" catalog --current script > comparison
 grep -qxF 'Both scripts take the same effort.' comparison
+
+# The search goes on from each set that an opening leaves. A separate plain program gave this total.
+timeout 30 "$PROGRAM" catalog \
+  --first 'What does test 19999 show?' --first 'What does test 0 show?' > opened
+grep -qF 'with this opening: average effort 10.20, total 183388 over 17983 cases' opened

@@ -39,3 +39,7 @@ awk 'BEGIN {
 
 timeout 30 "$PROGRAM" catalog > script
 grep -qxF 'Shortest script: average effort 19.75, total 355241 over 17983 cases' script
+
+# The search gives up after an opening too. A separate plain program gave this total.
+timeout 30 "$PROGRAM" catalog --first q2 > opened
+grep -qF 'with this opening: average effort 21.93, total 394413 over 17983 cases' opened
