@@ -396,6 +396,14 @@ pub spec fn Catalog.cures(self, fix: Int, fault: FaultId) -> Bool {
   @checks.get(fix) is some(check) and check.cures(fault)
 }
 
+pub spec fn Catalog.has_steps(self, steps: [Size]) -> Bool {
+  every step in steps { step < @checks.size }
+}
+
+pub spec fn Catalog.step_helps(self, step: Int, suspects: FaultSet) -> Bool {
+  @checks.get(step) is some(check) and helps(check, suspects)
+}
+
 pub spec fn Catalog.is_curable(self, fault: FaultId) -> Bool {
   fault < @faults.size and any check in @checks { check.cures(fault) }
 }

@@ -37,18 +37,27 @@ pub spec fn Costs.covers(self, suspects: FaultSet) -> Bool {
   @has_solved(set) and @splits.faults_in(set) == suspects
 }
 
+// Each set that the opening leaves has been solved. With no opening, that's the set of everyone.
+pub spec fn Costs.covers_opening(self) -> Bool {
+  @splits.catalog.has_steps(@opening)
+    and every set in @splits.sets_after(@opening, @opening.size) { @has_solved(set) }
+}
+
 pub fn Costs.solve(catalog: Catalog, opening: [Size] = []) -> Costs {
+  proved require catalog.has_steps(opening)
   claim never panics except ["deep recursion"]
   claim succeeds == catalog.is_within_limits()
   claim if succeeds {
-    identical(result.splits.catalog, catalog) and result.covers(catalog.all_faults())
+    identical(result.splits.catalog, catalog)
+      and result.opening == opening
+      and result.covers_opening()
   }
 
   splits = Splits.of(catalog)
+  proof splits.sets_are_groups(opening, opening.size)
   solved = searched(splits, splits.left_by(opening)) else Solved.filled(FullTable.fill(splits))
 
-  proof splits.everyone_has_all_faults()
-  proof splits.groups_come_back(splits.everyone())
+  proof if solved is :filled(full) { full.has_sets_after(splits, opening, opening.size) }
   Costs { splits, opening, solved }
 }
 

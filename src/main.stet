@@ -58,6 +58,11 @@ fn run(options: Options) -> Text {
       or any catalog_file.read(_) returned given { identical(solved, given) }
   }
 
+  // Its opening is the one that the options name.
+  claim before report.output_for(_, _, steps) {
+    any opening.read(texts, _) returned given { texts == options.first and steps == given }
+  }
+
   catalog = read_quickly(options.catalog.path())
     else read_file(options.catalog, text => catalog_file.read(text))
   first_steps = opening.read(options.first, catalog) catch step { fail Failure.bad_opening(step) }

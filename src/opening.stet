@@ -1,4 +1,6 @@
 // The steps that the writers choose to open the script with. Each is a position in the catalog.
+part proofs/opening
+
 import ./catalog { Catalog }
 import ./fault_set { FaultSet }
 
@@ -13,6 +15,12 @@ pub fn BadStep.message(self) -> Text {
 
 // Finds the question or the fix that each text names.
 pub fn read(texts: [Text], catalog: Catalog) -> List<Size> {
+  claim if succeeds {
+    result.size == texts.size
+      and catalog.has_steps(result)
+      and every at, text in texts { catalog.written[result[at]].question == text.trim().bytes }
+  }
+
   if texts.is_empty() { return [] }  // This saves a pass over the catalog.
   questions = texts.map(text => text.trim())
   checks = catalog.find_questions(questions)
@@ -30,5 +38,8 @@ pub fn read(texts: [Text], catalog: Catalog) -> List<Size> {
 // that can't help them is skipped. One that's been taken or skipped can't help later either, so
 // there's no need to count how far a branch has got.
 pub fn next_step(catalog: Catalog, opening: [Size], suspects: FaultSet) -> Size? {
+  proved require catalog.has_steps(opening)
+  claim result == opening.get(steps_behind(catalog, opening, suspects))
+
   opening.first_where(check => catalog.checks[check].narrows(suspects))
 }

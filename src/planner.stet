@@ -1,10 +1,10 @@
 // Turns the table of costs into the shortest script.
-part proofs/planner, proofs/shortest
+part proofs/opened, proofs/planner, proofs/shortest
 
 import ./catalog { Catalog, Check, helps, solved }
 import ./costs { Costs }
 import ./fault_set { FaultId, FaultSet, has, listed }
-import ./opening { next_step }
+import ./opening { next_step, steps_behind }
 import ./optimum { asking, best_split, optimum }
 import ./script { Next, Script, Step, fixes_at, is_right_ending, spent_trying }
 import ./splits { GroupSet, Splits }
@@ -73,6 +73,7 @@ pub spec fn is_finished(catalog: Catalog, suspects: FaultSet) -> Bool {
 
 // Steps are numbered in the order that they're first mentioned, so a script never goes back.
 pub fn shortest_script(catalog: Catalog, opening: [Size] = []) -> Script {
+  proved require catalog.has_steps(opening)
   claim terminates
   claim never panics except ["deep recursion"]
   claim succeeds == catalog.is_within_limits()
@@ -81,11 +82,12 @@ pub fn shortest_script(catalog: Catalog, opening: [Size] = []) -> Script {
   }
 
   claim if succeeds {
-    result.is_shortest(catalog) and result.start is :ending(_, _) | :step(0)
+    result.is_shortest(catalog, opening) and result.start is :ending(_, _) | :step(0)
   }
 
   costs = Costs.solve(catalog, opening)
   var questions = List<Question>(), steps = List<Step>()
+  proof everyone_is_expected(costs)
   start = plan_next(catalog, costs, catalog.all_faults(), edit questions)
   while steps.size < questions.size {
     // Questions are only ever added, so a step that's been planned stays right.
@@ -108,11 +110,28 @@ pub fn shortest_script(catalog: Catalog, opening: [Size] = []) -> Script {
     guided_customer_ends_well(catalog, script, fault, 0, catalog.all_faults(), 0)
   }
 
+  prove every fault in 0..catalog.faults.size {
+    script.meets(catalog, fault, opening, script.start, catalog.all_faults())
+  } by {
+    plan_meets_opening(
+      catalog,
+      costs,
+      questions,
+      script,
+      fault,
+      script.start,
+      catalog.all_faults(),
+      0,
+    )
+  }
+
   proof plan_has_lowest_total(catalog, costs, questions, script)
   prove every other: Script {
-    if other.serves_everyone(catalog) { script.total(catalog) <= other.total(catalog) }
+    if other.serves_everyone(catalog) and other.opens_with(catalog, opening) {
+      script.total(catalog) <= other.total(catalog)
+    }
   } by {
-    no_script_is_shorter(costs.splits, other)
+    no_script_is_shorter(costs.splits, other, opening)
   }
 
   script
@@ -138,7 +157,7 @@ fn plan_step(catalog: Catalog, costs: Costs, at: Size, edit questions: List<Ques
     }
 
     proof answer_leaves_less_work(check, answer, question.suspects)
-    proof answers_stay_covered(catalog, costs, question, answer)
+    proof answers_stay_expected(catalog, costs, question, answer)
     branches.push(plan_next(catalog, costs, remaining, edit questions))
   }
 
@@ -152,7 +171,8 @@ fn plan_next(
   suspects: FaultSet,
   edit questions: List<Question>,
 ) -> Next {
-  proved require all_best(catalog, costs, questions) and costs.covers(suspects)
+  proved require all_best(catalog, costs, questions)
+    and (suspects == 0 or is_expected(costs, suspects))
   claim (old questions).is_prefix_of(questions) and all_best(catalog, costs, questions)
   claim receives(catalog, questions, result, suspects, (old questions).size)
   claim work_in(questions) <= work_in(old questions) + work_for(suspects)
@@ -169,6 +189,7 @@ fn plan_next(
 // Returns none if no check narrows the suspects, and no fix cures any.
 fn best_check(catalog: Catalog, costs: Costs, suspects: FaultSet) -> Size? {
   proved require identical(costs.splits.catalog, catalog) and costs.covers(suspects)
+  proved require steps_behind(catalog, costs.opening, suspects) == costs.opening.size
   claim if result is some(check) {
     is_best(catalog, costs, Question { check, suspects })
   } else {

@@ -9,11 +9,11 @@ import ./script_file
 
 // Returns all that the command prints. It fails only if the totals would be too large.
 pub fn output_for(catalog: Catalog, current: Script?, opening: [Size] = []) -> Text {
-  proved require catalog.is_unambiguous()
+  proved require catalog.is_unambiguous() and catalog.has_steps(opening)
   claim succeeds == catalog.is_within_limits()
   claim if succeeds {
     any script: Script {
-      script.is_shortest(catalog)
+      script.is_shortest(catalog, opening)
         and planner.guides_everyone(catalog, script)
         and planner.all_end_well(catalog, script)
         and script_file.shows(result.bytes, script, catalog)

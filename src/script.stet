@@ -152,10 +152,41 @@ pub spec fn Script.total(self, catalog: Catalog) -> Int {
     .sum(fault => catalog.frequency(fault) * @effort(catalog, fault))
 }
 
-// No script that takes everyone to the right ending has a lower total, whatever its shape.
-pub spec fn Script.is_shortest(self, catalog: Catalog) -> Bool {
-  @serves_everyone(catalog) and every other: Script {
-    if other.serves_everyone(catalog) { @total(catalog) <= other.total(catalog) }
+// From this place, the customer meets the opening's steps in order, and before any other. They skip
+// just those that can't help their suspects, and needn't go on once they're cured.
+pub spec fn Script.meets(
+  self,
+  catalog: Catalog,
+  fault: FaultId,
+  opening: [Size],
+  place: Next,
+  suspects: FaultSet,
+) -> Bool {
+  decreases opening.size
+
+  first = opening.first() else return true
+  check = catalog.checks.get(first) else return false
+  if not helps(check, suspects) { return @meets(catalog, fault, opening[1..], place, suspects) }
+  remaining = check.faults_answering(check.answer_of[fault], suspects)
+  @checks_at(place) == [first]
+    and (check.cures(fault)
+      or @meets(catalog, fault, opening[1..], @after(catalog, fault, place), remaining))
+}
+
+// Every script opens with an empty opening.
+pub spec fn Script.opens_with(self, catalog: Catalog, opening: [Size]) -> Bool {
+  every fault in 0..catalog.faults.size {
+    @meets(catalog, fault, opening, @start, catalog.all_faults())
+  }
+}
+
+// It has the opening, and takes everyone to the right ending. No script that does both has a lower
+// total, whatever its shape.
+pub spec fn Script.is_shortest(self, catalog: Catalog, opening: [Size]) -> Bool {
+  @serves_everyone(catalog) and @opens_with(catalog, opening) and every other: Script {
+    if other.serves_everyone(catalog) and other.opens_with(catalog, opening) {
+      @total(catalog) <= other.total(catalog)
+    }
   }
 }
 

@@ -315,11 +315,36 @@ pub fn Splits.parts(self, split: Size, set: GroupSet) -> List<GroupSet> {
 // Returns the sets of suspects who go on after these checks and fixes. A step that can't help a set
 // leaves it whole, just as skipping that step would.
 pub fn Splits.left_by(self, opening: [Size]) -> List<GroupSet> {
+  proved require @catalog.has_steps(opening)
+  claim never panics
+  claim result == @sets_after(opening, opening.size)
+
   var sets: List<GroupSet> = [@everyone()]
-  for check in opening {
-    split = @checks.find_where(index => index == check) else panic("every check has a split")
-    sets = sets.flat_map(set => @parts(split, set))
+  for done, check in opening {
+    invariant sets == @sets_after(opening, done)
+
+    proof unfold @sets_after(opening, done + 1)
+    sets = @divide_each(@split_of(check), sets)
   }
 
   sets
+}
+
+fn Splits.divide_each(self, split: Size, sets: [GroupSet]) -> List<GroupSet> {
+  proved require split < @checks.size
+  claim never panics
+  claim result == @parts_of_each(split, sets)
+
+  var parts = List<GroupSet>()
+  for set in sets { parts.append(@parts(split, set)) }
+  parts
+}
+
+fn Splits.split_of(self, check: Size) -> Size {
+  proved require check < @catalog.checks.size
+  claim never panics
+  claim result == @split_for(check)
+
+  prove @checks[@split_for(check)] == check
+  @checks.find_where(index => index == check) else panic("every check has a split")
 }

@@ -673,3 +673,21 @@ pub proof fn FullTable.has_parts(self, splits: Splits, split: Int, set: GroupSet
     prove (part & set) >> row_bits == (set >> row_bits) & (part >> row_bits) by bits
   }
 }
+
+pub proof fn FullTable.has_sets_after(self, splits: Splits, opening: [Size], done: Int) {
+  require @is_right(splits), @has(splits, splits.everyone())
+  require splits.catalog.has_steps(opening), 0 <= done <= opening.size
+  decreases done
+  claim every set in splits.sets_after(opening, done) { @has(splits, set) }
+
+  if done > 0 {
+    @has_sets_after(splits, opening, done - 1)
+    splits.sets_are_parts(opening, done - 1)
+    split = splits.split_for(opening[done - 1])
+    prove every set in splits.sets_after(opening, done - 1) {
+      every answer in 0..splits.width { @has(splits, splits.part(split, answer, set)) }
+    } by {
+      @has_parts(splits, split, set)
+    }
+  }
+}

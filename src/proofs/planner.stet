@@ -2,18 +2,25 @@
 // question records, and each branch hands its suspects on to a later question or to an ending.
 part of planner
 
-// The question has the check that gives its suspects the lowest total, and that narrows them.
+// The question has the opening's next step, or else the check that gives its suspects the lowest
+// total. Either way, it helps them.
 spec fn is_best(catalog: Catalog, costs: Costs, question: Question) -> Bool {
   groups = costs.splits.groups_with(question.suspects)
-  costs.covers(question.suspects)
-    and not costs.splits.is_finished(groups)
-    and costs.splits.checks.get(best_split(costs.splits, groups)) == question.check
+  done = steps_behind(catalog, costs.opening, question.suspects)
+  is_expected(costs, question.suspects)
     and question.check < catalog.checks.size
     and helps(catalog.checks[question.check], question.suspects)
+    and if done < costs.opening.size {
+      costs.opening[done] == question.check
+    } else {
+      not costs.splits.is_finished(groups)
+        and costs.splits.checks.get(best_split(costs.splits, groups)) == question.check
+    }
 }
 
 spec fn all_best(catalog: Catalog, costs: Costs, questions: [Question]) -> Bool {
   identical(costs.splits.catalog, catalog)
+    and costs.covers_opening()
     and every question in questions { is_best(catalog, costs, question) }
 }
 
@@ -26,28 +33,37 @@ proof fn best_check_narrows(catalog: Catalog, costs: Costs, suspects: FaultSet) 
     not is_finished(catalog, suspects)
 
   claim not splits.is_finished(groups)
-  claim is_best(catalog, costs, Question {
-    check: splits.checks[best_split(splits, groups)],
-    suspects,
-  })
+  claim catalog.step_helps(splits.checks[best_split(splits, groups)], suspects)
 
   if splits.is_finished(groups) { splits.nothing_helps(groups) }
   splits.narrows_its_faults(best_split(splits, groups), groups)
 }
 
-proof fn answers_stay_covered(catalog: Catalog, costs: Costs, question: Question, answer: Int) {
+proof fn answers_stay_expected(catalog: Catalog, costs: Costs, question: Question, answer: Int) {
   spec splits = costs.splits
   spec groups = splits.groups_with(question.suspects)
+  spec remaining = catalog.checks[question.check].going_on(answer, question.suspects)
 
-  require identical(splits.catalog, catalog), is_best(catalog, costs, question)
+  require identical(splits.catalog, catalog),
+    costs.covers_opening(),
+    is_best(catalog, costs, question)
   require 0 <= answer < catalog.checks[question.check].answer_count()
 
-  claim costs.covers(catalog.checks[question.check].going_on(answer, question.suspects))
+  claim remaining == 0 or is_expected(costs, remaining)
 
-  best = best_split(splits, groups)
-  splits.part_has_its_faults(best, answer, groups)
-  splits.groups_come_back(splits.part(best, answer, groups))
-  costs.has_solved_parts(groups, answer)
+  done = steps_behind(catalog, costs.opening, question.suspects)
+  split = split_at(splits, costs.opening, done, groups)
+  part = splits.part(split, answer, groups)
+  splits.stands_for_check(split)
+  splits.part_has_its_faults(split, answer, groups)
+  splits.groups_come_back(part)
+  opening.answer_moves_on(catalog, costs.opening, question.suspects, question.check, answer)
+  if done == costs.opening.size {
+    costs.has_solved_parts(groups, answer)
+  } else if part != 0 {
+    splits.part_goes_on(costs.opening, done, groups, answer)
+    left_set_is_expected(costs, done + 1, part)
+  }
 }
 
 // `next` was planned for just these suspects.

@@ -1,5 +1,5 @@
 // Why the planned script is the shortest. Its total is the optimum for all the groups, and that of
-// any other script is at least as high.
+// any other script with the same opening is at least as high.
 part of planner
 
 // Where a customer is, what they've tried, and how many more numbered steps they may take.
@@ -444,9 +444,10 @@ proof fn costs_at_least_optimum(splits: Splits, script: Script, set: GroupSet, s
   }
 }
 
-proof fn no_script_is_shorter(splits: Splits, script: Script) {
-  require script.serves_everyone(splits.catalog)
-  claim optimum(splits, splits.everyone()) <= script.total(splits.catalog)
+proof fn no_script_is_shorter(splits: Splits, script: Script, opening: [Size]) {
+  require splits.catalog.has_steps(opening)
+  require script.serves_everyone(splits.catalog), script.opens_with(splits.catalog, opening)
+  claim optimum_from(splits, opening, 0, splits.everyone()) <= script.total(splits.catalog)
 
   splits.members_are_groups(splits.everyone())
   prove every group in listed(splits.everyone()) {
@@ -455,7 +456,8 @@ proof fn no_script_is_shorter(splits: Splits, script: Script) {
     journeys_join(script, splits.catalog, splits.member_of(group), 0)
   }
 
-  costs_at_least_optimum(splits, script, splits.everyone(), first_stage(script))
+  splits.everyone_has_all_faults()
+  opening_is_paid(splits, script, opening, 0, splits.everyone(), first_stage(script))
   total_is_by_groups(splits, script)
 }
 
@@ -482,43 +484,52 @@ proof fn plan_costs_optimum(
   set: GroupSet,
   stage: Stage,
   earliest_step: Int,
+  done: Int,
 ) {
   spec splits = costs.splits
+  spec behind = steps_behind(catalog, costs.opening, splits.faults_in(set))
 
   require is_plan(catalog, costs, questions, script.steps),
     splits.has_all(set),
     stage.left >= script.steps.size - earliest_step
   require receives(catalog, questions, stage.place, splits.faults_in(set), earliest_step)
-  decreases max(script.steps.size - earliest_step, 0)
+  require 0 <= done <= behind
+  decreases (max(script.steps.size - earliest_step, 0), costs.opening.size - done)
 
-  claim total_from(splits, script, set, stage) <= optimum(splits, set)
+  claim total_from(splits, script, set, stage) <= optimum_from(splits, costs.opening, done, set)
 
-  if stage.place is :step(at) {
+  if done < behind {
+    plan_costs_optimum(catalog, costs, questions, script, set, stage, earliest_step, done + 1)
+    unfold optimum_from(splits, costs.opening, done, set)
+  } else if stage.place is :step(at) {
     splits.groups_come_back(set)
     prove is_best(catalog, costs, questions[at])
       and is_planned(catalog, questions, script.steps[at], at)
-    best = best_split(splits, set)
+    (best, later) = (split_at(splits, costs.opening, done, set), min(done + 1, costs.opening.size))
     check = catalog.checks[splits.checks[best]]
     answers = range_list(0, splits.width)
     prove every answer in answers {
       total_after(splits, script, set, stage, best, answer)
-        <= optimum(splits, splits.part(best, answer, set))
+        <= optimum_from(splits, costs.opening, later, splits.part(best, answer, set))
     } by {
       (part, next) = (splits.part(best, answer, set), stage.after(script, answer))
       splits.part_has_its_faults(best, answer, set)
       if answer >= check.answer_count() or (check.is_fix and answer == solved) {
         stopping_is_free(splits, script, part, next)
       } else {
-        plan_costs_optimum(catalog, costs, questions, script, part, next, at + 1)
+        suspects = splits.faults_in(set)
+        opening.answer_moves_on(catalog, costs.opening, suspects, splits.checks[best], answer)
+        plan_costs_optimum(catalog, costs, questions, script, part, next, at + 1, later)
       }
     }
 
     stopping_is_free(splits, script, splits.cured(best, set), stage.after(script, solved))
     one_step(splits, script, set, stage, best)
+    optimum_takes_step(splits, costs.opening, done, set)
     sum_le(
       answers,
       answer => total_after(splits, script, set, stage, best, answer),
-      answer => optimum(splits, splits.part(best, answer, set)),
+      answer => optimum_from(splits, costs.opening, later, splits.part(best, answer, set)),
     )
   } else {
     stopping_is_free(splits, script, set, stage)
@@ -567,7 +578,7 @@ proof fn plan_has_lowest_total(
   }
 
   claim script.serves_everyone(catalog)
-    and script.total(catalog) <= optimum(splits, splits.everyone())
+    and script.total(catalog) <= optimum_from(splits, costs.opening, 0, splits.everyone())
 
   prove every fault in 0..catalog.faults.size { script.serves(catalog, fault) } by {
     guided_customer_is_served(catalog, script, fault, first_stage(script), catalog.all_faults(), 0)
@@ -575,6 +586,15 @@ proof fn plan_has_lowest_total(
   }
 
   splits.everyone_has_all_faults()
-  plan_costs_optimum(catalog, costs, questions, script, splits.everyone(), first_stage(script), 0)
+  plan_costs_optimum(
+    catalog,
+    costs,
+    questions,
+    script,
+    splits.everyone(),
+    first_stage(script),
+    0,
+    0,
+  )
   total_is_by_groups(splits, script)
 }

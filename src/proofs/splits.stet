@@ -929,3 +929,92 @@ proof fn entries_fit(catalog: Catalog, groups: [FaultSet], group: FaultId, table
       <= range_list(0, group).sum(each => weight_in(catalog, groups, each))
   }
 }
+
+// The sets that go on after so many of the opening's steps.
+pub spec fn Splits.sets_after(self, opening: [Size], done: Int) -> List<GroupSet> {
+  opaque
+
+  decreases max(done, 0)
+
+  check = opening.get(done - 1) else return [@everyone()]
+  @parts_of_each(@split_for(check), @sets_after(opening, done - 1))
+}
+
+spec fn Splits.parts_of_each(self, split: Int, sets: [GroupSet]) -> List<GroupSet> {
+  sets.flat_map(set => @parts_before(split, set, @width))
+}
+
+proof fn Splits.lists_parts(self, split: Int, set: GroupSet, end: Int) {
+  spec parts = @parts_before(split, set, end)
+  claim every part in parts {
+    part != 0 and any answer in 0..end { part == @part(split, answer, set) }
+  }
+
+  claim every answer in 0..end {
+    @part(split, answer, set) == 0 or parts.has(@part(split, answer, set))
+  }
+
+  if end > 0 {
+    @lists_parts(split, set, end - 1)
+    prove range_list(0, end) == range_list(0, end - 1) + [end - 1]
+  }
+}
+
+proof fn Splits.lists_parts_of_each(self, split: Int, sets: [GroupSet]) {
+  spec parts = @parts_of_each(split, sets)
+
+  decreases sets.size
+
+  claim every part in parts {
+    part != 0 and any set in sets {
+      any answer in 0..@width { part == @part(split, answer, set) }
+    }
+  }
+
+  claim every set in sets {
+    every answer in 0..@width {
+      @part(split, answer, set) == 0 or parts.has(@part(split, answer, set))
+    }
+  }
+
+  if sets.last() is some(last) {
+    earlier = sets[..sets.size - 1]
+    @lists_parts_of_each(split, earlier)
+    @lists_parts(split, last, @width)
+    prove parts == @parts_of_each(split, earlier) + @parts_before(split, last, @width)
+  }
+}
+
+pub proof fn Splits.sets_are_parts(self, opening: [Size], done: Int) {
+  require 0 <= done < opening.size
+  claim every part in @sets_after(opening, done + 1) {
+    part != 0 and any set in @sets_after(opening, done) {
+      any answer in 0..@width { part == @part(@split_for(opening[done]), answer, set) }
+    }
+  }
+
+  unfold @sets_after(opening, done + 1)
+  @lists_parts_of_each(@split_for(opening[done]), @sets_after(opening, done))
+}
+
+pub proof fn Splits.part_goes_on(self, opening: [Size], done: Int, set: GroupSet, answer: Int) {
+  spec part = @part(@split_for(opening[done]), answer, set)
+
+  require 0 <= done < opening.size, 0 <= answer < @width, @sets_after(opening, done).has(set)
+
+  claim part == 0 or @sets_after(opening, done + 1).has(part)
+
+  unfold @sets_after(opening, done + 1)
+  @lists_parts_of_each(@split_for(opening[done]), @sets_after(opening, done))
+}
+
+pub proof fn Splits.sets_are_groups(self, opening: [Size], done: Int) {
+  require 0 <= done <= opening.size
+  decreases done
+  claim every set in @sets_after(opening, done) { set != 0 and @has_all(set) }
+
+  if done > 0 {
+    @sets_are_groups(opening, done - 1)
+    @sets_are_parts(opening, done - 1)
+  }
+}
