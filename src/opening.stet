@@ -21,6 +21,12 @@ pub fn read(texts: [Text], catalog: Catalog) -> List<Size> {
       and every at, text in texts { catalog.written[result[at]].question == text.trim().bytes }
   }
 
+  // It refuses just the texts that the catalog doesn't have, and those that are given twice.
+  claim succeeds == every at, text in texts {
+    (any written in catalog.written { written.question == text.trim().bytes })
+      and every earlier in 0..at { texts[earlier].trim() != text.trim() }
+  }
+
   if texts.is_empty() { return [] }  // This saves a pass over the catalog.
   questions = texts.map(text => text.trim())
   checks = catalog.find_questions(questions)
