@@ -320,12 +320,7 @@ pub fn Splits.left_by(self, opening: [Size]) -> List<GroupSet> {
   claim result == @sets_after(opening, opening.size)
 
   var sets: List<GroupSet> = [@everyone()]
-  for done, check in opening {
-    invariant sets == @sets_after(opening, done)
-
-    proof unfold @sets_after(opening, done + 1)
-    sets = @divide_each(@split_of(check), sets)
-  }
+  for check in opening { sets = @divide_each(@split_of(check), sets) }
 
   sets
 }
@@ -345,6 +340,5 @@ fn Splits.split_of(self, check: Size) -> Size {
   claim never panics
   claim result == @split_for(check)
 
-  prove @checks[@split_for(check)] == check
   @checks.find_where(index => index == check) else panic("every check has a split")
 }

@@ -63,22 +63,15 @@ proof fn plan_meets_opening(
   claim script.meets(catalog, fault, costs.opening[done..], next, suspects)
 
   if done < costs.opening.size {
-    prove costs.opening[done..][1..] == costs.opening[done + 1..]
     check = catalog.checks[costs.opening[done]]
     if done < behind {
       plan_meets_opening(catalog, costs, questions, script, fault, next, suspects, done + 1)
-    } else {
-      prove next is :step(at)
-        and is_best(catalog, costs, questions[at])
-        and is_planned(catalog, questions, script.steps[at], at)
-      prove script.checks_at(next) == [costs.opening[done]]
-      if not check.cures(fault) {
-        answer = check.answer_of[fault]
-        (after, remaining) =
-          (script.after(catalog, fault, next), check.faults_answering(answer, suspects))
-        opening.answer_moves_on(catalog, costs.opening, suspects, costs.opening[done], answer)
-        plan_meets_opening(catalog, costs, questions, script, fault, after, remaining, done + 1)
-      }
+    } else if not check.cures(fault) {
+      answer = check.answer_of[fault]
+      (after, remaining) =
+        (script.after(catalog, fault, next), check.faults_answering(answer, suspects))
+      opening.answer_moves_on(catalog, costs.opening, suspects, costs.opening[done], answer)
+      plan_meets_opening(catalog, costs, questions, script, fault, after, remaining, done + 1)
     }
   }
 }
@@ -208,8 +201,6 @@ proof fn opening_is_paid(
   decreases opening.size - done
   claim optimum_from(splits, opening, done, set) <= total_from(splits, script, set, stage)
 
-  unfold optimum_from(splits, opening, done, set)
-  prove done == opening.size or opening[done..][1..] == opening[done + 1..]
   if done == opening.size {
     costs_at_least_optimum(splits, script, set, stage)
   } else if not splits.catalog.step_helps(opening[done], splits.faults_in(set)) {
@@ -229,10 +220,5 @@ proof fn opening_is_paid(
     }
 
     one_step(splits, script, set, stage, split)
-    sum_le(
-      answers,
-      answer => optimum_from(splits, opening, done + 1, splits.part(split, answer, set)),
-      answer => total_after(splits, script, set, stage, split, answer),
-    )
   }
 }

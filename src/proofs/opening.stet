@@ -27,6 +27,7 @@ pub proof fn answer_moves_on(
 
   claim steps_behind(catalog, opening, remaining) >= min(done + 1, opening.size)
 
+  // Those who are left all answer this step alike, and earlier steps can't help fewer suspects.
   prove not catalog.step_helps(check, remaining)
   prove every at in 0..done { not catalog.step_helps(opening[at], remaining) }
 }

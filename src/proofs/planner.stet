@@ -54,7 +54,6 @@ proof fn answers_stay_expected(catalog: Catalog, costs: Costs, question: Questio
   done = steps_behind(catalog, costs.opening, question.suspects)
   split = split_at(splits, costs.opening, done, groups)
   part = splits.part(split, answer, groups)
-  splits.stands_for_check(split)
   splits.part_has_its_faults(split, answer, groups)
   splits.groups_come_back(part)
   opening.answer_moves_on(catalog, costs.opening, question.suspects, question.check, answer)

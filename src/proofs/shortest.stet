@@ -500,7 +500,6 @@ proof fn plan_costs_optimum(
 
   if done < behind {
     plan_costs_optimum(catalog, costs, questions, script, set, stage, earliest_step, done + 1)
-    unfold optimum_from(splits, costs.opening, done, set)
   } else if stage.place is :step(at) {
     splits.groups_come_back(set)
     prove is_best(catalog, costs, questions[at])
@@ -526,11 +525,6 @@ proof fn plan_costs_optimum(
     stopping_is_free(splits, script, splits.cured(best, set), stage.after(script, solved))
     one_step(splits, script, set, stage, best)
     optimum_takes_step(splits, costs.opening, done, set)
-    sum_le(
-      answers,
-      answer => total_after(splits, script, set, stage, best, answer),
-      answer => optimum_from(splits, costs.opening, later, splits.part(best, answer, set)),
-    )
   } else {
     stopping_is_free(splits, script, set, stage)
   }

@@ -954,10 +954,7 @@ proof fn Splits.lists_parts(self, split: Int, set: GroupSet, end: Int) {
     @part(split, answer, set) == 0 or parts.has(@part(split, answer, set))
   }
 
-  if end > 0 {
-    @lists_parts(split, set, end - 1)
-    prove range_list(0, end) == range_list(0, end - 1) + [end - 1]
-  }
+  if end > 0 { @lists_parts(split, set, end - 1) }
 }
 
 proof fn Splits.lists_parts_of_each(self, split: Int, sets: [GroupSet]) {
@@ -981,7 +978,6 @@ proof fn Splits.lists_parts_of_each(self, split: Int, sets: [GroupSet]) {
     earlier = sets[..sets.size - 1]
     @lists_parts_of_each(split, earlier)
     @lists_parts(split, last, @width)
-    prove parts == @parts_of_each(split, earlier) + @parts_before(split, last, @width)
   }
 }
 
@@ -993,7 +989,6 @@ pub proof fn Splits.sets_are_parts(self, opening: [Size], done: Int) {
     }
   }
 
-  unfold @sets_after(opening, done + 1)
   @lists_parts_of_each(@split_for(opening[done]), @sets_after(opening, done))
 }
 
@@ -1004,7 +999,6 @@ pub proof fn Splits.part_goes_on(self, opening: [Size], done: Int, set: GroupSet
 
   claim part == 0 or @sets_after(opening, done + 1).has(part)
 
-  unfold @sets_after(opening, done + 1)
   @lists_parts_of_each(@split_for(opening[done]), @sets_after(opening, done))
 }
 
