@@ -5,6 +5,7 @@ effort. It also names the faults that no check separates, and compares the scrip
     stet build
     tmp/main examples/printer.txt
     tmp/main examples/printer.txt --current examples/printer-current.txt
+    tmp/main examples/printer.txt --first "Can you print from your phone?"
 
 It exits with 1 for a mistake in a file, 2 for a wrong option or a file that can't be read, and 3 if
 its output was lost. Running out of memory gives 102.
@@ -71,6 +72,30 @@ Now it's less bother to clear the paper path than to ask about it:
 Everyone who reaches a fix pays its effort, and those it cures stop. Only faults without a fix end
 with a free `fix a, b`. "No check separates" is about checks alone.
 
+## Choosing the opening
+`--first TEXT` opens the script with one of the catalog's questions or fixes, whatever its effort.
+Give it several times for several steps, in order. Each branch then goes on by the shortest way. For
+the catalog with fixes above, `--first "Plug it in." --first "Is any paper stuck?"` gives:
+
+    1. Plug it in.
+       solved: done (unplugged)
+       not solved: go to 2
+    2. Is any paper stuck?
+       yes: go to 3
+       no: go to 4
+    3. Clear the paper path.
+       solved: done (paper jam)
+    4. Reinstall the driver.
+       solved: done (old driver, corrupt driver)
+    ---
+    Shortest script with this opening: average effort 9.09, total 100 over 11 cases
+    No check separates: old driver, corrupt driver
+
+A branch skips an opening question that narrows nothing there, and an opening fix that cures none of
+its suspects. A TEXT has to match exactly, apart from the spaces around it, and can't be given twice.
+If it begins with a dash, write `--first=TEXT`. `--current` compares with the script that's printed,
+so a current script without the opening may take less effort.
+
 ## The current script
 Write it as the command prints it, with the catalog's questions, answers, fixes and faults.
 Everything from `---` on is ignored, so an earlier output will do. The comparison gives both scripts'
@@ -83,8 +108,9 @@ written, until cured. They skip faults without one, and fixes that they've alrea
 
 ## Speed
 A set of suspects is a 20-bit mask, and what's known about it is kept in a flat table.
-- src/search.stet starts from all the faults, and solves only the sets that could be in the shortest
-  script. Lower bounds (src/bounds.stet, src/shapes.stet) usually rule out all but a few dozen.
+- src/search.stet starts from all the faults, or from each set that an opening leaves, and solves
+  only the sets that could be in the shortest script. Lower bounds (src/bounds.stet, src/shapes.stet)
+  usually rule out all but a few dozen.
 - If they rule out too little, src/full_table.stet solves every reachable set, eight at a time.
   It also solves every catalog that has fixes, since the bounds only count questions.
 - src/quick_reader.stet reads a catalog in one pass. It leaves pipes, fixes, mistakes and unusual
@@ -117,9 +143,14 @@ for following a script, and src/customer.stet for following a printed one.
 - Every question narrows the suspects, and every fix cures some of them.
 - No script that cures every curable fault, and narrows the rest as far as checks allow, has a lower
   total, even one that shares or repeats steps, or tries fixes at its endings. This covers the
-  search, its three bounds, its memo and the full table.
-- Where steps give the same total, the easier one is chosen, then a fix before a check, and then the
-  one that's listed first (src/costs.stet).
+  search, its three bounds, its memo and the full table. With `--first`, it's the lowest among the
+  scripts that have the same opening.
+- Every customer meets the opening's steps in the order given, and before any other, until they're
+  cured. They skip just those that can't help their suspects.
+- The opening has the question or fix that each `--first` names. It's refused exactly when a TEXT
+  isn't in the catalog, or is given twice (src/opening.stet).
+- After any opening, where steps give the same total, the easier one is chosen, then a fix before a
+  check, and then the one that's listed first (src/costs.stet).
 - Planning always ends, and never panics, given enough memory and stack. It refuses a catalog only
   if the total frequency times the largest effort is above 10^17.
 
@@ -127,8 +158,8 @@ for following a script, and src/customer.stet for following a printed one.
 - A customer who goes by the text alone, finding each step by its number and each answer by its
   label, takes a shortest script's steps for the same effort, and is told its ending's faults. Each
   of those steps helps. The ending says `done` exactly when their fault has a fix.
-- The command prints no script but that text, for the catalog that a reader gave. It doesn't exit
-  with 0 if the text couldn't be written (src/main.stet).
+- The command prints no script but that text, for the catalog that a reader gave and the opening
+  that the options name. It doesn't exit with 0 if the text couldn't be written (src/main.stet).
 
 **Reading a catalog** (src/catalog_file.stet, src/quick_reader.stet)
 - The plain reader accepts exactly the valid files, and gives the faults, checks, answers and fixes
@@ -160,7 +191,7 @@ The proofs trust the compiler, and some of the standard library.
 - The words below `---`, and that each proved figure or finding is put in the right sentence or
   column. They're compared with a customer who reads only the text, on generated scripts.
 - That printing and comparing finish without a panic. Their claims say what they give when they do.
-- The messages for mistakes, the exit codes, and the speed.
+- Reading the command line, the messages for mistakes, the exit codes, and the speed.
 
 The tests also compare the planner with a plain version, the search with the full table, and the two
 readers with each other.
