@@ -131,26 +131,27 @@ It uses one core, because just linking in threads would add a third to a usual r
 takes about twice as long on a processor without AVX-512.
 
 ## What's proved
-The claims are about the tuned code that runs, and hold for any catalog. Three files say what their
-words mean, and are the ones to review: src/catalog_format.stet for a catalog's text, src/script.stet
-for following a script, and src/customer.stet for following a printed one.
+The claims are about the tuned code that runs, and hold for any catalog. To review them, start with
+src/catalog_format.stet for a catalog's text, src/script.stet for following a script, and
+src/customer.stet for following a printed one. The other words that they use are defined beside the
+claims, or in src/catalog.stet, which says what it means for a step to help or to cure.
 
 **The shortest script** (src/planner.stet)
 - If any fix cures a fault, the script has that customer try one that does, and stops there.
-- Following any fault's answers leads to an ending that includes that fault. An ending lists just
-  the suspects who were cured there, or else those who are left. Then none of them has a fix, and no
-  check could tell them apart.
+- Following any fault's answers leads to an ending that includes that fault.
+- A `done` ending lists just the suspects that were cured there. A `fix a, b` ending lists just those
+  that are left: none of them has a fix, and no check tells them apart.
 - Every question narrows the suspects, and every fix cures some of them.
 - No script that cures every curable fault, and narrows the rest as far as checks allow, has a lower
-  total, even one that shares or repeats steps, or tries fixes at its endings. This covers the
-  search, its three bounds, its memo and the full table. With `--first`, it's the lowest among the
-  scripts that have the same opening.
+  total, even one that shares or repeats steps, or tries fixes at its endings. With `--first`, it's
+  the lowest among the scripts that have the same opening.
 - Every customer meets the opening's steps in the order given, and before any other, until they're
-  cured. They skip just those that can't help their suspects.
+  cured. They skip a question that narrows nothing for them, and a fix that cures none of their
+  suspects.
 - The opening has the question or fix that each `--first` names. It's refused exactly when a TEXT
   isn't in the catalog, or is given twice (src/opening.stet).
-- After any opening, where steps give the same total, the easier one is chosen, then a fix before a
-  check, and then the one that's listed first (src/costs.stet).
+- Where the program has a choice of steps that give the same total, it takes the easier one, then a
+  fix before a check, and then the one that's listed first (src/costs.stet).
 - Planning always ends, and never panics, given enough memory and stack. It refuses a catalog only
   if the total frequency times the largest effort is above 10^17.
 
@@ -158,8 +159,8 @@ for following a script, and src/customer.stet for following a printed one.
 - A customer who goes by the text alone, finding each step by its number and each answer by its
   label, takes a shortest script's steps for the same effort, and is told its ending's faults. Each
   of those steps helps. The ending says `done` exactly when their fault has a fix.
-- The command prints no script but that text, for the catalog that a reader gave and the opening
-  that the options name. It doesn't exit with 0 if the text couldn't be written (src/main.stet).
+- That's the only script that the command prints, and it's for the catalog that was read and the
+  opening that was asked for. It doesn't exit with 0 if the text couldn't be written (src/main.stet).
 
 **Reading a catalog** (src/catalog_file.stet, src/quick_reader.stet)
 - The plain reader accepts exactly the valid files, and gives the faults, checks, answers and fixes
@@ -175,7 +176,7 @@ for following a script, and src/customer.stet for following a printed one.
 - Every flaw that's found in the current script is real, with the right faults and step. Every fault
   that the script fails is found, and so is every step that rules nothing out when a customer
   first comes to it.
-- Averages and percentages are rounded to the nearest hundredth, with halves going up.
+- Rounding is to the nearest hundredth, with halves going up (src/report.stet).
 
 The proofs trust the compiler, and some of the standard library.
 
@@ -185,9 +186,10 @@ The proofs trust the compiler, and some of the standard library.
 - That the quick reader ends, doesn't panic as it refills its buffer, and accepts ordinary files. If
   it declined them all, the program would only be slower.
 - That a file which isn't UTF-8 is refused.
-- Reading the current script. The proofs about it start from the script in memory. So it's only
-  tested that cured customers stop at its fixes, and that each ending gets its faults' easiest fixes
-  in the order written.
+- Reading the current script, since the proofs about it start from the script in memory. That
+  includes the rules that cured customers stop at its fixes, and that an ending has its faults'
+  easiest fixes tried in the order written.
+- Working out the averages, the saving, its percentage and the verdict from the proved totals.
 - The words below `---`, and that each proved figure or finding is put in the right sentence or
   column. They're compared with a customer who reads only the text, on generated scripts.
 - That printing and comparing finish without a panic. Their claims say what they give when they do.
