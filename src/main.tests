@@ -670,3 +670,22 @@ test "an opening question that narrows nothing is never asked" with scenarios {
 test "the help lists --first" with scenarios {
   with_tool(() => { expect run_command("--help").stdout.contains("--first TEXT") })
 }
+
+test "a fix whose first line is commented out doesn't answer the check above" with scenarios {
+  catalog = """
+    fault 5: jam
+    fault 3: ink
+    fault 2: cable
+    check 1: Light on?
+      no: cable
+      yes: *
+
+    # fix 5: Clear it.
+      cures: jam
+
+    """
+  with_tool(() => {
+    expect run_with(catalog, "")
+      == refused(1, "catalog:9: `cures` can't be a check's answer. Is a fix's first line missing?")
+  })
+}
