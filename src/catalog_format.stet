@@ -228,10 +228,12 @@ pub spec fn is_valid_check(block: Block, faults: [Pair]) -> Bool {
   }
 }
 
+pub spec fn is_cures_line(line: Pair) -> Bool { line.before == "cures" }
+
 // There's exactly one `cures` line. It has `*`, or names some faults once each.
 pub spec fn are_valid_cures(lines: [Pair], faults: [Pair]) -> Bool {
   lines.size == 1
-    and lines[0].before == "cures"
+    and is_cures_line(lines[0])
     and lines[0].after.size > 0
     and (lines[0].after == "*" or are_faults(names_in(lines[0].after), faults))
 }
@@ -242,11 +244,12 @@ pub spec fn are_valid_answers(answers: [Pair], faults: [Pair]) -> Bool {
     and can_follow(answers[..answers.size - 1], last, faults)
 }
 
-// No label is repeated, there's only one `*`, and no fault is named twice.
+// No label is repeated, there's only one `*`, and no fault is named twice. A line that a fix could
+// have is never an answer, or a fix that lost its first line would change the check above it.
 pub spec fn can_follow(earlier: [Pair], answer: Pair, faults: [Pair]) -> Bool {
   opaque
 
-  if labels_of(earlier).has(answer.before) { return false }
+  if is_cures_line(answer) or labels_of(earlier).has(answer.before) { return false }
   if answer.after.size == 0 { return true }
   if answer.after == "*" { return starred(used(earlier)) is none }
   are_faults(names_in(answer.after), faults) and every fault in faults {

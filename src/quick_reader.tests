@@ -121,6 +121,23 @@ test "nor one with any byte changed" {
   }
 }
 
+test "a fix that has lost its first line is refused, wherever it stands" (seed: u64) {
+  var rng = random.new(seed)
+  lines = any_catalog(seed, 3).split('\n').map(line => "{line}\n")
+  faults = catalog_file.read(lines.join("")).faults.map(fault => fault.name)
+  for at in 1..=lines.size {
+    if lines.get(at) is some(next) and not next.starts_with("check ") { continue }
+    label = one_of(edit rng, [" cures:", "\tcures :\t", "  cures: "])
+    cures = "{label}{one_of(edit rng, ["*", one_of(edit rng, faults), faults.join(", ")])}\n"
+    (above, below) = (lines[..at].join(""), lines[at..].join(""))
+    expect read_plainly("{above}fix 5: x\n{cures}{below}") is not none
+
+    file = "{above}{one_of(edit rng, ["# fix 5: x", "#fix 5: x", ""])}\n{cures}{below}"
+    expect catalog_file.read(file) fails Mistake { line: at + 2, .. }
+    expect read_quickly(file) is none
+  }
+}
+
 test "it declines every kind of mistake" {
   check = "fault 3: a\nfault 1: b\ncheck 1: q\n"
   file = each(
