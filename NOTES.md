@@ -32,8 +32,8 @@
 - The script leaves out answers that no remaining suspect gives. If there's nothing to ask, it's one
   unnumbered line, such as `fix paper jam`.
 - Names, questions and answers match exactly, apart from the spaces around them, and can't be
-  repeated. A fault's name can't have a comma or be `*`, and an answer can't have a colon or begin
-  with `#`. An answer may list no faults.
+  repeated. A fault's name can't have a comma or be `*`, and an answer can't have a colon, begin
+  with `#` or be exactly `cures`. An answer may list no faults.
 - An indented line that has a colon, and begins with `#` and no space, is refused, as in `#1: jam`.
 - Files are UTF-8, and may begin with a single byte-order mark. Only LF or CR LF ends a line. Within
   a line, even a comment, the only control character allowed is a tab. Below a script's `---`, any

@@ -17,6 +17,10 @@ one answer to each check, and `*` stands for all the rest. A line that begins wi
 If you indent one, put a space after the `#`. Beware that an indented `# ` line is always a comment,
 even `# of beeps is 3: paper jam`, so any faults that it lists go to the answer that has `*`.
 
+To comment out a check, comment out all its lines. If you do just the first, its answers go to the
+check above, and that isn't always refused. An answer can't be called `cures`, so the same slip with
+a fix always is.
+
     fault 6: paper jam
     fault 3: unplugged
     fault 1: old driver

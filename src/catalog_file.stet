@@ -240,6 +240,7 @@ fn read_fault(entry: Entry, earlier: [Fault]) -> Fault {
   Fault { name: entry.name, frequency: entry.amount }
 }
 
+pub const cures_label = "cures"
 const cures_form = "cures: FAULT, FAULT"
 
 fn read_fix(entry: Entry, edit catalog: Catalog, listed: ProofOnly<List<Pair>>) {
@@ -256,7 +257,7 @@ fn read_fix(entry: Entry, edit catalog: Catalog, listed: ProofOnly<List<Pair>>) 
 
   line = entry.answers.first() else fail entry.line.mistake("this fix has no `cures` line")
   (label, names) = line.cut_at_colon(cures_form)
-  if label != "cures" { fail line.mistake("expected `{cures_form}`") }
+  if label != cures_label { fail line.mistake("expected `{cures_form}`") }
   if names.is_empty() { fail line.mistake("a fix has to cure some fault") }
   cured = if names == all_others {
     catalog.all_faults()
@@ -334,6 +335,10 @@ fn Answers.read(
   proof catalog_format.named_means_listed(names_in(pair.after), faults, listed)
   prove labels_of(earlier + [pair]) == labels_of(earlier) + [pair.before]
   (label, names) = line.cut_at_colon("ANSWER: FAULT, FAULT")
+  if label == cures_label {
+    fail line.mistake("`cures` can't be a check's answer. Is a fix's first line missing?")
+  }
+
   if not @labels.add(label) { fail line.mistake("this answer is listed twice") }
   proof catalog_format.one_more_answer(earlier, pair)
   prove every fault in faults {

@@ -85,6 +85,14 @@ test "an answer is kept or refused, unless it's commented out with # and a space
   expect catalog.answers(0) == [label.trim(), "other"] and catalog.inseparable_groups().is_empty()
 }
 
+test "only an answer that's exactly `cures` is refused" {
+  check = "{two_faults}check 1: q\n y: *\n"
+  expect refusal("{check} {each("cures: a", "cures :a", "cures:")}")
+    == "5: `cures` can't be a check's answer. Is a fix's first line missing?"
+  label = each("Cures", "cure", "cures it", "it cures", "cures\u{a0}", "solved")
+  expect read("{check} {label}: a").answers(0) == ["y", label]
+}
+
 test "a fix can stand wherever a check can" {
   catalog =
     read("fix 8: Try: this.\n cures : b\n{two_faults}check 1: q\n y: *\nfix 0: a\n cures: *")

@@ -264,6 +264,7 @@ inline fn Reader.read_answer(
   proof piece_is_trimmed(text, start, start, label, colon, clean)
   if label.is_empty() or draft.label_count >= most_answers { fail Declined {} }
   if label[0] > '~' and is_blank(label) { fail Declined {} }
+  if label == catalog_file.cures_label { fail Declined {} }
 
   bit = u64(1) << (fingerprint.of(label) >> 26)
   proof unfold fingerprint.hash_of(label)

@@ -471,7 +471,9 @@ proof fn answer_is_added(before: Reader, after: Reader, listing: Listing, text: 
     and (pair.after.size == 0
       or pair.after == "*"
       or are_new(names_in(pair.after), before.faults, was.named))
-  require catalog_format.is_well_formed(text), is_new_label(listing, pair.before)
+  require catalog_format.is_well_formed(text),
+    is_new_label(listing, pair.before),
+    not catalog_format.is_cures_line(pair)
 
   claim is_consistent(after, listing.with_text(true, text))
 
@@ -661,6 +663,7 @@ proof fn answers_stay_good(
     catalog_format.are_listed(faults, listed),
     faults.size <= max_faults
   require not catalog_format.labels_of(block.answers).has(pair.before),
+    not catalog_format.is_cures_line(pair),
     after.label_hashes == before.label_hashes | bit_for(pair.before)
   require pair.after.size == 0
     or if pair.after == "*" {
