@@ -689,3 +689,136 @@ test "a fix whose first line is commented out doesn't answer the check above" wi
       == refused(1, "catalog:9: `cures` can't be a check's answer. Is a fix's first line missing?")
   })
 }
+
+test "with an opening, the verdict on a script that gives a wrong fix says so" with scenarios {
+  catalog = "fault 5: jam\nfault 3: ink\ncheck 1: Is paper stuck?\n  yes: jam\n  no: ink\n"
+  output = """
+    1. Is paper stuck?
+       yes: fix jam
+       no: fix ink
+    ---
+    Shortest script with this opening: average effort 1.00, total 8 over 8 cases
+    The checks tell every fault apart.
+
+    Current script: average effort 0.00, total 0 over 8 cases
+    The current script takes less effort, by 8, but some of its endings are flawed.
+
+    Fault  Frequency  Current  Shortest
+    jam            5        0         1
+    ink            3        0         1
+
+    Flaws in the current script:
+    - ink: gets the wrong fix, for jam
+
+    """
+  options = `--first "Is paper stuck?" --current current`
+  with_tool(() => {
+    write_file("current", "fix jam\n")
+    expect run_with(catalog, options) == CommandResult { stdout: output }
+  })
+}
+
+test "and on one whose ending is vague, even for faults that never occur" with scenarios {
+  catalog = """
+    fault 5: jam
+    fault 0: ink
+    fault 0: cable
+    check 4: Is paper stuck?
+      yes: jam
+      no: ink, cable
+    check 1: Does it blink?
+      yes: jam
+      no: ink, cable
+    check 1: Light on?
+      yes: jam, ink
+      no: cable
+
+    """
+  output = """
+    1. Is paper stuck?
+       yes: fix jam
+       no: go to 2
+    2. Light on?
+       yes: fix ink
+       no: fix cable
+    ---
+    Shortest script with this opening: average effort 4.00, total 20 over 5 cases
+    The checks tell every fault apart.
+
+    Current script: average effort 1.00, total 5 over 5 cases
+    The current script takes less effort, by 15, but some of its endings are flawed.
+
+    Fault  Frequency  Current  Shortest
+    jam            5        1         4
+    ink            0        1         5
+    cable          0        1         5
+
+    Flaws in the current script:
+    - ink: its ending also lists cable, which the checks can rule out
+    - cable: its ending also lists ink, which the checks can rule out
+
+    """
+  options = `--first "Is paper stuck?" --current current`
+  with_tool(() => {
+    write_file("current", "1. Does it blink?\n   yes: fix jam\n   no: fix ink, cable\n")
+    expect run_with(catalog, options) == CommandResult { stdout: output }
+  })
+}
+
+test "a step that rules nothing out isn't a flawed ending" with scenarios {
+  catalog = """
+    fault 5: jam
+    fault 3: ink
+    fault 2: cable
+    check 9: Is paper stuck?
+      yes: jam
+      no: ink, cable
+    check 1: Light on?
+      yes: jam, ink
+      no: cable
+    fix 2: Clear it.
+      cures: jam
+
+    """
+  script = """
+    1. Clear it.
+       solved: go to the survey
+       not solved: go to 2
+    2. Light on?
+       yes: go to 3
+       no: fix cable
+    3. Light on?
+       yes: fix ink
+
+    """
+  output = """
+    1. Is paper stuck?
+       yes: go to 2
+       no: go to 3
+    2. Clear it.
+       solved: done (jam)
+    3. Light on?
+       yes: fix ink
+       no: fix cable
+    ---
+    Shortest script with this opening: average effort 10.50, total 105 over 10 cases
+    The checks tell every fault apart.
+
+    Current script: average effort 2.80, total 28 over 10 cases
+    The current script takes less effort, by 77.
+
+    Fault  Frequency  Current  Shortest
+    jam            5        2        11
+    ink            3        4        10
+    cable          2        3        10
+
+    Flaws in the current script:
+    - step 3 rules nothing out for ink
+
+    """
+  options = `--first "Is paper stuck?" --first "Light on?" --current current`
+  with_tool(() => {
+    write_file("current", script)
+    expect run_with(catalog, options) == CommandResult { stdout: output }
+  })
+}
