@@ -45,6 +45,13 @@ pub fn comparison(
   current: Script,
   has_opening: Bool = false,
 ) -> Text {
+  // A lower total is never reported without a warning, if the script fails any fault at all.
+  claim if current.total_effort(catalog) is some(total)
+      and total < shortest.total(catalog)
+      and not current.serves_everyone(catalog) {
+    result.contains("some of its endings are flawed.")
+  }
+
   var text = "Current script: "
   if current.total_effort(catalog) is some(total) {
     text.add("{describe_total(catalog, total)}\n")

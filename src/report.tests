@@ -208,7 +208,7 @@ fn expect_true_comparison(catalog: Catalog, opening: [Size] = []) {
   if catalog.checks.is_empty() { return }
   current = any_script(catalog)
   output = output_for(catalog, script_file.read(current, catalog), opening)
-  var total = 0, has_total = true
+  var total = 0, has_total = true, are_all_served = true
   for id, fault in catalog.faults {
     journey = follow_text(current, catalog, id)
     is_served = journey is some(visit)
@@ -216,6 +216,7 @@ fn expect_true_comparison(catalog: Catalog, opening: [Size] = []) {
         or (visit.named.has("f{id}")
           and without_fix(catalog, visit.named).all(name => names_like(catalog, id).has(name))))
     expect output.contains("\n- f{id}: ") == not is_served
+    are_all_served &= is_served
 
     before = if journey is some(visit) { "{visit.effort}" } else { "-" }
     after = follow_text(output, catalog, id)?.effort else panic("everyone reaches an ending")
@@ -237,8 +238,12 @@ fn expect_true_comparison(catalog: Catalog, opening: [Size] = []) {
       "the same effort"
     } else if opening.is_empty() {
       "less effort only"
-    } else {
+    } else if are_all_served {
       "\nThe current script takes less effort, by {-saved}.\n"
+    } else {
+      "\nThe current script takes less effort, by {-saved}, but some of its endings are flawed.\n"
     }
   )
+
+  expect output.contains("endings are flawed") == (saved < 0 and not are_all_served)
 }
