@@ -15,7 +15,8 @@
    lower total effort, weighted by the frequencies. With `--first`, that's among the scripts with
    the same opening: from where it leaves off, no way of going on has a lower total.
 5. The comparison is honest: its totals are exact and include every fix that's tried, and it says
-   when the current script fails a fault.
+   when the current script fails a fault. If a verdict says that the current script takes less
+   effort, and any of its endings is flawed, the verdict says that too.
 6. With twenty faults, I have my answer within seconds. That covers 10,000 checks without fixes, or
    1,000 checks and 100 fixes. More are still accepted.
 7. I meet the opening's steps in the order given, and before any other step. I skip just those that
@@ -48,9 +49,7 @@
   never wrong or vague, and "also lists" counts only faults without a fix.
 - Flaws in the current script are reported, and the exit code is still 0. If some fault never reaches
   an ending, that script has no total.
-- With `--first`, the summary says "with this opening" even if every step of it was skipped. A
-  current script with a lower total "takes less effort, by" so much even if it has flaws, which are
-  listed as usual.
+- With `--first`, the summary says "with this opening" even if every step of it was skipped.
 - A mistake in the catalog's text is reported before a wrong `--first`, and that before a mistake in
   the current script. Two TEXTs that differ only in the spaces around them count as given twice.
 - Averages and percentages are rounded to two places, with halves going up. Totals are exact.

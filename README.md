@@ -98,7 +98,9 @@ the catalog with fixes above, `--first "Plug it in." --first "Is any paper stuck
 A branch skips an opening question that narrows nothing there, and an opening fix that cures none of
 its suspects. A TEXT has to match exactly, apart from the spaces around it, and can't be given twice.
 If it begins with a dash, write `--first=TEXT`. `--current` compares with the script that's printed,
-so a current script without the opening may take less effort.
+so a current script without the opening may take less effort. If any fault has a wrong or vague
+ending in it, even one that never occurs, that verdict adds "but some of its endings are flawed". A
+step that rules nothing out isn't a flawed ending.
 
 ## The current script
 Write it as the command prints it, with the catalog's questions, answers, fixes and faults.
@@ -180,6 +182,8 @@ claims, or in src/catalog.stet, which says what it means for a step to help or t
 - Every flaw that's found in the current script is real, with the right faults and step. Every fault
   that the script fails is found, and so is every step that rules nothing out when a customer
   first comes to it.
+- If the current script has the lower total and fails any fault, the comparison says "some of its
+  endings are flawed" (src/report.stet).
 - Rounding is to the nearest hundredth, with halves going up (src/report.stet).
 
 The proofs trust the compiler, and some of the standard library.
@@ -193,7 +197,8 @@ The proofs trust the compiler, and some of the standard library.
 - Reading the current script, since the proofs about it start from the script in memory. That
   includes the rules that cured customers stop at its fixes, and that an ending has its faults'
   easiest fixes tried in the order written.
-- Working out the averages, the saving, its percentage and the verdict from the proved totals.
+- Working out the averages, the saving, its percentage and the rest of the verdict from the proved
+  totals. That includes never calling a sound script's endings flawed.
 - The words below `---`, and that each proved figure or finding is put in the right sentence or
   column. They're compared with a customer who reads only the text, on generated scripts.
 - That printing and comparing finish without a panic. Their claims say what they give when they do.

@@ -128,14 +128,7 @@ fn bad_outcome(
   }
 }
 
-// Returns a sentence for each flaw.
-pub fn flaws(script: Script, catalog: Catalog) -> List<Text> {
-  claim result.size == find_flaws(script, catalog).size
-
-  find_flaws(script, catalog).map(flaw => describe(flaw, script, catalog))
-}
-
-fn describe(flaw: Flaw, script: Script, catalog: Catalog) -> Text {
+pub fn describe(flaw: Flaw, script: Script, catalog: Catalog) -> Text {
   match flaw {
     :loops(fault, step) => "{catalog.faults[fault].name}: keeps coming back to step {step + 1}"
     :no_branch(fault, step) => {

@@ -2,6 +2,10 @@ import ./planner
 import ./samples { Sample, SampleWithFixes, catalog_of, with_fixes }
 import ./script_file
 
+fn flaws(script: Script, catalog: Catalog) -> List<Text> {
+  find_flaws(script, catalog).map(flaw => describe(flaw, script, catalog))
+}
+
 fn flaws_of(file: Str) -> List<Text> {
   catalog = catalog_of([1, 1, 0], [(1, "100"), (1, "010")])
   flaws(script_file.read(file, catalog), catalog)

@@ -52,19 +52,32 @@ pub fn comparison(
     result.contains("some of its endings are flawed.")
   }
 
+  flaws = audit.find_flaws(current, catalog)
   var text = "Current script: "
   if current.total_effort(catalog) is some(total) {
     text.add("{describe_total(catalog, total)}\n")
-    text.add("{verdict(lowest_total(catalog, shortest), total, has_opening)}\n")
+    has_flawed_ending = flaws.any(flaw => flaw is not :wasted(_, _))
+    prove current.serves_everyone(catalog) or has_flawed_ending
+    lowest = lowest_total(catalog, shortest)
+    text.add("{verdict(lowest, total, has_opening, has_flawed_ending)}\n")
   } else {
     text.add("no total, as some faults never reach an ending\n")
   }
 
+  spec totals = text.bytes
   text.add("\n{efforts_by_fault(catalog, shortest, current)}")
-  flaws = audit.flaws(current, catalog)
   if not flaws.is_empty() { text.add("\nFlaws in the current script:\n") }
-  for flaw in flaws { text.add("- {flaw}\n") }
+  for flaw in flaws { text.add("- {audit.describe(flaw, current, catalog)}\n") }
+  proof last_words_stay(totals, text.bytes, "some of its endings are flawed.")
   text
+}
+
+// Words that end a text's last line are still there when more is added.
+proof fn last_words_stay(start: [u8], whole: [u8], words: [u8]) {
+  require whole.starts_with(start)
+  claim not start.ends_with(words + ['\n']) or whole.contains(words)
+
+  if start.ends_with(words + ['\n']) { prove appears_at(whole, words, start.size - 1 - words.size) }
 }
 
 fn lowest_total(catalog: Catalog, shortest: Script) -> i128 {
@@ -73,12 +86,17 @@ fn lowest_total(catalog: Catalog, shortest: Script) -> i128 {
   shortest.total_effort(catalog) else panic("the shortest script always reaches an ending")
 }
 
-fn verdict(lowest: i128, current: i128, has_opening: Bool) -> Text {
+fn verdict(lowest: i128, current: i128, has_opening: Bool, has_flawed_ending: Bool) -> Text {
+  claim if current < lowest and has_flawed_ending {
+    result.ends_with("some of its endings are flawed.")
+  }
+
   if current == lowest { return "Both scripts take the same effort." }
   if current < lowest {
     // Without the opening to pay for, even a flawless script can have a lower total.
     if has_opening {
-      return "The current script takes less effort, by {lowest - current}."
+      warning = if has_flawed_ending { ", but some of its endings are flawed" } else { "" }
+      return "The current script takes less effort, by {lowest - current}{warning}."
     }
 
     return "The current script takes less effort only because some of its endings are flawed."
