@@ -822,3 +822,28 @@ test "a step that rules nothing out isn't a flawed ending" with scenarios {
     expect run_with(catalog, options) == CommandResult { stdout: output }
   })
 }
+
+test "a current script that sends cured customers on is refused" with scenarios {
+  catalog = """
+    fault 5: jam
+    fault 3: ink
+    fix 2: Clear it.
+      cures: jam
+    fix 4: Change the ink.
+      cures: ink
+
+    """
+  script = """
+    1. Clear it.
+       solved: go to 2
+       not solved: go to 2
+    2. Change the ink.
+       solved: done (ink)
+
+    """
+  with_tool(() => {
+    write_file("current", script)
+    expect run_with(catalog, "--current current")
+      == refused(1, "current:2: cured customers stop here, so `solved` can't go to a step")
+  })
+}
