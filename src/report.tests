@@ -1,4 +1,5 @@
 import sim
+import ./lines { Mistake }
 import ./model
 import ./samples { Sample, SampleWithFixes, any_opening, catalog_of }
 
@@ -206,7 +207,16 @@ test "and when the printed script has an opening" (sample: SampleWithFixes, seed
 
 fn expect_true_comparison(catalog: Catalog, opening: [Size] = []) {
   if catalog.checks.is_empty() { return }
-  current = any_script(catalog)
+  var current = any_script(catalog)
+
+  // A line that would send cured customers on has to be refused, until the writer mends it.
+  while current.lines().find_where(line => line.starts_with(" solved: go to")) is some(at) {
+    expect script_file.read(current, catalog) fails Mistake { line: at + 1, .. }
+    var lines = current.lines().map(line => "{line}\n")
+    lines[at] = " solved: go to the survey\n"
+    current = lines.join("")
+  }
+
   output = output_for(catalog, script_file.read(current, catalog), opening)
   var total = 0, has_total = true, are_all_served = true
   for id, fault in catalog.faults {

@@ -88,10 +88,47 @@ test "an ending has the easiest fix of each fault that has one, in the order wri
   expect read("fix f2,f3 , f0, f1", three_fixes()).start == :ending(0b1111, [1, 0, 2])
 }
 
-test "cured customers stop at a fix, whatever its step says" {
-  line = each("", " solved:\n", " solved: go to 9\n", " solved: fix: it's done\n")
+test "cured customers stop at a fix, whatever words its step has for them" {
+  line = each(
+    "",
+    " solved:\n",
+    " solved: fix: it's done\n",
+    " solved: {each("go to", "go to the survey", "go to 2 shops", "now go to 2", "go to -1")}\n",
+  )
   expect read("1. x1.\n{line} not solved: go to 1", three_fixes()).steps
     == [Step { check: 1, branches: [:ending(0b0100, []), :step(0)] }]
+}
+
+const sent_on = "cured customers stop here, so `solved` can't go to a step"
+
+test "`solved` can't go to any whole number, even if there's no such step" (number: u64) {
+  digits = each("{number}", "00{number}", "{number}{"9".repeat(20)}")
+  line = " solved{each(":", " : ")}go to{each(" ", "  ", "\t")}{digits}{each("", " \r")}"
+  expect read("1. x0.\n not solved: fix f3\n2. x1.\n{line}\n", three_fixes()) fails Mistake {
+    line: 4,
+    message: sent_on,
+  }
+}
+
+test "what would send other customers to a step is never ignored for cured ones" {
+  pieces: List<Text> = ["", " ", "\t", "+", "-", "0", "1", "2", ".", "x"]
+  for first in pieces {
+    for second in pieces {
+      for third in pieces {
+        instruction = "go to{first}{second}{third}"
+        _ = read("1. x0.\n not solved: {instruction}\n2. x1.", three_fixes()) catch _ { continue }
+        expect read("1. x0.\n solved: {instruction}\n2. x1.", three_fixes()) fails Mistake {
+          line: 2,
+          message: sent_on,
+        }
+      }
+    }
+  }
+}
+
+test "under a check, `solved` is an ordinary answer" {
+  catalog = catalog_file.read("fault 1: a\nfault 1: b\ncheck 1: q\n solved: a\n not solved: b")
+  expect read("1. q\n solved: go to 2\n2. q", catalog).steps[0].branches == [:step(1), :missing]
 }
 
 test "a fix's step is checked for mistakes" {
