@@ -108,9 +108,12 @@ Everything from `---` on is ignored, so an earlier output will do. The compariso
 efforts, in total and for each fault. It also lists the current one's flaws: wrong or vague endings,
 missing answers, loops, and steps that rule nothing out.
 
-Cured customers always stop at a fix, so its `solved` line is optional, and what follows the colon is
-ignored. At a `fix a, b` ending, a customer pays to try each named fault's easiest fix, in the order
-written, until cured. They skip faults without one, and fixes that they've already tried.
+Cured customers always stop at a fix, so its `solved` line is optional. If what follows the colon is
+just `go to` and a whole number, the script is refused. Any other text, such as `go to the survey`,
+is ignored. Under a check, an answer called `solved` is an ordinary answer.
+
+At a `fix a, b` ending, a customer pays to try each named fault's easiest fix, in the order written,
+until cured. They skip faults without one, and fixes that they've already tried.
 
 ## Speed
 A set of suspects is a 20-bit mask, and what's known about it is kept in a flat table.

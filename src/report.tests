@@ -213,7 +213,7 @@ fn expect_true_comparison(catalog: Catalog, opening: [Size] = []) {
   while current.lines().find_where(line => line.starts_with(" solved: go to")) is some(at) {
     expect script_file.read(current, catalog) fails Mistake { line: at + 1, .. }
     var lines = current.lines().map(line => "{line}\n")
-    lines[at] = " solved: go to the survey\n"
+    lines[at] = " solved: all done\n"
     current = lines.join("")
   }
 

@@ -113,7 +113,11 @@ pub fn read(file: Str, catalog: Catalog) -> Script {
         "this {if is_fix { "fix" } else { "check" }} has no answer \"{label}\""
       )
       if not listed.add(answer) { fail line.mistake("this answer is listed twice") }
-      if is_fix and answer == solved { continue }
+      if is_fix and answer == solved {
+        if not is_jump(instruction) { continue }
+        fail line.mistake("cured customers stop here, so `solved` can't go to a step")
+      }
+
       next = read_instruction(line, instruction, catalog, easiest, headings.size)
 
       // Nobody takes a branch for an answer that no fault gives, so the step has no room for one.
@@ -127,7 +131,14 @@ pub fn read(file: Str, catalog: Catalog) -> Script {
   Script { start: :step(0), steps }
 }
 
-// Cured customers stop at a fix, whatever its `solved` line says, and even if it has none.
+// It's just `go to` and a whole number, which may be too large for any step, or even for an Int.
+fn is_jump(instruction: Str) -> Bool {
+  rest = instruction.strip_prefix("go to") else return false
+  digits = rest.trim().trim_prefix("+")
+  not digits.is_empty() and rest[0].is_space() and digits.bytes.all(byte => byte.is_digit())
+}
+
+// Cured customers stop at a fix, even if it has no `solved` line.
 fn new_step(index: Size, catalog: Catalog) -> Step {
   check = catalog.checks[index]
   var branches = List.filled(check.answer_count(), Next.missing)
