@@ -653,17 +653,55 @@ test "an opening step can't be given twice" with scenarios {
   })
 }
 
-test "an opening question that narrows nothing is never asked" with scenarios {
+test "an opening question that narrows nothing is never asked, and the summary says so"
+    with scenarios {
   output = """
     fix a, b
     ---
     Shortest script with this opening: average effort 0.00, total 0 over 2 cases
+    Left out of the opening, as it would help nobody: q
     No check separates: a, b
 
     """
   with_tool(() => {
     expect run_with("fault 1: a\nfault 1: b\ncheck 3: q\n  yes: *\n", "--first q")
       == CommandResult { stdout: output }
+  })
+}
+
+test "the opening steps that are left out are named in the order given" with scenarios {
+  catalog = """
+    fault 5: jam
+    fault 3: ink
+    fault 2: cable
+    fix 1: Clear it.
+      cures: jam
+    check 1: Do you accept the terms?
+      yes: jam, ink, cable
+    fix 2: Restart it.
+      cures: jam
+    check 1: Light on?
+      yes: jam, ink
+      no: cable
+
+    """
+  output = """
+    1. Restart it.
+       solved: done (jam)
+       not solved: go to 2
+    2. Light on?
+       yes: fix ink
+       no: fix cable
+    ---
+    Shortest script with this opening: average effort 2.50, total 25 over 10 cases
+    Left out of the opening, as it would help nobody: Do you accept the terms?
+    Left out of the opening, as it would help nobody: Clear it.
+    No check separates: jam, ink
+
+    """
+  options = `--first "Do you accept the terms?" --first "Restart it." --first "Clear it."`
+  with_tool(() => {
+    expect run_with(catalog, options) == CommandResult { stdout: output }
   })
 }
 
