@@ -149,6 +149,22 @@ test "the printed total includes the opening" (sample: SampleWithFixes, seed: u6
   expect_true_summary(catalog, any_opening(catalog, seed))
 }
 
+test "each opening step is in the script or named as left out, and never both" (
+  sample: SampleWithFixes,
+  seed: u64,
+) {
+  catalog = sample.catalog()
+  opening = any_opening(catalog, seed)
+  (script, some(notes)) = output_for(catalog, none, opening).cut_text("---\n")
+    else panic("the summary follows the script")
+  named = opening
+    .map(step => "{catalog.question(step)}")
+    .filter(question => not script.lines().any(line => line.cut(' ').1 == question))
+    .map(question => "Left out of the opening, as it would help nobody: {question}")
+  expect notes.lines()[1..].first_items(named.size).map(line => "{line}") == named
+  expect notes.count("Left out") == named.size
+}
+
 fn expect_true_summary(catalog: Catalog, opening: [Size] = []) {
   output = output_for(catalog, none, opening)
   var total = 0, groups = List<Text>()
