@@ -1,9 +1,7 @@
 # Notes
 
 ## Open questions
-- Should a customer be given an opening step that can't help them? The ticket for `--first` has them
-  meet the opening's steps, but SPEC.md and rule 2 forbid a step that narrows nothing. Rule 2 is
-  kept, so a branch skips such a step, and the report doesn't mention it.
+None.
 
 ## Rules that must always hold
 1. If any fix cures my fault, the script has me try one that does, and stops there. Either way, if I
@@ -21,6 +19,7 @@
    1,000 checks and 100 fixes. More are still accepted.
 7. I meet the opening's steps in the order given, and before any other step. I skip just those that
    rule 2 forbids, and I stop if one cures me.
+8. Every step that I give to `--first` is either in the script or named as left out, and never both.
 
 ## Other rules
 - A frequency or an effort may be 0. Neither may be above 10^17, and nor may the total frequency

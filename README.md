@@ -96,11 +96,16 @@ the catalog with fixes above, `--first "Plug it in." --first "Is any paper stuck
     No check separates: old driver, corrupt driver
 
 A branch skips an opening question that narrows nothing there, and an opening fix that cures none of
-its suspects. A TEXT has to match exactly, apart from the spaces around it, and can't be given twice.
-If it begins with a dash, write `--first=TEXT`. `--current` compares with the script that's printed,
-so a current script without the opening may take less effort. If any fault has a wrong or vague
-ending in it, even one that never occurs, that verdict adds "but some of its endings are flawed". A
-step that rules nothing out isn't a flawed ending.
+its suspects. Each opening step that's nowhere in the script gets a line straight after the summary's
+first, in the order given. One that only some branches skip gets none.
+
+    Left out of the opening, as it would help nobody: Do you accept the terms?
+
+A TEXT has to match exactly, apart from the spaces around it, and can't be given twice. If it begins
+with a dash, write `--first=TEXT`. `--current` compares with the script that's printed, so a current
+script without the opening may take less effort. If any fault has a wrong or vague ending in it, even
+one that never occurs, that verdict adds "but some of its endings are flawed". A step that rules
+nothing out isn't a flawed ending.
 
 ## The current script
 Write it as the command prints it, with the catalog's questions, answers, fixes and faults.
@@ -187,6 +192,8 @@ claims, or in src/catalog.stet, which says what it means for a step to help or t
   first comes to it.
 - If the current script has the lower total and fails any fault, the comparison says "some of its
   endings are flawed" (src/report.stet).
+- An opening step gets a "Left out" line exactly when it's nowhere in the script (src/report.stet).
+  Putting those lines in the summary, in order, is only tested.
 - Rounding is to the nearest hundredth, with halves going up (src/report.stet).
 
 The proofs trust the compiler, and some of the standard library.

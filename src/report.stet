@@ -21,22 +21,41 @@ pub fn output_for(catalog: Catalog, current: Script?, opening: [Size] = []) -> T
   }
 
   shortest = planner.shortest_script(catalog, opening)
-  has_opening = not opening.is_empty()
-  var notes = summary(catalog, shortest, has_opening)
+  var notes = summary(catalog, shortest, opening)
   if current is some(script) {
-    notes.add("\n{comparison(catalog, shortest, script, has_opening)}")
+    notes.add("\n{comparison(catalog, shortest, script, not opening.is_empty())}")
   }
 
   script_file.write_with_notes(shortest, catalog, notes)
 }
 
-pub fn summary(catalog: Catalog, shortest: Script, has_opening: Bool = false) -> Text {
-  heading = if has_opening { "Shortest script with this opening" } else { "Shortest script" }
+pub fn summary(catalog: Catalog, shortest: Script, opening: [Size] = []) -> Text {
+  proved require catalog.is_unambiguous() and catalog.has_steps(opening)
+
+  heading = if opening.is_empty() { "Shortest script" } else { "Shortest script with this opening" }
   var text = "{heading}: {describe_total(catalog, lowest_total(catalog, shortest))}\n"
+  for line in left_out_lines(catalog, shortest, opening) { text.add("{line}\n") }
   groups = catalog.inseparable_groups()
   if groups.is_empty() { text.add("The checks tell every fault apart.\n") }
   for group in groups { text.add("No check separates: {catalog.names_of(group)}\n") }
   text
+}
+
+const left_out = "Left out of the opening, as it would help nobody: "
+
+fn left_out_lines(catalog: Catalog, script: Script, opening: [Size]) -> List<Text> {
+  proved require catalog.is_unambiguous() and catalog.has_steps(opening)
+
+  // Each of the opening's steps is either in the script or named, and never both.
+  claim every check in opening {
+    (any line in result {
+      line.bytes == left_out.bytes + catalog.written[check].question
+    }) != any step in script.steps { step.check == check }
+  }
+
+  opening
+    .filter(check => script.steps.all(step => step.check != check))
+    .map(check => "{left_out}{catalog.question(check)}")
 }
 
 pub fn comparison(
