@@ -885,3 +885,32 @@ test "a current script that sends cured customers on is refused" with scenarios 
       == refused(1, "current:2: cured customers stop here, so `solved` can't go to a step")
   })
 }
+
+const pasted_break =
+  "the line has a control character, U+2028 or U+2029, that may look like a break"
+
+test "a fault isn't lost behind a comment and a pasted line break" with scenarios {
+  catalog = """
+    fault 5: jam
+    # a note\u{2028}fault 3: cable
+    fault 2: ink
+    check 1: Is paper stuck?
+      yes: jam
+      no: *
+
+    """
+  with_tool(() => {
+    expect run_with(catalog, "") == refused(1, "catalog:2: {pasted_break}")
+  })
+}
+
+test "nor is an answer in the current script" with scenarios {
+  catalog = "fault 5: jam\nfault 3: ink\ncheck 1: Is paper stuck?\n  yes: jam\n  no: ink\n"
+  with_tool(() => {
+    write_file(
+      "current",
+      "1. Is paper stuck?\n   yes: fix jam\n   # a note\u{2029}   no: fix ink\n",
+    )
+    expect run_with(catalog, "--current current") == refused(1, "current:3: {pasted_break}")
+  })
+}
