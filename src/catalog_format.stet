@@ -187,13 +187,23 @@ pub spec fn is_well_formed(text: [u8]) -> Bool {
 
 pub spec fn has_label(text: [u8]) -> Bool { text.has(':') and not is_blank(pair_of(text).before) }
 
-// In UTF-8, the control characters that aren't ASCII are C2 80 to C2 9F.
+// In UTF-8, the control characters that aren't ASCII are C2 80 to C2 9F. The line and
+// paragraph separators count too, so no line has anything in it that Unicode takes for a break.
 pub spec fn has_control(text: [u8]) -> Bool {
   any at, byte in text {
     (byte < ' ' and byte != '\t')
       or byte == 0x7f
       or (byte == 0xc2 and at + 1 < text.size and text[at + 1] < 0xa0)
+      or has_separator_at(text, at)
   }
+}
+
+// U+2028 is E2 80 A8, and U+2029 is E2 80 A9.
+pub spec fn has_separator_at(text: [u8], at: Int) -> Bool {
+  0 <= at < text.size - 2
+    and text[at] == 0xe2
+    and text[at + 1] == 0x80
+    and text[at + 2] is 0xa8 | 0xa9
 }
 
 pub spec fn is_blank(text: [u8]) -> Bool {

@@ -112,10 +112,10 @@ test "comments, blank lines, a byte-order mark and CR LF are passed over" {
 
 expect significant("a\nb\u{1b}[2J") fails Mistake { line: 2, .. }
 
-test "a line is refused for just the control characters, other than a tab" {
+test "a line is refused for just the control characters and separators, other than a tab" {
   start = each("a", "a\n#")
-  for code in 0..u32(0x300) {
-    is_control = code != '\t' and (code < 0x20 or 0x7f <= code <= 0x9f)
+  for code in 0..u32(0x11_0000) {
+    is_control = code != '\t' and (code < 0x20 or 0x7f <= code <= 0x9f or code is 0x2028 | 0x2029)
     character = Char.of(code) else continue
     is_refused = significant("{start}{character}b").is_empty() catch _ { true }
     expect is_refused == (is_control and character != '\n')

@@ -138,6 +138,23 @@ test "a fix that has lost its first line is refused, wherever it stands" (seed: 
   }
 }
 
+test "whatever else Unicode takes for a line break is refused, anywhere in a line" (seed: u64) {
+  var rng = random.new(seed)
+  file = any_catalog(seed, Int(seed % 4)).char_list().map(character => "{character}")
+  for line_break in ["\u{b}", "\u{85}", "\u{2028}", "\u{2029}"] {
+    at = rng.below(file.size + 1)
+    above = file[..at].join("")
+    pasted = "{above}{line_break}{file[at..].join("")}"
+    expect catalog_file.read(pasted) fails Mistake { line: above.count("\n") + 1, .. }
+    expect read_quickly(pasted) is none
+  }
+}
+
+test "dashes, curly quotes and the separators' other neighbors are still read quickly" {
+  character = each("—", "’", "…", "\u{2027}", "\u{202a}", "\u{2068}", "\u{20a9}", "\u{3028}", "¨")
+  expect_read("# {character}\nfault 1: a{character}\ncheck 1: q{character}\n y: a{character}")
+}
+
 test "it declines every kind of mistake" {
   check = "fault 3: a\nfault 1: b\ncheck 1: q\n"
   file = each(

@@ -50,6 +50,15 @@ test "no text below the end mark changes the script" (notes: List<Char>) {
   expect read("{script}{mark}{below}", catalog) == read(script, catalog)
 }
 
+test "a line or paragraph separator is refused anywhere above the end mark" {
+  catalog = with_fixes(catalog_of([1, 1], []), [(1, 0b01)])
+  file = "# note\n1. x0.\n solved: done\n\n not solved: fix f1\n---"
+  (separator, at) = (each("\u{2028}", "\u{2029}"), each(0..=file.size))
+  line = file[..at].count("\n") + 1
+  expect read("{file[..at]}{separator}{file[at..]}\n", catalog) fails Mistake { line: line, .. }
+  expect read("{file}\n{separator}", catalog) == read(file, catalog)
+}
+
 fn refusal(file: Str) -> Text {
   catalog = catalog_of([1, 1], [(1, "01")])
   _ = read(file, catalog) catch mistake { return "{mistake.line else 0}: {mistake.message}" }
