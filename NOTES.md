@@ -36,8 +36,9 @@ None.
   with `#` or be exactly `cures`. An answer may list no faults.
 - An indented line that has a colon, and begins with `#` and no space, is refused, as in `#1: jam`.
 - Files are UTF-8, and may begin with a single byte-order mark. Only LF or CR LF ends a line. Within
-  a line, even a comment, the only control character allowed is a tab. Below a script's `---`, any
-  UTF-8 will do.
+  a line, even a comment, the only control character allowed is a tab, though a form feed or a
+  spare CR at a line's edge counts as a space. U+2028 and U+2029 count as control characters. Below
+  a script's `---`, any UTF-8 will do.
 - In the comparison's table, a tab or a text-direction override in a fault's name is shown as U+FFFD.
 - The current script's steps are numbered 1, 2, 3 and so on, and it starts at step 1. Several
   branches may share a step. A step or a branch that no fault reaches isn't a flaw.

@@ -21,6 +21,11 @@ To comment out a check, comment out all its lines. If you do just the first, its
 check above, and that isn't always refused. An answer can't be called `cures`, so the same slip with
 a fix always is.
 
+Names match exactly, apart from the plain spaces and tabs around them. A no-break space counts as
+part of a name, so a pasted `jam` that ends with one is a different fault. Only LF or CR LF ends a
+line. U+2028 and U+2029, which some editors show as line breaks, are refused like control characters,
+even in a comment, both here and in the current script.
+
     fault 6: paper jam
     fault 3: unplugged
     fault 1: old driver
@@ -178,7 +183,8 @@ claims, or in src/catalog.stet, which says what it means for a step to help or t
 
 **Reading a catalog** (src/catalog_file.stet, src/quick_reader.stet)
 - The plain reader accepts exactly the valid files, and gives the faults, checks, answers and fixes
-  that they list. It always ends, and never panics.
+  that they list. It always ends, and never panics. No valid file has U+2028 or U+2029, or a check
+  with the answer `cures`.
 - The quick reader accepts no UTF-8 file that the plain one refuses, and gives the same catalog.
 - In every catalog, each fault has one answer to each check, and that answer has a label.
 
@@ -205,8 +211,8 @@ The proofs trust the compiler, and some of the standard library.
   it declined them all, the program would only be slower.
 - That a file which isn't UTF-8 is refused.
 - Reading the current script, since the proofs about it start from the script in memory. That
-  includes the rules that cured customers stop at its fixes, and that an ending has its faults'
-  easiest fixes tried in the order written.
+  includes the rules that cured customers stop at its fixes, that `solved: go to 2`, U+2028 and
+  U+2029 are refused, and that an ending has its faults' easiest fixes tried in the order written.
 - Working out the averages, the saving, its percentage and the rest of the verdict from the proved
   totals. That includes never calling a sound script's endings flawed.
 - The words below `---`, and that each proved figure or finding is put in the right sentence or

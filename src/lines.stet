@@ -57,11 +57,13 @@ pub fn significant(file: Str) -> List<Line> {
     if line.text.is_empty() { continue }
 
     // Names are printed as they're written, so they mustn't be able to control a terminal. In a
-    // comment, a lone CR would hide what an editor shows as the next line.
+    // comment, a lone CR, U+2028 or U+2029 would hide what an editor shows as the next line.
     if any_control(line.text) {
       proof unfold catalog_format.is_well_formed(line.text.bytes)
       proof catalog_format.bad_line_stays(parts, index + 1)
-      fail line.mistake("the line has a control character")
+      is_pasted = line.text.contains("\u{2028}") or line.text.contains("\u{2029}")
+      hint = if is_pasted { ", U+2028 or U+2029, that may look like a break" } else { "" }
+      fail line.mistake("the line has a control character{hint}")
     }
 
     if not line.text.starts_with("#") {
@@ -96,8 +98,10 @@ fn any_control(text: [u8]) -> Bool {
   claim result == has_control(text)
 
   for at, byte in text {
-    if (byte < ' ' and byte != '\t') or byte == 0x7f { return true }
+    if byte is ' '..='~' | '\t' { continue }
+    if byte <= 0x7f { return true }
     if byte == 0xc2 and text.get(at + 1) is some(next) and next < 0xa0 { return true }
+    if byte == 0xe2 and text[at + 1..] is [0x80, 0xa8 | 0xa9, ..] { return true }
   }
 
   false

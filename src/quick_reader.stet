@@ -9,7 +9,7 @@ import masks
 import ./catalog { Amount, AnswerId, AnswerOf, Catalog, Check, Fault, as_lines, is_line }
 import ./catalog_file
 import ./catalog_format {
-  Block, Listing, Pair, are_spaces, names_in, naming, pair_of, starred, used,
+  Block, Listing, Pair, are_spaces, has_separator_at, names_in, naming, pair_of, starred, used,
 }
 import ./fault_set { FaultByte, FaultId, FaultSet, has, max_faults }
 import ./fingerprint
@@ -565,10 +565,14 @@ inline fn is_plain_ascii(text: [u8]) -> Bool {
 }
 
 // The text has to be UTF-8, with no control characters but tabs, LF and CR LF. Those that aren't
-// ASCII are C2 80 to C2 9F. The last byte is known to be a newline.
+// ASCII are C2 80 to C2 9F, E2 80 A8 and E2 80 A9. The last byte is known to be a newline.
 simd fn is_printable(text: [u8]) -> Bool {
   claim if result {
     is_utf8(text) and every at in 1..text.size { is_allowed(text[at - 1], text[at]) }
+  }
+
+  claim if result {
+    every at in 2..text.size { not has_separator_at(text, at - 2) }
   }
 
   var is_odd = u8(0)
@@ -577,6 +581,10 @@ simd fn is_printable(text: [u8]) -> Bool {
     is_layout = (byte == '\n') | (byte == '\t') | ((byte == '\r') & (next == '\n'))
     is_control = (byte < ' ') | (byte == 0x7f) | ((byte == 0xc2) & (next < 0xa0))
     is_odd |= u8(is_control & (not is_layout))
+  }
+
+  for at in 2..text.size {
+    is_odd |= u8((text[at - 2] == 0xe2) & (text[at - 1] == 0x80) & (text[at] | 1 == 0xa9))
   }
 
   is_odd == 0 and text.utf8() is not none

@@ -59,7 +59,9 @@ spec fn is_clean(text: [u8], end: Int) -> Bool {
     and ends_with_line(text[..end])
     and is_text(text, end)
     and (end == 0 or text[end - 1] == '\n')
-    and every at in 0..end - 1 { is_allowed(text[at], text[at + 1]) }
+    and every at in 0..end - 1 {
+      is_allowed(text[at], text[at + 1]) and not has_separator_at(text, at)
+    }
 }
 
 // There's a newline from `start` on, with a whole window after it.
