@@ -27,6 +27,11 @@ test "it reads faults and checks in any order" {
   expect catalog.checks[0].answer_of[..3] == [1, 1, 0]
 }
 
+test "a no-break space is part of a name" {
+  catalog = read("fault 1: jam\nfault 1: jam\u{a0}\ncheck 1: q\n y: jam\u{a0}\n n: jam")
+  expect catalog.checks[0].answer_of[..2] == [1, 0]
+}
+
 test "a check can have any number of answers that no fault gives" {
   unused = List.filled_by(300, i => " unused {i}:\n").join("")
   catalog = read("{two_faults}check 1: q\n{unused} y: b\n n: a")

@@ -36,3 +36,17 @@ grep -qxF 'Both scripts take the same effort.' comparison
 timeout 30 "$PROGRAM" catalog \
   --first 'What does test 19999 show?' --first 'What does test 0 show?' > opened
 grep -qF 'with this opening: average effort 10.20, total 183388 over 17983 cases' opened
+
+# With every check in the opening, each is either in the script or named as left out.
+sed -n 's/^check [0-9]*: //p' catalog > questions
+(
+  set -f
+  IFS='
+'
+  timeout 30 "$PROGRAM" catalog $(sed 's/^/--first=/' questions) > opened
+)
+{
+  sed -n 's/^[0-9]*\. //p' opened | sort -u
+  sed -n 's/^Left out of the opening, as it would help nobody: //p' opened
+} | sort > accounted
+sort questions | cmp - accounted

@@ -44,6 +44,33 @@ expect_text err 'no such file or folder'
 printf '\377\n' > binary
 expect_exit 2 binary
 
+# The file has a mistake in its last line, and is passed after the other arguments. It gets no
+# script, whether it's read as a file or through a pipe.
+expect_refused() {
+  file=$1
+  shift
+  line=$(($(wc -l < "$file")))
+  expect_exit 1 "$@" "$file"
+  expect_text err "$file:$line: "
+  [ ! -s out ]
+  cat "$file" | expect_exit 1 "$@" /dev/stdin
+  expect_text err "/dev/stdin:$line: "
+  [ ! -s out ]
+}
+
+{ cat catalog; printf '# fix 1: Mend it.\n  cures: dead speaker\n'; } > half-a-fix
+expect_refused half-a-fix
+
+{ cat catalog; printf '# a note\342\200\250fault 1: no signal\n'; } > pasted
+expect_refused pasted
+
+{ cat catalog; printf 'fix 1: Charge it.\n  cures: flat battery\n'; } > with-fix
+printf '1. Charge it.\n  solved: go to 1\n' > sent-on
+expect_refused sent-on with-fix --current
+
+printf '1. Charge it.\n  # a note\342\200\251  not solved: fix dead speaker\n' > pasted
+expect_refused pasted with-fix --current
+
 if [ -c /dev/full ]; then
   code=0
   "$PROGRAM" catalog > /dev/full 2> err || code=$?
