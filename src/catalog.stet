@@ -318,9 +318,7 @@ pub fn Catalog.find_questions(self, questions: [Str]) -> Map<Text, Size> {
 
   proof @has_hashes()
   hashes = Set.of(questions.map(question => fingerprint.of(question)))
-  prove every question in questions { hashes.has(fingerprint.hash_of(question.bytes)) } by {
-    unfold fingerprint.hash_of(question.bytes)
-  }
+  prove every question in questions { hashes.has(fingerprint.hash_of(question.bytes)) }
 
   var found = Map<Text, Size>()
   for index, check in @checks {

@@ -83,20 +83,10 @@ pub fn comparison(
     text.add("no total, as some faults never reach an ending\n")
   }
 
-  spec totals = text.bytes
   text.add("\n{efforts_by_fault(catalog, shortest, current)}")
   if not flaws.is_empty() { text.add("\nFlaws in the current script:\n") }
   for flaw in flaws { text.add("- {audit.describe(flaw, current, catalog)}\n") }
-  proof last_words_stay(totals, text.bytes, "some of its endings are flawed.")
   text
-}
-
-// Words that end a text's last line are still there when more is added.
-proof fn last_words_stay(start: [u8], whole: [u8], words: [u8]) {
-  require whole.starts_with(start)
-  claim not start.ends_with(words + ['\n']) or whole.contains(words)
-
-  if start.ends_with(words + ['\n']) { prove appears_at(whole, words, start.size - 1 - words.size) }
 }
 
 fn lowest_total(catalog: Catalog, shortest: Script) -> i128 {

@@ -236,9 +236,6 @@ proof fn pattern_was_seen(
 
   prove every other in 0..splits.checks.size {
     patterns_of(splits, high, other) & seen == 0 or has_match(splits, high, after, other, effort)
-  } by {
-    prove patterns_of(splits, high, other) & seen_before != 0
-      or (seen != seen_before and patterns & patterns_of(splits, high, other) != 0) by bits
   }
 }
 
@@ -432,6 +429,4 @@ proof fn batch_is_affordable(
 proof fn has_few_answers(splits: Splits, split: Int) {
   require 0 <= split < splits.checks.size
   claim 0 < answers_for(splits, split).size <= max_faults + 1
-
-  parts_share_answers(splits, split, 0, 0)
 }

@@ -412,8 +412,6 @@ proof fn questions_take_effort(splits: CheckSplits, split: Int, set: GroupSet) {
       )
       prove questions_in_all(splits, split, set, part)
         == splits.frequency(part) + questions_in_all(splits, best, part, part)
-    } else {
-      prove questions_in_all(splits, split, set, part) == splits.frequency(part)
     }
   }
 

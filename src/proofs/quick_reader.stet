@@ -505,12 +505,7 @@ proof fn answer_is_added(before: Reader, after: Reader, listing: Listing, text: 
     )
     catalog_format.good_lines_grow(listing, true, text)
     prove checks[..checks.size - 1] == listing.checks[..listing.checks.size - 1]
-    prove after.wording[..start] == before.wording[..start]
-    prove after.wording[start..]
-      == before.wording[start..] + if pair.after.size > 0 { line } else { [] }
   }
-
-  unfold is_consistent(after, listing.with_text(true, text))
 }
 
 // The check is the draft, with its `*` answer given to all the faults that weren't named.

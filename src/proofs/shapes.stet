@@ -537,7 +537,6 @@ proof fn alone_is_below(
     prove staying.count_ones() > 0
     base = splits.other_answer(best, kept, chosen)
     splits.has_few_members(chosen)
-    optimum.parts_are_smaller(splits, best, kept, chosen)
     complete_sums_are_spread(splits, easiest, alone, with_another)
     spent_by_shape(splits, alone, alone[0], with_another[0], set, chosen, kept, base)
     shape_is_settled(
@@ -582,8 +581,6 @@ proof fn another_gives_one_answer(
   if has(giving, other) {
     prove giving & both == (giving & chosen) | fault_set.only(other) by bits
     fault_set.adds_one(giving & chosen, other)
-  } else {
-    prove giving & both == giving & chosen by bits
   }
 }
 

@@ -295,12 +295,6 @@ proof fn cured_is_curable(splits: Splits, split: Int, group: FaultId) {
   require group < splits.groups.size
   claim not cures_in(splits.catalog.checks, splits.checks, splits.groups, split, group)
     or has(splits.curable, group)
-
-  (faults, member) = (splits.groups[group], splits.member_of(group))
-  prove faults != 0 and member == faults.trailing_zeros()
-  if cures_in(splits.catalog.checks, splits.checks, splits.groups, split, group) {
-    prove splits.catalog.checks[splits.checks[split]].cures(member)
-  }
 }
 
 // Under a fix, each group is either cured or in the row for `not solved`.
@@ -325,7 +319,6 @@ pub proof fn Splits.fix_has_one_part(self, split: Int, answer: Int, set: GroupSe
   require @is_fix(split), 0 <= answer < @width, answer != not_solved, @has_all(set)
   claim @part(split, answer, set) == 0
 
-  fix_has_two_answers(self, split)
   @members_are_groups(set)
   @parts_follow_answers(split, answer, set)
 }
@@ -342,8 +335,6 @@ pub proof fn Splits.parts_follow_answers(self, split: Int, answer: Int, set: Gro
 pub proof fn Splits.members_are_groups(self, set: GroupSet) {
   claim @has_all(set)
     == every group in 0..max_faults { not has(set, group) or group < @groups.size }
-
-  fault_set.is_below(set, @groups.size)
 }
 
 pub proof fn Splits.spare_keeps_whole(self, split: Int, set: GroupSet) {
@@ -381,7 +372,6 @@ proof fn some_fix_narrows(splits: Splits, set: GroupSet) {
   splits.curable_is_by_member(group)
   member = splits.member_of(group)
   if splits.catalog.checks.find_where(check => check.cures(member)) is some(index) {
-    splits.stands_for_check(splits.split_for(index))
     splits.narrows_if_answers_differ(splits.split_for(index), set, group, group)
   }
 }
