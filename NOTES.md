@@ -46,8 +46,8 @@ None.
   `solved:`, a control character is refused. A fix that cures none of the suspects "rules nothing
   out", but one that's tried at an ending isn't a step, so it's never reported.
 - A fix's `solved: go to N` is refused even if there's no step N, or nobody reaches that line. N is
-  any run of digits, after spaces or tabs, and may have a `+`, as in any other `go to`. `go to -1`,
-  `go to 2.` and `Go to 2` are other text, and are ignored.
+  any run of digits, with or without a `+`, after some spaces or tabs. `go to -1`, `go to 2.` and
+  `Go to 2` are other text, and are ignored.
 - If a fault's easiest fixes tie, an ending uses the first listed. A cured customer's ending is
   never wrong or vague, and "also lists" counts only faults without a fix.
 - Flaws in the current script are reported, and the exit code is still 0. If some fault never reaches

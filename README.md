@@ -17,15 +17,6 @@ one answer to each check, and `*` stands for all the rest. A line that begins wi
 If you indent one, put a space after the `#`. Beware that an indented `# ` line is always a comment,
 even `# of beeps is 3: paper jam`, so any faults that it lists go to the answer that has `*`.
 
-To comment out a check, comment out all its lines. If you do just the first, its answers go to the
-check above, and that isn't always refused. An answer can't be called `cures`, so the same slip with
-a fix always is.
-
-Names match exactly, apart from the plain spaces and tabs around them. A no-break space counts as
-part of a name, so a pasted `jam` that ends with one is a different fault. Only LF or CR LF ends a
-line. U+2028 and U+2029, which some editors show as line breaks, are refused like control characters,
-even in a comment, both here and in the current script.
-
     fault 6: paper jam
     fault 3: unplugged
     fault 1: old driver
@@ -50,6 +41,15 @@ That catalog gives:
     ---
     Shortest script: average effort 3.91, total 43 over 11 cases
     No check separates: old driver, corrupt driver
+
+To comment out a check, comment out all its lines. If you do just the first, its answers go to the
+check above, and that isn't always refused. An answer can't be called `cures`, so the same slip with
+a fix always is.
+
+Names match exactly, apart from the plain spaces and tabs around them. A no-break space counts as
+part of a name, so a pasted `jam` that ends with one is a different fault. Only LF or CR LF ends a
+line. U+2028 and U+2029, which some editors show as line breaks, are refused like control characters,
+even in a comment, both here and in the current script.
 
 ## Fixes
 A fix can stand wherever a check can. It has an effort, and one `cures` line that lists its faults,

@@ -187,8 +187,8 @@ pub spec fn is_well_formed(text: [u8]) -> Bool {
 
 pub spec fn has_label(text: [u8]) -> Bool { text.has(':') and not is_blank(pair_of(text).before) }
 
-// In UTF-8, the control characters that aren't ASCII are C2 80 to C2 9F. The line and
-// paragraph separators count too, so no line has anything in it that Unicode takes for a break.
+// In UTF-8, the control characters that aren't ASCII are C2 80 to C2 9F. The line and paragraph
+// separators count too, so nothing that an editor may show as a break can hide text in a line.
 pub spec fn has_control(text: [u8]) -> Bool {
   any at, byte in text {
     (byte < ' ' and byte != '\t')
