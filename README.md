@@ -14,8 +14,9 @@ its output was lost. Running out of memory gives 102.
 List up to twenty faults with their frequencies, and any number of checks with their efforts. Both
 are whole numbers. Indent each answer, and list the faults that give it. Every fault gives exactly
 one answer to each check, and `*` stands for all the rest. A line that begins with `#` is a comment.
-If you indent one, put a space after the `#`. Beware that an indented `# ` line is always a comment,
-even `# of beeps is 3: paper jam`, so any faults that it lists go to the answer that has `*`.
+If you indent one, put a space after the `#`: an answer can't begin with `#`, so an indented line with
+a colon, such as `#1: jam`, is refused. Beware that an indented `# ` line is always a comment, even
+`# of beeps is 3: paper jam`, so any faults that it lists go to the answer that has `*`.
 
     fault 6: paper jam
     fault 3: unplugged
@@ -48,8 +49,8 @@ a fix always is.
 
 Names match exactly, apart from the plain spaces and tabs around them. A no-break space counts as
 part of a name, so a pasted `jam` that ends with one is a different fault. Only LF or CR LF ends a
-line. U+2028 and U+2029, which some editors show as line breaks, are refused like control characters,
-even in a comment, both here and in the current script.
+line. Within one, every control character but a tab is refused, and so are U+2028 and U+2029, which
+some editors show as line breaks. That holds even in a comment, both here and in the current script.
 
 ## Fixes
 A fix can stand wherever a check can. It has an effort, and one `cures` line that lists its faults,
@@ -106,11 +107,12 @@ first, in the order given. One that only some branches skip gets none.
 
     Left out of the opening, as it would help nobody: Do you accept the terms?
 
-A TEXT has to match exactly, apart from the spaces around it, and can't be given twice. If it begins
-with a dash, write `--first=TEXT`. `--current` compares with the script that's printed, so a current
-script without the opening may take less effort. If any fault has a wrong or vague ending in it, even
-one that never occurs, that verdict adds "but some of its endings are flawed". A step that rules
-nothing out isn't a flawed ending.
+A TEXT has to match exactly, apart from the spaces around it, and can't be given twice, even with
+other spaces around it. If it begins with a dash, write `--first=TEXT`.
+
+`--current` compares with the script that's printed, so a current script without the opening may take
+less effort. If any fault has a wrong or vague ending in it, even one that never occurs, that verdict
+adds "but some of its endings are flawed". A step that rules nothing out isn't a flawed ending.
 
 ## The current script
 Write it as the command prints it, with the catalog's questions, answers, fixes and faults.
@@ -119,8 +121,10 @@ efforts, in total and for each fault. It also lists the current one's flaws: wro
 missing answers, loops, and steps that rule nothing out.
 
 Cured customers always stop at a fix, so its `solved` line is optional. If what follows the colon is
-just `go to` and a whole number, the script is refused. Any other text, such as `go to the survey`,
-is ignored. Under a check, an answer called `solved` is an ordinary answer.
+just `go to`, some spaces or tabs, and any run of digits with or without a `+`, the script is refused,
+even if there's no such step or nobody reaches that line. Any other text is ignored, such as
+`go to the survey`, `go to -1`, `go to 2.` or `Go to 2`. Under a check, an answer called `solved` is
+an ordinary answer.
 
 At a `fix a, b` ending, a customer pays to try each named fault's easiest fix, in the order written,
 until cured. They skip faults without one, and fixes that they've already tried.
