@@ -1,4 +1,7 @@
-// What the writers know: the faults, the checks that tell them apart, and the fixes.
+// What the writers know: the faults, the checks that tell them apart, and the fixes that cure them.
+//
+// Throughout the program, an action is a check or a fix, and a check is never a fix. A step is one
+// of a script's numbered steps, each of which has an action.
 part proofs/catalog
 
 import ./fault_set { FaultId, FaultSet, has, listed, max_faults }
@@ -12,20 +15,20 @@ pub type Amount = Int where 0 <= it <= max_amount
 
 pub data Fault { name: Text, frequency: Amount }
 
-// An answer's position in its check. Those that list no faults are put last, so no more than one
+// An answer's position in its action. Those that list no faults are put last, so no more than one
 // for each fault and one for `*` have to be counted.
 pub type AnswerId = u8 where it <= max_faults
 
 // Fault f gives the answer answer_of[f]. The items past the catalog's last fault are 0.
 pub type AnswerOf = [AnswerId; max_faults]
 
-// A fix is kept as a check. Its text is the question, and it has these two answers.
+// Every fix has these two answers.
 pub const solved: AnswerId = 0
 pub const not_solved: AnswerId = 1
 const fix_labels: List<Text> = ["solved", "not solved"]
 
-// A check is a plain value, and its words are in the catalog's `wording`, from `wording_start` on.
-pub data Check {
+// A check or a fix. Its words are in the catalog's `wording`, from `wording_start` on.
+pub data Action {
   effort: Amount,
   wording_start: Size,
   question_hash: u32,
@@ -33,7 +36,7 @@ pub data Check {
   is_fix: Bool = false,
 } where not is_fix or answer_of.all(answer => answer <= not_solved)
 
-// A check as its writer put it. Fault f gives the answer labels[answer_of[f]].
+// An action as its writer put it. Fault f gives the answer labels[answer_of[f]].
 pub spec data Written {
   effort: Int,
   question: List<u8>,
@@ -44,12 +47,12 @@ pub spec data Written {
 
 pub type Catalog {
   pub readonly faults: List<Fault>,
-  pub readonly checks: List<Check>,
-  // Each check's question and then its answers, in UTF-8, with a newline after each.
+  pub readonly actions: List<Action>,
+  // Each action's question and then its answers, in UTF-8, with a newline after each.
   pub readonly wording: List<u8>,
   pub readonly written: ProofOnly<List<Written>>,
 } where 1 <= faults.size <= max_faults
-  claim @written.size == @checks.size and stand_for(@faults.size, @checks, @wording, @written)
+  claim @written.size == @actions.size and stand_for(@faults.size, @actions, @wording, @written)
 
 // Each fault's answer has a label, and the items past the last fault are 0.
 pub spec fn Written.is_complete(self, fault_count: Int) -> Bool {
@@ -79,8 +82,8 @@ pub spec fn is_line(text: [u8]) -> Bool { is_utf8(text) and not text.has('\n') }
 
 pub spec fn as_lines(lines: [List<u8>]) -> List<u8> { lines.flat_map(line => line + ['\n']) }
 
-// The check and its words are the written one's, which is complete.
-pub spec fn Check.stands_for(self, fault_count: Int, words: [u8], written: Written) -> Bool {
+// The action and its words are the written one's, which is complete.
+pub spec fn Action.stands_for(self, fault_count: Int, words: [u8], written: Written) -> Bool {
   written.is_complete(fault_count)
     and @effort == written.effort
     and @is_fix == written.is_fix
@@ -91,40 +94,40 @@ pub spec fn Check.stands_for(self, fault_count: Int, words: [u8], written: Writt
 
 pub spec fn stand_for(
   fault_count: Int,
-  checks: [Check],
+  actions: [Action],
   wording: [u8],
   written: [Written],
 ) -> Bool {
   opaque
 
-  claim not result or written.size == checks.size
+  claim not result or written.size == actions.size
 
-  written.size == checks.size and every index, check in checks {
-    end = checks.get(index + 1)?.wording_start else wording.size
-    check.wording_start <= end <= wording.size
-      and check.stands_for(fault_count, wording[check.wording_start..end], written[index])
+  written.size == actions.size and every index, action in actions {
+    end = actions.get(index + 1)?.wording_start else wording.size
+    action.wording_start <= end <= wording.size
+      and action.stands_for(fault_count, wording[action.wording_start..end], written[index])
   }
 }
 
 pub fn Catalog.new(take faults: List<Fault>) -> Catalog {
   claim result.faults == faults and result.written.size == 0
 
-  Catalog { faults, checks: [], wording: [], written: proof_only([]) }
+  Catalog { faults, actions: [], wording: [], written: proof_only([]) }
 }
 
 pub fn Catalog.of_parts(
   take faults: List<Fault>,
-  take checks: List<Check>,
+  take actions: List<Action>,
   take wording: List<u8>,
   take written: ProofOnly<List<Written>>,
 ) -> Catalog {
-  proved require stand_for(faults.size, checks, wording, written)
+  proved require stand_for(faults.size, actions, wording, written)
   claim result.faults == faults and result.written == written
 
-  Catalog { faults, checks, wording, written }
+  Catalog { faults, actions: actions, wording, written }
 }
 
-pub inline fn Check.faults_answering(self, answer: Int, suspects: FaultSet) -> FaultSet {
+pub inline fn Action.faults_answering(self, answer: Int, suspects: FaultSet) -> FaultSet {
   claim every fault in 0..max_faults {
     has(result, fault) == (has(suspects, fault) and @answer_of[fault] == answer)
   }
@@ -135,44 +138,44 @@ pub inline fn Check.faults_answering(self, answer: Int, suspects: FaultSet) -> F
 }
 
 // No fault gives an answer from this one on.
-pub inline fn Check.answer_count(self) -> Size {
+pub inline fn Action.answer_count(self) -> Size {
   var last: AnswerId = 0
   for answer in @answer_of { last = max(last, answer) }
   Int(last) + 1
 }
 
-// Two of the suspects give different answers to the check.
-pub spec fn tells_apart(check: Check, suspects: FaultSet) -> Bool {
+// Two of the suspects give different answers to the action.
+pub spec fn tells_apart(action: Action, suspects: FaultSet) -> Bool {
   any a in 0..max_faults {
     any b in 0..max_faults {
-      has(suspects, a) and has(suspects, b) and check.answer_of[a] != check.answer_of[b]
+      has(suspects, a) and has(suspects, b) and action.answer_of[a] != action.answer_of[b]
     }
   }
 }
 
-pub inline fn Check.cures(self, fault: FaultId) -> Bool { @is_fix and @answer_of[fault] == solved }
+pub inline fn Action.cures(self, fault: FaultId) -> Bool { @is_fix and @answer_of[fault] == solved }
 
 // The suspects who give this answer, unless it means that they're cured.
-pub spec fn Check.going_on(self, answer: Int, suspects: FaultSet) -> FaultSet {
+pub spec fn Action.going_on(self, answer: Int, suspects: FaultSet) -> FaultSet {
   if @is_fix and answer == solved { 0 } else { @faults_answering(answer, suspects) }
 }
 
-// A question helps if it tells two of the suspects apart, and a fix if it cures one.
-pub spec fn helps(check: Check, suspects: FaultSet) -> Bool {
-  if check.is_fix {
-    any fault in 0..max_faults { has(suspects, fault) and check.cures(fault) }
+// A check helps if it tells two of the suspects apart, and a fix if it cures one.
+pub spec fn helps(action: Action, suspects: FaultSet) -> Bool {
+  if action.is_fix {
+    any fault in 0..max_faults { has(suspects, fault) and action.cures(fault) }
   } else {
-    tells_apart(check, suspects)
+    tells_apart(action, suspects)
   }
 }
 
-pub proof fn Check.narrows_unless_all_answer(self, fault: FaultId, suspects: FaultSet) {
+pub proof fn Action.narrows_unless_all_answer(self, fault: FaultId, suspects: FaultSet) {
   require has(suspects, fault)
   claim helps(self, suspects)
     == (@cures(fault) or @faults_answering(@answer_of[fault], suspects) != suspects)
 }
 
-pub fn Check.narrows(self, suspects: FaultSet) -> Bool {
+pub fn Action.narrows(self, suspects: FaultSet) -> Bool {
   claim result == helps(self, suspects)
 
   if @is_fix { return @faults_answering(solved, suspects) != 0 }
@@ -189,7 +192,7 @@ pub fn Check.narrows(self, suspects: FaultSet) -> Bool {
 }
 
 // The answers that some fault gives have to come before any others.
-pub fn Catalog.add_check(
+pub fn Catalog.add_action(
   edit self,
   effort: Amount,
   question: Str,
@@ -209,7 +212,7 @@ pub fn Catalog.add_check(
   claim @faults == old @faults and @written == old @written + [written]
 
   // allow(slow-guard): The loop is over twenty answers, and runs only for a fix.
-  check = Check {
+  action = Action {
     effort,
     wording_start: @wording.size,
     question_hash: fingerprint.of(question),
@@ -219,7 +222,7 @@ pub fn Catalog.add_check(
 
   proof unfold fingerprint.hash_of(question.bytes)
   words = words_for(question, answers)
-  @checks.push(check)
+  @actions.push(action)
   @wording.extend(words)
   @written = proof_only(@written + [written])
 }
@@ -244,7 +247,7 @@ pub fn Catalog.add_fix(edit self, effort: Amount, text: Str, cured: FaultSet) {
     answer_of[fault] = if has(cured, fault) { solved } else { not_solved }
   }
 
-  @add_check(effort, text, fix_labels, answer_of, is_fix: true)
+  @add_action(effort, text, fix_labels, answer_of, is_fix: true)
 }
 
 fn words_for(question: Str, answers: [Text]) -> Text {
@@ -256,60 +259,61 @@ fn words_for(question: Str, answers: [Text]) -> Text {
   words
 }
 
-pub fn Catalog.question(self, check: Size) -> Str {
-  require check < @checks.size
+pub fn Catalog.question(self, action: Size) -> Str {
+  require action < @actions.size
   claim never panics
-  claim result.bytes == @written[check].question
+  claim result.bytes == @written[action].question
 
-  @words_of(check).0
+  @words_of(action).0
 }
 
-pub fn Catalog.answers(self, check: Size) -> List<Str> {
-  require check < @checks.size
+pub fn Catalog.answers(self, action: Size) -> List<Str> {
+  require action < @actions.size
   claim never panics
-  claim result.map(label => label.bytes) == @written[check].labels
-  claim result.size >= @checks[check].answer_count()
+  claim result.map(label => label.bytes) == @written[action].labels
+  claim result.size >= @actions[action].answer_count()
 
-  proof @has_words(check)
-  @words_of(check).1.split('\n').list()
+  proof @has_words(action)
+  @words_of(action).1.split('\n').list()
 }
 
-fn Catalog.words_of(self, check: Size) -> (Str, Str) {
-  require check < @checks.size
+fn Catalog.words_of(self, action: Size) -> (Str, Str) {
+  require action < @actions.size
   claim never panics
-  claim result.0.bytes == @written[check].question
-    and result.1.bytes == @written[check].labels.join("\n")
+  claim result.0.bytes == @written[action].question
+    and result.1.bytes == @written[action].labels.join("\n")
 
-  proof @has_words(check)
-  end = @checks.get(check + 1)?.wording_start else @wording.size
-  words = @wording[@checks[check].wording_start..end - 1].utf8() else panic("the wording is UTF-8")
-  (question, some(answers)) = words.cut('\n') else panic("every check has an answer")
+  proof @has_words(action)
+  end = @actions.get(action + 1)?.wording_start else @wording.size
+  words =
+    @wording[@actions[action].wording_start..end - 1].utf8() else panic("the wording is UTF-8")
+  (question, some(answers)) = words.cut('\n') else panic("every action has an answer")
   (question, answers)
 }
 
 // Each of the catalog's faults gives exactly one answer, which has a label, and nobody else gives
 // any.
-pub proof fn Catalog.answers_divide_faults(self, check: Size, answer: Int) {
-  spec giving = @checks[check].faults_answering(answer, @all_faults())
+pub proof fn Catalog.answers_divide_faults(self, action: Size, answer: Int) {
+  spec giving = @actions[action].faults_answering(answer, @all_faults())
 
-  require check < @checks.size
+  require action < @actions.size
 
-  claim @written[check].is_complete(@faults.size)
-    and @written[check].effort == @checks[check].effort
-    and @written[check].is_fix == @checks[check].is_fix
+  claim @written[action].is_complete(@faults.size)
+    and @written[action].effort == @actions[action].effort
+    and @written[action].is_fix == @actions[action].is_fix
   claim every fault in 0..max_faults {
-    @written[check].answer_of[fault] == @checks[check].answer_of[fault]
+    @written[action].answer_of[fault] == @actions[action].answer_of[fault]
   }
 
   claim every fault in 0..max_faults {
-    has(giving, fault) == (fault < @faults.size and @written[check].answer_of[fault] == answer)
+    has(giving, fault) == (fault < @faults.size and @written[action].answer_of[fault] == answer)
   }
 }
 
-// Finds the checks that ask these questions, in one pass. It may find a few others too.
+// Finds the actions that have these questions, in one pass. It may find a few others too.
 pub fn Catalog.find_questions(self, questions: [Str]) -> Map<Text, Size> {
   claim every question, index in result {
-    index < @checks.size and @written[index].question == question.bytes
+    index < @actions.size and @written[index].question == question.bytes
   }
 
   claim every question in questions {
@@ -321,8 +325,8 @@ pub fn Catalog.find_questions(self, questions: [Str]) -> Map<Text, Size> {
   prove every question in questions { hashes.has(fingerprint.hash_of(question.bytes)) }
 
   var found = Map<Text, Size>()
-  for index, check in @checks {
-    if hashes.has(check.question_hash) { found[@question(index)] = index }
+  for index, action in @actions {
+    if hashes.has(action.question_hash) { found[@question(index)] = index }
   }
 
   found
@@ -334,37 +338,40 @@ pub fn Catalog.repeats_a_question(self) -> Bool {
   claim result or @written.all_distinct(written => written.question)
 
   proof @has_hashes()
-  repeated = repeated_hashes(@checks)
+  repeated = repeated_hashes(@actions)
   if repeated.is_empty() { return false }
   var questions = Set<Text>()
-  for index, check in @checks {
+  for index, action in @actions {
     invariant every j in 0..index {
-      if repeated.has(@checks[j].question_hash | 1) {
+      if repeated.has(@actions[j].question_hash | 1) {
         any question in questions { question.bytes == @written[j].question }
       }
     }
 
-    if repeated.has(check.question_hash | 1) and not questions.add(@question(index)) { return true }
+    if repeated.has(action.question_hash | 1) and not questions.add(@question(index)) {
+      return true
+    }
   }
 
   false
 }
 
 // A hash's lowest bit is set, since 0 marks a free slot.
-fn repeated_hashes(checks: [Check]) -> Set<u32> {
-  claim every j in 0..checks.size {
+fn repeated_hashes(actions: [Action]) -> Set<u32> {
+  claim every j in 0..actions.size {
     every i in 0..j {
-      checks[i].question_hash != checks[j].question_hash or result.has(checks[j].question_hash | 1)
+      actions[i].question_hash != actions[j].question_hash
+        or result.has(actions[j].question_hash | 1)
     }
   }
 
-  var slots = List.filled(1 << (checks.size * 3 / 2).bit_width(), u32(0)), repeated = Set<u32>()
+  var slots = List.filled(1 << (actions.size * 3 / 2).bit_width(), u32(0)), repeated = Set<u32>()
   last = slots.size - 1
-  for done, check in checks {
+  for done, action in actions {
     invariant slots.size == last + 1
-      and every i in 0..done { is_findable(slots, checks[i].question_hash | 1) }
+      and every i in 0..done { is_findable(slots, actions[i].question_hash | 1) }
 
-    hash = check.question_hash | 1
+    hash = action.question_hash | 1
     var at = Int(hash >> 1) & last
     while slots[at] != 0 and slots[at] != hash {
       invariant 0 <= at <= last and is_passed(slots, hash, at)
@@ -386,24 +393,24 @@ pub fn Catalog.all_faults(self) -> FaultSet {
   fault_set.first(@faults.size)
 }
 
-pub spec fn Catalog.effort(self, check: Int) -> Int { @checks.get(check)?.effort else 0 }
+pub spec fn Catalog.effort(self, action: Int) -> Int { @actions.get(action)?.effort else 0 }
 
-pub spec fn Catalog.is_fix(self, check: Int) -> Bool { @checks.get(check)?.is_fix else false }
+pub spec fn Catalog.is_fix(self, action: Int) -> Bool { @actions.get(action)?.is_fix else false }
 
 pub spec fn Catalog.cures(self, fix: Int, fault: FaultId) -> Bool {
-  @checks.get(fix) is some(check) and check.cures(fault)
+  @actions.get(fix) is some(action) and action.cures(fault)
 }
 
 pub spec fn Catalog.has_steps(self, steps: [Size]) -> Bool {
-  every step in steps { step < @checks.size }
+  every step in steps { step < @actions.size }
 }
 
 pub spec fn Catalog.step_helps(self, step: Int, suspects: FaultSet) -> Bool {
-  @checks.get(step) is some(check) and helps(check, suspects)
+  @actions.get(step) is some(action) and helps(action, suspects)
 }
 
 pub spec fn Catalog.is_curable(self, fault: FaultId) -> Bool {
-  fault < @faults.size and any check in @checks { check.cures(fault) }
+  fault < @faults.size and any action in @actions { action.cures(fault) }
 }
 
 pub spec fn Catalog.any_cures(self, fixes: [Size], fault: FaultId) -> Bool {
@@ -414,8 +421,8 @@ pub fn Catalog.curable_faults(self) -> FaultSet {
   claim every fault in 0..max_faults { has(result, fault) == @is_curable(fault) }
 
   var curable: FaultSet = 0
-  for check in @checks {
-    if check.is_fix { curable |= check.faults_answering(solved, @all_faults()) }
+  for action in @actions {
+    if action.is_fix { curable |= action.faults_answering(solved, @all_faults()) }
   }
 
   curable
@@ -423,21 +430,21 @@ pub fn Catalog.curable_faults(self) -> FaultSet {
 
 // Returns each fault's easiest fix, which is the first listed on a tie.
 pub fn Catalog.easiest_fixes(self) -> [Size?; max_faults] {
-  claim every fault in 0..@faults.size { @is_easiest_fix(result[fault], fault, @checks.size) }
+  claim every fault in 0..@faults.size { @is_easiest_fix(result[fault], fault, @actions.size) }
 
   var easiest: [Size?; max_faults] = [none; max_faults]
-  for index, check in @checks {
+  for index, action in @actions {
     invariant every fault in 0..@faults.size { @is_easiest_fix(easiest[fault], fault, index) }
 
-    if not check.is_fix { continue }
+    if not action.is_fix { continue }
     for fault in 0..@faults.size {
       is_easier = if easiest[fault] is some(fix) {
-        check.effort < @checks[fix].effort
+        action.effort < @actions[fix].effort
       } else {
         true
       }
 
-      if check.cures(fault) and is_easier { easiest[fault] = index }
+      if action.cures(fault) and is_easier { easiest[fault] = index }
     }
   }
 
@@ -452,7 +459,7 @@ spec fn Catalog.is_easiest_fix(self, choice: Size?, fault: FaultId, count: Int) 
   }
 }
 
-// A tie goes to the easier step, then to a fix before a check, and then to the one that's listed
+// A tie goes to the easier action, then to a fix before a check, and then to the one that's listed
 // first.
 pub spec fn Catalog.wins_a_tie(self, a: Int, b: Int) -> Bool {
   (@effort(a), Int(not @is_fix(a)), a) < (@effort(b), Int(not @is_fix(b)), b)
@@ -468,7 +475,7 @@ pub spec fn Catalog.cases(self, faults: FaultSet) -> Int {
 }
 
 pub spec fn Catalog.is_within_limits(self) -> Bool {
-  every check in @checks { check.effort * @cases(@all_faults()) <= max_amount }
+  every action in @actions { action.effort * @cases(@all_faults()) <= max_amount }
 }
 
 pub fn Catalog.frequency_of(self, faults: FaultSet) -> Int {
@@ -508,8 +515,8 @@ pub type Means = checks_alone | checks_or_fixes
 
 // Nothing separates the two faults.
 pub spec fn Catalog.are_alike(self, a: FaultId, b: FaultId, means: Means) -> Bool {
-  every check in @checks {
-    (check.is_fix and means == :checks_alone) or check.answer_of[a] == check.answer_of[b]
+  every action in @actions {
+    (action.is_fix and means == :checks_alone) or action.answer_of[a] == action.answer_of[b]
   }
 }
 
@@ -531,10 +538,10 @@ pub fn Catalog.answering_like(self, fault: FaultId, means: Means) -> FaultSet {
   claim @is_group_of(result, fault, means) and @is_group(result, means)
 
   var alike = @all_faults()
-  for check in @checks {
+  for action in @actions {
     if alike == fault_set.only(fault) { break }
-    if check.is_fix and means == :checks_alone { continue }
-    alike = check.faults_answering(check.answer_of[fault], alike)
+    if action.is_fix and means == :checks_alone { continue }
+    alike = action.faults_answering(action.answer_of[fault], alike)
   }
 
   proof fault_set.same_members(alike & ~@all_faults(), 0)

@@ -312,7 +312,7 @@ fn read_check(entry: Entry, edit catalog: Catalog, listed: ProofOnly<List<Pair>>
   }
 
   proof check_is_written(catalog.faults, listed, entry, answers, answer_of)
-  catalog.add_check(entry.amount, entry.name, answers.used + answers.unused, answer_of)
+  catalog.add_action(entry.amount, entry.name, answers.used + answers.unused, answer_of)
 }
 
 fn Answers.read(

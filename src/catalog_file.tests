@@ -21,22 +21,22 @@ test "it reads faults and checks in any order" {
     Fault { name: "paper jam", frequency: 0 },
     Fault { name: "no ink", frequency: 7 },
   ]
-  expect catalog.checks.map(check => check.effort) == [2]
+  expect catalog.actions.map(check => check.effort) == [2]
   expect catalog.question(0) == "Look: is it on?"
   expect catalog.answers(0) == ["yes", "no", "can't tell"]
-  expect catalog.checks[0].answer_of[..3] == [1, 1, 0]
+  expect catalog.actions[0].answer_of[..3] == [1, 1, 0]
 }
 
 test "a no-break space is part of a name" {
   catalog = read("fault 1: jam\nfault 1: jam\u{a0}\ncheck 1: q\n y: jam\u{a0}\n n: jam")
-  expect catalog.checks[0].answer_of[..2] == [1, 0]
+  expect catalog.actions[0].answer_of[..2] == [1, 0]
 }
 
 test "a check can have any number of answers that no fault gives" {
   unused = List.filled_by(300, i => " unused {i}:\n").join("")
   catalog = read("{two_faults}check 1: q\n{unused} y: b\n n: a")
   expect catalog.answers(0).size == 302 and catalog.answers(0)[..3] == ["y", "n", "unused 0"]
-  expect catalog.checks[0].answer_of[..2] == [1, 0]
+  expect catalog.actions[0].answer_of[..2] == [1, 0]
 }
 
 test "there are from one to twenty faults" {
@@ -101,10 +101,10 @@ test "only an answer that's exactly `cures` is refused" {
 test "a fix can stand wherever a check can" {
   catalog =
     read("fix 8: Try: this.\n cures : b\n{two_faults}check 1: q\n y: *\nfix 0: a\n cures: *")
-  expect catalog.checks.map(check => (check.is_fix, check.effort))
+  expect catalog.actions.map(check => (check.is_fix, check.effort))
     == [(true, 8), (false, 1), (true, 0)]
   expect catalog.question(0) == "Try: this."
-  expect catalog.checks.map(check => (check.cures(0), check.cures(1)))
+  expect catalog.actions.map(check => (check.cures(0), check.cures(1)))
     == [(false, true), (false, false), (true, true)]
 }
 

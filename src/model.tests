@@ -1,13 +1,13 @@
 // The plain version, written from the spec's words. It tries every check and fix on every group
 // of suspects, and has no masks, no batches and no cutoff.
-import ./catalog { Catalog, Check }
+import ./catalog { Catalog, Action }
 
 type Known = Map<List<Int>, Int>
 
 pub fn lowest_total(catalog: Catalog, opening: [Size] = []) -> Int {
   var known = Known(), branches: List<List<Int>> = [everyone(catalog)], total = 0
   for index in opening {
-    check = catalog.checks[index]
+    check = catalog.actions[index]
     for suspects in branches {
       if is_useful(check, suspects) { total += asking(catalog, check, suspects) }
     }
@@ -26,7 +26,7 @@ pub fn checks_asked(catalog: Catalog, opening: [Size] = []) -> List<Int> {
   waiting.push_back((everyone(catalog), copy opening))
   while waiting.pop_front() is some((suspects, unmet)) {
     var ahead = copy unmet
-    while ahead.first() is some(index) and not is_useful(catalog.checks[index], suspects) {
+    while ahead.first() is some(index) and not is_useful(catalog.actions[index], suspects) {
       _ = ahead.remove(0)
     }
 
@@ -37,7 +37,7 @@ pub fn checks_asked(catalog: Catalog, opening: [Size] = []) -> List<Int> {
     }
 
     asked.push(next)
-    check = catalog.checks[next]
+    check = catalog.actions[next]
     for group in groups_of(check, suspects).sorted_by(group => check.answer_of[group[0]]) {
       waiting.push_back((group, ahead))
     }
@@ -48,7 +48,7 @@ pub fn checks_asked(catalog: Catalog, opening: [Size] = []) -> List<Int> {
 
 fn best_step(catalog: Catalog, suspects: [Int], edit known: Known) -> Int? {
   var ranks = List<(Int, Int, Bool, Int)>()
-  for index, check in catalog.checks {
+  for index, check in catalog.actions {
     total = total_asking(catalog, check, suspects, edit known) else continue
     ranks.push((total, check.effort, not check.is_fix, index))
   }
@@ -60,7 +60,7 @@ fn best_step(catalog: Catalog, suspects: [Int], edit known: Known) -> Int? {
 fn everyone(catalog: Catalog) -> List<Int> { List.filled_by(catalog.faults.size, fault => fault) }
 
 // Those that a fix cures don't go on.
-fn groups_of(check: Check, suspects: [Int]) -> List<List<Int>> {
+fn groups_of(check: Action, suspects: [Int]) -> List<List<Int>> {
   suspects
     .filter(fault => not check.cures(fault))
     .group_by(fault => check.answer_of[fault])
@@ -70,7 +70,7 @@ fn groups_of(check: Check, suspects: [Int]) -> List<List<Int>> {
 fn lowest_for(catalog: Catalog, suspects: [Int], edit known: Known) -> Int {
   if known.get(suspects) is some(total) { return total }
   var totals = List<Int>()
-  for check in catalog.checks {
+  for check in catalog.actions {
     if total_asking(catalog, check, suspects, edit known) is some(total) { totals.push(total) }
   }
 
@@ -80,17 +80,17 @@ fn lowest_for(catalog: Catalog, suspects: [Int], edit known: Known) -> Int {
 }
 
 // Returns none if the check doesn't narrow the suspects, or the fix cures none.
-fn total_asking(catalog: Catalog, check: Check, suspects: [Int], edit known: Known) -> Int? {
+fn total_asking(catalog: Catalog, check: Action, suspects: [Int], edit known: Known) -> Int? {
   if not is_useful(check, suspects) { return none }
   asking(catalog, check, suspects)
     + groups_of(check, suspects).sum(group => lowest_for(catalog, group, edit known))
 }
 
-fn is_useful(check: Check, suspects: [Int]) -> Bool {
+fn is_useful(check: Action, suspects: [Int]) -> Bool {
   if check.is_fix { return suspects.any(fault => check.cures(fault)) }
   suspects.any(fault => check.answer_of[fault] != check.answer_of[suspects[0]])
 }
 
-fn asking(catalog: Catalog, check: Check, suspects: [Int]) -> Int {
+fn asking(catalog: Catalog, check: Action, suspects: [Int]) -> Int {
   suspects.sum(fault => catalog.faults[fault].frequency * check.effort)
 }

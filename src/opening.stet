@@ -47,5 +47,5 @@ pub fn next_step(catalog: Catalog, opening: [Size], suspects: FaultSet) -> Size?
   proved require catalog.has_steps(opening)
   claim result == opening.get(steps_behind(catalog, opening, suspects))
 
-  opening.first_where(check => catalog.checks[check].narrows(suspects))
+  opening.first_where(check => catalog.actions[check].narrows(suspects))
 }

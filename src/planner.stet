@@ -1,7 +1,7 @@
 // Turns the table of costs into the shortest script.
 part proofs/opened, proofs/planner, proofs/shortest
 
-import ./catalog { Catalog, Check, helps, solved }
+import ./catalog { Catalog, Action, helps, solved }
 import ./costs { Costs }
 import ./fault_set { FaultId, FaultSet, has, listed }
 import ./opening { next_step, steps_behind }
@@ -31,7 +31,7 @@ pub spec fn guides(
       faults == suspects and fixes.size == 0 and has(faults, fault) and is_finished(catalog, faults)
     :step(at) => {
       if at < earliest_step or at >= steps.size { return false }
-      check = catalog.checks.get(steps[at].check) else return false
+      check = catalog.actions.get(steps[at].check) else return false
       answer = check.answer_of[fault]
       branch = steps[at].branches.get(answer) else return false
       remaining = check.faults_answering(answer, suspects)
@@ -68,7 +68,7 @@ pub spec fn all_end_well(catalog: Catalog, script: Script) -> Bool {
 
 // No check narrows the suspects, and no fix cures any.
 pub spec fn is_finished(catalog: Catalog, suspects: FaultSet) -> Bool {
-  every check in catalog.checks { not helps(check, suspects) }
+  every check in catalog.actions { not helps(check, suspects) }
 }
 
 // Steps are numbered in the order that they're first mentioned, so a script never goes back.
@@ -144,7 +144,7 @@ fn plan_step(catalog: Catalog, costs: Costs, at: Size, edit questions: List<Ques
   claim work_in(questions) < work_in(old questions) + work_for((old questions)[at].suspects)
 
   question = questions[at]
-  check = catalog.checks[question.check]
+  check = catalog.actions[question.check]
   var branches = List<Next>()
   for answer in 0..check.answer_count() {
     invariant 32 * (work_in(questions) - work_in(old questions))
@@ -201,7 +201,7 @@ fn best_check(catalog: Catalog, costs: Costs, suspects: FaultSet) -> Size? {
   }
 
   if suspects.count_ones() < 2 and costs.splits.curable == 0 { return none }
-  if not catalog.checks.any(check => check.narrows(suspects)) { return none }
+  if not catalog.actions.any(check => check.narrows(suspects)) { return none }
 
   proof best_check_narrows(catalog, costs, suspects)
   costs.best_check(suspects)

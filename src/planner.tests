@@ -9,13 +9,13 @@ fn expect_shortest(catalog: Catalog, opening: [Size] = []) {
   for fault in 0..catalog.faults.size {
     var alike: FaultSet = 0
     for other in 0..catalog.faults.size {
-      if catalog.checks.all(check => check.answer_of[other] == check.answer_of[fault]) {
+      if catalog.actions.all(check => check.answer_of[other] == check.answer_of[fault]) {
         alike |= fault_set.only(other)
       }
     }
 
     journey = planned.follow(catalog, fault)
-    is_curable = catalog.checks.any(check => check.cures(fault))
+    is_curable = catalog.actions.any(check => check.cures(fault))
     expect journey.outcome == :ending(if is_curable { journey.suspects } else { alike })
     expect journey.is_cured == is_curable
     expect journey.wasted_steps.is_empty()

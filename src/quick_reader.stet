@@ -6,7 +6,7 @@
 part proofs/quick_reader
 
 import masks
-import ./catalog { Amount, AnswerId, AnswerOf, Catalog, Check, Fault, as_lines, is_line }
+import ./catalog { Amount, AnswerId, AnswerOf, Catalog, Action, Fault, as_lines, is_line }
 import ./catalog_file
 import ./catalog_format {
   Block, Listing, Pair, are_spaces, has_separator_at, names_in, naming, pair_of, starred, used,
@@ -51,7 +51,7 @@ type Draft {
 
 type Reader {
   faults: List<Fault> = [],
-  checks: List<Check> = [],
+  checks: List<Action> = [],
   wording: List<u8> = [],
   names: Names = Names {},
   draft: Draft? = none,
@@ -384,7 +384,7 @@ inline fn Reader.finish_check(edit self, listing: ProofOnly<Listing>) {
 
   for fault in 0..max_faults { answer_of[fault] = row[fault] }
 
-  @checks.push(Check {
+  @checks.push(Action {
     effort: draft.effort,
     wording_start: draft.wording_start,
     question_hash: draft.question_hash,

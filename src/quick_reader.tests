@@ -2,9 +2,9 @@ import random
 import ./lines { Mistake }
 
 // All that a catalog holds at run time.
-type Contents = (List<Fault>, List<Check>, List<u8>)
+type Contents = (List<Fault>, List<Action>, List<u8>)
 
-fn contents_of(catalog: Catalog) -> Contents { (catalog.faults, catalog.checks, catalog.wording) }
+fn contents_of(catalog: Catalog) -> Contents { (catalog.faults, catalog.actions, catalog.wording) }
 
 fn read_quickly(file: [u8]) -> Contents? {
   var at = 0

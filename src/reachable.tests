@@ -8,7 +8,7 @@ test "two crossing checks reach their halves and each single fault" {
 test "it finds the same sets as trying each check in turn" (sample: Sample) {
   catalog = sample.catalog()
   var expected = Set.of([List.filled_by(catalog.faults.size, fault => fault)])
-  for check in catalog.checks {
+  for check in catalog.actions {
     for suspects in expected.keys() {
       for fault in suspects {
         expected.add(suspects.filter(other => check.answer_of[other] == check.answer_of[fault]))
@@ -17,7 +17,7 @@ test "it finds the same sets as trying each check in turn" (sample: Sample) {
   }
 
   expected.add([])
-  answers = catalog.checks.flat_map(
+  answers = catalog.actions.flat_map(
     check => check.answer_of.map(a => check.faults_answering(a, catalog.all_faults()))
   )
   found = sets(catalog.faults.size, answers)

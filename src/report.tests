@@ -78,8 +78,8 @@ fn follow_text(text: Str, catalog: Catalog, fault: Int) -> Visit? {
       for name in visit.named {
         fix = easiest_fix(catalog, try name.trim_prefix("f").to_int()) else continue
         if visit.is_cured or not tried.add(fix) { continue }
-        visit.effort += catalog.checks[fix].effort
-        visit.is_cured = catalog.checks[fix].cures(fault)
+        visit.effort += catalog.actions[fix].effort
+        visit.is_cured = catalog.actions[fix].cures(fault)
       }
 
       return visit
@@ -87,9 +87,9 @@ fn follow_text(text: Str, catalog: Catalog, fault: Int) -> Visit? {
 
     number = "{instruction.trim_prefix("go to ")}. "
     at = try lines.find_where(line => line.starts_with(number))
-    index = try indexes(catalog.checks.size)
+    index = try indexes(catalog.actions.size)
       .first_where(each => lines[at] == number + catalog.question(each))
-    check = catalog.checks[index]
+    check = catalog.actions[index]
     below = lines[at + 1..]
     answers = below[..below.find_where(line => not line.starts_with(" ")) else below.size]
     visit.effort += check.effort
@@ -112,9 +112,9 @@ fn names_in(list: Str) -> List<Text> { list.split_text(", ").map(name => "{name}
 fn indexes(count: Size) -> List<Int> { List.filled_by(count, index => index) }
 
 fn easiest_fix(catalog: Catalog, fault: Int) -> Int? {
-  indexes(catalog.checks.size)
-    .filter(index => catalog.checks[index].cures(fault))
-    .min_by(index => (catalog.checks[index].effort, index))
+  indexes(catalog.actions.size)
+    .filter(index => catalog.actions[index].cures(fault))
+    .min_by(index => (catalog.actions[index].effort, index))
 }
 
 fn without_fix(catalog: Catalog, names: [Text]) -> List<Text> {
@@ -122,7 +122,7 @@ fn without_fix(catalog: Catalog, names: [Text]) -> List<Text> {
 }
 
 fn names_like(catalog: Catalog, fault: Int) -> List<Text> {
-  checks = catalog.checks.filter(check => not check.is_fix)
+  checks = catalog.actions.filter(check => not check.is_fix)
   indexes(catalog.faults.size)
     .filter(other => checks.all(check => check.answer_of[other] == check.answer_of[fault]))
     .map(other => "f{other}")
@@ -188,7 +188,7 @@ fn any_script(catalog: Catalog) -> Text {
   var text = ""
   step_count = 1 + Sim.below(4)
   for step in 1..=step_count {
-    check = Sim.below(catalog.checks.size)
+    check = Sim.below(catalog.actions.size)
     text.add("{step}. {catalog.question(check)}\n")
     for label in catalog.answers(check).first_items(3) {
       fault = Sim.below(catalog.faults.size)
@@ -222,7 +222,7 @@ test "and when the printed script has an opening" (sample: SampleWithFixes, seed
 }
 
 fn expect_true_comparison(catalog: Catalog, opening: [Size] = []) {
-  if catalog.checks.is_empty() { return }
+  if catalog.actions.is_empty() { return }
   var current = any_script(catalog)
 
   // A line that would send cured customers on has to be refused, until the writer mends it.

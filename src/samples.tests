@@ -63,7 +63,7 @@ pub fn catalog_of(frequencies: [Int], checks: [(Int, Text)]) -> Catalog {
   for i, (effort, digits) in checks {
     var answer_of: AnswerOf = [0; max_faults]
     for fault, digit in digits.bytes { answer_of[fault] = digit - '0' }
-    catalog.add_check(effort, "q{i}?", answers, answer_of)
+    catalog.add_action(effort, "q{i}?", answers, answer_of)
   }
 
   catalog
@@ -72,9 +72,9 @@ pub fn catalog_of(frequencies: [Int], checks: [(Int, Text)]) -> Catalog {
 // Returns the same catalog with other efforts.
 pub fn with_efforts(catalog: Catalog, efforts: [Int]) -> Catalog {
   var changed = Catalog(catalog.faults)
-  for index, check in catalog.checks {
+  for index, check in catalog.actions {
     answers = catalog.answers(index).map(answer => "{answer}")
-    changed.add_check(efforts[index], catalog.question(index), answers, check.answer_of)
+    changed.add_action(efforts[index], catalog.question(index), answers, check.answer_of)
   }
 
   changed
@@ -109,7 +109,7 @@ pub fn help_center(seed: u64, fault_count: Size, check_count: Size) -> Catalog {
 
 // Picks a few of the catalog's checks and fixes, in any order.
 pub fn any_opening(catalog: Catalog, seed: u64) -> List<Size> {
-  var rng = random.new(seed), steps = List<Size>.filled_by(catalog.checks.size, index => index)
+  var rng = random.new(seed), steps = List<Size>.filled_by(catalog.actions.size, index => index)
   rng.shuffle(edit steps)
   steps.truncate(1 + rng.below(4))
   steps

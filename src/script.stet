@@ -1,7 +1,7 @@
 // A numbered script, and what happens to a customer who follows it.
 part proofs/script
 
-import ./catalog { Catalog, Check, helps }
+import ./catalog { Catalog, Action, helps }
 import ./fault_set { FaultId, FaultSet, has, max_faults }
 
 // Steps count from 0 here, and from 1 in what people read. A script needs no branch for an answer
@@ -25,10 +25,10 @@ pub data Journey {
 }
 
 // The check that's asked here, unless the script has stopped.
-pub spec fn Script.check_at(self, catalog: Catalog, place: Next) -> Check? {
+pub spec fn Script.check_at(self, catalog: Catalog, place: Next) -> Action? {
   :step(at) = place else return none
   step = @steps.get(at) else return none
-  catalog.checks.get(step.check)
+  catalog.actions.get(step.check)
 }
 
 // Where this fault's answer leads. Someone who has stopped stays where they are.
@@ -165,7 +165,7 @@ pub spec fn Script.meets(
   decreases opening.size
 
   first = opening.first() else return true
-  check = catalog.checks.get(first) else return false
+  check = catalog.actions.get(first) else return false
   if not helps(check, suspects) { return @meets(catalog, fault, opening[1..], place, suspects) }
   remaining = check.faults_answering(check.answer_of[fault], suspects)
   @checks_at(place) == [first]
@@ -252,7 +252,7 @@ pub fn Script.follow(self, catalog: Catalog, fault: FaultId) -> Journey {
     decreases is_visited.count(visited => not visited)
 
     step = @steps[at]
-    check = catalog.checks[step.check]
+    check = catalog.actions[step.check]
     answer = check.answer_of[fault]
     remaining = check.faults_answering(answer, suspects)
     proof check.narrows_unless_all_answer(fault, suspects)
@@ -298,7 +298,7 @@ fn try_fixes(catalog: Catalog, fault: FaultId, fixes: [Size], edit tried: List<S
       == spent_trying(catalog, fault, fixes, old tried)
 
     if has_cure(catalog, fault, tried) { break }
-    if not tried.has(fix) { effort += catalog.checks[fix].effort }
+    if not tried.has(fix) { effort += catalog.actions[fix].effort }
     tried.push(fix)
   }
 
@@ -308,7 +308,7 @@ fn try_fixes(catalog: Catalog, fault: FaultId, fixes: [Size], edit tried: List<S
 fn has_cure(catalog: Catalog, fault: FaultId, tried: [Size]) -> Bool {
   claim result == catalog.any_cures(tried, fault)
 
-  tried.any(check => catalog.checks[check].cures(fault))
+  tried.any(check => catalog.actions[check].cures(fault))
 }
 
 // Returns the effort of all the customers together, or none if some never reach an ending.

@@ -72,7 +72,7 @@ fn write_step(step: Step, index: Size, catalog: Catalog) -> Text {
         + branch_lines(catalog, written, step.branches, number.size, answer)
     )
 
-    is_solved = catalog.checks[step.check].is_fix and answer == solved
+    is_solved = catalog.actions[step.check].is_fix and answer == solved
     instruction = instruction_for(next, is_solved, catalog) else continue
     text.add("{indent}{answers[answer]}: {instruction}\n")
   }
@@ -108,7 +108,7 @@ pub fn read(file: Str, catalog: Catalog) -> Script {
       edit step = steps.last() else fail line.mistake("an indented answer has to follow a step")
       answers = answers_by_check.get_or_insert_by(step.check, () => answers_to(step.check, catalog))
       (label, instruction) = line.cut_at_colon("ANSWER: INSTRUCTION")
-      is_fix = catalog.checks[step.check].is_fix
+      is_fix = catalog.actions[step.check].is_fix
       answer = answers.get(label) else fail line.mistake(
         "this {if is_fix { "fix" } else { "check" }} has no answer \"{label}\""
       )
@@ -140,7 +140,7 @@ fn is_jump(instruction: Str) -> Bool {
 
 // Cured customers stop at a fix, even if it has no `solved` line.
 fn new_step(index: Size, catalog: Catalog) -> Step {
-  check = catalog.checks[index]
+  check = catalog.actions[index]
   var branches = List.filled(check.answer_count(), Next.missing)
   if check.is_fix {
     branches[solved] = :ending(check.faults_answering(solved, catalog.all_faults()), [])

@@ -45,7 +45,7 @@ test "a help center's catalog takes little searching" {
 
 test "a free check doesn't slow the search" {
   catalog = help_center(1, 20, 300)
-  var efforts = catalog.checks.map(check => Int(check.effort))
+  var efforts = catalog.actions.map(check => Int(check.effort))
   efforts[7] = 0
   splits = Splits.of(with_efforts(catalog, efforts))
   expect solve(splits, [splits.everyone()], 20_000).get(splits.everyone()) is :solved(_, 0)

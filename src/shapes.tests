@@ -42,7 +42,7 @@ test "it's never above a set's lowest total" (sample: Sample) {
 test "nor for a help center's checks, with efforts that differ widely" (seed: u64) {
   var rng = random.new(seed)
   catalog = help_center(seed, 2 + rng.below(8), rng.below(15))
-  efforts = catalog.checks.map(check => check.answer_count() * rng.below(9))
+  efforts = catalog.actions.map(check => check.answer_count() * rng.below(9))
   expect_bounds_hold(with_efforts(catalog, efforts))
 }
 

@@ -8,7 +8,7 @@
 part proofs/splits
 
 import masks
-import ./catalog { Amount, Catalog, Check, max_amount, not_solved, solved }
+import ./catalog { Amount, Catalog, Action, max_amount, not_solved, solved }
 import ./fault_set { FaultByte, FaultId, FaultSet, has, listed, max_faults }
 
 pub type GroupSet = FaultSet
@@ -40,13 +40,13 @@ pub type Splits {
   pub readonly catalog: ProofOnly<Catalog>,
 }
   claim 1 <= @groups.size <= max_faults and 2 <= @width <= max_faults + 1
-  claim @efforts.size == @checks.size and @checks.size == @catalog.checks.size
+  claim @efforts.size == @checks.size and @checks.size == @catalog.actions.size
   claim @rows.size == @checks.size.ceil_div(lanes) * @width
   claim are_the_groups(@catalog, @groups) and is_by_frequency(@catalog, @groups)
   claim are_the_curable(@catalog, @groups, @curable)
   claim are_the_checks(@catalog, @checks, @efforts, @width) and is_in_tie_order(@catalog, @checks)
   claim are_the_efforts(@catalog, @efforts, @least_effort)
-  claim are_the_rows(@catalog.checks, @checks, @groups, @width, @rows)
+  claim are_the_rows(@catalog.actions, @checks, @groups, @width, @rows)
   claim are_the_frequencies(@catalog, @groups, @groups.size, @frequencies)
 
 // The search's bounds count questions, so they hold only if there are no fixes.
@@ -62,22 +62,22 @@ pub fn Splits.of(catalog: Catalog) -> Splits {
   claim if succeeds { identical(result.catalog, catalog) }
   claim succeeds == catalog.is_within_limits()
 
-  var checks = List<Size>.filled_by(catalog.checks.size, index => index)
-  checks.sort_by_int(index => rank_of(catalog.checks[index]))
-  efforts = checks.map(index => catalog.checks[index].effort)
-  prove every index in 0..catalog.checks.size { checks.has(index) }
+  var checks = List<Size>.filled_by(catalog.actions.size, index => index)
+  checks.sort_by_int(index => rank_of(catalog.actions[index]))
+  efforts = checks.map(index => catalog.actions[index].effort)
+  prove every index in 0..catalog.actions.size { checks.has(index) }
   prove every j in 0..efforts.size {
     every i in 0..j { efforts[i] <= efforts[j] }
   }
 
-  prove every check in catalog.checks { check.effort <= (efforts.last() else 0) }
+  prove every check in catalog.actions { check.effort <= (efforts.last() else 0) }
   if i128(catalog.frequency_of(catalog.all_faults())) * (efforts.last() else 0) > max_amount {
     fail TooLarge {}
   }
 
   groups = groups_by_frequency(catalog)
   var width: Size = 2
-  for check in catalog.checks { width = max(width, check.answer_count()) }
+  for check in catalog.actions { width = max(width, check.answer_count()) }
 
   Splits {
     groups,
@@ -86,14 +86,14 @@ pub fn Splits.of(catalog: Catalog) -> Splits {
     checks,
     efforts,
     least_effort: efforts.first_where(effort => effort > 0) else 0,
-    rows: answer_rows(catalog.checks, checks, groups, width),
+    rows: answer_rows(catalog.actions, checks, groups, width),
     frequencies: frequency_table(catalog, groups),
     catalog: proof_only(catalog),
   }
 }
 
 // Easier steps come first, and a fix comes before a check that's as easy.
-inline fn rank_of(check: Check) -> Int { 2 * check.effort + Int(not check.is_fix) }
+inline fn rank_of(check: Action) -> Int { 2 * check.effort + Int(not check.is_fix) }
 
 fn groups_by_frequency(catalog: Catalog) -> List<FaultSet> {
   claim 1 <= result.size <= max_faults
@@ -129,7 +129,7 @@ fn frequency_table(catalog: Catalog, groups: [FaultSet]) -> FrequencyTable {
 }
 
 simd fn answer_rows(
-  checks: [Check],
+  checks: [Action],
   order: [Size],
   groups: [FaultSet],
   width: Size,
@@ -185,7 +185,7 @@ pub spec fn Splits.frequency(self, set: GroupSet) -> Int {
 pub spec fn Splits.answer(self, split: Int, group: Int) -> Int {
   claim 0 <= result < @width
 
-  answer_in(@catalog.checks, @checks, @groups, split, group)
+  answer_in(@catalog.actions, @checks, @groups, split, group)
 }
 
 pub spec fn Splits.cures(self, split: Int, group: FaultId) -> Bool {
@@ -195,7 +195,7 @@ pub spec fn Splits.cures(self, split: Int, group: FaultId) -> Bool {
     if group < @groups.size { cured_is_curable(self, split, group) }
   }
 
-  group < @groups.size and cures_in(@catalog.checks, @checks, @groups, split, group)
+  group < @groups.size and cures_in(@catalog.actions, @checks, @groups, split, group)
 }
 
 pub spec fn Splits.is_fix(self, split: Int) -> Bool {
@@ -336,7 +336,7 @@ fn Splits.divide_each(self, split: Size, sets: [GroupSet]) -> List<GroupSet> {
 }
 
 fn Splits.split_of(self, check: Size) -> Size {
-  proved require check < @catalog.checks.size
+  proved require check < @catalog.actions.size
   claim never panics
   claim result == @split_for(check)
 

@@ -1,19 +1,19 @@
-// Why a check's words can always be found again in the wording.
+// Why an action's words can always be found again in the wording.
 part of catalog
 
 pub proof fn one_more_stands(
   fault_count: Int,
-  checks: [Check],
+  actions: [Action],
   wording: [u8],
   written: [Written],
-  check: Check,
+  action: Action,
   words: [u8],
   added: Written,
 ) {
-  require stand_for(fault_count, checks, wording, written),
-    check.wording_start == wording.size,
-    check.stands_for(fault_count, words, added)
-  claim stand_for(fault_count, checks + [check], wording + words, written + [added])
+  require stand_for(fault_count, actions, wording, written),
+    action.wording_start == wording.size,
+    action.stands_for(fault_count, words, added)
+  claim stand_for(fault_count, actions + [action], wording + words, written + [added])
 }
 
 proof fn lines_come_back(lines: [List<u8>]) {
@@ -26,24 +26,24 @@ proof fn lines_come_back(lines: [List<u8>]) {
 }
 
 proof fn Catalog.has_words(self, index: Size) {
-  spec check = @checks[index]
+  spec action = @actions[index]
   spec written = @written[index]
-  spec end = @checks.get(index + 1)?.wording_start else @wording.size
+  spec end = @actions.get(index + 1)?.wording_start else @wording.size
   spec words = written.question + ['\n'] + written.labels.join("\n")
 
-  require index < @checks.size
+  require index < @actions.size
 
-  claim check.wording_start < end <= @wording.size
-    and check.stands_for(@faults.size, @wording[check.wording_start..end], written)
-  claim @wording[check.wording_start..end - 1] == words and is_utf8(words)
+  claim action.wording_start < end <= @wording.size
+    and action.stands_for(@faults.size, @wording[action.wording_start..end], written)
+  claim @wording[action.wording_start..end - 1] == words and is_utf8(words)
   claim written.labels.join("\n").parts('\n') == written.labels
 
   lines_come_back(written.labels)
 }
 
 proof fn Catalog.has_hashes(self) {
-  claim every index, check in @checks {
-    check.question_hash == fingerprint.hash_of(@written[index].question)
+  claim every index, action in @actions {
+    action.question_hash == fingerprint.hash_of(@written[index].question)
   }
 }
 

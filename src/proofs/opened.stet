@@ -63,7 +63,7 @@ proof fn plan_meets_opening(
   claim script.meets(catalog, fault, costs.opening[done..], next, suspects)
 
   if done < costs.opening.size {
-    check = catalog.checks[costs.opening[done]]
+    check = catalog.actions[costs.opening[done]]
     if done < behind {
       plan_meets_opening(catalog, costs, questions, script, fault, next, suspects, done + 1)
     } else if not check.cures(fault) {

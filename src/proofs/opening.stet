@@ -21,9 +21,9 @@ pub proof fn answer_moves_on(
   answer: Int,
 ) {
   spec done = steps_behind(catalog, opening, suspects)
-  spec remaining = catalog.checks[check].going_on(answer, suspects)
+  spec remaining = catalog.actions[check].going_on(answer, suspects)
 
-  require check < catalog.checks.size, done == opening.size or opening[done] == check
+  require check < catalog.actions.size, done == opening.size or opening[done] == check
 
   claim steps_behind(catalog, opening, remaining) >= min(done + 1, opening.size)
 

@@ -8,8 +8,8 @@ spec fn is_best(catalog: Catalog, costs: Costs, question: Question) -> Bool {
   groups = costs.splits.groups_with(question.suspects)
   done = steps_behind(catalog, costs.opening, question.suspects)
   is_expected(costs, question.suspects)
-    and question.check < catalog.checks.size
-    and helps(catalog.checks[question.check], question.suspects)
+    and question.check < catalog.actions.size
+    and helps(catalog.actions[question.check], question.suspects)
     and if done < costs.opening.size {
       costs.opening[done] == question.check
     } else {
@@ -42,12 +42,12 @@ proof fn best_check_narrows(catalog: Catalog, costs: Costs, suspects: FaultSet) 
 proof fn answers_stay_expected(catalog: Catalog, costs: Costs, question: Question, answer: Int) {
   spec splits = costs.splits
   spec groups = splits.groups_with(question.suspects)
-  spec remaining = catalog.checks[question.check].going_on(answer, question.suspects)
+  spec remaining = catalog.actions[question.check].going_on(answer, question.suspects)
 
   require identical(splits.catalog, catalog),
     costs.covers_opening(),
     is_best(catalog, costs, question)
-  require 0 <= answer < catalog.checks[question.check].answer_count()
+  require 0 <= answer < catalog.actions[question.check].answer_count()
 
   claim remaining == 0 or is_expected(costs, remaining)
 
@@ -83,7 +83,7 @@ spec fn receives(
 
 spec fn is_planned(catalog: Catalog, questions: [Question], step: Step, at: Int) -> Bool {
   question = questions.get(at) else return false
-  check = catalog.checks.get(question.check) else return false
+  check = catalog.actions.get(question.check) else return false
   step.check == question.check
     and step.branches.size == check.answer_count()
     and every answer in 0..step.branches.size {
@@ -113,8 +113,8 @@ proof fn plan_guides(
   claim guides(catalog, steps, fault, next, suspects, earliest_step)
   decreases max(steps.size - earliest_step, 0)
 
-  if next is :step(at) and not catalog.checks[steps[at].check].cures(fault) {
-    check = catalog.checks[steps[at].check]
+  if next is :step(at) and not catalog.actions[steps[at].check].cures(fault) {
+    check = catalog.actions[steps[at].check]
     answer = check.answer_of[fault]
     remaining = check.faults_answering(answer, suspects)
     plan_guides(
@@ -157,7 +157,7 @@ proof fn guided_customer_ends_well(
   claim ends_well(catalog, script, fault)
 
   if place is :step(at) {
-    check = catalog.checks[script.steps[at].check]
+    check = catalog.actions[script.steps[at].check]
     if check.cures(fault) {
       stays_put(catalog, script, fault, asked + 1, script.steps.size)
     } else {
@@ -184,7 +184,7 @@ spec fn work_in(questions: [Question]) -> Int {
   questions.sum(question => work_for(question.suspects))
 }
 
-proof fn answer_leaves_less_work(check: Check, answer: Int, suspects: FaultSet) {
+proof fn answer_leaves_less_work(check: Action, answer: Int, suspects: FaultSet) {
   spec remaining = check.faults_answering(answer, suspects)
 
   require helps(check, suspects), not check.is_fix or answer != solved

@@ -509,7 +509,7 @@ proof fn answer_is_added(before: Reader, after: Reader, listing: Listing, text: 
 }
 
 // The check is the draft, with its `*` answer given to all the faults that weren't named.
-spec fn is_from_draft(check: Check, draft: Draft, fault_count: Int) -> Bool {
+spec fn is_from_draft(check: Action, draft: Draft, fault_count: Int) -> Bool {
   check.effort == draft.effort
     and not check.is_fix
     and check.question_hash == draft.question_hash
@@ -524,7 +524,7 @@ spec fn is_from_draft(check: Check, draft: Draft, fault_count: Int) -> Bool {
 }
 
 proof fn draft_is_written(
-  check: Check,
+  check: Action,
   draft: Draft,
   faults: [Fault],
   listed: [Pair],

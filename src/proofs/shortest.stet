@@ -359,7 +359,7 @@ proof fn fix_is_skipped(splits: Splits, script: Script, set: GroupSet, stage: St
   spec fixes = fixes_at(stage.place)
 
   require serves_all(splits, script, set, stage), fixes.size > 0
-  require stage.tried.has(fixes[0]) or fixes[0] >= splits.catalog.checks.size
+  require stage.tried.has(fixes[0]) or fixes[0] >= splits.catalog.actions.size
 
   claim serves_all(splits, script, set, next)
   claim total_from(splits, script, set, stage) == total_from(splits, script, set, next)
@@ -416,7 +416,7 @@ proof fn costs_at_least_optimum(splits: Splits, script: Script, set: GroupSet, s
   decreases (max(stage.left, 0), fixes_at(stage.place).size)
   claim optimum(splits, set) <= total_from(splits, script, set, stage)
 
-  if stage.check(script) is some(check) and check < splits.catalog.checks.size {
+  if stage.check(script) is some(check) and check < splits.catalog.actions.size {
     split = splits.split_for(check)
     answers = range_list(0, splits.width)
     prove every answer in answers {
@@ -505,7 +505,7 @@ proof fn plan_costs_optimum(
     prove is_best(catalog, costs, questions[at])
       and is_planned(catalog, questions, script.steps[at], at)
     (best, later) = (split_at(splits, costs.opening, done, set), min(done + 1, costs.opening.size))
-    check = catalog.checks[splits.checks[best]]
+    check = catalog.actions[splits.checks[best]]
     answers = range_list(0, splits.width)
     prove every answer in answers {
       total_after(splits, script, set, stage, best, answer)
@@ -548,7 +548,7 @@ proof fn guided_customer_is_served(
   claim is_served_from(script, catalog, fault, stage)
 
   if stage.place is :step(at) {
-    check = catalog.checks[script.steps[at].check]
+    check = catalog.actions[script.steps[at].check]
     next = stage.moved_to(script, script.after(catalog, fault, stage.place))
     if not check.cures(fault) {
       remaining = check.faults_answering(check.answer_of[fault], suspects)

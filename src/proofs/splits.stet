@@ -38,10 +38,10 @@ spec fn is_by_frequency(catalog: Catalog, groups: [FaultSet]) -> Bool {
 spec fn are_the_checks(catalog: Catalog, order: [Size], efforts: [Amount], width: Int) -> Bool {
   opaque
 
-  (every index in 0..catalog.checks.size { order.has(index) })
-    and (every check in catalog.checks { check.answer_count() <= width })
+  (every index in 0..catalog.actions.size { order.has(index) })
+    and (every check in catalog.actions { check.answer_count() <= width })
     and every split, index in order {
-      index < catalog.checks.size and efforts.get(split) == catalog.checks[index].effort
+      index < catalog.actions.size and efforts.get(split) == catalog.actions[index].effort
     }
 }
 
@@ -66,7 +66,7 @@ spec fn are_the_efforts(catalog: Catalog, efforts: [Amount], least_effort: Int) 
 
 // A spare lane's answer is 0.
 spec fn answer_in(
-  checks: [Check],
+  checks: [Action],
   order: [Size],
   groups: [FaultSet],
   split: Int,
@@ -83,7 +83,7 @@ spec fn answer_in(
 }
 
 spec fn cures_in(
-  checks: [Check],
+  checks: [Action],
   order: [Size],
   groups: [FaultSet],
   split: Int,
@@ -103,7 +103,7 @@ spec fn row_in(rows: [[GroupSet; lanes]], width: Int, split: Int, answer: Int) -
 }
 
 spec fn is_row(
-  checks: [Check],
+  checks: [Action],
   order: [Size],
   groups: [FaultSet],
   split: Int,
@@ -120,7 +120,7 @@ spec fn is_row(
 
 // The rows are right before this split's answer, and empty from there on.
 spec fn is_filled_to(
-  checks: [Check],
+  checks: [Action],
   order: [Size],
   groups: [FaultSet],
   width: Int,
@@ -140,7 +140,7 @@ spec fn is_filled_to(
 }
 
 spec fn are_the_rows(
-  checks: [Check],
+  checks: [Action],
   order: [Size],
   groups: [FaultSet],
   width: Int,
@@ -152,7 +152,7 @@ spec fn are_the_rows(
 }
 
 proof fn row_is_filled(
-  checks: [Check],
+  checks: [Action],
   order: [Size],
   groups: [FaultSet],
   width: Int,
@@ -293,7 +293,7 @@ proof fn pieces_add_up(splits: Splits, set: GroupSet) {
 
 proof fn cured_is_curable(splits: Splits, split: Int, group: FaultId) {
   require group < splits.groups.size
-  claim not cures_in(splits.catalog.checks, splits.checks, splits.groups, split, group)
+  claim not cures_in(splits.catalog.actions, splits.checks, splits.groups, split, group)
     or has(splits.curable, group)
 }
 
@@ -371,7 +371,7 @@ proof fn some_fix_narrows(splits: Splits, set: GroupSet) {
   splits.members_are_groups(set)
   splits.curable_is_by_member(group)
   member = splits.member_of(group)
-  if splits.catalog.checks.find_where(check => check.cures(member)) is some(index) {
+  if splits.catalog.actions.find_where(check => check.cures(member)) is some(index) {
     splits.narrows_if_answers_differ(splits.split_for(index), set, group, group)
   }
 }
@@ -401,7 +401,7 @@ proof fn Splits.some_pair_is_parted(self, set: GroupSet) {
   fault_set.first_member(of_b)
   (first_a, first_b) = (of_a.trailing_zeros(), of_b.trailing_zeros())
   if @catalog.are_alike(first_a, first_b, :checks_or_fixes) { fault_set.same_members(of_a, of_b) }
-  if @catalog.checks.find_where(check => check.answer_of[first_a] != check.answer_of[first_b])
+  if @catalog.actions.find_where(check => check.answer_of[first_a] != check.answer_of[first_b])
       is some(index) {
     prove @checks.has(index)
     if @checks.find_where(each => each == index) is some(split) {
@@ -683,12 +683,12 @@ pub spec fn Splits.member_of(self, group: Int) -> FaultId {
 
 pub proof fn Splits.stands_for_check(self, split: Int) {
   require 0 <= split < @checks.size
-  claim @checks[split] < @catalog.checks.size
-    and @effort(split) == @catalog.checks[@checks[split]].effort
-  claim @catalog.checks[@checks[split]].answer_count() <= @width
+  claim @checks[split] < @catalog.actions.size
+    and @effort(split) == @catalog.actions[@checks[split]].effort
+  claim @catalog.actions[@checks[split]].answer_count() <= @width
   claim every group in 0..@groups.size {
-    @answer(split, group) == @catalog.checks[@checks[split]].answer_of[@member_of(group)]
-      and @cures(split, group) == @catalog.checks[@checks[split]].cures(@member_of(group))
+    @answer(split, group) == @catalog.actions[@checks[split]].answer_of[@member_of(group)]
+      and @cures(split, group) == @catalog.actions[@checks[split]].cures(@member_of(group))
   }
 }
 
@@ -696,7 +696,7 @@ pub proof fn Splits.stands_for_check(self, split: Int) {
 pub spec fn Splits.split_for(self, check: Int) -> Int {
   opaque
 
-  claim if 0 <= check < @catalog.checks.size {
+  claim if 0 <= check < @catalog.actions.size {
     0 <= result < @checks.size and @checks[result] == check
   }
 
@@ -744,15 +744,15 @@ pub proof fn Splits.everyone_has_all_faults(self) {
 
 pub proof fn Splits.part_has_its_faults(self, split: Int, answer: Int, set: GroupSet) {
   require 0 <= split < @checks.size, 0 <= answer < @width, @has_all(set)
-  claim @checks[split] < @catalog.checks.size
+  claim @checks[split] < @catalog.actions.size
   claim @faults_in(@part(split, answer, set))
-    == @catalog.checks[@checks[split]].going_on(answer, @faults_in(set))
+    == @catalog.actions[@checks[split]].going_on(answer, @faults_in(set))
 
   @stands_for_check(split)
   @has_whole_groups(set)
   @has_whole_groups(@part(split, answer, set))
   @parts_follow_answers(split, answer, set)
-  check = @catalog.checks[@checks[split]]
+  check = @catalog.actions[@checks[split]]
   prove every fault in 0..@catalog.faults.size {
     check.answer_of[fault] == @answer(split, @group_of(fault))
       and check.cures(fault) == @cures(split, @group_of(fault))
@@ -768,8 +768,8 @@ pub proof fn Splits.part_has_its_faults(self, split: Int, answer: Int, set: Grou
 
 pub proof fn Splits.narrows_its_faults(self, split: Int, set: GroupSet) {
   require @has_all(set), @narrows(split, set)
-  claim @checks[split] < @catalog.checks.size
-  claim catalog.helps(@catalog.checks[@checks[split]], @faults_in(set))
+  claim @checks[split] < @catalog.actions.size
+  claim catalog.helps(@catalog.actions[@checks[split]], @faults_in(set))
 
   prove @part(split, 0, set) != set
 
@@ -789,7 +789,7 @@ pub proof fn Splits.narrows_its_faults(self, split: Int, set: GroupSet) {
 // No step helps the faults of a finished set.
 pub proof fn Splits.nothing_helps(self, set: GroupSet) {
   require @has_all(set), @is_finished(set)
-  claim every check in @catalog.checks { not catalog.helps(check, @faults_in(set)) }
+  claim every check in @catalog.actions { not catalog.helps(check, @faults_in(set)) }
 
   prove every a in 0..max_faults {
     every b in 0..max_faults {
