@@ -132,8 +132,8 @@ pub fn describe(flaw: Flaw, script: Script, catalog: Catalog) -> Text {
   match flaw {
     :loops(fault, step) => "{catalog.faults[fault].name}: keeps coming back to step {step + 1}"
     :no_branch(fault, step) => {
-      check = script.steps[step].check
-      answer = catalog.answers(check)[catalog.actions[check].answer_of[fault]]
+      action = script.steps[step].action
+      answer = catalog.answers(action)[catalog.actions[action].answer_of[fault]]
       "{catalog.faults[fault].name}: step {step + 1} has nowhere to go for \"{answer}\""
     }
     :wrong_fix(fault, ending) =>

@@ -26,9 +26,9 @@ pub spec fn progress(
   before = progress(lines, catalog, fault, questions - 1) else return none
   number = before.instruction.strip_prefix("go to ") else return before
   (question, below) = find_step(lines, number) else return none
-  check = catalog.written.first_where(written => written.question == question) else return none
-  instruction = instruction_for(below, label_for(check, fault)) else return none
-  Progress { instruction, asked: before.asked + [question], effort: before.effort + check.effort }
+  action = catalog.written.first_where(written => written.question == question) else return none
+  instruction = instruction_for(below, label_for(action, fault)) else return none
+  Progress { instruction, asked: before.asked + [question], effort: before.effort + action.effort }
 }
 
 // The question on the first line that has this number, and all the lines below it.
@@ -51,8 +51,8 @@ pub spec fn unindented(line: [u8]) -> List<u8> {
   if line.starts_with(" ") { unindented(line[1..]) } else { line }
 }
 
-pub spec fn label_for(check: Written, fault: FaultId) -> List<u8> {
-  check.labels.get(check.answer_of.get(fault) else 0) else []
+pub spec fn label_for(action: Written, fault: FaultId) -> List<u8> {
+  action.labels.get(action.answer_of.get(fault) else 0) else []
 }
 
 pub spec fn go_to(number: Int) -> List<u8> { "go to " + signed_decimal(number) }

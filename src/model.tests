@@ -7,22 +7,22 @@ type Known = Map<List<Int>, Int>
 pub fn lowest_total(catalog: Catalog, opening: [Size] = []) -> Int {
   var known = Known(), branches: List<List<Int>> = [everyone(catalog)], total = 0
   for index in opening {
-    check = catalog.actions[index]
+    action = catalog.actions[index]
     for suspects in branches {
-      if is_useful(check, suspects) { total += asking(catalog, check, suspects) }
+      if is_useful(action, suspects) { total += asking(catalog, action, suspects) }
     }
 
-    branches = branches.flat_map(suspects => groups_of(check, suspects))
+    branches = branches.flat_map(suspects => groups_of(action, suspects))
   }
 
   total + branches.sum(suspects => lowest_for(catalog, suspects, edit known))
 }
 
-// Returns the check or fix of each step in the shortest script. A tie goes to the easier step, then
+// Returns the action of each step in the shortest script. A tie goes to the easier action, then
 // to a fix, and then to the one that's listed first.
-pub fn checks_asked(catalog: Catalog, opening: [Size] = []) -> List<Int> {
+pub fn actions_in_script(catalog: Catalog, opening: [Size] = []) -> List<Int> {
   // Each branch has its suspects, and the opening's steps that it hasn't come to yet.
-  var known = Known(), waiting = Deque<(List<Int>, List<Size>)>(), asked = List<Int>()
+  var known = Known(), waiting = Deque<(List<Int>, List<Size>)>(), actions = List<Int>()
   waiting.push_back((everyone(catalog), copy opening))
   while waiting.pop_front() is some((suspects, unmet)) {
     var ahead = copy unmet
@@ -31,26 +31,26 @@ pub fn checks_asked(catalog: Catalog, opening: [Size] = []) -> List<Int> {
     }
 
     next: Int = if ahead.is_empty() {
-      best_step(catalog, suspects, edit known) else continue
+      best_action(catalog, suspects, edit known) else continue
     } else {
       ahead.remove(0)
     }
 
-    asked.push(next)
-    check = catalog.actions[next]
-    for group in groups_of(check, suspects).sorted_by(group => check.answer_of[group[0]]) {
+    actions.push(next)
+    action = catalog.actions[next]
+    for group in groups_of(action, suspects).sorted_by(group => action.answer_of[group[0]]) {
       waiting.push_back((group, ahead))
     }
   }
 
-  asked
+  actions
 }
 
-fn best_step(catalog: Catalog, suspects: [Int], edit known: Known) -> Int? {
+fn best_action(catalog: Catalog, suspects: [Int], edit known: Known) -> Int? {
   var ranks = List<(Int, Int, Bool, Int)>()
-  for index, check in catalog.actions {
-    total = total_asking(catalog, check, suspects, edit known) else continue
-    ranks.push((total, check.effort, not check.is_fix, index))
+  for index, action in catalog.actions {
+    total = total_asking(catalog, action, suspects, edit known) else continue
+    ranks.push((total, action.effort, not action.is_fix, index))
   }
 
   (_, _, _, best) = try ranks.min()
@@ -60,18 +60,18 @@ fn best_step(catalog: Catalog, suspects: [Int], edit known: Known) -> Int? {
 fn everyone(catalog: Catalog) -> List<Int> { List.filled_by(catalog.faults.size, fault => fault) }
 
 // Those that a fix cures don't go on.
-fn groups_of(check: Action, suspects: [Int]) -> List<List<Int>> {
+fn groups_of(action: Action, suspects: [Int]) -> List<List<Int>> {
   suspects
-    .filter(fault => not check.cures(fault))
-    .group_by(fault => check.answer_of[fault])
+    .filter(fault => not action.cures(fault))
+    .group_by(fault => action.answer_of[fault])
     .values()
 }
 
 fn lowest_for(catalog: Catalog, suspects: [Int], edit known: Known) -> Int {
   if known.get(suspects) is some(total) { return total }
   var totals = List<Int>()
-  for check in catalog.actions {
-    if total_asking(catalog, check, suspects, edit known) is some(total) { totals.push(total) }
+  for action in catalog.actions {
+    if total_asking(catalog, action, suspects, edit known) is some(total) { totals.push(total) }
   }
 
   lowest = totals.min() else 0
@@ -80,17 +80,17 @@ fn lowest_for(catalog: Catalog, suspects: [Int], edit known: Known) -> Int {
 }
 
 // Returns none if the check doesn't narrow the suspects, or the fix cures none.
-fn total_asking(catalog: Catalog, check: Action, suspects: [Int], edit known: Known) -> Int? {
-  if not is_useful(check, suspects) { return none }
-  asking(catalog, check, suspects)
-    + groups_of(check, suspects).sum(group => lowest_for(catalog, group, edit known))
+fn total_asking(catalog: Catalog, action: Action, suspects: [Int], edit known: Known) -> Int? {
+  if not is_useful(action, suspects) { return none }
+  asking(catalog, action, suspects)
+    + groups_of(action, suspects).sum(group => lowest_for(catalog, group, edit known))
 }
 
-fn is_useful(check: Action, suspects: [Int]) -> Bool {
-  if check.is_fix { return suspects.any(fault => check.cures(fault)) }
-  suspects.any(fault => check.answer_of[fault] != check.answer_of[suspects[0]])
+fn is_useful(action: Action, suspects: [Int]) -> Bool {
+  if action.is_fix { return suspects.any(fault => action.cures(fault)) }
+  suspects.any(fault => action.answer_of[fault] != action.answer_of[suspects[0]])
 }
 
-fn asking(catalog: Catalog, check: Action, suspects: [Int]) -> Int {
-  suspects.sum(fault => catalog.faults[fault].frequency * check.effort)
+fn asking(catalog: Catalog, action: Action, suspects: [Int]) -> Int {
+  suspects.sum(fault => catalog.faults[fault].frequency * action.effort)
 }

@@ -29,12 +29,12 @@ pub fn read(texts: [Text], catalog: Catalog) -> List<Size> {
 
   if texts.is_empty() { return [] }  // This saves a pass over the catalog.
   questions = texts.map(text => text.trim())
-  checks = catalog.find_questions(questions)
+  actions = catalog.find_questions(questions)
   var opening = List<Size>(), seen = Set<Size>()
   for question in questions {
-    check = checks.get(question) else fail BadStep.unknown(question)
-    if not seen.add(check) { fail BadStep.repeated(question) }
-    opening.push(check)
+    action = actions.get(question) else fail BadStep.unknown(question)
+    if not seen.add(action) { fail BadStep.repeated(question) }
+    opening.push(action)
   }
 
   opening
@@ -47,5 +47,5 @@ pub fn next_step(catalog: Catalog, opening: [Size], suspects: FaultSet) -> Size?
   proved require catalog.has_steps(opening)
   claim result == opening.get(steps_behind(catalog, opening, suspects))
 
-  opening.first_where(check => catalog.actions[check].narrows(suspects))
+  opening.first_where(action => catalog.actions[action].narrows(suspects))
 }

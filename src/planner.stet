@@ -9,8 +9,8 @@ import ./optimum { asking, best_split, optimum }
 import ./script { Next, Script, Step, fixes_at, is_right_ending, spent_trying }
 import ./splits { GroupSet, Splits }
 
-// A step that has its number and its check or fix, and may not have its branches yet.
-type Question { check: Size, suspects: FaultSet }
+// A step that has its number and its action, and may not have its branches yet.
+type Question { action: Size, suspects: FaultSet }
 
 // A customer with this fault is sent to `next` while these are the suspects. From there they only
 // go forward, every step helps, and they reach an ending that lists the suspects who are left. It
@@ -31,12 +31,12 @@ pub spec fn guides(
       faults == suspects and fixes.size == 0 and has(faults, fault) and is_finished(catalog, faults)
     :step(at) => {
       if at < earliest_step or at >= steps.size { return false }
-      check = catalog.actions.get(steps[at].check) else return false
-      answer = check.answer_of[fault]
+      action = catalog.actions.get(steps[at].action) else return false
+      answer = action.answer_of[fault]
       branch = steps[at].branches.get(answer) else return false
-      remaining = check.faults_answering(answer, suspects)
-      helps(check, suspects)
-        and if check.cures(fault) {
+      remaining = action.faults_answering(answer, suspects)
+      helps(action, suspects)
+        and if action.cures(fault) {
           branch == :ending(remaining, []) and has(remaining, fault)
         } else {
           guides(catalog, steps, fault, branch, remaining, at + 1)
@@ -68,7 +68,7 @@ pub spec fn all_end_well(catalog: Catalog, script: Script) -> Bool {
 
 // No check narrows the suspects, and no fix cures any.
 pub spec fn is_finished(catalog: Catalog, suspects: FaultSet) -> Bool {
-  every check in catalog.actions { not helps(check, suspects) }
+  every action in catalog.actions { not helps(action, suspects) }
 }
 
 // Steps are numbered in the order that they're first mentioned, so a script never goes back.
@@ -144,24 +144,24 @@ fn plan_step(catalog: Catalog, costs: Costs, at: Size, edit questions: List<Ques
   claim work_in(questions) < work_in(old questions) + work_for((old questions)[at].suspects)
 
   question = questions[at]
-  check = catalog.actions[question.check]
+  action = catalog.actions[question.action]
   var branches = List<Next>()
-  for answer in 0..check.answer_count() {
+  for answer in 0..action.answer_count() {
     invariant 32 * (work_in(questions) - work_in(old questions))
       <= answer * work_for(question.suspects)
 
-    remaining = check.faults_answering(answer, question.suspects)
-    if check.is_fix and answer == solved {
+    remaining = action.faults_answering(answer, question.suspects)
+    if action.is_fix and answer == solved {
       branches.push(:ending(remaining, []))
       continue
     }
 
-    proof answer_leaves_less_work(check, answer, question.suspects)
+    proof answer_leaves_less_work(action, answer, question.suspects)
     proof answers_stay_expected(catalog, costs, question, answer)
     branches.push(plan_next(catalog, costs, remaining, edit questions))
   }
 
-  Step { check: question.check, branches }
+  Step { action: question.action, branches }
 }
 
 // Returns where these suspects go next, and adds a question if they need one.
@@ -179,10 +179,10 @@ fn plan_next(
   claim if result is :step(at) { at == (old questions).size }
 
   if suspects == 0 { return :missing }
-  check = next_step(catalog, costs.opening, suspects)
+  action = next_step(catalog, costs.opening, suspects)
     else best_check(catalog, costs, suspects)
     else return :ending(suspects, [])
-  questions.push(Question { check, suspects })
+  questions.push(Question { action, suspects })
   :step(questions.size - 1)
 }
 
@@ -190,8 +190,8 @@ fn plan_next(
 fn best_check(catalog: Catalog, costs: Costs, suspects: FaultSet) -> Size? {
   proved require identical(costs.splits.catalog, catalog) and costs.covers(suspects)
   proved require steps_behind(catalog, costs.opening, suspects) == costs.opening.size
-  claim if result is some(check) {
-    is_best(catalog, costs, Question { check, suspects })
+  claim if result is some(action) {
+    is_best(catalog, costs, Question { action, suspects })
   } else {
     is_finished(catalog, suspects)
   }
@@ -201,7 +201,7 @@ fn best_check(catalog: Catalog, costs: Costs, suspects: FaultSet) -> Size? {
   }
 
   if suspects.count_ones() < 2 and costs.splits.curable == 0 { return none }
-  if not catalog.actions.any(check => check.narrows(suspects)) { return none }
+  if not catalog.actions.any(action => action.narrows(suspects)) { return none }
 
   proof best_check_narrows(catalog, costs, suspects)
   costs.best_check(suspects)

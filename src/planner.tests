@@ -9,20 +9,20 @@ fn expect_shortest(catalog: Catalog, opening: [Size] = []) {
   for fault in 0..catalog.faults.size {
     var alike: FaultSet = 0
     for other in 0..catalog.faults.size {
-      if catalog.actions.all(check => check.answer_of[other] == check.answer_of[fault]) {
+      if catalog.actions.all(action => action.answer_of[other] == action.answer_of[fault]) {
         alike |= fault_set.only(other)
       }
     }
 
     journey = planned.follow(catalog, fault)
-    is_curable = catalog.actions.any(check => check.cures(fault))
+    is_curable = catalog.actions.any(action => action.cures(fault))
     expect journey.outcome == :ending(if is_curable { journey.suspects } else { alike })
     expect journey.is_cured == is_curable
     expect journey.wasted_steps.is_empty()
   }
 
   expect planned.total_effort(catalog) == i128(model.lowest_total(catalog, opening))
-  expect planned.steps.map(step => Int(step.check)) == model.checks_asked(catalog, opening)
+  expect planned.steps.map(step => Int(step.action)) == model.actions_in_script(catalog, opening)
 }
 
 test "every fault reaches its ending, with no waste, at the lowest total" (sample: Sample) {
@@ -44,7 +44,7 @@ test "with nothing to ask, the script is one ending" {
 
 test "a fault that never occurs is still told apart, by the easiest check" {
   planned = shortest_script(catalog_of([0, 0], [(0, "00"), (5, "01"), (2, "10"), (2, "01")]))
-  expect planned.steps.map(step => step.check) == [2]
+  expect planned.steps.map(step => step.action) == [2]
 }
 
 test "the same holds with fixes" (sample: SampleWithFixes) { expect_shortest(sample.catalog()) }
@@ -60,14 +60,14 @@ test "the same holds for twenty faults and some fixes" {
 
 test "a lone fault's fix is tried, even if it never occurs" {
   planned = shortest_script(with_fixes(catalog_of([0], []), [(7, 1), (3, 1), (3, 1)]))
-  expect planned.steps.map(step => step.check) == [1]
+  expect planned.steps.map(step => step.action) == [1]
 }
 
 test "a fix wins a tie with a check, unless the check is easier" {
   as_easy = with_fixes(catalog_of([0, 0], [(2, "01")]), [(2, 0b01)])
-  expect shortest_script(as_easy).steps.map(step => step.check) == [1]
+  expect shortest_script(as_easy).steps.map(step => step.action) == [1]
   harder = with_fixes(catalog_of([0, 0], [(2, "01")]), [(3, 0b01)])
-  expect shortest_script(harder).steps.map(step => step.check) == [0, 1]
+  expect shortest_script(harder).steps.map(step => step.action) == [0, 1]
 }
 
 test "an opening comes first, and the rest is as short as can be" (sample: Sample, seed: u64) {
@@ -87,17 +87,17 @@ test "an opening works for twenty faults" {
 
 test "a branch skips an opening question that narrows nothing, and meets the next" {
   catalog = catalog_of([1, 1, 1, 1], [(1, "0123"), (5, "0011"), (6, "0001"), (7, "0101")])
-  expect shortest_script(catalog, [1, 2, 3]).steps.map(step => step.check) == [1, 3, 2]
+  expect shortest_script(catalog, [1, 2, 3]).steps.map(step => step.action) == [1, 3, 2]
 }
 
 test "a branch skips an opening fix that cures none of its suspects" {
   catalog = with_fixes(catalog_of([1, 1], [(1, "01")]), [(1, 0b10), (9, 0b10)])
   planned = shortest_script(catalog, [0, 2])
-  expect planned.steps.map(step => step.check) == [0, 2]
+  expect planned.steps.map(step => step.action) == [0, 2]
   expect planned.steps[0].branches == [:ending(0b01, []), :step(1)]
 }
 
 test "nothing follows an opening fix that cures everyone" {
   catalog = with_fixes(catalog_of([1, 1], [(1, "01")]), [(9, 0b11)])
-  expect shortest_script(catalog, [1, 0]).steps.map(step => step.check) == [1]
+  expect shortest_script(catalog, [1, 0]).steps.map(step => step.action) == [1]
 }

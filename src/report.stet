@@ -47,15 +47,15 @@ fn left_out_lines(catalog: Catalog, script: Script, opening: [Size]) -> List<Tex
   proved require catalog.is_unambiguous() and catalog.has_steps(opening)
 
   // Each of the opening's steps is either in the script or named, and never both.
-  claim every check in opening {
+  claim every action in opening {
     (any line in result {
-      line.bytes == left_out.bytes + catalog.written[check].question
-    }) != any step in script.steps { step.check == check }
+      line.bytes == left_out.bytes + catalog.written[action].question
+    }) != any step in script.steps { step.action == action }
   }
 
   opening
-    .filter(check => script.steps.all(step => step.check != check))
-    .map(check => "{left_out}{catalog.question(check)}")
+    .filter(action => script.steps.all(step => step.action != action))
+    .map(action => "{left_out}{catalog.question(action)}")
 }
 
 pub fn comparison(

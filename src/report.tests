@@ -89,17 +89,17 @@ fn follow_text(text: Str, catalog: Catalog, fault: Int) -> Visit? {
     at = try lines.find_where(line => line.starts_with(number))
     index = try indexes(catalog.actions.size)
       .first_where(each => lines[at] == number + catalog.question(each))
-    check = catalog.actions[index]
+    action = catalog.actions[index]
     below = lines[at + 1..]
     answers = below[..below.find_where(line => not line.starts_with(" ")) else below.size]
-    visit.effort += check.effort
+    visit.effort += action.effort
     tried.add(index)
-    if check.cures(fault) {
+    if action.cures(fault) {
       done = answers.first()?.trim().strip_prefix("solved: done (") else ""
       return Visit { effort: visit.effort, named: names_in(done.trim_suffix(")")), is_cured: true }
     }
 
-    label = if check.is_fix { "not solved: " } else { "a{check.answer_of[fault]}: " }
+    label = if action.is_fix { "not solved: " } else { "a{action.answer_of[fault]}: " }
     line = try answers.first_where(each => each.trim().starts_with(label))
     instruction = "{line.trim().trim_prefix(label)}"
   }
@@ -122,7 +122,7 @@ fn without_fix(catalog: Catalog, names: [Text]) -> List<Text> {
 }
 
 fn names_like(catalog: Catalog, fault: Int) -> List<Text> {
-  checks = catalog.actions.filter(check => not check.is_fix)
+  checks = catalog.actions.filter(action => not action.is_fix)
   indexes(catalog.faults.size)
     .filter(other => checks.all(check => check.answer_of[other] == check.answer_of[fault]))
     .map(other => "f{other}")
@@ -188,9 +188,9 @@ fn any_script(catalog: Catalog) -> Text {
   var text = ""
   step_count = 1 + Sim.below(4)
   for step in 1..=step_count {
-    check = Sim.below(catalog.actions.size)
-    text.add("{step}. {catalog.question(check)}\n")
-    for label in catalog.answers(check).first_items(3) {
+    action = Sim.below(catalog.actions.size)
+    text.add("{step}. {catalog.question(action)}\n")
+    for label in catalog.answers(action).first_items(3) {
       fault = Sim.below(catalog.faults.size)
       instruction = match Sim.below(12) {
         0 => continue

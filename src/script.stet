@@ -9,8 +9,8 @@ import ./fault_set { FaultId, FaultSet, has, max_faults }
 // the customer to try in turn. A fix's `solved` branch is an ending too.
 pub type Next = step(Size) | ending(faults: FaultSet, fixes: List<Size>) | missing
 
-// There's a branch for each of the check's answers, up to the last that some fault gives.
-pub data Step { check: Size, branches: List<Next> }
+// There's a branch for each of the action's answers, up to the last that some fault gives.
+pub data Step { action: Size, branches: List<Next> }
 
 pub data Script { start: Next, steps: List<Step> }
 
@@ -24,18 +24,18 @@ pub data Journey {
   wasted_steps: List<Size>,  // The steps that neither narrowed the suspects nor cured any.
 }
 
-// The check that's asked here, unless the script has stopped.
-pub spec fn Script.check_at(self, catalog: Catalog, place: Next) -> Action? {
+// The action that's taken here, unless the script has stopped.
+pub spec fn Script.action_at(self, catalog: Catalog, place: Next) -> Action? {
   :step(at) = place else return none
   step = @steps.get(at) else return none
-  catalog.actions.get(step.check)
+  catalog.actions.get(step.action)
 }
 
 // Where this fault's answer leads. Someone who has stopped stays where they are.
 pub spec fn Script.after(self, catalog: Catalog, fault: FaultId, place: Next) -> Next {
   :step(at) = place else return place
-  check = @check_at(catalog, place) else return :missing
-  @steps[at].branches.get(check.answer_of[fault]) else :missing
+  action = @action_at(catalog, place) else return :missing
+  @steps[at].branches.get(action.answer_of[fault]) else :missing
 }
 
 // Where a customer with this fault is, after so many questions.
@@ -53,33 +53,34 @@ pub spec fn Script.asked(self, catalog: Catalog, fault: FaultId, questions: Int)
   before = @asked(catalog, fault, questions - 1)
   :step(at) = @place(catalog, fault, questions - 1) else return before
   step = @steps.get(at) else return before
-  check = catalog.written.get(step.check) else return before
-  before + [check.question]
+  action = catalog.written.get(step.action) else return before
+  before + [action.question]
 }
 
-// The checks and fixes that they've been through by then.
+// The actions that they've been through by then.
 pub spec fn Script.tried(self, catalog: Catalog, fault: FaultId, questions: Int) -> List<Size> {
   if questions <= 0 { return [] }
-  @tried(catalog, fault, questions - 1) + @checks_at(@place(catalog, fault, questions - 1))
+  @tried(catalog, fault, questions - 1) + @tried_at(@place(catalog, fault, questions - 1))
 }
 
-pub spec fn Script.checks_at(self, place: Next) -> List<Size> {
-  if place is :step(at) and @steps.get(at) is some(step) { [step.check] } else { [] }
+// What this place adds to those.
+pub spec fn Script.tried_at(self, place: Next) -> List<Size> {
+  if place is :step(at) and @steps.get(at) is some(step) { [step.action] } else { [] }
 }
 
 // What they've spent by then.
 pub spec fn Script.spent(self, catalog: Catalog, fault: FaultId, questions: Int) -> Int {
   if questions <= 0 { return 0 }
   @spent(catalog, fault, questions - 1)
-    + (@check_at(catalog, @place(catalog, fault, questions - 1))?.effort else 0)
+    + (@action_at(catalog, @place(catalog, fault, questions - 1))?.effort else 0)
 }
 
 // The faults that would have given all the same answers by then.
 pub spec fn Script.suspects(self, catalog: Catalog, fault: FaultId, questions: Int) -> FaultSet {
   if questions <= 0 { return catalog.all_faults() }
   before = @suspects(catalog, fault, questions - 1)
-  check = @check_at(catalog, @place(catalog, fault, questions - 1)) else return before
-  check.faults_answering(check.answer_of[fault], before)
+  action = @action_at(catalog, @place(catalog, fault, questions - 1)) else return before
+  action.faults_answering(action.answer_of[fault], before)
 }
 
 // Anyone who hasn't stopped after as many questions as there are steps is in a loop.
@@ -165,11 +166,11 @@ pub spec fn Script.meets(
   decreases opening.size
 
   first = opening.first() else return true
-  check = catalog.actions.get(first) else return false
-  if not helps(check, suspects) { return @meets(catalog, fault, opening[1..], place, suspects) }
-  remaining = check.faults_answering(check.answer_of[fault], suspects)
-  @checks_at(place) == [first]
-    and (check.cures(fault)
+  action = catalog.actions.get(first) else return false
+  if not helps(action, suspects) { return @meets(catalog, fault, opening[1..], place, suspects) }
+  remaining = action.faults_answering(action.answer_of[fault], suspects)
+  @tried_at(place) == [first]
+    and (action.cures(fault)
       or @meets(catalog, fault, opening[1..], @after(catalog, fault, place), remaining))
 }
 
@@ -200,8 +201,8 @@ spec fn Script.is_wasted(self, catalog: Catalog, fault: FaultId, step: Int, aske
   place is :step(at)
     and at == step
     and (every earlier in 0..asked { @place(catalog, fault, earlier) != place })
-    and @check_at(catalog, place) is some(check)
-    and not helps(check, @suspects(catalog, fault, asked))
+    and @action_at(catalog, place) is some(action)
+    and not helps(action, @suspects(catalog, fault, asked))
 }
 
 pub spec fn Script.ends_in(self, catalog: Catalog, fault: FaultId, outcome: Outcome) -> Bool {
@@ -252,18 +253,18 @@ pub fn Script.follow(self, catalog: Catalog, fault: FaultId) -> Journey {
     decreases is_visited.count(visited => not visited)
 
     step = @steps[at]
-    check = catalog.actions[step.check]
-    answer = check.answer_of[fault]
-    remaining = check.faults_answering(answer, suspects)
-    proof check.narrows_unless_all_answer(fault, suspects)
+    action = catalog.actions[step.action]
+    answer = action.answer_of[fault]
+    remaining = action.faults_answering(answer, suspects)
+    proof action.narrows_unless_all_answer(fault, suspects)
     prove every each in 0..@steps.size {
       @is_wasted(catalog, fault, each, asked)
-        == (each == at and remaining == suspects and not check.cures(fault))
+        == (each == at and remaining == suspects and not action.cures(fault))
     }
 
-    if remaining == suspects and not check.cures(fault) { wasted_steps.push(at) }
-    effort += check.effort
-    tried.push(step.check)
+    if remaining == suspects and not action.cures(fault) { wasted_steps.push(at) }
+    effort += action.effort
+    tried.push(step.action)
     suspects = remaining
     is_visited[at] = true
     last_step = at
@@ -308,7 +309,7 @@ fn try_fixes(catalog: Catalog, fault: FaultId, fixes: [Size], edit tried: List<S
 fn has_cure(catalog: Catalog, fault: FaultId, tried: [Size]) -> Bool {
   claim result == catalog.any_cures(tried, fault)
 
-  tried.any(check => catalog.actions[check].cures(fault))
+  tried.any(action => catalog.actions[action].cures(fault))
 }
 
 // Returns the effort of all the customers together, or none if some never reach an ending.

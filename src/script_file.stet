@@ -61,18 +61,18 @@ pub fn write(script: Script, catalog: Catalog) -> Text {
 fn write_step(step: Step, index: Size, catalog: Catalog) -> Text {
   claim result.bytes == as_lines(step_lines(catalog, step, index))
 
-  answers = catalog.answers(step.check)
+  answers = catalog.answers(step.action)
   number = "{index + 1}. "
   indent = " ".repeat(number.size)
-  var text = "{number}{catalog.question(step.check)}\n"
-  spec written = catalog.written[step.check]
+  var text = "{number}{catalog.question(step.action)}\n"
+  spec written = catalog.written[step.action]
   for answer, next in step.branches {
     invariant text.bytes == as_lines(
       [number.bytes + written.question]
         + branch_lines(catalog, written, step.branches, number.size, answer)
     )
 
-    is_solved = catalog.actions[step.check].is_fix and answer == solved
+    is_solved = catalog.actions[step.action].is_fix and answer == solved
     instruction = instruction_for(next, is_solved, catalog) else continue
     text.add("{indent}{answers[answer]}: {instruction}\n")
   }
@@ -101,14 +101,15 @@ pub fn read(file: Str, catalog: Catalog) -> Script {
   }
 
   headings = body.filter(line => not line.is_indented)
-  checks = catalog.find_questions(headings.map(line => question_in(line.text)))
-  var steps = List<Step>(), answers_by_check = Map<Size, Answers>(), listed = Set<Size>()
+  actions = catalog.find_questions(headings.map(line => question_in(line.text)))
+  var steps = List<Step>(), answers_by_action = Map<Size, Answers>(), listed = Set<Size>()
   for line in body {
     if line.is_indented {
       edit step = steps.last() else fail line.mistake("an indented answer has to follow a step")
-      answers = answers_by_check.get_or_insert_by(step.check, () => answers_to(step.check, catalog))
+      answers =
+        answers_by_action.get_or_insert_by(step.action, () => answers_to(step.action, catalog))
       (label, instruction) = line.cut_at_colon("ANSWER: INSTRUCTION")
-      is_fix = catalog.actions[step.check].is_fix
+      is_fix = catalog.actions[step.action].is_fix
       answer = answers.get(label) else fail line.mistake(
         "this {if is_fix { "fix" } else { "check" }} has no answer \"{label}\""
       )
@@ -123,7 +124,7 @@ pub fn read(file: Str, catalog: Catalog) -> Script {
       // Nobody takes a branch for an answer that no fault gives, so the step has no room for one.
       if answer < step.branches.size { step.branches[answer] = next }
     } else {
-      steps.push(new_step(read_question(line, steps.size + 1, checks), catalog))
+      steps.push(new_step(read_question(line, steps.size + 1, actions), catalog))
       listed = Set()
     }
   }
@@ -140,13 +141,13 @@ fn is_jump(instruction: Str) -> Bool {
 
 // Cured customers stop at a fix, even if it has no `solved` line.
 fn new_step(index: Size, catalog: Catalog) -> Step {
-  check = catalog.actions[index]
-  var branches = List.filled(check.answer_count(), Next.missing)
-  if check.is_fix {
-    branches[solved] = :ending(check.faults_answering(solved, catalog.all_faults()), [])
+  action = catalog.actions[index]
+  var branches = List.filled(action.answer_count(), Next.missing)
+  if action.is_fix {
+    branches[solved] = :ending(action.faults_answering(solved, catalog.all_faults()), [])
   }
 
-  Step { check: index, branches }
+  Step { action: index, branches }
 }
 
 fn above_end_mark(file: Str) -> Str {
@@ -159,21 +160,21 @@ fn above_end_mark(file: Str) -> Str {
   file
 }
 
-// Returns the check or fix that a step's first line has.
-fn read_question(line: Line, number: Int, checks: Map<Text, Size>) -> Size {
+// Returns the action that a step's first line has.
+fn read_question(line: Line, number: Int, actions: Map<Text, Size>) -> Size {
   if not line.text.starts_with("{number}.") { fail line.mistake("expected `{number}. QUESTION`") }
   question = question_in(line.text)
-  checks.get(question) else fail line.mistake("no check asks \"{question}\"")
+  actions.get(question) else fail line.mistake("no check asks \"{question}\"")
 }
 
 fn question_in(heading: Str) -> Str { (heading.cut('.').1 else "").trim() }
 
-// The position of each of a check's answers, by its label.
+// The position of each of an action's answers, by its label.
 type Answers = Map<Text, Size>
 
-fn answers_to(check: Size, catalog: Catalog) -> Answers {
+fn answers_to(action: Size, catalog: Catalog) -> Answers {
   var answers = Answers()
-  for answer, label in catalog.answers(check) { answers[label] = answer }
+  for answer, label in catalog.answers(action) { answers[label] = answer }
   answers
 }
 

@@ -105,7 +105,7 @@ test "cured customers stop at a fix, whatever words its step has for them" {
     " solved: {each("go to", "go to the survey", "go to 2 shops", "now go to 2", "go to -1")}\n",
   )
   expect read("1. x1.\n{line} not solved: go to 1", three_fixes()).steps
-    == [Step { check: 1, branches: [:ending(0b0100, []), :step(0)] }]
+    == [Step { action: 1, branches: [:ending(0b0100, []), :step(0)] }]
 }
 
 const sent_on = "cured customers stop here, so `solved` can't go to a step"

@@ -63,13 +63,13 @@ proof fn plan_meets_opening(
   claim script.meets(catalog, fault, costs.opening[done..], next, suspects)
 
   if done < costs.opening.size {
-    check = catalog.actions[costs.opening[done]]
+    action = catalog.actions[costs.opening[done]]
     if done < behind {
       plan_meets_opening(catalog, costs, questions, script, fault, next, suspects, done + 1)
-    } else if not check.cures(fault) {
-      answer = check.answer_of[fault]
+    } else if not action.cures(fault) {
+      answer = action.answer_of[fault]
       (after, remaining) =
-        (script.after(catalog, fault, next), check.faults_answering(answer, suspects))
+        (script.after(catalog, fault, next), action.faults_answering(answer, suspects))
       opening.answer_moves_on(catalog, costs.opening, suspects, costs.opening[done], answer)
       plan_meets_opening(catalog, costs, questions, script, fault, after, remaining, done + 1)
     }
@@ -83,18 +83,18 @@ spec fn optimum_from(splits: Splits, opening: [Size], done: Int, set: GroupSet) 
   decreases max(opening.size - done, 0)
   claim result >= 0
 
-  check = opening.get(done) else return optimum(splits, set)
-  if not splits.catalog.step_helps(check, splits.faults_in(set)) {
+  action = opening.get(done) else return optimum(splits, set)
+  if not splits.catalog.step_helps(action, splits.faults_in(set)) {
     return optimum_from(splits, opening, done + 1, set)
   }
 
-  split = splits.split_for(check)
+  split = splits.split_for(action)
   asking(splits, split, set) + range_list(0, splits.width)
     .sum(answer => optimum_from(splits, opening, done + 1, splits.part(split, answer, set)))
 }
 
 spec fn split_at(splits: Splits, opening: [Size], done: Int, set: GroupSet) -> Int {
-  if opening.get(done) is some(check) { splits.split_for(check) } else { best_split(splits, set) }
+  if opening.get(done) is some(action) { splits.split_for(action) } else { best_split(splits, set) }
 }
 
 proof fn optimum_takes_step(splits: Splits, opening: [Size], done: Int, set: GroupSet) {
@@ -145,7 +145,7 @@ proof fn set_takes_first_step(
 
   fault = splits.member_of(listed(set)[0])
   prove script.meets(splits.catalog, fault, opening, stage.place, splits.faults_in(set))
-  prove script.checks_at(stage.place) == [opening[0]]
+  prove script.tried_at(stage.place) == [opening[0]]
   prove is_served_from(script, splits.catalog, fault, stage)
 }
 

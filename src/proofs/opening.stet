@@ -9,7 +9,7 @@ pub spec fn steps_behind(catalog: Catalog, opening: [Size], suspects: FaultSet) 
   claim every at in 0..result { not catalog.step_helps(opening[at], suspects) }
   claim result == opening.size or catalog.step_helps(opening[result], suspects)
 
-  opening.find_where(check => catalog.step_helps(check, suspects)) else opening.size
+  opening.find_where(action => catalog.step_helps(action, suspects)) else opening.size
 }
 
 // No answer takes a branch back, and an opening step is behind those who have taken it.
@@ -17,17 +17,17 @@ pub proof fn answer_moves_on(
   catalog: Catalog,
   opening: [Size],
   suspects: FaultSet,
-  check: Size,
+  action: Size,
   answer: Int,
 ) {
   spec done = steps_behind(catalog, opening, suspects)
-  spec remaining = catalog.actions[check].going_on(answer, suspects)
+  spec remaining = catalog.actions[action].going_on(answer, suspects)
 
-  require check < catalog.actions.size, done == opening.size or opening[done] == check
+  require action < catalog.actions.size, done == opening.size or opening[done] == action
 
   claim steps_behind(catalog, opening, remaining) >= min(done + 1, opening.size)
 
   // Those who are left all answer this step alike, and earlier steps can't help fewer suspects.
-  prove not catalog.step_helps(check, remaining)
+  prove not catalog.step_helps(action, remaining)
   prove every at in 0..done { not catalog.step_helps(opening[at], remaining) }
 }

@@ -8,13 +8,13 @@ spec fn is_best(catalog: Catalog, costs: Costs, question: Question) -> Bool {
   groups = costs.splits.groups_with(question.suspects)
   done = steps_behind(catalog, costs.opening, question.suspects)
   is_expected(costs, question.suspects)
-    and question.check < catalog.actions.size
-    and helps(catalog.actions[question.check], question.suspects)
+    and question.action < catalog.actions.size
+    and helps(catalog.actions[question.action], question.suspects)
     and if done < costs.opening.size {
-      costs.opening[done] == question.check
+      costs.opening[done] == question.action
     } else {
       not costs.splits.is_finished(groups)
-        and costs.splits.checks.get(best_split(costs.splits, groups)) == question.check
+        and costs.splits.checks.get(best_split(costs.splits, groups)) == question.action
     }
 }
 
@@ -42,12 +42,12 @@ proof fn best_check_narrows(catalog: Catalog, costs: Costs, suspects: FaultSet) 
 proof fn answers_stay_expected(catalog: Catalog, costs: Costs, question: Question, answer: Int) {
   spec splits = costs.splits
   spec groups = splits.groups_with(question.suspects)
-  spec remaining = catalog.actions[question.check].going_on(answer, question.suspects)
+  spec remaining = catalog.actions[question.action].going_on(answer, question.suspects)
 
   require identical(splits.catalog, catalog),
     costs.covers_opening(),
     is_best(catalog, costs, question)
-  require 0 <= answer < catalog.actions[question.check].answer_count()
+  require 0 <= answer < catalog.actions[question.action].answer_count()
 
   claim remaining == 0 or is_expected(costs, remaining)
 
@@ -56,7 +56,7 @@ proof fn answers_stay_expected(catalog: Catalog, costs: Costs, question: Questio
   part = splits.part(split, answer, groups)
   splits.part_has_its_faults(split, answer, groups)
   splits.groups_come_back(part)
-  opening.answer_moves_on(catalog, costs.opening, question.suspects, question.check, answer)
+  opening.answer_moves_on(catalog, costs.opening, question.suspects, question.action, answer)
   if done == costs.opening.size {
     costs.has_solved_parts(groups, answer)
   } else if part != 0 {
@@ -83,12 +83,12 @@ spec fn receives(
 
 spec fn is_planned(catalog: Catalog, questions: [Question], step: Step, at: Int) -> Bool {
   question = questions.get(at) else return false
-  check = catalog.actions.get(question.check) else return false
-  step.check == question.check
-    and step.branches.size == check.answer_count()
+  action = catalog.actions.get(question.action) else return false
+  step.action == question.action
+    and step.branches.size == action.answer_count()
     and every answer in 0..step.branches.size {
-      remaining = check.faults_answering(answer, question.suspects)
-      if check.is_fix and answer == solved {
+      remaining = action.faults_answering(answer, question.suspects)
+      if action.is_fix and answer == solved {
         step.branches[answer] == :ending(remaining, [])
       } else {
         receives(catalog, questions, step.branches[answer], remaining, at + 1)
@@ -113,10 +113,10 @@ proof fn plan_guides(
   claim guides(catalog, steps, fault, next, suspects, earliest_step)
   decreases max(steps.size - earliest_step, 0)
 
-  if next is :step(at) and not catalog.actions[steps[at].check].cures(fault) {
-    check = catalog.actions[steps[at].check]
-    answer = check.answer_of[fault]
-    remaining = check.faults_answering(answer, suspects)
+  if next is :step(at) and not catalog.actions[steps[at].action].cures(fault) {
+    action = catalog.actions[steps[at].action]
+    answer = action.answer_of[fault]
+    remaining = action.faults_answering(answer, suspects)
     plan_guides(
       catalog,
       costs,
@@ -157,11 +157,11 @@ proof fn guided_customer_ends_well(
   claim ends_well(catalog, script, fault)
 
   if place is :step(at) {
-    check = catalog.actions[script.steps[at].check]
-    if check.cures(fault) {
+    action = catalog.actions[script.steps[at].action]
+    if action.cures(fault) {
       stays_put(catalog, script, fault, asked + 1, script.steps.size)
     } else {
-      remaining = check.faults_answering(check.answer_of[fault], suspects)
+      remaining = action.faults_answering(action.answer_of[fault], suspects)
       guided_customer_ends_well(catalog, script, fault, asked + 1, remaining, at + 1)
     }
   } else {
@@ -184,10 +184,10 @@ spec fn work_in(questions: [Question]) -> Int {
   questions.sum(question => work_for(question.suspects))
 }
 
-proof fn answer_leaves_less_work(check: Action, answer: Int, suspects: FaultSet) {
-  spec remaining = check.faults_answering(answer, suspects)
+proof fn answer_leaves_less_work(action: Action, answer: Int, suspects: FaultSet) {
+  spec remaining = action.faults_answering(answer, suspects)
 
-  require helps(check, suspects), not check.is_fix or answer != solved
+  require helps(action, suspects), not action.is_fix or answer != solved
 
   claim 32 * work_for(remaining) <= work_for(suspects)
 

@@ -29,7 +29,7 @@ spec fn branch_lines(
 }
 
 spec fn step_lines(catalog: Catalog, step: Step, index: Int) -> List<List<u8>> {
-  written = catalog.written.get(step.check) else return []
+  written = catalog.written.get(step.action) else return []
   [number_of(index) + written.question]
     + branch_lines(catalog, written, step.branches, number_of(index).size, step.branches.size)
 }
@@ -86,7 +86,7 @@ proof fn page_is_plain(script: Script, catalog: Catalog, count: Int, later: Int)
 
   if script.steps.get(count - 1) is some(step) {
     page_is_plain(script, catalog, count - 1, later)
-    if catalog.written.get(step.check) is some(written) {
+    if catalog.written.get(step.action) is some(written) {
       numbers_differ(count - 1, later, written.question)
       branches_are_indented(
         catalog,
@@ -182,10 +182,10 @@ proof fn branches_are_read(
 
 proof fn step_is_read(script: Script, catalog: Catalog, lines: [List<u8>], at: Size, answer: Int) {
   spec step = script.steps[at]
-  spec written = catalog.written[step.check]
+  spec written = catalog.written[step.action]
 
   require catalog.is_unambiguous(), page(script, catalog, script.steps.size).is_prefix_of(lines)
-  require at < script.steps.size, step.check < catalog.written.size
+  require at < script.steps.size, step.action < catalog.written.size
   require 0 <= answer < written.labels.size,
     answer < step.branches.size,
     step.branches[answer] is not :missing
@@ -221,7 +221,7 @@ proof fn step_is_read(script: Script, catalog: Catalog, lines: [List<u8>], at: S
 proof fn start_is_read(script: Script, catalog: Catalog, lines: [List<u8>], fault: FaultId) {
   require page(script, catalog, script.steps.size).is_prefix_of(lines)
   require script.start is :ending(_, _)
-    or (script.start == :step(0) and script.check_at(catalog, script.start) is not none)
+    or (script.start == :step(0) and script.action_at(catalog, script.start) is not none)
   claim customer.progress(lines, catalog, fault, 0) is some(now)
     and instruction_of(catalog, script.start, false) == now.instruction
     and now.asked.size == 0
@@ -247,7 +247,7 @@ proof fn customer_keeps_up(
     page(script, catalog, script.steps.size).is_prefix_of(lines),
     questions >= 0
   require script.start is :ending(_, _)
-    or (script.start == :step(0) and script.check_at(catalog, script.start) is not none)
+    or (script.start == :step(0) and script.action_at(catalog, script.start) is not none)
   require place is not :missing
 
   claim customer.progress(lines, catalog, fault, questions) is some(now)
@@ -262,9 +262,9 @@ proof fn customer_keeps_up(
     before = script.place(catalog, fault, questions - 1)
     customer_keeps_up(script, catalog, lines, fault, questions - 1)
     if before is :step(at) {
-      check = script.steps[at].check
-      written = catalog.written[check]
-      catalog.answers_divide_faults(check, 0)
+      action = script.steps[at].action
+      written = catalog.written[action]
+      catalog.answers_divide_faults(action, 0)
       step_is_read(script, catalog, lines, at, written.answer_of[fault])
       prove customer.go_to(at + 1).strip_prefix("go to ") == signed_decimal(at + 1)
       prove catalog.written.first_where(each => each.question == written.question) == written
@@ -275,8 +275,8 @@ proof fn customer_keeps_up(
   }
 }
 
-proof fn starts_with_a_check(script: Script, catalog: Catalog, fault: FaultId, questions: Int) {
-  require script.start is :step(_), script.check_at(catalog, script.start) is none
+proof fn starts_with_an_action(script: Script, catalog: Catalog, fault: FaultId, questions: Int) {
+  require script.start is :step(_), script.action_at(catalog, script.start) is none
   claim script.place(catalog, fault, questions) is not :ending(_, _)
   claim questions <= 0 or script.place(catalog, fault, questions) is :missing
 }
@@ -291,8 +291,8 @@ proof fn page_is_followed(script: Script, catalog: Catalog, rest: [u8]) {
   page_is_plain(script, catalog, script.steps.size, script.steps.size)
   lines_come_first(page(script, catalog, script.steps.size), rest)
   prove every fault in 0..catalog.faults.size { is_followed(text, script, catalog, fault) } by {
-    if script.start is :step(_) and script.check_at(catalog, script.start) is none {
-      starts_with_a_check(script, catalog, fault, script.steps.size)
+    if script.start is :step(_) and script.action_at(catalog, script.start) is none {
+      starts_with_an_action(script, catalog, fault, script.steps.size)
     } else {
       customer_keeps_up(script, catalog, text.parts('\n'), fault, script.steps.size)
     }

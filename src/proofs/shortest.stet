@@ -8,7 +8,7 @@ spec data Stage { place: Next, tried: List<Size>, left: Int }
 spec fn Stage.is_at_step(self) -> Bool { @left > 0 and @place is :step(_) }
 
 spec fn Stage.moved_to(self, script: Script, next: Next) -> Stage {
-  Stage { place: next, tried: @tried + script.checks_at(@place), left: @left - 1 }
+  Stage { place: next, tried: @tried + script.tried_at(@place), left: @left - 1 }
 }
 
 spec fn first_stage(script: Script) -> Stage {
@@ -25,7 +25,7 @@ spec fn spent_from(script: Script, catalog: Catalog, fault: FaultId, stage: Stag
   }
 
   next = stage.moved_to(script, script.after(catalog, fault, stage.place))
-  (script.check_at(catalog, stage.place)?.effort else 0) + spent_from(script, catalog, fault, next)
+  (script.action_at(catalog, stage.place)?.effort else 0) + spent_from(script, catalog, fault, next)
 }
 
 spec fn is_served_from(script: Script, catalog: Catalog, fault: FaultId, stage: Stage) -> Bool {
@@ -178,10 +178,10 @@ spec fn Stage.after(self, script: Script, answer: Int) -> Stage {
   Stage { place: :ending(faults, fixes[1..]), tried: @tried + [fix], left: @left }
 }
 
-// The check or fix that's paid for at this stage.
-spec fn Stage.check(self, script: Script) -> Size? {
+// The action that's paid for at this stage.
+spec fn Stage.action(self, script: Script) -> Size? {
   if @place is :step(at) {
-    return if @left > 0 { script.steps.get(at)?.check } else { none }
+    return if @left > 0 { script.steps.get(at)?.action } else { none }
   }
 
   fix = fixes_at(@place).first() else return none
@@ -198,7 +198,7 @@ spec fn are_uncured(splits: Splits, set: GroupSet, stage: Stage) -> Bool {
 spec fn takes(splits: Splits, script: Script, set: GroupSet, stage: Stage, split: Int) -> Bool {
   splits.has_all(set)
     and 0 <= split < splits.checks.size
-    and stage.check(script) == splits.checks[split]
+    and stage.action(script) == splits.checks[split]
     and (stage.is_at_step() or are_uncured(splits, set, stage))
 }
 
@@ -381,7 +381,7 @@ proof fn fix_is_skipped(splits: Splits, script: Script, set: GroupSet, stage: St
 proof fn last_stage_is_finished(splits: Splits, script: Script, set: GroupSet, stage: Stage) {
   require splits.has_all(set), serves_all(splits, script, set, stage)
   require fixes_at(stage.place).size == 0
-  require not stage.is_at_step() or script.check_at(splits.catalog, stage.place) is none
+  require not stage.is_at_step() or script.action_at(splits.catalog, stage.place) is none
   claim splits.is_finished(set)
 
   catalog = splits.catalog
@@ -416,8 +416,8 @@ proof fn costs_at_least_optimum(splits: Splits, script: Script, set: GroupSet, s
   decreases (max(stage.left, 0), fixes_at(stage.place).size)
   claim optimum(splits, set) <= total_from(splits, script, set, stage)
 
-  if stage.check(script) is some(check) and check < splits.catalog.actions.size {
-    split = splits.split_for(check)
+  if stage.action(script) is some(action) and action < splits.catalog.actions.size {
+    split = splits.split_for(action)
     answers = range_list(0, splits.width)
     prove every answer in answers {
       optimum(splits, splits.part(split, answer, set))
@@ -505,7 +505,7 @@ proof fn plan_costs_optimum(
     prove is_best(catalog, costs, questions[at])
       and is_planned(catalog, questions, script.steps[at], at)
     (best, later) = (split_at(splits, costs.opening, done, set), min(done + 1, costs.opening.size))
-    check = catalog.actions[splits.checks[best]]
+    action = catalog.actions[splits.checks[best]]
     answers = range_list(0, splits.width)
     prove every answer in answers {
       total_after(splits, script, set, stage, best, answer)
@@ -513,7 +513,7 @@ proof fn plan_costs_optimum(
     } by {
       (part, next) = (splits.part(best, answer, set), stage.after(script, answer))
       splits.part_has_its_faults(best, answer, set)
-      if answer >= check.answer_count() or (check.is_fix and answer == solved) {
+      if answer >= action.answer_count() or (action.is_fix and answer == solved) {
         stopping_is_free(splits, script, part, next)
       } else {
         suspects = splits.faults_in(set)
@@ -548,10 +548,10 @@ proof fn guided_customer_is_served(
   claim is_served_from(script, catalog, fault, stage)
 
   if stage.place is :step(at) {
-    check = catalog.actions[script.steps[at].check]
+    action = catalog.actions[script.steps[at].action]
     next = stage.moved_to(script, script.after(catalog, fault, stage.place))
-    if not check.cures(fault) {
-      remaining = check.faults_answering(check.answer_of[fault], suspects)
+    if not action.cures(fault) {
+      remaining = action.faults_answering(action.answer_of[fault], suspects)
       guided_customer_is_served(catalog, script, fault, next, remaining, at + 1)
     }
   }
