@@ -19,7 +19,7 @@ pub inline fn of_set(splits: CheckSplits, set: GroupSet) -> Int {
   claim 0 <= result <= optimum(splits, set)
 
   // No split can do better either, even if its own question took only the least effort.
-  claim every split in 0..splits.checks.size {
+  claim every split in 0..splits.actions.size {
     if splits.narrows(split, set) {
       result
         <= splits.least_effort * splits.frequency(set) + afterward(splits, split, set, splits.width)
@@ -98,7 +98,7 @@ pub inline fn of_set(splits: CheckSplits, set: GroupSet) -> Int {
 // it doesn't narrow the set. This only counts each suspect's first three questions.
 pub inline fn of_block(splits: CheckSplits, block: Size, set: GroupSet) -> [Int; lanes] {
   proved require splits.has_all(set) and is_costly(splits, set)
-  proved require block * lanes < splits.checks.size
+  proved require block * lanes < splits.actions.size
   claim never panics
   claim every lane in 0..lanes {
     split = block * lanes + lane

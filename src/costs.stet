@@ -1,4 +1,4 @@
-// The lowest total effort for the sets of suspects in the shortest script, and what to ask them.
+// The lowest total effort for the sets of suspects in the shortest script, and their best action.
 import ./catalog { Catalog }
 import ./fault_set { FaultSet }
 import ./full_table { FullTable }
@@ -77,8 +77,8 @@ fn searched(splits: Splits, starts: [GroupSet]) -> Solved? {
 // The search gives up after roughly half of the time that a table of every set would take. With
 // thousands of checks it gives up sooner, as a failed search would then waste seconds.
 fn patience_for(splits: Splits) -> Int {
-  checks = splits.checks.size
-  (1 << splits.groups.size).ceil_div(256) * min(checks + 32, checks / 8 + 1000)
+  actions = splits.actions.size
+  (1 << splits.groups.size).ceil_div(256) * min(actions + 32, actions / 8 + 1000)
 }
 
 // Returns the lowest total effort that cures the suspects or tells them apart, as far as possible.
@@ -94,16 +94,16 @@ pub fn Costs.lowest(self, suspects: FaultSet) -> Int {
   }
 }
 
-// Returns the check or fix that gives the lowest total and wins any tie, for suspects that some
-// step helps.
-pub fn Costs.best_check(self, suspects: FaultSet) -> Size {
+// Returns the action that gives the lowest total and wins any tie, for suspects that some
+// action helps.
+pub fn Costs.best_action(self, suspects: FaultSet) -> Size {
   spec groups = @splits.groups_with(suspects)
   proved require @covers(suspects) and not @splits.is_finished(groups)
   claim never panics
-  claim result == @splits.checks[best_split(@splits, groups)]
-  claim every split, check in @splits.checks {
+  claim result == @splits.actions[best_split(@splits, groups)]
+  claim every split, action in @splits.actions {
     if is_best(@splits, split, groups) {
-      check == result or @splits.catalog.wins_a_tie(result, check)
+      action == result or @splits.catalog.wins_a_tie(result, action)
     }
   }
 
@@ -114,7 +114,7 @@ pub fn Costs.best_check(self, suspects: FaultSet) -> Size {
     :filled(full) => full.best_split(@splits, set)
   }
 
-  @splits.checks[split]
+  @splits.actions[split]
 }
 
 fn solution(memo: Memo, set: GroupSet) -> (Int, Size) {
@@ -125,7 +125,7 @@ fn solution(memo: Memo, set: GroupSet) -> (Int, Size) {
   (total, split)
 }
 
-// Whatever answer the best check gets, the suspects who are left have been solved too.
+// Whatever answer the best action gets, the suspects who are left have been solved too.
 pub proof fn Costs.has_solved_parts(self, set: GroupSet, answer: Int) {
   require @has_solved(set), not @splits.is_finished(set), 0 <= answer < @splits.width
   claim @has_solved(@splits.part(best_split(@splits, set), answer, set))

@@ -30,7 +30,7 @@ test "it fills the whole table when the bounds rule out too little" {
   costs = Costs.solve(catalog)
   expect costs.solved is :filled(_)
   expect costs.lowest(catalog.all_faults()) == model.lowest_total(catalog)
-  expect costs.best_check(catalog.all_faults()) == model.actions_in_script(catalog)[0]
+  expect costs.best_action(catalog.all_faults()) == model.actions_in_script(catalog)[0]
 }
 
 // If every yes-or-no question can be asked for an effort of 1, the best script is a Huffman code.

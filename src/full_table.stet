@@ -67,7 +67,7 @@ fn Batches.add(
     and is_entry(splits, split, effort, answers)
   claim are_batches(splits, self) and is_easier_than(self, effort)
   claim identical(@answers, old @answers + answers)
-  claim every other in 0..splits.checks.size {
+  claim every other in 0..splits.actions.size {
     @has(other) == ((old self).has(other) or other == split)
   }
 
@@ -90,7 +90,7 @@ const one_part: u32 = 0b011
 
 // A fix that cures everyone leads to the empty set, so that every split has an answer.
 fn parts_of(splits: Splits, split: Size) -> List<GroupSet> {
-  proved require split < splits.checks.size
+  proved require split < splits.actions.size
   claim result == all_parts(splits, split)
 
   parts = splits.parts(split, splits.everyone())
@@ -138,12 +138,12 @@ pub fn FullTable.fill(splits: Splits) -> FullTable {
 // A split that divides everyone as an earlier one does can never do better, so it's left out.
 fn distinct_splits(splits: Splits) -> List<(Size, List<Answer>)> {
   claim every entry in result { is_entry(splits, entry.0, splits.effort(entry.0), entry.1) }
-  claim every split in 0..splits.checks.size {
+  claim every split in 0..splits.actions.size {
     any entry in result { is_twin(splits, entry.0, split) }
   }
 
   var found = List<(Size, List<Answer>)>(), seen = Set<List<GroupSet>>()
-  for split in 0..splits.checks.size {
+  for split in 0..splits.actions.size {
     invariant every entry in found {
       entry.0 < split and is_entry(splits, entry.0, splits.effort(entry.0), entry.1)
     }
@@ -172,7 +172,7 @@ fn batches_of(splits: Splits) -> Batches {
 
   entries = distinct_splits(splits).sorted_by(entry => (splits.efforts[entry.0], entry.1.size))
   prove every entry in entries { is_entry(splits, entry.0, splits.effort(entry.0), entry.1) }
-  prove every split in 0..splits.checks.size {
+  prove every split in 0..splits.actions.size {
     any entry in entries { is_twin(splits, entry.0, split) }
   }
 
@@ -202,7 +202,7 @@ pub fn FullTable.lowest(self, suspects: GroupSet) -> Int {
 
 // Returns the lowest total effort if the suspects are asked this split first.
 pub fn FullTable.starting_with(self, splits: Splits, split: Size, suspects: GroupSet) -> Int {
-  proved require @is_right(splits) and @has(splits, suspects) and split < splits.checks.size
+  proved require @is_right(splits) and @has(splits, suspects) and split < splits.actions.size
   claim never panics
   claim result == optimum.starting_with(splits, split, suspects)
 
@@ -229,7 +229,7 @@ pub fn FullTable.best_split(self, splits: Splits, suspects: GroupSet) -> Size {
   claim never panics
   claim is_first_best(splits, result, suspects)
 
-  for split in 0..splits.checks.size {
+  for split in 0..splits.actions.size {
     invariant every earlier in 0..split { not is_best(splits, earlier, suspects) }
 
     if @starting_with(splits, split, suspects) != @lowest(suspects) { continue }
@@ -302,7 +302,7 @@ inline fn improved(
   proved require not gathers or (same_row.batches.is_empty() and same_row.answers.is_empty())
   claim is_lowered(splits, rows, high, frequencies, result)
   claim if gathers { are_batches(splits, same_row) }
-  claim every split in 0..splits.checks.size {
+  claim every split in 0..splits.actions.size {
     if tried.has(split) {
       was_tried(splits, rows, high, frequencies, result, gathers, same_row, split)
     }

@@ -13,7 +13,7 @@ pub spec fn optimum(splits: Splits, set: GroupSet) -> Int {
   decreases (set, 2, 0)
   claim result >= 0
 
-  split = best_among(splits, set, splits.checks.size) else return 0
+  split = best_among(splits, set, splits.actions.size) else return 0
   total_if_narrowed(splits, split, set, splits.width)
 }
 
@@ -83,19 +83,19 @@ pub spec fn best_split(splits: Splits, set: GroupSet) -> Int {
   claim if splits.has_all(set) and not splits.is_finished(set) {
     is_first_best(splits, result, set)
   } by {
-    best_among_is_best(splits, set, splits.checks.size)
+    best_among_is_best(splits, set, splits.actions.size)
     splits.some_split_narrows(set)
     unfold optimum(splits, set)
   }
 
-  best_among(splits, set, splits.checks.size) else 0
+  best_among(splits, set, splits.actions.size) else 0
 }
 
 // No free split narrows the set.
 pub spec fn is_costly(splits: Splits, set: GroupSet) -> Bool {
   opaque
 
-  every split in 0..splits.checks.size {
+  every split in 0..splits.actions.size {
     splits.effort(split) > 0 or not splits.narrows(split, set)
   }
 }

@@ -180,14 +180,14 @@ fn plan_next(
 
   if suspects == 0 { return :missing }
   action = next_step(catalog, costs.opening, suspects)
-    else best_check(catalog, costs, suspects)
+    else best_action(catalog, costs, suspects)
     else return :ending(suspects, [])
   questions.push(Question { action, suspects })
   :step(questions.size - 1)
 }
 
 // Returns none if no check narrows the suspects, and no fix cures any.
-fn best_check(catalog: Catalog, costs: Costs, suspects: FaultSet) -> Size? {
+fn best_action(catalog: Catalog, costs: Costs, suspects: FaultSet) -> Size? {
   proved require identical(costs.splits.catalog, catalog) and costs.covers(suspects)
   proved require steps_behind(catalog, costs.opening, suspects) == costs.opening.size
   claim if result is some(action) {
@@ -203,6 +203,6 @@ fn best_check(catalog: Catalog, costs: Costs, suspects: FaultSet) -> Size? {
   if suspects.count_ones() < 2 and costs.splits.curable == 0 { return none }
   if not catalog.actions.any(action => action.narrows(suspects)) { return none }
 
-  proof best_check_narrows(catalog, costs, suspects)
-  costs.best_check(suspects)
+  proof best_action_helps(catalog, costs, suspects)
+  costs.best_action(suspects)
 }

@@ -1,8 +1,8 @@
 // The catalog as the solvers see it.
 //
-// Faults that no check or fix separates are merged into one group, so any two members of a set can
+// Faults that no action separates are merged into one group, so any two members of a set can
 // be told apart. The groups are numbered from the most frequent down, and a mask here has a bit for
-// each group. A split is a check or a fix, and the splits are in the order that settles a tie.
+// each group. A split stands for an action, and the splits are in the order that settles a tie.
 //
 // A split's parts are the suspects who go on after each answer. Those that a fix cures are in none.
 part proofs/splits
@@ -20,7 +20,7 @@ pub const lanes = 8
 const piece_bits = 7
 const piece_values = 1 << piece_bits
 
-// The frequency of all the faults is at most this, even when no check takes any effort.
+// The frequency of all the faults is at most this, even when no action takes any effort.
 pub type Frequency = Int where 0 <= it <= max_faults * max_amount
 
 pub type Splits {
@@ -30,7 +30,7 @@ pub type Splits {
   // The most answers that a split has, and at least two.
   pub readonly width: Size,
   // Each split's position in the catalog, and its effort.
-  pub readonly checks: List<Size>,
+  pub readonly actions: List<Size>,
   pub readonly efforts: List<Amount>,
   // The least effort of a split that isn't free, or 0 if they all are.
   pub readonly least_effort: Amount,
@@ -40,13 +40,14 @@ pub type Splits {
   pub readonly catalog: ProofOnly<Catalog>,
 }
   claim 1 <= @groups.size <= max_faults and 2 <= @width <= max_faults + 1
-  claim @efforts.size == @checks.size and @checks.size == @catalog.actions.size
-  claim @rows.size == @checks.size.ceil_div(lanes) * @width
+  claim @efforts.size == @actions.size and @actions.size == @catalog.actions.size
+  claim @rows.size == @actions.size.ceil_div(lanes) * @width
   claim are_the_groups(@catalog, @groups) and is_by_frequency(@catalog, @groups)
   claim are_the_curable(@catalog, @groups, @curable)
-  claim are_the_checks(@catalog, @checks, @efforts, @width) and is_in_tie_order(@catalog, @checks)
+  claim are_the_actions(@catalog, @actions, @efforts, @width)
+    and is_in_tie_order(@catalog, @actions)
   claim are_the_efforts(@catalog, @efforts, @least_effort)
-  claim are_the_rows(@catalog.actions, @checks, @groups, @width, @rows)
+  claim are_the_rows(@catalog.actions, @actions, @groups, @width, @rows)
   claim are_the_frequencies(@catalog, @groups, @groups.size, @frequencies)
 
 // The search's bounds count questions, so they hold only if there are no fixes.
@@ -62,38 +63,38 @@ pub fn Splits.of(catalog: Catalog) -> Splits {
   claim if succeeds { identical(result.catalog, catalog) }
   claim succeeds == catalog.is_within_limits()
 
-  var checks = List<Size>.filled_by(catalog.actions.size, index => index)
-  checks.sort_by_int(index => rank_of(catalog.actions[index]))
-  efforts = checks.map(index => catalog.actions[index].effort)
-  prove every index in 0..catalog.actions.size { checks.has(index) }
+  var actions = List<Size>.filled_by(catalog.actions.size, index => index)
+  actions.sort_by_int(index => rank_of(catalog.actions[index]))
+  efforts = actions.map(index => catalog.actions[index].effort)
+  prove every index in 0..catalog.actions.size { actions.has(index) }
   prove every j in 0..efforts.size {
     every i in 0..j { efforts[i] <= efforts[j] }
   }
 
-  prove every check in catalog.actions { check.effort <= (efforts.last() else 0) }
+  prove every action in catalog.actions { action.effort <= (efforts.last() else 0) }
   if i128(catalog.frequency_of(catalog.all_faults())) * (efforts.last() else 0) > max_amount {
     fail TooLarge {}
   }
 
   groups = groups_by_frequency(catalog)
   var width: Size = 2
-  for check in catalog.actions { width = max(width, check.answer_count()) }
+  for action in catalog.actions { width = max(width, action.answer_count()) }
 
   Splits {
     groups,
     curable: groups_having(groups, catalog.curable_faults()),
     width,
-    checks,
+    actions: actions,
     efforts,
     least_effort: efforts.first_where(effort => effort > 0) else 0,
-    rows: answer_rows(catalog.actions, checks, groups, width),
+    rows: answer_rows(catalog.actions, actions, groups, width),
     frequencies: frequency_table(catalog, groups),
     catalog: proof_only(catalog),
   }
 }
 
-// Easier steps come first, and a fix comes before a check that's as easy.
-inline fn rank_of(check: Action) -> Int { 2 * check.effort + Int(not check.is_fix) }
+// Easier actions come first, and a fix comes before a check that's as easy.
+inline fn rank_of(action: Action) -> Int { 2 * action.effort + Int(not action.is_fix) }
 
 fn groups_by_frequency(catalog: Catalog) -> List<FaultSet> {
   claim 1 <= result.size <= max_faults
@@ -129,17 +130,17 @@ fn frequency_table(catalog: Catalog, groups: [FaultSet]) -> FrequencyTable {
 }
 
 simd fn answer_rows(
-  checks: [Action],
+  actions: [Action],
   order: [Size],
   groups: [FaultSet],
   width: Size,
 ) -> List<[GroupSet; lanes]> {
   proved require groups.size <= max_faults and 2 <= width <= max_faults + 1
-  proved require order.size == checks.size and every index in order { index < checks.size }
+  proved require order.size == actions.size and every index in order { index < actions.size }
   proved require every faults in groups { faults != 0 }
   claim never panics
   claim result.size == order.size.ceil_div(lanes) * width
-  claim are_the_rows(checks, order, groups, width, result)
+  claim are_the_rows(actions, order, groups, width, result)
 
   everyone = fault_set.first(groups.size)
   var member: [FaultByte; 32] = [0; 32]
@@ -148,23 +149,23 @@ simd fn answer_rows(
   var rows = List<[GroupSet; lanes]>.filled(order.size.ceil_div(lanes) * width, [0; lanes])
   for split, index in order {
     var by_fault = [u8(0); 32], given = [u8(0); 32]
-    for fault in 0..max_faults { by_fault[fault] = checks[index].answer_of[fault] }
+    for fault in 0..max_faults { by_fault[fault] = actions[index].answer_of[fault] }
     for group in 0..32 { given[group] = by_fault[member[group]] }
 
     for answer in 0..width {
       wanted = u8(answer)
-      going_on = if checks[index].is_fix and wanted == solved { 0 } else { everyone }
+      going_on = if actions[index].is_fix and wanted == solved { 0 } else { everyone }
       giving = masks.bitmask_x32(group => given[group] == wanted) & going_on
       spec before = rows
       rows[split / lanes * width + answer][split % lanes] = giving
-      proof row_is_filled(checks, order, groups, width, before, rows, split, answer, giving)
+      proof row_is_filled(actions, order, groups, width, before, rows, split, answer, giving)
     }
   }
 
   for spare in order.size..order.size.round_up(lanes) {
     spec before = rows
     rows[spare / lanes * width][spare % lanes] = everyone
-    proof row_is_filled(checks, order, groups, width, before, rows, spare, 0, everyone)
+    proof row_is_filled(actions, order, groups, width, before, rows, spare, 0, everyone)
   }
 
   rows
@@ -185,7 +186,7 @@ pub spec fn Splits.frequency(self, set: GroupSet) -> Int {
 pub spec fn Splits.answer(self, split: Int, group: Int) -> Int {
   claim 0 <= result < @width
 
-  answer_in(@catalog.actions, @checks, @groups, split, group)
+  answer_in(@catalog.actions, @actions, @groups, split, group)
 }
 
 pub spec fn Splits.cures(self, split: Int, group: FaultId) -> Bool {
@@ -195,11 +196,11 @@ pub spec fn Splits.cures(self, split: Int, group: FaultId) -> Bool {
     if group < @groups.size { cured_is_curable(self, split, group) }
   }
 
-  group < @groups.size and cures_in(@catalog.actions, @checks, @groups, split, group)
+  group < @groups.size and cures_in(@catalog.actions, @actions, @groups, split, group)
 }
 
 pub spec fn Splits.is_fix(self, split: Int) -> Bool {
-  @checks.get(split) is some(index) and @catalog.is_fix(index)
+  @actions.get(split) is some(index) and @catalog.is_fix(index)
 }
 
 // The members of the set that the split cures.
@@ -237,7 +238,7 @@ pub spec fn Splits.effort(self, split: Int) -> Int { @efforts.get(split) else 0 
 
 // Whatever the answer, fewer of the set's members go on.
 pub spec fn Splits.narrows(self, split: Int, set: GroupSet) -> Bool {
-  0 <= split < @checks.size and every answer in 0..@width { @part(split, answer, set) != set }
+  0 <= split < @actions.size and every answer in 0..@width { @part(split, answer, set) != set }
 }
 
 // No split narrows the set, so the script ends there.
@@ -287,7 +288,7 @@ pub inline fn Splits.frequency_of(self, set: GroupSet) -> Int {
 
 // Returns a row for each answer, with a lane for each of the block's splits.
 pub inline fn Splits.block(self, block: Size) -> [[GroupSet; lanes]] {
-  proved require block * lanes < @checks.size
+  proved require block * lanes < @actions.size
   claim never panics
   claim result.size == @width
   claim every answer in 0..@width {
@@ -296,14 +297,14 @@ pub inline fn Splits.block(self, block: Size) -> [[GroupSet; lanes]] {
     }
   }
 
-  prove block + 1 <= @checks.size.ceil_div(lanes)
+  prove block + 1 <= @actions.size.ceil_div(lanes)
   prove (block + 1) * @width <= @rows.size
   @rows[block * @width..(block + 1) * @width]
 }
 
 // Returns the parts that a split divides a set into.
 pub fn Splits.parts(self, split: Size, set: GroupSet) -> List<GroupSet> {
-  proved require split < @checks.size
+  proved require split < @actions.size
   claim never panics
   claim result == @parts_before(split, set, @width)
 
@@ -312,21 +313,21 @@ pub fn Splits.parts(self, split: Size, set: GroupSet) -> List<GroupSet> {
     .filter(part => part != 0)
 }
 
-// Returns the sets of suspects who go on after these checks and fixes. A step that can't help a set
-// leaves it whole, just as skipping that step would.
+// Returns the sets of suspects who go on after these actions. One that can't help a set
+// leaves it whole, just as skipping it would.
 pub fn Splits.left_by(self, opening: [Size]) -> List<GroupSet> {
   proved require @catalog.has_steps(opening)
   claim never panics
   claim result == @sets_after(opening, opening.size)
 
   var sets: List<GroupSet> = [@everyone()]
-  for check in opening { sets = @divide_each(@split_of(check), sets) }
+  for action in opening { sets = @divide_each(@split_of(action), sets) }
 
   sets
 }
 
 fn Splits.divide_each(self, split: Size, sets: [GroupSet]) -> List<GroupSet> {
-  proved require split < @checks.size
+  proved require split < @actions.size
   claim never panics
   claim result == @parts_of_each(split, sets)
 
@@ -335,10 +336,10 @@ fn Splits.divide_each(self, split: Size, sets: [GroupSet]) -> List<GroupSet> {
   parts
 }
 
-fn Splits.split_of(self, check: Size) -> Size {
-  proved require check < @catalog.actions.size
+fn Splits.split_of(self, action: Size) -> Size {
+  proved require action < @catalog.actions.size
   claim never panics
-  claim result == @split_for(check)
+  claim result == @split_for(action)
 
-  @checks.find_where(index => index == check) else panic("every check has a split")
+  @actions.find_where(index => index == action) else panic("every check has a split")
 }

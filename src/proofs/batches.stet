@@ -43,7 +43,7 @@ spec fn answers_for(splits: Splits, split: Int) -> List<Answer> {
 }
 
 spec fn is_entry(splits: Splits, split: Int, effort: Int, answers: [Answer]) -> Bool {
-  0 <= split < splits.checks.size
+  0 <= split < splits.actions.size
     and effort == splits.effort(split)
     and identical(answers, answers_for(splits, split))
 }
@@ -81,7 +81,7 @@ spec fn Batches.has(self, split: Int) -> Bool {
 }
 
 spec fn includes(splits: Splits, larger: Batches, smaller: Batches) -> Bool {
-  every split in 0..splits.checks.size { not smaller.has(split) or larger.has(split) }
+  every split in 0..splits.actions.size { not smaller.has(split) or larger.has(split) }
 }
 
 proof fn batch_has_entry(splits: Splits, answers: [Answer], batch: Batch, index: Int) {
@@ -128,7 +128,7 @@ proof fn adding_keeps_batches(
   }
 
   claim are_batches(splits, after) and is_easier_than(after, effort)
-  claim every other in 0..splits.checks.size {
+  claim every other in 0..splits.actions.size {
     after.has(other) == (before.has(other) or other == split)
   }
 }
@@ -182,7 +182,7 @@ spec fn has_match(
   split: Int,
   effort: Int,
 ) -> Bool {
-  any other in 0..splits.checks.size {
+  any other in 0..splits.actions.size {
     gathered.has(other)
       and splits.effort(other) <= effort
       and patterns_of(splits, high, other) & patterns_of(splits, high, split) != 0
@@ -203,7 +203,7 @@ spec fn has_seen(
 ) -> Bool {
   are_batches(splits, gathered)
     and is_easier_than(gathered, effort)
-    and every split in 0..splits.checks.size {
+    and every split in 0..splits.actions.size {
       patterns_of(splits, high, split) & seen == 0
         or has_match(splits, high, gathered, split, effort)
     }
@@ -221,7 +221,7 @@ proof fn pattern_was_seen(
   spec patterns = patterns_of(splits, high, split)
   spec effort = splits.effort(split)
 
-  require 0 <= split < splits.checks.size, has_seen(splits, high, before, seen_before, effort)
+  require 0 <= split < splits.actions.size, has_seen(splits, high, before, seen_before, effort)
   require are_batches(splits, after), is_easier_than(after, effort), includes(splits, after, before)
   require if patterns & ~seen_before != 0 {
     seen == seen_before | patterns and after.has(split)
@@ -230,11 +230,11 @@ proof fn pattern_was_seen(
   }
 
   claim has_seen(splits, high, after, seen, effort) and is_repeated(splits, high, after, split)
-  claim every other in 0..splits.checks.size {
+  claim every other in 0..splits.actions.size {
     not is_repeated(splits, high, before, other) or is_repeated(splits, high, after, other)
   }
 
-  prove every other in 0..splits.checks.size {
+  prove every other in 0..splits.actions.size {
     patterns_of(splits, high, other) & seen == 0 or has_match(splits, high, after, other, effort)
   }
 }
@@ -261,7 +261,7 @@ spec fn is_reached(
   lane: Int,
   total: Int,
 ) -> Bool {
-  any split in 0..splits.checks.size {
+  any split in 0..splits.actions.size {
     guess(splits, rows, high, frequencies, split, lane) <= total
   }
 }
@@ -305,7 +305,7 @@ spec fn was_tried(
 proof fn member_has_effort(splits: Splits, answers: [Answer], batch: Batch) {
   require is_batch(splits, answers, batch)
   claim every split in batch.members {
-    split < splits.checks.size and splits.effort(split) == batch.effort
+    split < splits.actions.size and splits.effort(split) == batch.effort
   }
 }
 
@@ -396,7 +396,7 @@ proof fn batch_was_tried(
 spec fn is_affordable(splits: Splits, frequency: Int) -> Bool {
   opaque
 
-  every split in 0..splits.checks.size { splits.effort(split) * frequency <= max_amount }
+  every split in 0..splits.actions.size { splits.effort(split) * frequency <= max_amount }
 }
 
 proof fn lane_is_limited(splits: Splits, set: GroupSet) {
@@ -406,7 +406,7 @@ proof fn lane_is_limited(splits: Splits, set: GroupSet) {
     and is_affordable(splits, splits.frequency(known))
 
   splits.frequency_is_limited(known)
-  prove every split in 0..splits.checks.size {
+  prove every split in 0..splits.actions.size {
     splits.effort(split) * splits.frequency(known) <= max_amount
   } by {
     splits.asking_is_limited(split, known)
@@ -427,6 +427,6 @@ proof fn batch_is_affordable(
 }
 
 proof fn has_few_answers(splits: Splits, split: Int) {
-  require 0 <= split < splits.checks.size
+  require 0 <= split < splits.actions.size
   claim 0 < answers_for(splits, split).size <= max_faults + 1
 }

@@ -65,13 +65,13 @@ proof fn tally_is_bound(
 ) {
   require splits.has_all(set),
     is_costly(splits, set),
-    0 <= split < splits.checks.size.round_up(lanes)
+    0 <= split < splits.actions.size.round_up(lanes)
   require is_tallied(splits, split, set, splits.width, twice, thrice, kept_whole)
   claim is_block_bound(splits, split, set, twice, thrice, kept_whole)
 
   crowd_is_from_parts(splits, split, set, 0, splits.width)
   crowd_is_from_parts(splits, split, set, splits.width - 1, splits.width)
-  if split >= splits.checks.size {
+  if split >= splits.actions.size {
     splits.spare_keeps_whole(split, set)
   } else {
     two_more_questions(splits, split, set, splits.width)
@@ -88,7 +88,7 @@ proof fn crowd_is_from_parts(
   spec crowd = crowded(splits, split, set, skipped, end)
 
   require splits.has_all(set),
-    0 <= split < splits.checks.size.round_up(lanes),
+    0 <= split < splits.actions.size.round_up(lanes),
     0 <= end <= splits.width
 
   claim crowd & set == crowd and splits.has_all(crowd)
@@ -109,7 +109,7 @@ proof fn crowd_grows(splits: CheckSplits, split: Int, set: GroupSet, skipped: In
   spec after = crowded(splits, split, set, skipped, answer + 1)
   spec added = unless_alone(without_firsts(splits.part(split, answer, set), skipped))
 
-  require splits.has_all(set), 0 <= split < splits.checks.size, 0 <= answer < splits.width
+  require splits.has_all(set), 0 <= split < splits.actions.size, 0 <= answer < splits.width
 
   claim splits.frequency(after) == splits.frequency(before) + splits.frequency(added)
   claim after.count_ones() == before.count_ones() + added.count_ones()
@@ -124,7 +124,7 @@ proof fn one_more_question(splits: CheckSplits, split: Int, set: GroupSet, end: 
 
   require splits.has_all(set),
     is_costly(splits, set),
-    0 <= split < splits.checks.size,
+    0 <= split < splits.actions.size,
     0 <= end <= splits.width
 
   claim splits.least_effort * splits.frequency(crowd) <= afterward(splits, split, set, end)
@@ -151,7 +151,7 @@ proof fn two_more_questions(splits: CheckSplits, split: Int, set: GroupSet, end:
 
   require splits.has_all(set),
     is_costly(splits, set),
-    0 <= split < splits.checks.size,
+    0 <= split < splits.actions.size,
     0 <= end <= splits.width
 
   claim splits.least_effort * (splits.frequency(twice) + splits.frequency(thrice))

@@ -21,7 +21,7 @@ proof fn lane_of_part(high: GroupSet, lane: Int, part: GroupSet) {
 
 // A part of everyone has just the groups that go on with one answer.
 proof fn parts_share_answers(splits: Splits, split: Int, a: FaultId, b: FaultId) {
-  require 0 <= split < splits.checks.size, a < splits.groups.size, b < splits.groups.size
+  require 0 <= split < splits.actions.size, a < splits.groups.size, b < splits.groups.size
   claim every part in all_parts(splits, split) {
     splits.has_all(part)
       and if has(part, a) {
@@ -56,13 +56,13 @@ spec fn has_parts(splits: Splits, split: Int, parts: [GroupSet]) -> Bool {
 spec fn is_twin(splits: Splits, twin: Int, split: Int) -> Bool {
   opaque
 
-  0 <= twin < splits.checks.size
+  0 <= twin < splits.actions.size
     and splits.effort(twin) <= splits.effort(split)
     and has_parts(splits, twin, all_parts(splits, split))
 }
 
 proof fn same_parts_make_twins(splits: Splits, split: Int, key: [GroupSet]) {
-  require 0 <= split < splits.checks.size, is_permutation(key, all_parts(splits, split))
+  require 0 <= split < splits.actions.size, is_permutation(key, all_parts(splits, split))
   claim has_parts(splits, split, key)
   claim every twin in 0..=split {
     not has_parts(splits, twin, key) or is_twin(splits, twin, split)
@@ -89,8 +89,8 @@ proof fn twin_is_best(splits: Splits, twin: Int, best: Int, set: GroupSet) {
 }
 
 spec fn has_twins(splits: Splits, all: Batches) -> Bool {
-  every split in 0..splits.checks.size {
-    any twin in 0..splits.checks.size { all.has(twin) and is_twin(splits, twin, split) }
+  every split in 0..splits.actions.size {
+    any twin in 0..splits.actions.size { all.has(twin) and is_twin(splits, twin, split) }
   }
 }
 
@@ -103,7 +103,7 @@ spec fn has_highs_of(splits: Splits, answers: [Answer], split: Int) -> Bool {
 }
 
 spec fn has_highs(splits: Splits, all: Batches) -> Bool {
-  every split in 0..splits.checks.size { has_highs_of(splits, all.answers, split) }
+  every split in 0..splits.actions.size { has_highs_of(splits, all.answers, split) }
 }
 
 proof fn answers_match_parts(splits: Splits, split: Int) {
@@ -120,11 +120,11 @@ proof fn answers_match_parts(splits: Splits, split: Int) {
 proof fn highs_are_added(splits: Splits, answers: [Answer], split: Int) {
   spec added = answers_for(splits, split)
 
-  require 0 <= split < splits.checks.size
+  require 0 <= split < splits.actions.size
 
   claim every answer in added { is_high(splits, answer.high) }
   claim has_highs_of(splits, answers + added, split)
-  claim every other in 0..splits.checks.size {
+  claim every other in 0..splits.actions.size {
     not has_highs_of(splits, answers, other) or has_highs_of(splits, answers + added, other)
   }
 
@@ -132,8 +132,8 @@ proof fn highs_are_added(splits: Splits, answers: [Answer], split: Int) {
 }
 
 proof fn twins_have_highs(splits: Splits, all: Batches) {
-  require every split in 0..splits.checks.size {
-    any twin in 0..splits.checks.size {
+  require every split in 0..splits.actions.size {
+    any twin in 0..splits.actions.size {
       is_twin(splits, twin, split) and has_highs_of(splits, all.answers, twin)
     }
   }
@@ -162,7 +162,7 @@ proof fn pair_is_kept(parts: [GroupSet], a: FaultId, b: FaultId) {
 proof fn mark_is_free(splits: Splits, split: Int) {
   spec parts = all_parts(splits, split)
 
-  require 0 <= split < splits.checks.size
+  require 0 <= split < splits.actions.size
 
   claim pairs_kept(parts) != one_part
 
@@ -184,7 +184,7 @@ proof fn pattern_tells_all(
 ) {
   spec set = set_in(high, lane)
 
-  require 0 <= split < splits.checks.size,
+  require 0 <= split < splits.actions.size,
     all_parts(splits, split).has(part),
     high & (part >> row_bits) == high
   require splits.has_all(set), has(set, a), has(set, b)
@@ -235,7 +235,7 @@ proof fn no_pattern_is_left_out(high: GroupSet, answers: [Answer]) {
 proof fn match_is_best(splits: Splits, other: Int, best: Int, high: GroupSet, lane: Int) {
   spec set = set_in(high, lane)
 
-  require splits.has_all(set), is_best(splits, best, set), 0 <= other < splits.checks.size
+  require splits.has_all(set), is_best(splits, best, set), 0 <= other < splits.actions.size
   require splits.effort(other) <= splits.effort(best),
     patterns_of(splits, high, other) & patterns_of(splits, high, best) != 0
 
@@ -292,7 +292,7 @@ spec fn is_solved_row(splits: Splits, rows: [Row], high: GroupSet) -> Bool {
 spec fn is_ready(splits: Splits, rows: [Row], high: GroupSet) -> Bool {
   high < rows.size
     and high < 1 << (max_faults - row_bits)
-    and every split in 0..splits.checks.size {
+    and every split in 0..splits.actions.size {
       every part in all_parts(splits, split) {
         high & (part >> row_bits) == high or is_solved_row(splits, rows, high & (part >> row_bits))
       }
@@ -418,7 +418,7 @@ proof fn guess_is_close(
   require is_ready(splits, rows, high),
     is_above(splits, high, rows[high]),
     are_frequencies(splits, high, frequencies)
-  require 0 <= split < splits.checks.size, 0 <= lane < row_size, splits.has_all(set)
+  require 0 <= split < splits.actions.size, 0 <= lane < row_size, splits.has_all(set)
 
   claim guess(splits, rows, high, frequencies, split, lane) >= total
   claim if splits.narrows(split, set)
@@ -459,7 +459,7 @@ proof fn stays_above(
   claim is_above(splits, high, row)
 
   prove every lane in 0..row_size {
-    every split in 0..splits.checks.size {
+    every split in 0..splits.actions.size {
       if splits.has_all(set_in(high, lane)) {
         guess(splits, rows, high, frequencies, split, lane) >= optimum(splits, set_in(high, lane))
       }
@@ -471,7 +471,7 @@ proof fn stays_above(
 }
 
 spec fn has_best(splits: Splits, tried: Batches, set: GroupSet) -> Bool {
-  any split in 0..splits.checks.size { tried.has(split) and is_best(splits, split, set) }
+  any split in 0..splits.actions.size { tried.has(split) and is_best(splits, split, set) }
 }
 
 // No total is too low, and any that's too high has a best split among those that are repeated.
@@ -509,7 +509,7 @@ proof fn best_split_settles(
 
   unfold was_tried(splits, rows, high, frequencies, row, gathers, gathered, best)
   guess_is_close(splits, rows, high, frequencies, best, lane)
-  prove every other in 0..splits.checks.size {
+  prove every other in 0..splits.actions.size {
     if splits.effort(other) <= splits.effort(best)
         and patterns_of(splits, high, other) & patterns_of(splits, high, best) != 0 {
       is_best(splits, other, set)
@@ -535,7 +535,7 @@ proof fn first_pass_settles(
     is_begun(splits, high, lane, frequencies[lane], rows[high][lane])
   }
 
-  require every split in 0..splits.checks.size {
+  require every split in 0..splits.actions.size {
     if all.has(split) {
       was_tried(splits, rows, high, frequencies, row, true, repeated, split)
     }
@@ -553,7 +553,7 @@ proof fn first_pass_settles(
     set = set_in(high, lane)
     if not splits.is_finished(set) {
       best = optimum.best_split(splits, set)
-      prove every twin in 0..splits.checks.size {
+      prove every twin in 0..splits.actions.size {
         if all.has(twin) and is_twin(splits, twin, best) {
           lane.count_ones() > 0 and has_best(splits, repeated, set)
         }
@@ -578,7 +578,7 @@ proof fn later_pass_settles(
     are_frequencies(splits, high, frequencies),
     is_under_way(splits, high, rows[high], repeated)
   require is_lowered(splits, rows, high, frequencies, row)
-  require every split in 0..splits.checks.size {
+  require every split in 0..splits.actions.size {
     if repeated.has(split) {
       was_tried(splits, rows, high, frequencies, row, false, unused, split)
     }
@@ -598,7 +598,7 @@ proof fn later_pass_settles(
     is_exact(splits, high, row, lane)
       or not is_exact_below(splits, high, rows[high], lane.count_ones())
   } by {
-    prove every best in 0..splits.checks.size {
+    prove every best in 0..splits.actions.size {
       not repeated.has(best) or not is_best(splits, best, set_in(high, lane))
     } by {
       best_split_settles(splits, rows, high, frequencies, row, false, unused, best, lane)
@@ -619,7 +619,7 @@ spec fn is_closed(splits: Splits, reached: [GroupSet]) -> Bool {
   opaque
 
   every high in reached {
-    reached.has(0) and every split in 0..splits.checks.size {
+    reached.has(0) and every split in 0..splits.actions.size {
       every part in all_parts(splits, split) { reached.has(high & (part >> row_bits)) }
     }
   }
@@ -663,7 +663,7 @@ proof fn table_is_right(splits: Splits, rows: [Row], reached: [GroupSet]) {
 }
 
 pub proof fn FullTable.has_parts(self, splits: Splits, split: Int, set: GroupSet) {
-  require @is_right(splits), @has(splits, set), 0 <= split < splits.checks.size
+  require @is_right(splits), @has(splits, set), 0 <= split < splits.actions.size
   claim every answer in 0..splits.width { @has(splits, splits.part(split, answer, set)) }
 
   all_parts_stand_for_answers(splits, split, set)

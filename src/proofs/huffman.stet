@@ -521,7 +521,7 @@ proof fn huffman_is_a_bound(splits: CheckSplits, set: GroupSet) {
   claim if set.count_ones() >= 2 {
     whole <= optimum(splits, set)
       and huffman(splits, set) <= optimum(splits, set)
-      and every split in 0..splits.checks.size {
+      and every split in 0..splits.actions.size {
         if splits.narrows(split, set) {
           huffman(splits, set) <= whole + afterward(splits, split, set, splits.width)
         }
@@ -533,7 +533,7 @@ proof fn huffman_is_a_bound(splits: CheckSplits, set: GroupSet) {
   if set.count_ones() >= 2 {
     optimum.takes_least_effort(splits, best_split(splits, set), set)
     no_split_beats_huffman(splits, best_split(splits, set), set)
-    prove every split in 0..splits.checks.size {
+    prove every split in 0..splits.actions.size {
       if splits.narrows(split, set) {
         huffman(splits, set) <= whole + afterward(splits, split, set, splits.width)
       }

@@ -166,7 +166,7 @@ proof fn part_meets_the_rest(
 
   claim all_meet(splits, script, opening[1..], part, next)
 
-  splits.stands_for_check(split)
+  splits.stands_for_action(split)
   splits.members_are_groups(set)
   splits.parts_follow_answers(split, answer, set)
   splits.part_has_its_faults(split, answer, set)

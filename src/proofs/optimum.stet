@@ -27,11 +27,11 @@ proof fn best_among_is_best(splits: Splits, set: GroupSet, count: Int) {
 }
 
 pub proof fn is_lowest(splits: Splits, split: Int, set: GroupSet) {
-  require 0 <= split < splits.checks.size
+  require 0 <= split < splits.actions.size
   claim optimum(splits, set) <= starting_with(splits, split, set)
 
   if splits.narrows(split, set) {
-    best_among_is_best(splits, set, splits.checks.size)
+    best_among_is_best(splits, set, splits.actions.size)
   } else if range_list(0, splits.width).find_where(answer => splits.part(split, answer, set) == set)
       is some(answer) {}
 }
@@ -44,9 +44,9 @@ pub proof fn part_costs_no_more(splits: Splits, split: Int, set: GroupSet, answe
 pub proof fn finished_set_is_free(splits: Splits, set: GroupSet) {
   require splits.has_all(set), splits.is_finished(set)
   claim optimum(splits, set) == 0
-  claim every split in 0..splits.checks.size { not splits.narrows(split, set) }
+  claim every split in 0..splits.actions.size { not splits.narrows(split, set) }
 
-  prove every split in 0..splits.checks.size { not splits.narrows(split, set) } by {
+  prove every split in 0..splits.actions.size { not splits.narrows(split, set) } by {
     if set == 0 {} else {
       answer = splits.answer(split, set.trailing_zeros())
       splits.parts_follow_answers(split, answer, set)
@@ -57,7 +57,7 @@ pub proof fn finished_set_is_free(splits: Splits, set: GroupSet) {
 
 // Being told one answer for nothing, or given a fix, can't raise the total.
 pub proof fn free_answer_helps(splits: Splits, split: Int, set: GroupSet) {
-  require 0 <= split < splits.checks.size, splits.has_all(set)
+  require 0 <= split < splits.actions.size, splits.has_all(set)
   decreases set
   claim afterward(splits, split, set, splits.width) <= optimum(splits, set)
 
@@ -120,7 +120,7 @@ proof fn either_order(splits: Splits, a: Int, b: Int, set: GroupSet) {
 }
 
 pub proof fn asking_adds_up(splits: Splits, asked: Int, split: Int, set: GroupSet) {
-  require 0 <= split < splits.checks.size, splits.has_all(set)
+  require 0 <= split < splits.actions.size, splits.has_all(set)
   claim asking(splits, asked, set)
     == asking(splits, asked, splits.cured(split, set)) + range_list(0, splits.width)
       .sum(answer => asking(splits, asked, splits.part(split, answer, set)))
@@ -150,11 +150,11 @@ pub proof fn fits_in_a_word(splits: Splits, set: GroupSet) {
   claim optimum(splits, set) <= max_faults * max_amount
 
   is_at_most(splits, set, max_faults)
-  splits.asking_is_limited(splits.checks.size - 1, set)
+  splits.asking_is_limited(splits.actions.size - 1, set)
 }
 
 proof fn is_at_most(splits: Splits, set: GroupSet, questions: Int) {
-  spec dearest = splits.checks.size - 1
+  spec dearest = splits.actions.size - 1
 
   require splits.has_all(set), 0 <= questions, set.count_ones() <= questions
   decreases questions
@@ -191,7 +191,7 @@ proof fn is_at_most(splits: Splits, set: GroupSet, questions: Int) {
 }
 
 pub proof fn easier_costs_less(splits: Splits, a: Int, b: Int, set: GroupSet) {
-  require 0 <= a <= b < splits.checks.size
+  require 0 <= a <= b < splits.actions.size
   claim asking(splits, a, set) <= asking(splits, b, set)
 }
 
@@ -200,7 +200,7 @@ pub proof fn parts_stay_costly(splits: Splits, split: Int, answer: Int, set: Gro
   claim is_costly(splits, splits.part(split, answer, set))
 
   part = splits.part(split, answer, set)
-  prove every other in 0..splits.checks.size {
+  prove every other in 0..splits.actions.size {
     splits.effort(other) > 0 or not splits.narrows(other, part)
   }
 }
@@ -222,7 +222,7 @@ pub proof fn least_effort_is_limited(splits: Splits, set: GroupSet) {
 
 // Leaving out the empty parts changes nothing.
 pub proof fn parts_stand_for_answers(splits: Splits, split: Int, set: GroupSet, parts: [GroupSet]) {
-  require 0 <= split < splits.checks.size, splits.has_all(set)
+  require 0 <= split < splits.actions.size, splits.has_all(set)
   require parts == splits.parts_before(split, set, splits.width)
   claim splits.curable != 0 or (parts.size >= 2) == splits.narrows(split, set)
   claim set == 0 or parts.has(set) == not splits.narrows(split, set)
@@ -284,7 +284,7 @@ pub spec fn is_as_fine(splits: Splits, split: Int, other: Int, set: GroupSet) ->
 }
 
 pub proof fn finer_is_best(splits: Splits, split: Int, best: Int, set: GroupSet) {
-  require splits.has_all(set), is_best(splits, best, set), 0 <= split < splits.checks.size
+  require splits.has_all(set), is_best(splits, best, set), 0 <= split < splits.actions.size
   require splits.effort(split) <= splits.effort(best), is_as_fine(splits, split, best, set)
   claim is_best(splits, split, set)
 
@@ -321,7 +321,7 @@ pub proof fn finer_is_best(splits: Splits, split: Int, best: Int, set: GroupSet)
 proof fn part_is_kept_whole(splits: Splits, split: Int, answer: Int, other: Int, set: GroupSet) {
   spec part = splits.part(split, answer, set)
 
-  require splits.has_all(set), 0 <= split < splits.checks.size, 0 <= answer < splits.width
+  require splits.has_all(set), 0 <= split < splits.actions.size, 0 <= answer < splits.width
   require splits.narrows(other, set), is_as_fine(splits, split, other, set)
 
   claim part != set and optimum(splits, part) <= afterward(splits, other, part, splits.width)
@@ -338,7 +338,7 @@ proof fn part_is_kept_whole(splits: Splits, split: Int, answer: Int, other: Int,
 
 // No total that's worked out for the set comes near the end of a word.
 pub proof fn totals_fit(splits: Splits, split: Int, set: GroupSet) {
-  require splits.has_all(set), 0 <= split < splits.checks.size
+  require splits.has_all(set), 0 <= split < splits.actions.size
   claim asking(splits, split, set) <= max_amount
     and splits.frequency(set) <= max_faults * max_amount
   claim afterward(splits, split, set, splits.width)

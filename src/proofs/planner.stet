@@ -2,7 +2,7 @@
 // question records, and each branch hands its suspects on to a later question or to an ending.
 part of planner
 
-// The question has the opening's next step, or else the check that gives its suspects the lowest
+// The question has the opening's next step, or else the action that gives its suspects the lowest
 // total. Either way, it helps them.
 spec fn is_best(catalog: Catalog, costs: Costs, question: Question) -> Bool {
   groups = costs.splits.groups_with(question.suspects)
@@ -14,7 +14,7 @@ spec fn is_best(catalog: Catalog, costs: Costs, question: Question) -> Bool {
       costs.opening[done] == question.action
     } else {
       not costs.splits.is_finished(groups)
-        and costs.splits.checks.get(best_split(costs.splits, groups)) == question.action
+        and costs.splits.actions.get(best_split(costs.splits, groups)) == question.action
     }
 }
 
@@ -24,7 +24,7 @@ spec fn all_best(catalog: Catalog, costs: Costs, questions: [Question]) -> Bool 
     and every question in questions { is_best(catalog, costs, question) }
 }
 
-proof fn best_check_narrows(catalog: Catalog, costs: Costs, suspects: FaultSet) {
+proof fn best_action_helps(catalog: Catalog, costs: Costs, suspects: FaultSet) {
   spec splits = costs.splits
   spec groups = splits.groups_with(suspects)
 
@@ -33,7 +33,7 @@ proof fn best_check_narrows(catalog: Catalog, costs: Costs, suspects: FaultSet) 
     not is_finished(catalog, suspects)
 
   claim not splits.is_finished(groups)
-  claim catalog.step_helps(splits.checks[best_split(splits, groups)], suspects)
+  claim catalog.step_helps(splits.actions[best_split(splits, groups)], suspects)
 
   if splits.is_finished(groups) { splits.nothing_helps(groups) }
   splits.narrows_its_faults(best_split(splits, groups), groups)

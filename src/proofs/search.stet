@@ -179,7 +179,7 @@ proof fn one_more_is_gathered(
 
 // These two are lower bounds on what follows any first question, and on the whole.
 spec fn is_floor(splits: CheckSplits, set: GroupSet, after_first: Int, known: Int) -> Bool {
-  known <= optimum(splits, set) and every split in 0..splits.checks.size {
+  known <= optimum(splits, set) and every split in 0..splits.actions.size {
     not splits.narrows(split, set) or after_first <= afterward(splits, split, set, splits.width)
   }
 }
@@ -195,11 +195,11 @@ proof fn later_splits_lose(
 
   require is_floor(splits, set, after_first, known), 0 <= next
 
-  claim every split in next..splits.checks.size {
+  claim every split in next..splits.actions.size {
     not splits.narrows(split, set) or ideal <= starting_with(splits, split, set)
   }
 
-  prove every split in next..splits.checks.size {
+  prove every split in next..splits.actions.size {
     not splits.narrows(split, set) or ideal <= starting_with(splits, split, set)
   } by {
     optimum.is_lowest(splits, split, set)
@@ -215,7 +215,7 @@ proof fn no_split_is_left(
   bound: Int,
 ) {
   require splits.has_all(set), set.count_ones() >= 2, is_held(splits, memo, set, best, limit)
-  require every split in 0..splits.checks.size {
+  require every split in 0..splits.actions.size {
     is_ruled_out(splits, set, best, limit, bound, split)
   }
 

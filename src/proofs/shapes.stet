@@ -347,14 +347,14 @@ spec fn is_kept(splits: CheckSplits, split: Int, set: GroupSet, answer: Int) -> 
 spec fn kept_answer(splits: CheckSplits, split: Int, set: GroupSet) -> Int {
   opaque
 
-  require 0 <= split < splits.checks.size, splits.has_all(set), set != 0
+  require 0 <= split < splits.actions.size, splits.has_all(set), set != 0
   claim is_kept(splits, split, set, result) by { some_answer_is_kept(splits, split, set) }
 
   range_list(0, splits.width).first_where(answer => is_kept(splits, split, set, answer)) else 0
 }
 
 proof fn some_answer_is_kept(splits: CheckSplits, split: Int, set: GroupSet) {
-  require 0 <= split < splits.checks.size, splits.has_all(set), set != 0
+  require 0 <= split < splits.actions.size, splits.has_all(set), set != 0
   claim any answer in range_list(0, splits.width) { is_kept(splits, split, set, answer) }
 
   everyone = splits.everyone()
@@ -562,7 +562,7 @@ proof fn another_gives_one_answer(
 ) {
   spec other = (set & ~chosen).trailing_zeros()
 
-  require 0 <= split < splits.checks.size, 0 <= answer < splits.width, splits.has_all(set)
+  require 0 <= split < splits.actions.size, 0 <= answer < splits.width, splits.has_all(set)
   require chosen & set == chosen,
     chosen != set,
     other < max_faults,

@@ -197,8 +197,8 @@ spec fn are_uncured(splits: Splits, set: GroupSet, stage: Stage) -> Bool {
 // All of the set take this split next. At an ending, that's only so if none of them is cured yet.
 spec fn takes(splits: Splits, script: Script, set: GroupSet, stage: Stage, split: Int) -> Bool {
   splits.has_all(set)
-    and 0 <= split < splits.checks.size
-    and stage.action(script) == splits.checks[split]
+    and 0 <= split < splits.actions.size
+    and stage.action(script) == splits.actions[split]
     and (stage.is_at_step() or are_uncured(splits, set, stage))
 }
 
@@ -230,12 +230,12 @@ proof fn group_takes_step(
   claim catalog.any_cures(next.tried, fault)
     == (catalog.any_cures(stage.tried, fault) or splits.cures(split, group))
 
-  splits.stands_for_check(split)
+  splits.stands_for_action(split)
   splits.members_are_groups(set)
   fault_set.lists_all(set)
-  prove next.tried == stage.tried + [splits.checks[split]]
+  prove next.tried == stage.tried + [splits.actions[split]]
   if stage.is_at_step() {
-    cures_add_up(catalog, fault, stage.tried, [splits.checks[split]])
+    cures_add_up(catalog, fault, stage.tried, [splits.actions[split]])
     prove next == stage.moved_to(script, script.after(catalog, fault, stage.place))
   } else {
     prove listed(set).has(group)
@@ -274,7 +274,7 @@ proof fn one_step(splits: Splits, script: Script, set: GroupSet, stage: Stage, s
     one_answer(splits, script, set, stage, split, answer, splits.part(split, answer, set))
   }
 
-  splits.stands_for_check(split)
+  splits.stands_for_action(split)
   splits.members_are_groups(set)
   one_answer(splits, script, set, stage, split, solved, splits.cured(split, set))
   splits.sum_by_parts(split, set, group => share_of(splits, script, stage, group))
@@ -505,7 +505,7 @@ proof fn plan_costs_optimum(
     prove is_best(catalog, costs, questions[at])
       and is_planned(catalog, questions, script.steps[at], at)
     (best, later) = (split_at(splits, costs.opening, done, set), min(done + 1, costs.opening.size))
-    action = catalog.actions[splits.checks[best]]
+    action = catalog.actions[splits.actions[best]]
     answers = range_list(0, splits.width)
     prove every answer in answers {
       total_after(splits, script, set, stage, best, answer)
@@ -517,7 +517,7 @@ proof fn plan_costs_optimum(
         stopping_is_free(splits, script, part, next)
       } else {
         suspects = splits.faults_in(set)
-        opening.answer_moves_on(catalog, costs.opening, suspects, splits.checks[best], answer)
+        opening.answer_moves_on(catalog, costs.opening, suspects, splits.actions[best], answer)
         plan_costs_optimum(catalog, costs, questions, script, part, next, at + 1, later)
       }
     }

@@ -35,11 +35,11 @@ spec fn is_by_frequency(catalog: Catalog, groups: [FaultSet]) -> Bool {
   }
 }
 
-spec fn are_the_checks(catalog: Catalog, order: [Size], efforts: [Amount], width: Int) -> Bool {
+spec fn are_the_actions(catalog: Catalog, order: [Size], efforts: [Amount], width: Int) -> Bool {
   opaque
 
   (every index in 0..catalog.actions.size { order.has(index) })
-    and (every check in catalog.actions { check.answer_count() <= width })
+    and (every action in catalog.actions { action.answer_count() <= width })
     and every split, index in order {
       index < catalog.actions.size and efforts.get(split) == catalog.actions[index].effort
     }
@@ -66,7 +66,7 @@ spec fn are_the_efforts(catalog: Catalog, efforts: [Amount], least_effort: Int) 
 
 // A spare lane's answer is 0.
 spec fn answer_in(
-  checks: [Action],
+  actions: [Action],
   order: [Size],
   groups: [FaultSet],
   split: Int,
@@ -77,21 +77,21 @@ spec fn answer_in(
   claim result >= 0
 
   index = order.get(split) else return 0
-  check = checks.get(index) else return 0
+  action = actions.get(index) else return 0
   faults = groups.get(group) else return 0
-  check.answer_of.get(faults.trailing_zeros()) else 0
+  action.answer_of.get(faults.trailing_zeros()) else 0
 }
 
 spec fn cures_in(
-  checks: [Action],
+  actions: [Action],
   order: [Size],
   groups: [FaultSet],
   split: Int,
   group: Int,
 ) -> Bool {
   index = order.get(split) else return false
-  check = checks.get(index) else return false
-  check.is_fix and answer_in(checks, order, groups, split, group) == solved
+  action = actions.get(index) else return false
+  action.is_fix and answer_in(actions, order, groups, split, group) == solved
 }
 
 spec fn row_in(rows: [[GroupSet; lanes]], width: Int, split: Int, answer: Int) -> GroupSet {
@@ -103,7 +103,7 @@ spec fn row_in(rows: [[GroupSet; lanes]], width: Int, split: Int, answer: Int) -
 }
 
 spec fn is_row(
-  checks: [Action],
+  actions: [Action],
   order: [Size],
   groups: [FaultSet],
   split: Int,
@@ -113,14 +113,14 @@ spec fn is_row(
   every group in 0..max_faults {
     has(row, group)
       == (group < groups.size
-        and answer_in(checks, order, groups, split, group) == answer
-        and not cures_in(checks, order, groups, split, group))
+        and answer_in(actions, order, groups, split, group) == answer
+        and not cures_in(actions, order, groups, split, group))
   }
 }
 
 // The rows are right before this split's answer, and empty from there on.
 spec fn is_filled_to(
-  checks: [Action],
+  actions: [Action],
   order: [Size],
   groups: [FaultSet],
   width: Int,
@@ -131,7 +131,7 @@ spec fn is_filled_to(
   every split in 0..order.size.round_up(lanes) {
     every answer in 0..width {
       if split < next_split or (split == next_split and answer < next_answer) {
-        is_row(checks, order, groups, split, answer, row_in(rows, width, split, answer))
+        is_row(actions, order, groups, split, answer, row_in(rows, width, split, answer))
       } else {
         row_in(rows, width, split, answer) == 0
       }
@@ -140,7 +140,7 @@ spec fn is_filled_to(
 }
 
 spec fn are_the_rows(
-  checks: [Action],
+  actions: [Action],
   order: [Size],
   groups: [FaultSet],
   width: Int,
@@ -148,11 +148,11 @@ spec fn are_the_rows(
 ) -> Bool {
   opaque
 
-  is_filled_to(checks, order, groups, width, rows, order.size.round_up(lanes), 0)
+  is_filled_to(actions, order, groups, width, rows, order.size.round_up(lanes), 0)
 }
 
 proof fn row_is_filled(
-  checks: [Action],
+  actions: [Action],
   order: [Size],
   groups: [FaultSet],
   width: Int,
@@ -171,10 +171,10 @@ proof fn row_is_filled(
     }
   }
 
-  require is_row(checks, order, groups, split, answer, row)
-  require is_filled_to(checks, order, groups, width, before, split, answer)
+  require is_row(actions, order, groups, split, answer, row)
+  require is_filled_to(actions, order, groups, width, before, split, answer)
 
-  claim is_filled_to(checks, order, groups, width, after, split, answer + 1)
+  claim is_filled_to(actions, order, groups, width, after, split, answer + 1)
 }
 
 spec fn frequency_in(catalog: Catalog, groups: [FaultSet], set: GroupSet) -> Int {
@@ -293,7 +293,7 @@ proof fn pieces_add_up(splits: Splits, set: GroupSet) {
 
 proof fn cured_is_curable(splits: Splits, split: Int, group: FaultId) {
   require group < splits.groups.size
-  claim not cures_in(splits.catalog.actions, splits.checks, splits.groups, split, group)
+  claim not cures_in(splits.catalog.actions, splits.actions, splits.groups, split, group)
     or has(splits.curable, group)
 }
 
@@ -325,7 +325,7 @@ pub proof fn Splits.fix_has_one_part(self, split: Int, answer: Int, set: GroupSe
 
 // A spare lane counts as a split here.
 pub proof fn Splits.parts_follow_answers(self, split: Int, answer: Int, set: GroupSet) {
-  require 0 <= split < @checks.size.round_up(lanes), 0 <= answer < @width, @has_all(set)
+  require 0 <= split < @actions.size.round_up(lanes), 0 <= answer < @width, @has_all(set)
   claim every group in 0..max_faults {
     has(@part(split, answer, set), group)
       == (has(set, group) and @answer(split, group) == answer and not @cures(split, group))
@@ -338,7 +338,7 @@ pub proof fn Splits.members_are_groups(self, set: GroupSet) {
 }
 
 pub proof fn Splits.spare_keeps_whole(self, split: Int, set: GroupSet) {
-  require @checks.size <= split < @checks.size.round_up(lanes), @has_all(set)
+  require @actions.size <= split < @actions.size.round_up(lanes), @has_all(set)
   claim @part(split, 0, set) == set
 
   @parts_follow_answers(split, 0, set)
@@ -351,27 +351,27 @@ pub proof fn Splits.narrows_if_answers_differ(
   a: FaultId,
   b: FaultId,
 ) {
-  require 0 <= split < @checks.size, @has_all(set), has(set, a), has(set, b)
+  require 0 <= split < @actions.size, @has_all(set), has(set, a), has(set, b)
   require not @keeps_together(split, a, b)
   claim @narrows(split, set)
 }
 
 pub proof fn Splits.some_split_narrows(self, set: GroupSet) {
   require @has_all(set), not @is_finished(set)
-  claim any split in 0..@checks.size { @narrows(split, set) }
+  claim any split in 0..@actions.size { @narrows(split, set) }
 
   if set & @curable != 0 { some_fix_narrows(self, set) } else { @some_pair_is_parted(set) }
 }
 
 proof fn some_fix_narrows(splits: Splits, set: GroupSet) {
   require splits.has_all(set), set & splits.curable != 0
-  claim any split in 0..splits.checks.size { splits.narrows(split, set) }
+  claim any split in 0..splits.actions.size { splits.narrows(split, set) }
 
   group = (set & splits.curable).trailing_zeros()
   splits.members_are_groups(set)
   splits.curable_is_by_member(group)
   member = splits.member_of(group)
-  if splits.catalog.actions.find_where(check => check.cures(member)) is some(index) {
+  if splits.catalog.actions.find_where(action => action.cures(member)) is some(index) {
     splits.narrows_if_answers_differ(splits.split_for(index), set, group, group)
   }
 }
@@ -389,7 +389,7 @@ pub proof fn Splits.curable_is_by_member(self, group: FaultId) {
 
 proof fn Splits.some_pair_is_parted(self, set: GroupSet) {
   require @has_all(set), set.count_ones() >= 2
-  claim any split in 0..@checks.size { @narrows(split, set) }
+  claim any split in 0..@actions.size { @narrows(split, set) }
 
   fault_set.lists_all(set)
   (a, b) = (listed(set)[0], listed(set)[1])
@@ -401,10 +401,10 @@ proof fn Splits.some_pair_is_parted(self, set: GroupSet) {
   fault_set.first_member(of_b)
   (first_a, first_b) = (of_a.trailing_zeros(), of_b.trailing_zeros())
   if @catalog.are_alike(first_a, first_b, :checks_or_fixes) { fault_set.same_members(of_a, of_b) }
-  if @catalog.actions.find_where(check => check.answer_of[first_a] != check.answer_of[first_b])
+  if @catalog.actions.find_where(action => action.answer_of[first_a] != action.answer_of[first_b])
       is some(index) {
-    prove @checks.has(index)
-    if @checks.find_where(each => each == index) is some(split) {
+    prove @actions.has(index)
+    if @actions.find_where(each => each == index) is some(split) {
       @narrows_if_answers_differ(split, set, a, b)
     }
   }
@@ -434,7 +434,7 @@ spec fn members_before(splits: Splits, split: Int, end: Int, set: GroupSet) -> G
 }
 
 proof fn parts_join(splits: Splits, split: Int, end: Int, set: GroupSet) {
-  require 0 <= split < splits.checks.size, 0 <= end <= splits.width, splits.has_all(set)
+  require 0 <= split < splits.actions.size, 0 <= end <= splits.width, splits.has_all(set)
   claim every group in 0..max_faults {
     has(members_before(splits, split, end, set), group)
       == (has(set, group) and (splits.cures(split, group) or splits.answer(split, group) < end))
@@ -486,7 +486,7 @@ proof fn sum_by_answer(
 }
 
 proof fn parts_cover(splits: Splits, split: Int, set: GroupSet) {
-  require 0 <= split < splits.checks.size, splits.has_all(set)
+  require 0 <= split < splits.actions.size, splits.has_all(set)
   claim is_permutation(listed(set), by_answer(splits, split, splits.width, set))
 
   parts_join(splits, split, splits.width, set)
@@ -495,7 +495,7 @@ proof fn parts_cover(splits: Splits, split: Int, set: GroupSet) {
 
 // A sum over a set can be taken one part at a time.
 pub proof fn Splits.sum_by_parts(self, split: Int, set: GroupSet, term: fn(FaultId) -> Int) {
-  require 0 <= split < @checks.size, @has_all(set)
+  require 0 <= split < @actions.size, @has_all(set)
   claim listed(set).sum(term)
     == listed(@cured(split, set)).sum(term)
       + range_list(0, @width).sum(answer => listed(@part(split, answer, set)).sum(term))
@@ -507,7 +507,7 @@ pub proof fn Splits.sum_by_parts(self, split: Int, set: GroupSet, term: fn(Fault
 }
 
 pub proof fn Splits.parts_add_up(self, split: Int, set: GroupSet) {
-  require 0 <= split < @checks.size, @has_all(set)
+  require 0 <= split < @actions.size, @has_all(set)
   claim @frequency(set)
     == @frequency(@cured(split, set))
       + range_list(0, @width).sum(answer => @frequency(@part(split, answer, set)))
@@ -640,7 +640,7 @@ pub proof fn Splits.leaves_out_fewer(self, split: Int, answer: Int, set: GroupSe
 }
 
 pub proof fn Splits.has_own_answer(self, split: Int, set: GroupSet, group: FaultId) {
-  require 0 <= split < @checks.size, @has_all(set), has(set, group), not @cures(split, group)
+  require 0 <= split < @actions.size, @has_all(set), has(set, group), not @cures(split, group)
   claim has(@part(split, @answer(split, group), set), group)
 
   @parts_follow_answers(split, @answer(split, group), set)
@@ -650,7 +650,7 @@ pub proof fn Splits.has_own_answer(self, split: Int, set: GroupSet, group: Fault
 pub spec fn Splits.other_answer(self, split: Int, answer: Int, set: GroupSet) -> Int {
   opaque
 
-  require 0 <= split < @checks.size, 0 <= answer < @width, @has_all(set)
+  require 0 <= split < @actions.size, 0 <= answer < @width, @has_all(set)
   require @part(split, answer, set) != set, @curable == 0
   claim 0 <= result < @width and result != answer and @part(split, result, set) != 0 by {
     rest = set & ~@part(split, answer, set)
@@ -663,8 +663,8 @@ pub spec fn Splits.other_answer(self, split: Int, answer: Int, set: GroupSet) ->
 }
 
 pub proof fn Splits.earlier_wins_a_tie(self, a: Int, b: Int) {
-  require 0 <= a < b < @checks.size
-  claim @catalog.wins_a_tie(@checks[a], @checks[b])
+  require 0 <= a < b < @actions.size
+  claim @catalog.wins_a_tie(@actions[a], @actions[b])
 }
 
 // The fault that stands for a group.
@@ -681,26 +681,26 @@ pub spec fn Splits.member_of(self, group: Int) -> FaultId {
   min((@groups.get(group) else 0).trailing_zeros(), max_faults - 1)
 }
 
-pub proof fn Splits.stands_for_check(self, split: Int) {
-  require 0 <= split < @checks.size
-  claim @checks[split] < @catalog.actions.size
-    and @effort(split) == @catalog.actions[@checks[split]].effort
-  claim @catalog.actions[@checks[split]].answer_count() <= @width
+pub proof fn Splits.stands_for_action(self, split: Int) {
+  require 0 <= split < @actions.size
+  claim @actions[split] < @catalog.actions.size
+    and @effort(split) == @catalog.actions[@actions[split]].effort
+  claim @catalog.actions[@actions[split]].answer_count() <= @width
   claim every group in 0..@groups.size {
-    @answer(split, group) == @catalog.actions[@checks[split]].answer_of[@member_of(group)]
-      and @cures(split, group) == @catalog.actions[@checks[split]].cures(@member_of(group))
+    @answer(split, group) == @catalog.actions[@actions[split]].answer_of[@member_of(group)]
+      and @cures(split, group) == @catalog.actions[@actions[split]].cures(@member_of(group))
   }
 }
 
-// The split that stands for a check.
-pub spec fn Splits.split_for(self, check: Int) -> Int {
+// The split that stands for an action.
+pub spec fn Splits.split_for(self, action: Int) -> Int {
   opaque
 
-  claim if 0 <= check < @catalog.actions.size {
-    0 <= result < @checks.size and @checks[result] == check
+  claim if 0 <= action < @catalog.actions.size {
+    0 <= result < @actions.size and @actions[result] == action
   }
 
-  @checks.find_where(index => index == check) else 0
+  @actions.find_where(index => index == action) else 0
 }
 
 pub proof fn Splits.is_like_its_group(self, fault: FaultId) {
@@ -743,39 +743,39 @@ pub proof fn Splits.everyone_has_all_faults(self) {
 }
 
 pub proof fn Splits.part_has_its_faults(self, split: Int, answer: Int, set: GroupSet) {
-  require 0 <= split < @checks.size, 0 <= answer < @width, @has_all(set)
-  claim @checks[split] < @catalog.actions.size
+  require 0 <= split < @actions.size, 0 <= answer < @width, @has_all(set)
+  claim @actions[split] < @catalog.actions.size
   claim @faults_in(@part(split, answer, set))
-    == @catalog.actions[@checks[split]].going_on(answer, @faults_in(set))
+    == @catalog.actions[@actions[split]].going_on(answer, @faults_in(set))
 
-  @stands_for_check(split)
+  @stands_for_action(split)
   @has_whole_groups(set)
   @has_whole_groups(@part(split, answer, set))
   @parts_follow_answers(split, answer, set)
-  check = @catalog.actions[@checks[split]]
+  action = @catalog.actions[@actions[split]]
   prove every fault in 0..@catalog.faults.size {
-    check.answer_of[fault] == @answer(split, @group_of(fault))
-      and check.cures(fault) == @cures(split, @group_of(fault))
+    action.answer_of[fault] == @answer(split, @group_of(fault))
+      and action.cures(fault) == @cures(split, @group_of(fault))
   } by {
     @is_like_its_group(fault)
   }
 
   fault_set.same_members(
     @faults_in(@part(split, answer, set)),
-    check.going_on(answer, @faults_in(set)),
+    action.going_on(answer, @faults_in(set)),
   )
 }
 
 pub proof fn Splits.narrows_its_faults(self, split: Int, set: GroupSet) {
   require @has_all(set), @narrows(split, set)
-  claim @checks[split] < @catalog.actions.size
-  claim catalog.helps(@catalog.actions[@checks[split]], @faults_in(set))
+  claim @actions[split] < @catalog.actions.size
+  claim catalog.helps(@catalog.actions[@actions[split]], @faults_in(set))
 
   prove @part(split, 0, set) != set
 
   fault_set.first_member(set)
   first = set.trailing_zeros()
-  @stands_for_check(split)
+  @stands_for_action(split)
   @groups_come_back(set)
   @parts_follow_answers(split, @answer(split, first), set)
 
@@ -786,10 +786,10 @@ pub proof fn Splits.narrows_its_faults(self, split: Int, set: GroupSet) {
   prove has(set, other) and not @keeps_together(split, first, other)
 }
 
-// No step helps the faults of a finished set.
+// No action helps the faults of a finished set.
 pub proof fn Splits.nothing_helps(self, set: GroupSet) {
   require @has_all(set), @is_finished(set)
-  claim every check in @catalog.actions { not catalog.helps(check, @faults_in(set)) }
+  claim every action in @catalog.actions { not catalog.helps(action, @faults_in(set)) }
 
   prove every a in 0..max_faults {
     every b in 0..max_faults {
@@ -926,8 +926,8 @@ pub spec fn Splits.sets_after(self, opening: [Size], done: Int) -> List<GroupSet
 
   decreases max(done, 0)
 
-  check = opening.get(done - 1) else return [@everyone()]
-  @parts_of_each(@split_for(check), @sets_after(opening, done - 1))
+  action = opening.get(done - 1) else return [@everyone()]
+  @parts_of_each(@split_for(action), @sets_after(opening, done - 1))
 }
 
 spec fn Splits.parts_of_each(self, split: Int, sets: [GroupSet]) -> List<GroupSet> {
