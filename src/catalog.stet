@@ -1,7 +1,8 @@
 // What the writers know: the faults, the checks that tell them apart, and the fixes that cure them.
 //
 // Throughout the program, an action is a check or a fix, and a check is never a fix. A step is one
-// of a script's numbered steps, each of which has an action.
+// of a script's numbered steps, each of which has an action. An action's prompt is what the
+// customer reads there: a check's question, or a fix's text.
 part proofs/catalog
 
 import ./fault_set { FaultId, FaultSet, has, listed, max_faults }
@@ -31,7 +32,7 @@ const fix_labels: List<Text> = ["solved", "not solved"]
 pub data Action {
   effort: Amount,
   wording_start: Size,
-  question_hash: u32,
+  prompt_hash: u32,
   answer_of: AnswerOf,
   is_fix: Bool = false,
 } where not is_fix or answer_of.all(answer => answer <= not_solved)
@@ -39,7 +40,7 @@ pub data Action {
 // An action as its writer put it. Fault f gives the answer labels[answer_of[f]].
 pub spec data Written {
   effort: Int,
-  question: List<u8>,
+  prompt: List<u8>,
   labels: List<List<u8>>,
   answer_of: List<Int>,
   is_fix: Bool = false,
@@ -48,7 +49,7 @@ pub spec data Written {
 pub type Catalog {
   pub readonly faults: List<Fault>,
   pub readonly actions: List<Action>,
-  // Each action's question and then its answers, in UTF-8, with a newline after each.
+  // Each action's prompt and then its answers, in UTF-8, with a newline after each.
   pub readonly wording: List<u8>,
   pub readonly written: ProofOnly<List<Written>>,
 } where 1 <= faults.size <= max_faults
@@ -56,7 +57,7 @@ pub type Catalog {
 
 // Each fault's answer has a label, and the items past the last fault are 0.
 pub spec fn Written.is_complete(self, fault_count: Int) -> Bool {
-  is_line(@question)
+  is_line(@prompt)
     and (every label in @labels { is_line(label) })
     and @answer_of.size == max_faults
     and every fault, answer in @answer_of {
@@ -69,7 +70,7 @@ pub spec fn Catalog.is_unambiguous(self) -> Bool {
   opaque
 
   (every fault in @faults { not fault.name.has('\n') })
-    and @written.all_distinct(written => written.question)
+    and @written.all_distinct(written => written.prompt)
     and every written in @written { are_labels(written.labels) }
 }
 
@@ -87,8 +88,8 @@ pub spec fn Action.stands_for(self, fault_count: Int, words: [u8], written: Writ
   written.is_complete(fault_count)
     and @effort == written.effort
     and @is_fix == written.is_fix
-    and @question_hash == fingerprint.hash_of(written.question)
-    and words == written.question + ['\n'] + as_lines(written.labels)
+    and @prompt_hash == fingerprint.hash_of(written.prompt)
+    and words == written.prompt + ['\n'] + as_lines(written.labels)
     and every fault in 0..max_faults { @answer_of[fault] == written.answer_of[fault] }
 }
 
@@ -195,14 +196,14 @@ pub fn Action.narrows(self, suspects: FaultSet) -> Bool {
 pub fn Catalog.add_action(
   edit self,
   effort: Amount,
-  question: Str,
+  prompt: Str,
   answers: [Text],
   answer_of: AnswerOf,
   is_fix: Bool = false,
 ) {
   spec written = Written {
     effort,
-    question: question.bytes,
+    prompt: prompt.bytes,
     labels: answers.map(answer => answer.bytes),
     answer_of: answer_of.map(answer => Int(answer)),
     is_fix,
@@ -215,13 +216,13 @@ pub fn Catalog.add_action(
   action = Action {
     effort,
     wording_start: @wording.size,
-    question_hash: fingerprint.of(question),
+    prompt_hash: fingerprint.of(prompt),
     answer_of,
     is_fix,
   }
 
-  proof unfold fingerprint.hash_of(question.bytes)
-  words = words_for(question, answers)
+  proof unfold fingerprint.hash_of(prompt.bytes)
+  words = words_for(prompt, answers)
   @actions.push(action)
   @wording.extend(words)
   @written = proof_only(@written + [written])
@@ -234,7 +235,7 @@ pub fn Catalog.add_fix(edit self, effort: Amount, text: Str, cured: FaultSet) {
     == old @written + [
       Written {
         effort,
-        question: text.bytes,
+        prompt: text.bytes,
         labels: ["solved", "not solved"],
         answer_of: range_list(0, max_faults)
           .map(fault => if fault < @faults.size and not has(cured, fault) { 1 } else { 0 }),
@@ -250,19 +251,19 @@ pub fn Catalog.add_fix(edit self, effort: Amount, text: Str, cured: FaultSet) {
   @add_action(effort, text, fix_labels, answer_of, is_fix: true)
 }
 
-fn words_for(question: Str, answers: [Text]) -> Text {
-  claim result.bytes == question.bytes + ['\n'] + as_lines(answers.map(answer => answer.bytes))
+fn words_for(prompt: Str, answers: [Text]) -> Text {
+  claim result.bytes == prompt.bytes + ['\n'] + as_lines(answers.map(answer => answer.bytes))
 
-  var words = "{question}\n"
+  var words = "{prompt}\n"
   for answer in answers { words.add("{answer}\n") }
 
   words
 }
 
-pub fn Catalog.question(self, action: Size) -> Str {
+pub fn Catalog.prompt(self, action: Size) -> Str {
   require action < @actions.size
   claim never panics
-  claim result.bytes == @written[action].question
+  claim result.bytes == @written[action].prompt
 
   @words_of(action).0
 }
@@ -280,15 +281,15 @@ pub fn Catalog.answers(self, action: Size) -> List<Str> {
 fn Catalog.words_of(self, action: Size) -> (Str, Str) {
   require action < @actions.size
   claim never panics
-  claim result.0.bytes == @written[action].question
+  claim result.0.bytes == @written[action].prompt
     and result.1.bytes == @written[action].labels.join("\n")
 
   proof @has_words(action)
   end = @actions.get(action + 1)?.wording_start else @wording.size
   words =
     @wording[@actions[action].wording_start..end - 1].utf8() else panic("the wording is UTF-8")
-  (question, some(answers)) = words.cut('\n') else panic("every action has an answer")
-  (question, answers)
+  (prompt, some(answers)) = words.cut('\n') else panic("every action has an answer")
+  (prompt, answers)
 }
 
 // Each of the catalog's faults gives exactly one answer, which has a label, and nobody else gives
@@ -310,47 +311,45 @@ pub proof fn Catalog.answers_divide_faults(self, action: Size, answer: Int) {
   }
 }
 
-// Finds the actions that have these questions, in one pass. It may find a few others too.
-pub fn Catalog.find_questions(self, questions: [Str]) -> Map<Text, Size> {
-  claim every question, index in result {
-    index < @actions.size and @written[index].question == question.bytes
+// Finds the actions that have these prompts, in one pass. It may find a few others too.
+pub fn Catalog.find_prompts(self, prompts: [Str]) -> Map<Text, Size> {
+  claim every prompt, index in result {
+    index < @actions.size and @written[index].prompt == prompt.bytes
   }
 
-  claim every question in questions {
-    result.has(question) or every written in @written { written.question != question.bytes }
+  claim every prompt in prompts {
+    result.has(prompt) or every written in @written { written.prompt != prompt.bytes }
   }
 
   proof @has_hashes()
-  hashes = Set.of(questions.map(question => fingerprint.of(question)))
-  prove every question in questions { hashes.has(fingerprint.hash_of(question.bytes)) }
+  hashes = Set.of(prompts.map(prompt => fingerprint.of(prompt)))
+  prove every prompt in prompts { hashes.has(fingerprint.hash_of(prompt.bytes)) }
 
   var found = Map<Text, Size>()
   for index, action in @actions {
-    if hashes.has(action.question_hash) { found[@question(index)] = index }
+    if hashes.has(action.prompt_hash) { found[@prompt(index)] = index }
   }
 
   found
 }
 
-// The hashes go in a table first, so that only questions with the same hash have to be compared.
-pub fn Catalog.repeats_a_question(self) -> Bool {
+// The hashes go in a table first, so that only prompts with the same hash have to be compared.
+pub fn Catalog.repeats_a_prompt(self) -> Bool {
   claim never panics
-  claim result or @written.all_distinct(written => written.question)
+  claim result or @written.all_distinct(written => written.prompt)
 
   proof @has_hashes()
   repeated = repeated_hashes(@actions)
   if repeated.is_empty() { return false }
-  var questions = Set<Text>()
+  var prompts = Set<Text>()
   for index, action in @actions {
     invariant every j in 0..index {
-      if repeated.has(@actions[j].question_hash | 1) {
-        any question in questions { question.bytes == @written[j].question }
+      if repeated.has(@actions[j].prompt_hash | 1) {
+        any prompt in prompts { prompt.bytes == @written[j].prompt }
       }
     }
 
-    if repeated.has(action.question_hash | 1) and not questions.add(@question(index)) {
-      return true
-    }
+    if repeated.has(action.prompt_hash | 1) and not prompts.add(@prompt(index)) { return true }
   }
 
   false
@@ -360,8 +359,7 @@ pub fn Catalog.repeats_a_question(self) -> Bool {
 fn repeated_hashes(actions: [Action]) -> Set<u32> {
   claim every j in 0..actions.size {
     every i in 0..j {
-      actions[i].question_hash != actions[j].question_hash
-        or result.has(actions[j].question_hash | 1)
+      actions[i].prompt_hash != actions[j].prompt_hash or result.has(actions[j].prompt_hash | 1)
     }
   }
 
@@ -369,9 +367,9 @@ fn repeated_hashes(actions: [Action]) -> Set<u32> {
   last = slots.size - 1
   for done, action in actions {
     invariant slots.size == last + 1
-      and every i in 0..done { is_findable(slots, actions[i].question_hash | 1) }
+      and every i in 0..done { is_findable(slots, actions[i].prompt_hash | 1) }
 
-    hash = action.question_hash | 1
+    hash = action.prompt_hash | 1
     var at = Int(hash >> 1) & last
     while slots[at] != 0 and slots[at] != hash {
       invariant 0 <= at <= last and is_passed(slots, hash, at)

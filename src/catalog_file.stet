@@ -62,24 +62,24 @@ pub fn read(file: Str) -> Catalog {
   prove entries[..entries.size] == entries
   if faults.is_empty() { fail Mistake { line: none, message: "there are no faults" } }
 
-  var catalog = Catalog(faults), questions = Set<Text>()
+  var catalog = Catalog(faults), prompts = Set<Text>()
   spec listed = listing_from(entries).faults
   for done, entry in entries {
     invariant are_listed(catalog.faults, listed) and has_distinct_names(catalog.faults)
     invariant catalog.written
-      == catalog_format.all_written(listing_from(entries[..done]).checks, listed)
+      == catalog_format.all_written(listing_from(entries[..done]).actions, listed)
     invariant are_valid_so_far(listing_from(entries[..done]), listed)
-    invariant every question: Text {
-      questions.has(question) == any block in listing_from(entries[..done]).checks {
-        block.heading.after == question.bytes
+    invariant every prompt: Text {
+      prompts.has(prompt) == any block in listing_from(entries[..done]).actions {
+        block.heading.after == prompt.bytes
       }
     }
 
     proof one_more_entry(entries, done)
     proof first_entries_come_first(entries, done + 1)
-    proof one_more_check(listing_from(entries[..done]), entry, listing_from(entries))
+    proof one_more_action(listing_from(entries[..done]), entry, listing_from(entries))
     if entry.kind == :fault { continue }
-    if not questions.add(entry.name) { fail repeated(entry, entries[..done]) }
+    if not prompts.add(entry.name) { fail repeated(entry, entries[..done]) }
     if entry.kind == :fix {
       read_fix(entry, edit catalog, proof_only(listed))
     } else {
@@ -249,7 +249,8 @@ fn read_fix(entry: Entry, edit catalog: Catalog, listed: ProofOnly<List<Pair>>) 
     and are_listed(catalog.faults, listed)
     and has_distinct_names(catalog.faults)
   claim catalog.faults == old catalog.faults
-  claim succeeds == (has_labels(entry) and catalog_format.is_valid_check(block_from(entry), listed))
+  claim succeeds
+    == (has_labels(entry) and catalog_format.is_valid_action(block_from(entry), listed))
   claim if succeeds {
     catalog.written
       == old catalog.written + [catalog_format.written_from(block_from(entry), listed)]
@@ -284,7 +285,8 @@ fn read_check(entry: Entry, edit catalog: Catalog, listed: ProofOnly<List<Pair>>
     and are_listed(catalog.faults, listed)
     and has_distinct_names(catalog.faults)
   claim catalog.faults == old catalog.faults
-  claim succeeds == (has_labels(entry) and catalog_format.is_valid_check(block_from(entry), listed))
+  claim succeeds
+    == (has_labels(entry) and catalog_format.is_valid_action(block_from(entry), listed))
   claim if succeeds {
     catalog.written
       == old catalog.written + [catalog_format.written_from(block_from(entry), listed)]

@@ -22,7 +22,7 @@ test "it reads faults and checks in any order" {
     Fault { name: "no ink", frequency: 7 },
   ]
   expect catalog.actions.map(check => check.effort) == [2]
-  expect catalog.question(0) == "Look: is it on?"
+  expect catalog.prompt(0) == "Look: is it on?"
   expect catalog.answers(0) == ["yes", "no", "can't tell"]
   expect catalog.actions[0].answer_of[..3] == [1, 1, 0]
 }
@@ -103,7 +103,7 @@ test "a fix can stand wherever a check can" {
     read("fix 8: Try: this.\n cures : b\n{two_faults}check 1: q\n y: *\nfix 0: a\n cures: *")
   expect catalog.actions.map(check => (check.is_fix, check.effort))
     == [(true, 8), (false, 1), (true, 0)]
-  expect catalog.question(0) == "Try: this."
+  expect catalog.prompt(0) == "Try: this."
   expect catalog.actions.map(check => (check.cures(0), check.cures(1)))
     == [(false, true), (false, false), (true, true)]
 }

@@ -12,15 +12,15 @@ pub spec data Block { heading: Pair, answers: List<Pair> }
 
 pub spec data Listing {
   faults: List<Pair> = [],
-  checks: List<Block> = [],   // The fixes are among these.
-  is_in_check: Bool = false,  // The latest heading is a check's or a fix's.
+  actions: List<Block> = [],
+  is_in_action: Bool = false,  // The latest heading is a check's or a fix's.
   has_bad_line: Bool = false,
 }
 
 pub spec fn is_meaning_of(catalog: Catalog, file: [u8]) -> Bool {
   listing = listing_in(file)
   are_listed(catalog.faults, listing.faults)
-    and catalog.written == all_written(listing.checks, listing.faults)
+    and catalog.written == all_written(listing.actions, listing.faults)
 }
 
 pub spec fn listing_in(file: [u8]) -> Listing { listing_of(without_mark(file).parts('\n')) }
@@ -48,21 +48,25 @@ pub spec fn is_comment(is_indented: Bool, text: [u8]) -> Bool {
 }
 
 pub spec fn Listing.with_text(self, is_indented: Bool, text: [u8]) -> Listing {
-  is_bad = not is_well_formed(text) or (is_indented and not @is_in_check)
+  is_bad = not is_well_formed(text) or (is_indented and not @is_in_action)
   Listing { ..@with_pair(is_indented, pair_of(text)), has_bad_line: @has_bad_line or is_bad }
 }
 
 pub spec fn Listing.with_pair(self, is_indented: Bool, pair: Pair) -> Listing {
   if is_indented {
-    last = @checks.last() else return self
+    last = @actions.last() else return self
     Listing {
       ..self,
-      checks: @checks[..@checks.size - 1] + [Block { ..last, answers: last.answers + [pair] }],
+      actions: @actions[..@actions.size - 1] + [Block { ..last, answers: last.answers + [pair] }],
     }
   } else if pair.before.starts_with("fault") {
-    Listing { ..self, faults: @faults + [pair], is_in_check: false }
+    Listing { ..self, faults: @faults + [pair], is_in_action: false }
   } else {
-    Listing { ..self, checks: @checks + [Block { heading: pair, answers: [] }], is_in_check: true }
+    Listing {
+      ..self,
+      actions: @actions + [Block { heading: pair, answers: [] }],
+      is_in_action: true,
+    }
   }
 }
 
@@ -102,7 +106,7 @@ pub spec fn written_from(block: Block, faults: [Pair]) -> Written {
   if is_fix(block.heading) { return written_fix(block, faults) }
   Written {
     effort: amount_in(block.heading) else 0,
-    question: block.heading.after,
+    prompt: block.heading.after,
     labels: labels_of(used(block.answers)) + labels_of(unused(block.answers)),
     answer_of: range_list(0, max_faults).map(id => answer_for(used(block.answers), faults, id)),
   }
@@ -113,7 +117,7 @@ pub spec fn written_fix(block: Block, faults: [Pair]) -> Written {
   cured = block.answers.first()?.after else []
   Written {
     effort: amount_in(block.heading) else 0,
-    question: block.heading.after,
+    prompt: block.heading.after,
     labels: ["solved", "not solved"],
     answer_of: range_list(0, max_faults)
       .map(id => if faults.get(id) is some(fault) and not covers(cured, fault.after) {
@@ -169,14 +173,14 @@ pub spec fn is_valid(listing: Listing) -> Bool {
   has_good_lines(listing)
     and listing.faults.size > 0
     and are_valid_faults(listing.faults)
-    and (every block in listing.checks { is_valid_check(block, listing.faults) })
-    and listing.checks.all_distinct(block => block.heading.after)
+    and (every block in listing.actions { is_valid_action(block, listing.faults) })
+    and listing.actions.all_distinct(block => block.heading.after)
 }
 
 pub spec fn has_good_lines(listing: Listing) -> Bool {
   not listing.has_bad_line
     and (every fault in listing.faults { is_heading(fault) })
-    and every block in listing.checks { is_heading(block.heading) }
+    and every block in listing.actions { is_heading(block.heading) }
 }
 
 pub spec fn is_well_formed(text: [u8]) -> Bool {
@@ -229,7 +233,7 @@ pub spec fn are_valid_faults(faults: [Pair]) -> Bool {
     and every fault in faults { not fault.after.has(',') and fault.after != "*" }
 }
 
-pub spec fn is_valid_check(block: Block, faults: [Pair]) -> Bool {
+pub spec fn is_valid_action(block: Block, faults: [Pair]) -> Bool {
   opaque
 
   if is_fix(block.heading) { return are_valid_cures(block.answers, faults) }

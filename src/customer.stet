@@ -1,6 +1,5 @@
 // How a customer follows a printed script. Nothing here is compiled. It goes by the text alone, and
-// is what the printing is proved against. A fix reads as a question, whose answer is `solved` or
-// `not solved`.
+// is what the printing is proved against. A fix's answer is `solved` or `not solved`.
 import ./catalog { Catalog, Written }
 import ./fault_set { FaultId, FaultSet }
 
@@ -25,17 +24,17 @@ pub spec fn progress(
 
   before = progress(lines, catalog, fault, questions - 1) else return none
   number = before.instruction.strip_prefix("go to ") else return before
-  (question, below) = find_step(lines, number) else return none
-  action = catalog.written.first_where(written => written.question == question) else return none
+  (prompt, below) = find_step(lines, number) else return none
+  action = catalog.written.first_where(written => written.prompt == prompt) else return none
   instruction = instruction_for(below, label_for(action, fault)) else return none
-  Progress { instruction, asked: before.asked + [question], effort: before.effort + action.effort }
+  Progress { instruction, asked: before.asked + [prompt], effort: before.effort + action.effort }
 }
 
-// The question on the first line that has this number, and all the lines below it.
+// The prompt on the first line that has this number, and all the lines below it.
 pub spec fn find_step(lines: [List<u8>], number: [u8]) -> (List<u8>, List<List<u8>>)? {
   line = lines.first() else return none
-  question = line.strip_prefix(number + ". ") else return find_step(lines[1..], number)
-  (question, lines[1..])
+  prompt = line.strip_prefix(number + ". ") else return find_step(lines[1..], number)
+  (prompt, lines[1..])
 }
 
 // What the first answer with this label says, among the indented lines at the top.

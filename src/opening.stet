@@ -18,22 +18,22 @@ pub fn read(texts: [Text], catalog: Catalog) -> List<Size> {
   claim if succeeds {
     result.size == texts.size
       and catalog.has_steps(result)
-      and every at, text in texts { catalog.written[result[at]].question == text.trim().bytes }
+      and every at, text in texts { catalog.written[result[at]].prompt == text.trim().bytes }
   }
 
   // It refuses just the texts that the catalog doesn't have, and those that are given twice.
   claim succeeds == every at, text in texts {
-    (any written in catalog.written { written.question == text.trim().bytes })
+    (any written in catalog.written { written.prompt == text.trim().bytes })
       and every earlier in 0..at { texts[earlier].trim() != text.trim() }
   }
 
   if texts.is_empty() { return [] }  // This saves a pass over the catalog.
-  questions = texts.map(text => text.trim())
-  actions = catalog.find_questions(questions)
+  prompts = texts.map(text => text.trim())
+  actions = catalog.find_prompts(prompts)
   var opening = List<Size>(), seen = Set<Size>()
-  for question in questions {
-    action = actions.get(question) else fail BadStep.unknown(question)
-    if not seen.add(action) { fail BadStep.repeated(question) }
+  for prompt in prompts {
+    action = actions.get(prompt) else fail BadStep.unknown(prompt)
+    if not seen.add(action) { fail BadStep.repeated(prompt) }
     opening.push(action)
   }
 

@@ -40,7 +40,7 @@ type AnswerRow = [AnswerId; 32]  // This is an AnswerOf that fills a vector.
 type Draft {
   effort: Amount,
   wording_start: Size,
-  question_hash: u32,
+  prompt_hash: u32,
   answer_of: AnswerRow = [0; 32],
   named: FaultSet = 0,
   otherwise: AnswerId? = none,  // The answer that has `*`.
@@ -129,10 +129,10 @@ inline fn read_file<E>(
     faults,
     checks,
     wording,
-    proof_only(catalog_format.all_written(listing.checks, listing.faults)),
+    proof_only(catalog_format.all_written(listing.actions, listing.faults)),
   )
-  if catalog.repeats_a_question() { fail Declined {} }
-  proof questions_are_headings(listing)
+  if catalog.repeats_a_prompt() { fail Declined {} }
+  proof prompts_are_headings(listing)
   catalog
 }
 
@@ -207,7 +207,7 @@ inline fn Reader.read_heading(
   if question.is_empty() { fail Declined {} }
 
   spec finished = self
-  @draft = Draft { effort, wording_start: @wording.size, question_hash: fingerprint.of(question) }
+  @draft = Draft { effort, wording_start: @wording.size, prompt_hash: fingerprint.of(question) }
   @wording.extend(question)
   @wording.push('\n')
   proof line_is_well_formed(text, start, colon, end, clean)
@@ -387,7 +387,7 @@ inline fn Reader.finish_check(edit self, listing: ProofOnly<Listing>) {
   @checks.push(Action {
     effort: draft.effort,
     wording_start: draft.wording_start,
-    question_hash: draft.question_hash,
+    prompt_hash: draft.prompt_hash,
     answer_of,
   })
 

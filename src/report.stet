@@ -49,13 +49,13 @@ fn left_out_lines(catalog: Catalog, script: Script, opening: [Size]) -> List<Tex
   // Each of the opening's steps is either in the script or named, and never both.
   claim every action in opening {
     (any line in result {
-      line.bytes == left_out.bytes + catalog.written[action].question
+      line.bytes == left_out.bytes + catalog.written[action].prompt
     }) != any step in script.steps { step.action == action }
   }
 
   opening
     .filter(action => script.steps.all(step => step.action != action))
-    .map(action => "{left_out}{catalog.question(action)}")
+    .map(action => "{left_out}{catalog.prompt(action)}")
 }
 
 pub fn comparison(

@@ -88,7 +88,7 @@ fn follow_text(text: Str, catalog: Catalog, fault: Int) -> Visit? {
     number = "{instruction.trim_prefix("go to ")}. "
     at = try lines.find_where(line => line.starts_with(number))
     index = try indexes(catalog.actions.size)
-      .first_where(each => lines[at] == number + catalog.question(each))
+      .first_where(each => lines[at] == number + catalog.prompt(each))
     action = catalog.actions[index]
     below = lines[at + 1..]
     answers = below[..below.find_where(line => not line.starts_with(" ")) else below.size]
@@ -158,9 +158,9 @@ test "each opening step is in the script or named as left out, and never both" (
   (script, some(notes)) = output_for(catalog, none, opening).cut_text("---\n")
     else panic("the summary follows the script")
   named = opening
-    .map(step => "{catalog.question(step)}")
-    .filter(question => not script.lines().any(line => line.cut(' ').1 == question))
-    .map(question => "Left out of the opening, as it would help nobody: {question}")
+    .map(step => "{catalog.prompt(step)}")
+    .filter(prompt => not script.lines().any(line => line.cut(' ').1 == prompt))
+    .map(prompt => "Left out of the opening, as it would help nobody: {prompt}")
   expect notes.lines()[1..].first_items(named.size).map(line => "{line}") == named
   expect notes.count("Left out") == named.size
 }
@@ -189,7 +189,7 @@ fn any_script(catalog: Catalog) -> Text {
   step_count = 1 + Sim.below(4)
   for step in 1..=step_count {
     action = Sim.below(catalog.actions.size)
-    text.add("{step}. {catalog.question(action)}\n")
+    text.add("{step}. {catalog.prompt(action)}\n")
     for label in catalog.answers(action).first_items(3) {
       fault = Sim.below(catalog.faults.size)
       instruction = match Sim.below(12) {

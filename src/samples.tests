@@ -74,7 +74,7 @@ pub fn with_efforts(catalog: Catalog, efforts: [Int]) -> Catalog {
   var changed = Catalog(catalog.faults)
   for index, check in catalog.actions {
     answers = catalog.answers(index).map(answer => "{answer}")
-    changed.add_action(efforts[index], catalog.question(index), answers, check.answer_of)
+    changed.add_action(efforts[index], catalog.prompt(index), answers, check.answer_of)
   }
 
   changed

@@ -54,7 +54,7 @@ pub spec fn Script.asked(self, catalog: Catalog, fault: FaultId, questions: Int)
   :step(at) = @place(catalog, fault, questions - 1) else return before
   step = @steps.get(at) else return before
   action = catalog.written.get(step.action) else return before
-  before + [action.question]
+  before + [action.prompt]
 }
 
 // The actions that they've been through by then.

@@ -64,11 +64,11 @@ fn write_step(step: Step, index: Size, catalog: Catalog) -> Text {
   answers = catalog.answers(step.action)
   number = "{index + 1}. "
   indent = " ".repeat(number.size)
-  var text = "{number}{catalog.question(step.action)}\n"
+  var text = "{number}{catalog.prompt(step.action)}\n"
   spec written = catalog.written[step.action]
   for answer, next in step.branches {
     invariant text.bytes == as_lines(
-      [number.bytes + written.question]
+      [number.bytes + written.prompt]
         + branch_lines(catalog, written, step.branches, number.size, answer)
     )
 
@@ -101,7 +101,7 @@ pub fn read(file: Str, catalog: Catalog) -> Script {
   }
 
   headings = body.filter(line => not line.is_indented)
-  actions = catalog.find_questions(headings.map(line => question_in(line.text)))
+  actions = catalog.find_prompts(headings.map(line => prompt_in(line.text)))
   var steps = List<Step>(), answers_by_action = Map<Size, Answers>(), listed = Set<Size>()
   for line in body {
     if line.is_indented {
@@ -124,7 +124,7 @@ pub fn read(file: Str, catalog: Catalog) -> Script {
       // Nobody takes a branch for an answer that no fault gives, so the step has no room for one.
       if answer < step.branches.size { step.branches[answer] = next }
     } else {
-      steps.push(new_step(read_question(line, steps.size + 1, actions), catalog))
+      steps.push(new_step(read_action(line, steps.size + 1, actions), catalog))
       listed = Set()
     }
   }
@@ -161,13 +161,13 @@ fn above_end_mark(file: Str) -> Str {
 }
 
 // Returns the action that a step's first line has.
-fn read_question(line: Line, number: Int, actions: Map<Text, Size>) -> Size {
+fn read_action(line: Line, number: Int, actions: Map<Text, Size>) -> Size {
   if not line.text.starts_with("{number}.") { fail line.mistake("expected `{number}. QUESTION`") }
-  question = question_in(line.text)
-  actions.get(question) else fail line.mistake("no check asks \"{question}\"")
+  prompt = prompt_in(line.text)
+  actions.get(prompt) else fail line.mistake("no check asks \"{prompt}\"")
 }
 
-fn question_in(heading: Str) -> Str { (heading.cut('.').1 else "").trim() }
+fn prompt_in(heading: Str) -> Str { (heading.cut('.').1 else "").trim() }
 
 // The position of each of an action's answers, by its label.
 type Answers = Map<Text, Size>

@@ -29,7 +29,7 @@ proof fn Catalog.has_words(self, index: Size) {
   spec action = @actions[index]
   spec written = @written[index]
   spec end = @actions.get(index + 1)?.wording_start else @wording.size
-  spec words = written.question + ['\n'] + written.labels.join("\n")
+  spec words = written.prompt + ['\n'] + written.labels.join("\n")
 
   require index < @actions.size
 
@@ -43,7 +43,7 @@ proof fn Catalog.has_words(self, index: Size) {
 
 proof fn Catalog.has_hashes(self) {
   claim every index, action in @actions {
-    action.question_hash == fingerprint.hash_of(@written[index].question)
+    action.prompt_hash == fingerprint.hash_of(@written[index].prompt)
   }
 }
 

@@ -32,12 +32,12 @@ spec fn with_entry(listing: Listing, entry: Entry) -> Listing {
     :fault => Listing {
       ..listing,
       faults: listing.faults + [block_from(entry).heading],
-      is_in_check: false,
+      is_in_action: false,
     }
     :check | :fix => Listing {
       ..listing,
-      checks: listing.checks + [block_from(entry)],
-      is_in_check: true,
+      actions: listing.actions + [block_from(entry)],
+      is_in_action: true,
       has_bad_line: listing.has_bad_line or not has_labels(entry),
     }
   }
@@ -106,7 +106,7 @@ proof fn check_is_written(
 ) {
   spec written = Written {
     effort: entry.amount,
-    question: entry.name.bytes,
+    prompt: entry.name.bytes,
     labels: (answers.used + answers.unused).map(label => label.bytes),
     answer_of: answer_of.map(answer => Int(answer)),
   }
@@ -132,12 +132,12 @@ proof fn check_is_written(
 
 spec fn has_good_headings(listing: Listing) -> Bool {
   (every fault in listing.faults { is_heading(fault) })
-    and every block in listing.checks { is_heading(block.heading) }
+    and every block in listing.actions { is_heading(block.heading) }
 }
 
 spec fn comes_first(first: Listing, whole: Listing) -> Bool {
   first.faults.is_prefix_of(whole.faults)
-    and first.checks.is_prefix_of(whole.checks)
+    and first.actions.is_prefix_of(whole.actions)
     and (whole.has_bad_line or not first.has_bad_line)
 }
 
@@ -161,15 +161,15 @@ proof fn one_more_fault(faults: [Fault], earlier: [Pair], added: Pair, all: [Pai
 
 spec fn are_valid_so_far(listing: Listing, faults: [Pair]) -> Bool {
   not listing.has_bad_line
-    and (every block in listing.checks { catalog_format.is_valid_check(block, faults) })
-    and listing.checks.all_distinct(block => block.heading.after)
+    and (every block in listing.actions { catalog_format.is_valid_action(block, faults) })
+    and listing.actions.all_distinct(block => block.heading.after)
 }
 
-proof fn one_more_check(earlier: Listing, entry: Entry, whole: Listing) {
+proof fn one_more_action(earlier: Listing, entry: Entry, whole: Listing) {
   spec grown = with_entry(earlier, entry)
   spec is_good = has_labels(entry)
-    and catalog_format.is_valid_check(block_from(entry), whole.faults)
-    and every block in earlier.checks { block.heading.after != entry.name.bytes }
+    and catalog_format.is_valid_action(block_from(entry), whole.faults)
+    and every block in earlier.actions { block.heading.after != entry.name.bytes }
 
   require is_read(entry), are_valid_so_far(earlier, whole.faults), comes_first(grown, whole)
 

@@ -161,7 +161,7 @@ pub proof fn good_lines_grow(listing: Listing, is_indented: Bool, text: [u8]) {
   claim has_good_lines(after)
     == (has_good_lines(listing)
       and is_well_formed(text)
-      and if is_indented { listing.is_in_check } else { is_heading(pair_of(text)) })
+      and if is_indented { listing.is_in_action } else { is_heading(pair_of(text)) })
 }
 
 // This is `are_faults`, for the faults that a reader holds.
@@ -181,7 +181,7 @@ spec fn is_tidy(pair: Pair) -> Bool {
 }
 
 spec fn is_all_tidy(listing: Listing) -> Bool {
-  (every fault in listing.faults { is_tidy(fault) }) and every block in listing.checks {
+  (every fault in listing.faults { is_tidy(fault) }) and every block in listing.actions {
     every answer in block.answers { is_tidy(answer) }
   }
 }
@@ -217,8 +217,8 @@ pub proof fn valid_is_unambiguous(catalog: Catalog, file: [u8]) {
 
   listing = listing_in(file)
   pairs_are_tidy(without_mark(file).parts('\n'))
-  prove every at, block in listing.checks {
-    catalog.written[at].question == block.heading.after and are_labels(catalog.written[at].labels)
+  prove every at, block in listing.actions {
+    catalog.written[at].prompt == block.heading.after and are_labels(catalog.written[at].labels)
   } by {
     unfold written_from(block, listing.faults)
     if not is_fix(block.heading) {

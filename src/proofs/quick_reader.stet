@@ -268,7 +268,7 @@ spec fn has_checks(reader: Reader, wording: [u8], blocks: [Block], faults: [Pair
     reader.checks,
     wording,
     catalog_format.all_written(blocks, faults),
-  ) and every block in blocks { catalog_format.is_valid_check(block, faults) }
+  ) and every block in blocks { catalog_format.is_valid_action(block, faults) }
 }
 
 spec fn is_draft(
@@ -281,7 +281,7 @@ spec fn is_draft(
   answers = used(block.answers)
   catalog_format.amount_in(block.heading) == draft.effort
     and not catalog_format.is_fix(block.heading)
-    and draft.question_hash == fingerprint.hash_of(block.heading.after)
+    and draft.prompt_hash == fingerprint.hash_of(block.heading.after)
     and is_line(block.heading.after)
     and (every label in catalog_format.labels_of(answers) { is_line(label) })
     and (every label in catalog_format.labels_of(catalog_format.unused(block.answers)) {
@@ -308,15 +308,15 @@ spec fn is_consistent(reader: Reader, listing: Listing) -> Bool {
 
   has_faults(reader, listing)
     and if reader.draft is some(draft) {
-      listing.checks.last() is some(block)
-        and listing.is_in_check
+      listing.actions.last() is some(block)
+        and listing.is_in_action
         and has_good_answers(draft, block, listing.faults)
         and reader.faults.size > 0
         and draft.wording_start <= reader.wording.size
         and has_checks(
           reader,
           reader.wording[..draft.wording_start],
-          listing.checks[..listing.checks.size - 1],
+          listing.actions[..listing.actions.size - 1],
           listing.faults,
         )
         and is_draft(
@@ -327,7 +327,7 @@ spec fn is_consistent(reader: Reader, listing: Listing) -> Bool {
           reader.unused_labels,
         )
     } else {
-      listing.checks.size == 0
+      listing.actions.size == 0
         and reader.checks.size == 0
         and reader.wording.size == 0
         and reader.unused_labels.size == 0
@@ -336,7 +336,7 @@ spec fn is_consistent(reader: Reader, listing: Listing) -> Bool {
 
 spec fn is_finished(reader: Reader, listing: Listing) -> Bool {
   has_faults(reader, listing)
-    and has_checks(reader, reader.wording, listing.checks, listing.faults)
+    and has_checks(reader, reader.wording, listing.actions, listing.faults)
     and reader.unused_labels.size == 0
 }
 
@@ -388,7 +388,7 @@ proof fn check_is_begun(before: Reader, after: Reader, listing: Listing, line: [
   require after.wording == before.wording + pair.after + ['\n']
   require after.draft is some(draft)
     and catalog_format.amount_in(pair) == draft.effort
-    and draft.question_hash == fingerprint.hash_of(pair.after)
+    and draft.prompt_hash == fingerprint.hash_of(pair.after)
     and draft.wording_start == before.wording.size
     and draft.named == 0
     and draft.otherwise is none
@@ -402,7 +402,7 @@ proof fn check_is_begun(before: Reader, after: Reader, listing: Listing, line: [
 spec fn takes_answer(before: Draft, after: Draft, faults: [Fault], pair: Pair) -> Bool {
   is_list = pair.after.size > 0 and pair.after != "*"
   after.effort == before.effort
-    and after.question_hash == before.question_hash
+    and after.prompt_hash == before.prompt_hash
     and after.wording_start == before.wording_start
     and after.next_answer == before.next_answer + Int(pair.after.size > 0)
     and (if pair.after == "*" {
@@ -482,8 +482,8 @@ proof fn answer_is_added(before: Reader, after: Reader, listing: Listing, text: 
   unfold is_consistent(before, listing)
   if before.draft is some(was)
       and after.draft is some(now)
-      and listing.checks.last() is some(block) {
-    (start, checks) = (was.wording_start, listing.with_text(true, text).checks)
+      and listing.actions.last() is some(block) {
+    (start, checks) = (was.wording_start, listing.with_text(true, text).actions)
     draft_takes_answer(
       was,
       now,
@@ -504,7 +504,7 @@ proof fn answer_is_added(before: Reader, after: Reader, listing: Listing, text: 
       pair,
     )
     catalog_format.good_lines_grow(listing, true, text)
-    prove checks[..checks.size - 1] == listing.checks[..listing.checks.size - 1]
+    prove checks[..checks.size - 1] == listing.actions[..listing.actions.size - 1]
   }
 }
 
@@ -512,7 +512,7 @@ proof fn answer_is_added(before: Reader, after: Reader, listing: Listing, text: 
 spec fn is_from_draft(check: Action, draft: Draft, fault_count: Int) -> Bool {
   check.effort == draft.effort
     and not check.is_fix
-    and check.question_hash == draft.question_hash
+    and check.prompt_hash == draft.prompt_hash
     and check.wording_start == draft.wording_start
     and every id in 0..max_faults {
       if id < fault_count and not has(draft.named, id) {
@@ -557,14 +557,14 @@ proof fn check_is_finished(before: Reader, after: Reader, listing: Listing) {
 
   if before.draft is some(draft)
       and after.checks.last() is some(check)
-      and listing.checks.last() is some(block) {
+      and listing.actions.last() is some(block) {
     (earlier, words) =
       (before.wording[..draft.wording_start], before.wording[draft.wording_start..])
     draft_is_written(
       check, draft, before.faults, listing.faults, block, words, before.unused_labels,
     )
 
-    unfold catalog_format.is_valid_check(block, listing.faults)
+    unfold catalog_format.is_valid_action(block, listing.faults)
   }
 }
 
@@ -603,7 +603,7 @@ spec fn has_good_answers(draft: Draft, block: Block, faults: [Pair]) -> Bool {
 }
 
 spec fn is_new_label(listing: Listing, label: [u8]) -> Bool {
-  listing.checks.last() is some(block) and not catalog_format.labels_of(block.answers).has(label)
+  listing.actions.last() is some(block) and not catalog_format.labels_of(block.answers).has(label)
 }
 
 proof fn label_is_new(reader: Reader, listing: Listing, label: [u8]) {
@@ -617,7 +617,7 @@ proof fn label_is_new(reader: Reader, listing: Listing, label: [u8]) {
   }
 
   if reader.draft is some(draft)
-      and listing.checks.last() is some(block)
+      and listing.actions.last() is some(block)
       and block.answers.first_where(each => each.before == label) is some(answer) {
     (labels, unused) = (
       catalog_format.labels_of(used(block.answers)),
@@ -681,8 +681,8 @@ proof fn answers_stay_good(
   prove after.label_hashes & bit_for(pair.before) != 0
 }
 
-proof fn questions_are_headings(listing: Listing) {
-  claim every at, block in listing.checks {
-    catalog_format.all_written(listing.checks, listing.faults)[at].question == block.heading.after
+proof fn prompts_are_headings(listing: Listing) {
+  claim every at, block in listing.actions {
+    catalog_format.all_written(listing.actions, listing.faults)[at].prompt == block.heading.after
   }
 }

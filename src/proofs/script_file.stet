@@ -30,7 +30,7 @@ spec fn branch_lines(
 
 spec fn step_lines(catalog: Catalog, step: Step, index: Int) -> List<List<u8>> {
   written = catalog.written.get(step.action) else return []
-  [number_of(index) + written.question]
+  [number_of(index) + written.prompt]
     + branch_lines(catalog, written, step.branches, number_of(index).size, step.branches.size)
 }
 
@@ -72,9 +72,9 @@ proof fn branches_are_indented(
   }
 }
 
-proof fn numbers_differ(index: Int, other: Int, question: [u8]) {
+proof fn numbers_differ(index: Int, other: Int, prompt: [u8]) {
   require 0 <= index < other
-  claim not (number_of(index) + question).starts_with(number_of(other))
+  claim not (number_of(index) + prompt).starts_with(number_of(other))
 }
 
 // No line of the first steps has a later step's number.
@@ -87,7 +87,7 @@ proof fn page_is_plain(script: Script, catalog: Catalog, count: Int, later: Int)
   if script.steps.get(count - 1) is some(step) {
     page_is_plain(script, catalog, count - 1, later)
     if catalog.written.get(step.action) is some(written) {
-      numbers_differ(count - 1, later, written.question)
+      numbers_differ(count - 1, later, written.prompt)
       branches_are_indented(
         catalog,
         written,
@@ -190,14 +190,14 @@ proof fn step_is_read(script: Script, catalog: Catalog, lines: [List<u8>], at: S
     answer < step.branches.size,
     step.branches[answer] is not :missing
 
-  claim customer.find_step(lines, signed_decimal(at + 1)) is some((question, below))
-    and question == written.question
+  claim customer.find_step(lines, signed_decimal(at + 1)) is some((prompt, below))
+    and prompt == written.prompt
     and customer.instruction_for(below, written.labels[answer])
       == instruction_of(catalog, step.branches[answer], is_cure(written, answer))
 
   page_grows(script, catalog, at + 1, script.steps.size)
   page_is_plain(script, catalog, at, at)
-  heading = number_of(at) + written.question
+  heading = number_of(at) + written.prompt
   branches = branch_lines(catalog, written, step.branches, number_of(at).size, step.branches.size)
   rest = lines[page(script, catalog, at + 1).size..]
   prove page(script, catalog, at + 1) == page(script, catalog, at) + ([heading] + branches)
@@ -206,7 +206,7 @@ proof fn step_is_read(script: Script, catalog: Catalog, lines: [List<u8>], at: S
     [heading] + (branches + rest),
     signed_decimal(at + 1),
   )
-  prove heading.strip_prefix(signed_decimal(at + 1) + ". ") == written.question
+  prove heading.strip_prefix(signed_decimal(at + 1) + ". ") == written.prompt
   branches_are_read(
     catalog,
     written,
@@ -267,7 +267,7 @@ proof fn customer_keeps_up(
       catalog.answers_divide_faults(action, 0)
       step_is_read(script, catalog, lines, at, written.answer_of[fault])
       prove customer.go_to(at + 1).strip_prefix("go to ") == signed_decimal(at + 1)
-      prove catalog.written.first_where(each => each.question == written.question) == written
+      prove catalog.written.first_where(each => each.prompt == written.prompt) == written
     } else if before is :ending(faults, _) {
       prove customer.fix(catalog, faults).strip_prefix("go to ") is none
       prove customer.done(catalog, faults).strip_prefix("go to ") is none
