@@ -3,31 +3,30 @@
 import ./catalog { Catalog, Written }
 import ./fault_set { FaultId, FaultSet }
 
-// What the customer was last told to do, the questions so far, and the effort that they've spent.
-pub spec data Progress { instruction: List<u8>, asked: List<List<u8>>, effort: Int }
+// What the customer was last told to do, the prompts so far, and the effort that they've spent.
+pub spec data Progress { instruction: List<u8>, prompts: List<List<u8>>, effort: Int }
 
-// Where a customer with this fault has got to after so many questions, unless they're stuck.
-pub spec fn progress(
-  lines: [List<u8>],
-  catalog: Catalog,
-  fault: FaultId,
-  questions: Int,
-) -> Progress? {
-  if questions <= 0 {
+// Where a customer with this fault has got to after taking so many steps, unless they're stuck.
+pub spec fn progress(lines: [List<u8>], catalog: Catalog, fault: FaultId, taken: Int) -> Progress? {
+  if taken <= 0 {
     first = lines.first() else return none
     return Progress {
       instruction: if first.starts_with("fix ") { first } else { go_to(1) },
-      asked: [],
+      prompts: [],
       effort: 0,
     }
   }
 
-  before = progress(lines, catalog, fault, questions - 1) else return none
+  before = progress(lines, catalog, fault, taken - 1) else return none
   number = before.instruction.strip_prefix("go to ") else return before
   (prompt, below) = find_step(lines, number) else return none
   action = catalog.written.first_where(written => written.prompt == prompt) else return none
   instruction = instruction_for(below, label_for(action, fault)) else return none
-  Progress { instruction, asked: before.asked + [prompt], effort: before.effort + action.effort }
+  Progress {
+    instruction,
+    prompts: before.prompts + [prompt],
+    effort: before.effort + action.effort,
+  }
 }
 
 // The prompt on the first line that has this number, and all the lines below it.

@@ -10,11 +10,11 @@ import ./script { Next, Script, Step, fixes_at, is_right_ending, spent_trying }
 import ./splits { GroupSet, Splits }
 
 // A step that has its number and its action, and may not have its branches yet.
-type Question { action: Size, suspects: FaultSet }
+type Stub { action: Size, suspects: FaultSet }
 
 // A customer with this fault is sent to `next` while these are the suspects. From there they only
 // go forward, every step helps, and they reach an ending that lists the suspects who are left. It
-// includes their fault. Either a fix has just cured them, or no step could help any more.
+// includes their fault. Either a fix has just cured them, or no action could help any more.
 pub spec fn guides(
   catalog: Catalog,
   steps: [Step],
@@ -86,23 +86,23 @@ pub fn shortest_script(catalog: Catalog, opening: [Size] = []) -> Script {
   }
 
   costs = Costs.solve(catalog, opening)
-  var questions = List<Question>(), steps = List<Step>()
+  var stubs = List<Stub>(), steps = List<Step>()
   proof everyone_is_expected(costs)
-  start = plan_next(catalog, costs, catalog.all_faults(), edit questions)
-  while steps.size < questions.size {
-    // Questions are only ever added, so a step that's been planned stays right.
-    invariant every at in 0..steps.size { is_planned(catalog, questions, steps[at], at) }
-    decreases work_in(questions[steps.size..])
+  start = plan_next(catalog, costs, catalog.all_faults(), edit stubs)
+  while steps.size < stubs.size {
+    // Stubs are only ever added, so a step that's been planned stays right.
+    invariant every at in 0..steps.size { is_planned(catalog, stubs, steps[at], at) }
+    decreases work_in(stubs[steps.size..])
 
-    spec before = questions
-    steps.push(plan_step(catalog, costs, steps.size, edit questions))
-    proof work_gets_done(before, questions, steps.size - 1)
+    spec before = stubs
+    steps.push(plan_step(catalog, costs, steps.size, edit stubs))
+    proof work_gets_done(before, stubs, steps.size - 1)
   }
 
   prove every fault in 0..catalog.faults.size {
     guides(catalog, steps, fault, start, catalog.all_faults(), 0)
   } by {
-    plan_guides(catalog, costs, questions, steps, fault, start, catalog.all_faults(), 0)
+    plan_guides(catalog, costs, stubs, steps, fault, start, catalog.all_faults(), 0)
   }
 
   script = Script { start, steps }
@@ -113,19 +113,10 @@ pub fn shortest_script(catalog: Catalog, opening: [Size] = []) -> Script {
   prove every fault in 0..catalog.faults.size {
     script.meets(catalog, fault, opening, script.start, catalog.all_faults())
   } by {
-    plan_meets_opening(
-      catalog,
-      costs,
-      questions,
-      script,
-      fault,
-      script.start,
-      catalog.all_faults(),
-      0,
-    )
+    plan_meets_opening(catalog, costs, stubs, script, fault, script.start, catalog.all_faults(), 0)
   }
 
-  proof plan_has_lowest_total(catalog, costs, questions, script)
+  proof plan_has_lowest_total(catalog, costs, stubs, script)
   prove every other: Script {
     if other.serves_everyone(catalog) and other.opens_with(catalog, opening) {
       script.total(catalog) <= other.total(catalog)
@@ -137,53 +128,46 @@ pub fn shortest_script(catalog: Catalog, opening: [Size] = []) -> Script {
   script
 }
 
-fn plan_step(catalog: Catalog, costs: Costs, at: Size, edit questions: List<Question>) -> Step {
-  proved require at < questions.size and all_best(catalog, costs, questions)
-  claim (old questions).is_prefix_of(questions) and all_best(catalog, costs, questions)
-  claim is_planned(catalog, questions, result, at)
-  claim work_in(questions) < work_in(old questions) + work_for((old questions)[at].suspects)
+fn plan_step(catalog: Catalog, costs: Costs, at: Size, edit stubs: List<Stub>) -> Step {
+  proved require at < stubs.size and all_best(catalog, costs, stubs)
+  claim (old stubs).is_prefix_of(stubs) and all_best(catalog, costs, stubs)
+  claim is_planned(catalog, stubs, result, at)
+  claim work_in(stubs) < work_in(old stubs) + work_for((old stubs)[at].suspects)
 
-  question = questions[at]
-  action = catalog.actions[question.action]
+  stub = stubs[at]
+  action = catalog.actions[stub.action]
   var branches = List<Next>()
   for answer in 0..action.answer_count() {
-    invariant 32 * (work_in(questions) - work_in(old questions))
-      <= answer * work_for(question.suspects)
+    invariant 32 * (work_in(stubs) - work_in(old stubs)) <= answer * work_for(stub.suspects)
 
-    remaining = action.faults_answering(answer, question.suspects)
+    remaining = action.faults_answering(answer, stub.suspects)
     if action.is_fix and answer == solved {
       branches.push(:ending(remaining, []))
       continue
     }
 
-    proof answer_leaves_less_work(action, answer, question.suspects)
-    proof answers_stay_expected(catalog, costs, question, answer)
-    branches.push(plan_next(catalog, costs, remaining, edit questions))
+    proof answer_leaves_less_work(action, answer, stub.suspects)
+    proof answers_stay_expected(catalog, costs, stub, answer)
+    branches.push(plan_next(catalog, costs, remaining, edit stubs))
   }
 
-  Step { action: question.action, branches }
+  Step { action: stub.action, branches }
 }
 
-// Returns where these suspects go next, and adds a question if they need one.
-fn plan_next(
-  catalog: Catalog,
-  costs: Costs,
-  suspects: FaultSet,
-  edit questions: List<Question>,
-) -> Next {
-  proved require all_best(catalog, costs, questions)
-    and (suspects == 0 or is_expected(costs, suspects))
-  claim (old questions).is_prefix_of(questions) and all_best(catalog, costs, questions)
-  claim receives(catalog, questions, result, suspects, (old questions).size)
-  claim work_in(questions) <= work_in(old questions) + work_for(suspects)
-  claim if result is :step(at) { at == (old questions).size }
+// Returns where these suspects go next, and adds a stub if they need a step.
+fn plan_next(catalog: Catalog, costs: Costs, suspects: FaultSet, edit stubs: List<Stub>) -> Next {
+  proved require all_best(catalog, costs, stubs) and (suspects == 0 or is_expected(costs, suspects))
+  claim (old stubs).is_prefix_of(stubs) and all_best(catalog, costs, stubs)
+  claim receives(catalog, stubs, result, suspects, (old stubs).size)
+  claim work_in(stubs) <= work_in(old stubs) + work_for(suspects)
+  claim if result is :step(at) { at == (old stubs).size }
 
   if suspects == 0 { return :missing }
   action = next_step(catalog, costs.opening, suspects)
     else best_action(catalog, costs, suspects)
     else return :ending(suspects, [])
-  questions.push(Question { action, suspects })
-  :step(questions.size - 1)
+  stubs.push(Stub { action, suspects })
+  :step(stubs.size - 1)
 }
 
 // Returns none if no check narrows the suspects, and no fix cures any.
@@ -191,7 +175,7 @@ fn best_action(catalog: Catalog, costs: Costs, suspects: FaultSet) -> Size? {
   proved require identical(costs.splits.catalog, catalog) and costs.covers(suspects)
   proved require steps_behind(catalog, costs.opening, suspects) == costs.opening.size
   claim if result is some(action) {
-    is_best(catalog, costs, Question { action, suspects })
+    is_best(catalog, costs, Stub { action, suspects })
   } else {
     is_finished(catalog, suspects)
   }

@@ -38,29 +38,25 @@ pub spec fn Script.after(self, catalog: Catalog, fault: FaultId, place: Next) ->
   @steps[at].branches.get(action.answer_of[fault]) else :missing
 }
 
-// Where a customer with this fault is, after so many questions.
-pub spec fn Script.place(self, catalog: Catalog, fault: FaultId, questions: Int) -> Next {
-  if questions <= 0 {
-    @start
-  } else {
-    @after(catalog, fault, @place(catalog, fault, questions - 1))
-  }
+// Where a customer with this fault is, after taking so many steps.
+pub spec fn Script.place(self, catalog: Catalog, fault: FaultId, taken: Int) -> Next {
+  if taken <= 0 { @start } else { @after(catalog, fault, @place(catalog, fault, taken - 1)) }
 }
 
-// What they've been asked by then.
-pub spec fn Script.asked(self, catalog: Catalog, fault: FaultId, questions: Int) -> List<List<u8>> {
-  if questions <= 0 { return [] }
-  before = @asked(catalog, fault, questions - 1)
-  :step(at) = @place(catalog, fault, questions - 1) else return before
+// The prompts that they've read by then.
+pub spec fn Script.prompts(self, catalog: Catalog, fault: FaultId, taken: Int) -> List<List<u8>> {
+  if taken <= 0 { return [] }
+  before = @prompts(catalog, fault, taken - 1)
+  :step(at) = @place(catalog, fault, taken - 1) else return before
   step = @steps.get(at) else return before
   action = catalog.written.get(step.action) else return before
   before + [action.prompt]
 }
 
 // The actions that they've been through by then.
-pub spec fn Script.tried(self, catalog: Catalog, fault: FaultId, questions: Int) -> List<Size> {
-  if questions <= 0 { return [] }
-  @tried(catalog, fault, questions - 1) + @tried_at(@place(catalog, fault, questions - 1))
+pub spec fn Script.tried(self, catalog: Catalog, fault: FaultId, taken: Int) -> List<Size> {
+  if taken <= 0 { return [] }
+  @tried(catalog, fault, taken - 1) + @tried_at(@place(catalog, fault, taken - 1))
 }
 
 // What this place adds to those.
@@ -69,21 +65,21 @@ pub spec fn Script.tried_at(self, place: Next) -> List<Size> {
 }
 
 // What they've spent by then.
-pub spec fn Script.spent(self, catalog: Catalog, fault: FaultId, questions: Int) -> Int {
-  if questions <= 0 { return 0 }
-  @spent(catalog, fault, questions - 1)
-    + (@action_at(catalog, @place(catalog, fault, questions - 1))?.effort else 0)
+pub spec fn Script.spent(self, catalog: Catalog, fault: FaultId, taken: Int) -> Int {
+  if taken <= 0 { return 0 }
+  @spent(catalog, fault, taken - 1)
+    + (@action_at(catalog, @place(catalog, fault, taken - 1))?.effort else 0)
 }
 
 // The faults that would have given all the same answers by then.
-pub spec fn Script.suspects(self, catalog: Catalog, fault: FaultId, questions: Int) -> FaultSet {
-  if questions <= 0 { return catalog.all_faults() }
-  before = @suspects(catalog, fault, questions - 1)
-  action = @action_at(catalog, @place(catalog, fault, questions - 1)) else return before
+pub spec fn Script.suspects(self, catalog: Catalog, fault: FaultId, taken: Int) -> FaultSet {
+  if taken <= 0 { return catalog.all_faults() }
+  before = @suspects(catalog, fault, taken - 1)
+  action = @action_at(catalog, @place(catalog, fault, taken - 1)) else return before
   action.faults_answering(action.answer_of[fault], before)
 }
 
-// Anyone who hasn't stopped after as many questions as there are steps is in a loop.
+// Anyone who hasn't stopped after as many steps as the script has is in a loop.
 pub spec fn Script.destination(self, catalog: Catalog, fault: FaultId) -> Next {
   @place(catalog, fault, @steps.size)
 }
@@ -135,8 +131,8 @@ pub spec fn Script.cures(self, catalog: Catalog, fault: FaultId) -> Bool {
 }
 
 // The customer's latest step, after so many, was a fix that cured them.
-pub spec fn Script.has_just_cured(self, catalog: Catalog, fault: FaultId, questions: Int) -> Bool {
-  @tried(catalog, fault, questions).last() is some(fix) and catalog.cures(fix, fault)
+pub spec fn Script.has_just_cured(self, catalog: Catalog, fault: FaultId, taken: Int) -> Bool {
+  @tried(catalog, fault, taken).last() is some(fix) and catalog.cures(fix, fault)
 }
 
 pub spec fn Script.serves(self, catalog: Catalog, fault: FaultId) -> Bool {
@@ -193,16 +189,16 @@ pub spec fn Script.is_shortest(self, catalog: Catalog, opening: [Size]) -> Bool 
 
 // The first time that the customer comes to this step, it can't help.
 pub spec fn Script.wastes(self, catalog: Catalog, fault: FaultId, step: Int) -> Bool {
-  any asked in 0..@steps.size { @is_wasted(catalog, fault, step, asked) }
+  any taken in 0..@steps.size { @is_wasted(catalog, fault, step, taken) }
 }
 
-spec fn Script.is_wasted(self, catalog: Catalog, fault: FaultId, step: Int, asked: Int) -> Bool {
-  place = @place(catalog, fault, asked)
+spec fn Script.is_wasted(self, catalog: Catalog, fault: FaultId, step: Int, taken: Int) -> Bool {
+  place = @place(catalog, fault, taken)
   place is :step(at)
     and at == step
-    and (every earlier in 0..asked { @place(catalog, fault, earlier) != place })
+    and (every earlier in 0..taken { @place(catalog, fault, earlier) != place })
     and @action_at(catalog, place) is some(action)
-    and not helps(action, @suspects(catalog, fault, asked))
+    and not helps(action, @suspects(catalog, fault, taken))
 }
 
 pub spec fn Script.ends_in(self, catalog: Catalog, fault: FaultId, outcome: Outcome) -> Bool {
@@ -210,9 +206,9 @@ pub spec fn Script.ends_in(self, catalog: Catalog, fault: FaultId, outcome: Outc
   match outcome {
     :ending(faults) => destination is :ending(named, _) and named == faults
     :no_branch(step) => destination == :missing
-      and (@start == :missing or any asked in 0..@steps.size {
-        @place(catalog, fault, asked) == :step(step)
-          and @place(catalog, fault, asked + 1) == :missing
+      and (@start == :missing or any taken in 0..@steps.size {
+        @place(catalog, fault, taken) == :step(step)
+          and @place(catalog, fault, taken + 1) == :missing
       })
     :loops(step) => destination is :step(_) and any again in 0..=@steps.size {
       @place(catalog, fault, again) == :step(step)
@@ -237,17 +233,17 @@ pub fn Script.follow(self, catalog: Catalog, fault: FaultId) -> Journey {
   var effort: i128 = 0, suspects = catalog.all_faults(), wasted_steps = List<Size>()
   var next = @start, last_step: Size = 0, is_visited = List.filled(@steps.size, false)
   var tried = List<Size>()
-  spec var asked = 0
+  spec var taken = 0
   while next is :step(at) and not is_visited[at] {
-    invariant is_visited.size == @steps.size and asked == is_visited.count(visited => visited)
-    invariant next == @place(catalog, fault, asked) and effort == @spent(catalog, fault, asked)
-    invariant suspects == @suspects(catalog, fault, asked) and has(suspects, fault)
-    invariant tried == @tried(catalog, fault, asked)
-    invariant asked == 0 or @place(catalog, fault, asked - 1) == :step(last_step)
-    invariant has_visited(self, catalog, fault, asked, is_visited)
+    invariant is_visited.size == @steps.size and taken == is_visited.count(visited => visited)
+    invariant next == @place(catalog, fault, taken) and effort == @spent(catalog, fault, taken)
+    invariant suspects == @suspects(catalog, fault, taken) and has(suspects, fault)
+    invariant tried == @tried(catalog, fault, taken)
+    invariant taken == 0 or @place(catalog, fault, taken - 1) == :step(last_step)
+    invariant has_visited(self, catalog, fault, taken, is_visited)
     invariant every each in 0..@steps.size {
       wasted_steps.has(each)
-        == any earlier in 0..asked { @is_wasted(catalog, fault, each, earlier) }
+        == any earlier in 0..taken { @is_wasted(catalog, fault, each, earlier) }
     }
 
     decreases is_visited.count(visited => not visited)
@@ -258,7 +254,7 @@ pub fn Script.follow(self, catalog: Catalog, fault: FaultId) -> Journey {
     remaining = action.faults_answering(answer, suspects)
     proof action.narrows_unless_all_answer(fault, suspects)
     prove every each in 0..@steps.size {
-      @is_wasted(catalog, fault, each, asked)
+      @is_wasted(catalog, fault, each, taken)
         == (each == at and remaining == suspects and not action.cures(fault))
     }
 
@@ -269,12 +265,12 @@ pub fn Script.follow(self, catalog: Catalog, fault: FaultId) -> Journey {
     is_visited[at] = true
     last_step = at
     next = step.branches[answer]
-    spec asked += 1
+    spec taken += 1
   }
 
-  proof nothing_new_follows(self, catalog, fault, asked, is_visited, @steps.size)
+  proof nothing_new_follows(self, catalog, fault, taken, is_visited, @steps.size)
   prove every each in 0..@steps.size {
-    every later in asked..@steps.size { not @is_wasted(catalog, fault, each, later) }
+    every later in taken..@steps.size { not @is_wasted(catalog, fault, each, later) }
   }
 
   if next is :ending(_, fixes) { effort += try_fixes(catalog, fault, fixes, edit tried) }

@@ -29,7 +29,7 @@ pub spec fn is_followed(text: [u8], script: Script, catalog: Catalog, fault: Fau
         } else {
           customer.fix(catalog, faults)
         }
-      and end.asked == script.asked(catalog, fault, script.steps.size)
+      and end.prompts == script.prompts(catalog, fault, script.steps.size)
       and end.effort == script.spent(catalog, fault, script.steps.size)
   }
 }

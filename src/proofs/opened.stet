@@ -47,7 +47,7 @@ proof fn everyone_is_expected(costs: Costs) {
 proof fn plan_meets_opening(
   catalog: Catalog,
   costs: Costs,
-  questions: [Question],
+  stubs: [Stub],
   script: Script,
   fault: FaultId,
   next: Next,
@@ -56,8 +56,8 @@ proof fn plan_meets_opening(
 ) {
   spec behind = steps_behind(catalog, costs.opening, suspects)
 
-  require is_plan(catalog, costs, questions, script.steps), 0 <= done <= behind
-  require has(suspects, fault), receives(catalog, questions, next, suspects, 0)
+  require is_plan(catalog, costs, stubs, script.steps), 0 <= done <= behind
+  require has(suspects, fault), receives(catalog, stubs, next, suspects, 0)
   decreases costs.opening.size - done
 
   claim script.meets(catalog, fault, costs.opening[done..], next, suspects)
@@ -65,13 +65,13 @@ proof fn plan_meets_opening(
   if done < costs.opening.size {
     action = catalog.actions[costs.opening[done]]
     if done < behind {
-      plan_meets_opening(catalog, costs, questions, script, fault, next, suspects, done + 1)
+      plan_meets_opening(catalog, costs, stubs, script, fault, next, suspects, done + 1)
     } else if not action.cures(fault) {
       answer = action.answer_of[fault]
       (after, remaining) =
         (script.after(catalog, fault, next), action.faults_answering(answer, suspects))
       opening.answer_moves_on(catalog, costs.opening, suspects, costs.opening[done], answer)
-      plan_meets_opening(catalog, costs, questions, script, fault, after, remaining, done + 1)
+      plan_meets_opening(catalog, costs, stubs, script, fault, after, remaining, done + 1)
     }
   }
 }

@@ -153,13 +153,13 @@ pub proof fn fits_in_a_word(splits: Splits, set: GroupSet) {
   splits.asking_is_limited(splits.actions.size - 1, set)
 }
 
-proof fn is_at_most(splits: Splits, set: GroupSet, questions: Int) {
+proof fn is_at_most(splits: Splits, set: GroupSet, steps: Int) {
   spec dearest = splits.actions.size - 1
 
-  require splits.has_all(set), 0 <= questions, set.count_ones() <= questions
-  decreases questions
+  require splits.has_all(set), 0 <= steps, set.count_ones() <= steps
+  decreases steps
 
-  claim optimum(splits, set) <= questions * asking(splits, dearest, set)
+  claim optimum(splits, set) <= steps * asking(splits, dearest, set)
 
   if splits.is_finished(set) {
     finished_set_is_free(splits, set)
@@ -168,23 +168,23 @@ proof fn is_at_most(splits: Splits, set: GroupSet, questions: Int) {
     answers = range_list(0, splits.width)
     prove every answer in answers {
       optimum(splits, splits.part(best, answer, set))
-        <= (questions - 1) * asking(splits, dearest, splits.part(best, answer, set))
+        <= (steps - 1) * asking(splits, dearest, splits.part(best, answer, set))
     } by {
       parts_are_smaller(splits, best, answer, set)
-      is_at_most(splits, splits.part(best, answer, set), questions - 1)
+      is_at_most(splits, splits.part(best, answer, set), steps - 1)
     }
 
     asking_adds_up(splits, dearest, best, set)
     sum_scaled(
       answers,
-      questions - 1,
+      steps - 1,
       answer => asking(splits, dearest, splits.part(best, answer, set)),
-      answer => (questions - 1) * asking(splits, dearest, splits.part(best, answer, set)),
+      answer => (steps - 1) * asking(splits, dearest, splits.part(best, answer, set)),
     )
     sum_le(
       answers,
       answer => optimum(splits, splits.part(best, answer, set)),
-      answer => (questions - 1) * asking(splits, dearest, splits.part(best, answer, set)),
+      answer => (steps - 1) * asking(splits, dearest, splits.part(best, answer, set)),
     )
     easier_costs_less(splits, best, dearest, set)
   }

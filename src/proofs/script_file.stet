@@ -224,7 +224,7 @@ proof fn start_is_read(script: Script, catalog: Catalog, lines: [List<u8>], faul
     or (script.start == :step(0) and script.action_at(catalog, script.start) is not none)
   claim customer.progress(lines, catalog, fault, 0) is some(now)
     and instruction_of(catalog, script.start, false) == now.instruction
-    and now.asked.size == 0
+    and now.prompts.size == 0
     and now.effort == 0
 
   if script.start is :ending(faults, _) {
@@ -239,28 +239,28 @@ proof fn customer_keeps_up(
   catalog: Catalog,
   lines: [List<u8>],
   fault: FaultId,
-  questions: Int,
+  taken: Int,
 ) {
-  spec place = script.place(catalog, fault, questions)
+  spec place = script.place(catalog, fault, taken)
 
   require catalog.is_unambiguous(),
     page(script, catalog, script.steps.size).is_prefix_of(lines),
-    questions >= 0
+    taken >= 0
   require script.start is :ending(_, _)
     or (script.start == :step(0) and script.action_at(catalog, script.start) is not none)
   require place is not :missing
 
-  claim customer.progress(lines, catalog, fault, questions) is some(now)
-    and instruction_of(catalog, place, script.has_just_cured(catalog, fault, questions))
+  claim customer.progress(lines, catalog, fault, taken) is some(now)
+    and instruction_of(catalog, place, script.has_just_cured(catalog, fault, taken))
       == now.instruction
-    and now.asked == script.asked(catalog, fault, questions)
-    and now.effort == script.spent(catalog, fault, questions)
+    and now.prompts == script.prompts(catalog, fault, taken)
+    and now.effort == script.spent(catalog, fault, taken)
 
-  if questions == 0 {
+  if taken == 0 {
     start_is_read(script, catalog, lines, fault)
   } else {
-    before = script.place(catalog, fault, questions - 1)
-    customer_keeps_up(script, catalog, lines, fault, questions - 1)
+    before = script.place(catalog, fault, taken - 1)
+    customer_keeps_up(script, catalog, lines, fault, taken - 1)
     if before is :step(at) {
       action = script.steps[at].action
       written = catalog.written[action]
@@ -275,10 +275,10 @@ proof fn customer_keeps_up(
   }
 }
 
-proof fn starts_with_an_action(script: Script, catalog: Catalog, fault: FaultId, questions: Int) {
+proof fn starts_with_an_action(script: Script, catalog: Catalog, fault: FaultId, taken: Int) {
   require script.start is :step(_), script.action_at(catalog, script.start) is none
-  claim script.place(catalog, fault, questions) is not :ending(_, _)
-  claim questions <= 0 or script.place(catalog, fault, questions) is :missing
+  claim script.place(catalog, fault, taken) is not :ending(_, _)
+  claim taken <= 0 or script.place(catalog, fault, taken) is :missing
 }
 
 proof fn page_is_followed(script: Script, catalog: Catalog, rest: [u8]) {

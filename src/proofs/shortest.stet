@@ -39,21 +39,21 @@ spec fn is_served_from(script: Script, catalog: Catalog, fault: FaultId, stage: 
   is_served_from(script, catalog, fault, next)
 }
 
-proof fn journeys_join(script: Script, catalog: Catalog, fault: FaultId, asked: Int) {
+proof fn journeys_join(script: Script, catalog: Catalog, fault: FaultId, taken: Int) {
   spec stage = Stage {
-    place: script.place(catalog, fault, asked),
-    tried: script.tried(catalog, fault, asked),
-    left: script.steps.size - asked,
+    place: script.place(catalog, fault, taken),
+    tried: script.tried(catalog, fault, taken),
+    left: script.steps.size - taken,
   }
 
-  require 0 <= asked <= script.steps.size
-  decreases script.steps.size - asked
+  require 0 <= taken <= script.steps.size
+  decreases script.steps.size - taken
 
   claim is_served_from(script, catalog, fault, stage) == script.serves(catalog, fault)
-  claim script.spent(catalog, fault, asked) + spent_from(script, catalog, fault, stage)
+  claim script.spent(catalog, fault, taken) + spent_from(script, catalog, fault, stage)
     == script.effort(catalog, fault)
 
-  if asked < script.steps.size { journeys_join(script, catalog, fault, asked + 1) }
+  if taken < script.steps.size { journeys_join(script, catalog, fault, taken + 1) }
 }
 
 proof fn alike_try_the_same(
@@ -461,10 +461,10 @@ proof fn no_script_is_shorter(splits: Splits, script: Script, opening: [Size]) {
   total_is_by_groups(splits, script)
 }
 
-spec fn is_plan(catalog: Catalog, costs: Costs, questions: [Question], steps: [Step]) -> Bool {
-  steps.size == questions.size
-    and all_best(catalog, costs, questions)
-    and every at in 0..steps.size { is_planned(catalog, questions, steps[at], at) }
+spec fn is_plan(catalog: Catalog, costs: Costs, stubs: [Stub], steps: [Step]) -> Bool {
+  steps.size == stubs.size
+    and all_best(catalog, costs, stubs)
+    and every at in 0..steps.size { is_planned(catalog, stubs, steps[at], at) }
 }
 
 proof fn stopping_is_free(splits: Splits, script: Script, set: GroupSet, stage: Stage) {
@@ -479,7 +479,7 @@ proof fn stopping_is_free(splits: Splits, script: Script, set: GroupSet, stage: 
 proof fn plan_costs_optimum(
   catalog: Catalog,
   costs: Costs,
-  questions: [Question],
+  stubs: [Stub],
   script: Script,
   set: GroupSet,
   stage: Stage,
@@ -489,21 +489,20 @@ proof fn plan_costs_optimum(
   spec splits = costs.splits
   spec behind = steps_behind(catalog, costs.opening, splits.faults_in(set))
 
-  require is_plan(catalog, costs, questions, script.steps),
+  require is_plan(catalog, costs, stubs, script.steps),
     splits.has_all(set),
     stage.left >= script.steps.size - earliest_step
-  require receives(catalog, questions, stage.place, splits.faults_in(set), earliest_step)
+  require receives(catalog, stubs, stage.place, splits.faults_in(set), earliest_step)
   require 0 <= done <= behind
   decreases (max(script.steps.size - earliest_step, 0), costs.opening.size - done)
 
   claim total_from(splits, script, set, stage) <= optimum_from(splits, costs.opening, done, set)
 
   if done < behind {
-    plan_costs_optimum(catalog, costs, questions, script, set, stage, earliest_step, done + 1)
+    plan_costs_optimum(catalog, costs, stubs, script, set, stage, earliest_step, done + 1)
   } else if stage.place is :step(at) {
     splits.groups_come_back(set)
-    prove is_best(catalog, costs, questions[at])
-      and is_planned(catalog, questions, script.steps[at], at)
+    prove is_best(catalog, costs, stubs[at]) and is_planned(catalog, stubs, script.steps[at], at)
     (best, later) = (split_at(splits, costs.opening, done, set), min(done + 1, costs.opening.size))
     action = catalog.actions[splits.actions[best]]
     answers = range_list(0, splits.width)
@@ -518,7 +517,7 @@ proof fn plan_costs_optimum(
       } else {
         suspects = splits.faults_in(set)
         opening.answer_moves_on(catalog, costs.opening, suspects, splits.actions[best], answer)
-        plan_costs_optimum(catalog, costs, questions, script, part, next, at + 1, later)
+        plan_costs_optimum(catalog, costs, stubs, script, part, next, at + 1, later)
       }
     }
 
@@ -557,16 +556,11 @@ proof fn guided_customer_is_served(
   }
 }
 
-proof fn plan_has_lowest_total(
-  catalog: Catalog,
-  costs: Costs,
-  questions: [Question],
-  script: Script,
-) {
+proof fn plan_has_lowest_total(catalog: Catalog, costs: Costs, stubs: [Stub], script: Script) {
   spec splits = costs.splits
 
-  require is_plan(catalog, costs, questions, script.steps),
-    receives(catalog, questions, script.start, catalog.all_faults(), 0)
+  require is_plan(catalog, costs, stubs, script.steps),
+    receives(catalog, stubs, script.start, catalog.all_faults(), 0)
   require every fault in 0..catalog.faults.size {
     guides(catalog, script.steps, fault, script.start, catalog.all_faults(), 0)
   }
@@ -580,15 +574,6 @@ proof fn plan_has_lowest_total(
   }
 
   splits.everyone_has_all_faults()
-  plan_costs_optimum(
-    catalog,
-    costs,
-    questions,
-    script,
-    splits.everyone(),
-    first_stage(script),
-    0,
-    0,
-  )
+  plan_costs_optimum(catalog, costs, stubs, script, splits.everyone(), first_stage(script), 0, 0)
   total_is_by_groups(splits, script)
 }
