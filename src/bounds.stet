@@ -1,4 +1,4 @@
-// Lower bounds on the total effort that a set of suspects needs, if no free split narrows it.
+// Lower bounds on the total effort that a set of suspects needs, if no free split helps it.
 //
 // They all rest on one fact: no script does better than it would if every split took the least
 // effort and had the most answers, and could divide the suspects in any way.
@@ -20,7 +20,7 @@ pub inline fn of_set(splits: CheckSplits, set: GroupSet) -> Int {
 
   // No split can do better either, even if its own question took only the least effort.
   claim every split in 0..splits.actions.size {
-    if splits.narrows(split, set) {
+    if splits.helps(split, set) {
       result
         <= splits.least_effort * splits.frequency(set) + afterward(splits, split, set, splits.width)
     }
@@ -95,14 +95,14 @@ pub inline fn of_set(splits: CheckSplits, set: GroupSet) -> Int {
 }
 
 // For each split of a block, returns a bound on the total if it's asked first, or `unreachable` if
-// it doesn't narrow the set. This only counts each suspect's first three questions.
+// it doesn't help the set. This only counts each suspect's first three questions.
 pub inline fn of_block(splits: CheckSplits, block: Size, set: GroupSet) -> [Int; lanes] {
   proved require splits.has_all(set) and is_costly(splits, set)
   proved require block * lanes < splits.actions.size
   claim never panics
   claim every lane in 0..lanes {
     split = block * lanes + lane
-    if splits.narrows(split, set) {
+    if splits.helps(split, set) {
       0 <= result[lane] <= starting_with(splits, split, set)
     } else {
       result[lane] == unreachable

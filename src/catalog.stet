@@ -170,13 +170,13 @@ pub spec fn helps(action: Action, suspects: FaultSet) -> Bool {
   }
 }
 
-pub proof fn Action.narrows_unless_all_answer(self, fault: FaultId, suspects: FaultSet) {
+pub proof fn Action.helps_unless_all_answer(self, fault: FaultId, suspects: FaultSet) {
   require has(suspects, fault)
   claim helps(self, suspects)
     == (@cures(fault) or @faults_answering(@answer_of[fault], suspects) != suspects)
 }
 
-pub fn Action.narrows(self, suspects: FaultSet) -> Bool {
+pub fn Action.helps(self, suspects: FaultSet) -> Bool {
   claim result == helps(self, suspects)
 
   if @is_fix { return @faults_answering(solved, suspects) != 0 }
@@ -399,12 +399,12 @@ pub spec fn Catalog.cures(self, fix: Int, fault: FaultId) -> Bool {
   @actions.get(fix) is some(action) and action.cures(fault)
 }
 
-pub spec fn Catalog.has_steps(self, steps: [Size]) -> Bool {
-  every step in steps { step < @actions.size }
+pub spec fn Catalog.has_actions(self, positions: [Size]) -> Bool {
+  every position in positions { position < @actions.size }
 }
 
-pub spec fn Catalog.step_helps(self, step: Int, suspects: FaultSet) -> Bool {
-  @actions.get(step) is some(action) and helps(action, suspects)
+pub spec fn Catalog.action_helps(self, position: Int, suspects: FaultSet) -> Bool {
+  @actions.get(position) is some(action) and helps(action, suspects)
 }
 
 pub spec fn Catalog.is_curable(self, fault: FaultId) -> Bool {

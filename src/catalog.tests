@@ -4,8 +4,8 @@ test "a check narrows only suspects whose answers differ" {
   check = catalog_of([1, 1, 1, 1], [(1, "0120")]).actions[0]
   expect List.filled_by(check.answer_count(), a => check.faults_answering(a, 0b1111))
     == [0b1001, 0b0010, 0b0100]
-  expect check.narrows(0b0011) and check.narrows(0b1111)
-  expect not check.narrows(each(0b1001, 0b0010, 0))
+  expect check.helps(0b0011) and check.helps(0b1111)
+  expect not check.helps(each(0b1001, 0b0010, 0))
 }
 
 expect catalog_of([5, 70, 300], []).frequency_of(0b101) == 305
@@ -30,8 +30,8 @@ test "two faults share a group exactly when no check separates them" (sample: Sa
 
 test "a fix helps if it cures any suspect, even the only one" {
   catalog = with_fixes(catalog_of([1, 1, 1], []), [(2, 0b011)])
-  expect catalog.actions[0].narrows(each(0b001, 0b011, 0b110))
-  expect not catalog.actions[0].narrows(each(0b100, 0))
+  expect catalog.actions[0].helps(each(0b001, 0b011, 0b110))
+  expect not catalog.actions[0].helps(each(0b100, 0))
   expect catalog.curable_faults() == 0b011
 }
 

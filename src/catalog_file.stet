@@ -40,7 +40,7 @@ pub fn read(file: Str) -> Catalog {
 
   entries = read_entries(file)
 
-  // The faults come first, so that a check can name one that's listed below it.
+  // The faults come first, so that an action can name one that's listed below it.
   var faults = List<Fault>()
   for done, entry in entries {
     invariant faults.size <= max_faults

@@ -7,7 +7,7 @@ import ./optimum { best_split, is_best, optimum }
 import ./search
 import ./splits { GroupSet, Splits }
 
-// The sets are solved from where the opening leaves off. Its steps are positions in the catalog.
+// The sets are solved from where the opening leaves off. Its actions are positions in the catalog.
 pub type Costs { pub readonly splits: Splits, pub readonly opening: List<Size>, solved: Solved }
   claim is_right(@splits, @solved)
 
@@ -39,12 +39,12 @@ pub spec fn Costs.covers(self, suspects: FaultSet) -> Bool {
 
 // Each set that the opening leaves has been solved. With no opening, that's the set of everyone.
 pub spec fn Costs.covers_opening(self) -> Bool {
-  @splits.catalog.has_steps(@opening)
+  @splits.catalog.has_actions(@opening)
     and every set in @splits.sets_after(@opening, @opening.size) { @has_solved(set) }
 }
 
 pub fn Costs.solve(catalog: Catalog, opening: [Size] = []) -> Costs {
-  proved require catalog.has_steps(opening)
+  proved require catalog.has_actions(opening)
   claim never panics except ["deep recursion"]
   claim succeeds == catalog.is_within_limits()
   claim if succeeds {

@@ -22,7 +22,7 @@ pub inline fn of(text: [u8]) -> u32 {
 
 inline fn mixed(hash: u64, word: u64) -> u64 { (hash.rotate_left(29) ^ word) *% multiplier }
 
-test "questions that differ only in a number get different hashes" {
+test "prompts that differ only in a number get different hashes" {
   form = each("#", "Is light # on?", "What does the panel show at step #")
   expect Set.of(List.filled_by(1000, n => of(form.replace("#", "{n}")))).size == 1000
 }

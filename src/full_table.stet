@@ -1,6 +1,6 @@
 // Works out the lowest total effort for each reachable set of suspects, once, in a flat table.
 //
-// A set's mask is its index. A split that narrows a set leaves only lower indexes, so the table is
+// A set's mask is its index. A split that helps a set leaves only lower indexes, so the table is
 // filled in order. The eight sets that differ only in their lowest three bits make a row, and are
 // solved together: an answer takes all of them to one other row, which a vector can read at once.
 part proofs/batches, proofs/full_table
@@ -200,7 +200,7 @@ pub fn FullTable.lowest(self, suspects: GroupSet) -> Int {
   @rows[suspects >> row_bits][suspects % row_size]
 }
 
-// Returns the lowest total effort if the suspects are asked this split first.
+// Returns the lowest total effort if the suspects take this split first.
 pub fn FullTable.starting_with(self, splits: Splits, split: Size, suspects: GroupSet) -> Int {
   proved require @is_right(splits) and @has(splits, suspects) and split < splits.actions.size
   claim never panics
@@ -214,7 +214,8 @@ pub fn FullTable.starting_with(self, splits: Splits, split: Size, suspects: Grou
   var total = splits.efforts[split] * splits.frequency_of(suspects)
   for done, part in parts {
     invariant total
-      == optimum.asking(splits, split, suspects) + parts[..done].sum(each => optimum(splits, each))
+      == optimum.spent_on(splits, split, suspects)
+        + parts[..done].sum(each => optimum(splits, each))
 
     proof optimum.first_parts_cost_less(splits, parts, done + 1)
     total += @lowest(part)
@@ -223,7 +224,7 @@ pub fn FullTable.starting_with(self, splits: Splits, split: Size, suspects: Grou
   total
 }
 
-// Returns the first split that narrows the suspects and gives the lowest total.
+// Returns the first split that helps the suspects and gives the lowest total.
 pub fn FullTable.best_split(self, splits: Splits, suspects: GroupSet) -> Size {
   proved require @is_right(splits) and @has(splits, suspects) and not splits.is_finished(suspects)
   claim never panics
@@ -321,13 +322,13 @@ inline fn improved(
     }
 
     proof batch_is_affordable(splits, tried.answers, batch, frequencies)
-    var asking = [0; row_size], can_improve = false
+    var spent = [0; row_size], can_improve = false
     for lane in 0..row_size {
-      asking[lane] = batch.effort * frequencies[lane]
-      can_improve |= asking[lane] < best[lane]
+      spent[lane] = batch.effort * frequencies[lane]
+      can_improve |= spent[lane] < best[lane]
     }
 
-    // Just asking one of these, or any later split, costs too much.
+    // The effort alone of one of these, or of any later split, is too much.
     if not can_improve {
       proof later_batches_cost_more(
         splits, rows, high, frequencies, best, gathers, same_row, tried, index,
@@ -346,7 +347,7 @@ inline fn improved(
       edit same_row,
       edit seen_patterns,
     )
-    for lane in 0..row_size { best[lane] = min(best[lane], asking[lane] + least[lane]) }
+    for lane in 0..row_size { best[lane] = min(best[lane], spent[lane] + least[lane]) }
     proof batch_was_tried(
       splits, rows, high, frequencies, tried, index, least, best_before, best, gathers,
       gathered_before, same_row,

@@ -5,7 +5,7 @@ import system
 import ./catalog { Catalog, max_amount }
 import ./catalog_file
 import ./lines { Mistake }
-import ./opening { BadStep }
+import ./opening { BadOpening }
 import ./quick_reader
 import ./report
 import ./script_file
@@ -21,7 +21,7 @@ Options is cli.Cli {
   catalog as "CATALOG", current as "--current SCRIPT", first as "--first TEXT"
 }
 
-type Failure = bad_input(Text) | bad_opening(BadStep) | cannot_read(io.Error)
+type Failure = bad_input(Text) | bad_opening(BadOpening) | cannot_read(io.Error)
 
 fn read_file<T: Owned>(file: cli.File, parse: fn(Str) -> T fails Mistake) -> T {
   text = io.read_text(file.path()) catch e { fail Failure.cannot_read(e) }
@@ -59,15 +59,18 @@ fn run(options: Options) -> Text {
   }
 
   // Its opening is the one that the options name.
-  claim before report.output_for(_, _, steps) {
-    any opening.read(texts, _) returned given { texts == options.first and steps == given }
+  claim before report.output_for(_, _, actions) {
+    any opening.read(texts, _) returned given { texts == options.first and actions == given }
   }
 
   catalog = read_quickly(options.catalog.path())
     else read_file(options.catalog, text => catalog_file.read(text))
-  first_steps = opening.read(options.first, catalog) catch step { fail Failure.bad_opening(step) }
+  first_actions = opening.read(options.first, catalog) catch reason {
+    fail Failure.bad_opening(reason)
+  }
+
   current = options.current.map(file => read_file(file, text => script_file.read(text, catalog)))
-  report.output_for(catalog, current, first_steps) catch _ {
+  report.output_for(catalog, current, first_actions) catch _ {
     fail Failure.bad_input("the total frequency times the largest effort is above {max_amount}")
   }
 }
@@ -87,7 +90,7 @@ fn main() -> u8 {
   output = run(options) catch failure {
     return match failure {
       :bad_input(message) => io.report(1, "helpscript: {system.unquoted_line(message)}")
-      :bad_opening(step) => io.report(2, "helpscript: {system.unquoted_line(step.message())}")
+      :bad_opening(reason) => io.report(2, "helpscript: {system.unquoted_line(reason.message())}")
       :cannot_read(e) => io.report(2, "helpscript: {e}")
     }
   }

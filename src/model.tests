@@ -1,6 +1,6 @@
 // The plain version, written from the spec's words. It tries every check and fix on every group
 // of suspects, and has no masks, no batches and no cutoff.
-import ./catalog { Catalog, Action }
+import ./catalog { Action, Catalog }
 
 type Known = Map<List<Int>, Int>
 
@@ -9,7 +9,7 @@ pub fn lowest_total(catalog: Catalog, opening: [Size] = []) -> Int {
   for index in opening {
     action = catalog.actions[index]
     for suspects in branches {
-      if is_useful(action, suspects) { total += asking(catalog, action, suspects) }
+      if is_useful(action, suspects) { total += spent_on(catalog, action, suspects) }
     }
 
     branches = branches.flat_map(suspects => groups_of(action, suspects))
@@ -21,7 +21,7 @@ pub fn lowest_total(catalog: Catalog, opening: [Size] = []) -> Int {
 // Returns the action of each step in the shortest script. A tie goes to the easier action, then
 // to a fix, and then to the one that's listed first.
 pub fn actions_in_script(catalog: Catalog, opening: [Size] = []) -> List<Int> {
-  // Each branch has its suspects, and the opening's steps that it hasn't come to yet.
+  // Each branch has its suspects, and the opening's actions that it hasn't come to yet.
   var known = Known(), waiting = Deque<(List<Int>, List<Size>)>(), actions = List<Int>()
   waiting.push_back((everyone(catalog), copy opening))
   while waiting.pop_front() is some((suspects, unmet)) {
@@ -49,7 +49,7 @@ pub fn actions_in_script(catalog: Catalog, opening: [Size] = []) -> List<Int> {
 fn best_action(catalog: Catalog, suspects: [Int], edit known: Known) -> Int? {
   var ranks = List<(Int, Int, Bool, Int)>()
   for index, action in catalog.actions {
-    total = total_asking(catalog, action, suspects, edit known) else continue
+    total = total_starting_with(catalog, action, suspects, edit known) else continue
     ranks.push((total, action.effort, not action.is_fix, index))
   }
 
@@ -71,7 +71,9 @@ fn lowest_for(catalog: Catalog, suspects: [Int], edit known: Known) -> Int {
   if known.get(suspects) is some(total) { return total }
   var totals = List<Int>()
   for action in catalog.actions {
-    if total_asking(catalog, action, suspects, edit known) is some(total) { totals.push(total) }
+    if total_starting_with(catalog, action, suspects, edit known) is some(total) {
+      totals.push(total)
+    }
   }
 
   lowest = totals.min() else 0
@@ -80,9 +82,14 @@ fn lowest_for(catalog: Catalog, suspects: [Int], edit known: Known) -> Int {
 }
 
 // Returns none if the check doesn't narrow the suspects, or the fix cures none.
-fn total_asking(catalog: Catalog, action: Action, suspects: [Int], edit known: Known) -> Int? {
+fn total_starting_with(
+  catalog: Catalog,
+  action: Action,
+  suspects: [Int],
+  edit known: Known,
+) -> Int? {
   if not is_useful(action, suspects) { return none }
-  asking(catalog, action, suspects)
+  spent_on(catalog, action, suspects)
     + groups_of(action, suspects).sum(group => lowest_for(catalog, group, edit known))
 }
 
@@ -91,6 +98,6 @@ fn is_useful(action: Action, suspects: [Int]) -> Bool {
   suspects.any(fault => action.answer_of[fault] != action.answer_of[suspects[0]])
 }
 
-fn asking(catalog: Catalog, action: Action, suspects: [Int]) -> Int {
+fn spent_on(catalog: Catalog, action: Action, suspects: [Int]) -> Int {
   suspects.sum(fault => catalog.faults[fault].frequency * action.effort)
 }

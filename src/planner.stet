@@ -1,11 +1,11 @@
 // Turns the table of costs into the shortest script.
-part proofs/opened, proofs/planner, proofs/shortest
+part proofs/shortest_with_opening, proofs/planner, proofs/shortest
 
-import ./catalog { Catalog, Action, helps, solved }
+import ./catalog { Action, Catalog, helps, solved }
 import ./costs { Costs }
 import ./fault_set { FaultId, FaultSet, has, listed }
-import ./opening { next_step, steps_behind }
-import ./optimum { asking, best_split, optimum }
+import ./opening { actions_behind, next_action }
+import ./optimum { best_split, optimum, spent_on }
 import ./script { Next, Script, Step, fixes_at, is_right_ending, spent_trying }
 import ./splits { GroupSet, Splits }
 
@@ -73,7 +73,7 @@ pub spec fn is_finished(catalog: Catalog, suspects: FaultSet) -> Bool {
 
 // Steps are numbered in the order that they're first mentioned, so a script never goes back.
 pub fn shortest_script(catalog: Catalog, opening: [Size] = []) -> Script {
-  proved require catalog.has_steps(opening)
+  proved require catalog.has_actions(opening)
   claim terminates
   claim never panics except ["deep recursion"]
   claim succeeds == catalog.is_within_limits()
@@ -163,7 +163,7 @@ fn plan_next(catalog: Catalog, costs: Costs, suspects: FaultSet, edit stubs: Lis
   claim if result is :step(at) { at == (old stubs).size }
 
   if suspects == 0 { return :missing }
-  action = next_step(catalog, costs.opening, suspects)
+  action = next_action(catalog, costs.opening, suspects)
     else best_action(catalog, costs, suspects)
     else return :ending(suspects, [])
   stubs.push(Stub { action, suspects })
@@ -173,7 +173,7 @@ fn plan_next(catalog: Catalog, costs: Costs, suspects: FaultSet, edit stubs: Lis
 // Returns none if no check narrows the suspects, and no fix cures any.
 fn best_action(catalog: Catalog, costs: Costs, suspects: FaultSet) -> Size? {
   proved require identical(costs.splits.catalog, catalog) and costs.covers(suspects)
-  proved require steps_behind(catalog, costs.opening, suspects) == costs.opening.size
+  proved require actions_behind(catalog, costs.opening, suspects) == costs.opening.size
   claim if result is some(action) {
     is_best(catalog, costs, Stub { action, suspects })
   } else {
@@ -185,7 +185,7 @@ fn best_action(catalog: Catalog, costs: Costs, suspects: FaultSet) -> Size? {
   }
 
   if suspects.count_ones() < 2 and costs.splits.curable == 0 { return none }
-  if not catalog.actions.any(action => action.narrows(suspects)) { return none }
+  if not catalog.actions.any(action => action.helps(suspects)) { return none }
 
   proof best_action_helps(catalog, costs, suspects)
   costs.best_action(suspects)

@@ -6,7 +6,7 @@
 part proofs/quick_reader
 
 import masks
-import ./catalog { Amount, AnswerId, AnswerOf, Catalog, Action, Fault, as_lines, is_line }
+import ./catalog { Action, Amount, AnswerId, AnswerOf, Catalog, Fault, as_lines, is_line }
 import ./catalog_file
 import ./catalog_format {
   Block, Listing, Pair, are_spaces, has_separator_at, names_in, naming, pair_of, starred, used,

@@ -2,7 +2,7 @@
 //
 // A set can be reached exactly when it's the intersection of all the answers that contain it. One
 // pass over a flat table for each fault works out that intersection for every set at once, so the
-// time doesn't depend on the number of checks.
+// time doesn't depend on the number of actions.
 part proofs/reachable
 
 import ./fault_set { FaultCount, FaultId, FaultSet }

@@ -9,7 +9,7 @@ import ./script_file
 
 // Returns all that the command prints. It fails only if the totals would be too large.
 pub fn output_for(catalog: Catalog, current: Script?, opening: [Size] = []) -> Text {
-  proved require catalog.is_unambiguous() and catalog.has_steps(opening)
+  proved require catalog.is_unambiguous() and catalog.has_actions(opening)
   claim succeeds == catalog.is_within_limits()
   claim if succeeds {
     any script: Script {
@@ -30,7 +30,7 @@ pub fn output_for(catalog: Catalog, current: Script?, opening: [Size] = []) -> T
 }
 
 pub fn summary(catalog: Catalog, shortest: Script, opening: [Size] = []) -> Text {
-  proved require catalog.is_unambiguous() and catalog.has_steps(opening)
+  proved require catalog.is_unambiguous() and catalog.has_actions(opening)
 
   heading = if opening.is_empty() { "Shortest script" } else { "Shortest script with this opening" }
   var text = "{heading}: {describe_total(catalog, lowest_total(catalog, shortest))}\n"
@@ -44,9 +44,9 @@ pub fn summary(catalog: Catalog, shortest: Script, opening: [Size] = []) -> Text
 const left_out = "Left out of the opening, as it would help nobody: "
 
 fn left_out_lines(catalog: Catalog, script: Script, opening: [Size]) -> List<Text> {
-  proved require catalog.is_unambiguous() and catalog.has_steps(opening)
+  proved require catalog.is_unambiguous() and catalog.has_actions(opening)
 
-  // Each of the opening's steps is either in the script or named, and never both.
+  // Each of the opening's actions is either in the script or named, and never both.
   claim every action in opening {
     (any line in result {
       line.bytes == left_out.bytes + catalog.written[action].prompt

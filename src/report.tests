@@ -158,7 +158,7 @@ test "each opening step is in the script or named as left out, and never both" (
   (script, some(notes)) = output_for(catalog, none, opening).cut_text("---\n")
     else panic("the summary follows the script")
   named = opening
-    .map(step => "{catalog.prompt(step)}")
+    .map(action => "{catalog.prompt(action)}")
     .filter(prompt => not script.lines().any(line => line.cut(' ').1 == prompt))
     .map(prompt => "Left out of the opening, as it would help nobody: {prompt}")
   expect notes.lines()[1..].first_items(named.size).map(line => "{line}") == named

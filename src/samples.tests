@@ -107,10 +107,10 @@ pub fn help_center(seed: u64, fault_count: Size, check_count: Size) -> Catalog {
   catalog_of(frequencies, checks)
 }
 
-// Picks a few of the catalog's checks and fixes, in any order.
+// Picks a few of the catalog's actions, in any order.
 pub fn any_opening(catalog: Catalog, seed: u64) -> List<Size> {
-  var rng = random.new(seed), steps = List<Size>.filled_by(catalog.actions.size, index => index)
-  rng.shuffle(edit steps)
-  steps.truncate(1 + rng.below(4))
-  steps
+  var rng = random.new(seed), actions = List<Size>.filled_by(catalog.actions.size, index => index)
+  rng.shuffle(edit actions)
+  actions.truncate(1 + rng.below(4))
+  actions
 }

@@ -1,7 +1,7 @@
 // A numbered script, and what happens to a customer who follows it.
 part proofs/script
 
-import ./catalog { Catalog, Action, helps }
+import ./catalog { Action, Catalog, helps }
 import ./fault_set { FaultId, FaultSet, has, max_faults }
 
 // Steps count from 0 here, and from 1 in what people read. A script needs no branch for an answer
@@ -149,8 +149,8 @@ pub spec fn Script.total(self, catalog: Catalog) -> Int {
     .sum(fault => catalog.frequency(fault) * @effort(catalog, fault))
 }
 
-// From this place, the customer meets the opening's steps in order, and before any other. They skip
-// just those that can't help their suspects, and needn't go on once they're cured.
+// From this place, the customer meets the opening's actions in order, and before any other. They
+// skip just those that can't help their suspects, and needn't go on once they're cured.
 pub spec fn Script.meets(
   self,
   catalog: Catalog,
@@ -252,7 +252,7 @@ pub fn Script.follow(self, catalog: Catalog, fault: FaultId) -> Journey {
     action = catalog.actions[step.action]
     answer = action.answer_of[fault]
     remaining = action.faults_answering(answer, suspects)
-    proof action.narrows_unless_all_answer(fault, suspects)
+    proof action.helps_unless_all_answer(fault, suspects)
     prove every each in 0..@steps.size {
       @is_wasted(catalog, fault, each, taken)
         == (each == at and remaining == suspects and not action.cures(fault))

@@ -9,7 +9,7 @@ part proofs/search
 import ./bounds { unreachable }
 import ./fault_set { max_faults }
 import ./memo { Finding, Memo }
-import ./optimum { afterward, asking, is_costly, is_first_best, optimum, starting_with }
+import ./optimum { afterward, is_costly, is_first_best, optimum, spent_on, starting_with }
 import ./shapes { Shapes }
 import ./splits { CheckSplits, GroupSet, lanes }
 
@@ -76,7 +76,7 @@ pub fn solve(splits: CheckSplits, starts: [GroupSet], patience: Int) -> Memo {
 }
 
 // A free split can't raise the total, and it wins a tie, so there's no choice to make until none
-// narrows the set. From then on, none narrows any part of it either.
+// helps the set. From then on, none helps any part of it either.
 fn Search.lowest_total(edit self, splits: CheckSplits, set: GroupSet) -> Int {
   proved require splits.has_all(set) and is_sound(splits, @memo, @shapes)
   claim terminates
@@ -92,7 +92,7 @@ fn Search.lowest_total(edit self, splits: CheckSplits, set: GroupSet) -> Int {
 
   proof optimum.fits_in_a_word(splits, set)
   for split, effort in splits.efforts {
-    invariant every earlier in 0..split { not splits.narrows(earlier, set) }
+    invariant every earlier in 0..split { not splits.helps(earlier, set) }
 
     if effort > 0 { break }
     parts = splits.parts(split, set)
@@ -259,9 +259,7 @@ inline fn Search.try_candidates(
   proved require can_search(splits, set, @memo, @shapes)
     and is_limit(best)
     and start <= @candidates.size
-  proved require splits.narrows(most_promising, set)
-    and most_promising < next
-    and best.split <= next
+  proved require splits.helps(most_promising, set) and most_promising < next and best.split <= next
   proved require is_by_split(@candidates[start..])
   proved require every candidate in @candidates[start..] {
     is_candidate(splits, set, best, next, candidate)
@@ -355,7 +353,7 @@ inline fn Search.try_split(
 ) -> Int {
   proved require can_search(splits, set, @memo, @shapes)
     and is_limit(best)
-    and splits.narrows(split, set)
+    and splits.helps(split, set)
   claim if succeeds {
     is_sound(splits, @memo, @shapes)
       and extends(old @memo, @memo, set - 1)
@@ -384,8 +382,8 @@ inline fn Search.try_split(
   rows = splits.block(split / lanes)
   var total = splits.efforts[split] * splits.frequency_of(set), part_bounds = [0; max_faults + 1]
   for answer, row in rows {
-    invariant total == asking(splits, split, set) + part_bounds[..answer].sum()
-    invariant total <= asking(splits, split, set) + afterward(splits, split, set, answer)
+    invariant total == spent_on(splits, split, set) + part_bounds[..answer].sum()
+    invariant total <= spent_on(splits, split, set) + afterward(splits, split, set, answer)
 
     part = row[split % lanes] & set
     proof optimum.parts_stay_costly(splits, split, answer, set)
@@ -403,7 +401,7 @@ inline fn Search.try_split(
   limit = best.limit_for(split)
   for answer, row in rows {
     spec unsolved = part_bounds[answer..rows.size].sum()
-    spec exact = asking(splits, split, set) + afterward(splits, split, set, answer) + unsolved
+    spec exact = spent_on(splits, split, set) + afterward(splits, split, set, answer) + unsolved
 
     invariant is_sound(splits, @memo, @shapes)
       and extends(old @memo, @memo, set - 1)

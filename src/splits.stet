@@ -8,7 +8,7 @@
 part proofs/splits
 
 import masks
-import ./catalog { Amount, Catalog, Action, max_amount, not_solved, solved }
+import ./catalog { Action, Amount, Catalog, max_amount, not_solved, solved }
 import ./fault_set { FaultByte, FaultId, FaultSet, has, listed, max_faults }
 
 pub type GroupSet = FaultSet
@@ -34,7 +34,7 @@ pub type Splits {
   pub readonly efforts: List<Amount>,
   // The least effort of a split that isn't free, or 0 if they all are.
   pub readonly least_effort: Amount,
-  // There are `width` rows for each block. A spare lane has only one answer, so it narrows nothing.
+  // There are `width` rows for each block. A spare lane has only one answer, so it never helps.
   rows: List<[GroupSet; lanes]>,
   frequencies: FrequencyTable,
   pub readonly catalog: ProofOnly<Catalog>,
@@ -237,11 +237,11 @@ pub spec fn Splits.parts_before(self, split: Int, set: GroupSet, end: Int) -> Li
 pub spec fn Splits.effort(self, split: Int) -> Int { @efforts.get(split) else 0 }
 
 // Whatever the answer, fewer of the set's members go on.
-pub spec fn Splits.narrows(self, split: Int, set: GroupSet) -> Bool {
+pub spec fn Splits.helps(self, split: Int, set: GroupSet) -> Bool {
   0 <= split < @actions.size and every answer in 0..@width { @part(split, answer, set) != set }
 }
 
-// No split narrows the set, so the script ends there.
+// No split helps the set, so the script ends there.
 pub inline fn Splits.is_finished(self, set: GroupSet) -> Bool {
   set.count_ones() < 2 and set & @curable == 0
 }
@@ -316,7 +316,7 @@ pub fn Splits.parts(self, split: Size, set: GroupSet) -> List<GroupSet> {
 // Returns the sets of suspects who go on after these actions. One that can't help a set
 // leaves it whole, just as skipping it would.
 pub fn Splits.left_by(self, opening: [Size]) -> List<GroupSet> {
-  proved require @catalog.has_steps(opening)
+  proved require @catalog.has_actions(opening)
   claim never panics
   claim result == @sets_after(opening, opening.size)
 
@@ -341,5 +341,5 @@ fn Splits.split_of(self, action: Size) -> Size {
   claim never panics
   claim result == @split_for(action)
 
-  @actions.find_where(index => index == action) else panic("every check has a split")
+  @actions.find_where(index => index == action) else panic("every action has a split")
 }

@@ -239,7 +239,7 @@ proof fn pattern_was_seen(
   }
 }
 
-// What the table says that a set of the row spends if this split is asked first.
+// What the table says that a set of the row spends if this split comes first.
 spec fn guess(
   splits: Splits,
   rows: [Row],
@@ -281,7 +281,7 @@ spec fn is_lowered(
   }
 }
 
-// The split can't lower the row. It's been gathered too, unless just asking it costs too much.
+// The split can't lower the row. It's been gathered too, unless its effort alone is too much.
 spec fn was_tried(
   splits: Splits,
   rows: [Row],
@@ -409,7 +409,7 @@ proof fn lane_is_limited(splits: Splits, set: GroupSet) {
   prove every split in 0..splits.actions.size {
     splits.effort(split) * splits.frequency(known) <= max_amount
   } by {
-    splits.asking_is_limited(split, known)
+    splits.spending_is_limited(split, known)
   }
 }
 

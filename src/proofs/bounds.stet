@@ -48,7 +48,7 @@ spec fn is_block_bound(
   kept_whole: u32,
 ) -> Bool {
   later = splits.frequency(twice) + splits.frequency(thrice)
-  (kept_whole == 0) == splits.narrows(split, set)
+  (kept_whole == 0) == splits.helps(split, set)
     and splits.has_all(twice)
     and splits.has_all(thrice)
     and (kept_whole != 0

@@ -421,7 +421,7 @@ proof fn guess_is_close(
   require 0 <= split < splits.actions.size, 0 <= lane < row_size, splits.has_all(set)
 
   claim guess(splits, rows, high, frequencies, split, lane) >= total
-  claim if splits.narrows(split, set)
+  claim if splits.helps(split, set)
       and (patterns_of(splits, high, split) == 0
         or is_exact_below(splits, high, rows[high], lane.count_ones())) {
     guess(splits, rows, high, frequencies, split, lane) == total
@@ -429,7 +429,7 @@ proof fn guess_is_close(
 
   (parts, answers) = (all_parts(splits, split), answers_for(splits, split))
   all_parts_stand_for_answers(splits, split, set)
-  is_settled = splits.narrows(split, set)
+  is_settled = splits.helps(split, set)
     and (patterns_of(splits, high, split) == 0
       or is_exact_below(splits, high, rows[high], lane.count_ones()))
   prove every at in 0..parts.size {
@@ -440,7 +440,7 @@ proof fn guess_is_close(
     answers_match_parts(splits, split)
     lane_of_part(high, lane, parts[at])
     prove splits.has_all(parts[at] & set)
-    prove not splits.narrows(split, set) or parts[at] & set != set
+    prove not splits.helps(split, set) or parts[at] & set != set
     if patterns_of(splits, high, split) == 0 { no_pattern_is_left_out(high, answers) }
   }
 }
@@ -674,7 +674,7 @@ pub proof fn FullTable.has_parts(self, splits: Splits, split: Int, set: GroupSet
 
 pub proof fn FullTable.has_sets_after(self, splits: Splits, opening: [Size], done: Int) {
   require @is_right(splits), @has(splits, splits.everyone())
-  require splits.catalog.has_steps(opening), 0 <= done <= opening.size
+  require splits.catalog.has_actions(opening), 0 <= done <= opening.size
   decreases done
   claim every set in splits.sets_after(opening, done) { @has(splits, set) }
 

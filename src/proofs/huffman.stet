@@ -305,7 +305,7 @@ spec fn questions_in_all(splits: CheckSplits, split: Int, set: GroupSet, members
 proof fn questions_in_part(splits: CheckSplits, split: Int, answer: Int, set: GroupSet) {
   spec part = splits.part(split, answer, set)
 
-  require splits.has_all(set), splits.narrows(split, set), 0 <= answer < splits.width
+  require splits.has_all(set), splits.helps(split, set), 0 <= answer < splits.width
 
   claim every group in listed(part) {
     questions_for(splits, split, set, group)
@@ -335,7 +335,7 @@ proof fn questions_are_few(splits: CheckSplits, split: Int, set: GroupSet, group
 // This is Kraft's inequality.
 proof fn script_fits(splits: CheckSplits, split: Int, set: GroupSet, depth: Int) {
   require splits.has_all(set),
-    splits.narrows(split, set),
+    splits.helps(split, set),
     set.count_ones() >= 2,
     depth + set.count_ones() <= max_faults
   decreases set
@@ -384,7 +384,7 @@ proof fn script_fits(splits: CheckSplits, split: Int, set: GroupSet, depth: Int)
 proof fn questions_take_effort(splits: CheckSplits, split: Int, set: GroupSet) {
   spec least = splits.least_effort
 
-  require splits.has_all(set), splits.narrows(split, set), is_costly(splits, set)
+  require splits.has_all(set), splits.helps(split, set), is_costly(splits, set)
   decreases set
 
   claim least * questions_in_all(splits, split, set, set)
@@ -473,7 +473,7 @@ proof fn no_split_beats_huffman(splits: CheckSplits, split: Int, set: GroupSet) 
   spec least = splits.least_effort
 
   require splits.has_all(set),
-    splits.narrows(split, set),
+    splits.helps(split, set),
     is_costly(splits, set),
     set.count_ones() >= 2
 
@@ -522,7 +522,7 @@ proof fn huffman_is_a_bound(splits: CheckSplits, set: GroupSet) {
     whole <= optimum(splits, set)
       and huffman(splits, set) <= optimum(splits, set)
       and every split in 0..splits.actions.size {
-        if splits.narrows(split, set) {
+        if splits.helps(split, set) {
           huffman(splits, set) <= whole + afterward(splits, split, set, splits.width)
         }
       }
@@ -534,7 +534,7 @@ proof fn huffman_is_a_bound(splits: CheckSplits, set: GroupSet) {
     optimum.takes_least_effort(splits, best_split(splits, set), set)
     no_split_beats_huffman(splits, best_split(splits, set), set)
     prove every split in 0..splits.actions.size {
-      if splits.narrows(split, set) {
+      if splits.helps(split, set) {
         huffman(splits, set) <= whole + afterward(splits, split, set, splits.width)
       }
     }

@@ -2,27 +2,27 @@
 part of optimum
 
 proof fn totals_agree(splits: Splits, split: Int, set: GroupSet, end: Int) {
-  require splits.narrows(split, set) and 0 <= end <= splits.width
-  claim total_if_narrowed(splits, split, set, end)
-    == asking(splits, split, set) + afterward(splits, split, set, end)
+  require splits.helps(split, set) and 0 <= end <= splits.width
+  claim total_if_helped(splits, split, set, end)
+    == spent_on(splits, split, set) + afterward(splits, split, set, end)
 
   if end > 0 { totals_agree(splits, split, set, end - 1) }
 }
 
 proof fn best_among_is_best(splits: Splits, set: GroupSet, count: Int) {
   claim if best_among(splits, set, count) is some(best) {
-    total_if_narrowed(splits, best, set, splits.width) == starting_with(splits, best, set)
+    total_if_helped(splits, best, set, splits.width) == starting_with(splits, best, set)
   }
 
   claim every split in 0..count {
-    if splits.narrows(split, set) {
+    if splits.helps(split, set) {
       best_among(splits, set, count) is some(best)
         and starting_with(splits, best, set) + Int(split < best)
           <= starting_with(splits, split, set)
     }
   }
 
-  if splits.narrows(count - 1, set) { totals_agree(splits, count - 1, set, splits.width) }
+  if splits.helps(count - 1, set) { totals_agree(splits, count - 1, set, splits.width) }
   if count > 0 { best_among_is_best(splits, set, count - 1) }
 }
 
@@ -30,7 +30,7 @@ pub proof fn is_lowest(splits: Splits, split: Int, set: GroupSet) {
   require 0 <= split < splits.actions.size
   claim optimum(splits, set) <= starting_with(splits, split, set)
 
-  if splits.narrows(split, set) {
+  if splits.helps(split, set) {
     best_among_is_best(splits, set, splits.actions.size)
   } else if range_list(0, splits.width).find_where(answer => splits.part(split, answer, set) == set)
       is some(answer) {}
@@ -44,9 +44,9 @@ pub proof fn part_costs_no_more(splits: Splits, split: Int, set: GroupSet, answe
 pub proof fn finished_set_is_free(splits: Splits, set: GroupSet) {
   require splits.has_all(set), splits.is_finished(set)
   claim optimum(splits, set) == 0
-  claim every split in 0..splits.actions.size { not splits.narrows(split, set) }
+  claim every split in 0..splits.actions.size { not splits.helps(split, set) }
 
-  prove every split in 0..splits.actions.size { not splits.narrows(split, set) } by {
+  prove every split in 0..splits.actions.size { not splits.helps(split, set) } by {
     if set == 0 {} else {
       answer = splits.answer(split, set.trailing_zeros())
       splits.parts_follow_answers(split, answer, set)
@@ -84,7 +84,7 @@ pub proof fn free_answer_helps(splits: Splits, split: Int, set: GroupSet) {
     }
 
     either_order(splits, split, best, set)
-    asking_adds_up(splits, best, split, set)
+    spending_adds_up(splits, best, split, set)
     sum_le(
       answers,
       other => afterward(splits, split, splits.part(best, other, set), splits.width),
@@ -93,7 +93,7 @@ pub proof fn free_answer_helps(splits: Splits, split: Int, set: GroupSet) {
     sum_le(
       answers,
       answer => optimum(splits, splits.part(split, answer, set)),
-      answer => asking(splits, best, splits.part(split, answer, set))
+      answer => spent_on(splits, best, splits.part(split, answer, set))
         + afterward(splits, best, splits.part(split, answer, set), splits.width),
     )
   }
@@ -119,18 +119,18 @@ proof fn either_order(splits: Splits, a: Int, b: Int, set: GroupSet) {
   )
 }
 
-pub proof fn asking_adds_up(splits: Splits, asked: Int, split: Int, set: GroupSet) {
+pub proof fn spending_adds_up(splits: Splits, paid: Int, split: Int, set: GroupSet) {
   require 0 <= split < splits.actions.size, splits.has_all(set)
-  claim asking(splits, asked, set)
-    == asking(splits, asked, splits.cured(split, set)) + range_list(0, splits.width)
-      .sum(answer => asking(splits, asked, splits.part(split, answer, set)))
+  claim spent_on(splits, paid, set)
+    == spent_on(splits, paid, splits.cured(split, set)) + range_list(0, splits.width)
+      .sum(answer => spent_on(splits, paid, splits.part(split, answer, set)))
 
   splits.parts_add_up(split, set)
   sum_scaled(
     range_list(0, splits.width),
-    splits.effort(asked),
+    splits.effort(paid),
     answer => splits.frequency(splits.part(split, answer, set)),
-    answer => asking(splits, asked, splits.part(split, answer, set)),
+    answer => spent_on(splits, paid, splits.part(split, answer, set)),
   )
 }
 
@@ -150,7 +150,7 @@ pub proof fn fits_in_a_word(splits: Splits, set: GroupSet) {
   claim optimum(splits, set) <= max_faults * max_amount
 
   is_at_most(splits, set, max_faults)
-  splits.asking_is_limited(splits.actions.size - 1, set)
+  splits.spending_is_limited(splits.actions.size - 1, set)
 }
 
 proof fn is_at_most(splits: Splits, set: GroupSet, steps: Int) {
@@ -159,7 +159,7 @@ proof fn is_at_most(splits: Splits, set: GroupSet, steps: Int) {
   require splits.has_all(set), 0 <= steps, set.count_ones() <= steps
   decreases steps
 
-  claim optimum(splits, set) <= steps * asking(splits, dearest, set)
+  claim optimum(splits, set) <= steps * spent_on(splits, dearest, set)
 
   if splits.is_finished(set) {
     finished_set_is_free(splits, set)
@@ -168,23 +168,23 @@ proof fn is_at_most(splits: Splits, set: GroupSet, steps: Int) {
     answers = range_list(0, splits.width)
     prove every answer in answers {
       optimum(splits, splits.part(best, answer, set))
-        <= (steps - 1) * asking(splits, dearest, splits.part(best, answer, set))
+        <= (steps - 1) * spent_on(splits, dearest, splits.part(best, answer, set))
     } by {
       parts_are_smaller(splits, best, answer, set)
       is_at_most(splits, splits.part(best, answer, set), steps - 1)
     }
 
-    asking_adds_up(splits, dearest, best, set)
+    spending_adds_up(splits, dearest, best, set)
     sum_scaled(
       answers,
       steps - 1,
-      answer => asking(splits, dearest, splits.part(best, answer, set)),
-      answer => (steps - 1) * asking(splits, dearest, splits.part(best, answer, set)),
+      answer => spent_on(splits, dearest, splits.part(best, answer, set)),
+      answer => (steps - 1) * spent_on(splits, dearest, splits.part(best, answer, set)),
     )
     sum_le(
       answers,
       answer => optimum(splits, splits.part(best, answer, set)),
-      answer => (steps - 1) * asking(splits, dearest, splits.part(best, answer, set)),
+      answer => (steps - 1) * spent_on(splits, dearest, splits.part(best, answer, set)),
     )
     easier_costs_less(splits, best, dearest, set)
   }
@@ -192,7 +192,7 @@ proof fn is_at_most(splits: Splits, set: GroupSet, steps: Int) {
 
 pub proof fn easier_costs_less(splits: Splits, a: Int, b: Int, set: GroupSet) {
   require 0 <= a <= b < splits.actions.size
-  claim asking(splits, a, set) <= asking(splits, b, set)
+  claim spent_on(splits, a, set) <= spent_on(splits, b, set)
 }
 
 pub proof fn parts_stay_costly(splits: Splits, split: Int, answer: Int, set: GroupSet) {
@@ -201,14 +201,14 @@ pub proof fn parts_stay_costly(splits: Splits, split: Int, answer: Int, set: Gro
 
   part = splits.part(split, answer, set)
   prove every other in 0..splits.actions.size {
-    splits.effort(other) > 0 or not splits.narrows(other, part)
+    splits.effort(other) > 0 or not splits.helps(other, part)
   }
 }
 
 pub proof fn takes_least_effort(splits: Splits, split: Int, set: GroupSet) {
-  require is_costly(splits, set), splits.narrows(split, set)
+  require is_costly(splits, set), splits.helps(split, set)
   claim splits.effort(split) > 0 and splits.effort(split) >= splits.least_effort
-  claim asking(splits, split, set) >= splits.least_effort * splits.frequency(set)
+  claim spent_on(splits, split, set) >= splits.least_effort * splits.frequency(set)
 }
 
 pub proof fn least_effort_is_limited(splits: Splits, set: GroupSet) {
@@ -216,7 +216,7 @@ pub proof fn least_effort_is_limited(splits: Splits, set: GroupSet) {
   claim splits.least_effort * splits.frequency(set) <= max_amount
 
   if splits.efforts.find_where(effort => effort == splits.least_effort) is some(split) {
-    splits.asking_is_limited(split, set)
+    splits.spending_is_limited(split, set)
   }
 }
 
@@ -224,8 +224,8 @@ pub proof fn least_effort_is_limited(splits: Splits, set: GroupSet) {
 pub proof fn parts_stand_for_answers(splits: Splits, split: Int, set: GroupSet, parts: [GroupSet]) {
   require 0 <= split < splits.actions.size, splits.has_all(set)
   require parts == splits.parts_before(split, set, splits.width)
-  claim splits.curable != 0 or (parts.size >= 2) == splits.narrows(split, set)
-  claim set == 0 or parts.has(set) == not splits.narrows(split, set)
+  claim splits.curable != 0 or (parts.size >= 2) == splits.helps(split, set)
+  claim set == 0 or parts.has(set) == not splits.helps(split, set)
   claim parts.sum(part => optimum(splits, part)) == afterward(splits, split, set, splits.width)
   claim every part in parts {
     any answer in 0..splits.width { part == splits.part(split, answer, set) }
@@ -315,14 +315,14 @@ pub proof fn finer_is_best(splits: Splits, split: Int, best: Int, set: GroupSet)
     answer => optimum(splits, splits.part(best, answer, set)),
   )
   is_lowest(splits, split, set)
-  prove asking(splits, split, set) <= asking(splits, best, set)
+  prove spent_on(splits, split, set) <= spent_on(splits, best, set)
 }
 
 proof fn part_is_kept_whole(splits: Splits, split: Int, answer: Int, other: Int, set: GroupSet) {
   spec part = splits.part(split, answer, set)
 
   require splits.has_all(set), 0 <= split < splits.actions.size, 0 <= answer < splits.width
-  require splits.narrows(other, set), is_as_fine(splits, split, other, set)
+  require splits.helps(other, set), is_as_fine(splits, split, other, set)
 
   claim part != set and optimum(splits, part) <= afterward(splits, other, part, splits.width)
 
@@ -339,13 +339,13 @@ proof fn part_is_kept_whole(splits: Splits, split: Int, answer: Int, other: Int,
 // No total that's worked out for the set comes near the end of a word.
 pub proof fn totals_fit(splits: Splits, split: Int, set: GroupSet) {
   require splits.has_all(set), 0 <= split < splits.actions.size
-  claim asking(splits, split, set) <= max_amount
+  claim spent_on(splits, split, set) <= max_amount
     and splits.frequency(set) <= max_faults * max_amount
   claim afterward(splits, split, set, splits.width)
     <= optimum(splits, set)
     <= max_faults * max_amount
 
-  splits.asking_is_limited(split, set)
+  splits.spending_is_limited(split, set)
   splits.frequency_is_limited(set)
   free_answer_helps(splits, split, set)
   fits_in_a_word(splits, set)

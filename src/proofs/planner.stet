@@ -2,11 +2,11 @@
 // stub records, and each branch hands its suspects on to a later stub or to an ending.
 part of planner
 
-// The stub has the opening's next step, or else the action that gives its suspects the lowest
+// The stub has the opening's next action, or else the action that gives its suspects the lowest
 // total. Either way, it helps them.
 spec fn is_best(catalog: Catalog, costs: Costs, stub: Stub) -> Bool {
   groups = costs.splits.groups_with(stub.suspects)
-  done = steps_behind(catalog, costs.opening, stub.suspects)
+  done = actions_behind(catalog, costs.opening, stub.suspects)
   is_expected(costs, stub.suspects)
     and stub.action < catalog.actions.size
     and helps(catalog.actions[stub.action], stub.suspects)
@@ -33,10 +33,10 @@ proof fn best_action_helps(catalog: Catalog, costs: Costs, suspects: FaultSet) {
     not is_finished(catalog, suspects)
 
   claim not splits.is_finished(groups)
-  claim catalog.step_helps(splits.actions[best_split(splits, groups)], suspects)
+  claim catalog.action_helps(splits.actions[best_split(splits, groups)], suspects)
 
   if splits.is_finished(groups) { splits.nothing_helps(groups) }
-  splits.narrows_its_faults(best_split(splits, groups), groups)
+  splits.helps_its_faults(best_split(splits, groups), groups)
 }
 
 proof fn answers_stay_expected(catalog: Catalog, costs: Costs, stub: Stub, answer: Int) {
@@ -49,7 +49,7 @@ proof fn answers_stay_expected(catalog: Catalog, costs: Costs, stub: Stub, answe
 
   claim remaining == 0 or is_expected(costs, remaining)
 
-  done = steps_behind(catalog, costs.opening, stub.suspects)
+  done = actions_behind(catalog, costs.opening, stub.suspects)
   split = split_at(splits, costs.opening, done, groups)
   part = splits.part(split, answer, groups)
   splits.part_has_its_faults(split, answer, groups)

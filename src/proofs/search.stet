@@ -36,7 +36,7 @@ spec fn is_limit(best: Choice) -> Bool {
 }
 
 spec fn is_found(splits: CheckSplits, memo: Memo, set: GroupSet, best: Choice) -> Bool {
-  splits.narrows(best.split, set)
+  splits.helps(best.split, set)
     and best.total == starting_with(splits, best.split, set)
     and parts_are_solved(splits, memo, best.split, set, splits.width)
 }
@@ -72,7 +72,7 @@ spec fn is_ruled_out(
   bound: Int,
   split: Int,
 ) -> Bool {
-  not splits.narrows(split, set)
+  not splits.helps(split, set)
     or (is_beaten(splits, set, best, split)
       and (best.total < limit or bound <= starting_with(splits, split, set)))
 }
@@ -96,7 +96,7 @@ spec fn is_candidate(
   next: Int,
   candidate: Choice,
 ) -> Bool {
-  splits.narrows(candidate.split, set)
+  splits.helps(candidate.split, set)
     and candidate.split < next
     and candidate.total < best.total
     and candidate.total <= starting_with(splits, candidate.split, set)
@@ -146,7 +146,7 @@ proof fn one_more_is_gathered(
 ) {
   require is_gathered(splits, set, best, limit, bound, candidates, most_promising, new.split)
   require best.split <= new.split, best.total <= unreachable, bound <= unreachable
-  require if splits.narrows(new.split, set) {
+  require if splits.helps(new.split, set) {
     new.total <= starting_with(splits, new.split, set)
   } else {
     new.total == unreachable
@@ -180,7 +180,7 @@ proof fn one_more_is_gathered(
 // These two are lower bounds on what follows any first question, and on the whole.
 spec fn is_floor(splits: CheckSplits, set: GroupSet, after_first: Int, known: Int) -> Bool {
   known <= optimum(splits, set) and every split in 0..splits.actions.size {
-    not splits.narrows(split, set) or after_first <= afterward(splits, split, set, splits.width)
+    not splits.helps(split, set) or after_first <= afterward(splits, split, set, splits.width)
   }
 }
 
@@ -191,16 +191,16 @@ proof fn later_splits_lose(
   known: Int,
   next: Int,
 ) {
-  spec ideal = max(asking(splits, next, set) + after_first, known)
+  spec ideal = max(spent_on(splits, next, set) + after_first, known)
 
   require is_floor(splits, set, after_first, known), 0 <= next
 
   claim every split in next..splits.actions.size {
-    not splits.narrows(split, set) or ideal <= starting_with(splits, split, set)
+    not splits.helps(split, set) or ideal <= starting_with(splits, split, set)
   }
 
   prove every split in next..splits.actions.size {
-    not splits.narrows(split, set) or ideal <= starting_with(splits, split, set)
+    not splits.helps(split, set) or ideal <= starting_with(splits, split, set)
   } by {
     optimum.is_lowest(splits, split, set)
   }

@@ -209,7 +209,7 @@ proof fn optimum_is_paid(splits: CheckSplits, set: GroupSet) {
     best = best_split(splits, set)
     prove every answer in answers {
       part = splits.part(best, answer, set)
-      weighted(splits, set, part) == optimum.asking(splits, best, part) + optimum(splits, part)
+      weighted(splits, set, part) == optimum.spent_on(splits, best, part) + optimum(splits, part)
     } by {
       part = splits.part(best, answer, set)
       optimum_is_paid(splits, part)
@@ -225,11 +225,11 @@ proof fn optimum_is_paid(splits: CheckSplits, set: GroupSet) {
     }
 
     splits.sum_by_parts(best, set, group => splits.weight(group) * paid(splits, set, group))
-    optimum.asking_adds_up(splits, best, best, set)
+    optimum.spending_adds_up(splits, best, best, set)
     sum_same(
       answers,
       answer => weighted(splits, set, splits.part(best, answer, set)),
-      answer => optimum.asking(splits, best, splits.part(best, answer, set))
+      answer => optimum.spent_on(splits, best, splits.part(best, answer, set))
         + optimum(splits, splits.part(best, answer, set)),
     )
   }
@@ -494,7 +494,7 @@ proof fn shape_is_settled(
   moved: Int,
 ) {
   spec k = answers_given(splits, split) - 2
-  spec asking = splits.effort(split) * size
+  spec spent_on = splits.effort(split) * size
 
   require are_complete(splits, easiest, alone, with_another),
     0 <= split < splits.efforts.size,
@@ -503,12 +503,12 @@ proof fn shape_is_settled(
     1 <= moved <= size <= splits.groups.size,
     moved + most_alike(splits, split) <= splits.groups.size
 
-  claim moved == size or alone[0][size] <= asking + alone[0][size - moved] + alone[k][moved]
-  claim with_another[0][size] <= asking + with_another[0][size - moved] + alone[k][moved]
-  claim with_another[0][size] <= asking + alone[0][size + 1 - moved] + with_another[k][moved - 1]
+  claim moved == size or alone[0][size] <= spent_on + alone[0][size - moved] + alone[k][moved]
+  claim with_another[0][size] <= spent_on + with_another[0][size - moved] + alone[k][moved]
+  claim with_another[0][size] <= spent_on + alone[0][size + 1 - moved] + with_another[k][moved - 1]
 
   unfold is_settled(easiest, alone, with_another, size)
-  if easiest[k][moved] is some(effort) { prove effort * size <= asking }
+  if easiest[k][moved] is some(effort) { prove effort * size <= spent_on }
 }
 
 proof fn alone_is_below(

@@ -259,7 +259,7 @@ spec fn total_after(
 proof fn one_step(splits: Splits, script: Script, set: GroupSet, stage: Stage, split: Int) {
   require takes(splits, script, set, stage, split)
   claim total_from(splits, script, set, stage)
-    == asking(splits, split, set)
+    == spent_on(splits, split, set)
       + total_from(splits, script, splits.cured(split, set), stage.after(script, solved))
       + range_list(0, splits.width)
         .sum(answer => total_after(splits, script, set, stage, split, answer))
@@ -268,7 +268,7 @@ proof fn one_step(splits: Splits, script: Script, set: GroupSet, stage: Stage, s
   prove every answer in answers {
     part = splits.part(split, answer, set)
     total_from(splits, script, part, stage)
-      == asking(splits, split, part) + total_after(splits, script, set, stage, split, answer)
+      == spent_on(splits, split, part) + total_after(splits, script, set, stage, split, answer)
   } by {
     splits.parts_follow_answers(split, answer, set)
     one_answer(splits, script, set, stage, split, answer, splits.part(split, answer, set))
@@ -278,11 +278,11 @@ proof fn one_step(splits: Splits, script: Script, set: GroupSet, stage: Stage, s
   splits.members_are_groups(set)
   one_answer(splits, script, set, stage, split, solved, splits.cured(split, set))
   splits.sum_by_parts(split, set, group => share_of(splits, script, stage, group))
-  optimum.asking_adds_up(splits, split, split, set)
+  optimum.spending_adds_up(splits, split, split, set)
   sum_same(
     answers,
     answer => total_from(splits, script, splits.part(split, answer, set), stage),
-    answer => asking(splits, split, splits.part(split, answer, set))
+    answer => spent_on(splits, split, splits.part(split, answer, set))
       + total_after(splits, script, set, stage, split, answer),
   )
 }
@@ -302,7 +302,7 @@ proof fn one_answer(
   require every group in listed(part) { has(set, group) and splits.answer(split, group) == answer }
 
   claim total_from(splits, script, part, stage)
-    == asking(splits, split, part) + total_from(splits, script, part, next)
+    == spent_on(splits, split, part) + total_from(splits, script, part, next)
 
   prove every group in listed(part) {
     share_of(splits, script, stage, group) - share_of(splits, script, next, group)
@@ -445,7 +445,7 @@ proof fn costs_at_least_optimum(splits: Splits, script: Script, set: GroupSet, s
 }
 
 proof fn no_script_is_shorter(splits: Splits, script: Script, opening: [Size]) {
-  require splits.catalog.has_steps(opening)
+  require splits.catalog.has_actions(opening)
   require script.serves_everyone(splits.catalog), script.opens_with(splits.catalog, opening)
   claim optimum_from(splits, opening, 0, splits.everyone()) <= script.total(splits.catalog)
 
@@ -487,7 +487,7 @@ proof fn plan_costs_optimum(
   done: Int,
 ) {
   spec splits = costs.splits
-  spec behind = steps_behind(catalog, costs.opening, splits.faults_in(set))
+  spec behind = actions_behind(catalog, costs.opening, splits.faults_in(set))
 
   require is_plan(catalog, costs, stubs, script.steps),
     splits.has_all(set),

@@ -344,7 +344,7 @@ pub proof fn Splits.spare_keeps_whole(self, split: Int, set: GroupSet) {
   @parts_follow_answers(split, 0, set)
 }
 
-pub proof fn Splits.narrows_if_answers_differ(
+pub proof fn Splits.helps_if_answers_differ(
   self,
   split: Int,
   set: GroupSet,
@@ -353,26 +353,26 @@ pub proof fn Splits.narrows_if_answers_differ(
 ) {
   require 0 <= split < @actions.size, @has_all(set), has(set, a), has(set, b)
   require not @keeps_together(split, a, b)
-  claim @narrows(split, set)
+  claim @helps(split, set)
 }
 
-pub proof fn Splits.some_split_narrows(self, set: GroupSet) {
+pub proof fn Splits.some_split_helps(self, set: GroupSet) {
   require @has_all(set), not @is_finished(set)
-  claim any split in 0..@actions.size { @narrows(split, set) }
+  claim any split in 0..@actions.size { @helps(split, set) }
 
-  if set & @curable != 0 { some_fix_narrows(self, set) } else { @some_pair_is_parted(set) }
+  if set & @curable != 0 { some_fix_helps(self, set) } else { @some_pair_is_parted(set) }
 }
 
-proof fn some_fix_narrows(splits: Splits, set: GroupSet) {
+proof fn some_fix_helps(splits: Splits, set: GroupSet) {
   require splits.has_all(set), set & splits.curable != 0
-  claim any split in 0..splits.actions.size { splits.narrows(split, set) }
+  claim any split in 0..splits.actions.size { splits.helps(split, set) }
 
   group = (set & splits.curable).trailing_zeros()
   splits.members_are_groups(set)
   splits.curable_is_by_member(group)
   member = splits.member_of(group)
   if splits.catalog.actions.find_where(action => action.cures(member)) is some(index) {
-    splits.narrows_if_answers_differ(splits.split_for(index), set, group, group)
+    splits.helps_if_answers_differ(splits.split_for(index), set, group, group)
   }
 }
 
@@ -389,7 +389,7 @@ pub proof fn Splits.curable_is_by_member(self, group: FaultId) {
 
 proof fn Splits.some_pair_is_parted(self, set: GroupSet) {
   require @has_all(set), set.count_ones() >= 2
-  claim any split in 0..@actions.size { @narrows(split, set) }
+  claim any split in 0..@actions.size { @helps(split, set) }
 
   fault_set.lists_all(set)
   (a, b) = (listed(set)[0], listed(set)[1])
@@ -405,7 +405,7 @@ proof fn Splits.some_pair_is_parted(self, set: GroupSet) {
       is some(index) {
     prove @actions.has(index)
     if @actions.find_where(each => each == index) is some(split) {
-      @narrows_if_answers_differ(split, set, a, b)
+      @helps_if_answers_differ(split, set, a, b)
     }
   }
 }
@@ -519,7 +519,7 @@ pub proof fn Splits.parts_add_up(self, split: Int, set: GroupSet) {
   @sum_by_parts(split, set, _ => 1)
 }
 
-pub proof fn Splits.asking_is_limited(self, split: Int, set: GroupSet) {
+pub proof fn Splits.spending_is_limited(self, split: Int, set: GroupSet) {
   require @has_all(set)
   claim @effort(split) * @frequency(set) <= max_amount
 
@@ -766,8 +766,8 @@ pub proof fn Splits.part_has_its_faults(self, split: Int, answer: Int, set: Grou
   )
 }
 
-pub proof fn Splits.narrows_its_faults(self, split: Int, set: GroupSet) {
-  require @has_all(set), @narrows(split, set)
+pub proof fn Splits.helps_its_faults(self, split: Int, set: GroupSet) {
+  require @has_all(set), @helps(split, set)
   claim @actions[split] < @catalog.actions.size
   claim catalog.helps(@catalog.actions[@actions[split]], @faults_in(set))
 
@@ -920,7 +920,7 @@ proof fn entries_fit(catalog: Catalog, groups: [FaultSet], group: FaultId, table
   }
 }
 
-// The sets that go on after so many of the opening's steps.
+// The sets that go on after so many of the opening's actions.
 pub spec fn Splits.sets_after(self, opening: [Size], done: Int) -> List<GroupSet> {
   opaque
 

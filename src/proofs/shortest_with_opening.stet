@@ -1,22 +1,22 @@
 // Why the planned script has its opening, and what any script with that opening has to cost.
-// Throughout, `done` is how many of the opening's steps have been taken or skipped.
+// Throughout, `done` is how many of the opening's actions have been taken or skipped.
 part of planner
 
 // The opening leads to these suspects. Or else they're past it, and have been solved.
 spec fn is_expected(costs: Costs, suspects: FaultSet) -> Bool {
   splits = costs.splits
   set = splits.groups_with(suspects)
-  done = steps_behind(splits.catalog, costs.opening, suspects)
+  done = actions_behind(splits.catalog, costs.opening, suspects)
   if done == costs.opening.size { return costs.covers(suspects) }
   splits.has_all(set)
     and splits.faults_in(set) == suspects
     and splits.sets_after(costs.opening, done).has(set)
 }
 
-// The steps that a set skips leave it whole.
+// The actions that a set skips leave it whole.
 proof fn left_set_is_expected(costs: Costs, done: Int, set: GroupSet) {
   spec splits = costs.splits
-  spec behind = steps_behind(splits.catalog, costs.opening, splits.faults_in(set))
+  spec behind = actions_behind(splits.catalog, costs.opening, splits.faults_in(set))
 
   require costs.covers_opening(), 0 <= done <= behind
   require splits.sets_after(costs.opening, done).has(set)
@@ -28,8 +28,8 @@ proof fn left_set_is_expected(costs: Costs, done: Int, set: GroupSet) {
   splits.groups_come_back(set)
   if done < behind {
     split = splits.split_for(costs.opening[done])
-    if splits.narrows(split, set) { splits.narrows_its_faults(split, set) }
-    prove not splits.narrows(split, set)
+    if splits.helps(split, set) { splits.helps_its_faults(split, set) }
+    prove not splits.helps(split, set)
     answer = range_list(0, splits.width).find_where(each => splits.part(split, each, set) == set)
     splits.part_goes_on(costs.opening, done, set, answer else 0)
     left_set_is_expected(costs, done + 1, set)
@@ -54,7 +54,7 @@ proof fn plan_meets_opening(
   suspects: FaultSet,
   done: Int,
 ) {
-  spec behind = steps_behind(catalog, costs.opening, suspects)
+  spec behind = actions_behind(catalog, costs.opening, suspects)
 
   require is_plan(catalog, costs, stubs, script.steps), 0 <= done <= behind
   require has(suspects, fault), receives(catalog, stubs, next, suspects, 0)
@@ -84,12 +84,12 @@ spec fn optimum_from(splits: Splits, opening: [Size], done: Int, set: GroupSet) 
   claim result >= 0
 
   action = opening.get(done) else return optimum(splits, set)
-  if not splits.catalog.step_helps(action, splits.faults_in(set)) {
+  if not splits.catalog.action_helps(action, splits.faults_in(set)) {
     return optimum_from(splits, opening, done + 1, set)
   }
 
   split = splits.split_for(action)
-  asking(splits, split, set) + range_list(0, splits.width)
+  spent_on(splits, split, set) + range_list(0, splits.width)
     .sum(answer => optimum_from(splits, opening, done + 1, splits.part(split, answer, set)))
 }
 
@@ -100,11 +100,12 @@ spec fn split_at(splits: Splits, opening: [Size], done: Int, set: GroupSet) -> I
 proof fn optimum_takes_step(splits: Splits, opening: [Size], done: Int, set: GroupSet) {
   spec (split, later) = (split_at(splits, opening, done, set), min(done + 1, opening.size))
 
-  require splits.has_all(set), done == steps_behind(splits.catalog, opening, splits.faults_in(set))
+  require splits.has_all(set),
+    done == actions_behind(splits.catalog, opening, splits.faults_in(set))
   require done < opening.size or not splits.is_finished(set)
 
   claim optimum_from(splits, opening, done, set)
-    == asking(splits, split, set) + range_list(0, splits.width)
+    == spent_on(splits, split, set) + range_list(0, splits.width)
       .sum(answer => optimum_from(splits, opening, later, splits.part(split, answer, set)))
 
   unfold optimum_from(splits, opening, done, set)
@@ -137,7 +138,7 @@ proof fn set_takes_first_step(
   stage: Stage,
 ) {
   require splits.has_all(set), serves_all(splits, script, set, stage)
-  require opening.size > 0, splits.catalog.step_helps(opening[0], splits.faults_in(set))
+  require opening.size > 0, splits.catalog.action_helps(opening[0], splits.faults_in(set))
   require all_meet(splits, script, opening, set, stage.place)
   claim stage.is_at_step() and takes(splits, script, set, stage, splits.split_for(opening[0]))
 
@@ -160,7 +161,7 @@ proof fn part_meets_the_rest(
   spec split = splits.split_for(opening[0])
   spec (part, next) = (splits.part(split, answer, set), stage.after(script, answer).place)
 
-  require opening.size > 0, splits.catalog.step_helps(opening[0], splits.faults_in(set))
+  require opening.size > 0, splits.catalog.action_helps(opening[0], splits.faults_in(set))
   require stage.is_at_step(), takes(splits, script, set, stage, split), 0 <= answer < splits.width
   require all_meet(splits, script, opening, set, stage.place)
 
@@ -195,7 +196,7 @@ proof fn opening_is_paid(
   set: GroupSet,
   stage: Stage,
 ) {
-  require splits.catalog.has_steps(opening), 0 <= done <= opening.size
+  require splits.catalog.has_actions(opening), 0 <= done <= opening.size
   require splits.has_all(set), serves_all(splits, script, set, stage)
   require all_meet(splits, script, opening[done..], set, stage.place)
   decreases opening.size - done
@@ -203,7 +204,7 @@ proof fn opening_is_paid(
 
   if done == opening.size {
     costs_at_least_optimum(splits, script, set, stage)
-  } else if not splits.catalog.step_helps(opening[done], splits.faults_in(set)) {
+  } else if not splits.catalog.action_helps(opening[done], splits.faults_in(set)) {
     opening_is_paid(splits, script, opening, done + 1, set, stage)
   } else {
     split = splits.split_for(opening[done])
