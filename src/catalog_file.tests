@@ -101,10 +101,10 @@ test "only an answer that's exactly `cures` is refused" {
 test "a fix can stand wherever a check can" {
   catalog =
     read("fix 8: Try: this.\n cures : b\n{two_faults}check 1: q\n y: *\nfix 0: a\n cures: *")
-  expect catalog.actions.map(check => (check.is_fix, check.effort))
+  expect catalog.actions.map(action => (action.is_fix, action.effort))
     == [(true, 8), (false, 1), (true, 0)]
   expect catalog.prompt(0) == "Try: this."
-  expect catalog.actions.map(check => (check.cures(0), check.cures(1)))
+  expect catalog.actions.map(action => (action.cures(0), action.cures(1)))
     == [(false, true), (false, false), (true, true)]
 }
 
