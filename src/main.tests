@@ -2,8 +2,8 @@
 import server/scenarios { CommandResult, run_command, write_file }
 import ./planner
 
-const printer: [u8] = embed "../examples/printer.txt"
-const current: [u8] = embed "../examples/printer-current.txt"
+const printer: Str = embed "../examples/printer.txt"
+const printer_current: Str = embed "../examples/printer-current.txt"
 
 const printer_output = """
   1. What does the power light show?
@@ -25,22 +25,30 @@ const printer_output = """
 
   """
 
-fn with_tool(scene: fn()) {
-  scenarios.run(main, autostart: false, () => {
-    write_file("printer", printer)
-    write_file("current", current)
-    scene()
+// Gives the scene a machine with the command on it, for a test that names its own files.
+fn with_tool(scene: fn()) { scenarios.run(main, autostart: false, scene: scene) }
+
+// Runs the command on a file named `catalog`. A current script goes in one named `current`.
+fn run_on(catalog: Str, options: Str = "", current: Str? = none) -> CommandResult {
+  var outcome = CommandResult {}
+  with_tool(() => {
+    write_file("catalog", catalog)
+    if current is some(script) { write_file("current", script) }
+    outcome =
+      run_command("catalog {options}{if current is none { "" } else { " --current current" }}")
   })
+
+  outcome
 }
+
+fn printed(output: Str) -> CommandResult { CommandResult { stdout: output } }
 
 fn refused(exit_code: u8, message: Str) -> CommandResult {
   CommandResult { exit_code, stderr: "helpscript: {message}\n" }
 }
 
 test "it prints the script and its summary" with scenarios {
-  with_tool(() => {
-    expect run_command("printer") == CommandResult { stdout: printer_output }
-  })
+  expect run_on(printer) == printed(printer_output)
 }
 
 test "it compares the script with the current one" with scenarios {
@@ -62,47 +70,33 @@ test "it compares the script with the current one" with scenarios {
     - corrupt driver: gets the wrong fix, for old driver
 
     """
-  with_tool(() => {
-    expect run_command("printer --current current")
-      == CommandResult { stdout: printer_output + comparison }
-  })
+  expect run_on(printer, current: printer_current) == printed(printer_output + comparison)
 }
 
 test "its own output can be the current script" with scenarios {
-  with_tool(() => {
-    write_file("saved", run_command("printer --current current").stdout)
-    again = run_command("printer --current saved").stdout
-    expect again.contains("Both scripts take the same effort.") and not again.contains("Flaws")
-  })
+  again = run_on(printer, current: run_on(printer, current: printer_current).stdout).stdout
+  expect again.contains("Both scripts take the same effort.") and not again.contains("Flaws")
 }
 
 test "a note below the current script may have colors in it" with scenarios {
-  with_tool(() => {
-    write_file("noted", concat([current, "---\n\u{1b}[1mApproved\u{1b}[0m\n"]))
-    expect run_command("printer --current noted") == run_command("printer --current current")
-  })
+  noted = "{printer_current}---\n\u{1b}[1mApproved\u{1b}[0m\n"
+  expect run_on(printer, current: noted) == run_on(printer, current: printer_current)
 }
 
 test "a catalog that the quick reader declines gets the same script" with scenarios {
-  with_tool(() => {
-    write_file("odd", concat([
-      "# This line is too long for its buffer{".".repeat(20_000)}\n",
-      printer,
-    ]))
-    expect run_command("odd") == CommandResult { stdout: printer_output }
-  })
+  comment = "# This line is too long for its buffer{".".repeat(20_000)}\n"
+  expect run_on(comment + printer) == printed(printer_output)
 }
 
+const too_large = "the total frequency times the largest effort is above 100000000000000000"
+
 test "bad input gets a message and no script" with scenarios {
+  typo = "fault 1: a\ncheck 1: q\n  yes: b\n"
+  expect run_on(typo) == refused(1, "catalog:3: no fault is named \"b\"")
+  expect run_on(printer, current: typo) == refused(1, "current:1: expected `1. QUESTION`")
+  expect run_on("") == refused(1, "catalog: there are no faults")
+  expect run_on("fault 1000000000: a\ncheck 1000000000: q\n  yes: a\n") == refused(1, too_large)
   with_tool(() => {
-    write_file("typo", "fault 1: a\ncheck 1: q\n  yes: b\n")
-    write_file("empty", "")
-    write_file("huge", "fault 1000000000: a\ncheck 1000000000: q\n  yes: a\n")
-    expect run_command("typo") == refused(1, "typo:3: no fault is named \"b\"")
-    expect run_command("printer --current typo") == refused(1, "typo:1: expected `1. QUESTION`")
-    expect run_command("empty") == refused(1, "empty: there are no faults")
-    expect run_command("huge")
-      == refused(1, "the total frequency times the largest effort is above 100000000000000000")
     expect run_command("absent") == refused(2, "\"absent\": no such file or folder")
     expect run_command("").exit_code == 2
   })
@@ -124,13 +118,13 @@ test "a damaged catalog is solved or refused" (position: u16, new_byte: u8?) {
 
 // Random damage nearly always gets a script refused, so this tries every position.
 test "a damaged script is compared or refused" {
-  catalog = catalog_file.read(printer.utf8_lossy())
+  catalog = catalog_file.read(printer)
   shortest = planner.shortest_script(catalog)
   new_bytes: List<u8?> = [none, '1', '4', '#', ' ', '\n', 0xff]
   var accepted = 0
-  for position in 0..current.size {
+  for position in 0..printer_current.size {
     for new_byte in new_bytes {
-      file = damaged(current, u16(position), new_byte)
+      file = damaged(printer_current, u16(position), new_byte)
       script = script_file.read(file, catalog) catch _ { continue }
       accepted += 1
       comparison = report.comparison(catalog, shortest, script)
@@ -148,10 +142,7 @@ fn long_catalog() -> Text {
 
 // The quick reader takes the file a buffer at a time, and main has to hand it every piece.
 test "the check that matters can be at the end of a long file" with scenarios {
-  with_tool(() => {
-    write_file("long", long_catalog())
-    expect run_command("long").stdout.starts_with("1. last\n   yes: fix a\n   no: fix b\n---\n")
-  })
+  expect run_on(long_catalog()).stdout.starts_with("1. last\n   yes: fix a\n   no: fix b\n---\n")
 }
 
 test "a failed read or write is reported, and never gives a different script" with scenarios {
@@ -170,13 +161,6 @@ test "a failed read or write is reported, and never gives a different script" wi
       }
     })
   })
-}
-
-fn expect_output(catalog: Str, script: Str?, output: Str) {
-  write_file("catalog", catalog)
-  if script is some(text) { write_file("current", text) }
-  expect run_command(if script is none { "catalog" } else { "catalog --current current" })
-    == CommandResult { stdout: output }
 }
 
 const with_cures = """
@@ -246,11 +230,11 @@ const router_output = """
   """
 
 test "a fix is tried when that's less bother than asking" with scenarios {
-  with_tool(() => expect_output(with_cures, none, with_cures_output))
+  expect run_on(with_cures) == printed(with_cures_output)
 }
 
 test "faults without a fix end as they would in a catalog with none" with scenarios {
-  with_tool(() => expect_output(router, none, router_output))
+  expect run_on(router) == printed(router_output)
 }
 
 test "a fault that never occurs is cured too" with scenarios {
@@ -280,7 +264,7 @@ test "a fault that never occurs is cured too" with scenarios {
     No check separates: worn roller, dusty sensor, dead board
 
     """
-  with_tool(() => expect_output(catalog, none, output))
+  expect run_on(catalog) == printed(output)
 }
 
 test "a tie goes to the easier step, then to a fix, and then to the first listed" with scenarios {
@@ -324,7 +308,7 @@ test "a tie goes to the easier step, then to a fix, and then to the first listed
     No check separates: b, d
 
     """
-  with_tool(() => expect_output(catalog, none, output))
+  expect run_on(catalog) == printed(output)
 }
 
 test "the current script pays for the fixes at its endings" with scenarios {
@@ -354,7 +338,7 @@ test "the current script pays for the fixes at its endings" with scenarios {
     - step 2 rules nothing out for paper jam, old driver, corrupt driver
 
     """
-  with_tool(() => expect_output(with_cures, script, with_cures_output + comparison))
+  expect run_on(with_cures, current: script) == printed(with_cures_output + comparison)
 }
 
 test "the flaws of a current script with fixes are found" with scenarios {
@@ -386,23 +370,14 @@ test "the flaws of a current script with fixes are found" with scenarios {
     - step 3 rules nothing out for outage
 
     """
-  with_tool(() => expect_output(router, script, router_output + comparison))
+  expect run_on(router, current: script) == printed(router_output + comparison)
 }
 
 test "a bad fix gets a message and no script" with scenarios {
-  with_tool(() => {
-    write_file(
-      "typo",
-      "fault 1: paper jam\nfix 5: Clear the paper path.\n  cures: paper jam, toner\n",
-    )
-    write_file(
-      "huge",
-      "fault 2: paper jam\nfix 50000000000000001: Clear the paper path.\n  cures: paper jam\n",
-    )
-    expect run_command("typo") == refused(1, "typo:3: no fault is named \"toner\"")
-    expect run_command("huge")
-      == refused(1, "the total frequency times the largest effort is above 100000000000000000")
-  })
+  typo = "fault 1: paper jam\nfix 5: Clear the paper path.\n  cures: paper jam, toner\n"
+  huge = "fault 2: paper jam\nfix 50000000000000001: Clear the paper path.\n  cures: paper jam\n"
+  expect run_on(typo) == refused(1, "catalog:3: no fault is named \"toner\"")
+  expect run_on(huge) == refused(1, too_large)
 }
 
 const two_checks = """
@@ -419,11 +394,6 @@ const two_checks = """
 
   """
 
-fn run_with(catalog: Str, options: Str) -> CommandResult {
-  write_file("catalog", catalog)
-  run_command("catalog {options}")
-}
-
 test "the script opens with a chosen question" with scenarios {
   output = """
     1. Is any paper stuck?
@@ -438,9 +408,7 @@ test "the script opens with a chosen question" with scenarios {
 
     """
   options = `--first "Is any paper stuck?"`
-  with_tool(() => {
-    expect run_with(two_checks, options) == CommandResult { stdout: output }
-  })
+  expect run_on(two_checks, options) == printed(output)
 }
 
 test "an opening that costs nothing extra is still named" with scenarios {
@@ -457,9 +425,7 @@ test "an opening that costs nothing extra is still named" with scenarios {
 
     """
   options = `--first "Is the power light on?"`
-  with_tool(() => {
-    expect run_with(two_checks, options) == CommandResult { stdout: output }
-  })
+  expect run_on(two_checks, options) == printed(output)
 }
 
 test "it can open with a fix, and spaces around the text don't count" with scenarios {
@@ -478,9 +444,7 @@ test "it can open with a fix, and spaces around the text don't count" with scena
 
     """
   options = `--first " Plug it in. "`
-  with_tool(() => {
-    expect run_with(with_cures, options) == CommandResult { stdout: output }
-  })
+  expect run_on(with_cures, options) == printed(output)
 }
 
 test "a second opening question gets a step under each answer" with scenarios {
@@ -526,9 +490,7 @@ test "a second opening question gets a step under each answer" with scenarios {
 
     """
   options = `--first "Where are you signing in?" --first "Do you see an error?"`
-  with_tool(() => {
-    expect run_with(catalog, options) == CommandResult { stdout: output }
-  })
+  expect run_on(catalog, options) == printed(output)
 }
 
 test "the comparison is with the script that has the opening" with scenarios {
@@ -583,12 +545,8 @@ test "the comparison is with the script that has the opening" with scenarios {
     bad socket             1       10        10
 
     """
-  options =
-    `--first "Restart the router." --first "Is your area on the outage map?" --current current`
-  with_tool(() => {
-    write_file("current", script)
-    expect run_with(catalog, options) == CommandResult { stdout: output }
-  })
+  options = `--first "Restart the router." --first "Is your area on the outage map?"`
+  expect run_on(catalog, options, current: script) == printed(output)
 }
 
 test "a current script without the opening may take less effort" with scenarios {
@@ -630,27 +588,20 @@ test "a current script without the opening may take less effort" with scenarios 
     corrupt driver          1       14        14
 
     """
-  options = `--first "Is any paper stuck?" --current current`
-  with_tool(() => {
-    write_file("current", script)
-    expect run_with(with_cures, options) == CommandResult { stdout: output }
-  })
+  options = `--first "Is any paper stuck?"`
+  expect run_on(with_cures, options, current: script) == printed(output)
 }
 
 test "an opening step has to be in the catalog, exactly" with scenarios {
   text = each("Is the toner low?", "is any paper stuck?", "Is any  paper stuck?", "paper jam", "")
-  with_tool(() => {
-    expect run_with(two_checks, "--first \"{text}\"")
-      == refused(2, "--first: the catalog has no question or fix \"{text}\"")
-  })
+  expect run_on(two_checks, "--first \"{text}\"")
+    == refused(2, "--first: the catalog has no question or fix \"{text}\"")
 }
 
 test "an opening step can't be given twice" with scenarios {
   again = each("Is any paper stuck?", " Is any paper stuck? ")
-  with_tool(() => {
-    expect run_with(two_checks, "--first \"Is any paper stuck?\" --first \"{again}\"")
-      == refused(2, `--first: "Is any paper stuck?" is given twice`)
-  })
+  expect run_on(two_checks, "--first \"Is any paper stuck?\" --first \"{again}\"")
+    == refused(2, `--first: "Is any paper stuck?" is given twice`)
 }
 
 test "an opening question that narrows nothing is never asked, and the summary says so"
@@ -663,10 +614,7 @@ test "an opening question that narrows nothing is never asked, and the summary s
     No check separates: a, b
 
     """
-  with_tool(() => {
-    expect run_with("fault 1: a\nfault 1: b\ncheck 3: q\n  yes: *\n", "--first q")
-      == CommandResult { stdout: output }
-  })
+  expect run_on("fault 1: a\nfault 1: b\ncheck 3: q\n  yes: *\n", "--first q") == printed(output)
 }
 
 test "the opening steps that are left out are named in the order given" with scenarios {
@@ -700,9 +648,7 @@ test "the opening steps that are left out are named in the order given" with sce
 
     """
   options = `--first "Do you accept the terms?" --first "Restart it." --first "Clear it."`
-  with_tool(() => {
-    expect run_with(catalog, options) == CommandResult { stdout: output }
-  })
+  expect run_on(catalog, options) == printed(output)
 }
 
 test "the help lists --first" with scenarios {
@@ -722,10 +668,8 @@ test "a fix whose first line is commented out doesn't answer the check above" wi
       cures: jam
 
     """
-  with_tool(() => {
-    expect run_with(catalog, "")
-      == refused(1, "catalog:9: `cures` can't be a check's answer. Is a fix's first line missing?")
-  })
+  expect run_on(catalog)
+    == refused(1, "catalog:9: `cures` can't be a check's answer. Is a fix's first line missing?")
 }
 
 test "with an opening, the verdict on a script that gives a wrong fix says so" with scenarios {
@@ -749,11 +693,8 @@ test "with an opening, the verdict on a script that gives a wrong fix says so" w
     - ink: gets the wrong fix, for jam
 
     """
-  options = `--first "Is paper stuck?" --current current`
-  with_tool(() => {
-    write_file("current", "fix jam\n")
-    expect run_with(catalog, options) == CommandResult { stdout: output }
-  })
+  options = `--first "Is paper stuck?"`
+  expect run_on(catalog, options, current: "fix jam\n") == printed(output)
 }
 
 test "and on one whose ending is vague, even for faults that never occur" with scenarios {
@@ -796,11 +737,9 @@ test "and on one whose ending is vague, even for faults that never occur" with s
     - cable: its ending also lists ink, which the checks can rule out
 
     """
-  options = `--first "Is paper stuck?" --current current`
-  with_tool(() => {
-    write_file("current", "1. Does it blink?\n   yes: fix jam\n   no: fix ink, cable\n")
-    expect run_with(catalog, options) == CommandResult { stdout: output }
-  })
+  options = `--first "Is paper stuck?"`
+  script = "1. Does it blink?\n   yes: fix jam\n   no: fix ink, cable\n"
+  expect run_on(catalog, options, current: script) == printed(output)
 }
 
 test "a step that rules nothing out isn't a flawed ending" with scenarios {
@@ -854,11 +793,8 @@ test "a step that rules nothing out isn't a flawed ending" with scenarios {
     - step 3 rules nothing out for ink
 
     """
-  options = `--first "Is paper stuck?" --first "Light on?" --current current`
-  with_tool(() => {
-    write_file("current", script)
-    expect run_with(catalog, options) == CommandResult { stdout: output }
-  })
+  options = `--first "Is paper stuck?" --first "Light on?"`
+  expect run_on(catalog, options, current: script) == printed(output)
 }
 
 test "a current script that sends cured customers on is refused" with scenarios {
@@ -879,11 +815,8 @@ test "a current script that sends cured customers on is refused" with scenarios 
        solved: done (ink)
 
     """
-  with_tool(() => {
-    write_file("current", script)
-    expect run_with(catalog, "--current current")
-      == refused(1, "current:2: cured customers stop here, so `solved` can't go to a step")
-  })
+  expect run_on(catalog, current: script)
+    == refused(1, "current:2: cured customers stop here, so `solved` can't go to a step")
 }
 
 const pasted_break =
@@ -899,18 +832,11 @@ test "a fault isn't lost behind a comment and a pasted line break" with scenario
       no: *
 
     """
-  with_tool(() => {
-    expect run_with(catalog, "") == refused(1, "catalog:2: {pasted_break}")
-  })
+  expect run_on(catalog) == refused(1, "catalog:2: {pasted_break}")
 }
 
 test "nor is an answer in the current script" with scenarios {
   catalog = "fault 5: jam\nfault 3: ink\ncheck 1: Is paper stuck?\n  yes: jam\n  no: ink\n"
-  with_tool(() => {
-    write_file(
-      "current",
-      "1. Is paper stuck?\n   yes: fix jam\n   # a note\u{2029}   no: fix ink\n",
-    )
-    expect run_with(catalog, "--current current") == refused(1, "current:3: {pasted_break}")
-  })
+  script = "1. Is paper stuck?\n   yes: fix jam\n   # a note\u{2029}   no: fix ink\n"
+  expect run_on(catalog, current: script) == refused(1, "current:3: {pasted_break}")
 }
