@@ -1,29 +1,10 @@
 // These tests run the real main on a simulated machine.
 import server/scenarios { CommandResult, run_command, write_file }
+import ./command/catalogs {
+  jam_and_ink, jam_fix, jam_ink_and_cable, light_check, paper_check, printer, printer_current,
+  printer_output, router, router_output, two_checks, with_cures, with_cures_output,
+}
 import ./planner
-
-const printer: Str = embed "../examples/printer.txt"
-const printer_current: Str = embed "../examples/printer-current.txt"
-
-const printer_output = """
-  1. What does the power light show?
-     nothing: fix unplugged
-     it blinks: go to 2
-     it's steady: go to 3
-  2. Does the printer's screen show an ink drop?
-     yes: fix out of ink
-     no: fix paper jam
-  3. Does your computer list the printer as ready?
-     no: fix printer is offline
-     yes: go to 4
-  4. Restart your computer. Does it print now?
-     yes: fix stuck print queue
-     no: fix old driver, corrupt driver
-  ---
-  Shortest script: average effort 5.38, total 538 over 100 cases
-  No check separates: old driver, corrupt driver
-
-  """
 
 // Gives the scene a machine with the command on it, for a test that names its own files.
 fn with_tool(scene: fn()) { scenarios.run(main, autostart: false, scene: scene) }
@@ -162,72 +143,6 @@ test "a failed read or write is reported, and never gives a different script" wi
     })
   })
 }
-
-const with_cures = """
-  fault 6: paper jam
-  fault 3: unplugged
-  fault 1: old driver
-  fault 1: corrupt driver
-
-  check 1: Is the power light on?
-    no: unplugged
-    yes: *
-
-  check 4: Is any paper stuck?
-    yes: paper jam
-    no: *
-
-  fix 2: Plug it in.
-    cures: unplugged
-  fix 5: Clear the paper path.
-    cures: paper jam
-  fix 8: Reinstall the driver.
-    cures: corrupt driver, old driver
-
-  """
-
-const with_cures_output = """
-  1. Is the power light on?
-     no: go to 2
-     yes: go to 3
-  2. Plug it in.
-     solved: done (unplugged)
-  3. Clear the paper path.
-     solved: done (paper jam)
-     not solved: go to 4
-  4. Reinstall the driver.
-     solved: done (old driver, corrupt driver)
-  ---
-  Shortest script: average effort 6.64, total 73 over 11 cases
-  No check separates: old driver, corrupt driver
-
-  """
-
-const router = """
-  fault 5: stale session
-  fault 2: outage
-  fault 1: bad cable
-  fault 1: bad socket
-  fix 2: Restart the router.
-    cures: stale session
-  check 3: Is your area on the outage map?
-    yes: outage
-    no: *
-
-  """
-
-const router_output = """
-  1. Restart the router.
-     solved: done (stale session)
-     not solved: go to 2
-  2. Is your area on the outage map?
-     yes: fix outage
-     no: fix bad cable, bad socket
-  ---
-  Shortest script: average effort 3.33, total 30 over 9 cases
-  No check separates: stale session, bad cable, bad socket
-
-  """
 
 test "a fix is tried when that's less bother than asking" with scenarios {
   expect run_on(with_cures) == printed(with_cures_output)
@@ -379,20 +294,6 @@ test "a bad fix gets a message and no script" with scenarios {
   expect run_on(typo) == refused(1, "catalog:3: no fault is named \"toner\"")
   expect run_on(huge) == refused(1, too_large)
 }
-
-const two_checks = """
-  fault 6: paper jam
-  fault 3: unplugged
-  fault 1: old driver
-  fault 1: corrupt driver
-  check 1: Is the power light on?
-    no: unplugged
-    yes: paper jam, old driver, corrupt driver
-  check 4: Is any paper stuck?
-    yes: paper jam
-    no: unplugged, old driver, corrupt driver
-
-  """
 
 test "the script opens with a chosen question" with scenarios {
   output = """
@@ -618,21 +519,8 @@ test "an opening question that narrows nothing is never asked, and the summary s
 }
 
 test "the opening steps that are left out are named in the order given" with scenarios {
-  catalog = """
-    fault 5: jam
-    fault 3: ink
-    fault 2: cable
-    fix 1: Clear it.
-      cures: jam
-    check 1: Do you accept the terms?
-      yes: jam, ink, cable
-    fix 2: Restart it.
-      cures: jam
-    check 1: Light on?
-      yes: jam, ink
-      no: cable
-
-    """
+  terms_check = "check 1: Do you accept the terms?\n  yes: jam, ink, cable\n"
+  catalog = jam_ink_and_cable + jam_fix(1) + terms_check + jam_fix(2, "Restart it.") + light_check
   output = """
     1. Restart it.
        solved: done (jam)
@@ -656,24 +544,13 @@ test "the help lists --first" with scenarios {
 }
 
 test "a fix whose first line is commented out doesn't answer the check above" with scenarios {
-  catalog = """
-    fault 5: jam
-    fault 3: ink
-    fault 2: cable
-    check 1: Light on?
-      no: cable
-      yes: *
-
-    # fix 5: Clear it.
-      cures: jam
-
-    """
+  catalog = jam_ink_and_cable + "check 1: Light on?\n  no: cable\n  yes: *\n\n# " + jam_fix(5)
   expect run_on(catalog)
     == refused(1, "catalog:9: `cures` can't be a check's answer. Is a fix's first line missing?")
 }
 
 test "with an opening, the verdict on a script that gives a wrong fix says so" with scenarios {
-  catalog = "fault 5: jam\nfault 3: ink\ncheck 1: Is paper stuck?\n  yes: jam\n  no: ink\n"
+  catalog = jam_and_ink + paper_check(1)
   output = """
     1. Is paper stuck?
        yes: fix jam
@@ -698,21 +575,9 @@ test "with an opening, the verdict on a script that gives a wrong fix says so" w
 }
 
 test "and on one whose ending is vague, even for faults that never occur" with scenarios {
-  catalog = """
-    fault 5: jam
-    fault 0: ink
-    fault 0: cable
-    check 4: Is paper stuck?
-      yes: jam
-      no: ink, cable
-    check 1: Does it blink?
-      yes: jam
-      no: ink, cable
-    check 1: Light on?
-      yes: jam, ink
-      no: cable
-
-    """
+  blink_check = "check 1: Does it blink?\n  yes: jam\n  no: ink, cable\n"
+  catalog =
+    "fault 5: jam\nfault 0: ink\nfault 0: cable\n" + paper_check(4) + blink_check + light_check
   output = """
     1. Is paper stuck?
        yes: fix jam
@@ -743,20 +608,7 @@ test "and on one whose ending is vague, even for faults that never occur" with s
 }
 
 test "a step that rules nothing out isn't a flawed ending" with scenarios {
-  catalog = """
-    fault 5: jam
-    fault 3: ink
-    fault 2: cable
-    check 9: Is paper stuck?
-      yes: jam
-      no: ink, cable
-    check 1: Light on?
-      yes: jam, ink
-      no: cable
-    fix 2: Clear it.
-      cures: jam
-
-    """
+  catalog = jam_ink_and_cable + paper_check(9) + light_check + jam_fix(2)
   script = """
     1. Clear it.
        solved: go to the survey
@@ -798,15 +650,7 @@ test "a step that rules nothing out isn't a flawed ending" with scenarios {
 }
 
 test "a current script that sends cured customers on is refused" with scenarios {
-  catalog = """
-    fault 5: jam
-    fault 3: ink
-    fix 2: Clear it.
-      cures: jam
-    fix 4: Change the ink.
-      cures: ink
-
-    """
+  catalog = jam_and_ink + jam_fix(2) + "fix 4: Change the ink.\n  cures: ink\n"
   script = """
     1. Clear it.
        solved: go to 2
@@ -823,20 +667,12 @@ const pasted_break =
   "the line has a control character, U+2028 or U+2029, that may look like a break"
 
 test "a fault isn't lost behind a comment and a pasted line break" with scenarios {
-  catalog = """
-    fault 5: jam
-    # a note\u{2028}fault 3: cable
-    fault 2: ink
-    check 1: Is paper stuck?
-      yes: jam
-      no: *
-
-    """
+  catalog = "fault 5: jam\n# a note\u{2028}fault 3: cable\nfault 2: ink\n" + paper_check(1)
   expect run_on(catalog) == refused(1, "catalog:2: {pasted_break}")
 }
 
 test "nor is an answer in the current script" with scenarios {
-  catalog = "fault 5: jam\nfault 3: ink\ncheck 1: Is paper stuck?\n  yes: jam\n  no: ink\n"
+  catalog = jam_and_ink + paper_check(1)
   script = "1. Is paper stuck?\n   yes: fix jam\n   # a note\u{2029}   no: fix ink\n"
   expect run_on(catalog, current: script) == refused(1, "current:3: {pasted_break}")
 }
