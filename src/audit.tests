@@ -16,7 +16,7 @@ test "the shortest script has no flaws" (sample: Sample) {
   expect flaws(planner.shortest_script(catalog), catalog).is_empty()
 }
 
-test "nor has one with fixes" (sample: SampleWithFixes) {
+test "the shortest script with fixes has no flaws" (sample: SampleWithFixes) {
   catalog = sample.catalog()
   expect flaws(planner.shortest_script(catalog), catalog).is_empty()
 }
@@ -28,7 +28,7 @@ test "a wrong or vague ending is a flaw, even for a fault that never occurs" {
   ]
 }
 
-test "so is a loop or a missing branch" {
+test "a loop or a missing branch is a flaw" {
   expect flaws_of("1. q0?\n a1: fix f0\n a0: go to 2\n2. q1?\n a1: go to 1")
     == ["f1: keeps coming back to step 1", "f2: step 2 has nowhere to go for \"a0\""]
 }

@@ -29,12 +29,27 @@ test "every fault reaches its ending, with no waste, at the lowest total" (sampl
   expect_shortest(sample.catalog())
 }
 
-test "the same holds for twenty faults" {
+test "the script for twenty faults is the plain version's" {
   expect_shortest(twenty_faults(each(4, 5, 6), each(7, 40)))
 }
 
-test "the same holds for a help center's checks" {
+test "the script for a help center's checks is the plain version's" {
   expect_shortest(help_center(each(1, 2), 9, each(12, 100)))
+}
+
+test "with fixes, every curable fault is cured, with no waste, at the lowest total" (
+  sample: SampleWithFixes,
+) {
+  expect_shortest(sample.catalog())
+}
+
+test "the script for fixes that reach across the table's rows is the plain version's" (seed: u64) {
+  catalog = help_center(seed, 5 + Int(seed % 4), Int(seed / 4 % 8))
+  expect_shortest(with_any_fixes(catalog, seed, 1 + Int(seed / 32 % 10)))
+}
+
+test "the script for twenty faults and some fixes is the plain version's" {
+  expect_shortest(with_any_fixes(twenty_faults(4, 5), each(1, 2), 4))
 }
 
 test "with nothing to ask, the script is one ending" {
@@ -45,17 +60,6 @@ test "with nothing to ask, the script is one ending" {
 test "a fault that never occurs is still told apart, by the easiest check" {
   planned = shortest_script(catalog_of([0, 0], [(0, "00"), (5, "01"), (2, "10"), (2, "01")]))
   expect planned.steps.map(step => step.action) == [2]
-}
-
-test "the same holds with fixes" (sample: SampleWithFixes) { expect_shortest(sample.catalog()) }
-
-test "the same holds for fixes that reach across the table's rows" (seed: u64) {
-  catalog = help_center(seed, 5 + Int(seed % 4), Int(seed / 4 % 8))
-  expect_shortest(with_any_fixes(catalog, seed, 1 + Int(seed / 32 % 10)))
-}
-
-test "the same holds for twenty faults and some fixes" {
-  expect_shortest(with_any_fixes(twenty_faults(4, 5), each(1, 2), 4))
 }
 
 test "a lone fault's fix is tried, even if it never occurs" {
@@ -75,12 +79,15 @@ test "an opening comes first, and the rest is as short as can be" (sample: Sampl
   expect_shortest(catalog, any_opening(catalog, seed))
 }
 
-test "an opening may have fixes" (sample: SampleWithFixes, seed: u64) {
+test "an opening that may have fixes comes first, and the rest is as short as can be" (
+  sample: SampleWithFixes,
+  seed: u64,
+) {
   catalog = sample.catalog()
   expect_shortest(catalog, any_opening(catalog, seed))
 }
 
-test "an opening works for twenty faults" {
+test "the script for twenty faults and an opening is the plain version's" {
   catalog = with_any_fixes(twenty_faults(4, 7), 1, each(0, 4))
   expect_shortest(catalog, any_opening(catalog, each(1, 2, 3)))
 }

@@ -111,7 +111,7 @@ test "it accepts no damaged file that the plain reader wouldn't" (seed: u64) {
   }
 }
 
-test "nor one with any byte changed" {
+test "it accepts no file with a byte changed that the plain reader wouldn't" {
   file = "fault 3: a\nfault 1: bé\ncheck 1: q\n y: a, bé\n n:\ncheck 2: r\n y: a\n n: *\n".bytes
   byte: u8 =
     each(0, '\t', '\n', '\r', ' ', ',', ':', '*', '#', 'a', 'q', 'y', 'n', 0x7f, 0xc2, 0xff)

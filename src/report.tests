@@ -140,7 +140,9 @@ test "the printed total and groups are those of the printed script" (sample: Sam
   expect_true_summary(sample.catalog())
 }
 
-test "with fixes too, and everyone who can be cured is" (sample: SampleWithFixes) {
+test "the printed script cures everyone who can be cured, for the printed total" (
+  sample: SampleWithFixes,
+) {
   expect_true_summary(sample.catalog())
 }
 
@@ -149,7 +151,7 @@ test "the printed total includes the opening" (sample: SampleWithFixes, seed: u6
   expect_true_summary(catalog, any_opening(catalog, seed))
 }
 
-test "each opening step is in the script or named as left out, and never both" (
+test "each opening action is in the script or named as left out, and never both" (
   sample: SampleWithFixes,
   seed: u64,
 ) {
@@ -212,11 +214,14 @@ test "the comparison is true of any current script" (sample: Sample) {
   expect_true_comparison(sample.catalog())
 }
 
-test "and of any that has fixes" (sample: SampleWithFixes) {
+test "the comparison is true of any current script that has fixes" (sample: SampleWithFixes) {
   expect_true_comparison(sample.catalog())
 }
 
-test "and when the printed script has an opening" (sample: SampleWithFixes, seed: u64) {
+test "the comparison is true when the printed script has an opening" (
+  sample: SampleWithFixes,
+  seed: u64,
+) {
   catalog = sample.catalog()
   expect_true_comparison(catalog, any_opening(catalog, seed))
 }

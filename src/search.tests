@@ -23,16 +23,16 @@ test "it agrees with the full table" (sample: Sample) {
   expect_same_as_full_table(sample.catalog())
 }
 
-test "it agrees on a help center's catalogs" (seed: u64, size: u8) {
+test "it agrees with the full table on a help center's catalogs" (seed: u64, size: u8) {
   var rng = random.new(seed)
   expect_same_as_full_table(help_center(seed, 6 + rng.below(6), 5 + Int(size) / 4))
 }
 
-test "it agrees on twenty faults" {
+test "it agrees with the full table on twenty faults" {
   expect_same_as_full_table(twenty_faults(each(7, 8), each(9, 25)))
 }
 
-test "it agrees on the sets that an opening leaves" (seed: u64, size: u8) {
+test "it agrees with the full table on the sets that an opening leaves" (seed: u64, size: u8) {
   catalog = help_center(seed, 11, 5 + Int(size) / 4)
   expect_same_as_full_table(catalog, any_opening(catalog, seed))
 }

@@ -39,7 +39,7 @@ test "it's never above a set's lowest total" (sample: Sample) {
   expect_bounds_hold(sample.catalog())
 }
 
-test "nor for a help center's checks, with efforts that differ widely" (seed: u64) {
+test "the bound holds for a help center's checks, with efforts that differ widely" (seed: u64) {
   var rng = random.new(seed)
   catalog = help_center(seed, 2 + rng.below(8), rng.below(15))
   efforts = catalog.actions.map(check => check.answer_count() * rng.below(9))
