@@ -113,3 +113,19 @@ pub fn paper_check(effort: Int) -> Text { "check {effort}: Is paper stuck?\n  ye
 pub fn jam_fix(effort: Int, text: Str = "Clear it.") -> Text {
   "fix {effort}: {text}\n  cures: jam\n"
 }
+
+pub const light_and_paper =
+  "fault 5: jam\nfault 2: ink\nfault 1: cable\n" + light_check + paper_check(3)
+
+pub const light_and_paper_output = """
+  1. Is paper stuck?
+     yes: fix jam
+     no: go to 2
+  2. Light on?
+     yes: fix ink
+     no: fix cable
+  ---
+  Shortest script: average effort 3.38, total 27 over 8 cases
+  The checks tell every fault apart.
+
+  """

@@ -2,8 +2,9 @@
 import server/scenarios
 import ../main { printed, run_on }
 import ./catalogs {
-  jam_and_ink, jam_fix, jam_ink_and_cable, light_check, paper_check, printer, printer_current,
-  printer_output, router, router_output, with_cures, with_cures_output,
+  jam_and_ink, jam_fix, jam_ink_and_cable, light_and_paper, light_and_paper_output, light_check,
+  paper_check, printer, printer_current, printer_output, router, router_output, with_cures,
+  with_cures_output,
 }
 
 test "it compares the script with the current one" with scenarios {
@@ -36,6 +37,73 @@ test "its own output can be the current script" with scenarios {
 test "a note below the current script may have colors in it" with scenarios {
   noted = "{printer_current}---\n\u{1b}[1mApproved\u{1b}[0m\n"
   expect run_on(printer, current: noted) == run_on(printer, current: printer_current)
+}
+
+const looping_script = """
+  1. Light on?
+     yes: go to 2
+     no: fix cable
+  2. Is paper stuck?
+     yes: fix jam
+     no: go to 1
+
+  """
+
+test "a current script with a loop has no total" with scenarios {
+  comparison = """
+
+    Current script: no total, as some faults never reach an ending
+
+    Fault  Frequency  Current  Shortest
+    jam            5        4         3
+    ink            2        -         4
+    cable          1        1         4
+
+    Flaws in the current script:
+    - ink: keeps coming back to step 1
+
+    """
+  expect run_on(light_and_paper, current: looping_script)
+    == printed(light_and_paper_output + comparison)
+}
+
+fn as_on_windows(file: Str) -> Text { "\u{feff}" + file.replace("\n", "\r\n") }
+
+test "an earlier output reads back with a byte-order mark and CR LF" with scenarios {
+  earlier = run_on(light_and_paper, current: looping_script).stdout
+  comparison = """
+
+    Current script: average effort 3.38, total 27 over 8 cases
+    Both scripts take the same effort.
+
+    Fault  Frequency  Current  Shortest
+    jam            5        3         3
+    ink            2        4         4
+    cable          1        4         4
+
+    """
+  expect run_on(as_on_windows(light_and_paper), current: as_on_windows(earlier))
+    == printed(light_and_paper_output + comparison)
+}
+
+test "without an opening, a lower total is put down to flawed endings" with scenarios {
+  script = "1. Light on?\n   yes: fix jam, ink\n   no: fix cable\n"
+  comparison = """
+
+    Current script: average effort 1.00, total 8 over 8 cases
+    The current script takes less effort only because some of its endings are flawed.
+
+    Fault  Frequency  Current  Shortest
+    jam            5        1         3
+    ink            2        1         4
+    cable          1        1         4
+
+    Flaws in the current script:
+    - jam: its ending also lists ink, which the checks can rule out
+    - ink: its ending also lists jam, which the checks can rule out
+
+    """
+  expect run_on(light_and_paper, current: script) == printed(light_and_paper_output + comparison)
 }
 
 test "the current script pays for the fixes at its endings" with scenarios {

@@ -115,6 +115,20 @@ test "an opening question that narrows nothing is never asked, and the summary s
   expect run_on("fault 1: a\nfault 1: b\ncheck 3: q\n  yes: *\n", "--first q") == printed(output)
 }
 
+test "a lone fault is asked nothing, even an opening question that begins with a dash"
+    with scenarios {
+  output = """
+    fix jam
+    ---
+    Shortest script with this opening: average effort 0.00, total 0 over 1 case
+    Left out of the opening, as it would help nobody: -- Ready? --
+    The checks tell every fault apart.
+
+    """
+  expect run_on("fault 1: jam\ncheck 2: -- Ready? --\n  yes: jam\n", `"--first=-- Ready? --"`)
+    == printed(output)
+}
+
 test "what is left out of the opening is named in the order given" with scenarios {
   terms_check = "check 1: Do you accept the terms?\n  yes: jam, ink, cable\n"
   catalog = jam_ink_and_cable + jam_fix(1) + terms_check + jam_fix(2, "Restart it.") + light_check

@@ -1,7 +1,7 @@
 // The messages and exit codes for files that the command can't use.
 import server/scenarios { run_command }
 import ../main { refused, run_on, with_tool }
-import ./catalogs { jam_and_ink, jam_fix, jam_ink_and_cable, paper_check, printer }
+import ./catalogs { jam_and_ink, jam_fix, jam_ink_and_cable, light_and_paper, paper_check, printer }
 
 const too_large = "the total frequency times the largest effort is above 100000000000000000"
 
@@ -15,6 +15,16 @@ test "bad input gets a message and no script" with scenarios {
     expect run_command("absent") == refused(2, "\"absent\": no such file or folder")
     expect run_command("").exit_code == 2
   })
+}
+
+test "a twenty-first fault is refused" with scenarios {
+  catalog = List.filled_by(21, n => "fault 1: error {n + 1}\n").join("")
+  expect run_on(catalog) == refused(1, "catalog:21: there can be at most 20 faults")
+}
+
+test "a current script that isn't there gets a message and no script" with scenarios {
+  expect run_on(light_and_paper, "--current absent.txt")
+    == refused(2, `"absent.txt": no such file or folder`)
 }
 
 test "a bad fix gets a message and no script" with scenarios {

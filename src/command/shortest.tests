@@ -1,7 +1,9 @@
 // The script and the summary that the command prints for a catalog alone.
 import server/scenarios
 import ../main { printed, run_on }
-import ./catalogs { printer, printer_output, router, router_output, with_cures, with_cures_output }
+import ./catalogs {
+  paper_check, printer, printer_output, router, router_output, with_cures, with_cures_output,
+}
 
 test "it prints the script and its summary" with scenarios {
   expect run_on(printer) == printed(printer_output)
@@ -87,4 +89,42 @@ test "a tie goes to the easier action, then to a fix, and then to the first list
 
     """
   expect run_on(catalog) == printed(output)
+}
+
+test "if every frequency is 0, the easiest check is asked and there's no average" with scenarios {
+  drop_check = "check 2: Is there an ink drop?\n  yes: ink\n  no: jam\n"
+  output = """
+    1. Is there an ink drop?
+       yes: fix ink
+       no: fix jam
+    ---
+    Shortest script: total effort 0, as every frequency is 0
+    The checks tell every fault apart.
+
+    """
+  expect run_on("fault 0: jam\nfault 0: ink\n" + paper_check(3) + drop_check) == printed(output)
+}
+
+test "the tenth step's answers are indented as far as its question" with scenarios {
+  var catalog = ""
+  for n in 1..=11 { catalog.add("fault {12 - n}: error {n}\n") }
+  for n in 1..=10 {
+    catalog.add("check 1: Is light {n} on?\n  yes: error {n}\n  no: *\n")
+  }
+
+  var first_nine = ""
+  for n in 1..=9 {
+    first_nine.add("{n}. Is light {n} on?\n   yes: fix error {n}\n   no: go to {n + 1}\n")
+  }
+
+  rest = """
+    10. Is light 10 on?
+        yes: fix error 10
+        no: fix error 11
+    ---
+    Shortest script: average effort 4.32, total 285 over 66 cases
+    The checks tell every fault apart.
+
+    """
+  expect run_on(catalog) == printed(first_nine + rest)
 }
