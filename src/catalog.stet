@@ -156,6 +156,10 @@ pub spec fn tells_apart(action: Action, suspects: FaultSet) -> Bool {
 
 pub inline fn Action.cures(self, fault: FaultId) -> Bool { @is_fix and @answer_of[fault] == solved }
 
+// A customer who gives this answer stops. Under a check, even one that's called `solved` doesn't
+// mean that.
+pub inline fn Action.means_cured(self, answer: Int) -> Bool { @is_fix and answer == solved }
+
 // The suspects who give this answer, unless it means that they're cured.
 pub spec fn Action.going_on(self, answer: Int, suspects: FaultSet) -> FaultSet {
   if @is_fix and answer == solved { 0 } else { @faults_answering(answer, suspects) }

@@ -141,7 +141,7 @@ fn plan_step(catalog: Catalog, costs: Costs, at: Size, edit stubs: List<Stub>) -
     invariant 32 * (work_in(stubs) - work_in(old stubs)) <= answer * work_for(stub.suspects)
 
     remaining = action.faults_answering(answer, stub.suspects)
-    if action.is_fix and answer == solved {
+    if action.means_cured(answer) {
       branches.push(:ending(remaining, []))
       continue
     }

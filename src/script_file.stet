@@ -72,7 +72,7 @@ fn write_step(step: Step, index: Size, catalog: Catalog) -> Text {
         + branch_lines(catalog, written, step.branches, number.size, answer)
     )
 
-    is_solved = catalog.actions[step.action].is_fix and answer == solved
+    is_solved = catalog.actions[step.action].means_cured(answer)
     instruction = instruction_for(next, is_solved, catalog) else continue
     text.add("{indent}{answers[answer]}: {instruction}\n")
   }
@@ -114,7 +114,7 @@ pub fn read(file: Str, catalog: Catalog) -> Script {
         "this {if is_fix { "fix" } else { "check" }} has no answer \"{label}\""
       )
       if not listed.add(answer) { fail line.mistake("this answer is listed twice") }
-      if is_fix and answer == solved {
+      if catalog.actions[step.action].means_cured(answer) {
         if not is_jump(instruction) { continue }
         fail line.mistake("cured customers stop here, so `solved` can't go to a step")
       }

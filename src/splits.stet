@@ -154,7 +154,7 @@ simd fn answer_rows(
 
     for answer in 0..width {
       wanted = u8(answer)
-      going_on = if actions[index].is_fix and wanted == solved { 0 } else { everyone }
+      going_on = if actions[index].means_cured(wanted) { 0 } else { everyone }
       giving = masks.bitmask_x32(group => given[group] == wanted) & going_on
       spec before = rows
       rows[split / lanes * width + answer][split % lanes] = giving
