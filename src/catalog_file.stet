@@ -14,7 +14,7 @@ import ./catalog_format {
   Block, Listing, Pair, amount_in, are_listed, has_distinct_names, has_label, is_heading, labels_of,
   names_in, naming, pair_of, starred, unused, used,
 }
-import ./fault_set { FaultSet, has, max_faults }
+import ./fault_set { FaultId, FaultSet, has, max_faults }
 import ./lines { Line, Mistake }
 
 // In place of a list of faults, this stands for all those that give no other answer, or for all
@@ -127,7 +127,7 @@ pub fn read_fault_line(text: Str, earlier: [Fault]) -> Fault? {
 }
 
 // Reads names that are separated by commas.
-pub fn read_fault_names(line: Line, names: Str, faults: [Fault]) -> FaultSet {
+fn read_fault_names(line: Line, names: Str, faults: [Fault]) -> FaultSet {
   claim if has_distinct_names(faults) {
     succeeds == catalog_format.are_named(names_in(names.bytes), faults)
   }
@@ -148,14 +148,18 @@ pub fn read_fault_names(line: Line, names: Str, faults: [Fault]) -> FaultSet {
       }
     }
 
-    name = part.trim()
-    id = faults.find_where(fault => fault.name == name)
-      else fail line.mistake("no fault is named \"{name}\"")
-    if fault_set.has(set, id) { fail line.mistake("\"{name}\" is named twice") }
-    set |= fault_set.only(id)
+    set |= fault_set.only(read_fault_name(line, part.trim(), faults, set))
   }
 
   set
+}
+
+// Reads one name of a list, whose earlier names were those of the faults in `named`.
+pub inline fn read_fault_name(line: Line, name: Str, faults: [Fault], named: FaultSet) -> FaultId {
+  id = faults.find_where(fault => fault.name == name)
+    else fail line.mistake("no fault is named \"{name}\"")
+  if has(named, id) { fail line.mistake("\"{name}\" is named twice") }
+  id
 }
 
 fn read_entries(file: Str) -> List<Entry> {

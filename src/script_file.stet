@@ -91,52 +91,89 @@ fn instruction_for(next: Next, is_solved: Bool, catalog: Catalog) -> Text? {
   }
 }
 
+// A step's numbered line, and the indented lines below it.
+type Section { heading: Line, branches: [Line] }
+
+// Each fault's easiest fix, if it has one.
+type EasiestFixes = [Size?; max_faults]
+
+// The position of each of an action's answers, by its label.
+type Answers = Map<Text, Size>
+
+// What's looked up just once, so that a long script with a large catalog is still read quickly.
+type Reader {
+  step_count: Size,
+  easiest: EasiestFixes,
+  actions_by_prompt: Map<Text, Size>,
+  answers_by_action: Map<Size, Answers> = Map(),
+}
+
 // Accepts a script that misleads customers, since the comparison is there to report that.
 pub fn read(file: Str, catalog: Catalog) -> Script {
   body = lines.significant(above_end_mark(file))
   if body.is_empty() { fail Mistake { line: none, message: "the script is empty" } }
   easiest = catalog.easiest_fixes()
-  if body is [line] and line.text.starts_with("fix ") {
-    return Script { start: read_instruction(line, line.text, catalog, easiest, 0), steps: [] }
+  if body is [line] and line.text.strip_prefix("fix ") is some(names) {
+    return Script { start: read_ending(line, names, catalog, easiest), steps: [] }
   }
 
-  headings = body.filter(line => not line.is_indented)
-  actions = catalog.find_prompts(headings.map(line => prompt_in(line.text)))
-  var steps = List<Step>(), answers_by_action = Map<Size, Answers>(), listed = Set<Size>()
-  for line in body {
-    if line.is_indented {
-      edit step = steps.last() else fail line.mistake("an indented answer has to follow a step")
-      answers =
-        answers_by_action.get_or_insert_by(step.action, () => answers_to(step.action, catalog))
-      (label, instruction) = line.cut_at_colon("ANSWER: INSTRUCTION")
-      is_fix = catalog.actions[step.action].is_fix
-      answer = answers.get(label) else fail line.mistake(
-        "this {if is_fix { "fix" } else { "check" }} has no answer \"{label}\""
-      )
-      if not listed.add(answer) { fail line.mistake("this answer is listed twice") }
-      if catalog.actions[step.action].means_cured(answer) {
-        if not is_jump(instruction) { continue }
-        fail line.mistake("cured customers stop here, so `solved` can't go to a step")
-      }
-
-      next = read_instruction(line, instruction, catalog, easiest, headings.size)
-
-      // Nobody takes a branch for an answer that no fault gives, so the step has no room for one.
-      if answer < step.branches.size { step.branches[answer] = next }
-    } else {
-      steps.push(new_step(read_action(line, steps.size + 1, actions), catalog))
-      listed = Set()
-    }
+  sections = sections_of(body)
+  prompts = sections.map(section => prompt_in(section.heading.text))
+  var reader = Reader {
+    step_count: sections.size,
+    easiest,
+    actions_by_prompt: catalog.find_prompts(prompts),
   }
+
+  var steps = List<Step>()
+  for index, section in sections { steps.push(reader.read_step(section, index + 1, catalog)) }
 
   Script { start: :step(0), steps }
 }
 
-// It's just `go to` and a whole number, which may be too large for any step, or even for an Int.
-fn is_jump(instruction: Str) -> Bool {
-  rest = instruction.strip_prefix("go to") else return false
-  digits = rest.trim().trim_prefix("+")
-  not digits.is_empty() and rest[0].is_space() and digits.bytes.all(byte => byte.is_digit())
+fn above_end_mark(file: Str) -> Str {
+  var start = 0
+  for line in file.split('\n') {
+    if line.trim() == end_mark { return file[..start] }
+    start += line.size + 1
+  }
+
+  file
+}
+
+fn sections_of(body: [Line]) -> List<Section> {
+  var sections = List<Section>(), rest = body
+  while rest.first() is some(heading) {
+    if heading.is_indented {
+      fail heading.mistake("an indented answer has to follow a step")
+    }
+
+    below = rest[1..]
+    count = below.find_where(line => not line.is_indented) else below.size
+    sections.push(Section { heading, branches: below[..count] })
+    rest = below[count..]
+  }
+
+  sections
+}
+
+fn Reader.read_step(edit self, section: Section, number: Int, catalog: Catalog) -> Step {
+  var step = new_step(@read_heading(section.heading, number), catalog), listed = Set<Size>()
+  for line in section.branches {
+    (label, instruction) = line.cut_at_colon("ANSWER: INSTRUCTION")
+    answer = @read_label(line, label, step.action, catalog)
+    if not listed.add(answer) { fail line.mistake("this answer is listed twice") }
+    if catalog.actions[step.action].means_cured(answer) {
+      refuse_jump(line, instruction)
+    } else {
+      next = @read_instruction(line, instruction, catalog)
+
+      // Nobody takes a branch for an answer that no fault gives, so the step has no room for one.
+      if answer < step.branches.size { step.branches[answer] = next }
+    }
+  }
+
+  step
 }
 
 // Cured customers stop at a fix, even if it has no `solved` line.
@@ -150,27 +187,21 @@ fn new_step(index: Size, catalog: Catalog) -> Step {
   Step { action: index, branches }
 }
 
-fn above_end_mark(file: Str) -> Str {
-  var start = 0
-  for line in file.split('\n') {
-    if line.trim() == end_mark { return file[..start] }
-    start += line.size + 1
-  }
-
-  file
-}
-
-// Returns the action that a step's first line has.
-fn read_action(line: Line, number: Int, actions: Map<Text, Size>) -> Size {
+// Returns the step's action.
+fn Reader.read_heading(self, line: Line, number: Int) -> Size {
   if not line.text.starts_with("{number}.") { fail line.mistake("expected `{number}. QUESTION`") }
   prompt = prompt_in(line.text)
-  actions.get(prompt) else fail line.mistake("no check asks \"{prompt}\"")
+  @actions_by_prompt.get(prompt) else fail line.mistake("no check asks \"{prompt}\"")
 }
 
 fn prompt_in(heading: Str) -> Str { (heading.cut('.').1 else "").trim() }
 
-// The position of each of an action's answers, by its label.
-type Answers = Map<Text, Size>
+// Returns the action's answer that has this label.
+fn Reader.read_label(edit self, line: Line, label: Str, action: Size, catalog: Catalog) -> Size {
+  answers = @answers_by_action.get_or_insert_by(action, () => answers_to(action, catalog))
+  kind = if catalog.actions[action].is_fix { "fix" } else { "check" }
+  answers.get(label) else fail line.mistake("this {kind} has no answer \"{label}\"")
+}
 
 fn answers_to(action: Size, catalog: Catalog) -> Answers {
   var answers = Answers()
@@ -178,26 +209,53 @@ fn answers_to(action: Size, catalog: Catalog) -> Answers {
   answers
 }
 
-fn read_instruction(
-  line: Line,
-  instruction: Str,
-  catalog: Catalog,
-  easiest: [Size?; max_faults],
-  step_count: Int,
-) -> Next {
+fn Reader.read_instruction(self, line: Line, instruction: Str, catalog: Catalog) -> Next {
   if instruction.strip_prefix("fix ") is some(names) {
-    faults = catalog_file.read_fault_names(line, names, catalog.faults)
-
-    // The fixes are tried in the order that their faults are written, which the set doesn't keep.
-    fixes = names.split(',').filter_map(name => {
-      easiest[try catalog.faults.find_where(fault => fault.name == name.trim())]
-    })
-
-    return :ending(faults, fixes)
+    return read_ending(line, names, catalog, @easiest)
   }
 
-  number = instruction.strip_prefix("go to ")?.trim().to_int()
+  number = Jump.of(instruction)?.step_number()
     else fail line.mistake("expected `go to STEP` or `fix FAULT, FAULT`")
-  if number < 1 or number > step_count { fail line.mistake("there's no step {number}") }
+  if number < 1 or number > @step_count { fail line.mistake("there's no step {number}") }
   :step(number - 1)
+}
+
+// The fixes are tried in the order that their faults are written.
+fn read_ending(line: Line, names: Str, catalog: Catalog, easiest: EasiestFixes) -> Next {
+  var faults: FaultSet = 0, fixes = List<Size>()
+  for name in names.split(',') {
+    fault = catalog_file.read_fault_name(line, name.trim(), catalog.faults, faults)
+    faults |= fault_set.only(fault)
+    if easiest[fault] is some(fix) { fixes.push(fix) }
+  }
+
+  :ending(faults, fixes)
+}
+
+// Any other words for cured customers are ignored.
+fn refuse_jump(line: Line, instruction: Str) {
+  if Jump.of(instruction) is some(jump) and jump.has_whole_number() {
+    fail line.mistake("cured customers stop here, so `solved` can't go to a step")
+  }
+}
+
+// An instruction that begins with `go to`, and then a space or a tab, which is its gap.
+type Jump { gap: u8, target: Str }
+
+fn Jump.of(instruction: Str) -> Jump? {
+  rest = try instruction.strip_prefix("go to")
+  gap = try rest.get(0)
+  if gap.is_space() { Jump { gap, target: rest.trim() } } else { none }
+}
+
+// What a branch needs: a plain space, and an Int. A negative one is then refused as no such step.
+fn Jump.step_number(self) -> Int? {
+  if @gap == ' ' { @target.to_int() } else { none }
+}
+
+// What `solved` mustn't have. Either gap counts, and so do digits that are too many for an Int, but
+// a minus sign doesn't.
+fn Jump.has_whole_number(self) -> Bool {
+  digits = @target.trim_prefix("+")
+  not digits.is_empty() and digits.bytes.all(byte => byte.is_digit())
 }

@@ -73,9 +73,17 @@ test "a script that can't be understood is refused" {
   expect refusal("1. q0?\n maybe: fix f0") == "2: this check has no answer \"maybe\""
   expect refusal("1. q0?\n a0: fix f0\n a0: fix f1") == "3: this answer is listed twice"
   expect refusal("1. q0?\n a0: fix f2") == "2: no fault is named \"f2\""
+  expect refusal("1. q0?\n a0: fix f1, f1") == "2: \"f1\" is named twice"
   expect refusal("1. q0?\n a0: go to 0") == "2: there's no step 0"
   expect refusal("1. q0?\n a0: go to 2") == "2: there's no step 2"
   expect refusal("1. q0?\n a0: {each("", "fix", "go to one")}")
+    == "2: expected `go to STEP` or `fix FAULT, FAULT`"
+}
+
+test "a branch's `go to` needs a plain space, and a number that fits an Int" {
+  expect refusal("1. q0?\n a0: go to{each(" 1", " \t+01")}") == "accepted"
+  expect refusal("1. q0?\n a0: go to -1") == "2: there's no step -1"
+  expect refusal("1. q0?\n a0: go to{each("1", "\t1", " {"9".repeat(20)}")}")
     == "2: expected `go to STEP` or `fix FAULT, FAULT`"
 }
 
