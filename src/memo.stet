@@ -4,6 +4,8 @@
 // longer than solving it. So a set's place comes from a hash of its mask, and the table grows.
 part proofs/memo
 
+import ./fingerprint
+import ./probing
 import ./splits { GroupSet }
 
 pub type Finding = at_least(Int) | solved(total: Int, split: Size)
@@ -94,7 +96,6 @@ inline fn place(slots: [Slot], set: GroupSet) -> Int {
   proved require is_well_placed(slots) and used_in(slots) < slots.size
   claim is_place(slots, set, result) and slots[result].finding == finding_in(slots, set)
 
-  last = slots.size - 1
   var at = home(set, slots.size)
   spec free = free_slot(slots)
   while slots[at].set != set and slots[at].set != 0 {
@@ -102,8 +103,7 @@ inline fn place(slots: [Slot], set: GroupSet) -> Int {
     decreases slots.size - distance(slots.size, set, at)
 
     prove distance(slots.size, set, at) < distance(slots.size, set, free)
-    proof mask_wraps(slots.size, at)
-    at = (at + 1) & last
+    at = probing.next_slot(at, slots.size)
   }
 
   proof place_has_finding(slots, set, at)
@@ -113,7 +113,7 @@ inline fn place(slots: [Slot], set: GroupSet) -> Int {
 inline fn home(set: GroupSet, size: Size) -> Int {
   claim if size > 0 { 0 <= result < size }
 
-  Int((u64(set) *% 0x9e37_79b9_7f4a_7c15) >> 40) & (size - 1)
+  Int((u64(set) *% fingerprint.multiplier) >> 40) & (size - 1)
 }
 
 test "it keeps the latest finding for each set as it grows" {

@@ -13,6 +13,7 @@ import ./catalog_format {
 }
 import ./fault_set { FaultByte, FaultId, FaultSet, has, max_faults }
 import ./fingerprint
+import ./repeated_prompts
 
 // Text is examined this many bytes at a time, so the buffer has that many to spare at its end.
 const window = 32
@@ -131,7 +132,7 @@ inline fn read_file<E>(
     wording,
     proof_only(catalog_format.all_written(listing.actions, listing.faults)),
   )
-  if catalog.repeats_a_prompt() { fail Declined {} }
+  if repeated_prompts.any_in(catalog) { fail Declined {} }
   proof prompts_are_headings(listing)
   catalog
 }

@@ -41,35 +41,10 @@ proof fn Catalog.has_words(self, index: Size) {
   lines_come_back(written.labels)
 }
 
-proof fn Catalog.has_hashes(self) {
+pub proof fn Catalog.has_hashes(self) {
   claim every index, action in @actions {
     action.prompt_hash == fingerprint.hash_of(@written[index].prompt)
   }
-}
-
-// How many slots a search for the hash passes on its way to this one.
-spec fn distance(size: Int, hash: u32, at: Int) -> Int {
-  start = Int(hash >> 1) & (size - 1)
-  if at >= start { at - start } else { at + size - start }
-}
-
-spec fn is_passed(slots: [u32], hash: u32, at: Int) -> Bool {
-  every i in 0..slots.size {
-    if distance(slots.size, hash, i) < distance(slots.size, hash, at) {
-      slots[i] != 0 and slots[i] != hash
-    }
-  }
-}
-
-spec fn is_findable(slots: [u32], hash: u32) -> Bool {
-  opaque
-
-  hash != 0 and any at, slot in slots { slot == hash and is_passed(slots, hash, at) }
-}
-
-proof fn mask_wraps(size: Size, at: Size) {
-  require size & (size - 1) == 0, at < size
-  claim (at + 1) & (size - 1) == if at + 1 == size { 0 } else { at + 1 } by bits
 }
 
 pub proof fn lines_come_first(lines: [List<u8>], rest: [u8]) {

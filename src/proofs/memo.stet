@@ -46,11 +46,6 @@ spec fn free_slot(slots: [Slot]) -> Int {
   slots.find_where(slot => slot.set == 0) else 0
 }
 
-proof fn mask_wraps(size: Size, at: Size) {
-  require is_table_size(size), at < size
-  claim (at + 1) & (size - 1) == if at + 1 == size { 0 } else { at + 1 } by bits
-}
-
 proof fn place_has_finding(slots: [Slot], set: GroupSet, at: Int) {
   require is_well_placed(slots), is_place(slots, set, at)
   claim slots[at].finding == finding_in(slots, set)
