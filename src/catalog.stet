@@ -3,7 +3,10 @@
 // Throughout the program, an action is a check or a fix, and a check is never a fix. A step is one
 // of a script's numbered steps, each of which has an action. An action's prompt is what the
 // customer reads there: a check's question, or a fix's text.
-part proofs/catalog
+//
+// This file has the words that the claims use. catalog_wording.stet builds a catalog, and stores
+// its text.
+part catalog_wording, proofs/catalog_wording
 
 import ./fault_set { FaultId, FaultSet, has, listed, max_faults }
 import ./fingerprint
@@ -26,7 +29,6 @@ pub type AnswerOf = [AnswerId; max_faults]
 // Every fix has these two answers.
 pub const solved: AnswerId = 0
 pub const not_solved: AnswerId = 1
-const fix_labels: List<Text> = ["solved", "not solved"]
 
 // A check or a fix. Its words are in the catalog's `wording`, from `wording_start` on.
 pub data Action {
@@ -80,53 +82,6 @@ pub spec fn are_labels(labels: [List<u8>]) -> Bool {
 }
 
 pub spec fn is_line(text: [u8]) -> Bool { is_utf8(text) and not text.has('\n') }
-
-pub spec fn as_lines(lines: [List<u8>]) -> List<u8> { lines.flat_map(line => line + ['\n']) }
-
-// The action and its words are the written one's, which is complete.
-pub spec fn Action.stands_for(self, fault_count: Int, words: [u8], written: Written) -> Bool {
-  written.is_complete(fault_count)
-    and @effort == written.effort
-    and @is_fix == written.is_fix
-    and @prompt_hash == fingerprint.hash_of(written.prompt)
-    and words == written.prompt + ['\n'] + as_lines(written.labels)
-    and every fault in 0..max_faults { @answer_of[fault] == written.answer_of[fault] }
-}
-
-pub spec fn stand_for(
-  fault_count: Int,
-  actions: [Action],
-  wording: [u8],
-  written: [Written],
-) -> Bool {
-  opaque
-
-  claim not result or written.size == actions.size
-
-  written.size == actions.size and every index, action in actions {
-    end = actions.get(index + 1)?.wording_start else wording.size
-    action.wording_start <= end <= wording.size
-      and action.stands_for(fault_count, wording[action.wording_start..end], written[index])
-  }
-}
-
-pub fn Catalog.new(take faults: List<Fault>) -> Catalog {
-  claim result.faults == faults and result.written.size == 0
-
-  Catalog { faults, actions: [], wording: [], written: proof_only([]) }
-}
-
-pub fn Catalog.of_parts(
-  take faults: List<Fault>,
-  take actions: List<Action>,
-  take wording: List<u8>,
-  take written: ProofOnly<List<Written>>,
-) -> Catalog {
-  proved require stand_for(faults.size, actions, wording, written)
-  claim result.faults == faults and result.written == written
-
-  Catalog { faults, actions: actions, wording, written }
-}
 
 pub inline fn Action.faults_answering(self, answer: Int, suspects: FaultSet) -> FaultSet {
   claim every fault in 0..max_faults {
@@ -196,106 +151,6 @@ pub fn Action.helps(self, suspects: FaultSet) -> Bool {
   false
 }
 
-// The answers that some fault gives have to come before any others.
-pub fn Catalog.add_action(
-  edit self,
-  effort: Amount,
-  prompt: Str,
-  answers: [Text],
-  answer_of: AnswerOf,
-  is_fix: Bool = false,
-) {
-  spec written = Written {
-    effort,
-    prompt: prompt.bytes,
-    labels: answers.map(answer => answer.bytes),
-    answer_of: answer_of.map(answer => Int(answer)),
-    is_fix,
-  }
-
-  proved require written.is_complete(@faults.size) and (not is_fix or answers.size == 2)
-  claim @faults == old @faults and @written == old @written + [written]
-
-  // allow(slow-guard): The loop is over twenty answers, and runs only for a fix.
-  action = Action {
-    effort,
-    wording_start: @wording.size,
-    prompt_hash: fingerprint.of(prompt),
-    answer_of,
-    is_fix,
-  }
-
-  proof unfold fingerprint.hash_of(prompt.bytes)
-  words = words_for(prompt, answers)
-  @actions.push(action)
-  @wording.extend(words)
-  @written = proof_only(@written + [written])
-}
-
-pub fn Catalog.add_fix(edit self, effort: Amount, text: Str, cured: FaultSet) {
-  proved require not text.has('\n')
-  claim @faults == old @faults
-  claim @written
-    == old @written + [
-      Written {
-        effort,
-        prompt: text.bytes,
-        labels: ["solved", "not solved"],
-        answer_of: range_list(0, max_faults)
-          .map(fault => if fault < @faults.size and not has(cured, fault) { 1 } else { 0 }),
-        is_fix: true,
-      },
-    ]
-
-  var answer_of: AnswerOf = [0; max_faults]
-  for fault in 0..@faults.size {
-    answer_of[fault] = if has(cured, fault) { solved } else { not_solved }
-  }
-
-  @add_action(effort, text, fix_labels, answer_of, is_fix: true)
-}
-
-fn words_for(prompt: Str, answers: [Text]) -> Text {
-  claim result.bytes == prompt.bytes + ['\n'] + as_lines(answers.map(answer => answer.bytes))
-
-  var words = "{prompt}\n"
-  for answer in answers { words.add("{answer}\n") }
-
-  words
-}
-
-pub fn Catalog.prompt(self, action: Size) -> Str {
-  require action < @actions.size
-  claim never panics
-  claim result.bytes == @written[action].prompt
-
-  @words_of(action).0
-}
-
-pub fn Catalog.answers(self, action: Size) -> List<Str> {
-  require action < @actions.size
-  claim never panics
-  claim result.map(label => label.bytes) == @written[action].labels
-  claim result.size >= @actions[action].answer_count()
-
-  proof @has_words(action)
-  @words_of(action).1.split('\n').list()
-}
-
-fn Catalog.words_of(self, action: Size) -> (Str, Str) {
-  require action < @actions.size
-  claim never panics
-  claim result.0.bytes == @written[action].prompt
-    and result.1.bytes == @written[action].labels.join("\n")
-
-  proof @has_words(action)
-  end = @actions.get(action + 1)?.wording_start else @wording.size
-  words =
-    @wording[@actions[action].wording_start..end - 1].utf8() else panic("the wording is UTF-8")
-  (prompt, some(answers)) = words.cut('\n') else panic("every action has an answer")
-  (prompt, answers)
-}
-
 // Each of the catalog's faults gives exactly one answer, which has a label, and nobody else gives
 // any.
 pub proof fn Catalog.answers_divide_faults(self, action: Size, answer: Int) {
@@ -313,28 +168,6 @@ pub proof fn Catalog.answers_divide_faults(self, action: Size, answer: Int) {
   claim every fault in 0..max_faults {
     has(giving, fault) == (fault < @faults.size and @written[action].answer_of[fault] == answer)
   }
-}
-
-// Finds the actions that have these prompts, in one pass. It may find a few others too.
-pub fn Catalog.find_prompts(self, prompts: [Str]) -> Map<Text, Size> {
-  claim every prompt, index in result {
-    index < @actions.size and @written[index].prompt == prompt.bytes
-  }
-
-  claim every prompt in prompts {
-    result.has(prompt) or every written in @written { written.prompt != prompt.bytes }
-  }
-
-  proof @has_hashes()
-  hashes = Set.of(prompts.map(prompt => fingerprint.of(prompt)))
-  prove every prompt in prompts { hashes.has(fingerprint.hash_of(prompt.bytes)) }
-
-  var found = Map<Text, Size>()
-  for index, action in @actions {
-    if hashes.has(action.prompt_hash) { found[@prompt(index)] = index }
-  }
-
-  found
 }
 
 pub fn Catalog.all_faults(self) -> FaultSet {
