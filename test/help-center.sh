@@ -1,14 +1,12 @@
 #!/bin/sh
-# Runs a help center's catalog of 20,000 checks through the built program, $PROGRAM.
+# Runs a help center's catalog of 20,000 checks.
 #
 # A pipe goes to the plain reader and a file to the quick one, and the two have to agree. The total
 # is the one that the program gave when it solved every reachable set.
 set -eu
+. "$(dirname "$0")/helpers.sh"
 
-awk 'function below(n) { seed = seed * 16807 % 2147483647; return seed % n }
-BEGIN {
-  seed = 1
-  for (f = 0; f < 20; f++) print "fault " int(5000 / (f + 1)) ": fault number " f
+generate_catalog "$(twenty_faults 'fault number ')"'
   for (c = 0; c < 20000; c++) {
     print "check " 2 + below(5) ": What does test " c " show?"
     answers = below(2) ? 2 : 3 + below(3)
@@ -20,22 +18,17 @@ BEGIN {
     }
     for (a = 0; a < answers - 1; a++) print "  answer " a ": " names[a]
     print "  something else: *"
-  }
-}' > catalog
+  }'
 
-timeout 30 "$PROGRAM" catalog > script
-grep -qxF 'Shortest script: average effort 3.53, total 63546 over 17983 cases' script
+expect_total 'average effort 3.53, total 63546 over 17983 cases'
+expect_read_back
 
-cat catalog | timeout 30 "$PROGRAM" /dev/stdin > piped
+cat catalog | run /dev/stdin > piped
 cmp script piped
 
-timeout 30 "$PROGRAM" catalog --current script > comparison
-grep -qxF 'Both scripts take the same effort.' comparison
-
 # The search goes on from each set that an opening leaves. A separate plain program gave this total.
-timeout 30 "$PROGRAM" catalog \
-  --first 'What does test 19999 show?' --first 'What does test 0 show?' > opened
-grep -qF 'with this opening: average effort 10.20, total 183388 over 17983 cases' opened
+expect_total 'average effort 10.20, total 183388 over 17983 cases' \
+  --first 'What does test 19999 show?' --first 'What does test 0 show?'
 
 # With every check in the opening, each is either in the script or named as left out.
 sed -n 's/^check [0-9]*: //p' catalog > questions
@@ -43,7 +36,7 @@ sed -n 's/^check [0-9]*: //p' catalog > questions
   set -f
   IFS='
 '
-  timeout 30 "$PROGRAM" catalog $(sed 's/^/--first=/' questions) > opened
+  run catalog $(sed 's/^/--first=/' questions) > opened
 )
 {
   sed -n 's/^[0-9]*\. //p' opened | sort -u
