@@ -147,15 +147,6 @@ pub proof fn bad_line_stays(lines: [List<u8>], count: Int) {
   if count < lines.size { bad_line_stays(lines[..lines.size - 1], count) }
 }
 
-// A line that begins with a word has that word before its colon, and no other line does.
-pub proof fn starts_as_its_pair(text: [u8], word: [u8]) {
-  require text.size > 0,
-    not text[0].is_space(),
-    word.size > 0,
-    every byte in word { byte.is_letter() }
-  claim text.starts_with(word) == pair_of(text).before.starts_with(word)
-}
-
 pub proof fn good_lines_grow(listing: Listing, is_indented: Bool, text: [u8]) {
   spec after = listing.with_text(is_indented, text)
   claim has_good_lines(after)

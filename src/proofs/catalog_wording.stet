@@ -1,21 +1,6 @@
 // Why an action's words can always be found again in the wording.
 part of catalog
 
-pub proof fn one_more_stands(
-  fault_count: Int,
-  actions: [Action],
-  wording: [u8],
-  written: [Written],
-  action: Action,
-  words: [u8],
-  added: Written,
-) {
-  require stand_for(fault_count, actions, wording, written),
-    action.wording_start == wording.size,
-    action.stands_for(fault_count, words, added)
-  claim stand_for(fault_count, actions + [action], wording + words, written + [added])
-}
-
 proof fn lines_come_back(lines: [List<u8>]) {
   require lines.size > 0, every line in lines { is_line(line) }
   claim as_lines(lines) == lines.join("\n") + ['\n'] and is_utf8(lines.join("\n"))

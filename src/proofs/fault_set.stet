@@ -74,10 +74,6 @@ pub proof fn sum_of_union(a: FaultSet, b: FaultSet, term: fn(FaultId) -> Int) {
 
 pub proof fn lists_one(fault: FaultId) { claim listed(only(fault)) == [fault] }
 
-pub proof fn is_below(set: FaultSet, count: FaultCount) {
-  claim (set < 1 << count) == every fault in 0..max_faults { not has(set, fault) or fault < count }
-}
-
 pub proof fn union_is_within(a: FaultSet, b: FaultSet, part: FaultSet, whole: FaultSet) {
   require a & whole == a, b & part == b, part & whole == part
   claim (a | b) & whole == a | b and a | b <= whole by bits

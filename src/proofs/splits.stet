@@ -662,11 +662,6 @@ pub spec fn Splits.other_answer(self, split: Int, answer: Int, set: GroupSet) ->
   @answer(split, (set & ~@part(split, answer, set)).trailing_zeros())
 }
 
-pub proof fn Splits.earlier_wins_a_tie(self, a: Int, b: Int) {
-  require 0 <= a < b < @actions.size
-  claim @catalog.wins_a_tie(@actions[a], @actions[b])
-}
-
 // The fault that stands for a group.
 pub spec fn Splits.member_of(self, group: Int) -> FaultId {
   opaque
