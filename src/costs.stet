@@ -3,7 +3,7 @@ import ./catalog { Catalog }
 import ./fault_set { FaultSet }
 import ./full_table { FullTable }
 import ./memo { Memo }
-import ./optimum { best_split, is_best, optimum }
+import ./optimum { best_split, is_best }
 import ./search
 import ./splits { GroupSet, Splits }
 
@@ -81,19 +81,6 @@ fn patience_for(splits: Splits) -> Int {
   (1 << splits.groups.size).ceil_div(256) * min(actions + 32, actions / 8 + 1000)
 }
 
-// Returns the lowest total effort that cures the suspects or tells them apart, as far as possible.
-pub fn Costs.lowest(self, suspects: FaultSet) -> Int {
-  proved require @covers(suspects)
-  claim result == optimum(@splits, @splits.groups_with(suspects))
-
-  set = @splits.groups_with(suspects)
-  proof if @splits.is_finished(set) { optimum.finished_set_is_free(@splits, set) }
-  match @solved {
-    :searched(memo) => if set.count_ones() < 2 { 0 } else { solution(memo, set).0 }
-    :filled(full) => full.lowest(set)
-  }
-}
-
 // Returns the action that gives the lowest total and wins any tie, for suspects that some
 // action helps.
 pub fn Costs.best_action(self, suspects: FaultSet) -> Size {
@@ -110,19 +97,19 @@ pub fn Costs.best_action(self, suspects: FaultSet) -> Size {
   set = @splits.groups_with(suspects)
   proof if @solved is :searched(memo) { search.finding_is_true(@splits, memo, set) }
   split = match @solved {
-    :searched(memo) => solution(memo, set).1
+    :searched(memo) => solved_split(memo, set)
     :filled(full) => full.best_split(@splits, set)
   }
 
   @splits.actions[split]
 }
 
-fn solution(memo: Memo, set: GroupSet) -> (Int, Size) {
+fn solved_split(memo: Memo, set: GroupSet) -> Size {
   proved require memo.finding(set) is :solved(_, _)
-  claim memo.finding(set) is :solved(total, split) and result == (total, split)
+  claim memo.finding(set) is :solved(_, split) and result == split
 
-  :solved(total, split) = memo.get(set) else panic("the shortest script never has these suspects")
-  (total, split)
+  :solved(_, split) = memo.get(set) else panic("the shortest script never has these suspects")
+  split
 }
 
 // Whatever answer the best action gets, the suspects who are left have been solved too.

@@ -3,7 +3,20 @@ import ./model
 import ./samples { Sample, catalog_of, twenty_faults, with_fixes }
 import ./splits { TooLarge }
 
-fn lowest_total(catalog: Catalog) -> Int { Costs.solve(catalog).lowest(catalog.all_faults()) }
+// Returns the total that was found for all the faults together.
+fn Costs.lowest(self) -> Int {
+  set = @splits.everyone()
+  match @solved {
+    :searched(memo) => {
+      if set.count_ones() < 2 { return 0 }
+      :solved(total, _) = memo.get(set) else panic("the search starts from this set")
+      total
+    }
+    :filled(full) => full.lowest(set)
+  }
+}
+
+fn lowest_total(catalog: Catalog) -> Int { Costs.solve(catalog).lowest() }
 
 test "the best first question needn't be the cheapest" {
   // The cheap checks together cost 4 + 3 + 2 efforts of 2, and the dear one costs 4 efforts of 4.
@@ -29,7 +42,7 @@ test "it fills the whole table when the bounds rule out too little" {
   catalog = catalog_of(List.filled_by(10, rank => 5000 / (rank + 1)), checks)
   costs = Costs.solve(catalog)
   expect costs.solved is :filled(_)
-  expect costs.lowest(catalog.all_faults()) == model.lowest_total(catalog)
+  expect costs.lowest() == model.lowest_total(catalog)
   expect costs.best_action(catalog.all_faults()) == model.actions_in_script(catalog)[0]
 }
 

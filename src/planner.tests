@@ -4,6 +4,18 @@ import ./samples {
   with_fixes,
 }
 
+// The faults that would have given all the same answers as this one.
+fn suspects_at_end(script: Script, catalog: Catalog, fault: FaultId) -> FaultSet {
+  var suspects = catalog.all_faults(), next = script.start
+  while next is :step(at) {
+    action = catalog.actions[script.steps[at].action]
+    suspects = action.faults_answering(action.answer_of[fault], suspects)
+    next = script.steps[at].branches[action.answer_of[fault]]
+  }
+
+  suspects
+}
+
 fn expect_shortest(catalog: Catalog, opening: [Size] = []) {
   planned = shortest_script(catalog, opening)
   for fault in 0..catalog.faults.size {
@@ -16,7 +28,8 @@ fn expect_shortest(catalog: Catalog, opening: [Size] = []) {
 
     journey = planned.follow(catalog, fault)
     is_curable = catalog.actions.any(action => action.cures(fault))
-    expect journey.outcome == :ending(if is_curable { journey.suspects } else { alike })
+    expect journey.outcome
+      == :ending(if is_curable { suspects_at_end(planned, catalog, fault) } else { alike })
     expect journey.is_cured == is_curable
     expect journey.wasted_steps.is_empty()
   }

@@ -20,7 +20,6 @@ pub data Journey {
   effort: i128,
   outcome: Outcome,
   is_cured: Bool = false,
-  suspects: FaultSet,        // The faults that would have given all the same answers.
   wasted_steps: List<Size>,  // The steps that neither narrowed the suspects nor cured any.
 }
 
@@ -280,7 +279,7 @@ pub fn Script.follow(self, catalog: Catalog, fault: FaultId) -> Journey {
     :step(at) => :loops(at)
   }
 
-  Journey { effort, outcome, is_cured: has_cure(catalog, fault, tried), suspects, wasted_steps }
+  Journey { effort, outcome, is_cured: has_cure(catalog, fault, tried), wasted_steps }
 }
 
 // Returns the effort that the customer spends on an ending's fixes.

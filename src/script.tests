@@ -13,16 +13,16 @@ fn script_with(second: Step) -> Script {
 test "a customer pays for each question on the way to an ending" {
   script = script_with(Step { action: 1, branches: [:ending(0b100, []), :ending(0b010, [])] })
   expect script.follow(three_faults(), 0)
-    == Journey { effort: 1, outcome: :ending(0b001), suspects: 0b001, wasted_steps: [] }
+    == Journey { effort: 1, outcome: :ending(0b001), wasted_steps: [] }
   expect script.follow(three_faults(), 2)
-    == Journey { effort: 4, outcome: :ending(0b100), suspects: 0b100, wasted_steps: [] }
+    == Journey { effort: 4, outcome: :ending(0b100), wasted_steps: [] }
   expect script.total_effort(three_faults()) == 5 * 1 + 2 * 4 + 1 * 4
 }
 
 test "a question that's asked again is wasted, and still paid for" {
   script = script_with(Step { action: 0, branches: [:ending(0b110, []), :missing] })
   expect script.follow(three_faults(), 1)
-    == Journey { effort: 2, outcome: :ending(0b110), suspects: 0b110, wasted_steps: [1] }
+    == Journey { effort: 2, outcome: :ending(0b110), wasted_steps: [1] }
 }
 
 test "a loop or a missing branch has no total" {
