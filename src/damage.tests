@@ -30,7 +30,7 @@ test "a damaged script is compared or refused" {
       file = damaged(printer_current, u16(position), new_byte)
       script = script_file.read(file, catalog) catch _ { continue }
       accepted += 1
-      comparison = report.comparison(catalog, shortest, script)
+      comparison = report.comparison(catalog, shortest, script, [])
       expect comparison.contains("Flaws") or not comparison.contains("takes less effort")
     }
   }

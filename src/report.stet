@@ -1,6 +1,6 @@
 // What the writers are told about a script.
 import unicode
-import ./audit
+import ./audit { Flaw }
 import ./catalog { Catalog }
 import ./fault_set { FaultId }
 import ./planner
@@ -23,7 +23,7 @@ pub fn output_for(catalog: Catalog, current: Script?, opening: [Size] = []) -> T
   shortest = planner.shortest_script(catalog, opening)
   var notes = summary(catalog, shortest, opening)
   if current is some(script) {
-    notes.add("\n{comparison(catalog, shortest, script, not opening.is_empty())}")
+    notes.add("\n{comparison(catalog, shortest, script, opening)}")
   }
 
   script_file.write_with_notes(shortest, catalog, notes)
@@ -58,12 +58,7 @@ fn left_out_lines(catalog: Catalog, script: Script, opening: [Size]) -> List<Tex
     .map(action => "{left_out}{catalog.prompt(action)}")
 }
 
-pub fn comparison(
-  catalog: Catalog,
-  shortest: Script,
-  current: Script,
-  has_opening: Bool = false,
-) -> Text {
+pub fn comparison(catalog: Catalog, shortest: Script, current: Script, opening: [Size]) -> Text {
   // A lower total is never reported without a warning, if the script fails any fault at all.
   claim if current.total_effort(catalog) is some(total)
       and total < shortest.total(catalog)
@@ -75,10 +70,8 @@ pub fn comparison(
   var text = "Current script: "
   if current.total_effort(catalog) is some(total) {
     text.add("{describe_total(catalog, total)}\n")
-    has_flawed_ending = flaws.any(flaw => flaw is not :wasted(_, _))
-    prove current.serves_everyone(catalog) or has_flawed_ending
-    lowest = lowest_total(catalog, shortest)
-    text.add("{verdict(lowest, total, has_opening, has_flawed_ending)}\n")
+    prove current.serves_everyone(catalog) or has_flawed_ending(flaws)
+    text.add("{verdict(lowest_total(catalog, shortest), total, opening, flaws)}\n")
   } else {
     text.add("no total, as some faults never reach an ending\n")
   }
@@ -95,16 +88,18 @@ fn lowest_total(catalog: Catalog, shortest: Script) -> i128 {
   shortest.total_effort(catalog) else panic("the shortest script always reaches an ending")
 }
 
-fn verdict(lowest: i128, current: i128, has_opening: Bool, has_flawed_ending: Bool) -> Text {
-  claim if current < lowest and has_flawed_ending {
+fn has_flawed_ending(flaws: [Flaw]) -> Bool { flaws.any(flaw => flaw is not :wasted(_, _)) }
+
+fn verdict(lowest: i128, current: i128, opening: [Size], flaws: [Flaw]) -> Text {
+  claim if current < lowest and has_flawed_ending(flaws) {
     result.ends_with("some of its endings are flawed.")
   }
 
   if current == lowest { return "Both scripts take the same effort." }
   if current < lowest {
     // Without the opening to pay for, even a flawless script can have a lower total.
-    if has_opening {
-      warning = if has_flawed_ending { ", but some of its endings are flawed" } else { "" }
+    if not opening.is_empty() {
+      warning = if has_flawed_ending(flaws) { ", but some of its endings are flawed" } else { "" }
       return "The current script takes less effort, by {lowest - current}{warning}."
     }
 

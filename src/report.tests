@@ -24,7 +24,7 @@ test "with no cases, there's no average" {
 }
 
 fn comparison_with(catalog: Catalog, file: Str) -> Text {
-  comparison(catalog, planner.shortest_script(catalog), script_file.read(file, catalog))
+  comparison(catalog, planner.shortest_script(catalog), script_file.read(file, catalog), [])
 }
 
 test "a script that gives up early isn't called better" {
