@@ -24,6 +24,12 @@ const buffer_size = 16 * 1024
 // So is a check with more answers, as looking for a repeated one would be slow.
 const most_answers = 64
 
+// These two guess how much room a file needs, with some to spare. In a catalog like
+// test/help-center.sh's, a check takes about 210 bytes, and a little under a third of them are
+// wording, as its lists of faults aren't kept as text. A wrong guess only costs time.
+const file_bytes_per_wording_byte = 3
+const file_bytes_per_check = 160
+
 const slot_bits = 11
 
 pub data Declined {}
@@ -88,8 +94,8 @@ inline fn read_file<E>(
   var reader = Reader {}, buffer = List.filled(buffer_size + window, u8(0))
 
   // Room that isn't used costs nothing, while growing copies a list to pages that are new.
-  reader.wording.reserve(file_size / 3)
-  reader.checks.reserve(file_size / 160)
+  reader.wording.reserve(file_size / file_bytes_per_wording_byte)
+  reader.checks.reserve(file_size / file_bytes_per_check)
 
   var filled = fill(edit buffer[..buffer_size])
   file = proof_only(buffer[..filled])
@@ -584,8 +590,9 @@ simd fn is_printable(text: [u8]) -> Bool {
     is_odd |= u8(is_control & (not is_layout))
   }
 
+  // A8 and A9 differ only in their lowest bit, so setting it tests for both with one comparison.
   for at in 2..text.size {
-    is_odd |= u8((text[at - 2] == 0xe2) & (text[at - 1] == 0x80) & (text[at] | 1 == 0xa9))
+    is_odd |= u8((text[at - 2] == 0xe2) & (text[at - 1] == 0x80) & ((text[at] | 1) == 0xa9))
   }
 
   is_odd == 0 and text.utf8() is not none
