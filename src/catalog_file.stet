@@ -128,6 +128,7 @@ pub fn read_fault_line(text: Str, earlier: [Fault]) -> Fault? {
 
 // Reads names that are separated by commas.
 fn read_fault_names(line: Line, names: Str, faults: [Fault]) -> FaultSet {
+  proved require faults.size <= max_faults
   claim if has_distinct_names(faults) {
     succeeds == catalog_format.are_named(names_in(names.bytes), faults)
   }
@@ -156,6 +157,8 @@ fn read_fault_names(line: Line, names: Str, faults: [Fault]) -> FaultSet {
 
 // Reads one name of a list, whose earlier names were those of the faults in `named`.
 pub inline fn read_fault_name(line: Line, name: Str, faults: [Fault], named: FaultSet) -> FaultId {
+  proved require faults.size <= max_faults
+
   id = faults.find_where(fault => fault.name == name)
     else fail line.mistake("no fault is named \"{name}\"")
   if has(named, id) { fail line.mistake("\"{name}\" is named twice") }
