@@ -166,7 +166,6 @@ proof fn mark_is_free(splits: Splits, split: Int) {
 
   claim pairs_kept(parts) != one_part
 
-  pair_is_kept(parts, 0, 2)
   parts_share_answers(splits, split, 0, 0)
   if parts.first_where(part => has(part, 0) and has(part, 2)) is some(part) {
     parts_share_answers(splits, split, 0, 1)

@@ -429,24 +429,12 @@ proof fn questions_take_effort(splits: CheckSplits, split: Int, set: GroupSet) {
     answer => questions_in_all(splits, split, set, splits.part(split, answer, set)),
     answer => least * questions_in_all(splits, split, set, splits.part(split, answer, set)),
   )
-  sum_scaled(
-    answers,
-    least,
-    answer => splits.frequency(splits.part(split, answer, set)),
-    answer => least * splits.frequency(splits.part(split, answer, set)),
-  )
   sum_le(
     answers,
     answer => least * questions_in_all(splits, split, set, splits.part(split, answer, set)),
     answer => least * splits.frequency(splits.part(split, answer, set))
       + optimum(splits, splits.part(split, answer, set)),
   )
-  prove answers.sum(
-    answer => least * splits.frequency(splits.part(split, answer, set))
-      + optimum(splits, splits.part(split, answer, set))
-  )
-    == answers.sum(answer => least * splits.frequency(splits.part(split, answer, set)))
-      + afterward(splits, split, set, splits.width)
 }
 
 proof fn leaves_are_in_order(splits: CheckSplits, set: GroupSet) {

@@ -368,7 +368,6 @@ proof fn some_fix_helps(splits: Splits, set: GroupSet) {
   claim any split in 0..splits.actions.size { splits.helps(split, set) }
 
   group = (set & splits.curable).trailing_zeros()
-  splits.members_are_groups(set)
   splits.curable_is_by_member(group)
   member = splits.member_of(group)
   if splits.catalog.actions.find_where(action => action.cures(member)) is some(index) {
