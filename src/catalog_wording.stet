@@ -50,7 +50,7 @@ pub fn Catalog.of_parts(
   proved require stand_for(faults.size, actions, wording, written)
   claim result.faults == faults and result.written == written
 
-  Catalog { faults, actions: actions, wording, written }
+  Catalog { faults, actions, wording, written }
 }
 
 // The answers that some fault gives have to come before any others.

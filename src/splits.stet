@@ -84,7 +84,7 @@ pub fn Splits.of(catalog: Catalog) -> Splits {
     groups,
     curable: groups_having(groups, catalog.curable_faults()),
     width,
-    actions: actions,
+    actions,
     efforts,
     least_effort: efforts.first_where(effort => effort > 0) else 0,
     rows: answer_rows(catalog.actions, actions, groups, width),
